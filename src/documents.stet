@@ -1,0 +1,113 @@
+// Reduces an HTML file to the blocks of text that a reader sees.
+import html { Tag }
+import unicode
+import extra/mime
+import ./blocks { Block }
+import ./elements { Context }
+
+pub data Document { title: Text, blocks: List<Block> }
+
+pub fn parse(source: [u8]) -> Document {
+  text = mime.decode_web_page_lossy(source, "text/html")
+  var reader = Reader {}
+  for token in html.tokenizer(text) {
+    match token {
+      :start(tag) => reader.start(tag)
+      :end(name) => reader.end(name)
+      :text(words) => reader.add(words)
+      :comment(_) => {}
+    }
+  }
+
+  reader.finish()
+}
+
+type OpenElement { name: Text, context: Context }
+
+type Reader {
+  open: List<OpenElement> = [],
+  open_counts: Map<Text, Int> = Map(),  // so that a stray end tag doesn't search all of `open`
+  line: Text = "",                      // the text of the block that's being read
+  line_context: Context = Context {},
+  found: List<(Text, Context)> = [],
+  title: Text = "",
+  has_main: Bool = false,
+}
+
+fn Reader.context(self) -> Context { @open.last()?.context else Context {} }
+
+fn Reader.start(edit self, tag: Tag) {
+  while @open.last() is some(last) and elements.ends_open_element(tag.name, last.name) { @close() }
+  if elements.starts_block(tag.name) or tag.name == "br" { @end_block() }
+  if elements.separator(tag.name) is some(mark) and not @line.is_blank() { @add(mark) }
+
+  context = @context().inside(tag)
+  if context.is_in_main { @has_main = true }
+  @open.push(OpenElement { name: tag.name, context })
+  @open_counts.increment(tag.name)
+  if elements.opening_text(tag) is some(text) { @add(text) }
+  if html.is_void(tag.name) or (tag.foreign and tag.is_self_closing) { @close() }
+}
+
+fn Reader.end(edit self, name: Str) {
+  open_count = @open_counts.get(name) else 0
+  while open_count > 0 and @open_counts[name] == open_count { @close() }
+}
+
+fn Reader.close(edit self) {
+  name = copy (@open.last()?.name else panic("an element is open"))
+  @add(elements.closing_text(name))
+  if name == "title" and @title.is_empty() and (@open_counts.get("svg") else 0) == 0 {
+    @title = tidy(replace(edit @line, ""))
+  }
+
+  if elements.ends_block(name) { @end_block() }
+  _ = @open.pop()
+  @open_counts[name] -= 1
+}
+
+fn Reader.add(edit self, text: Str) {
+  context = @context()
+  if not context.is_read() { return }
+  if not text.is_blank() {
+    if context.zone != @line_context.zone { @end_block() }
+    @line_context = context
+  }
+
+  @line.add(text)
+}
+
+fn Reader.end_block(edit self) {
+  text = tidy(replace(edit @line, ""))
+  if not text.is_empty() { @found.push((text, @line_context)) }
+}
+
+fn Reader.finish(edit self) -> Document {
+  while not @open.is_empty() { @close() }
+  @end_block()
+
+  var blocks = title_parts(@title).map(text => Block { text, is_heading: true })
+  for (text, context) in @found {
+    is_around_main = @has_main and not context.is_in_content and context.zone is :loose
+    zone = if is_around_main { :frame } else { context.zone }
+    blocks.push(Block { text, zone, is_heading: context.is_heading })
+  }
+
+  Document { title: @title, blocks }
+}
+
+// A title usually ends with the site's name, which has to be a block by itself to be seen as
+// shared.
+fn title_parts(title: Str) -> List<Text> {
+  var parted: Text = title
+  for mark in ["|", "-", "–", "—", "·", "::"] { parted = parted.replace(" {mark} ", "\n") }
+  parted.lines().map(part => "{part}")
+}
+
+// Removes the differences that a reader can't see: spacing, soft hyphens and how accents are
+// encoded.
+fn tidy(text: Str) -> Text {
+  if text.is_ascii() { return text.words().list().join(" ") }
+  visible = text.replace("\u{ad}", "").replace("\u{200b}", "")
+  unicode.words(unicode.nfc(visible)).join(" ")
+}
