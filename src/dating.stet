@@ -1,0 +1,81 @@
+// Decides a page's date, once each of its blocks is known to be its own or a banner.
+
+// A block of one version of a page, as it's compared with another version.
+pub data Passage {
+  text: Text,
+  wording: Text,  // the text, less any build stamps
+  is_own: Bool,   // false for a shared banner
+}
+
+pub data Comparison { before: List<Passage>, after: List<Passage> }
+
+// The text counts too, since a date can stay as it is and yet cease to be the build's.
+pub fn Passage.says_the_same(self, other: Passage) -> Bool {
+  claim result == (@text == other.text or @wording == other.wording)
+
+  @text == other.text or @wording == other.wording
+}
+
+pub fn own(passages: [Passage]) -> List<Passage> { passages.filter(passage => passage.is_own) }
+
+pub fn Comparison.is_change(self) -> Bool {
+  not have_same_text(@before, @after) and not say_the_same(own(@before), own(@after))
+}
+
+fn have_same_text(before: [Passage], after: [Passage]) -> Bool {
+  before.size == after.size and every at in 0..before.size { before[at].text == after[at].text }
+}
+
+fn say_the_same(before: [Passage], after: [Passage]) -> Bool {
+  before.size == after.size and every at in 0..before.size { before[at].says_the_same(after[at]) }
+}
+
+// The times that a change may be dated by.
+pub data Times {
+  was_written: Moment,  // the earlier version's file time
+  written: Moment,      // this version's
+  now: Moment,
+}
+
+// The file's time is best, since the page may be read long after its build. But it's no use if it's
+// in the future, or if it hasn't moved on, as when an older release is swapped back in.
+pub fn next_date(date: Moment, comparison: Comparison, times: Times) -> Moment {
+  claim result >= date
+  claim result <= max(times.now, date + 1s)
+
+  if not comparison.is_change() { return date }
+  if max(date, times.was_written) < times.written <= times.now { return times.written }
+  max(times.now, date + 1s)
+}
+
+// However the blocks were classed, a page whose text is as it was keeps its date.
+pub proof fn same_text_keeps_the_date(date: Moment, comparison: Comparison, times: Times) {
+  require comparison.before.map(passage => passage.text)
+    == comparison.after.map(passage => passage.text)
+
+  claim next_date(date, comparison, times) == date
+}
+
+// Banners may come, go or change, and so may the stamps in the page's own text.
+pub proof fn banners_and_stamps_keep_the_date(date: Moment, comparison: Comparison, times: Times) {
+  require comparison.before.filter(passage => passage.is_own).map(passage => passage.wording)
+    == comparison.after.filter(passage => passage.is_own).map(passage => passage.wording)
+
+  claim next_date(date, comparison, times) == date
+}
+
+// Any other difference in the page's own text advances the date, down to one digit, and whatever
+// the clock and the file's time say.
+pub proof fn own_change_advances_the_date(date: Moment, comparison: Comparison, times: Times) {
+  spec before = comparison.before.filter(passage => passage.is_own)
+  spec after = comparison.after.filter(passage => passage.is_own)
+
+  require date < date + 1s  // Moments end in about the year 20,000.
+  require comparison.before.map(passage => passage.text)
+    != comparison.after.map(passage => passage.text)
+  require before.size != after.size or any at in 0..before.size {
+    before[at].text != after[at].text and before[at].wording != after[at].wording
+  }
+
+  claim next_date(date, comparison, times) > date
+}
