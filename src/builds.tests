@@ -1,0 +1,34 @@
+// Helpers for the tests that give a ledger one build after another.
+import time
+import ./documents
+import ./ledger { Event, Ledger }
+import ./pages { Found }
+
+// Night 1 is January 1, 2027, at 02:00 UTC.
+pub fn night(number: Int) -> Moment {
+  time.Date { year: 2026, month: 12, day: 31 }.start_of_day() + 24h * number + 2h
+}
+
+// Each page's path and HTML.
+pub type Site = List<(Text, Text)>
+
+pub fn build(edit book: Ledger, number: Int, site: Site) -> List<Event> {
+  found = site.map(((path, source)) => {
+    Found { path, written: night(number), document: documents.parse(source) }
+  })
+
+  book.record(found, night(number) + 5m)
+}
+
+// The night that each page which is present is dated by, as in "a=1 b=3".
+pub fn dates(book: Ledger) -> Text {
+  present = book.pages.filter(page => not page.is_missing()).sorted_by(page => page.path[..])
+  present.map(page => "{page.path}={(page.date - night(0)).seconds() / 86_400}").join(" ")
+}
+
+// Builds these sites on nights 1, 2 and so on, and returns the dates.
+pub fn dates_after(sites: List<Site>) -> Text {
+  var book = Ledger {}
+  for at, site in sites { _ = build(edit book, at + 1, site) }
+  dates(book)
+}

@@ -1,0 +1,48 @@
+// What is remembered about one page, and the only code that sets its date.
+import bytes { Bytes }
+import ./blocks { Block }
+import ./dating { Comparison }
+import ./documents { Document }
+
+// A page as it stands in the build that's being read. Its path is relative to the site's folder.
+pub data Found { path: Text, written: Moment, document: Document }
+
+pub type Presence = present | missing(since: Moment)
+
+pub type Page {
+  pub readonly path: Text,
+  pub readonly title: Text,
+  pub readonly blocks: List<Block>,
+  pub readonly written: Moment,
+  pub readonly date: Moment,
+  pub readonly has_changed: Bool = false,  // if not, `date` is only when it was first seen
+  pub readonly presence: Presence = :present,
+}
+
+pub Page is Bytes
+
+pub fn Page.first_seen(take found: Found, now: Moment) -> Page {
+  Found { path, written, document } = take found
+  date = if Moment.epoch() + 24h < written <= now { written } else { now }  // Some builds zero it.
+  Page { path, title: document.title, blocks: document.blocks, written, date }
+}
+
+// `comparison` is between this page's blocks and those that were found.
+pub fn Page.revised(self, take found: Found, comparison: Comparison, now: Moment) -> Page {
+  spec times = dating.Times { was_written: @written, written: (old found).written, now }
+  claim result.date == dating.next_date(@date, comparison, times)
+
+  Found { path, written, document } = take found
+  date = dating.next_date(@date, comparison, dating.Times { was_written: @written, written, now })
+  has_changed = @has_changed or date != @date
+  Page { path, title: document.title, blocks: document.blocks, written, date, has_changed }
+}
+
+pub fn Page.vanish(edit self, now: Moment) {
+  // All that's needed to know the page again is kept, however long it's away.
+  claim identical(self, Page { ..old self, presence: @presence })
+
+  if not @is_missing() { @presence = :missing(now) }
+}
+
+pub fn Page.is_missing(self) -> Bool { @presence is :missing(_) }
