@@ -15,6 +15,17 @@ pub type Event =
   | vanished(path: Text)
   | returned(path: Text)
 
+pub Event is Shown {
+  fn text(self) -> LogLine {
+    match self {
+      :added(path) => "added {path}"
+      :changed(path) => "changed {path}"
+      :vanished(path) => "vanished {path}"
+      :returned(path) => "returned {path}"
+    }
+  }
+}
+
 pub fn Ledger.record(edit self, take build: List<Found>, now: Moment) -> List<Event> {
   var positions = Map<Text, Int>()
   for at, page in @pages { positions[page.path] = at }

@@ -1,18 +1,40 @@
-// lastupdated FILE
+// lastupdated scan SITE STATE
 //
-// Prints the blocks of text in a page.
+// Gives each page in the folder SITE the date when its own substance last changed.
 import cli
+import error
 import io
-import ./documents
+import system
+import ./site
+import ./state { State }
 
-// Prints the blocks of text in a page.
-data Options { file: cli.File }
+// The site is only ever read.
+claim never uses files except [files.read, State.open, State.record]
 
-Options is cli.Cli { file as "FILE" }
+// Gives each page of a regenerated site the date when its own substance last changed.
+type Command =
+  | scan(site: cli.File, state: cli.File)  // take in one finished build
+
+Command is cli.Cli
+
+fn scan(top: Path, folder: Path) -> u8 {
+  var kept = State.open(folder, top)
+  reading = site.read_build(top) catch site.BeingWritten(_) {
+    fail error.other("the site is still being written, so nothing was recorded")
+  }
+
+  for event in kept.record(reading.build) { Console.line("{event}") }
+  for problem in reading.problems { Log.line("lastupdated: {system.unquoted_line(problem)}") }
+  if reading.problems.is_empty() { 0 } else { 1 }
+}
+
+fn run(command: Command) -> u8 {
+  match command {
+    :scan(top, folder) => scan(top.path(), folder.path())
+  }
+}
 
 fn main() -> u8 {
-  options = cli.read<Options>("lastupdated") catch e { return cli.report(e) }
-  source = io.read(options.file.path()) catch e { return io.report(1, "lastupdated: {e}") }
-  for block in documents.parse(source).blocks { Console.line("{block.zone.name} {block.text}") }
-  0
+  command = cli.read<Command>("lastupdated") catch e { return cli.report(e) }
+  run(command) catch e { io.report(1, "lastupdated: {e}") }
 }

@@ -46,3 +46,10 @@ pub fn Page.vanish(edit self, now: Moment) {
 }
 
 pub fn Page.is_missing(self) -> Bool { @presence is :missing(_) }
+
+pub fn Page.status(self) -> Str {
+  match @presence {
+    :present => "present"
+    :missing(_) => "missing"
+  }
+}

@@ -1,0 +1,71 @@
+// These tests run the real main on a simulated machine, whose clock starts on 2027-03-01.
+import file_details
+import server/scenarios {
+  CommandResult, main_host, read_file, remove_file, run_command, wait, write_file,
+}
+
+fn with_site(scene: fn()) {
+  scenarios.run(main, autostart: false, () => {
+    write_file("site/flu.html", "<title>Flu</title><p>Take 500 mg.")
+    write_file("site/kids/fever.html", "<title>Fever</title><p>Rest 2 days.")
+    scene()
+  })
+}
+
+fn scanned() -> Text {
+  run = run_command("scan site state")
+  expect run.exit_code == 0 and run.stderr == ""
+  run.stdout
+}
+
+fn listed(path: Str) -> Text {
+  list = read_file("state/dates.json") else ""
+  copy (list.lines().first_where(line => line.contains("\"{path}\"")) else "")
+}
+
+fn has_date(path: Str, date: Str) -> Bool { listed(path).contains("\"date\":\"{date}\"") }
+
+test "a scan lists each page's date" with scenarios {
+  with_site(() => {
+    for other in ["site/.next/a.html", "site/a.css"] { write_file(other, "text") }
+    write_file("site/empty.html", "<html></html>")
+    expect scanned() == "added flu.html\nadded kids/fever.html\n"
+    expect listed("flu.html").contains(`"title":"Flu","date":"2027-03-01"`)
+    expect listed("flu.html").contains(`"basis":"first_seen","status":"present"`)
+
+    wait(48h)
+    write_file("site/flu.html", "<title>Flu</title><p>Take 400 mg.")
+    remove_file("site/kids/fever.html")
+    expect scanned() == "changed flu.html\nvanished kids/fever.html\n"
+    expect has_date("flu.html", "2027-03-03") and listed("flu.html").contains(`"basis":"changed"`)
+    expect has_date("kids/fever.html", "2027-03-01")
+    expect listed("kids/fever.html").contains(`"status":"missing"`)
+    expect scanned() == ""
+  })
+}
+
+fn refusal(message: Str) -> CommandResult {
+  CommandResult { exit_code: 1, stderr: "lastupdated: {message}\n" }
+}
+
+test "a missing site, a state inside the site and a damaged ledger are refused" with scenarios {
+  with_site(() => {
+    expect run_command("scan nowhere state") == refusal(`"nowhere": no such file or folder`)
+    expect run_command("scan site site/state")
+      == refusal("the state folder has to be apart from the site, where a wipe can't reach it")
+    expect run_command("scan site").exit_code == 2
+
+    write_file("state/ledger", "rubbish")
+    expect run_command("scan site state") == refusal("the ledger is damaged, or is too new")
+    expect read_file("state/ledger") == "rubbish"
+  })
+}
+
+test "a page that may not be read is reported, and the others are dated" with scenarios {
+  with_site(() => {
+    main_host().run_function(() => file_details.chmod("site/flu.html", 0) catch e { panic("{e}") })
+    run = run_command("scan site state")
+    expect run.exit_code == 1 and run.stdout == "added kids/fever.html\n"
+    expect run.stderr.contains("flu.html")
+  })
+}

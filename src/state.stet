@@ -1,0 +1,39 @@
+// The folder that holds the ledger and what's published from it. Nothing else writes any file.
+import bytes
+import error
+import io
+import system
+import zone { Zone }
+import ./date_list
+import ./ledger { Event, Ledger }
+import ./pages { Found }
+
+pub type State { folder: Path, local: Zone, pub readonly book: Ledger, _lock: io.Lock }
+
+pub fn State.open(folder: Path, site: Path) -> State {
+  if io.is_within(folder, site) or io.is_within(site, folder) {
+    fail error.other("the state folder has to be apart from the site, where a wipe can't reach it")
+  }
+
+  local = zone.local(system.time_zone())
+  io.make_folders(folder)
+  lock = io.lock("{folder}/", 0s) catch io.Error { reason: :busy, .. } {
+    fail error.other("another lastupdated is using the state folder")
+  }
+
+  book = load(folder) catch io.Error { reason: :missing, .. } { Ledger {} }
+  State { folder, local, book, _lock: lock }
+}
+
+pub fn load(folder: Path) -> Ledger {
+  saved = io.read("{folder}/ledger")
+  bytes.try_decode<Ledger>(saved) else fail error.other("the ledger is damaged, or is too new")
+}
+
+// The ledger is saved first, since the other files can be made again from it.
+pub fn State.record(edit self, take build: List<Found>) -> List<Event> {
+  events = @book.record(build, Clock.now())
+  io.save("{@folder}/ledger", bytes.encode(@book))
+  io.save("{@folder}/dates.json", date_list.render(@book.pages, @local))
+  events
+}
