@@ -1,4 +1,5 @@
 // A block is the unit in which pages are compared: a paragraph, a heading, a list item or a row.
+import xxh
 
 // Where a block stands, as far as the page's markup says.
 pub type Zone =
@@ -7,4 +8,29 @@ pub type Zone =
   | content  // in <main> or <article>
   | pinned   // marked as the page's own, whatever it looks like
 
-pub data Block { text: Text, zone: Zone = :loose, is_heading: Bool = false }
+pub data Block {
+  text: Text,
+  zone: Zone = :loose,
+  is_heading: Bool = false,
+  is_shared: Bool = false,  // many pages have it, or had it
+}
+
+// A hash by which a block is known on other pages.
+pub type Key = u64
+
+// Each repeat of a text has a key of its own, so a page that says what its banner says has both.
+pub fn keys(all: [Block]) -> List<Key> {
+  var repeats = Map<Key, Int>()
+  all.map(block => {
+    hash = xxh.xxh64(block.text, if block.is_heading { 1 } else { 0 })
+    repeats.increment(hash)
+    hash +% u64(repeats[hash])
+  })
+}
+
+// Equal for two pages with the same text.
+pub fn fingerprint(all: [Block]) -> Key {
+  var hash: Key = 0
+  for block in all { hash = xxh.xxh64(block.text, hash) }
+  hash
+}

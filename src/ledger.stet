@@ -1,7 +1,7 @@
 // Every page that has been seen, and how a new build is taken in.
 import bytes { Bytes }
-import ./blocks { Block }
-import ./dating { Comparison, Passage }
+import ./banners
+import ./comparisons
 import ./pages { Found, Page }
 
 pub data Ledger { pages: List<Page> = [] }
@@ -27,28 +27,29 @@ pub Event is Shown {
 }
 
 pub fn Ledger.record(edit self, take build: List<Found>, now: Moment) -> List<Event> {
-  var positions = Map<Text, Int>()
-  for at, page in @pages { positions[page.path] = at }
+  banners.mark(edit build)
+  sources = @sources(build)
+  for at, edit found in build {
+    earlier = @pages[sources[at] else continue]
+    banners.carry_over(earlier.blocks, edit found.document.blocks)
+  }
 
   var next_pages = List<Page>(), events = List<Event>()
   var is_replaced = List.filled(@pages.size, false)
-  for found in take build {
-    at = positions.get(found.path) else {
+  for at, found in take build {
+    source = sources[at] else {
       events.push(:added(found.path))
       next_pages.push(Page.first_seen(found, now))
       continue
     }
 
-    earlier = @pages[at]
-    comparison = Comparison {
-      before: passages(earlier.blocks),
-      after: passages(found.document.blocks),
-    }
-
+    earlier = @pages[source]
+    banner_keys = banners.shared_keys(earlier.blocks, found.document.blocks)
+    comparison = comparisons.of(earlier.blocks, found.document.blocks, banner_keys)
     page = earlier.revised(found, comparison, now)
     if earlier.is_missing() { events.push(:returned(page.path)) }
     if page.date != earlier.date { events.push(:changed(page.path)) }
-    is_replaced[at] = true
+    is_replaced[source] = true
     next_pages.push(page)
   }
 
@@ -63,6 +64,9 @@ pub fn Ledger.record(edit self, take build: List<Found>, now: Moment) -> List<Ev
   events
 }
 
-fn passages(all: [Block]) -> List<Passage> {
-  all.map(block => Passage { text: block.text, wording: block.text, is_own: true })
+// For each page of the build, the position of its earlier version.
+fn Ledger.sources(self, build: [Found]) -> List<Size?> {
+  var positions = Map<Text, Size>()
+  for at, page in @pages { positions[page.path] = at }
+  build.map(found => copy positions.get(found.path))
 }

@@ -1,0 +1,100 @@
+import ./builds { Site, dates_after }
+
+// Pages with these paths, each with a sentence of its own and then `more`.
+fn with_text(paths: Str, more: Str) -> Site {
+  paths.words().map(path => ("{path}", "<h1>{path}</h1><p>All about {path}.</p>{more}"))
+}
+
+// The same, with `more` inside the page's <main>.
+fn with_content(paths: Str, more: Str) -> Site {
+  paths.words().map(path => ("{path}", "<main><p>All about {path}.</p>{more}</main>"))
+}
+
+test "a banner may appear, change and go" {
+  banners = ["", "<p>Call 811", "<p>Call 812<p>Masks on", ""]
+  expect dates_after(banners.map(banner => with_text("a b c", banner))) == "a=1 b=1 c=1"
+  expect dates_after(banners.map(banner => with_text("a b", banner))) == "a=1 b=1"
+  expect dates_after(banners.map(banner => with_content("a b c", banner))) == "a=1 b=1 c=1"
+}
+
+test "a number that changes on the same night as the banner still counts" {
+  expect dates_after([
+    with_text("a b", "<p>Call 811") + with_text("c", "<p>5 mg<p>Call 811"),
+    with_text("a b", "<p>Call 812") + with_text("c", "<p>6 mg<p>Call 812"),
+  ]) == "a=1 b=1 c=2"
+}
+
+test "the site's name in the titles is a banner" {
+  expect dates_after(["Health 2026", "Santé"].map(name => {
+    ["a", "b"].map(path => ("{path}", "<title>{path} | {name}</title><p>About {path}"))
+  })) == "a=1 b=1"
+}
+
+test "advice that a few pages give is each one's own" {
+  expect dates_after(["<p>5 mg", "<p>6 mg"].map(dose => {
+    with_text("a b c", dose) + with_text("d e f", "")
+  })) == "a=2 b=2 c=2 d=1 e=1 f=1"
+}
+
+test "a footer only needs three pages" {
+  expect dates_after(["<footer>Call 811", "<footer>Call 812"].map(footer => {
+    with_text("a b c", footer) + with_text("d e f g", "")
+  })) == "a=1 b=1 c=1 d=1 e=1 f=1 g=1"
+}
+
+test "a section may have a banner, but its pages' content isn't one" {
+  expect dates_after(["1", "2"].map(level => {
+    with_text("x/a x/b x/c", "<p>Alert {level}") + with_content("y/a y/b y/c", "<p>{level} mg")
+  })) == "x/a=1 x/b=1 x/c=1 y/a=2 y/b=2 y/c=2"
+}
+
+test "each language's half of the site may have a banner in its content" {
+  dates = dates_after(["811", "812"].map(number => {
+    with_content("en/a en/b en/c en/d en/e", "<p>Call {number}")
+      + with_content("fr/a fr/b fr/c fr/d fr/e", "<p>Composez le {number}")
+  }))
+
+  expect not dates.contains("=2")
+}
+
+test "copies and variants of a page don't make its text a banner" {
+  expect dates_after(["5 mg", "6 mg"].map(dose => {
+    ["a", "b", "c"].map(path => ("{path}", "<p>{dose}")) + with_text("d", "")
+  })) == "a=2 b=2 c=2 d=1"
+
+  expect dates_after(["5 mg", "6 mg"].map(dose => {
+    ["x/a", "x/b", "x/c"].map(path => ("{path}", "<h1>{path}</h1>{dose}")) + with_text("d e f", "")
+  })) == "d=1 e=1 f=1 x/a=2 x/b=2 x/c=2"
+}
+
+test "a page's own text stays its own when a banner quotes it" {
+  expect dates_after(["12 cases", "13 cases"].map(news => {
+    with_text("a b c", "<p>{news}") + with_text("d", "<p>{news}<p>{news}")
+  })) == "a=1 b=1 c=1 d=2"
+
+  expect dates_after(["12 cases", "13 cases"].map(news => {
+    with_text("a b c", "<aside>{news}") + with_content("d", "<p>{news}")
+  })) == "a=1 b=1 c=1 d=2"
+}
+
+test "a page doesn't change when other pages take up its text or drop it" {
+  alone = with_text("a", "<p>Rest") + with_text("b c", "")
+  expect dates_after([alone, with_text("a b c", "<p>Rest"), alone]).starts_with("a=1 ")
+}
+
+test "text that's marked as the page's own is never a banner" {
+  marked = ["5 mg", "6 mg"].map(dose => with_text("a b c", "<p data-lastupdated=own>{dose}"))
+  expect dates_after(marked) == "a=2 b=2 c=2"
+  expect dates_after([with_text("a b c", "<p>5 mg"), marked[0]]) == "a=1 b=1 c=1"
+}
+
+test "a page may return to a banner that changed while it was away" {
+  expect dates_after([
+    with_text("a b c d", "<p>Call 811"),
+    with_text("a b c", "<p>Call 812"),
+    with_text("a b c d", "<p>Call 813"),
+    with_text("a b c", "<p>Call 813"),
+    with_text("a b c", "<p>Call 814"),
+    with_text("a b c d", "<p>Call 814"),
+  ]) == "a=1 b=1 c=1 d=1"
+}

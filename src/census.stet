@@ -1,0 +1,105 @@
+// Counts the pages that have a block, in the whole site and in each section of it, and says how
+// many it takes for the block to be shared. A section is a folder, with all that's below it.
+import ./blocks { Key, Zone }
+
+const min_sharers = 3
+const min_section_majority = 5
+
+pub data Sighting { key: Key, zone: Zone }
+
+// What one page has. No key may appear twice.
+pub data Entry { path: Text, sightings: List<Sighting> }
+
+type Count { anywhere: Int = 0, outside_frame: Int = 0 }
+type Scope { page_count: Int = 0, counts: Map<Key, Count> = Map() }
+
+pub type Census { site: Scope, sections: Map<Text, Scope> }
+
+pub fn Census.of(entries: [Entry]) -> Census {
+  var site = Scope { page_count: entries.size }, sections = Map<Text, Scope>()
+  for entry in entries {
+    for sighting in entry.sightings { site.add(sighting) }
+    for folder in folders(entry.path) { sections.get_or_insert(folder, Scope {}).page_count += 1 }
+  }
+
+  // Most blocks and folders are too rare or too small to matter, and are left out to save memory.
+  sections.retain((_, section) => section.page_count >= min_sharers)
+  for entry in entries {
+    repeated = entry.sightings.filter(sighting => site.counts[sighting.key].anywhere >= min_sharers)
+    for folder in folders(entry.path) {
+      edit section = sections.get(folder) else continue
+      for sighting in repeated { section.add(sighting) }
+    }
+  }
+
+  Census { site, sections }
+}
+
+fn Scope.add(edit self, sighting: Sighting) {
+  edit count = @counts.get_or_insert(sighting.key, Count {})
+  count.anywhere += 1
+  if sighting.zone is not :frame { count.outside_frame += 1 }
+}
+
+// A page's content doesn't become shared by being quoted in other pages' sidebars.
+fn Scope.sharers(self, sighting: Sighting) -> Int {
+  count = @counts.get(sighting.key) else return 0
+  if sighting.zone is :content { count.outside_frame } else { count.anywhere }
+}
+
+fn folders(path: Str) -> List<Str> {
+  var found = List<Str>(), rest = path
+  while rest.cut_last('/') is (folder, some(_)) {
+    found.push(folder)
+    rest = folder
+  }
+
+  found
+}
+
+pub fn Census.is_site_wide(self, sighting: Sighting) -> Bool {
+  fills_site(sighting.zone, @site.sharers(sighting), @site.page_count)
+}
+
+// Whether the page at `path` would share this with the site, or with a section that it's in.
+pub fn Census.is_shared(self, path: Str, sighting: Sighting) -> Bool {
+  if @is_site_wide(sighting) { return true }
+  @site.sharers(sighting) >= min_sharers and folders(path).any(folder => {
+    @sections.get(folder) is some(section)
+      and fills_section(
+        sighting.zone,
+        section.sharers(sighting),
+        section.page_count,
+        @site.page_count,
+      )
+  })
+}
+
+// The more that a block looks like content, the more pages have to have it.
+fn fills_site(zone: Zone, sharers: Int, pages: Int) -> Bool {
+  claim if sharers <= 1 { not result }
+  claim if zone is not :pinned and 2 <= sharers == pages { result }
+
+  is_everywhere = sharers == pages and pages >= 2
+  match zone {
+    :frame => is_everywhere or sharers >= min_sharers
+    :loose => is_everywhere or (sharers >= min_sharers and sharers > pages / 2)
+    :content => is_everywhere or (sharers >= min_sharers and pages - sharers < pages.ceil_div(3))
+    :pinned => false
+  }
+}
+
+// Content is only shared within a large part of the site, such as a language's half. Twenty
+// regional pages may give the same advice, and it's still the substance of each.
+fn fills_section(zone: Zone, sharers: Int, pages: Int, site_pages: Int) -> Bool {
+  claim if sharers <= 2 { not result }
+
+  match zone {
+    :frame | :loose => (sharers == pages and pages >= min_sharers)
+      or (sharers >= min_section_majority and sharers > pages / 2)
+    :content => sharers >= min_section_majority
+      and pages >= site_pages.ceil_div(3)
+      and fills_site(zone, sharers, pages)
+    :pinned => false
+  }
+}
