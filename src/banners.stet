@@ -1,6 +1,6 @@
 // Learns which blocks are shared banners, from how many pages have them.
 import ./blocks { Block, Key }
-import ./census { Census, Entry, Sighting }
+import ./census { Census, Entry }
 import ./pages { Found }
 
 // Sets `is_shared` on the blocks of a build.
@@ -11,20 +11,15 @@ pub fn mark(edit build: [Found]) {
     fingerprint = blocks.fingerprint(found.document.blocks)
     if seen.has(fingerprint) { continue }
     seen.add(fingerprint)
-    entries.push(Entry { path: found.path, sightings: sightings(found.document.blocks) })
+    entries.push(Entry { path: found.path, sightings: census.sightings(found.document.blocks) })
   }
 
   counted = Census.of(entries)
   for edit found in build { mark_page(edit found.document.blocks, found.path, counted) }
 }
 
-fn sightings(all: [Block]) -> List<Sighting> {
-  keys = blocks.keys(all)
-  List.filled_by(all.size, at => Sighting { key: keys[at], zone: all[at].zone })
-}
-
 fn mark_page(edit all: [Block], path: Str, counted: Census) {
-  seen = sightings(all)
+  seen = census.sightings(all)
   for at, edit block in all { block.is_shared = counted.is_shared(path, seen[at]) }
 
   // If that leaves only headings, the section's pages are variants of one text, as a page and its

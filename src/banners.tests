@@ -1,14 +1,4 @@
-import ./builds { Site, dates_after }
-
-// Pages with these paths, each with a sentence of its own and then `more`.
-fn with_text(paths: Str, more: Str) -> Site {
-  paths.words().map(path => ("{path}", "<h1>{path}</h1><p>All about {path}.</p>{more}"))
-}
-
-// The same, with `more` inside the page's <main>.
-fn with_content(paths: Str, more: Str) -> Site {
-  paths.words().map(path => ("{path}", "<main><p>All about {path}.</p>{more}</main>"))
-}
+import ./builds { dates_after, with_content, with_text }
 
 test "a banner may appear, change and go" {
   banners = ["", "<p>Call 811", "<p>Call 812<p>Masks on", ""]

@@ -32,3 +32,13 @@ pub fn dates_after(sites: List<Site>) -> Text {
   for at, site in sites { _ = build(edit book, at + 1, site) }
   dates(book)
 }
+
+// Pages with these paths, each with a sentence of its own and then `more`.
+pub fn with_text(paths: Str, more: Str) -> Site {
+  paths.words().map(path => ("{path}", "<h1>{path}</h1><p>All about {path}.</p>{more}"))
+}
+
+// The same, with `more` inside the page's <main>.
+pub fn with_content(paths: Str, more: Str) -> Site {
+  paths.words().map(path => ("{path}", "<main><p>All about {path}.</p>{more}</main>"))
+}

@@ -1,11 +1,16 @@
 // Counts the pages that have a block, in the whole site and in each section of it, and says how
 // many it takes for the block to be shared. A section is a folder, with all that's below it.
-import ./blocks { Key, Zone }
+import ./blocks { Block, Key, Zone }
 
 const min_sharers = 3
 const min_section_majority = 5
 
 pub data Sighting { key: Key, zone: Zone }
+
+pub fn sightings(all: [Block]) -> List<Sighting> {
+  keys = blocks.keys(all)
+  List.filled_by(all.size, at => Sighting { key: keys[at], zone: all[at].zone })
+}
 
 // What one page has. No key may appear twice.
 pub data Entry { path: Text, sightings: List<Sighting> }

@@ -2,9 +2,10 @@
 import bytes { Bytes }
 import ./banners
 import ./comparisons
+import ./edits { PageEdits, SharedEdits }
 import ./pages { Found, Page }
 
-pub data Ledger { pages: List<Page> = [] }
+pub data Ledger { pages: List<Page> = [], shared_edits: SharedEdits = SharedEdits.new() }
 
 pub Ledger is Bytes { is_saved = true }
 
@@ -29,23 +30,27 @@ pub Event is Shown {
 pub fn Ledger.record(edit self, take build: List<Found>, now: Moment) -> List<Event> {
   banners.mark(edit build)
   sources = @sources(build)
-  for at, edit found in build {
-    earlier = @pages[sources[at] else continue]
-    banners.carry_over(earlier.blocks, edit found.document.blocks)
-  }
-
   var next_pages = List<Page>(), events = List<Event>()
-  var is_replaced = List.filled(@pages.size, false)
-  for at, found in take build {
+  var known = List<(Size, Found)>(), page_edits = List<PageEdits>()
+  for at, each in take build {
+    var found = each
     source = sources[at] else {
       events.push(:added(found.path))
       next_pages.push(Page.first_seen(found, now))
       continue
     }
 
+    banners.carry_over(@pages[source].blocks, edit found.document.blocks)
+    page_edits.push(PageEdits.of(@pages[source], found))
+    known.push((source, found))
+  }
+
+  @shared_edits.review(edit page_edits, now)
+
+  var is_replaced = List.filled(@pages.size, false)
+  for at, (source, found) in take known {
     earlier = @pages[source]
-    banner_keys = banners.shared_keys(earlier.blocks, found.document.blocks)
-    comparison = comparisons.of(earlier.blocks, found.document.blocks, banner_keys)
+    comparison = comparisons.of(earlier.blocks, found.document.blocks, page_edits[at].banner_keys)
     page = earlier.revised(found, comparison, now)
     if earlier.is_missing() { events.push(:returned(page.path)) }
     if page.date != earlier.date { events.push(:changed(page.path)) }

@@ -14,6 +14,7 @@ pub type Page {
   pub readonly title: Text,
   pub readonly blocks: List<Block>,
   pub readonly written: Moment,
+  pub readonly first_read: Moment,  // when this writing of the file was first taken in
   pub readonly date: Moment,
   pub readonly has_changed: Bool = false,  // if not, `date` is only when it was first seen
   pub readonly presence: Presence = :present,
@@ -24,7 +25,7 @@ pub Page is Bytes
 pub fn Page.first_seen(take found: Found, now: Moment) -> Page {
   Found { path, written, document } = take found
   date = if Moment.epoch() + 24h < written <= now { written } else { now }  // Some builds zero it.
-  Page { path, title: document.title, blocks: document.blocks, written, date }
+  Page { path, title: document.title, blocks: document.blocks, written, first_read: now, date }
 }
 
 // `comparison` is between this page's blocks and those that were found.
@@ -35,7 +36,18 @@ pub fn Page.revised(self, take found: Found, comparison: Comparison, now: Moment
   Found { path, written, document } = take found
   date = dating.next_date(@date, comparison, dating.Times { was_written: @written, written, now })
   has_changed = @has_changed or date != @date
-  Page { path, title: document.title, blocks: document.blocks, written, date, has_changed }
+  is_rewritten =
+    written != @written or blocks.fingerprint(document.blocks) != blocks.fingerprint(@blocks)
+  first_read = if is_rewritten { now } else { @first_read }
+  Page {
+    path,
+    title: document.title,
+    blocks: document.blocks,
+    written,
+    first_read,
+    date,
+    has_changed,
+  }
 }
 
 pub fn Page.vanish(edit self, now: Moment) {

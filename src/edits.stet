@@ -1,0 +1,82 @@
+// Tells a change to a banner from one page's own departure from it.
+//
+// Most clinics may be "Open 9 to 5" and most leaflets may say "Not for children under 12", so those
+// look like banners. When one page drops such a block, takes it up or reorders it, and the others
+// stay as they are, it's that page which has changed.
+import bytes { Bytes }
+import diff
+import ./banners
+import ./blocks { Key }
+import ./census { Census, Entry, Sighting }
+import ./pages { Found, Page }
+
+// One page's loss or gain of a shared block. A block that moves among the others is lost and
+// gained.
+pub data Edit { block: Sighting, is_gain: Bool }
+
+fn Edit.sighting(self) -> Sighting {
+  Sighting { ..@block, key: if @is_gain { ~@block.key } else { @block.key } }
+}
+
+// What became of one page's shared blocks.
+pub data PageEdits {
+  path: Text,
+  first_read: Moment,  // the earlier version's
+  banner_keys: Set<Key>,
+  edits: List<Edit>,
+  kept: Set<Key>,
+}
+
+pub fn PageEdits.of(earlier: Page, found: Found) -> PageEdits {
+  banner_keys = banners.shared_keys(earlier.blocks, found.document.blocks)
+  before = census.sightings(earlier.blocks).filter(block => banner_keys.has(block.key))
+  after = census.sightings(found.document.blocks).filter(block => banner_keys.has(block.key))
+  (before_keys, after_keys) = (before.map(block => block.key), after.map(block => block.key))
+  edits = diff.items(before_keys, after_keys).filter_map(change => match change {
+    :same(_, _) => none
+    :removed(at) => Edit { block: before[at], is_gain: false }
+    :added(at) => Edit { block: after[at], is_gain: true }
+  })
+
+  kept = Set.of(before_keys).intersection(Set.of(after_keys))
+  PageEdits { path: found.path, first_read: earlier.first_read, banner_keys, edits, kept }
+}
+
+// The edits that many pages have made together, and when, for the pages that missed them.
+pub type SharedEdits { last_made: Map<Key, Moment> = Map() }
+
+pub SharedEdits is Bytes
+
+pub fn SharedEdits.new() -> SharedEdits { SharedEdits {} }
+
+// Takes out of each page's `banner_keys` the blocks that it has edited by itself.
+pub fn SharedEdits.review(edit self, edit build: [PageEdits], now: Moment) {
+  counted = Census.of(build.map(page => {
+    Entry { path: page.path, sightings: page.edits.map(each => each.sighting()) }
+  }))
+
+  var kept_somewhere = Set<Key>(), made_together = Set<Key>()
+  for page in build { kept_somewhere.add_all(page.kept) }
+
+  for edit page in build {
+    var own_keys = Set<Key>()
+    for change in page.edits {
+      sighting = change.sighting()
+      if counted.is_shared(page.path, sighting) {
+        made_together.add(sighting.key)
+        continue
+      }
+
+      is_catching_up = @last_made.get(sighting.key) is some(time) and time > page.first_read
+      is_own = change.block.zone is not :frame and kept_somewhere.has(change.block.key)
+      if is_own and not is_catching_up { own_keys.add(change.block.key) }
+    }
+
+    // The blocks that stayed are compared too, since a move only shows against them.
+    if not own_keys.is_empty() {
+      page.banner_keys = page.banner_keys.difference(own_keys).difference(page.kept)
+    }
+  }
+
+  for key in made_together { @last_made[key] = now }
+}

@@ -1,0 +1,92 @@
+import ./builds { dates, dates_after, night, with_text }
+import ./documents
+import ./ledger { Ledger }
+import ./pages { Found }
+
+test "a page that drops a common warning, or takes it up, has changed" {
+  warning = "<p>Not for children under 12"
+  all = with_text("a b c d", warning)
+  most = with_text("a b c", warning) + with_text("d", "")
+  expect dates_after([all, most]) == "a=1 b=1 c=1 d=2"
+  expect dates_after([most, all]) == "a=1 b=1 c=1 d=2"
+}
+
+test "a page that goes from one common number to another has changed, even if it tips the majority" {
+  expect dates_after([
+    with_text("a b c", "<p>Open to 5") + with_text("d e", "<p>Open to 6"),
+    with_text("a b", "<p>Open to 5") + with_text("c d e", "<p>Open to 6"),
+  ]) == "a=1 b=1 c=2 d=1 e=1"
+}
+
+test "two common doses that change places on one page are a change" {
+  right = "<h2>Adults</h2><p>2 tablets<h2>Children</h2><p>1 tablet"
+  swapped = "<h2>Adults</h2><p>1 tablet<h2>Children</h2><p>2 tablets"
+  expect dates_after([
+    with_text("a b c d", right),
+    with_text("a b c", right) + with_text("d", swapped),
+  ]) == "a=1 b=1 c=1 d=2"
+}
+
+test "a common sentence that moves under another heading on one page is a change" {
+  right = "<h2>Adults</h2><p>2 tablets<h2>Children</h2><p>Ask a nurse"
+  moved = "<h2>Adults</h2><h2>Children</h2><p>Ask a nurse<p>2 tablets"
+  expect dates_after([
+    with_text("a b c d", right),
+    with_text("a b c", right) + with_text("d", moved),
+  ]) == "a=1 b=1 c=1 d=2"
+}
+
+test "banners may change places on every page" {
+  layouts = ["<p>Call 811<p>Masks on<p>About NAME", "<p>About NAME<p>Masks on<p>Call 811"]
+  expect dates_after(layouts.map(layout => {
+    ["a", "b", "c"].map(path => ("{path}", layout.replace("NAME", path)))
+  })) == "a=1 b=1 c=1"
+}
+
+test "a header may rotate among its messages" {
+  (wash, rest) = ("<header>Wash for 20 seconds", "<header>Sleep 8 hours")
+  expect dates_after([
+    with_text("a b c d", wash) + with_text("e f g", rest),
+    with_text("a b c", wash) + with_text("d e f g", rest),
+  ]) == "a=1 b=1 c=1 d=1 e=1 f=1 g=1"
+}
+
+test "pages that a build left as they were may get the new banner later, one at a time" {
+  var book = Ledger {}
+  paths = ["a", "b", "c", "d", "e"]
+  for rebuilt in [0, 3, 4, 5] {
+    _ = book.record(
+      List.filled_by(paths.size, at => {
+        (path, source) = with_text(paths[at], if at < rebuilt { "Call 812" } else { "Call 811" })[0]
+        Found {
+          path,
+          written: night(if at < rebuilt { rebuilt } else { 0 }),
+          document: documents.parse(source),
+        }
+      }),
+      night(rebuilt) + 5m,
+    )
+  }
+
+  expect dates(book) == "a=0 b=0 c=0 d=0 e=0"
+}
+
+test "a page that has been rebuilt since the others' edit makes it by itself" {
+  expect dates_after([
+    with_text("a b c d e", "<p>Level 1"),
+    with_text("a b c", "<p>Level 2") + with_text("d e", "<p>Level 1"),
+    with_text("a b c d", "<p>Level 2") + with_text("e", "<p>Level 1"),
+  ]) == "a=1 b=1 c=1 d=3 e=1"
+}
+
+test "a banner may change while the site doubles, or while half of it comes back" {
+  expect dates_after([
+    with_text("a", "Call 811") + with_text("z", "Call 811"),
+    with_text("a b c d e", "Call 812"),
+  ]) == "a=1 b=2 c=2 d=2 e=2"
+  expect dates_after([
+    with_text("a b c d e f", "Call 811"),
+    with_text("a b c", "Call 812"),
+    with_text("a b c d e f", "Call 813"),
+  ]) == "a=1 b=1 c=1 d=1 e=1 f=1"
+}
