@@ -1,0 +1,260 @@
+// Finds the dates and times in a block's text, in English and French. It doesn't judge them.
+import time { Date }
+import ./tokens { Tokens }
+
+// A day as it's written, which needn't be in the calendar.
+pub data Day { year: Int?, month: Int, day: Int }
+
+pub fn Day.is_on(self, date: Date) -> Bool {
+  @month == date.month and @day == date.day and (@year is none or @year == Int(date.year))
+}
+
+// What the words just before a time say of it: "generated on" is `built`, "as of" is `updated`, and
+// "until" is `deadline`.
+pub type Label = unlabeled | built | updated | deadline
+
+pub data Mention {
+  start: Size,
+  end: Size,
+  days: List<Day>,  // two for 01/02/2027, and none for a time of day or a duration alone
+  has_seconds: Bool,
+  label: Label,
+}
+
+// A time that was read, and the position of the token after it.
+data Match { next: Int, days: List<Day> = [], has_seconds: Bool = false }
+
+pub fn find(text: Str) -> List<Mention> {
+  var mentions = List<Mention>()
+  if not text.bytes.any(byte => byte.is_digit()) { return mentions }
+
+  words = Tokens.of(text)
+  var at = 0
+  while at < words.size() {
+    label = label_before(words, at)
+    found = time_at(words, at, label) else {
+      at += 1
+      continue
+    }
+
+    Match { next, days, has_seconds } = take found
+    mentions.push(Mention {
+      start: words.start(at),
+      end: words.end(next - 1),
+      days,
+      has_seconds,
+      label,
+    })
+
+    at = next
+  }
+
+  mentions
+}
+
+fn label_before(words: Tokens, at: Int) -> Label {
+  var before = at - 1
+  while before > at - 4 and is_filler(words.word(before)) { before -= 1 }
+  if words.word(before) == "of" and words.word(before - 1) == "as" { return :updated }
+  label_of(words.word(before))
+}
+
+table is_filler(word: Str) -> Bool {
+  ":" or "(" or "on" or "at" or "date" or "time" or "le" or "à" or "au" or "'" => true
+  else => false
+}
+
+table label_of(word: Str) -> Label {
+  "generated" or "regenerated" or "built" or "rebuilt" or "build" or "rendered" => :built
+  "compiled" or "exported" or "deployed" or "timestamp" or "généré" or "générée" => :built
+  "updated" or "update" or "modified" or "published" or "refreshed" or "printed" => :updated
+  "jour" or "modifié" or "modifiée" or "modification" or "publié" or "publiée" => :updated
+  "until" or "till" or "through" or "before" or "by" or "due" or "expires" => :deadline
+  "jusqu" or "jusqu’au" or "avant" => :deadline
+  else                             => :unlabeled
+}
+
+fn time_at(words: Tokens, at: Int, label: Label) -> Match? {
+  if date_at(words, at) is some(date) { return with_time_of_day(words, date, label) }
+  if clock_at(words, at) is some(clock) {
+    date = date_at(words, words.skip(clock.next, [",", "on", "le"])) else return clock
+    return with_duration(words, Match { ..date, has_seconds: clock.has_seconds })
+  }
+
+  if label is :built { duration_at(words, at) } else { none }
+}
+
+fn with_time_of_day(words: Tokens, date: Match, label: Label) -> Match {
+  at = words.skip(words.skip(date.next, [","]), ["t", "at", "à", "-", "@"])
+  clock = clock_at(words, at)
+    else return if label is :built { with_duration(words, date) } else { date }
+
+  // Opening hours aren't part of the date before them.
+  is_range = words.word(clock.next) is "-" | "–" | "to" | "until" | "à"
+  if is_range and words.number(clock.next + 1, 1, 2) is not none { return date }
+
+  // The command date(1) puts the year last.
+  has_year = date.days.all(day => day.year is none) and words.number(clock.next, 4, 4) is not none
+  days = date.days.map(day => if has_year {
+    Day { ..day, year: words.number(clock.next, 4, 4) }
+  } else {
+    day
+  })
+
+  next = if has_year { clock.next + 1 } else { clock.next }
+  with_duration(words, Match { next, days, has_seconds: clock.has_seconds })
+}
+
+fn with_duration(words: Tokens, found: Match) -> Match {
+  Match { ..found, next: duration_at(words, found.next)?.next else found.next }
+}
+
+// "in 0.042 s"
+fn duration_at(words: Tokens, at: Int) -> Match? {
+  if words.word(at) is not "in" | "en" or words.number(at + 1, 1, 9) is none { return none }
+  unit = skip_fraction(words, at + 2)
+  is_short = words.word(unit) is "ms" | "s" | "sec" | "seconds" | "milliseconds" | "secondes"
+  if is_short { Match { next: unit + 1 } } else { none }
+}
+
+fn skip_fraction(words: Tokens, at: Int) -> Int {
+  is_fraction = words.word(at) == "." and words.number(at + 1, 1, 9) is not none
+  if is_fraction and words.end(at) == words.start(at + 1) { at + 2 } else { at }
+}
+
+// "2:03", "2 h 03", "2:03 p.m. EST" or "02:03:11.5-05:00"
+fn clock_at(words: Tokens, at: Int) -> Match? {
+  if (try words.number(at, 1, 2)) > 23 or words.word(at + 1) is not ":" | "h" { return none }
+  if (try words.number(at + 2, 2, 2)) > 59 { return none }
+
+  has_seconds = words.word(at + 3) == ":" and words.number(at + 4, 2, 2) is not none
+  var next = if has_seconds { skip_fraction(words, at + 5) } else { at + 3 }
+  if words.word(next) is "a" | "p" and words.word(next + 1) == "." and words.word(next + 2) == "m" {
+    next = words.skip(next + 3, ["."])
+  }
+
+  next = words.skip(words.skip(next, ["am", "pm"]), zone_names)
+  if words.word(next) == "+" or (words.word(next) == "-" and has_seconds) {
+    if words.number(next + 1, 4, 4) is not none {
+      next += 2
+    } else if words.number(next + 1, 2, 2) is not none
+        and words.word(next + 2) == ":"
+        and words.word(next + 3) is "00" | "30" | "45"
+        and words.word(next + 4) != ":" {
+      next += 4
+    }
+  }
+
+  Match { next, has_seconds }
+}
+
+const zone_names: [Str] = [
+  "z", "utc", "gmt", "bst", "cet", "cest", "nst", "ndt", "ast", "adt", "est", "edt", "et", "cst",
+  "cdt", "mst", "mdt", "pst", "pdt", "pt", "hne", "hae",
+]
+
+fn date_at(words: Tokens, at: Int) -> Match? {
+  start = if is_weekday(words.word(at)) { words.skip(words.skip(at + 1, ["."]), [","]) } else { at }
+  numeric_date_at(words, start)
+    else month_first_at(words, start)
+    else day_first_at(words, start)
+    else packed_date_at(words, start)
+}
+
+// "2027-01-09", "09/01/2027" or "1/9/27"
+fn numeric_date_at(words: Tokens, at: Int) -> Match? {
+  if words.word(at + 1) is not "-" | "/" | "." or words.word(at + 3) != words.word(at + 1) {
+    return none
+  }
+
+  middle = try words.number(at + 2, 1, 2)
+  if words.number(at, 4, 4) is some(year) {
+    return Match {
+      next: at + 5,
+      days: [Day { year, month: middle, day: try words.number(at + 4, 1, 2) }],
+    }
+  }
+
+  first = try words.number(at, 1, 2)
+  year = words.number(at + 4, 4, 4) else (2000 + try words.number(at + 4, 2, 2))
+  Match {
+    next: at + 5,
+    days: [Day { year, month: middle, day: first }, Day { year, month: first, day: middle }],
+  }
+}
+
+// "January 9th, 2027" or "Jan. 9"
+fn month_first_at(words: Tokens, at: Int) -> Match? {
+  month = try month_number(words.word(at))
+  day_at = words.skip(at + 1, ["."])
+  day = try words.number(day_at, 1, 2)
+  with_year(words, words.skip(day_at + 1, ordinal_endings), month, day)
+}
+
+// "9 January 2027", "09-Jan-2027" or "1er janvier"
+fn day_first_at(words: Tokens, at: Int) -> Match? {
+  day = try words.number(at, 1, 2)
+  month_at = words.skip(words.skip(at + 1, ordinal_endings), ["of", "-"])
+  with_year(words, month_at + 1, try month_number(words.word(month_at)), day)
+}
+
+const ordinal_endings: [Str] = ["st", "nd", "rd", "th", "er"]
+
+// Only a number that could be a year is taken for one, since a count may follow a date.
+fn with_year(words: Tokens, at: Int, month: Int, day: Int) -> Match {
+  year_at = words.skip(at, [",", "-", "."])
+  if words.number(year_at, 4, 4) is some(year) and 1900 <= year <= 2199 {
+    return Match { next: year_at + 1, days: [Day { year, month, day }] }
+  }
+
+  Match { next: at, days: [Day { year: none, month, day }] }
+}
+
+// "20270109", "20270109T020311Z", "20270109020311", or seconds or milliseconds since 1970
+fn packed_date_at(words: Tokens, at: Int) -> Match? {
+  number = try words.number(at, 8, 14)
+  match words.word(at).size {
+    8 if words.word(at + 1) is "t" | "-" and words.number(at + 2, 6, 6) is not none => Match {
+      next: words.skip(at + 3, ["z"]),
+      days: [unpack(number)],
+      has_seconds: true,
+    }
+    8 => Match { next: at + 1, days: [unpack(number)] }
+    10 => Match { next: at + 1, days: [day_of(Moment.from_seconds(number))] }
+    13 => Match { next: at + 1, days: [day_of(Moment.from_ms(number))] }
+    14 => Match { next: at + 1, days: [unpack(number / 1_000_000)], has_seconds: true }
+    else => none
+  }
+}
+
+fn unpack(number: Int) -> Day {
+  Day { year: number / 10_000, month: number / 100 % 100, day: number % 100 }
+}
+
+fn day_of(moment: Moment) -> Day {
+  date = time.date(moment)
+  Day { year: date.year, month: date.month, day: date.day }
+}
+
+table month_number(word: Str) -> Int? {
+  "january" or "jan" or "janvier" or "janv"  => 1
+  "february" or "feb" or "février" or "févr" => 2
+  "march" or "mar" or "mars"                 => 3
+  "april" or "apr" or "avril" or "avr"       => 4
+  "may" or "mai"                             => 5
+  "june" or "jun" or "juin"                  => 6
+  "july" or "jul" or "juillet" or "juil"     => 7
+  "august" or "aug" or "août"                => 8
+  "september" or "sep" or "sept" or "septembre" => 9
+  "october" or "oct" or "octobre"            => 10
+  "november" or "nov" or "novembre"          => 11
+  "december" or "dec" or "décembre" or "déc" => 12
+  else                                       => none
+}
+
+table is_weekday(word: Str) -> Bool {
+  "monday" or "tuesday" or "wednesday" or "thursday" or "friday" or "saturday" or "sunday" => true
+  "mon" or "tue" or "wed" or "thu" or "fri" or "sat" or "sun" => true
+  "lundi" or "mardi" or "mercredi" or "jeudi" or "vendredi" or "samedi" or "dimanche" => true
+  else => false
+}

@@ -1,0 +1,49 @@
+// Splits text into numbers, words and marks, for finding the times in it.
+
+// `text` is in lower case, as far as ASCII goes, and `start..end` is where it was.
+data Token { text: Text, start: Size, end: Size }
+
+pub type Tokens { all: List<Token> }
+
+type Kind = digit | letter | space | mark
+
+fn kind_of(byte: u8) -> Kind {
+  if byte.is_digit() { return :digit }
+  if byte.is_letter() or byte >= 128 { return :letter }
+  if byte.is_space() { :space } else { :mark }
+}
+
+pub fn Tokens.of(text: Str) -> Tokens {
+  var all = List<Token>(), start: Size = 0
+  while start < text.size {
+    kind = kind_of(text[start])
+    var end = start + 1
+    while kind is not :mark and end < text.size and kind_of(text[end]) == kind { end += 1 }
+    if kind is not :space {
+      all.push(Token { text: text[start..end].lower_ascii(), start, end })
+    }
+
+    start = end
+  }
+
+  Tokens { all }
+}
+
+pub fn Tokens.size(self) -> Size { @all.size }
+pub fn Tokens.start(self, at: Int) -> Size { @all[at].start }
+pub fn Tokens.end(self, at: Int) -> Size { @all[at].end }
+
+// Is empty before the first token and after the last, so that a pattern can look ahead freely.
+pub fn Tokens.word(self, at: Int) -> Str {
+  if 0 <= at < @all.size { @all[at].text } else { "" }
+}
+
+pub fn Tokens.number(self, at: Int, min_digits: Int, max_digits: Int) -> Int? {
+  word = @word(at)
+  if min_digits <= word.size <= max_digits and word[0].is_digit() { word.to_int() } else { none }
+}
+
+// Returns the position after the token at `at` if it's one of `words`, and otherwise `at`.
+pub fn Tokens.skip(self, at: Int, words: [Str]) -> Int {
+  if words.has(@word(at)) { at + 1 } else { at }
+}
