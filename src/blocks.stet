@@ -13,6 +13,19 @@ pub data Block {
   zone: Zone = :loose,
   is_heading: Bool = false,
   is_shared: Bool = false,  // many pages have it, or had it
+  stampless: Text? = none,  // if it has build stamps, its text with those masked
+  suspect: Suspect? = none,
+}
+
+// A time that's the build's today, but may be the page's own.
+pub data Suspect {
+  shape: Text,  // the block's text, with this time masked too
+  days_followed: Int = 0,
+  since: Moment,
+}
+
+pub fn Block.wording(self) -> Str {
+  if @stampless is some(wording) { wording } else { @text }
 }
 
 // A hash by which a block is known on other pages.
@@ -22,15 +35,15 @@ pub type Key = u64
 pub fn keys(all: [Block]) -> List<Key> {
   var repeats = Map<Key, Int>()
   all.map(block => {
-    hash = xxh.xxh64(block.text, if block.is_heading { 1 } else { 0 })
+    hash = xxh.xxh64(block.wording(), if block.is_heading { 1 } else { 0 })
     repeats.increment(hash)
     hash +% u64(repeats[hash])
   })
 }
 
-// Equal for two pages with the same text.
+// Equal for two pages with the same text, apart from their stamps.
 pub fn fingerprint(all: [Block]) -> Key {
   var hash: Key = 0
-  for block in all { hash = xxh.xxh64(block.text, hash) }
+  for block in all { hash = xxh.xxh64(block.wording(), hash) }
   hash
 }

@@ -9,6 +9,10 @@ pub fn of(earlier: [Block], later: [Block], banner_keys: Set<Key>) -> Comparison
 fn passages(all: [Block], banner_keys: Set<Key>) -> List<Passage> {
   keys = blocks.keys(all)
   List.filled_by(all.size, at => {
-    Passage { text: all[at].text, wording: all[at].text, is_own: not banner_keys.has(keys[at]) }
+    Passage {
+      text: all[at].text,
+      wording: all[at].wording(),
+      is_own: not banner_keys.has(keys[at]),
+    }
   })
 }

@@ -4,6 +4,7 @@ import ./banners
 import ./comparisons
 import ./edits { PageEdits, SharedEdits }
 import ./pages { Found, Page }
+import ./stamps
 
 pub data Ledger { pages: List<Page> = [], shared_edits: SharedEdits = SharedEdits.new() }
 
@@ -28,6 +29,7 @@ pub Event is Shown {
 }
 
 pub fn Ledger.record(edit self, take build: List<Found>, now: Moment) -> List<Event> {
+  stamps.mark(edit build)
   banners.mark(edit build)
   sources = @sources(build)
   var next_pages = List<Page>(), events = List<Event>()
@@ -40,6 +42,7 @@ pub fn Ledger.record(edit self, take build: List<Found>, now: Moment) -> List<Ev
       continue
     }
 
+    stamps.carry_over(@pages[source].blocks, edit found.document.blocks, found.written)
     banners.carry_over(@pages[source].blocks, edit found.document.blocks)
     page_edits.push(PageEdits.of(@pages[source], found))
     known.push((source, found))

@@ -9,6 +9,8 @@ pub fn Day.is_on(self, date: Date) -> Bool {
   @month == date.month and @day == date.day and (@year is none or @year == Int(date.year))
 }
 
+pub fn Day.date(self) -> Date? { Date.of(try @year, @month, @day) }
+
 // What the words just before a time say of it: "generated on" is `built`, "as of" is `updated`, and
 // "until" is `deadline`.
 pub type Label = unlabeled | built | updated | deadline

@@ -1,0 +1,160 @@
+// Learns which times in a page merely carry the build's time.
+//
+// A date can only be a stamp if it's the day of the build. It is one if it's labeled as one or
+// given to the second. Otherwise it's a suspect, which has to be on many pages, or to keep
+// following the build on its own page. Only the time is masked, so a number beside it still counts.
+import time { Date }
+import ./blocks { Block, Suspect }
+import ./census { Census, Entry }
+import ./pages { Found }
+import ./times { Mention }
+
+const mask = "\u{fffc}"
+
+// A page's time zone isn't known, and a build may take a while to write the page after stamping it.
+const clock_behind = 14h
+const clock_ahead = 14h
+
+// A suspect that's on one page is a stamp once it has changed with the build on this many days
+// running.
+const days_to_learn = 2
+
+type Verdict = own | suspect | stamp
+
+pub fn mark(edit build: [Found]) {
+  mentions = build.map(found => found.document.blocks.map(block => times.find(block.text)))
+  site_days = days_most_pages_give(mentions)
+  for page_at, edit found in build {
+    days = build_days(found.written, site_days)
+    for at, edit block in found.document.blocks {
+      if block.zone is not :pinned {
+        mark_block(edit block, mentions[page_at][at], days, found.written)
+      }
+    }
+  }
+
+  mask_shared_suspects(edit build)
+}
+
+fn is_self_evident(mention: Mention) -> Bool {
+  mention.label is :built | :updated or mention.has_seconds
+}
+
+// A copy or a reproducible build may have file times that say nothing, so the pages are asked too.
+fn days_most_pages_give(mentions: [List<List<Mention>>]) -> List<Date> {
+  var counts = Map<Date, Int>()
+  for page in mentions {
+    var given = Set<Date>()
+    for block in page {
+      for mention in block {
+        if is_self_evident(mention) { given.extend(mention.days.filter_map(day => day.date())) }
+      }
+    }
+
+    for date in given { counts.increment(date) }
+  }
+
+  counts.filter_map((date, count) => if count >= 2 and count > mentions.size / 2 {
+    date
+  } else {
+    none
+  })
+}
+
+fn build_days(written: Moment, site_days: [Date]) -> List<Date> {
+  [written - clock_behind, written, written + clock_ahead].map(moment => time.date(moment))
+    + site_days
+}
+
+fn judge(mention: Mention, days: [Date]) -> Verdict {
+  if mention.label is :deadline { return :own }
+  if mention.days.is_empty() {
+    if mention.label is not :unlabeled and mention.has_seconds { return :stamp }
+    return if mention.label is :built { :suspect } else { :own }
+  }
+
+  if not mention.days.any(day => days.any(date => day.is_on(date))) { return :own }
+  if is_self_evident(mention) { :stamp } else { :suspect }
+}
+
+fn mark_block(edit block: Block, mentions: [Mention], days: [Date], written: Moment) {
+  stamps = mentions.filter(mention => judge(mention, days) is :stamp)
+  if not stamps.is_empty() { block.stampless = masked(block.text, stamps) }
+
+  with_suspects = mentions.filter(mention => judge(mention, days) is not :own)
+  if with_suspects.size > stamps.size {
+    block.suspect = Suspect { shape: masked(block.text, with_suspects), since: written }
+  }
+}
+
+fn masked(text: Str, mentions: [Mention]) -> Text {
+  var rest = "", done: Size = 0
+  for mention in mentions {
+    rest.add("{text[done..mention.start]}{mask}")
+    done = mention.end
+  }
+
+  rest + text[done..]
+}
+
+fn mask_shared_suspects(edit build: [Found]) {
+  entries = build.map(found => {
+    suspects = found.document.blocks.filter_map(block => {
+      Block { text: (try block.suspect).shape, zone: block.zone }
+    })
+
+    Entry { path: found.path, sightings: census.sightings(suspects) }
+  })
+
+  counted = Census.of(entries)
+  for at, edit found in build {
+    var passed = 0
+    for edit block in found.document.blocks {
+      if block.suspect is none { continue }
+      if counted.is_shared(found.path, entries[at].sightings[passed]) {
+        block.stampless = block.suspect.take()?.shape
+      }
+
+      passed += 1
+    }
+  }
+}
+
+// Passes on what has been learned of a page's stamps to its next version, which was `written` then.
+pub fn carry_over(earlier: [Block], edit later: [Block], written: Moment) {
+  var settled = Map<Text, Text?>(), suspects = Map<Text, (Text, Suspect)>()
+  for block in earlier {
+    if block.suspect is some(suspect) { suspects[suspect.shape] = (block.text, suspect) }
+    if block.suspect?.days_followed != days_to_learn { settled[block.text] = block.stampless }
+  }
+
+  for edit block in later {
+    if block.zone is :pinned { continue }
+
+    // Text that hasn't changed is read as it was. A page from a cache has an older build's stamp,
+    // which is still a stamp, and a clinic's date doesn't become one when its day comes.
+    if settled.get(block.text) is some(stampless) { block.stampless = stampless }
+
+    (earlier_text, suspect) = suspects.get((block.suspect else continue).shape) else continue
+    followed = follow(suspect, has_changed: block.text != earlier_text, written)
+    if followed.days_followed >= days_to_learn { block.stampless = followed.shape }
+    block.suspect = followed
+  }
+}
+
+fn follow(suspect: Suspect, has_changed: Bool, written: Moment) -> Suspect {
+  waited = written - suspect.since
+  if has_changed and waited >= 12h {
+    return Suspect {
+      ..suspect,
+      days_followed: min(suspect.days_followed + 1, days_to_learn),
+      since: written,
+    }
+  }
+
+  if not has_changed and waited >= 36h {
+    Suspect { shape: suspect.shape, since: written }
+  } else {
+    suspect
+  }
+}
