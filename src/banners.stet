@@ -3,8 +3,8 @@ import ./blocks { Block, Key }
 import ./census { Census, Entry }
 import ./pages { Found }
 
-// Sets `is_shared` on the blocks of a build.
-pub fn mark(edit build: [Found]) {
+// Sets `is_shared` on the blocks of a build, and returns the count that it went by.
+pub fn mark(edit build: [Found]) -> Census {
   var entries = List<Entry>(), seen = Set<Key>()
   for found in build {
     // A page that's published at several paths counts once, or all its text would look shared.
@@ -16,6 +16,7 @@ pub fn mark(edit build: [Found]) {
 
   counted = Census.of(entries)
   for edit found in build { mark_page(edit found.document.blocks, found.path, counted) }
+  counted
 }
 
 fn mark_page(edit all: [Block], path: Str, counted: Census) {

@@ -52,6 +52,7 @@ fn Scope.sharers(self, sighting: Sighting) -> Int {
   if sighting.zone is :content { count.outside_frame } else { count.anywhere }
 }
 
+// Innermost first.
 fn folders(path: Str) -> List<Str> {
   var found = List<Str>(), rest = path
   while rest.cut_last('/') is (folder, some(_)) {
@@ -78,6 +79,13 @@ pub fn Census.is_shared(self, path: Str, sighting: Sighting) -> Bool {
         @site.page_count,
       )
   })
+}
+
+// Whether most of the pages in the innermost section around `path` have this.
+pub fn Census.is_usual_near(self, path: Str, sighting: Sighting) -> Bool {
+  innermost = folders(path).first_where(folder => @sections.has(folder))
+  scope = if innermost is some(folder) { @sections[folder] } else { @site }
+  scope.sharers(sighting) > scope.page_count / 2
 }
 
 // The more that a block looks like content, the more pages have to have it.

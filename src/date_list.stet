@@ -21,10 +21,12 @@ pub fn render(all: [Page], local: Zone) -> Text {
   "[\n{lines.join(",\n")}\n]\n"
 }
 
+// The latest page at each path.
 pub fn by_path(all: [Page]) -> List<read Page> {
   var listed = List<read Page>()
   for page in all { listed.push(page) }
   listed.sort_by(page => page.path[..])
+  listed.dedup_by(page => page.path[..])
   listed
 }
 

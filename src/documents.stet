@@ -7,11 +7,17 @@ import ./elements { Context }
 
 pub data Document { title: Text, blocks: List<Block> }
 
+// A page that only redirects has no blocks.
 pub fn parse(source: [u8]) -> Document {
   text = mime.decode_web_page_lossy(source, "text/html")
   var reader = Reader {}
   for token in html.tokenizer(text) {
     match token {
+      :start(tag)
+        if elements.is_redirect(tag) and not reader.is_inside("noscript") => return Document {
+          title: "",
+          blocks: [],
+        }
       :start(tag) => reader.start(tag)
       :end(name) => reader.end(name)
       :text(words) => reader.add(words)
@@ -36,6 +42,8 @@ type Reader {
 
 fn Reader.context(self) -> Context { @open.last()?.context else Context {} }
 
+fn Reader.is_inside(self, name: Str) -> Bool { (@open_counts.get(name) else 0) > 0 }
+
 fn Reader.start(edit self, tag: Tag) {
   while @open.last() is some(last) and elements.ends_open_element(tag.name, last.name) { @close() }
   if elements.starts_block(tag.name) or tag.name == "br" { @end_block() }
@@ -57,7 +65,7 @@ fn Reader.end(edit self, name: Str) {
 fn Reader.close(edit self) {
   name = copy (@open.last()?.name else panic("an element is open"))
   @add(elements.closing_text(name))
-  if name == "title" and @title.is_empty() and (@open_counts.get("svg") else 0) == 0 {
+  if name == "title" and @title.is_empty() and not @is_inside("svg") {
     @title = tidy(replace(edit @line, ""))
   }
 

@@ -27,16 +27,23 @@ pub data PageEdits {
   kept: Set<Key>,
 }
 
-pub fn PageEdits.of(earlier: Page, found: Found) -> PageEdits {
+pub fn PageEdits.of(earlier: Page, found: Found, counted: Census) -> PageEdits {
   banner_keys = banners.shared_keys(earlier.blocks, found.document.blocks)
   before = census.sightings(earlier.blocks).filter(block => banner_keys.has(block.key))
   after = census.sightings(found.document.blocks).filter(block => banner_keys.has(block.key))
   (before_keys, after_keys) = (before.map(block => block.key), after.map(block => block.key))
-  edits = diff.items(before_keys, after_keys).filter_map(change => match change {
+  var edits = diff.items(before_keys, after_keys).filter_map(change => match change {
     :same(_, _) => none
     :removed(at) => Edit { block: before[at], is_gain: false }
     :added(at) => Edit { block: after[at], is_gain: true }
   })
+
+  // A page that has moved leaves its old section's banners behind, and gets its new section's.
+  if found.path != earlier.path {
+    edits.retain(change => {
+      counted.is_usual_near(if change.is_gain { earlier.path } else { found.path }, change.block)
+    })
+  }
 
   kept = Set.of(before_keys).intersection(Set.of(after_keys))
   PageEdits { path: found.path, first_read: earlier.first_read, banner_keys, edits, kept }

@@ -73,6 +73,15 @@ fn is_notice(tag: Tag) -> Bool {
   tag.name == "aside" or has_label(tag, label => label is "alert" | "notice")
 }
 
+// Generators leave such a page at the path that a page has moved from.
+pub fn is_redirect(tag: Tag) -> Bool {
+  tag.name == "meta"
+    and tag.get("http-equiv")?.lower_ascii() == "refresh"
+    and tag.get("content")?.lower_ascii() is some(content)
+    and content.starts_with("0")
+    and content.contains("url")
+}
+
 fn holds_no_prose(name: Str) -> Bool { name is "script" | "style" | "template" }
 fn is_heading(name: Str) -> Bool { name is "h1" | "h2" | "h3" | "h4" | "h5" | "h6" }
 

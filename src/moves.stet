@@ -1,0 +1,144 @@
+// Finds each page's earlier version, which may have been at another path.
+import xxh
+import ./blocks { Block, Key }
+import ./pages { Found, Page }
+
+// A phrase that this many vanished pages have doesn't help to tell them apart.
+const common_phrase_pages = 50
+
+// The position in the ledger of each found page's earlier version, or none if it's new.
+pub type Sources = List<Size?>
+
+pub fn trace(known: [Page], build: [Found]) -> Sources {
+  at_path = versions_by_path(known)
+  var tracing = Tracing {
+    sources: List.filled(build.size, none),
+    is_taken: List.filled(known.size, false),
+  }
+
+  for at, found in build {
+    candidates = at_path.get(found.path) else continue
+    stayed =
+      candidates.first_where(source => is_same_page(known[source].blocks, found.document.blocks))
+    if stayed is some(source) { tracing.link(at, source) }
+  }
+
+  if tracing.sources.any(source => source is none) {
+    tracing.link_copies(known, build, at_path)
+    tracing.link_similar(known, build, at_path)
+  }
+
+  // What's left at a known path has been rewritten.
+  for at, found in build {
+    source = at_path.get(found.path)?.first() else continue
+    if tracing.sources[at] is none and not tracing.is_taken[source] { tracing.link(at, source) }
+  }
+
+  tracing.sources
+}
+
+// A path may also have had other pages, which are missing now. The latest is first.
+fn versions_by_path(known: [Page]) -> Map<Text, List<Size>> {
+  var at_path = Map<Text, List<Size>>()
+  for at, page in known { at_path.get_or_insert(page.path, []).push(at) }
+  at_path
+}
+
+type Tracing { sources: Sources, is_taken: List<Bool> }
+
+fn Tracing.link(edit self, at: Int, source: Size) {
+  @sources[at] = source
+  @is_taken[source] = true
+}
+
+// Readers of a path that's in use see its text change, unless a page has just moved there. If a
+// copy or a page from long ago could take its place, a change could set its date back.
+fn Tracing.may_link(self, known: [Page], source: Size, holders: [Size]) -> Bool {
+  is_in_use = holders.any(holder => not known[holder].is_missing())
+  not is_in_use or not (known[source].is_missing() or @is_taken[source])
+}
+
+// A page's own text may be at a new path word for word, even while it's still at the old one.
+fn Tracing.link_copies(edit self, known: [Page], build: [Found], at_path: Map<Text, List<Size>>) {
+  var by_text = Map<Key, List<Size>>()
+  for source, page in known {
+    by_text.get_or_insert(own_fingerprint(page.blocks) else continue, []).push(source)
+  }
+
+  for at, found in build {
+    if @sources[at] is not none { continue }
+    twins = by_text.get(own_fingerprint(found.document.blocks) else continue) else continue
+    source = twins.first_where(twin => not @is_taken[twin]) else twins[0]
+    if @may_link(known, source, at_path.get(found.path) else []) { @link(at, source) }
+  }
+}
+
+// The closest pairs are linked first, so that a page isn't taken by one that only has its template.
+fn Tracing.link_similar(edit self, known: [Page], build: [Found], at_path: Map<Text, List<Size>>) {
+  var holders = Map<Key, List<Size>>(), sizes = List.filled(known.size, 0)
+  for source, page in known {
+    if @is_taken[source] { continue }
+    own = phrases(page.blocks, with_numbers: true)
+    sizes[source] = own.size
+    for phrase in own { holders.get_or_insert(phrase, []).push(source) }
+  }
+
+  var pairs = List<(F64, Size, Size)>()
+  for at, found in build {
+    if @sources[at] is not none { continue }
+    own = phrases(found.document.blocks, with_numbers: true)
+    var in_common = Map<Size, Int>()
+    for phrase in own {
+      sources = holders.get(phrase) else continue
+      if sources.size < common_phrase_pages {
+        for source in sources { in_common.increment(source) }
+      }
+    }
+
+    for source, count in in_common {
+      score = likeness(count, own.size, sizes[source])
+      if score >= 0.5 { pairs.push((score, at, source)) }
+    }
+  }
+
+  pairs.sort_by(pair => -pair.0)
+  for (_, at, source) in pairs {
+    if @sources[at] is not none or @is_taken[source] { continue }
+    if @may_link(known, source, at_path.get(build[at].path) else []) { @link(at, source) }
+  }
+}
+
+// Numbers are left out, so that a page whose numbers change is never taken for a different page.
+fn is_same_page(earlier: [Block], later: [Block]) -> Bool {
+  if own_fingerprint(earlier) == own_fingerprint(later) { return true }
+  (before, after) = (phrases(earlier, with_numbers: false), phrases(later, with_numbers: false))
+  likeness(before.count(phrase => after.has(phrase)), before.size, after.size) >= 0.5
+}
+
+// From 0 for nothing in common, to 1 for everything.
+fn likeness(in_common: Int, first_size: Int, second_size: Int) -> F64 {
+  if in_common == 0 { 0.0 } else { 2.0 * F64(in_common) / F64(first_size + second_size) }
+}
+
+// Is none for a page with no text of its own, which can't be told from any other such page.
+fn own_fingerprint(all: [Block]) -> Key? {
+  own = all.filter(block => not block.is_shared)
+  if own.is_empty() { none } else { blocks.fingerprint(own) }
+}
+
+// Hashes each word of the page's own text, with the word before it in its block.
+fn phrases(all: [Block], with_numbers: Bool) -> Set<Key> {
+  var found = Set<Key>()
+  for block in all {
+    if block.is_shared { continue }
+    var previous: Key = 0
+    for word in block.wording().words() {
+      is_left_out = not with_numbers and word.bytes.any(byte => byte.is_digit())
+      spelling = if is_left_out { "#" } else { word }
+      found.add(xxh.xxh64(spelling, previous))
+      previous = xxh.xxh64(spelling)
+    }
+  }
+
+  found
+}

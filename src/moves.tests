@@ -1,0 +1,73 @@
+import ./builds { build, dates, dates_after }
+import ./documents
+import ./ledger { Ledger }
+
+const flu = "<h1>Flu</h1><p>Get a shot every fall.<p>Stay home for 5 days if you're sick."
+const ticks = "<h1>Ticks</h1><p>Remove one with tweezers within 24 hours."
+
+test "a page that moves keeps its date, even if the banner changes that night" {
+  var book = Ledger {}
+  _ = build(edit book, 1, [("a", "{flu}<p>Call 811"), ("b", "{ticks}<p>Call 811")])
+  expect build(edit book, 2, [("x/c", "{flu}<p>Call 812"), ("x/d", "{ticks}<p>Call 812")])
+    == [:moved("a", "x/c"), :moved("b", "x/d")]
+  expect dates(book) == "x/c=1 x/d=1" and book.pages.size == 2
+}
+
+test "a page that moves and changes is dated by the change" {
+  var book = Ledger {}
+  _ = build(edit book, 1, [("a", flu), ("b", ticks)])
+  expect build(edit book, 2, [("b", ticks), ("c", flu.replace("5", "7"))])
+    == [:moved("a", "c"), :changed("c")]
+  expect dates(book) == "b=1 c=2"
+}
+
+test "a page may come back at another path, or be copied before its old path is removed" {
+  expect dates_after([[("a", flu)], [], [("b", flu)]]) == "b=1"
+  expect dates_after([[("a", flu)], [("a", flu), ("b", flu)], [("b", flu)]]) == "b=1"
+}
+
+test "a page may leave a note at its old path, or change places with another" {
+  expect dates_after([[("a", flu)], [("a", "This page has moved."), ("b", flu)]]) == "a=2 b=1"
+  expect dates_after([[("a", flu)], [("a", flu), ("b", ticks)], [("a", ticks), ("b", flu)]])
+    == "a=2 b=1"
+}
+
+test "a page that redirects has vanished" {
+  redirect = "<meta http-equiv=Refresh content='0; URL=b'><p>Redirecting"
+  expect documents.parse(redirect).blocks.is_empty()
+  expect not documents.parse("<meta http-equiv=refresh content=300><p>Waits").blocks.is_empty()
+}
+
+test "pages that only exchange their numbers have changed, and haven't moved" {
+  expect dates_after([[("a", "5 mg"), ("b", "10 mg")], [("a", "10 mg"), ("b", "5 mg")]])
+    == "a=2 b=2"
+  expect dates_after([[("a", "5 mg"), ("b", "10 mg")], [("a", "10 mg")]]) == "a=2"
+}
+
+test "a path that's given another page's text, or a long-gone page's, has changed" {
+  expect dates_after([[("a", flu), ("b", ticks)], [("a", flu), ("b", flu)]]) == "a=1 b=2"
+  expect dates_after([[("a", flu), ("b", ticks)], [("b", ticks)], [("b", flu)]]) == "b=3"
+}
+
+test "a vanished page keeps its date though a similar page, or one that moved, took its place" {
+  similar = flu.replace("Flu", "Colds")
+  expect dates_after([[("a", flu)], [("b", similar)], [("a", flu), ("b", similar)]]) == "a=1 b=2"
+  expect dates_after([[("a", flu), ("b", ticks)], [("a", ticks)], [("a", ticks), ("c", flu)]])
+    == "a=1 c=1"
+}
+
+test "a page that moves to another section gets its banner without changing" {
+  sections = builds.with_text("x/a x/b x/c", "<p>For parents")
+    + builds.with_text("y/a y/b y/c", "<p>For seniors")
+  dated = dates_after([
+    sections + [("x/flu", "{flu}<p>For parents")],
+    sections + [("y/flu", "{flu}<p>For seniors")],
+  ])
+  expect dated.ends_with("y/flu=1") and not dated.contains("=2")
+}
+
+test "a page that drops the site's common warning as it moves has changed" {
+  others = builds.with_text("x/a x/b x/c y/a y/b y/c", "<p>Not under 12")
+  dated = dates_after([others + [("x/flu", "{flu}<p>Not under 12")], others + [("y/flu", flu)]])
+  expect dated.ends_with("y/flu=2")
+}
