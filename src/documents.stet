@@ -5,7 +5,11 @@ import extra/mime
 import ./blocks { Block }
 import ./elements { Context }
 
-pub data Document { title: Text, blocks: List<Block> }
+pub data Document {
+  title: Text,
+  blocks: List<Block>,
+  is_closed: Bool = false,  // it has its </html>
+}
 
 // A page that only redirects has no blocks.
 pub fn parse(source: [u8]) -> Document {
@@ -38,6 +42,7 @@ type Reader {
   found: List<(Text, Context)> = [],
   title: Text = "",
   has_main: Bool = false,
+  is_closed: Bool = false,
 }
 
 fn Reader.context(self) -> Context { @open.last()?.context else Context {} }
@@ -58,6 +63,7 @@ fn Reader.start(edit self, tag: Tag) {
 }
 
 fn Reader.end(edit self, name: Str) {
+  if name == "html" { @is_closed = true }
   open_count = @open_counts.get(name) else 0
   while open_count > 0 and @open_counts[name] == open_count { @close() }
 }
@@ -101,7 +107,7 @@ fn Reader.finish(edit self) -> Document {
     blocks.push(Block { text, zone, is_heading: context.is_heading })
   }
 
-  Document { title: @title, blocks }
+  Document { title: @title, blocks, is_closed: @is_closed }
 }
 
 // A title usually ends with the site's name, which has to be a block by itself to be seen as

@@ -49,6 +49,10 @@ pub fn PageEdits.of(earlier: Page, found: Found, counted: Census) -> PageEdits {
   PageEdits { path: found.path, first_read: earlier.first_read, banner_keys, edits, kept }
 }
 
+pub fn PageEdits.lost(self) -> List<Key> {
+  @edits.filter_map(change => if change.is_gain { none } else { change.block.key })
+}
+
 // The edits that many pages have made together, and when, for the pages that missed them.
 pub type SharedEdits { last_made: Map<Key, Moment> = Map() }
 

@@ -1,7 +1,9 @@
 // Every page that has been seen, and how a new build is taken in.
 import bytes { Bytes }
 import ./banners
+import ./census { Census }
 import ./comparisons
+import ./doubts { Doubt, Evidence }
 import ./edits { PageEdits, SharedEdits }
 import ./moves
 import ./pages { Found, Page }
@@ -16,6 +18,7 @@ pub Ledger is Bytes { is_saved = true }
 pub type Event =
   | added(path: Text)
   | changed(path: Text)
+  | held(path: Text, doubt: Doubt)
   | moved(from: Text, to: Text)
   | vanished(path: Text)
   | returned(path: Text)
@@ -25,6 +28,7 @@ pub Event is Shown {
     match self {
       :added(path) => "added {path}"
       :changed(path) => "changed {path}"
+      :held(path, doubt) => "held {path}, since {doubt.reason}"
       :moved(from, to) => "moved {from} to {to}"
       :vanished(path) => "vanished {path}"
       :returned(path) => "returned {path}"
@@ -32,55 +36,102 @@ pub Event is Shown {
   }
 }
 
+// The pages of a build that have an earlier version, and what's been worked out about them.
+type Revisions { sources: List<Size> = [], found: List<Found> = [], edits: List<PageEdits> = [] }
+
+// What has become of a page in the ledger.
+type Fate =
+  | unseen
+  | outgrown  // it moved and changed, so it's kept in case that was another page and this returns
+  | replaced
+
 pub fn Ledger.record(edit self, take build: List<Found>, now: Moment) -> List<Event> {
   stamps.mark(edit build)
   counted = banners.mark(edit build)
   sources = moves.trace(@pages, build)
-  var next_pages = List<Page>(), events = List<Event>()
-  var known = List<(Size, Found)>(), page_edits = List<PageEdits>()
-  for at, each in take build {
-    var found = each
-    source = sources[at] else {
+
+  var next_pages = List<Page>(), events = List<Event>(), revisions = Revisions {}
+  for at, found in take build {
+    if sources[at] is some(source) {
+      revisions.add(source, @pages[source], found, counted)
+    } else {
       events.push(:added(found.path))
       next_pages.push(Page.first_seen(found, now))
-      continue
     }
-
-    stamps.carry_over(@pages[source].blocks, edit found.document.blocks, found.written)
-    banners.carry_over(@pages[source].blocks, edit found.document.blocks)
-    page_edits.push(PageEdits.of(@pages[source], found, counted))
-    known.push((source, found))
   }
 
-  @shared_edits.review(edit page_edits, now)
+  @shared_edits.review(edit revisions.edits, now)
+  evidence = revisions.evidence(@pages, now)
 
-  var is_traced = List.filled(@pages.size, false), is_replaced = List.filled(@pages.size, false)
-  for at, (source, found) in take known {
+  var fates = List.filled(@pages.size, Fate.unseen)
+  for at, found in take revisions.found {
+    source = revisions.sources[at]
     earlier = @pages[source]
-    comparison = comparisons.of(earlier.blocks, found.document.blocks, page_edits[at].banner_keys)
-    page = earlier.revised(found, comparison, now)
-    if page.path != earlier.path {
-      events.push(:moved(earlier.path, page.path))
-    } else if earlier.is_missing() {
-      events.push(:returned(page.path))
+    page = revise(earlier, found, revisions.edits[at], evidence, now, edit events)
+    is_outgrown = page.path != earlier.path and page.date != earlier.date
+    if fates[source] is not :replaced {
+      fates[source] = if is_outgrown { :outgrown } else { :replaced }
     }
 
-    if page.date != earlier.date { events.push(:changed(page.path)) }
-
-    // A page that both moved and changed may really be a different one, so the earlier one is kept
-    // in case it returns.
-    is_traced[source] = true
-    if page.path == earlier.path or page.date == earlier.date { is_replaced[source] = true }
     next_pages.push(page)
   }
 
   for at, earlier in take replace(edit @pages, next_pages) {
-    if is_replaced[at] { continue }
-    if not earlier.is_missing() and not is_traced[at] { events.push(:vanished(earlier.path)) }
+    if fates[at] is :replaced { continue }
+    if fates[at] is :unseen and not earlier.is_missing() { events.push(:vanished(earlier.path)) }
     var page = earlier
     page.vanish(now)
     @pages.push(page)
   }
 
   events
+}
+
+fn Revisions.add(edit self, source: Size, earlier: Page, take found: Found, counted: Census) {
+  stamps.carry_over(earlier.blocks, edit found.document.blocks, found.written)
+  banners.carry_over(earlier.blocks, edit found.document.blocks)
+  @sources.push(source)
+  @edits.push(PageEdits.of(earlier, found, counted))
+  @found.push(found)
+}
+
+fn Revisions.evidence(self, known: [Page], now: Moment) -> Evidence {
+  var evidence = Evidence.new()
+  for at, source in @sources { evidence.add_found(known[source], @found[at], @edits[at]) }
+
+  traced = Set.of(@sources)
+  for at, page in known {
+    if not traced.has(at) { evidence.add_missing(page, now) }
+  }
+
+  evidence
+}
+
+fn revise(
+  earlier: Page,
+  take found: Found,
+  page_edits: PageEdits,
+  evidence: Evidence,
+  now: Moment,
+  edit events: List<Event>,
+) -> Page {
+  claim result.date >= earlier.date
+
+  if found.path != earlier.path {
+    events.push(:moved(earlier.path, found.path))
+  } else if earlier.is_missing() {
+    events.push(:returned(found.path))
+  }
+
+  comparison = comparisons.of(earlier.blocks, found.document.blocks, page_edits.banner_keys)
+  if comparison.is_change() {
+    if evidence.doubt(earlier, found, page_edits, now) is some(doubt) {
+      events.push(:held(found.path, doubt))
+      return earlier.held(found.path, now)
+    }
+
+    events.push(:changed(found.path))
+  }
+
+  earlier.revised(found, comparison, now)
 }

@@ -7,12 +7,13 @@ import ./documents { Document }
 // A page as it stands in the build that's being read. Its path is relative to the site's folder.
 pub data Found { path: Text, written: Moment, document: Document }
 
-pub type Presence = present | missing(since: Moment)
+pub type Presence = present | held(since: Moment) | missing(since: Moment)
 
 pub type Page {
   pub readonly path: Text,
   pub readonly title: Text,
   pub readonly blocks: List<Block>,
+  pub readonly is_closed: Bool,
   pub readonly written: Moment,
   pub readonly first_read: Moment,  // when this writing of the file was first taken in
   pub readonly date: Moment,
@@ -24,8 +25,9 @@ pub Page is Bytes
 
 pub fn Page.first_seen(take found: Found, now: Moment) -> Page {
   Found { path, written, document } = take found
+  Document { title, blocks: text, is_closed } = take document
   date = if Moment.epoch() + 24h < written <= now { written } else { now }  // Some builds zero it.
-  Page { path, title: document.title, blocks: document.blocks, written, first_read: now, date }
+  Page { path, title, blocks: text, is_closed, written, first_read: now, date }
 }
 
 // `comparison` is between this page's blocks and those that were found.
@@ -34,20 +36,21 @@ pub fn Page.revised(self, take found: Found, comparison: Comparison, now: Moment
   claim result.date == dating.next_date(@date, comparison, times)
 
   Found { path, written, document } = take found
+  Document { title, blocks: text, is_closed } = take document
   date = dating.next_date(@date, comparison, dating.Times { was_written: @written, written, now })
   has_changed = @has_changed or date != @date
-  is_rewritten =
-    written != @written or blocks.fingerprint(document.blocks) != blocks.fingerprint(@blocks)
+  is_rewritten = written != @written or blocks.fingerprint(text) != blocks.fingerprint(@blocks)
   first_read = if is_rewritten { now } else { @first_read }
-  Page {
-    path,
-    title: document.title,
-    blocks: document.blocks,
-    written,
-    first_read,
-    date,
-    has_changed,
-  }
+  Page { path, title, blocks: text, is_closed, written, first_read, date, has_changed }
+}
+
+pub fn Page.held(self, path: Str, now: Moment) -> Page {
+  claim result.date == @date and result.blocks == @blocks
+
+  // The wait isn't started again.
+  claim if @presence is :held(_) { result.presence == @presence }
+
+  Page { ..self, path, presence: if @presence is :held(_) { @presence } else { :held(now) } }
 }
 
 pub fn Page.vanish(edit self, now: Moment) {
@@ -62,6 +65,7 @@ pub fn Page.is_missing(self) -> Bool { @presence is :missing(_) }
 pub fn Page.status(self) -> Str {
   match @presence {
     :present => "present"
+    :held(_) => "held"
     :missing(_) => "missing"
   }
 }
