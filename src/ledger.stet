@@ -5,12 +5,16 @@ import ./census { Census }
 import ./comparisons
 import ./doubts { Doubt, Evidence }
 import ./edits { PageEdits, SharedEdits }
+import ./feed
 import ./moves
 import ./pages { Found, Page }
 import ./stamps
 
-// The pages that are present come first, and then the missing ones, latest first.
-pub data Ledger { pages: List<Page> = [], shared_edits: SharedEdits = SharedEdits.new() }
+pub data Ledger {
+  pages: List<Page> = [],  // those that are present, and then the missing ones, latest first
+  shared_edits: SharedEdits = SharedEdits.new(),
+  entries: List<feed.Entry> = [],
+}
 
 pub Ledger is Bytes { is_saved = true }
 
@@ -39,6 +43,8 @@ pub Event is Shown {
 // The pages of a build that have an earlier version, and what's been worked out about them.
 type Revisions { sources: List<Size> = [], found: List<Found> = [], edits: List<PageEdits> = [] }
 
+type News { events: List<Event> = [], entries: List<feed.Entry> = [] }
+
 // What has become of a page in the ledger.
 type Fate =
   | unseen
@@ -50,12 +56,12 @@ pub fn Ledger.record(edit self, take build: List<Found>, now: Moment) -> List<Ev
   counted = banners.mark(edit build)
   sources = moves.trace(@pages, build)
 
-  var next_pages = List<Page>(), events = List<Event>(), revisions = Revisions {}
+  var next_pages = List<Page>(), news = News {}, revisions = Revisions {}
   for at, found in take build {
     if sources[at] is some(source) {
       revisions.add(source, @pages[source], found, counted)
     } else {
-      events.push(:added(found.path))
+      news.events.push(:added(found.path))
       next_pages.push(Page.first_seen(found, now))
     }
   }
@@ -67,7 +73,7 @@ pub fn Ledger.record(edit self, take build: List<Found>, now: Moment) -> List<Ev
   for at, found in take revisions.found {
     source = revisions.sources[at]
     earlier = @pages[source]
-    page = revise(earlier, found, revisions.edits[at], evidence, now, edit events)
+    page = revise(earlier, found, revisions.edits[at], evidence, now, edit news)
     is_outgrown = page.path != earlier.path and page.date != earlier.date
     if fates[source] is not :replaced {
       fates[source] = if is_outgrown { :outgrown } else { :replaced }
@@ -78,13 +84,17 @@ pub fn Ledger.record(edit self, take build: List<Found>, now: Moment) -> List<Ev
 
   for at, earlier in take replace(edit @pages, next_pages) {
     if fates[at] is :replaced { continue }
-    if fates[at] is :unseen and not earlier.is_missing() { events.push(:vanished(earlier.path)) }
+    if fates[at] is :unseen and not earlier.is_missing() {
+      news.events.push(:vanished(earlier.path))
+    }
+
     var page = earlier
     page.vanish(now)
     @pages.push(page)
   }
 
-  events
+  feed.add(edit @entries, take news.entries)
+  news.events
 }
 
 fn Revisions.add(edit self, source: Size, earlier: Page, take found: Found, counted: Census) {
@@ -113,25 +123,25 @@ fn revise(
   page_edits: PageEdits,
   evidence: Evidence,
   now: Moment,
-  edit events: List<Event>,
+  edit news: News,
 ) -> Page {
   claim result.date >= earlier.date
 
   if found.path != earlier.path {
-    events.push(:moved(earlier.path, found.path))
+    news.events.push(:moved(earlier.path, found.path))
   } else if earlier.is_missing() {
-    events.push(:returned(found.path))
+    news.events.push(:returned(found.path))
   }
 
   comparison = comparisons.of(earlier.blocks, found.document.blocks, page_edits.banner_keys)
-  if comparison.is_change() {
-    if evidence.doubt(earlier, found, page_edits, now) is some(doubt) {
-      events.push(:held(found.path, doubt))
-      return earlier.held(found.path, now)
-    }
-
-    events.push(:changed(found.path))
+  if not comparison.is_change() { return earlier.revised(found, comparison, now) }
+  if evidence.doubt(earlier, found, page_edits, now) is some(doubt) {
+    news.events.push(:held(found.path, doubt))
+    return earlier.held(found.path, now)
   }
 
-  earlier.revised(found, comparison, now)
+  page = earlier.revised(found, comparison, now)
+  news.events.push(:changed(page.path))
+  news.entries.push(feed.Entry.of(page.path, page.title, page.date, comparison))
+  page
 }

@@ -1,4 +1,4 @@
-// lastupdated scan SITE STATE
+// lastupdated scan SITE STATE [--url URL]
 //
 // Gives each page in the folder SITE the date when its own substance last changed.
 import cli
@@ -13,12 +13,17 @@ claim never uses files except [files.read, State.open, State.record]
 
 // Gives each page of a regenerated site the date when its own substance last changed.
 type Command =
-  | scan(site: cli.File, state: cli.File)  // take in one finished build
+  | scan(site: cli.File, state: cli.File, ScanOptions)  // take in one finished build
+
+data ScanOptions {
+  url: Text = "/",  // the site's address, for the feed's links
+}
 
 Command is cli.Cli
+ScanOptions is cli.Cli { url as "--url URL" }
 
-fn scan(top: Path, folder: Path) -> u8 {
-  var kept = State.open(folder, top)
+fn scan(top: Path, folder: Path, options: ScanOptions) -> u8 {
+  var kept = State.open(folder, top, options.url)
   reading = site.read_build(top) catch site.BeingWritten(_) {
     fail error.other("the site is still being written, so nothing was recorded")
   }
@@ -30,7 +35,7 @@ fn scan(top: Path, folder: Path) -> u8 {
 
 fn run(command: Command) -> u8 {
   match command {
-    :scan(top, folder) => scan(top.path(), folder.path())
+    :scan(top, folder, options) => scan(top.path(), folder.path(), options)
   }
 }
 

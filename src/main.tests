@@ -41,6 +41,11 @@ test "a scan lists each page's date" with scenarios {
     expect has_date("kids/fever.html", "2027-03-01")
     expect listed("kids/fever.html").contains(`"status":"missing"`)
     expect scanned() == ""
+
+    expect run_command("scan site state --url https://health.example").exit_code == 0
+    atom = read_file("state/feed.atom") else ""
+    expect atom.count("<entry>") == 1 and atom.contains("https://health.example/flu.html")
+    expect atom.contains("Now: Take <ins>400</ins> mg.")
   })
 }
 

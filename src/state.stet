@@ -5,12 +5,19 @@ import io
 import system
 import zone { Zone }
 import ./date_list
+import ./feed
 import ./ledger { Event, Ledger }
 import ./pages { Found }
 
-pub type State { folder: Path, local: Zone, pub readonly book: Ledger, _lock: io.Lock }
+pub type State {
+  folder: Path,
+  local: Zone,
+  site_url: Text,
+  pub readonly book: Ledger,
+  _lock: io.Lock,
+}
 
-pub fn State.open(folder: Path, site: Path) -> State {
+pub fn State.open(folder: Path, site: Path, site_url: Str) -> State {
   if io.is_within(folder, site) or io.is_within(site, folder) {
     fail error.other("the state folder has to be apart from the site, where a wipe can't reach it")
   }
@@ -22,7 +29,7 @@ pub fn State.open(folder: Path, site: Path) -> State {
   }
 
   book = load(folder) catch io.Error { reason: :missing, .. } { Ledger {} }
-  State { folder, local, book, _lock: lock }
+  State { folder, local, site_url, book, _lock: lock }
 }
 
 pub fn load(folder: Path) -> Ledger {
@@ -35,5 +42,6 @@ pub fn State.record(edit self, take build: List<Found>) -> List<Event> {
   events = @book.record(build, Clock.now())
   io.save("{@folder}/ledger", bytes.encode(@book))
   io.save("{@folder}/dates.json", date_list.render(@book.pages, @local))
+  io.save("{@folder}/feed.atom", feed.render(@book.entries, @site_url))
   events
 }

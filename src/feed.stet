@@ -1,0 +1,123 @@
+// The short feed of the passages that changed, and its form as an Atom file.
+import diff
+import markup
+import time
+import xxh
+import ./dating { Comparison, Passage }
+
+pub const max_entries = 50
+pub const max_excerpts = 10
+
+// One side is empty if the passage was added or removed.
+pub data Excerpt { before: Text, after: Text }
+
+pub data Entry {
+  path: Text,
+  title: Text,
+  date: Moment,
+  excerpts: List<Excerpt>,
+  left_out: Int,  // how many more passages changed
+}
+
+pub fn Entry.of(path: Str, title: Str, date: Moment, comparison: Comparison) -> Entry {
+  all = excerpts(dating.own(comparison.before), dating.own(comparison.after))
+  shown = copy all.first_items(max_excerpts)
+  Entry { path, title, date, left_out: all.size - shown.size, excerpts: shown }
+}
+
+fn excerpts(before: [Passage], after: [Passage]) -> List<Excerpt> {
+  wordings = Map.of(before, passage => (passage.text, passage.wording))
+  after_wordings = after.map(passage => copy (wordings.get(passage.text) else passage.wording))
+  changes = diff.items(before.map(passage => passage.wording), after_wordings)
+
+  var found = List<Excerpt>()
+  for run in changes.split_where(change => change is :same(_, _)) {
+    var removed = List<Text>(), added = List<Text>()
+    for change in run {
+      if change is :removed(at) { removed.push(before[at].text) }
+      if change is :added(at) { added.push(after[at].text) }
+    }
+
+    for at in 0..max(removed.size, added.size) {
+      found.push(Excerpt { before: removed.get(at) else "", after: added.get(at) else "" })
+    }
+  }
+
+  found
+}
+
+// Keeps the newest entries, newest first.
+pub fn add(edit entries: List<Entry>, take more: List<Entry>) {
+  claim entries.size == min((old entries).size + (old more).size, max_entries)
+
+  entries.append(more)
+  entries.sort_by(entry => -entry.date.micros())
+  entries.truncate(max_entries)
+}
+
+// `site_url` is what a page's path is added to, for its link.
+pub fn render(entries: [Entry], site_url: Str) -> Text {
+  base = site_url.trim_suffix("/")
+  """
+    <?xml version="1.0" encoding="utf-8"?>
+    <feed xmlns="http://www.w3.org/2005/Atom">
+    <id>{id_for(base)}</id>
+    <title>Passages that changed</title>
+    <author><name>lastupdated</name></author>
+    <updated>{time.format(entries.first()?.date else Moment.epoch())}</updated>
+    {entries.map(entry => entry.render(base)).join("")}</feed>
+
+    """
+}
+
+const kept_in_links =
+  ascii_set_where(c => c.is_letter() or c.is_digit() or c is '/' | '.' | '-' | '_')
+
+fn Entry.render(self, base: Str) -> Text {
+  link = "{base}/{@path.percent_encode(kept_in_links)}"
+  var content = @excerpts.map(excerpt => excerpt.html())
+  if @left_out > 0 {
+    content.push("<p>And {@left_out.with_noun("more passage", "more passages")}.</p>")
+  }
+
+  """
+    <entry>
+      <id>{id_for("{link} {@date}")}</id>
+      <title>{escaped(if @title.is_empty() { @path } else { @title })}</title>
+      <link href="{escaped(link)}"/>
+      <updated>{time.format(@date)}</updated>
+      <content type="xhtml"><div xmlns="http://www.w3.org/1999/xhtml">
+        {content.map(part => part.xml()).join("\n    ")}
+      </div></content>
+    </entry>
+
+    """
+}
+
+// Both texts are given whole, so that a reader which drops the marks doesn't run two numbers
+// together.
+fn Excerpt.html(self) -> Html {
+  if @before.is_empty() { return "<p>Added: <ins>{@after}</ins></p>" }
+  if @after.is_empty() { return "<p>Removed: <del>{@before}</del></p>" }
+
+  var was = List<Html>(), now = List<Html>()
+  for segment in diff.words(@before, @after) {
+    if segment.kind is :removed {
+      was.push("<del>{segment.text}</del>")
+    } else if segment.kind is :added {
+      now.push("<ins>{segment.text}</ins>")
+    } else {
+      was.push("{segment.text}")
+      now.push("{segment.text}")
+    }
+  }
+
+  "<p>Was: {was}</p><p>Now: {now}</p>"
+}
+
+fn escaped(text: Str) -> Text {
+  html: Html = "{text}"
+  html.xml()
+}
+
+fn id_for(name: Str) -> Text { "urn:lastupdated:{xxh.xxh64(name).hex(16)}" }

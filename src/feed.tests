@@ -1,0 +1,54 @@
+import ./builds { build, night, with_text }
+import ./ledger { Ledger }
+
+test "the feed has the page's own passages that changed, and no banner or stamp" {
+  var book = Ledger {}
+  _ = build(
+    edit book,
+    1,
+    with_text("a", "Updated Jan 1<p>5 mg<p>Old<p>Rest<p>Call 811") + with_text("b", "Call 811"),
+  )
+  _ = build(
+    edit book,
+    2,
+    with_text("a", "Updated Jan 2<p>6 mg<p>Rest<p>New<p>Call 812") + with_text("b", "Call 812"),
+  )
+  expect book.entries.size == 1 and book.entries[0].path == "a" and book.entries[0].date == night(2)
+  expect book.entries[0].excerpts == [
+    Excerpt { before: "5 mg", after: "6 mg" },
+    Excerpt { before: "Old", after: "" },
+    Excerpt { before: "", after: "New" },
+  ]
+}
+
+test "the feed stays short, and keeps the newest" {
+  var book = Ledger {}
+  for number in 1..=60 {
+    _ = build(edit book, number, [("a", "<p>Dose {number}".repeat(12))])
+  }
+
+  expect book.entries.map(entry => entry.date) == List.filled_by(50, at => night(60 - at))
+  expect book.entries.all(entry => entry.excerpts.size == 10 and entry.left_out == 2)
+}
+
+test "an entry is written as Atom, with the page's text escaped" {
+  excerpts = [
+    Excerpt { before: "Under <5 kg", after: "Under <6 kg" },
+    Excerpt { before: "", after: "\u{1}" },
+  ]
+  entry = Entry {
+    path: "a b/é.html",
+    title: "Coughs & colds",
+    date: night(2),
+    excerpts,
+    left_out: 1,
+  }
+
+  atom = render([entry], "https://health.example/")
+  expect atom.contains("<title>Coughs &amp; colds</title>")
+  expect atom.contains(`<link href="https://health.example/a%20b/%C3%A9.html"/>`)
+  expect atom.contains("<updated>2027-01-02T02:00:00.000Z</updated>")
+  expect atom.contains("<p>Was: Under &lt;<del>5</del> kg</p><p>Now: Under &lt;<ins>6</ins> kg</p>")
+  expect atom.contains("<p>Added: <ins>\u{fffd}</ins></p>\n    <p>And 1 more passage.</p>")
+  expect atom.ends_with("</entry>\n</feed>\n")
+}
