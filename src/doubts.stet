@@ -33,8 +33,13 @@ pub fn Evidence.add_found(edit self, earlier: Page, found: Found, page_edits: Pa
   for key in page_edits.lost() { @losers.increment(key) }
 }
 
+// A page that has been missing for longer was probably removed on purpose.
+pub fn is_recent(page: Page, now: Moment) -> Bool {
+  if page.presence is :missing(since) { now - since < max_hold } else { true }
+}
+
 pub fn Evidence.add_missing(edit self, page: Page, now: Moment) {
-  if page.presence is :missing(since) and now - since >= max_hold { return }
+  if not is_recent(page, now) { return }
   for key in banners.shared_keys(page.blocks, []) { @missing_sharers.increment(key) }
 }
 

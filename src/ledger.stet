@@ -51,6 +51,11 @@ type Fate =
   | outgrown  // it moved and changed, so it's kept in case that was another page and this returns
   | replaced
 
+// How many pages a whole build is likely to have.
+pub fn Ledger.recent_pages(self, now: Moment) -> Size {
+  @pages.count(page => doubts.is_recent(page, now))
+}
+
 pub fn Ledger.record(edit self, take build: List<Found>, now: Moment) -> List<Event> {
   stamps.mark(edit build)
   counted = banners.mark(edit build)

@@ -1,26 +1,51 @@
+// lastupdated watch SITE STATE [--url URL] [--settle DURATION] [--patience DURATION]
 // lastupdated scan SITE STATE [--url URL]
 //
 // Gives each page in the folder SITE the date when its own substance last changed.
 import cli
 import error
 import io
+import sockets
 import system
+import ./progress { Waits }
 import ./site
 import ./state { State }
+import ./watcher
 
 // The site is only ever read.
-claim never uses files except [files.read, State.open, State.record]
+claim never uses files except [files.read, State.open, State.record, State.publish]
 
 // Gives each page of a regenerated site the date when its own substance last changed.
 type Command =
-  | scan(site: cli.File, state: cli.File, ScanOptions)  // take in one finished build
+  | watch(site: cli.File, state: cli.File, WatchOptions)  // follow the site until stopped
+  | scan(site: cli.File, state: cli.File, ScanOptions)    // take in one finished build
+
+data WatchOptions {
+  url: Text = "/",       // the site's address, for the feed's links
+  settle: Wait = 10s,    // how long the site has to be quiet after a whole build
+  patience: Wait = 15m,  // and after any other change, which may be a stalled build
+}
+
+type Wait = Duration where it > 0s, "has to be more than 0s"
 
 data ScanOptions {
   url: Text = "/",  // the site's address, for the feed's links
 }
 
 Command is cli.Cli
+
+WatchOptions is cli.Cli {
+  url as "--url URL", settle as "--settle DURATION", patience as "--patience DURATION"
+}
+
 ScanOptions is cli.Cli { url as "--url URL" }
+
+fn watch(top: Path, folder: Path, options: WatchOptions) -> u8 {
+  var kept = State.open(folder, top, options.url)
+  waits = Waits { settle: options.settle, patience: max(options.patience, options.settle) }
+  _ = sockets.until_signal([:int, :term, :hup], 30s, () => watcher.run(top, waits, edit kept))
+  0
+}
 
 fn scan(top: Path, folder: Path, options: ScanOptions) -> u8 {
   var kept = State.open(folder, top, options.url)
@@ -35,6 +60,7 @@ fn scan(top: Path, folder: Path, options: ScanOptions) -> u8 {
 
 fn run(command: Command) -> u8 {
   match command {
+    :watch(top, folder, options) => watch(top.path(), folder.path(), options)
     :scan(top, folder, options) => scan(top.path(), folder.path(), options)
   }
 }

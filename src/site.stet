@@ -20,11 +20,17 @@ pub data Reading {
   problems: List<Text>,  // the listing's, and a message for each page that couldn't be read
 }
 
+// What doesn't count as the site being written.
+pub data Leeway {
+  restless: Set<Text> = Set(),     // pages that may change meanwhile
+  skips_open_pages: Bool = false,  // a page that's open for writing is only reported
+}
+
 // The site changed while it was being read, so what was read may be a mix of two builds.
 pub data BeingWritten {}
 
 // Generators and rsync give hidden names to what they haven't finished.
-fn is_hidden(path: Str) -> Bool { path.starts_with(".") or path.contains("/.") }
+pub fn is_hidden(path: Str) -> Bool { path.starts_with(".") or path.contains("/.") }
 
 pub fn is_page(path: Str) -> Bool {
   name = path.lower_ascii()
@@ -53,13 +59,28 @@ fn list_in(folder: io.Folder) -> Listing {
   listing
 }
 
-pub fn read_build(top: Path) -> Reading {
+// The paths of the pages that were written, added or removed between two listings.
+pub fn differences(before: Map<Text, Version>, after: Map<Text, Version>) -> Set<Text> {
+  var paths = Set<Text>()
+  for path, version in after {
+    if before.get(path) != version { paths.add(path) }
+  }
+
+  for path, _ in before {
+    if not after.has(path) { paths.add(path) }
+  }
+
+  paths
+}
+
+pub fn read_build(top: Path, leeway: Leeway = Leeway {}) -> Reading {
   folder = io.Folder.open_to_read(top)
   listing = list_in(folder)
   var build = List<Found>(), problems = copy listing.problems
   for path, version in listing.pages {
     source = read_page(folder, path) catch io.Error(failure) {
-      if failure.reason is not :denied { fail failure }
+      if failure.reason is :busy and not leeway.skips_open_pages { fail BeingWritten {} }
+      if failure.reason is :canceled { fail failure }
       problems.push("{failure}")
       continue
     }
@@ -71,11 +92,14 @@ pub fn read_build(top: Path) -> Reading {
     build.push(Found { path, written: version.modified.moment(), document })
   }
 
-  if list(top).pages != listing.pages { fail BeingWritten {} }
+  if not leeway.restless.has_all(differences(listing.pages, list(top).pages)) {
+    fail BeingWritten {}
+  }
+
   Reading { listing, build, problems }
 }
 
 fn read_page(folder: io.Folder, path: Str) -> List<u8> {
-  if folder.is_open_for_writing(path) == true { fail BeingWritten {} }
+  if folder.is_open_for_writing(path) == true { fail folder.error(path, :busy) }
   folder.read(path) catch io.Error { reason: :missing | :changed, .. } { fail BeingWritten {} }
 }

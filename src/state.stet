@@ -3,6 +3,7 @@ import bytes
 import error
 import io
 import system
+import tasks
 import zone { Zone }
 import ./date_list
 import ./feed
@@ -40,8 +41,17 @@ pub fn load(folder: Path) -> Ledger {
 // The ledger is saved first, since the other files can be made again from it.
 pub fn State.record(edit self, take build: List<Found>) -> List<Event> {
   events = @book.record(build, Clock.now())
-  io.save("{@folder}/ledger", bytes.encode(@book))
-  io.save("{@folder}/dates.json", date_list.render(@book.pages, @local))
-  io.save("{@folder}/feed.atom", feed.render(@book.entries, @site_url))
+  @save("ledger", bytes.encode(@book))
+  @publish()
   events
+}
+
+pub fn State.publish(self) {
+  @save("dates.json", date_list.render(@book.pages, @local))
+  @save("feed.atom", feed.render(@book.entries, @site_url))
+}
+
+// A signal lets the saves finish.
+fn State.save(self, name: Str, contents: [u8]) {
+  tasks.uncanceled(forever, () => io.save("{@folder}/{name}", contents))
 }
