@@ -41,10 +41,11 @@ pub fn list(top: Path) -> Listing { list_in(io.Folder.open_to_read(top)) }
 
 fn list_in(folder: io.Folder) -> Listing {
   var listing = Listing {}
-  entries = folder.walk(
-    enter: path => not is_hidden(path),
-    on_failure: (_, failure) => listing.problems.push("{failure}"),
-  )
+  entries = folder.walk(enter: path => not is_hidden(path), on_failure: (_, failure) => {
+    if failure.reason is not :denied { fail failure }
+    listing.problems.push("{failure}")
+  })
+
   for entry in entries {
     if entry.stat.kind is not :file or not is_page(entry.name) { continue }
     file = file_details.metadata_in(folder, entry.name) else continue
@@ -80,7 +81,9 @@ pub fn read_build(top: Path, leeway: Leeway = Leeway {}) -> Reading {
   for path, version in listing.pages {
     source = read_page(folder, path) catch io.Error(failure) {
       if failure.reason is :busy and not leeway.skips_open_pages { fail BeingWritten {} }
-      if failure.reason is :canceled { fail failure }
+
+      // A failing disk says nothing of whether the page is there, so then nothing is recorded.
+      if failure.reason is not :denied | :busy { fail failure }
       problems.push("{failure}")
       continue
     }
