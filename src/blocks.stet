@@ -8,6 +8,9 @@ pub type Zone =
   | content  // in <main> or <article>
   | pinned   // marked as the page's own, whatever it looks like
 
+// Stands for a build stamp in a block's wording.
+pub const stamp_mask = "\u{fffc}"
+
 pub data Block {
   text: Text,
   zone: Zone = :loose,

@@ -1,5 +1,6 @@
 // lastupdated watch SITE STATE [--url URL] [--settle DURATION] [--patience DURATION]
 // lastupdated scan SITE STATE [--url URL]
+// lastupdated show STATE [PAGE]
 //
 // Gives each page in the folder SITE the date when its own substance last changed.
 import cli
@@ -7,6 +8,8 @@ import error
 import io
 import sockets
 import system
+import zone
+import ./display
 import ./progress { Waits }
 import ./site
 import ./state { State }
@@ -18,7 +21,8 @@ claim never uses files except [files.read, State.open, State.record, State.publi
 // Gives each page of a regenerated site the date when its own substance last changed.
 type Command =
   | watch(site: cli.File, state: cli.File, WatchOptions)  // follow the site until stopped
-  | scan(site: cli.File, state: cli.File, ScanOptions)    // take in one finished build
+  | scan(site: cli.File, state: cli.File, ScanOptions)  // take in one finished build
+  | show(state: cli.File, page: Text?)  // print the dates, or how one page was read
 
 data WatchOptions {
   url: Text = "/",       // the site's address, for the feed's links
@@ -58,10 +62,27 @@ fn scan(top: Path, folder: Path, options: ScanOptions) -> u8 {
   if reading.problems.is_empty() { 0 } else { 1 }
 }
 
+fn show(folder: Path, path: Text?) -> u8 {
+  book = state.load(folder)
+  local = zone.local(system.time_zone())
+  io.write_stdout(
+    if path is some(wanted) {
+      page = book.pages.first_where(page => page.path == wanted)
+        else return io.report(1, "lastupdated: no page has been seen at {wanted}")
+
+      display.explain(page, local)
+    } else {
+      display.list(book.pages, local)
+    }
+  )
+  0
+}
+
 fn run(command: Command) -> u8 {
   match command {
     :watch(top, folder, options) => watch(top.path(), folder.path(), options)
     :scan(top, folder, options) => scan(top.path(), folder.path(), options)
+    :show(folder, page) => show(folder.path(), page)
   }
 }
 

@@ -1,7 +1,8 @@
 // These tests run the real main on a simulated machine, whose clock starts on 2027-03-01.
 import file_details
 import server/scenarios {
-  CommandResult, main_host, read_file, remove_file, run_command, wait, write_file,
+  CommandResult, check_all_or_nothing, check_concurrent, main_host, read_file, remove_file,
+  run_command, wait, write_file,
 }
 
 fn with_site(scene: fn()) {
@@ -72,5 +73,55 @@ test "a page that may not be read is reported, and the others are dated" with sc
     run = run_command("scan site state")
     expect run.exit_code == 1 and run.stdout == "added kids/fever.html\n"
     expect run.stderr.contains("flu.html")
+  })
+}
+
+test "show prints the dates, and how a page was read" with scenarios {
+  with_site(() => {
+    write_file("site/flu.html", "<p>Call 811<p>Take 400 mg, as of March 1, 2027.")
+    write_file("site/kids/fever.html", "<p>Call 811<p>Rest 2 days.")
+    _ = scanned()
+    expect run_command("show state flu.html").stdout == """
+      2027-03-01  first seen  flu.html
+        banner  Call 811
+        own     Take 400 mg, as of [build time].
+
+      """
+
+    wait(24h)
+    write_file("site/flu.html", "<p>Call 811<p>Take 300 mg, as of March 2, 2027.")
+    remove_file("site/kids/fever.html")
+    _ = scanned()
+    expect run_command("show state").stdout == """
+      2027-03-02  changed     flu.html
+      2027-03-01  first seen  kids/fever.html (missing)
+
+      """
+    expect run_command("show state x.html") == refusal("no page has been seen at x.html")
+  })
+}
+
+// The site has changed since the last scan.
+fn with_news(scene: fn()) {
+  with_site(() => {
+    _ = scanned()
+    wait(24h)
+    write_file("site/flu.html", "<title>Flu</title><p>Take 400 mg.")
+    wait(1m)
+    scene()
+  })
+}
+
+test "whatever fails in a scan, the dates are the old ones or the new ones" with scenarios {
+  // The ledger is compared through show, since it also has the time of the scan.
+  with_news(() => check_all_or_nothing("scan site state", reads: ["show state"], ignored_files: [
+    "state/ledger",
+  ]))
+}
+
+test "two commands at once act as if one ran after the other" with scenarios {
+  other = each("scan site state", "show state")
+  with_news(() => {
+    check_concurrent("scan site state", other, reads: ["show state"], busy: ["another lastupdated"])
   })
 }

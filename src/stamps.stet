@@ -9,8 +9,6 @@ import ./census { Census, Entry }
 import ./pages { Found }
 import ./times { Mention }
 
-const mask = "\u{fffc}"
-
 // A page's time zone isn't known, and a build may take a while to write the page after stamping it.
 const clock_behind = 14h
 const clock_ahead = 14h
@@ -90,7 +88,7 @@ fn mark_block(edit block: Block, mentions: [Mention], days: [Date], written: Mom
 fn masked(text: Str, mentions: [Mention]) -> Text {
   var rest = "", done: Size = 0
   for mention in mentions {
-    rest.add("{text[done..mention.start]}{mask}")
+    rest.add("{text[done..mention.start]}{blocks.stamp_mask}")
     done = mention.end
   }
 

@@ -1,0 +1,26 @@
+// What the show command prints: the list of dates, or what has been learned about one page.
+import printf
+import zone { Zone }
+import ./blocks { Block }
+import ./date_list
+import ./pages { Page }
+
+pub fn list(all: [Page], local: Zone) -> Text {
+  date_list.by_path(all).map(page => summary(page, local)).join("")
+}
+
+pub fn explain(page: Page, local: Zone) -> Text {
+  summary(page, local) + page.blocks.map(block => line(block)).join("")
+}
+
+fn summary(page: Page, local: Zone) -> Text {
+  basis = if page.has_changed { "changed   " } else { "first seen" }
+  status = if page.presence is :present { "" } else { " ({page.status()})" }
+  "{local.to_local(page.date).date}  {basis}  {printf.replace_control_chars(page.path)}{status}\n"
+}
+
+fn line(block: Block) -> Text {
+  role = if block.is_shared { "banner" } else { "own   " }
+  wording = block.wording().replace(blocks.stamp_mask, "[build time]")
+  "  {role}  {printf.replace_control_chars(wording)}\n"
+}
