@@ -35,7 +35,7 @@ pub fn Evidence.add_found(edit self, earlier: Page, found: Found, page_edits: Pa
 
 // A page that has been missing for longer was probably removed on purpose.
 pub fn is_recent(page: Page, now: Moment) -> Bool {
-  if page.presence is :missing(since) { now - since < max_hold } else { true }
+  if page.presence is :missing(since) { now - since < max_hold } else { not page.is_outgrown() }
 }
 
 pub fn Evidence.add_missing(edit self, page: Page, now: Moment) {

@@ -12,7 +12,7 @@ import ./pages { Found, Page }
 
 // One page's loss or gain of a shared block. A block that moves among the others is lost and
 // gained.
-pub data Edit { block: Sighting, is_gain: Bool }
+pub data Edit { block: Sighting, is_gain: Bool, comes_with_move: Bool = false }
 
 fn Edit.sighting(self) -> Sighting {
   Sighting { ..@block, key: if @is_gain { ~@block.key } else { @block.key } }
@@ -40,9 +40,10 @@ pub fn PageEdits.of(earlier: Page, found: Found, counted: Census) -> PageEdits {
 
   // A page that has moved leaves its old section's banners behind, and gets its new section's.
   if found.path != earlier.path {
-    edits.retain(change => {
-      counted.is_usual_near(if change.is_gain { earlier.path } else { found.path }, change.block)
-    })
+    for edit change in edits {
+      other_path = if change.is_gain { earlier.path } else { found.path }
+      change.comes_with_move = not counted.is_usual_near(other_path, change.block)
+    }
   }
 
   kept = Set.of(before_keys).intersection(Set.of(after_keys))
@@ -80,7 +81,9 @@ pub fn SharedEdits.review(edit self, edit build: [PageEdits], now: Moment) {
 
       is_catching_up = @last_made.get(sighting.key) is some(time) and time > page.first_read
       is_own = change.block.zone is not :frame and kept_somewhere.has(change.block.key)
-      if is_own and not is_catching_up { own_keys.add(change.block.key) }
+      if is_own and not is_catching_up and not change.comes_with_move {
+        own_keys.add(change.block.key)
+      }
     }
 
     // The blocks that stayed are compared too, since a move only shows against them.

@@ -1,4 +1,4 @@
-import ./builds { dates, dates_after, night, with_text }
+import ./builds { dates, dates_after, night, with_content, with_text }
 import ./documents
 import ./ledger { Ledger }
 import ./pages { Found }
@@ -89,4 +89,11 @@ test "a banner may change while the site doubles, or while half of it comes back
     with_text("a b c", "Call 812"),
     with_text("a b c d e f", "Call 813"),
   ]) == "a=1 b=1 c=1 d=1 e=1 f=1"
+}
+
+test "pages that move still count among those that make an edit together" {
+  (before, after) = ("<p>Call 811<p>Masks on", "<p>Masks on<p>Call 811")
+  moved = with_content("e f", after).map(((path, source)) => ("x/{path}", source))
+  dated = dates_after([with_content("a b c d e f", before), with_content("a b c d", after) + moved])
+  expect dated == "a=1 b=1 c=1 d=1 x/e=1 x/f=1"
 }

@@ -46,10 +46,7 @@ type Revisions { sources: List<Size> = [], found: List<Found> = [], edits: List<
 type News { events: List<Event> = [], entries: List<feed.Entry> = [] }
 
 // What has become of a page in the ledger.
-type Fate =
-  | unseen
-  | outgrown  // it moved and changed, so it's kept in case that was another page and this returns
-  | replaced
+type Fate = unseen | outgrown | replaced
 
 // How many pages a whole build is likely to have.
 pub fn Ledger.recent_pages(self, now: Moment) -> Size {
@@ -94,7 +91,7 @@ pub fn Ledger.record(edit self, take build: List<Found>, now: Moment) -> List<Ev
     }
 
     var page = earlier
-    page.vanish(now)
+    if fates[at] is :outgrown { page.outgrow() } else { page.vanish(now) }
     @pages.push(page)
   }
 

@@ -21,3 +21,110 @@ test "a page that vanishes keeps its date if it returns the same" {
     == [:returned("a"), :returned("b"), :changed("b")]
   expect dates(book) == "a=1 b=400"
 }
+
+// A model of a portal that knows which of its changes are real, and so what each date should be.
+type Topic = flu | ticks | burns | sleep | water | falls
+
+type Step =
+  | change_dose(Topic, u8)
+  | change_date(Topic)
+  | change_banner
+  | change_layout
+  | move(Topic)
+  | hide_or_restore(Topic)
+  | wipe
+  | rebuild
+
+type Nights = List<List<Step>> where it.size <= 12 and it.all(steps => steps.size <= 4)
+
+data Leaflet {
+  dose: Int = 5,
+  clinic_year: Int = 2030,
+  moves: Int = 0,
+  is_hidden: Bool = false,
+  published: (Int, Int) = (5, 2030),
+  date: Int = 1,
+}
+
+data Portal {
+  leaflets: List<Leaflet> = List.filled(6, Leaflet {}),
+  banner: Int = 0,
+  layout: Int = 0,
+}
+
+// Flu, ticks and burns are never hidden, so that no build is too broken to judge.
+fn Portal.apply(edit self, step: Step) {
+  match step {
+    :change_dose(topic, dose) => @leaflets[Int(topic)].dose = Int(dose) % 3 + 4
+    :change_date(topic) => @leaflets[Int(topic)].clinic_year += 1
+    :change_banner => @banner += 1
+    :change_layout => @layout += 1
+    :move(topic) => @leaflets[Int(topic)].moves += 1
+    :hide_or_restore(topic) => if Int(topic) >= 3 {
+      @leaflets[Int(topic)].is_hidden = not @leaflets[Int(topic)].is_hidden
+    }
+    :wipe | :rebuild => {}
+  }
+}
+
+fn Portal.path(self, topic: Topic) -> Text {
+  moves = @leaflets[Int(topic)].moves % 3
+  "{["", "advice/", "topics/a-z/"][moves]}{topic.name}"
+}
+
+fn Portal.source(self, topic: Topic, number: Int) -> Text {
+  (leaflet, name) = (@leaflets[Int(topic)], topic.name)
+  alert = if @banner % 4 == 3 { "" } else { "<p>Alert: call 81{@banner}</p>" }
+  stamp = "<p>Last updated January {number}, 2027 at 02:00:1{Int(topic)}</p><p>Build {number}</p>"
+  body = """
+    <h1>{name}</h1><p>For {name}, take {leaflet.dose} mg.</p>
+    <p>The {name} clinic opens on January 3, {leaflet.clinic_year}.</p><p>Ask a nurse.</p>
+    """
+  title = "<title>{name} | Portal {@layout}</title>"
+  match @layout % 3 {
+    0 => "<html>{title}{alert}{body}{stamp}</html>"
+    1 => "<html>{title}<header>{alert}</header><main>{body}</main><footer>{stamp}</footer></html>"
+    else => "<html>{title}<nav>{@path(topic)}</nav><article>{stamp}{body}{alert}</article></html>"
+  }
+}
+
+test "the dates are those of a portal that knows what it really changed" (nights: Nights) {
+  var portal = Portal {}, book = Ledger {}
+  for at, steps in [[Step.rebuild]] + nights {
+    number = at + 1
+    for step in steps { portal.apply(step) }
+    if steps.has(:wipe) { _ = build(edit book, number, []) }
+
+    shown = Topic.all.filter(topic => not portal.leaflets[Int(topic)].is_hidden)
+    for topic in shown {
+      edit leaflet = portal.leaflets[Int(topic)]
+      if leaflet.published != (leaflet.dose, leaflet.clinic_year) { leaflet.date = number }
+      leaflet.published = (leaflet.dose, leaflet.clinic_year)
+    }
+
+    _ = build(
+      edit book,
+      number,
+      shown.map(topic => (portal.path(topic), portal.source(topic, number))),
+    )
+    expected = shown.map(topic => (portal.path(topic), portal.leaflets[Int(topic)].date)).sorted()
+    expect dates(book) == expected.map(((path, date)) => "{path}={date}").join(" ")
+  }
+}
+
+test "changing any digit of a page's own text advances its date" {
+  own = "<h1>COVID-19</h1><p>Take 2.5 mg at 9:00 on Jan 1. 1,204 cases as of STAMP, 37 in 10 s."
+    + "<table><tr><td>2026-12-31<td>10<sup>3</table><img alt='Call 1-800-555-0199'>"
+  at = each(0..own.size)
+  if not own[at].is_digit() or own[..at].ends_with("h") { return }
+
+  changed = "{own[..at]}{(own[at] - '0' + 1) % 10}{own[at + 1..]}"
+  expect dates_after([
+    [("a", own.replace("STAMP", "January 1"))],
+    [("a", changed.replace("STAMP", "January 2"))],
+  ]) == "a=2"
+  expect dates_after([
+    [("a", own.replace("STAMP", "January 1"))],
+    [("a", own.replace("STAMP", "January 2"))],
+  ]) == "a=1"
+}

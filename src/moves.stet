@@ -16,14 +16,12 @@ pub fn trace(known: [Page], build: [Found]) -> Sources {
     is_taken: List.filled(known.size, false),
   }
 
-  for at, found in build {
-    candidates = at_path.get(found.path) else continue
-    stayed =
-      candidates.first_where(source => is_same_page(known[source].blocks, found.document.blocks))
-    if stayed is some(source) { tracing.link(at, source) }
-  }
-
-  if tracing.sources.any(source => source is none) {
+  // A version that a page has outgrown is the last resort. Otherwise the page could move back to
+  // its old path, or go back to its old dose, and be given that version's date.
+  for tries_outgrown in [false, true] {
+    tracing.is_eligible = known.map(page => tries_outgrown or not page.is_outgrown())
+    tracing.link_stayers(known, build, at_path)
+    if tracing.sources.all(source => source is not none) { break }
     tracing.link_copies(known, build, at_path)
     tracing.link_similar(known, build, at_path)
   }
@@ -44,11 +42,22 @@ fn versions_by_path(known: [Page]) -> Map<Text, List<Size>> {
   at_path
 }
 
-type Tracing { sources: Sources, is_taken: List<Bool> }
+type Tracing { sources: Sources, is_taken: List<Bool>, is_eligible: List<Bool> = [] }
 
 fn Tracing.link(edit self, at: Int, source: Size) {
   @sources[at] = source
   @is_taken[source] = true
+}
+
+fn Tracing.link_stayers(edit self, known: [Page], build: [Found], at_path: Map<Text, List<Size>>) {
+  for at, found in build {
+    if @sources[at] is not none { continue }
+    stayed = (at_path.get(found.path) else continue).first_where(source => {
+      @is_eligible[source] and is_same_page(known[source].blocks, found.document.blocks)
+    })
+
+    if stayed is some(source) { @link(at, source) }
+  }
 }
 
 // Readers of a path that's in use see its text change, unless a page has just moved there. If a
@@ -62,6 +71,7 @@ fn Tracing.may_link(self, known: [Page], source: Size, holders: [Size]) -> Bool 
 fn Tracing.link_copies(edit self, known: [Page], build: [Found], at_path: Map<Text, List<Size>>) {
   var by_text = Map<Key, List<Size>>()
   for source, page in known {
+    if not @is_eligible[source] { continue }
     by_text.get_or_insert(own_fingerprint(page.blocks) else continue, []).push(source)
   }
 
@@ -77,7 +87,7 @@ fn Tracing.link_copies(edit self, known: [Page], build: [Found], at_path: Map<Te
 fn Tracing.link_similar(edit self, known: [Page], build: [Found], at_path: Map<Text, List<Size>>) {
   var holders = Map<Key, List<Size>>(), sizes = List.filled(known.size, 0)
   for source, page in known {
-    if @is_taken[source] { continue }
+    if @is_taken[source] or not @is_eligible[source] { continue }
     own = phrases(page.blocks, with_numbers: true)
     sizes[source] = own.size
     for phrase in own { holders.get_or_insert(phrase, []).push(source) }

@@ -71,3 +71,9 @@ test "a page that drops the site's common warning as it moves has changed" {
   dated = dates_after([others + [("x/flu", "{flu}<p>Not under 12")], others + [("y/flu", flu)]])
   expect dated.ends_with("y/flu=2")
 }
+
+test "a page that moved and changed isn't dated by what it was, if it moves again" {
+  changed = flu.replace("5", "7")
+  expect dates_after([[("a", flu)], [("b", changed)], [("a", changed)]]) == "a=2"
+  expect dates_after([[("a", flu)], [("b", changed)], [("c", flu)]]) == "c=3"
+}

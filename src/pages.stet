@@ -7,7 +7,12 @@ import ./documents { Document }
 // A page as it stands in the build that's being read. Its path is relative to the site's folder.
 pub data Found { path: Text, written: Moment, document: Document }
 
-pub type Presence = present | held(since: Moment) | missing(since: Moment)
+pub type Presence =
+  | present
+  | held(since: Moment)
+  | missing(since: Moment)
+  // It seemed to move and change. It's kept in case that was another page, and it returns.
+  | outgrown
 
 pub type Page {
   pub readonly path: Text,
@@ -60,12 +65,19 @@ pub fn Page.vanish(edit self, now: Moment) {
   if not @is_missing() { @presence = :missing(now) }
 }
 
-pub fn Page.is_missing(self) -> Bool { @presence is :missing(_) }
+pub fn Page.outgrow(edit self) {
+  claim identical(self, Page { ..old self, presence: :outgrown })
+
+  @presence = :outgrown
+}
+
+pub fn Page.is_missing(self) -> Bool { @presence is :missing(_) | :outgrown }
+pub fn Page.is_outgrown(self) -> Bool { @presence is :outgrown }
 
 pub fn Page.status(self) -> Str {
   match @presence {
     :present => "present"
     :held(_) => "held"
-    :missing(_) => "missing"
+    :missing(_) | :outgrown => "missing"
   }
 }
