@@ -22,6 +22,7 @@ fn Edit.sighting(self) -> Sighting {
 pub data PageEdits {
   path: Text,
   first_read: Moment,  // the earlier version's
+  has_returned: Bool,
   banner_keys: Set<Key>,
   edits: List<Edit>,
   kept: Set<Key>,
@@ -47,7 +48,14 @@ pub fn PageEdits.of(earlier: Page, found: Found, counted: Census) -> PageEdits {
   }
 
   kept = Set.of(before_keys).intersection(Set.of(after_keys))
-  PageEdits { path: found.path, first_read: earlier.first_read, banner_keys, edits, kept }
+  PageEdits {
+    path: found.path,
+    first_read: earlier.first_read,
+    has_returned: earlier.is_missing(),
+    banner_keys,
+    edits,
+    kept,
+  }
 }
 
 pub fn PageEdits.lost(self) -> List<Key> {
@@ -55,7 +63,7 @@ pub fn PageEdits.lost(self) -> List<Key> {
 }
 
 // The edits that many pages have made together, and when, for the pages that missed them.
-pub type SharedEdits { last_made: Map<Key, Moment> = Map() }
+pub type SharedEdits { last_made: Map<Key, Moment> = Map(), last_reordered: Moment? = none }
 
 pub SharedEdits is Bytes
 
@@ -63,34 +71,56 @@ pub fn SharedEdits.new() -> SharedEdits { SharedEdits {} }
 
 // Takes out of each page's `banner_keys` the blocks that it has edited by itself.
 pub fn SharedEdits.review(edit self, edit build: [PageEdits], now: Moment) {
-  counted = Census.of(build.map(page => {
-    Entry { path: page.path, sightings: page.edits.map(each => each.sighting()) }
-  }))
-
-  var kept_somewhere = Set<Key>(), made_together = Set<Key>()
+  // Pages that return have other edits to make, so the rest are also counted without them.
+  counts = [count(build, with_returned: true), count(build, with_returned: false)]
+  var kept_somewhere = Set<Key>()
   for page in build { kept_somewhere.add_all(page.kept) }
 
-  for edit page in build {
-    var own_keys = Set<Key>()
+  var made_together = Set<Key>(), is_reordered = false
+  for page in build {
     for change in page.edits {
-      sighting = change.sighting()
-      if counted.is_shared(page.path, sighting) {
-        made_together.add(sighting.key)
-        continue
+      if change.is_made_together(page.path, counts) {
+        made_together.add(change.sighting().key)
+        if page.kept.has(change.block.key) { is_reordered = true }
       }
-
-      is_catching_up = @last_made.get(sighting.key) is some(time) and time > page.first_read
-      is_own = change.block.zone is not :frame and kept_somewhere.has(change.block.key)
-      if is_own and not is_catching_up and not change.comes_with_move {
-        own_keys.add(change.block.key)
-      }
-    }
-
-    // The blocks that stayed are compared too, since a move only shows against them.
-    if not own_keys.is_empty() {
-      page.banner_keys = page.banner_keys.difference(own_keys).difference(page.kept)
     }
   }
 
+  if is_reordered { @last_reordered = now }
+  for edit page in build {
+    own = page.edits.filter(change => {
+      change.block.zone is not :frame
+        and kept_somewhere.has(change.block.key)
+        and not change.comes_with_move
+        and not change.is_made_together(page.path, counts)
+        and not @was_missed(page, change)
+    })
+
+    if own.is_empty() { continue }
+
+    // The blocks that stayed are compared too, since a move only shows against them.
+    own_keys = Set.of(own.map(change => change.block.key))
+    page.banner_keys = page.banner_keys.difference(own_keys).difference(page.kept)
+  }
+
   for key in made_together { @last_made[key] = now }
+}
+
+fn count(build: [PageEdits], with_returned: Bool) -> Census {
+  Census.of(build.filter_map(page => {
+    if page.has_returned and not with_returned { return none }
+    Entry { path: page.path, sightings: page.edits.map(change => change.sighting()) }
+  }))
+}
+
+fn Edit.is_made_together(self, path: Str, counts: [Census]) -> Bool {
+  counts.any(counted => counted.is_shared(path, @sighting()))
+}
+
+// Whether the others made this edit while the page was away, or was left as it was. Several
+// reorderings may add up to a different one, so any of those will do.
+fn SharedEdits.was_missed(self, page: PageEdits, change: Edit) -> Bool {
+  is_move = page.kept.has(change.block.key)
+  made = if is_move { @last_reordered } else { copy @last_made.get(change.sighting().key) }
+  made is some(time) and time > page.first_read
 }

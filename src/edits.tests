@@ -97,3 +97,14 @@ test "pages that move still count among those that make an edit together" {
   dated = dates_after([with_content("a b c d e f", before), with_content("a b c d", after) + moved])
   expect dated == "a=1 b=1 c=1 d=1 x/e=1 x/f=1"
 }
+
+test "banners may change places while some pages are away, or as they return" {
+  orders = ["<p>A<p>B<p>C", "<p>B<p>C<p>A", "<p>C<p>A<p>B", "<p>C<p>B<p>A"]
+  (away, back) = (each(orders), each(orders))
+  expect dates_after([
+    with_text("a b c d e f", orders[0]),
+    with_text("a b c", away),
+    with_text("a b c", back),
+    with_text("a b c d e f", each(orders)),
+  ]) == "a=1 b=1 c=1 d=1 e=1 f=1"
+}
