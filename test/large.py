@@ -1,0 +1,76 @@
+#!/usr/bin/env python3
+"""Gives the built program, $PROGRAM, a large portal and some extreme pages.
+
+It starts in an empty folder. Pass a number of pages to try a larger portal.
+"""
+import json
+import os
+import random
+import shutil
+import subprocess
+import sys
+import time
+import xml.etree.ElementTree as xml
+
+PAGES = int(sys.argv[1]) if len(sys.argv) > 1 else 3000
+WORDS = [a + b + c for a in "bdfklmnprst" for b in "aeiou" for c in ["n", "ra", "lin", "x", "st"]]
+MENU = "".join(f"<li><a href='/{word}'>{word} services</a></li>" for word in WORDS[:60])
+
+
+def write(path, text):
+    os.makedirs(os.path.dirname(path), exist_ok=True)
+    with open(path, "w") as file:
+        file.write(text)
+
+
+def build(night, folder, changed):
+    shutil.rmtree("site", ignore_errors=True)
+    for page in range(PAGES):
+        words = random.Random(page)
+        prose = "".join(f"<p>{' '.join(words.choices(WORDS, k=40))} {n} days.</p>" for n in range(25))
+        write(
+            f"site/{folder}/{page % 40}/{page}/index.html",
+            f"""<html><title>Topic {page} | Health</title><header><ul>{MENU}</ul>Alert {night}</header>
+            <main><aside>Section {page % 40}, notice {night}</aside><h1>Topic {page}</h1>{prose}
+            <p>For topic {page}, take {night if page in changed else 0} mg.</p></main>
+            <footer>Generated {time.strftime('%F %T')} in 0.{page}{night} s</footer></html>""",
+        )
+
+
+def scan(title, site="site", state="state"):
+    """Returns the paths that the scan says have changed."""
+    start = time.monotonic()
+    run = subprocess.run([os.environ["PROGRAM"], "scan", site, state], capture_output=True, text=True)
+    assert run.returncode == 0, run.stderr
+    print(f"{title}: {time.monotonic() - start:.1f} s")
+    return {line.split()[1] for line in run.stdout.splitlines() if line.startswith("changed ")}
+
+
+def paths(folder, pages):
+    return {f"{folder}/{page % 40}/{page}/index.html" for page in pages}
+
+
+some = set(range(0, PAGES, 7))
+build(1, "en", set())
+assert scan("first build") == set()
+build(2, "en", set())
+assert scan("new banners and stamps") == set()
+build(3, "topics", some)
+assert scan("every page moved, and some changed") == paths("topics", some)
+
+with open("state/dates.json") as file:
+    rows = [row for row in json.load(file) if row["status"] == "present"]
+assert len(rows) == PAGES
+assert {row["path"] for row in rows if row["basis"] == "changed"} == paths("topics", some)
+assert len(xml.parse("state/feed.atom").findall("{http://www.w3.org/2005/Atom}entry")) == 50
+
+for dose in [1, 2]:
+    extreme = {
+        "deep.html": "<div><b>" * 200_000 + "</i>" * 200_000 + f"deep {dose}",
+        "rows.html": "".join(f"<tr><td>{row}<td>{row * dose}" for row in range(200_000)),
+        "repeats.html": "<p>same" * 200_000 + f"<p>{dose}",
+        "line.html": f"Updated Jan {dose}, 2:03:04 and " * 100_000 + f"{dose} mg",
+    }
+    for name, text in extreme.items():
+        write(f"extreme/{name}", text)
+    assert scan("extreme pages", "extreme", "extreme-state") == (set(extreme) if dose == 2 else set())
