@@ -7,6 +7,7 @@ import ./dating { Comparison, Passage }
 
 pub const max_entries = 50
 pub const max_excerpts = 10
+const context_bytes = 150
 
 // One side is empty if the passage was added or removed.
 pub data Excerpt { before: Text, after: Text }
@@ -94,7 +95,7 @@ fn Entry.render(self, base: Str) -> Text {
     """
 }
 
-// Both texts are given whole, so that a reader which drops the marks doesn't run two numbers
+// The two texts are given apart, so that a reader which drops the marks doesn't run two numbers
 // together.
 fn Excerpt.html(self) -> Html {
   if @before.is_empty() { return "<p>Added: <ins>{@after}</ins></p>" }
@@ -107,12 +108,21 @@ fn Excerpt.html(self) -> Html {
     } else if segment.kind is :added {
       now.push("<ins>{segment.text}</ins>")
     } else {
-      was.push("{segment.text}")
-      now.push("{segment.text}")
+      was.push("{shortened(segment.text)}")
+      now.push("{shortened(segment.text)}")
     }
   }
 
   "<p>Was: {was}</p><p>Now: {now}</p>"
+}
+
+// Leaves out the middle of a long stretch that didn't change. It cuts at spaces, so never in a
+// number.
+fn shortened(text: Str) -> Text {
+  if text.size <= 3 * context_bytes { return text }
+  (start, _) = text.first_bytes(context_bytes).cut_last(' ')
+  (_, end) = text.last_bytes(context_bytes).cut(' ')
+  "{start} … {end else ""}"
 }
 
 fn escaped(text: Str) -> Text {

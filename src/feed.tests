@@ -52,3 +52,10 @@ test "an entry is written as Atom, with the page's text escaped" {
   expect atom.contains("<p>Added: <ins>\u{fffd}</ins></p>\n    <p>And 1 more passage.</p>")
   expect atom.ends_with("</entry>\n</feed>\n")
 }
+
+test "a long passage is shown only around its change" {
+  filler = "Rest 12345 days. ".repeat(500)
+  shown = Excerpt { before: "{filler}Take 5 mg.", after: "{filler}Take 6 mg." }.html().xml()
+  expect shown.size < 700 and shown.contains(" … ") and shown.ends_with("Take <ins>6</ins> mg.</p>")
+  expect shown.count("1") == shown.count("12345") and shown.count("45") == shown.count("12345")
+}
