@@ -1,6 +1,7 @@
 // The short feed of the passages that changed, and its form as an Atom file.
 import diff
 import markup
+import system
 import time
 import xxh
 import ./dating { Comparison, Passage }
@@ -75,7 +76,7 @@ const kept_in_links =
   ascii_set_where(c => c.is_letter() or c.is_digit() or c is '/' | '.' | '-' | '_')
 
 fn Entry.render(self, base: Str) -> Text {
-  link = "{base}/{@path.percent_encode(kept_in_links)}"
+  link = "{base}/{system.raw_name_bytes(@path).percent_encode(kept_in_links)}"
   var content = @excerpts.map(excerpt => excerpt.html())
   if @left_out > 0 {
     content.push("<p>And {@left_out.with_noun("more passage", "more passages")}.</p>")

@@ -1,3 +1,4 @@
+import system
 import ./builds { build, night, with_text }
 import ./ledger { Ledger }
 
@@ -58,4 +59,10 @@ test "a long passage is shown only around its change" {
   shown = Excerpt { before: "{filler}Take 5 mg.", after: "{filler}Take 6 mg." }.html().xml()
   expect shown.size < 700 and shown.contains(" … ") and shown.ends_with("Take <ins>6</ins> mg.</p>")
   expect shown.count("1") == shown.count("12345") and shown.count("45") == shown.count("12345")
+}
+
+test "a link has the bytes of a name that isn't UTF-8" {
+  path = system.decode_file_name(['a', 0xe9])
+  entry = Entry { path, title: "", date: night(2), excerpts: [], left_out: 0 }
+  expect render([entry], "/").contains(`href="/a%E9"`)
 }
