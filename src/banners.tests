@@ -38,6 +38,14 @@ test "a section may have a banner, but its pages' content isn't one" {
   })) == "x/a=1 x/b=1 x/c=1 y/a=2 y/b=2 y/c=2"
 }
 
+test "the pages at the top of the site may have a banner of their own" {
+  dated = dates_after(["<p>Alert 1", "<p>Alert 2"].map(alert => {
+    with_text("a b c", alert) + with_text("x/a x/b x/c x/d", "")
+  }))
+
+  expect not dated.contains("=2")
+}
+
 test "each language's half of the site may have a banner in its content" {
   dates = dates_after(["811", "812"].map(number => {
     with_content("en/a en/b en/c en/d en/e", "<p>Call {number}")

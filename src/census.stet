@@ -52,8 +52,11 @@ fn Scope.sharers(self, sighting: Sighting) -> Int {
   if sighting.zone is :content { count.outside_frame } else { count.anywhere }
 }
 
-// Innermost first.
+// Innermost first. The pages at the top of the site are a section too, since they often have a
+// template of their own.
 fn folders(path: Str) -> List<Str> {
+  if not path.contains("/") { return [""] }
+
   var found = List<Str>(), rest = path
   while rest.cut_last('/') is (folder, some(_)) {
     found.push(folder)
