@@ -3,6 +3,7 @@ import bytes { Bytes }
 import ./banners
 import ./census { Census }
 import ./comparisons
+import ./dating
 import ./doubts { Doubt, Evidence }
 import ./edits { PageEdits, SharedEdits }
 import ./feed
@@ -127,7 +128,20 @@ fn revise(
   now: Moment,
   edit news: News,
 ) -> Page {
+  spec compared =
+    comparisons.of(earlier.blocks, (old found).document.blocks, page_edits.banner_keys)
+  spec times = dating.Times { was_written: earlier.written, written: (old found).written, now }
+
   claim result.date >= earlier.date
+
+  // The date follows the rule unless the page is held, and a held page keeps its text and date.
+  claim if result.presence is :held(_) {
+    result.date == earlier.date and result.blocks == earlier.blocks
+  } else {
+    result.date == dating.next_date(earlier.date, compared, times)
+  }
+
+  claim if earlier.presence is :held(since) and now - since >= 72h { result.presence is :present }
 
   if found.path != earlier.path {
     news.events.push(:moved(earlier.path, found.path))
