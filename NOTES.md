@@ -2,10 +2,14 @@
 
 ## Open questions
 - **When is repeated text a banner, and when is it advice that several pages give?** The spec doesn't
-  say. Where it's unclear, the text counts as the page's own, since a missed change of dose does more
-  harm than a date that's too new.
-- **Is a date that happens to be today's a build stamp?** "Boil water until January 9" may be extended
-  on the 10th. It counts as the page's own until something shows that it only follows the build.
+  say, and rules 1 and 2 pull against each other there. The counts under "Banners" lean toward the
+  page's own text, since a missed change of dose does more harm than a date that's too new. But a dose
+  that's given word for word on most pages, and changes on them all at once, is taken for a banner.
+- **Is a date that happens to be today's a build stamp?** "Clinic on January 9" may be put off on the
+  10th. If it has no label and is on few pages, it counts as the page's own until it has followed the
+  build twice running. So a stamp of that kind advances its page's date twice before it's learned.
+- **May a change wait?** One that looks like a broken build's is held for up to three days, so rule 2's
+  "always" can be late. It's then dated by the build in which it's accepted.
 
 ## Rules that must always hold
 1. A change to a shared banner or a build stamp never advances a page's date.
@@ -15,3 +19,46 @@
 5. A wipe, a folder swap or a half-written build isn't taken for a change.
 6. A crash or a power cut never loses the dates.
 7. The site is only read, and never changed.
+
+## Other rules
+### Pages
+- A page is a .html, .htm or .xhtml file. Hidden names and links inside the site are passed over.
+- A page with no text, one that only redirects and one that may not be read count as missing.
+- A page's text includes its title, hidden panels, images' `alt`, form values, and whether something is
+  raised or struck out. Scripts, styles, link targets, `<nav>` and breadcrumbs don't count.
+- Any change to the page's own words or their order counts, and so does splitting or joining paragraphs.
+- A change is dated by the file's time, or by the time of reading if the file's hasn't moved on or is in
+  the future. Changing a number back is a change too.
+- A missing page is remembered for good, and stays in the list. One that moved unchanged is only listed
+  at its new path.
+- A page has moved if at least half of its own phrases turn up at another path. A copy gets the
+  original's date, and is reported as a move. A page whose numbers alone differ is the same page.
+
+### Banners
+- A block that's on every page, of two or more, is a banner. Identical pages count as one.
+- Three pages are enough for a block in a header, a footer or a sidebar, outside the page's `<main>`, or
+  in an element whose class, id or role is `banner` or ends in `-banner`.
+- In `<main>` or `<article>` it takes over two thirds of the site's pages, or of a folder that holds a
+  third of the site. There have to be three in the site, or five in the folder.
+- Anywhere else, as in a notice in the content, it takes three pages that are most of the site or all of
+  a folder, or five that are most of a folder. The pages at the site's top count as a folder.
+- If a page drops, takes up or reorders such a block while the others stay as they are, that page has
+  changed. That doesn't apply to headers and the like, or to catching up with an edit that it missed.
+
+### Stamps
+- English, French and numeric dates are recognized. A date can be a stamp if it's within 14 hours of the
+  file's time, or is the day that most pages say they were built or updated.
+- It is one if it follows words such as "generated", "updated" or "as of", if it's given to the second,
+  or if its block is on as many pages as a banner needs. After "until", "by" or the like it never is.
+- Without a date, a labeled time to the second is a stamp, and so is "generated at 2:03" or "generated
+  in 0.4 s" on many pages.
+- Only the time is left out of the comparison. The rest of its block still counts.
+
+### Builds and the feed
+- A change is held if the page has lost its `</html>`, if three different pages have become the same
+  text, or if its banner has changed while most of the pages that had it are newly missing.
+- `watch` waits for as long as the site is missing or has no pages, and needs a quiet moment between
+  builds. A few pages that are rewritten all the time don't hold it up. It ends if it can't save.
+- `scan` records nothing if the site changes or a page is open for writing while it's read.
+- Only one `watch` or `scan` may use a state folder at a time. A damaged ledger is never overwritten.
+- The feed has the latest 50 changes, each with up to 10 passages. New and moved pages aren't in it.
