@@ -125,3 +125,42 @@ test "two commands at once act as if one ran after the other" with scenarios {
     check_concurrent("scan site state", other, reads: ["show state"], busy: ["another lastupdated"])
   })
 }
+
+// Builds these pages in a new folder a day later, and scans it. Each is a name and its body.
+fn scanned_night(number: Int, site: List<(Text, Text)>) -> Text {
+  wait(24h)
+  for (name, body) in site {
+    write_file("night{number}/{name}.html", "<html>{body}</html>\n")
+  }
+
+  wait(1m)
+  run = run_command("scan night{number} state")
+  expect run.exit_code == 0 and run.stderr == ""
+  run.stdout
+}
+
+// The figures are different on the third night.
+fn stamped_site(night: Int) -> List<(Text, Text)> {
+  (date, minute) = ("March {night + 2}, 2025", night * 7 + 3)
+  (opens, hours, dose, lab) = if night < 3 { (9, 2, 500, 15) } else { (8, 3, 400, 45) }
+  site: List<(Text, Text)> = [
+    ("burns", "<p>Last updated: {date} – 02:{minute}<p>Cool the skin for 20 minutes."),
+    ("clinic", "<p>Hours updated {date} – {opens}:00 to 17:00<p>Bring your health card."),
+    ("croup", "<p>Updated {date} (2:{minute + 1} a.m.)<p>Sit your child upright."),
+    ("emergency", "<p>Wait as of {date} – {hours}:30<p>The sickest are seen first."),
+    ("fever", "<p>Last updated: {date} | 2:{minute + 2} AM<p>Take {dose} mg."),
+    ("lab", "<table><tr><td>Updated {date}<td>1:{lab}</table><p>Fast before a blood test."),
+    ("ticks", "<p>Generated 2025-03-0{night + 2} · 02:{minute + 3}:{minute + 20}<p>Use tweezers."),
+  ]
+
+  site.map(((name, body)) => (name, "<main><h1>{name}</h1>{body}</main>"))
+}
+
+test "a stamp's time of day changes no page, though a figure beside it does" with scenarios {
+  scenarios.run(main, autostart: false, () => {
+    expect scanned_night(1, stamped_site(1)).count("added") == 7
+    expect scanned_night(2, stamped_site(2)) == ""
+    expect scanned_night(3, stamped_site(3))
+      == "changed clinic.html\nchanged emergency.html\nchanged fever.html\nchanged lab.html\n"
+  })
+}
