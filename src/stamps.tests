@@ -90,3 +90,142 @@ test "a time that's marked as the page's own is never a stamp" {
   marked = "<p data-lastupdated=own>Updated January"
   expect dates_after([[("a", "{marked} 1")], [("a", "{marked} 2")]]) == "a=2"
 }
+
+// The ways that a template may write a line with a date and a time. `written` fills in the
+// capitals.
+table Dated   | text: Str {
+  english     | "Last updated: January DAY, 2027"
+  no_year     | "Updated Jan DAYth"
+  numeric     | "Generated 2027-01-0DAY"
+  french      | "Mis à jour le DAY janvier 2027"
+  french_bare | "Généré le DAY janvier"
+}
+
+table Joint    | text: Str    | is_mark: Bool {
+  space        | " TIME"      | false
+  comma        | ", TIME"     | false
+  word         | " at TIME"   | false
+  french_word  | " à TIME"    | false
+  hyphen       | " - TIME"    | false
+  bar          | " | TIME"    | true
+  tight_bar    | "|TIME"      | true
+  en_dash      | " – TIME"    | true
+  tight_dash   | "–TIME"      | true
+  em_dash      | " — TIME"    | true
+  dash_word    | "—à TIME"    | true
+  middle_dot   | " · TIME"    | true
+  bullet       | " • TIME"    | true
+  slash        | " / TIME"    | true
+  brackets     | " (TIME)"    | true
+  bracket_word | " (at TIME)" | true
+}
+
+table Dial     | text: Str                  | has_seconds: Bool {
+  plain        | "0HOUR:1HOUR"              | false
+  twelve_hour  | "HOUR:1HOUR AM"            | false
+  dotted       | "HOUR:1HOUR p.m. EST"      | false
+  on_the_hour  | "HOUR a.m."                | false
+  french       | "HOUR h 1HOUR"             | false
+  tight_french | "0HOURh1HOUR"              | false
+  exact        | "0HOUR:1HOUR:2HOUR"        | true
+  french_exact | "HOUR h 1HOUR min 2HOUR s" | true
+}
+
+// What may follow a stamp, and is the page's own.
+table Beside | text: Str {
+  count      | " | FIGURE cases"
+  dashed     | " – FIGURE cases"
+  large      | " - 150FIGURE doses"
+  bare       | " FIGURE500 doses"
+  wait       | " | FIGURE:30"
+  hours      | "•Open FIGURE:00 to 17:00"
+  sentence   | ". Take FIGURE mg."
+}
+
+table Place | text: Str {
+  paragraph | "<main><p>LINE</main>"
+  footer    | "<footer>LINE</footer>"
+  cell      | "<table><tr><td>Flu<td>LINE<td>3:15</table>"
+  title     | "<title>Flu | LINE</title>"
+}
+
+type Figure = Int where 1 <= it <= 9
+
+data Line { dated: Dated, joint: Joint, dial: Dial, place: Place }
+
+// `time` goes where the time of day does, and `rest` ends the line.
+fn Line.written(self, time: Str, rest: Str, day: Int, hour: Int) -> Text {
+  line = "{@dated.text}{@joint.text.replace("TIME", time)}{rest}"
+  @place.text.replace("LINE", line).replace("DAY", "{day}").replace("HOUR", "{hour}")
+}
+
+test "a stamp's time of day never counts, however it's written and set off" (
+  line: Line,
+  pages: Figure,
+  hours: (Figure, Figure),
+) {
+  dated = dates_after([(1, hours.0), (2, hours.1)].map(((day, hour)) => {
+    List.filled_by(pages, at => {
+      with_text("p{at}", line.written(line.dial.text, "", day, (hour + at) % 9 + 1))[0]
+    })
+  }))
+
+  expect dated.count("=1") == pages
+}
+
+test "a number beside a stamp's time counts when it changes, and only then" (
+  line: Line,
+  beside: Beside,
+  figures: (Figure, Figure),
+) {
+  dated = date_after([(1, figures.0), (2, figures.0), (3, figures.1)].map(((day, figure)) => {
+    line.written(line.dial.text, beside.text.replace("FIGURE", "{figure}"), day, hour: day)
+  }))
+
+  expect dated == if figures.0 == figures.1 { "a=1" } else { "a=3" }
+}
+
+// The page's date, if its stamp moves on for three nights and its HOUR changes on the second.
+fn date_with_own_hour(source: fn(Int, Int) -> Text) -> Text {
+  date_after([source(1, 7), source(2, 8), source(3, 8)])
+}
+
+table Until   | text: Str {
+  to          | " to 17:00"
+  to_hour     | " to 5 daily"
+  to_noon     | " to noon"
+  until       | " until 5:00 p.m."
+  till        | " till midnight"
+  hyphen      | "-17:00"
+  wide_hyphen | " - 17:00"
+  en_dash     | "–5:00 PM"
+  em_dash     | " — 5 pm"
+  bare_hour   | " – 5"
+  french      | " à 17 h"
+  french_dash | " – 17 h 30"
+  french_long | " jusqu’à midi"
+}
+
+test "a range of hours after a stamp is the page's own" (line: Line, until: Until) {
+  range = "{line.dial.text}{until.text}"
+  expect date_with_own_hour((day, hour) => line.written(range, "", day, hour)) == "a=2"
+}
+
+test "a time in the cell after a stamp is the page's own" (dated: Dated, joint: Joint, dial: Dial) {
+  row = each("<tr><td>A|B<td>DATE<td>", "<tr><th>DATE<td><td>", "<dl><dt>DATE<dd>")
+  source = row.replace("DATE", dated.text) + joint.text.replace("TIME", dial.text)
+  expect date_with_own_hour((day, hour) => {
+    source.replace("DAY", "{day}").replace("HOUR", "{hour}")
+  }) == "a=2"
+}
+
+test "a time that a mark sets off from an as-of date is the page's own, unless it has seconds" (
+  joint: Joint,
+  dial: Dial,
+) {
+  as_of = each("Wait as of January DAY, 2027", "As of: Jan DAY", "Attente à jour au DAY janvier")
+  source = as_of + joint.text.replace("TIME", dial.text)
+  expect date_with_own_hour((day, hour) => {
+    source.replace("DAY", "{day}").replace("HOUR", "{hour}")
+  }) == if joint.is_mark and not dial.has_seconds { "a=2" } else { "a=1" }
+}
