@@ -18,6 +18,7 @@ pub data Block {
   is_shared: Bool = false,  // many pages have it, or had it
   stampless: Text? = none,  // if it has build stamps, its text with those masked
   suspect: Suspect? = none,
+  cell_edges: List<Size> = [],  // where the bars are that stand between cells, and weren't written
 }
 
 // A time that's the build's today, but may be the page's own.

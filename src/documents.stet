@@ -39,7 +39,8 @@ type Reader {
   open_counts: Map<Text, Int> = Map(),  // so that a stray end tag doesn't search all of `open`
   line: Text = "",                      // the text of the block that's being read
   line_context: Context = Context {},
-  found: List<(Text, Context)> = [],
+  line_edges: List<Size> = [],  // where the bars between its cells are
+  found: List<(Block, Context)> = [],
   title: Text = "",
   has_main: Bool = false,
   is_closed: Bool = false,
@@ -52,7 +53,7 @@ fn Reader.is_inside(self, name: Str) -> Bool { (@open_counts.get(name) else 0) >
 fn Reader.start(edit self, tag: Tag) {
   while @open.last() is some(last) and elements.ends_open_element(tag.name, last.name) { @close() }
   if elements.starts_block(tag.name) or tag.name == "br" { @end_block() }
-  if elements.separator(tag.name) is some(mark) and not @line.is_blank() { @add(mark) }
+  if elements.is_cell(tag.name) and not @line.is_blank() { @add_cell_edge() }
 
   context = @context().inside(tag)
   if context.is_in_main { @has_main = true }
@@ -71,9 +72,7 @@ fn Reader.end(edit self, name: Str) {
 fn Reader.close(edit self) {
   name = copy (@open.last()?.name else panic("an element is open"))
   @add(elements.closing_text(name))
-  if name == "title" and @title.is_empty() and not @is_inside("svg") {
-    @title = tidy(replace(edit @line, ""))
-  }
+  if name == "title" and @title.is_empty() and not @is_inside("svg") { @title = @take_line().text }
 
   if elements.ends_block(name) { @end_block() }
   _ = @open.pop()
@@ -91,9 +90,40 @@ fn Reader.add(edit self, text: Str) {
   @line.add(text)
 }
 
+fn Reader.add_cell_edge(edit self) {
+  if not @context().is_read() { return }
+  @add(" | ")
+  @line_edges.push(@line.size - 2)
+}
+
+fn Reader.take_line(edit self) -> Block {
+  (line, edges) = (replace(edit @line, ""), replace(edit @line_edges, []))
+  text = tidy(line)
+  if edges.is_empty() { return Block { text } }
+
+  // Tidying moves the bars, but keeps them all.
+  tidy_bars = bars(text)
+  is_edge = Set.of(edges)
+  var cell_edges = List<Size>()
+  for at, bar in bars(line) {
+    if is_edge.has(bar) { cell_edges.push(tidy_bars[at]) }
+  }
+
+  Block { text, cell_edges }
+}
+
+fn bars(text: Str) -> List<Size> {
+  var found = List<Size>()
+  for at, byte in text.bytes {
+    if byte == '|' { found.push(at) }
+  }
+
+  found
+}
+
 fn Reader.end_block(edit self) {
-  text = tidy(replace(edit @line, ""))
-  if not text.is_empty() { @found.push((text, @line_context)) }
+  block = @take_line()
+  if not block.text.is_empty() { @found.push((block, @line_context)) }
 }
 
 fn Reader.finish(edit self) -> Document {
@@ -101,10 +131,10 @@ fn Reader.finish(edit self) -> Document {
   @end_block()
 
   var blocks = title_parts(@title).map(text => Block { text, is_heading: true })
-  for (text, context) in @found {
+  for (block, context) in @found {
     is_around_main = @has_main and not context.is_in_content and context.zone is :loose
     zone = if is_around_main { :frame } else { context.zone }
-    blocks.push(Block { text, zone, is_heading: context.is_heading })
+    blocks.push(Block { ..block, zone, is_heading: context.is_heading })
   }
 
   Document { title: @title, blocks, is_closed: @is_closed }
@@ -112,7 +142,7 @@ fn Reader.finish(edit self) -> Document {
 
 // A title usually ends with the site's name, which has to be a block by itself to be seen as
 // shared.
-fn title_parts(title: Str) -> List<Text> {
+pub fn title_parts(title: Str) -> List<Text> {
   var parted: Text = title
   for mark in ["|", "-", "–", "—", "·", "::"] { parted = parted.replace(" {mark} ", "\n") }
   parted.lines().map(part => "{part}")

@@ -29,6 +29,21 @@ test zones {
   "<footer data-lastupdated=own><p class=banner>a</p></footer>" => "pinned"
 }
 
+// The first block's text, with a # for each bar that stands between cells.
+fn with_edges(source: Str) -> Text {
+  block = copy parse(source).blocks[0]
+  var text = copy block.text.bytes
+  for edge in block.cell_edges { text[edge] = '#' }
+  text.utf8_lossy()
+}
+
+test with_edges {
+  "<p>a | b"                                      => "a | b"
+  "<tr><td>\n  e\u{301} | b&nbsp; <td><td>|<th>c" => "é | b # # | # c"
+  "<dl><dt>a<dd>b|c</dl>"                         => "a # b|c"
+  "<tr><td>a |<span data-lastupdated=ignore><td>b</span>" => "a |"
+}
+
 test "a page is read in the charset that it names" {
   source = concat(["<meta charset=windows-1252><title>Sant", [0xe9], "</title>", [0xbd], " dose"])
   expect parse(source).title == "Santé"

@@ -110,11 +110,8 @@ pub fn ends_open_element(started: Str, open: Str) -> Bool {
   }
 }
 
-// What goes between an element's text and the text before it in the same block.
-pub table separator(name: Str) -> Str? {
-  "td" or "th" or "dd" or "option" => " | "
-  else                             => none
-}
+// Whether a bar goes between an element's text and the text before it in the same block.
+pub fn is_cell(name: Str) -> Bool { name is "td" | "th" | "dd" | "option" }
 
 // Text that stands for what an element's start shows. Without it, 10<sup>3</sup> would read as 103,
 // and a dose could be struck out unnoticed.

@@ -6,6 +6,7 @@
 import time { Date }
 import ./blocks { Block, Suspect }
 import ./census { Census, Entry }
+import ./lines
 import ./pages { Found }
 import ./times { Mention }
 
@@ -20,7 +21,7 @@ const days_to_learn = 2
 type Verdict = own | suspect | stamp
 
 pub fn mark(edit build: [Found]) {
-  mentions = build.map(found => found.document.blocks.map(block => times.find(block.text)))
+  mentions = build.map(found => lines.mentions(found.document))
   site_days = days_most_pages_give(mentions)
   for page_at, edit found in build {
     days = build_days(found.written, site_days)
@@ -98,7 +99,7 @@ fn masked(text: Str, mentions: [Mention]) -> Text {
 fn mask_shared_suspects(edit build: [Found]) {
   entries = build.map(found => {
     suspects = found.document.blocks.filter_map(block => {
-      Block { text: (try block.suspect).shape, zone: block.zone }
+      Block { text: (try block.suspect).shape, zone: block.zone, cell_edges: [] }
     })
 
     Entry { path: found.path, sightings: census.sightings(suspects) }
