@@ -11,6 +11,8 @@ fn spans(source: Str) -> Text {
 
 test spans {
   "<tr><td>Flu<td>Jan 9, 2:03<td><td>1:15"              => "Jan 9, 2:03 + 1:15"
+  "<tr><td>Jan 9 | 2:03<td>Jan 9<td>1:15"               => "Jan 9 | 2:03 + Jan 9 + 1:15"
+  "<title>Built Jan 9 | 2:03 | Health</title>"          => "Jan 9 / 2:03 / "
   "<title>COVID-19 - March 3 :: Health</title>On Jan 9" => " / March 3 /  / Jan 9"
   "<title>Jan 9 | - Jan 9 - | 2:03</title>"             => "Jan 9 / Jan 9 / 2:03"
 }

@@ -91,6 +91,12 @@ test "a time that's marked as the page's own is never a stamp" {
   expect dates_after([[("a", "{marked} 1")], [("a", "{marked} 2")]]) == "a=2"
 }
 
+test "a figure straight after a stamp is taken for its time, unless it's marked" {
+  line = "Waits updated January DAY – <span MARK>DAY:30</span>"
+  (mark, date) = each(("", "a=1"), ("data-lastupdated=own", "a=2"))
+  expect date_after(["1", "2"].map(day => line.replace("MARK", mark).replace("DAY", day))) == date
+}
+
 // The ways that a template may write a line with a date and a time. `written` fills in the
 // capitals.
 table Dated   | text: Str {

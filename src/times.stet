@@ -54,11 +54,24 @@ pub fn find(text: Str) -> List<Mention> {
   mentions
 }
 
-fn label_before(words: Tokens, at: Int) -> Label {
+// Where the last word of the label is, for a time that starts at `at`.
+fn label_end(words: Tokens, at: Int) -> Int {
   var before = at - 1
   while before > at - 4 and is_filler(words.word(before)) { before -= 1 }
+  before
+}
+
+fn label_before(words: Tokens, at: Int) -> Label {
+  before = label_end(words, at)
   if words.word(before) == "of" and words.word(before - 1) == "as" { return :updated }
   label_of(words.word(before))
+}
+
+// Such a date is often followed by the figure that it dates.
+fn follows_as_of(words: Tokens, at: Int) -> Bool {
+  any before in label_end(words, at)..at {
+    (words.word(before - 1), words.word(before)) is ("as", "of" | "at") | ("date", "du") | (_, "au")
+  }
 }
 
 table is_filler(word: Str) -> Bool {
@@ -77,34 +90,76 @@ table label_of(word: Str) -> Label {
 }
 
 fn time_at(words: Tokens, at: Int, label: Label) -> Match? {
-  if date_at(words, at) is some(date) { return with_time_of_day(words, date, label) }
+  if date_at(words, at) is some(date) {
+    return with_time_of_day(words, date, follows_as_of(words, at))
+      else if label is :built { with_duration(words, date) } else { date }
+  }
+
   if clock_at(words, at) is some(clock) {
-    date = date_at(words, words.skip(clock.next, [",", "on", "le"])) else return clock
+    date = date_after_clock(words, clock) else return clock
     return with_duration(words, Match { ..date, has_seconds: clock.has_seconds })
   }
 
   if label is :built { duration_at(words, at) } else { none }
 }
 
-fn with_time_of_day(words: Tokens, date: Match, label: Label) -> Match {
-  at = words.skip(words.skip(date.next, [","]), ["t", "at", "à", "-", "@"])
-  clock = clock_at(words, at)
-    else return if label is :built { with_duration(words, date) } else { date }
+fn date_after_clock(words: Tokens, clock: Match) -> Match? {
+  date_at(words, words.skip(clock.next, [",", "on", "le"]))
+}
 
-  // Opening hours aren't part of the date before them.
-  is_range = words.word(clock.next) is "-" | "–" | "to" | "until" | "à"
-  if is_range and words.number(clock.next + 1, 1, 2) is not none { return date }
+// Is none unless the date's own time of day follows it.
+fn with_time_of_day(words: Tokens, date: Match, is_as_of: Bool) -> Match? {
+  mark_at = words.skip(date.next, [","])
+  after_mark = words.skip(mark_at, ["|", "–", "—", "·", "•", "/", "("])
+  at = words.skip(after_mark, ["t", "at", "à", "-", "@"])
+  clock = try (clock_at(words, at) else whole_hour_at(words, at))
+  if starts_range(words, clock) { return none }
+  if after_mark == mark_at {
+    return with_duration(words, with_late_year(words, date, clock))
+  }
 
-  // The command date(1) puts the year last.
-  has_year = date.days.all(day => day.year is none) and words.number(clock.next, 4, 4) is not none
-  days = date.days.map(day => if has_year {
-    Day { ..day, year: words.number(clock.next, 4, 4) }
-  } else {
-    day
-  })
+  // A mark may just as well set off a figure, or another date's time.
+  if is_as_of and not clock.has_seconds { return none }
+  if date.has_seconds or date_after_clock(words, clock) is not none { return none }
 
-  next = if has_year { clock.next + 1 } else { clock.next }
-  with_duration(words, Match { next, days, has_seconds: clock.has_seconds })
+  next = if words.word(mark_at) == "(" { words.skip(clock.next, [")"]) } else { clock.next }
+  with_duration(words, Match { next, days: date.days, has_seconds: clock.has_seconds })
+}
+
+// The command date(1) puts the year last.
+fn with_late_year(words: Tokens, date: Match, clock: Match) -> Match {
+  if date.days.all(day => day.year is none) and year_at(words, clock.next) is some(year) {
+    return Match { ..clock, next: clock.next + 1, days: date.days.map(day => Day { ..day, year }) }
+  }
+
+  Match { ..clock, days: date.days }
+}
+
+// Whether the time is the start of a range, as it is before "to 17:00" or "– 5 pm".
+fn starts_range(words: Tokens, clock: Match) -> Bool {
+  at = words.skip(clock.next, ["h", "hrs", "min"])
+  is_dash = words.word(at) is "-" | "–" | "—" | "‑" | "−"
+  is_word = words.word(at) is "to" | "until" | "till" | "through" | "à" | "jusqu" | "jusqu’à"
+  if not is_dash and not is_word { return false }
+
+  end = words.skip(words.skip(at + 1, ["'"]), ["à"])
+  if words.word(end) is "noon" | "midnight" | "close" | "closing" | "midi" | "minuit" {
+    return true
+  }
+
+  hour = words.number(end, 1, 2) else return false
+  if is_word or words.is_attached(end) { return true }
+
+  // A dash between spaces may set off a count instead, as in "– 12 cases" or "– 1,204 cases".
+  is_thousands = words.word(end + 1) == "," and words.number(end + 2, 3, 3) is not none
+  hour <= 24 and may_follow_hour(words.word(end + 1)) and not is_thousands
+}
+
+table may_follow_hour(word: Str) -> Bool {
+  "" or ":" or "." or "," or ";" or "(" or ")" or "|" or "·" or "•" => true
+  "h" or "heures" or "am" or "pm" or "a" or "p" or "o" or "o’clock" => true
+  "daily" or "every" or "on" or "except" or "weekdays" or "weekends" => true
+  else => is_weekday(word)
 }
 
 fn with_duration(words: Tokens, found: Match) -> Match {
@@ -124,30 +179,49 @@ fn skip_fraction(words: Tokens, at: Int) -> Int {
   if is_fraction and words.end(at) == words.start(at + 1) { at + 2 } else { at }
 }
 
-// "2:03", "2 h 03", "2:03 p.m. EST" or "02:03:11.5-05:00"
+// "2:03", "2 h 03 min 11 s", "2:03 p.m. EST" or "02:03:11.5-05:00"
 fn clock_at(words: Tokens, at: Int) -> Match? {
   if (try words.number(at, 1, 2)) > 23 or words.word(at + 1) is not ":" | "h" { return none }
   if (try words.number(at + 2, 2, 2)) > 59 { return none }
 
-  has_seconds = words.word(at + 3) == ":" and words.number(at + 4, 2, 2) is not none
-  var next = if has_seconds { skip_fraction(words, at + 5) } else { at + 3 }
-  if words.word(next) is "a" | "p" and words.word(next + 1) == "." and words.word(next + 2) == "m" {
-    next = words.skip(next + 3, ["."])
-  }
+  after_seconds = skip_seconds(words, at + 3)
+  has_seconds = after_seconds > at + 3
+  next = words.skip(skip_am_or_pm(words, after_seconds), zone_names)
+  has_sign = words.word(next) == "+" or (words.word(next) == "-" and has_seconds)
+  Match { next: if has_sign { skip_offset(words, next) } else { next }, has_seconds }
+}
 
-  next = words.skip(words.skip(next, ["am", "pm"]), zone_names)
-  if words.word(next) == "+" or (words.word(next) == "-" and has_seconds) {
-    if words.number(next + 1, 4, 4) is not none {
-      next += 2
-    } else if words.number(next + 1, 2, 2) is not none
-        and words.word(next + 2) == ":"
-        and words.word(next + 3) is "00" | "30" | "45"
-        and words.word(next + 4) != ":" {
-      next += 4
-    }
-  }
+// "2 a.m." or "à 2 h". Without its "à", "2 h" is as likely to be a wait.
+fn whole_hour_at(words: Tokens, at: Int) -> Match? {
+  if (try words.number(at, 1, 2)) > 23 { return none }
+  is_french = words.word(at - 1) == "à" and words.word(at + 1) == "h"
+  next = if is_french { at + 2 } else { skip_am_or_pm(words, at + 1) }
+  if next > at + 1 { Match { next: words.skip(next, zone_names) } } else { none }
+}
 
-  Match { next, has_seconds }
+fn skip_seconds(words: Tokens, at: Int) -> Int {
+  if words.number(at + 1, 2, 2) is none { return at }
+  if words.word(at) == ":" { return skip_fraction(words, at + 2) }
+  if words.word(at) == "min" and words.word(at + 2) == "s" { at + 3 } else { at }
+}
+
+fn skip_am_or_pm(words: Tokens, at: Int) -> Int {
+  is_dotted =
+    words.word(at) is "a" | "p" and words.word(at + 1) == "." and words.word(at + 2) == "m"
+  if is_dotted { words.skip(at + 3, ["."]) } else { words.skip(at, ["am", "pm"]) }
+}
+
+// "+0000" or "-05:00" is a time zone's, but "- 1500 doses" and "-17:00" aren't.
+fn skip_offset(words: Tokens, sign_at: Int) -> Int {
+  at = sign_at + 1
+  if not words.is_attached(at) { return sign_at }
+  if words.number(at, 4, 4) is some(offset) and offset <= 1400 { return at + 1 }
+  is_offset = words.number(at, 2, 2) is some(hours)
+    and hours <= 14
+    and words.word(at + 1) == ":"
+    and words.word(at + 2) is "00" | "30" | "45"
+    and words.word(at + 3) != ":"
+  if is_offset { at + 3 } else { sign_at }
 }
 
 const zone_names: [Str] = [
@@ -202,14 +276,16 @@ fn day_first_at(words: Tokens, at: Int) -> Match? {
 
 const ordinal_endings: [Str] = ["st", "nd", "rd", "th", "er"]
 
-// Only a number that could be a year is taken for one, since a count may follow a date.
 fn with_year(words: Tokens, at: Int, month: Int, day: Int) -> Match {
-  year_at = words.skip(at, [",", "-", "."])
-  if words.number(year_at, 4, 4) is some(year) and 1900 <= year <= 2199 {
-    return Match { next: year_at + 1, days: [Day { year, month, day }] }
-  }
+  after_mark = words.skip(at, [",", "-", "."])
+  year = year_at(words, after_mark)
+  Match { next: if year is none { at } else { after_mark + 1 }, days: [Day { year, month, day }] }
+}
 
-  Match { next: at, days: [Day { year: none, month, day }] }
+// Only a number that could be a year is taken for one, since a count may follow a date.
+fn year_at(words: Tokens, at: Int) -> Int? {
+  year = try words.number(at, 4, 4)
+  if 1900 <= year <= 2199 { year } else { none }
 }
 
 // "20270109", "20270109T020311Z", "20270109020311", or seconds or milliseconds since 1970

@@ -18,6 +18,11 @@ test "each way of writing January 9, 2027 is found whole" {
     "2027-01-09T02:03:11.512-05:00",
     "2027-01-09 02:03:11 +0000",
     "Saturday, January 9, 2027 at 2:03 p.m. EST",
+    "January 9, 2027 | 2:03 AM",
+    "January 9, 2027 (2:03 a.m.)",
+    "2027-01-09 · 02:03:11 in 0.042s",
+    "9 janvier—2 h 03",
+    "9 janvier 2027 à 2 h",
     "2:03 PM on 9 January 2027",
     "20270109",
     "20270109T020311Z",
@@ -38,6 +43,17 @@ test spans {
   "January 9, 42 cases"                         => "January 9"
   "January 9, 9:00 to 17:00"                    => "January 9 / 9:00 / 17:00"
   "Jan 9 9:00-17:00"                            => "Jan 9 / 9:00 / 17:00"
+  "Jan 9 – 9:00 AM–5:00 PM"                     => "Jan 9 / 9:00 AM / 5:00 PM"
+  "Jan 9 (2:03) – 9:00 to 17:00"                => "Jan 9 (2:03) / 9:00 / 17:00"
+  "(Jan 9 | 2:03) – 1,204 cases"                => "Jan 9 | 2:03"
+  "Jan 9 – 2:03 – 1,204 cases"                  => "Jan 9 – 2:03"
+  "Jan 9 | 2:03 2100 doses"                     => "Jan 9 | 2:03"
+  "Jan 9 | 9:00 on March 10"                    => "Jan 9 / 9:00 on March 10"
+  "9 janvier – 4 h d'attente"                   => "9 janvier"
+  "En date du 9 janvier – 2 h 30"               => "9 janvier / 2 h 30"
+  "Wait as at Jan 9 (2:30)"                     => "Jan 9 / 2:30"
+  "20270109020311 | 1:15"                       => "20270109020311 / 1:15"
+  "Jan 9 / 9:00 hrs to 17:00 hrs"               => "Jan 9 / 9:00 / 17:00"
   "At 02:03:11. 42 cases"                       => "02:03:11"
   "Works in 30 seconds"                         => ""
   "Page generated in 42 ms"                     => "in 42 ms"
@@ -68,6 +84,8 @@ table Piece | text: Str {
   built     | "built"
   within    | "in"
   accent    | "à"
+  bullet    | "•"
+  bracket   | "("
 }
 
 test "mentions are in order, apart and inside the text" (pieces: List<Piece>) {
