@@ -32,6 +32,11 @@ pub fn Block.wording(self) -> Str {
   if @stampless is some(wording) { wording } else { @text }
 }
 
+// The text with its stamps masked, and its suspects too.
+pub fn Block.shape(self) -> Str {
+  if @suspect is some(suspect) { suspect.shape } else { @wording() }
+}
+
 // A hash by which a block is known on other pages.
 pub type Key = u64
 

@@ -10,6 +10,7 @@ import ./feed
 import ./moves
 import ./pages { Found, Page }
 import ./stamps
+import ./upgrade
 
 pub data Ledger {
   pages: List<Page> = [],  // those that are present, and then the missing ones, latest first
@@ -58,6 +59,7 @@ pub fn Ledger.record(edit self, take build: List<Found>, now: Moment) -> List<Ev
   stamps.mark(edit build)
   counted = banners.mark(edit build)
   sources = moves.trace(@pages, build)
+  upgrade.reread_stamps(edit @pages, build, sources)
 
   var next_pages = List<Page>(), news = News {}, revisions = Revisions {}
   for at, found in take build {

@@ -24,6 +24,7 @@ pub type Page {
   pub readonly date: Moment,
   pub readonly has_changed: Bool = false,  // if not, `date` is only when it was first seen
   pub readonly presence: Presence = :present,
+  pub readonly has_old_stamps: Bool = true,  // an earlier release picked them out (upgrade.stet)
 }
 
 pub Page is Bytes
@@ -32,7 +33,16 @@ pub fn Page.first_seen(take found: Found, now: Moment) -> Page {
   Found { path, written, document } = take found
   Document { title, blocks: text, is_closed } = take document
   date = if Moment.epoch() + 24h < written <= now { written } else { now }  // Some builds zero it.
-  Page { path, title, blocks: text, is_closed, written, first_read: now, date }
+  Page {
+    path,
+    title,
+    blocks: text,
+    is_closed,
+    written,
+    first_read: now,
+    date,
+    has_old_stamps: false,
+  }
 }
 
 // `comparison` is between this page's blocks and those that were found.
@@ -46,7 +56,17 @@ pub fn Page.revised(self, take found: Found, comparison: Comparison, now: Moment
   has_changed = @has_changed or date != @date
   is_rewritten = written != @written or blocks.fingerprint(text) != blocks.fingerprint(@blocks)
   first_read = if is_rewritten { now } else { @first_read }
-  Page { path, title, blocks: text, is_closed, written, first_read, date, has_changed }
+  Page {
+    path,
+    title,
+    blocks: text,
+    is_closed,
+    written,
+    first_read,
+    date,
+    has_changed,
+    has_old_stamps: false,
+  }
 }
 
 pub fn Page.held(self, path: Str, now: Moment) -> Page {
@@ -56,6 +76,13 @@ pub fn Page.held(self, path: Str, now: Moment) -> Page {
   claim if @presence is :held(_) { result.presence == @presence }
 
   Page { ..self, path, presence: if @presence is :held(_) { @presence } else { :held(now) } }
+}
+
+// `text` is the page's own blocks, with their stamps and banners picked out anew.
+pub fn Page.reread(edit self, take text: List<Block>) {
+  claim identical(self, Page { ..old self, blocks: @blocks })
+
+  @blocks = text
 }
 
 pub fn Page.vanish(edit self, now: Moment) {

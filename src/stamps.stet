@@ -20,11 +20,12 @@ const days_to_learn = 2
 
 type Verdict = own | suspect | stamp
 
-pub fn mark(edit build: [Found]) {
+// `known_days` may give each page more days that are known to be its build's.
+pub fn mark(edit build: [Found], known_days: [List<Date>] = []) {
   mentions = build.map(found => lines.mentions(found.document))
   site_days = days_most_pages_give(mentions)
   for page_at, edit found in build {
-    days = build_days(found.written, site_days)
+    days = build_days(found.written, site_days) + (known_days.get(page_at) else [])
     for at, edit block in found.document.blocks {
       if block.zone is not :pinned {
         mark_block(edit block, mentions[page_at][at], days, found.written)

@@ -19,12 +19,13 @@ pub data Mention {
   start: Size,
   end: Size,
   days: List<Day>,  // two for 01/02/2027, and none for a time of day or a duration alone
+  has_clock: Bool,  // a time of day is written out
   has_seconds: Bool,
   label: Label,
 }
 
 // A time that was read, and the position of the token after it.
-data Match { next: Int, days: List<Day> = [], has_seconds: Bool = false }
+data Match { next: Int, days: List<Day> = [], has_clock: Bool = false, has_seconds: Bool = false }
 
 pub fn find(text: Str) -> List<Mention> {
   var mentions = List<Mention>()
@@ -39,11 +40,12 @@ pub fn find(text: Str) -> List<Mention> {
       continue
     }
 
-    Match { next, days, has_seconds } = take found
+    Match { next, days, has_clock, has_seconds } = take found
     mentions.push(Mention {
       start: words.start(at),
       end: words.end(next - 1),
       days,
+      has_clock,
       has_seconds,
       label,
     })
@@ -97,7 +99,7 @@ fn time_at(words: Tokens, at: Int, label: Label) -> Match? {
 
   if clock_at(words, at) is some(clock) {
     date = date_after_clock(words, clock) else return clock
-    return with_duration(words, Match { ..date, has_seconds: clock.has_seconds })
+    return with_duration(words, Match { ..clock, next: date.next, days: date.days })
   }
 
   if label is :built { duration_at(words, at) } else { none }
@@ -123,7 +125,7 @@ fn with_time_of_day(words: Tokens, date: Match, is_as_of: Bool) -> Match? {
   if date.has_seconds or date_after_clock(words, clock) is not none { return none }
 
   next = if words.word(mark_at) == "(" { words.skip(clock.next, [")"]) } else { clock.next }
-  with_duration(words, Match { next, days: date.days, has_seconds: clock.has_seconds })
+  with_duration(words, Match { ..clock, next, days: date.days })
 }
 
 // The command date(1) puts the year last.
@@ -188,7 +190,11 @@ fn clock_at(words: Tokens, at: Int) -> Match? {
   has_seconds = after_seconds > at + 3
   next = words.skip(skip_am_or_pm(words, after_seconds), zone_names)
   has_sign = words.word(next) == "+" or (words.word(next) == "-" and has_seconds)
-  Match { next: if has_sign { skip_offset(words, next) } else { next }, has_seconds }
+  Match {
+    next: if has_sign { skip_offset(words, next) } else { next },
+    has_clock: true,
+    has_seconds,
+  }
 }
 
 // "2 a.m." or "à 2 h". Without its "à", "2 h" is as likely to be a wait.
@@ -196,7 +202,11 @@ fn whole_hour_at(words: Tokens, at: Int) -> Match? {
   if (try words.number(at, 1, 2)) > 23 { return none }
   is_french = words.word(at - 1) == "à" and words.word(at + 1) == "h"
   next = if is_french { at + 2 } else { skip_am_or_pm(words, at + 1) }
-  if next > at + 1 { Match { next: words.skip(next, zone_names) } } else { none }
+  if next > at + 1 {
+    Match { next: words.skip(next, zone_names), has_clock: true }
+  } else {
+    none
+  }
 }
 
 fn skip_seconds(words: Tokens, at: Int) -> Int {

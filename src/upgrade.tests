@@ -1,0 +1,86 @@
+import bytes
+import ./builds { Site, build }
+import ./ledger { Event, Ledger }
+
+// What the release before the stamps' times of day made of nights 1 to 4 of `portal`, without the
+// two pages in away/ on the last night. Don't change `portal`, since this can't be recorded again.
+const saved: [u8] = embed "golden/stamps.ledger"
+
+// The stamps' dates have nothing to do with the files' times. FIGURE is each page's own number.
+const templates: List<(Text, Text)> = [
+  ("bar", "<p>Last updated: DATE | 2:MINUTE AM<p>Take FIGURE mg.FOOTER"),
+  ("dash", "<p>Take FIGURE mg, updated DATE – 02:MINUTE<p>Drink water.FOOTER"),
+  ("brackets", "<p>Mis à jour le DAY mars 2025 (2 h MINUTE)<p>Prenez FIGURE mg.FOOTER"),
+  ("exact", "<p>2025-03-0DAY · 02:MINUTE:MINUTE<p>Rest FIGURE days.<aside>DATE | 2:MINUTE</aside>"),
+  ("title", "<title>Flu | Built DATE | 2:MINUTE</title>FIGURE shots<aside>DATE | 2:MINUTE</aside>"),
+  ("clinic", "<p>Updated DATE, FIGURE:00 AM–5:00 PM<aside>DATE | 2:MINUTE</aside>"),
+  ("emergency", "<p>Wait as of DATE – FIGURE:30"),
+  ("lab", "<table><tr><td>Updated DATE<td>FIGURE:15</table>"),
+  ("both", "<p>Updated DATE | 2:MINUTE<table><tr><td>Updated DATE<td>FIGURE:20</table>"),
+  ("learned", "<p>FIGURE beds free on DATE | 02:00"),
+  ("cached", "<p>Last updated: CACHED<p>Wash FIGURE times."),
+  ("away/bar", "<p>Last updated: DATE | 2:MINUTE AM<p>Use FIGURE drops."),
+  ("away/lab", "<table><tr><td>Updated DATE<td>FIGURE:45</table>"),
+]
+
+fn portal(night: Int, figure: Int = 7) -> Site {
+  List.filled_by(templates.size, at => {
+    (path, template) = templates[at]
+    body = template
+      .replace("FOOTER", "<footer>Build DAY · Generated DATE · 02:MINUTE:00</footer>")
+      .replace("CACHED", if night < 6 { "March 1, 2025 | 2:00" } else { "DATE | 2:MINUTE" })
+      .replace("DATE", "March DAY, 2025")
+      .replace("DAY", "{night}")
+      .replace("MINUTE", "{10 + night * 3 + at}")
+      .replace("FIGURE", "{figure}")
+    (path, "<html><h1>{path}</h1><p>What to know about {path} before you visit.</p>{body}</html>")
+  })
+}
+
+fn without_away(site: Site) -> Site { site.filter(page => not page.0.starts_with("away/")) }
+
+fn recorded() -> Ledger {
+  bytes.try_decode<Ledger>(saved) else panic("an old ledger opens")
+}
+
+// The pages that a build has changed or added.
+fn dated(events: [Event]) -> Text {
+  events
+    .filter_map(event => match event {
+      :changed(path) | :added(path) => copy path
+      else => none
+    })
+    .join(" ")
+}
+
+test "stamps change no page in a ledger that has their times as the pages' own" {
+  var book = recorded()
+  whole = portal(5)
+  first: Site = each(
+    whole,
+    without_away(whole),
+    portal(4),
+    whole.map(((path, source)) => ("moved/{path}", source)),
+    whole.map(((path, source)) => (path, source.replace(": March 5, 2025 |", ": March 5, 2025,"))),
+    whole.map(((path, source)) => (path, "{source[..70]}")),
+  )
+  expect dated(build(edit book, 5, first)) == ""
+  expect dated(build(edit book, 5, whole)) == ""
+  for night in 6..=7 { expect dated(build(edit book, night, portal(night))) == "" }
+}
+
+test "a number that changes as such a ledger is read again still counts" {
+  var book = recorded(), site = portal(5)
+  at = each(0..site.size)
+  site[at] = portal(5, figure: 8)[at]
+  expect dated(build(edit book, 5, site)) == site[at].0
+  entry = book.entries[0]
+  expect entry.path == site[at].0 and entry.excerpts.size == 1
+  expect entry.excerpts[0].before.contains("7") and entry.excerpts[0].after.contains("8")
+}
+
+test "a row that loses its time as such a ledger is read again has changed" {
+  var book = recorded()
+  site = portal(5).map(((path, source)) => (path, source.replace("<td>7:15", "")))
+  expect dated(build(edit book, 5, site)) == "lab"
+}
