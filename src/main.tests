@@ -164,3 +164,29 @@ test "a stamp's time of day changes no page, though a figure beside it does" wit
       == "changed clinic.html\nchanged emergency.html\nchanged fever.html\nchanged lab.html\n"
   })
 }
+
+fn warned_site(names: Str, days: Int, dose: Int) -> List<(Text, Text)> {
+  names.words().map(name => {
+    advice = if name == "fever" { "Take {dose} mg with a glass of water." } else { "About {name}." }
+    ("{name}", "<div>Heat warning for {days} days.</div><main><h1>{name}</h1><p>{advice}</main>")
+  })
+}
+
+test "a page that returns with a new dose, after the banner has changed, isn't held"
+    with scenarios {
+  scenarios.run(main, autostart: false, () => {
+    most = "asthma burns croup gout mumps"
+    expect scanned_night(1, warned_site("{most} fever lice ticks", 2, 500)).count("added") == 8
+    expect scanned_night(2, warned_site(most, 3, 500))
+      == "vanished fever.html\nvanished lice.html\nvanished ticks.html\n"
+    expect scanned_night(3, warned_site("{most} fever", 3, 400))
+      == "returned fever.html\nchanged fever.html\n"
+    expect scanned_night(4, warned_site("{most} fever lice ticks", 4, 400))
+      == "returned lice.html\nreturned ticks.html\n"
+
+    expect has_date("fever.html", "2027-03-04") and has_date("lice.html", "2027-03-02")
+    atom = read_file("state/feed.atom") else ""
+    expect atom.count("<entry>") == 1 and atom.contains("Now: Take <ins>400</ins> mg with")
+    expect not atom.contains("Heat")
+  })
+}
