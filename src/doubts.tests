@@ -1,5 +1,5 @@
 import ./builds { Site, build, dates, dates_after, with_text }
-import ./ledger { Ledger }
+import ./ledger { Event, Ledger }
 
 test "a build that dies after one page doesn't pass off its new banner as that page's change" {
   var book = Ledger {}
@@ -45,4 +45,95 @@ test "a change that's still there after three days counts" {
   }
 
   expect build(edit book, 5, [("a", "6 mg")]) == [:changed("a")]
+}
+
+// A build of a portal with eight pages, which knows every banner that each of them has shown.
+data Night { is_built: [Bool; 8], has_new_banner: Bool }
+
+type Recent = List<Night> where it.size <= 2
+type Past = List<Night> where it.size <= 7
+type PageNumber = Int where 0 <= it < 8
+
+data Portal {
+  others: Site,  // pages that are always there, and never have the banner
+  book: Ledger = Ledger {},
+  night: Int = 0,
+  banner: Int = 0,
+  shown: List<List<Int>> = List.filled(8, List<Int>()),
+}
+
+// `dosed` is the page that has a new dose.
+fn Portal.publish(edit self, night: Night, dosed: PageNumber? = none) -> List<Event> {
+  @night += 1
+  if night.has_new_banner { @banner += 1 }
+  var site = copy @others
+  for at, is_built in night.is_built {
+    if not is_built { continue }
+    dose = if dosed == at { 400 } else { 500 }
+    site.push(
+      ("{at}", "<p>Level {@banner}<main><h1>Topic {at}</h1>For {at}, take {dose} mg.</main>")
+    )
+    @shown[at].push(@banner)
+  }
+
+  build(edit @book, @night, site)
+}
+
+// Its first build is whole, and each later one has enough pages to show what the banner is.
+fn portal_after(nights: [Night], others: Site) -> Portal {
+  var portal = Portal { others }
+  _ = portal.publish(Night { is_built: [true; 8], has_new_banner: false })
+  for night in nights {
+    var sound = night
+    for at in 5..8 { sound.is_built[at] = true }
+    expect not portal.publish(sound).any(event => event is :changed(_) | :held(_, _))
+  }
+
+  portal
+}
+
+test "a new dose is held just when its banner has changed and most pages that had it are missing" (
+  nights: Recent,
+  last: Night,
+  page: PageNumber,
+  has_others: Bool,
+) {
+  var portal =
+    portal_after(nights, with_text(if has_others { "a b c d e f g h i" } else { "" }, ""))
+  banner = portal.shown[page].last() else panic("the first build is whole")
+  var night = last
+  night.is_built[page] = true
+  events = portal.publish(night, dosed: page)
+
+  var present = 0, missing = 0
+  for at, banners in portal.shown {
+    if not banners.has(banner) { continue }
+    if night.is_built[at] { present += 1 } else { missing += 1 }
+  }
+
+  is_doubtful = banner != portal.banner and missing > present
+  expect events.has(:held("{page}", :few_pages)) == is_doubtful
+  expect events.has(:changed("{page}")) == not is_doubtful
+  expect portal.book.entries.any(entry => entry.path == "{page}") == not is_doubtful
+}
+
+test "a new dose counts at once if half the pages are there, however long its page was away" (
+  nights: Past,
+  last: Night,
+) {
+  var portal = portal_after(nights, []), night = last
+  for at in [0, 5, 6, 7] { night.is_built[at] = true }
+  expect portal.publish(night, dosed: 0).has(:changed("0"))
+}
+
+test "builds that die after their first page change no date, however long that page was away" (
+  nights: Past,
+  page: PageNumber,
+  has_new_banner: Bool,
+) {
+  var portal = portal_after(nights, []), is_built = [false; 8]
+  is_built[page] = true
+  for _ in 0..2 { _ = portal.publish(Night { is_built, has_new_banner }) }
+  _ = portal.publish(Night { is_built: [true; 8], has_new_banner })
+  expect dates(portal.book) == "0=1 1=1 2=1 3=1 4=1 5=1 6=1 7=1"
 }
