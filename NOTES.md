@@ -62,6 +62,9 @@
 ### Builds and the feed
 - A change is held if the page has lost its `</html>`, if three different pages have become the same
   text, or if its banner has changed while most of the pages that had it are newly missing.
+- The pages that had a banner include those that have moved on to a later one. Each counts as present if it's
+  in this build, as newly missing if it has been gone for under three days, and otherwise not at all. If a
+  page comes back after its banner has been forgotten, every page of the site is taken to have had it.
 - `watch` waits for as long as the site is missing or has no pages, and needs a quiet moment between
   builds. A few pages that are rewritten all the time don't hold it up. It ends if it can't save.
 - `scan` records nothing if the site changes or a page is open for writing while it's read.

@@ -16,12 +16,19 @@ pub table Doubt | reason: LogLine {
   few_pages     | "its banner has changed, and most pages that had it are missing"
 }
 
+// How many of some pages are in this build, and how many are newly missing.
+type Turnout { present: Int = 0, missing: Int = 0 }
+
 pub type Evidence {
   // for each page's text, the different texts that it replaced
   replaced: Map<Key, Set<Key>> = Map(),
-  missing_sharers: Map<Key, Int> = Map(),
-  losers: Map<Key, Int> = Map(),
   kept: Set<Key> = Set(),
+  // for each banner, the pages that have lost it, now or earlier, and the missing ones that have it
+  turnouts: Map<Key, Turnout> = Map(),
+  site: Turnout = Turnout {},
+  last_shown: Set<Key> = Set(),  // the banners of those pages' latest versions
+  remembered: Set<Key> = Set(),  // and their former banners
+  lost_late: Set<Key> = Set(),
 }
 
 pub fn Evidence.new() -> Evidence { Evidence {} }
@@ -30,7 +37,8 @@ pub fn Evidence.add_found(edit self, earlier: Page, found: Found, page_edits: Pa
   text = blocks.fingerprint(found.document.blocks)
   @replaced.get_or_insert(text, Set()).add(blocks.fingerprint(earlier.blocks))
   @kept.add_all(page_edits.kept)
-  for key in page_edits.lost() { @losers.increment(key) }
+  @lost_late.extend(page_edits.lost_late)
+  @count(earlier, Set.of(page_edits.lost()), is_present: true)
 }
 
 // A page that has been missing for longer was probably removed on purpose.
@@ -39,8 +47,40 @@ pub fn is_recent(page: Page, now: Moment) -> Bool {
 }
 
 pub fn Evidence.add_missing(edit self, page: Page, now: Moment) {
-  if not is_recent(page, now) { return }
-  for key in banners.shared_keys(page.blocks, []) { @missing_sharers.increment(key) }
+  if is_recent(page, now) {
+    @count(page, banners.shared_keys(page.blocks, []), is_present: false)
+  }
+}
+
+fn Evidence.count(edit self, page: Page, take shown: Set<Key>, is_present: Bool) {
+  @site.add(is_present)
+  @last_shown.add_all(shown)
+  @remembered.add_all(page.former_banners)
+  for key in shown.union(page.former_banners) {
+    @turnouts.get_or_insert(key, Turnout {}).add(is_present)
+  }
+}
+
+fn Turnout.add(edit self, is_present: Bool) {
+  if is_present { @present += 1 } else { @missing += 1 }
+}
+
+// Whether other pages lost this banner so long ago that none remembers having had it.
+fn Evidence.is_forgotten(self, key: Key) -> Bool {
+  @lost_late.has(key) and not @remembered.has(key)
+}
+
+// A banner is only worth remembering while a recent page has it, and may yet lose it. Once it's
+// forgotten it stays so, or the few pages that lose it late would pass for all that had it.
+pub fn Evidence.is_worth_remembering(self, key: Key) -> Bool {
+  (@kept.has(key) or @last_shown.has(key)) and not @is_forgotten(key)
+}
+
+// Too few of the pages that had this banner are left to show that the text in its place is shared.
+// Any page may have had a forgotten one.
+fn Evidence.is_unwitnessed(self, key: Key) -> Bool {
+  turnout = if @is_forgotten(key) { @site } else { @turnouts[key] }
+  not @kept.has(key) and turnout.missing > turnout.present
 }
 
 pub fn Evidence.doubt(
@@ -59,10 +99,5 @@ pub fn Evidence.doubt(
   replaced = @replaced[blocks.fingerprint(found.document.blocks)]
   if replaced.size >= min_placeholders { return :placeholder }
 
-  // Too few pages are left to show that the text in the banner's place is shared.
-  is_unwitnessed = page_edits.lost().any(key => {
-    not @kept.has(key) and (@missing_sharers.get(key) else 0) > @losers[key]
-  })
-
-  if is_unwitnessed { :few_pages } else { none }
+  if page_edits.lost().any(key => @is_unwitnessed(key)) { :few_pages } else { none }
 }

@@ -26,6 +26,7 @@ pub data PageEdits {
   banner_keys: Set<Key>,
   edits: List<Edit>,
   kept: Set<Key>,
+  lost_late: List<Key> = [],  // what it has lost that the others lost in an earlier build
 }
 
 pub fn PageEdits.of(earlier: Page, found: Found, counted: Census) -> PageEdits {
@@ -88,6 +89,10 @@ pub fn SharedEdits.review(edit self, edit build: [PageEdits], now: Moment) {
 
   if is_reordered { @last_reordered = now }
   for edit page in build {
+    page.lost_late = page.edits.filter_map(change => {
+      if not change.is_gain and @was_missed(page, change) { change.block.key } else { none }
+    })
+
     own = page.edits.filter(change => {
       change.block.zone is not :frame
         and kept_somewhere.has(change.block.key)

@@ -78,7 +78,8 @@ pub fn Ledger.record(edit self, take build: List<Found>, now: Moment) -> List<Ev
   for at, found in take revisions.found {
     source = revisions.sources[at]
     earlier = @pages[source]
-    page = revise(earlier, found, revisions.edits[at], evidence, now, edit news)
+    var page = revise(earlier, found, revisions.edits[at], evidence, now, edit news)
+    page.former_banners.extend(revisions.edits[at].lost())
     is_outgrown = page.path != earlier.path and page.date != earlier.date
     if fates[source] is not :replaced {
       fates[source] = if is_outgrown { :outgrown } else { :replaced }
@@ -96,6 +97,10 @@ pub fn Ledger.record(edit self, take build: List<Found>, now: Moment) -> List<Ev
     var page = earlier
     if fates[at] is :outgrown { page.outgrow() } else { page.vanish(now) }
     @pages.push(page)
+  }
+
+  for edit page in @pages {
+    page.former_banners.retain(key => evidence.is_worth_remembering(key))
   }
 
   feed.add(edit @entries, take news.entries)

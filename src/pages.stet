@@ -1,6 +1,6 @@
 // What is remembered about one page, and the only code that sets its date.
 import bytes { Bytes }
-import ./blocks { Block }
+import ./blocks { Block, Key }
 import ./dating { Comparison }
 import ./documents { Document }
 
@@ -24,6 +24,8 @@ pub type Page {
   pub readonly date: Moment,
   pub readonly has_changed: Bool = false,  // if not, `date` is only when it was first seen
   pub readonly presence: Presence = :present,
+  // those that it has lost, while other pages still have them
+  pub former_banners: Set<Key> = Set(),
   pub readonly has_old_stamps: Bool = true,  // an earlier release picked them out (upgrade.stet)
 }
 
@@ -65,6 +67,7 @@ pub fn Page.revised(self, take found: Found, comparison: Comparison, now: Moment
     first_read,
     date,
     has_changed,
+    former_banners: @former_banners,
     has_old_stamps: false,
   }
 }
