@@ -57,6 +57,8 @@
 - A time of day is written as 2:03, 2:03:11, 2 h 03, 2 h 03 min 11 s, 2 a.m. or à 2 h. A bare "2 h" isn't one.
 - Without a date, a labeled time to the second is a stamp, and so is "generated at 2:03" or "generated
   in 0.4 s" on many pages.
+- A page that an earlier release recorded has its stamps read again as it's next compared. If it was missing
+  at the upgrade, and a banner that holds such a time of day has changed meanwhile, it may advance once.
 - Only the time is left out of the comparison. The rest of its block still counts.
 
 ### Builds and the feed

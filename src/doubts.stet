@@ -4,6 +4,7 @@ import ./banners
 import ./blocks { Key }
 import ./edits { PageEdits }
 import ./pages { Found, Page }
+import ./upgrade
 
 // Long enough for a build that breaks on Friday night to be mended on Monday.
 pub const max_hold = 72h
@@ -65,6 +66,8 @@ fn Turnout.add(edit self, is_present: Bool) {
   if is_present { @present += 1 } else { @missing += 1 }
 }
 
+fn Turnout.is_mostly_missing(self) -> Bool { @missing > @present }
+
 // Whether other pages lost this banner so long ago that none remembers having had it.
 fn Evidence.is_forgotten(self, key: Key) -> Bool {
   @lost_late.has(key) and not @remembered.has(key)
@@ -80,7 +83,7 @@ pub fn Evidence.is_worth_remembering(self, key: Key) -> Bool {
 // Any page may have had a forgotten one.
 fn Evidence.is_unwitnessed(self, key: Key) -> Bool {
   turnout = if @is_forgotten(key) { @site } else { @turnouts[key] }
-  not @kept.has(key) and turnout.missing > turnout.present
+  not @kept.has(key) and turnout.is_mostly_missing()
 }
 
 pub fn Evidence.doubt(
@@ -99,5 +102,7 @@ pub fn Evidence.doubt(
   replaced = @replaced[blocks.fingerprint(found.document.blocks)]
   if replaced.size >= min_placeholders { return :placeholder }
 
-  if page_edits.lost().any(key => @is_unwitnessed(key)) { :few_pages } else { none }
+  is_unwitnessed = page_edits.lost().any(key => @is_unwitnessed(key))
+    or (@site.is_mostly_missing() and upgrade.may_have_lost_banner(earlier, found.document.blocks))
+  if is_unwitnessed { :few_pages } else { none }
 }

@@ -30,6 +30,17 @@ pub fn reread_stamps(edit known: [Page], build: [Found], sources: Sources) {
   }
 }
 
+// Whether the page has lost a dated block that may have been on every page, each time with a
+// different time of day. Any page that was recorded along with it may then have had that banner.
+pub fn may_have_lost_banner(earlier: Page, later: [Block]) -> Bool {
+  if not earlier.has_old_stamps { return false }
+  wordings = Set.of(later.map(block => "{block.wording()}"))
+  earlier.blocks.any(block => {
+    not wordings.has(block.wording())
+      and times.find(block.text).any(mention => mention.has_clock and not mention.days.is_empty())
+  })
+}
+
 // The page as it was found, with the cells of any row that hasn't changed since.
 fn unmarked(page: Page, later: Document) -> Found {
   edges = Map.of(later.blocks, block => (block.text, block.cell_edges))
@@ -88,7 +99,9 @@ fn reconciled(recorded: [Block], again: Document, later: Document) -> List<Block
 
   List.filled_by(recorded.size, at => {
     (block, fresh, clocks) = (recorded[at], again.blocks[at], before[at].clocks)
-    if clocks == 0 or later_at.has(Reading { shape: block.shape(), clocks }) { return copy block }
+    was_right =
+      block.shape() != fresh.shape() and later_at.has(Reading { shape: block.shape(), clocks })
+    if clocks == 0 or was_right { return copy block }
     if later_at.get(before[at]) is some(next) {
       return with_reading(block, fresh, is_certain: later.blocks[next].suspect is none)
     }

@@ -1,5 +1,6 @@
 import bytes
 import ./builds { Site, build }
+import ./documents
 import ./ledger { Event, Ledger }
 
 // What the release before the stamps' times of day made of nights 1 to 4 of `portal`, without the
@@ -67,6 +68,17 @@ test "stamps change no page in a ledger that has their times as the pages' own" 
   expect dated(build(edit book, 5, first)) == ""
   expect dated(build(edit book, 5, whole)) == ""
   for night in 6..=7 { expect dated(build(edit book, night, portal(night))) == "" }
+}
+
+test "nor does a first build that dies after one page" {
+  var book = recorded()
+  (path, source) = copy portal(5)[each(0..templates.size)]
+
+  // With no other pages to agree with, only its file's time can show that a date is the build's.
+  written = Date { year: 2025, month: 3, day: 5 }.start_of_day()
+  found = Found { path, written, document: documents.parse(source) }
+  expect dated(book.record([found], builds.night(5))) == ""
+  expect dated(build(edit book, 6, portal(6))) == ""
 }
 
 test "a number that changes as such a ledger is read again still counts" {
