@@ -32,6 +32,7 @@ def build(night, folder, changed):
             f"site/{folder}/{page % 40}/{page}/index.html",
             f"""<html><title>Topic {page} | Health</title><header><ul>{MENU}</ul>Alert {night}</header>
             <main><aside>Section {page % 40}, notice {night}</aside><h1>Topic {page}</h1>{prose}
+            <p>Last updated: {time.strftime('%B %d, %Y')} | {night}:{page % 60:02} AM</p>
             <p>For topic {page}, take {night if page in changed else 0} mg.</p></main>
             <footer>Generated {time.strftime('%F %T')} in 0.{page}{night} s</footer></html>""",
         )
@@ -69,6 +70,8 @@ for dose in [1, 2]:
         "deep.html": "<div><b>" * 200_000 + "</i>" * 200_000 + f"deep {dose}",
         "rows.html": "".join(f"<tr><td>{row}<td>{row * dose}" for row in range(200_000)),
         "repeats.html": "<p>same" * 200_000 + f"<p>{dose}",
+        "cells.html": "<tr>" + f"<td>Updated Jan {dose} | 2:03 <td>1:15" * 100_000 + f"<td>{dose}",
+        "title.html": "<title>" + f"Updated Jan {dose} – 2:03 | " * 100_000 + f"{dose} doses",
         "line.html": f"Updated Jan {dose}, 2:03:04 and " * 100_000 + f"{dose} mg",
     }
     for name, text in extreme.items():
