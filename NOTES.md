@@ -1,19 +1,12 @@
 # Notes
 
 ## Open questions
-- **When is repeated text a banner, and when is it advice that several pages give?** The spec doesn't
-  say, and rules 1 and 2 pull against each other there. The counts under "Banners" lean toward the
-  page's own text, since a missed change of dose does more harm than a date that's too new. But a dose
-  that's given word for word on most pages, and changes on them all at once, is taken for a banner.
-- **Is a date that happens to be today's a build stamp?** "Clinic on January 9" may be put off on the
-  10th. If it has no label and is on few pages, it counts as the page's own until it has followed the
-  build twice running. So a stamp of that kind advances its page's date twice before it's learned.
-- **May a change wait?** One that looks like a broken build's is held for up to three days, so rule 2's
-  "always" can be late. It's then dated by the build in which it's accepted.
+- **Does a page that moved on to the next banner count as present even once it has gone missing?** Here it
+  counts as missing, or a build that died after its first page wouldn't be held.
 
 ## Rules that must always hold
 1. A change to a shared banner or a build stamp never advances a page's date.
-2. Any changed number in a page's own text always advances it.
+2. Any changed number in a page's own text always advances it, and in a sound build does so that same night.
 3. A page that vanishes and returns the same keeps its earlier date, and so does one that moves.
 4. A page's date never goes back.
 5. A wipe, a folder swap or a half-written build isn't taken for a change.
