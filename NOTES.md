@@ -3,6 +3,9 @@
 ## Open questions
 - **Does a page that moved on to the next banner count as present even once it has gone missing?** Here it
   counts as missing, or a build that died after its first page wouldn't be held.
+- **Should a page be held if it only gains text while most of its section is newly missing?** Here it isn't,
+  since it has lost no banner. So if a banner appears where there was none, in a build that dies before
+  enough pages show it to be one, those one or two pages advance. Holding them would also delay a new warning.
 
 ## Rules that must always hold
 1. A change to a shared banner or a build stamp never advances a page's date.
@@ -26,6 +29,8 @@
   at its new path.
 - A page has moved if at least half of its own phrases turn up at another path. A copy gets the
   original's date, and is reported as a move. A page whose numbers alone differ is the same page.
+- A new page gives way to one that went missing before it came, if that turns up at its path within three
+  days. It's taken for what a broken build left there, and is forgotten.
 
 ### Banners
 - A block that's on every page, of two or more, is a banner. Identical pages count as one.
@@ -36,7 +41,8 @@
 - Anywhere else, as in a notice in the content, it takes three pages that are most of the site or all of
   a folder, or five that are most of a folder. The pages at the site's top count as a folder.
 - If a page drops, takes up or reorders such a block while the others stay as they are, that page has
-  changed. That doesn't apply to headers and the like, or to catching up with an edit that it missed.
+  changed. That doesn't apply to headers and the like, or to catching up with an edit that it missed,
+  or to the place of a block that the others dropped and took up again meanwhile.
 
 ### Stamps
 - English, French and numeric dates are recognized. A date can be a stamp if it's within 14 hours of the

@@ -13,11 +13,12 @@ pub fn night(number: Int) -> Moment {
 pub type Site = List<(Text, Text)>
 
 pub fn build(edit book: Ledger, number: Int, site: Site) -> List<Event> {
-  found = site.map(((path, source)) => {
-    Found { path, written: night(number), document: documents.parse(source) }
-  })
+  build_at(edit book, night(number), site)
+}
 
-  book.record(found, night(number) + 5m)
+pub fn build_at(edit book: Ledger, written: Moment, site: Site) -> List<Event> {
+  found = site.map(((path, source)) => Found { path, written, document: documents.parse(source) })
+  book.record(found, written + 5m)
 }
 
 // The night that each page which is present is dated by, as in "a=1 b=3".

@@ -29,10 +29,23 @@ pub data PageEdits {
   lost_late: List<Key> = [],  // what it has lost that the others lost in an earlier build
 }
 
-pub fn PageEdits.of(earlier: Page, found: Found, counted: Census) -> PageEdits {
+pub fn PageEdits.of(earlier: Page, found: Found, counted: Census, past: SharedEdits) -> PageEdits {
   banner_keys = banners.shared_keys(earlier.blocks, found.document.blocks)
-  before = census.sightings(earlier.blocks).filter(block => banner_keys.has(block.key))
-  after = census.sightings(found.document.blocks).filter(block => banner_keys.has(block.key))
+  var before = census.sightings(earlier.blocks).filter(block => banner_keys.has(block.key))
+  var after = census.sightings(found.document.blocks).filter(block => banner_keys.has(block.key))
+  kept = Set.of(before.map(block => block.key)).intersection(Set.of(after.map(block => block.key)))
+
+  // If the others dropped a block meanwhile and now have it again, they may have it somewhere else
+  // without ever having moved it. So its place says nothing.
+  restored = Set.of(after.filter_map(block => {
+    is_restored = past.was_lost_after(block.key, earlier.first_read)
+      and kept.has(block.key)
+      and counted.is_shared(found.path, block)
+    if is_restored { block.key } else { none }
+  }))
+
+  before.retain(block => not restored.has(block.key))
+  after.retain(block => not restored.has(block.key))
   (before_keys, after_keys) = (before.map(block => block.key), after.map(block => block.key))
   var edits = diff.items(before_keys, after_keys).filter_map(change => match change {
     :same(_, _) => none
@@ -41,14 +54,13 @@ pub fn PageEdits.of(earlier: Page, found: Found, counted: Census) -> PageEdits {
   })
 
   // A page that has moved leaves its old section's banners behind, and gets its new section's.
-  if found.path != earlier.path {
+  if found.path != earlier.recorded_path() {
     for edit change in edits {
-      other_path = if change.is_gain { earlier.path } else { found.path }
+      other_path = if change.is_gain { earlier.recorded_path() } else { found.path }
       change.comes_with_move = not counted.is_usual_near(other_path, change.block)
     }
   }
 
-  kept = Set.of(before_keys).intersection(Set.of(after_keys))
   PageEdits {
     path: found.path,
     first_read: earlier.first_read,
@@ -70,10 +82,13 @@ pub SharedEdits is Bytes
 
 pub fn SharedEdits.new() -> SharedEdits { SharedEdits {} }
 
+fn SharedEdits.was_lost_after(self, key: Key, moment: Moment) -> Bool {
+  @last_made.get(key) is some(time) and time > moment
+}
+
 // Takes out of each page's `banner_keys` the blocks that it has edited by itself.
 pub fn SharedEdits.review(edit self, edit build: [PageEdits], now: Moment) {
-  // Pages that return have other edits to make, so the rest are also counted without them.
-  counts = [count(build, with_returned: true), count(build, with_returned: false)]
+  counts = count_edits(build)
   var kept_somewhere = Set<Key>()
   for page in build { kept_somewhere.add_all(page.kept) }
 
@@ -111,9 +126,24 @@ pub fn SharedEdits.review(edit self, edit build: [PageEdits], now: Moment) {
   for key in made_together { @last_made[key] = now }
 }
 
-fn count(build: [PageEdits], with_returned: Bool) -> Census {
+// Pages that return have other edits to make, so the rest are also counted without them. After a
+// wipe or a broken build, the rest are those whose earlier versions were read along with most.
+fn count_edits(build: [PageEdits]) -> List<Census> {
+  var counts: List<Census> = [count(build, _ => true), count(build, page => not page.has_returned)]
+  var read_together = Map<Moment, Int>()
+  for page in build { read_together.increment(page.first_read) }
+  for moment, pages in read_together {
+    if build.size / 2 < pages < build.size {
+      counts.push(count(build, page => page.first_read == moment))
+    }
+  }
+
+  counts
+}
+
+fn count(build: [PageEdits], is_counted: fn(PageEdits) -> Bool) -> Census {
   Census.of(build.filter_map(page => {
-    if page.has_returned and not with_returned { return none }
+    if not is_counted(page) { return none }
     Entry { path: page.path, sightings: page.edits.map(change => change.sighting()) }
   }))
 }

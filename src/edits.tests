@@ -1,4 +1,4 @@
-import ./builds { dates, dates_after, night, with_content, with_text }
+import ./builds { Site, dates, dates_after, night, with_content, with_text }
 import ./documents
 import ./ledger { Ledger }
 import ./pages { Found }
@@ -107,4 +107,32 @@ test "banners may change places while some pages are away, or as they return" {
     with_text("a b c", back),
     with_text("a b c d e f", each(orders)),
   ]) == "a=1 b=1 c=1 d=1 e=1 f=1"
+}
+
+test "a banner may go and come back somewhere else while a page is away" {
+  expect dates_after([
+    with_text("a b c d", "<p>Ask a nurse<p>Masks on"),
+    with_text("a b c", "<p>Ask a nurse"),
+    with_text(each("a b c", "a b c d"), "<p>Masks on<p>Ask a nurse"),
+    with_text("a b c d", "<p>Masks on<p>Ask a nurse"),
+  ]) == "a=1 b=1 c=1 d=1"
+}
+
+test "a page that swaps two common doses meanwhile has still changed" {
+  right = "<h2>Adults</h2><p>2 tablets<h2>Children</h2><p>1 tablet"
+  swapped = "<h2>Adults</h2><p>1 tablet<h2>Children</h2><p>2 tablets"
+  expect dates_after([
+    with_text("a b c d", "{right}<p>Masks on"),
+    with_text("a b c", right),
+    with_text("a b c", "<p>Masks on{right}") + with_text("d", "<p>Masks on{swapped}"),
+  ]) == "a=1 b=1 c=1 d=3"
+}
+
+test "a section's old notice may come back after a broken build, with a page that missed its change" {
+  others = with_text("y/a y/b y/c y/d y/e y/f", "")
+  whole = with_text("x/a x/b x/c x/d", "<p>Level 1") + others
+  errors: Site = whole.map(((path, _)) => (path, "Can't reach the database"))
+  dated =
+    dates_after([whole, with_text("x/a x/b x/c", "<p>Level 2") + others, each([], errors), whole])
+  expect dated.count("=1") == 10
 }

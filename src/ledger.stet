@@ -58,13 +58,13 @@ pub fn Ledger.recent_pages(self, now: Moment) -> Size {
 pub fn Ledger.record(edit self, take build: List<Found>, now: Moment) -> List<Event> {
   stamps.mark(edit build)
   counted = banners.mark(edit build)
-  sources = moves.trace(@pages, build)
+  sources = moves.trace(@pages, build, now)
   upgrade.reread_stamps(edit @pages, build, sources)
 
   var next_pages = List<Page>(), news = News {}, revisions = Revisions {}
   for at, found in take build {
     if sources[at] is some(source) {
-      revisions.add(source, @pages[source], found, counted)
+      revisions.add(source, @pages[source], found, counted, @shared_edits)
     } else {
       news.events.push(:added(found.path))
       next_pages.push(Page.first_seen(found, now))
@@ -74,7 +74,7 @@ pub fn Ledger.record(edit self, take build: List<Found>, now: Moment) -> List<Ev
   @shared_edits.review(edit revisions.edits, now)
   evidence = revisions.evidence(@pages, now)
 
-  var fates = List.filled(@pages.size, Fate.unseen)
+  var fates = revisions.stand_ins(@pages, now)
   for at, found in take revisions.found {
     source = revisions.sources[at]
     earlier = @pages[source]
@@ -107,12 +107,29 @@ pub fn Ledger.record(edit self, take build: List<Found>, now: Moment) -> List<Ev
   news.events
 }
 
-fn Revisions.add(edit self, source: Size, earlier: Page, take found: Found, counted: Census) {
+fn Revisions.add(
+  edit self,
+  source: Size,
+  earlier: Page,
+  take found: Found,
+  counted: Census,
+  past: SharedEdits,
+) {
   stamps.carry_over(earlier.blocks, edit found.document.blocks, found.written)
   banners.carry_over(earlier.blocks, edit found.document.blocks)
   @sources.push(source)
-  @edits.push(PageEdits.of(earlier, found, counted))
+  @edits.push(PageEdits.of(earlier, found, counted, past))
   @found.push(found)
+}
+
+// A stand-in is forgotten, or the next error page would be taken for a copy of it.
+fn Revisions.stand_ins(self, known: [Page], now: Moment) -> List<Fate> {
+  var source_at = Map<Text, Size>()
+  for at, found in @found { source_at[found.path] = @sources[at] }
+  known.map(page => {
+    source = source_at.get(page.path) else return Fate.unseen
+    if moves.may_stand_in(page, known[source], now) { :replaced } else { :unseen }
+  })
 }
 
 fn Revisions.evidence(self, known: [Page], now: Moment) -> Evidence {

@@ -1,6 +1,7 @@
 // Finds each page's earlier version, which may have been at another path.
 import xxh
 import ./blocks { Block, Key }
+import ./doubts
 import ./pages { Found, Page }
 
 // A phrase that this many vanished pages have doesn't help to tell them apart.
@@ -9,11 +10,12 @@ const common_phrase_pages = 50
 // The position in the ledger of each found page's earlier version, or none if it's new.
 pub type Sources = List<Size?>
 
-pub fn trace(known: [Page], build: [Found]) -> Sources {
+pub fn trace(known: [Page], build: [Found], now: Moment) -> Sources {
   at_path = versions_by_path(known)
   var tracing = Tracing {
     sources: List.filled(build.size, none),
     is_taken: List.filled(known.size, false),
+    now,
   }
 
   // A version that a page has outgrown is the last resort. Otherwise the page could move back to
@@ -29,6 +31,13 @@ pub fn trace(known: [Page], build: [Found]) -> Sources {
   // What's left at a known path has been rewritten.
   for at, found in build {
     source = at_path.get(found.path)?.first() else continue
+
+    // An error page mustn't revive an outgrown version, for the real page to be compared with.
+    if known[source].is_outgrown()
+        and not has_most_of(known[source].blocks, found.document.blocks) {
+      continue
+    }
+
     if tracing.sources[at] is none and not tracing.is_taken[source] { tracing.link(at, source) }
   }
 
@@ -42,7 +51,7 @@ fn versions_by_path(known: [Page]) -> Map<Text, List<Size>> {
   at_path
 }
 
-type Tracing { sources: Sources, is_taken: List<Bool>, is_eligible: List<Bool> = [] }
+type Tracing { sources: Sources, is_taken: List<Bool>, is_eligible: List<Bool> = [], now: Moment }
 
 fn Tracing.link(edit self, at: Int, source: Size) {
   @sources[at] = source
@@ -63,8 +72,17 @@ fn Tracing.link_stayers(edit self, known: [Page], build: [Found], at_path: Map<T
 // Readers of a path that's in use see its text change, unless a page has just moved there. If a
 // copy or a page from long ago could take its place, a change could set its date back.
 fn Tracing.may_link(self, known: [Page], source: Size, holders: [Size]) -> Bool {
-  is_in_use = holders.any(holder => not known[holder].is_missing())
-  not is_in_use or not (known[source].is_missing() or @is_taken[source])
+  holder = holders.first_where(holder => not known[holder].is_missing()) else return true
+  if @is_taken[source] { return false }
+  not known[source].is_missing() or may_stand_in(known[holder], known[source], @now)
+}
+
+// A page that moves in a broken build may be an error or a scrap at its new path, which is taken
+// for a new page. Whether `holder` may be that, and `missing` the page that it stands in for.
+pub fn may_stand_in(holder: Page, missing: Page, now: Moment) -> Bool {
+  is_new = not holder.has_changed and now - holder.date < doubts.max_hold
+  may_have_moved = missing.is_missing() and missing.path != holder.path
+  is_new and not holder.is_missing() and may_have_moved and holder.date > missing.first_read
 }
 
 // A page's own text may be at a new path word for word, even while it's still at the old one.
@@ -123,6 +141,11 @@ fn is_same_page(earlier: [Block], later: [Block]) -> Bool {
   if own_fingerprint(earlier) == own_fingerprint(later) { return true }
   (before, after) = (phrases(earlier, with_numbers: false), phrases(later, with_numbers: false))
   likeness(before.count(phrase => after.has(phrase)), before.size, after.size) >= 0.5
+}
+
+fn has_most_of(earlier: [Block], later: [Block]) -> Bool {
+  keys = Set.of(blocks.keys(later))
+  blocks.keys(earlier).count(key => keys.has(key)) > earlier.size / 2
 }
 
 // From 0 for nothing in common, to 1 for everything.

@@ -1,4 +1,4 @@
-import ./builds { build, dates, dates_after }
+import ./builds { Site, build, dates, dates_after }
 import ./documents
 import ./ledger { Ledger }
 
@@ -76,4 +76,43 @@ test "a page that moved and changed isn't dated by what it was, if it moves agai
   changed = flu.replace("5", "7")
   expect dates_after([[("a", flu)], [("b", changed)], [("a", changed)]]) == "a=2"
   expect dates_after([[("a", flu)], [("b", changed)], [("c", flu)]]) == "c=3"
+}
+
+const burns = "<h1>Burns</h1><p>Cool the skin for 20 minutes."
+
+// Three pages that stay where they are, and the flu page at `path`.
+fn site_with(path: Str, source: Str = flu) -> Site {
+  [("a", ticks), ("b", burns), ("c", "<p>Wash your hands."), (path, source)]
+}
+
+fn errors(site: Site) -> Site { site.map(((path, _)) => (path, "Can't reach the database")) }
+
+test "a page that moves in a broken build keeps its date, however often that happens" {
+  (moved, again) = (site_with("y"), site_with("z"))
+  broken = each(errors(moved), site_with("y", "<h1>Fl"))
+  expect dates_after([site_with("x"), broken, moved]) == "a=1 b=1 c=1 y=1"
+  expect dates_after([site_with("x"), broken, moved, errors(again), again]) == "a=1 b=1 c=1 z=1"
+}
+
+test "a page that has had its path for three days is no stand-in, so its date can't go back" {
+  taken = site_with("y", "<h1>Lice</h1>")
+  expect dates_after([site_with("x"), taken, taken, taken, site_with("y")]) == "a=1 b=1 c=1 y=5"
+}
+
+test "an error page doesn't bring back the version that a page has outgrown" {
+  changed = flu.replace("5", "7")
+  back = site_with("x", changed)
+  expect dates_after([site_with("x"), site_with("y", changed), errors(back), back])
+    == "a=1 b=1 c=1 x=2"
+}
+
+test "a page that's held as it moves to another section gets its banner without changing" {
+  sections = builds.with_text("x/a x/b x/c", "<p>For parents")
+    + builds.with_text("y/a y/b y/c", "<p>For seniors")
+  dated = dates_after([
+    sections + [("x/flu", "{flu}<p>For parents</html>")],
+    sections + [("y/flu", flu.trim_suffix(" you're sick."))],
+    sections + [("y/flu", "{flu}<p>For seniors</html>")],
+  ])
+  expect dated.count("=1") == 7
 }

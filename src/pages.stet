@@ -27,6 +27,7 @@ pub type Page {
   // those that it has lost, while other pages still have them
   pub former_banners: Set<Key> = Set(),
   pub readonly has_old_stamps: Bool = true,  // an earlier release picked them out (upgrade.stet)
+  pub readonly held_from: Text? = none,      // where its text was read, if it has been held since
 }
 
 pub Page is Bytes
@@ -69,6 +70,7 @@ pub fn Page.revised(self, take found: Found, comparison: Comparison, now: Moment
     has_changed,
     former_banners: @former_banners,
     has_old_stamps: false,
+    held_from: none,
   }
 }
 
@@ -78,7 +80,13 @@ pub fn Page.held(self, path: Str, now: Moment) -> Page {
   // The wait isn't started again.
   claim if @presence is :held(_) { result.presence == @presence }
 
-  Page { ..self, path, presence: if @presence is :held(_) { @presence } else { :held(now) } }
+  presence = if @presence is :held(_) { @presence } else { :held(now) }
+  Page { ..self, path, presence, held_from: @recorded_path() }
+}
+
+// The path that its blocks were read at, and so the section whose banners they have.
+pub fn Page.recorded_path(self) -> Str {
+  if @held_from is some(path) { path } else { @path }
 }
 
 // `text` is the page's own blocks, with their stamps and banners picked out anew.
