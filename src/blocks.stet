@@ -29,6 +29,8 @@ pub data Suspect {
 }
 
 pub fn Block.wording(self) -> Str {
+  claim result == (@stampless else @text)
+
   if @stampless is some(wording) { wording } else { @text }
 }
 
@@ -42,6 +44,8 @@ pub type Key = u64
 
 // Each repeat of a text has a key of its own, so a page that says what its banner says has both.
 pub fn keys(all: [Block]) -> List<Key> {
+  claim result.size == all.size
+
   var repeats = Map<Key, Int>()
   all.map(block => {
     hash = xxh.xxh64(block.wording(), if block.is_heading { 1 } else { 0 })
