@@ -67,6 +67,16 @@ fn build_days(written: Moment, site_days: [Date]) -> List<Date> {
 }
 
 fn judge(mention: Mention, days: [Date]) -> Verdict {
+  // A deadline is never masked, and nor is a date that isn't the build's.
+  claim if mention.label is :deadline { result is :own }
+  claim if not mention.days.is_empty() and result is not :own {
+    any day in mention.days {
+      any date in days {
+        day.month == date.month and day.day == date.day and (day.year else date.year) == date.year
+      }
+    }
+  }
+
   if mention.label is :deadline { return :own }
   if mention.days.is_empty() {
     if mention.label is not :unlabeled and mention.has_seconds { return :stamp }
@@ -78,6 +88,20 @@ fn judge(mention: Mention, days: [Date]) -> Verdict {
 }
 
 fn mark_block(edit block: Block, mentions: [Mention], days: [Date], written: Moment) {
+  spec certain = mentions.filter(mention => judge(mention, days) is :stamp)
+  spec possible = mentions.filter(mention => judge(mention, days) is not :own)
+
+  claim identical(block, Block { ..old block, stampless: block.stampless, suspect: block.suspect })
+  claim if certain.size == 0 {
+    block.stampless == (old block).stampless
+  } else {
+    block.stampless is some(wording) and wording == with_masks(block.text, certain, block.text.size)
+  }
+
+  claim block.suspect == (old block).suspect
+    or (block.suspect is some(suspect)
+      and suspect.shape == with_masks(block.text, possible, block.text.size))
+
   stamps = mentions.filter(mention => judge(mention, days) is :stamp)
   if not stamps.is_empty() { block.stampless = masked(block.text, stamps) }
 
@@ -87,9 +111,48 @@ fn mark_block(edit block: Block, mentions: [Mention], days: [Date], written: Mom
   }
 }
 
+// The text up to `end`, with a mask in place of each mention, and every other byte as it was.
+spec fn with_masks(text: [u8], mentions: [Mention], end: Int) -> [u8] {
+  last = mentions.last() else return part(text, 0, end)
+  with_masks(text, mentions[..mentions.size - 1], last.start)
+    + blocks.stamp_mask
+    + part(text, last.end, end)
+}
+
+spec fn part(text: [u8], start: Int, end: Int) -> [u8] {
+  if 0 <= start <= end <= text.size { text[start..end] } else { [] }
+}
+
+spec fn are_apart(mentions: [Mention], end: Int) -> Bool {
+  last = mentions.last() else return 0 <= end
+  last.start <= last.end <= end and are_apart(mentions[..mentions.size - 1], last.start)
+}
+
+// Masking hides nothing but the mentions. Two texts that have them in the same places, and differ
+// by so much as a digit anywhere else, still differ.
+pub proof fn masks_hide_nothing_else(
+  first: [u8],
+  second: [u8],
+  mentions: [Mention],
+  end: Int,
+  at: Int,
+) {
+  require 0 <= at < end, end <= first.size, end <= second.size, are_apart(mentions, end)
+  require every mention in mentions { not (mention.start <= at < mention.end) }
+  require first[at] != second[at]
+
+  claim with_masks(first, mentions, end) != with_masks(second, mentions, end)
+}
+
 fn masked(text: Str, mentions: [Mention]) -> Text {
+  claim result == with_masks(text, mentions, text.size)
+
   var rest = "", done: Size = 0
-  for mention in mentions {
+  for at, mention in mentions {
+    invariant every end in done..=text.size {
+      with_masks(text, mentions[..at], end) == rest + text.bytes[done..end]
+    }
+
     rest.add("{text[done..mention.start]}{blocks.stamp_mask}")
     done = mention.end
   }
