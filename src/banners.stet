@@ -5,6 +5,8 @@ import ./pages { Found }
 
 // Sets `is_shared` on the blocks of a build, and returns the count that it went by.
 pub fn mark(edit build: [Found]) -> Census {
+  claim pages.read_alike(build, old build)
+
   var entries = List<Entry>(), seen = Set<Key>()
   for found in build {
     // A page that's published at several paths counts once, or all its text would look shared.
@@ -15,11 +17,18 @@ pub fn mark(edit build: [Found]) -> Census {
   }
 
   counted = Census.of(entries)
-  for edit found in build { mark_page(edit found.document.blocks, found.path, counted) }
+  for edit found in build {
+    invariant pages.read_alike(build, old build)
+
+    mark_page(edit found.document.blocks, found.path, counted)
+  }
+
   counted
 }
 
 fn mark_page(edit all: [Block], path: Str, counted: Census) {
+  claim differ_only_in_sharing(all, old all)
+
   seen = census.sightings(all)
   for at, edit block in all { block.is_shared = counted.is_shared(path, seen[at]) }
 
@@ -30,8 +39,16 @@ fn mark_page(edit all: [Block], path: Str, counted: Census) {
   }
 }
 
+pub spec fn differ_only_in_sharing(first: [Block], second: [Block]) -> Bool {
+  first.size == second.size and every at in 0..first.size {
+    identical(first[at], Block { ..second[at], is_shared: first[at].is_shared })
+  }
+}
+
 // A banner stays one while it's on the page, even after the other pages have moved on to the next.
 pub fn carry_over(earlier: [Block], edit later: [Block]) {
+  claim differ_only_in_sharing(later, old later)
+
   banner_keys = shared_keys(earlier, [])
   keys = blocks.keys(later)
   for at, edit block in later {

@@ -39,6 +39,11 @@ pub fn Block.shape(self) -> Str {
   if @suspect is some(suspect) { suspect.shape } else { @wording() }
 }
 
+// The same blocks in the same order, however their banners and stamps are marked.
+pub spec fn have_same_text(first: [Block], second: [Block]) -> Bool {
+  first.size == second.size and every at in 0..first.size { first[at].text == second[at].text }
+}
+
 // A hash by which a block is known on other pages.
 pub type Key = u64
 

@@ -7,6 +7,18 @@ import ./documents { Document }
 // A page as it stands in the build that's being read. Its path is relative to the site's folder.
 pub data Found { path: Text, written: Moment, document: Document }
 
+// All that was read from the file is the same. Only its blocks' marks may differ.
+pub spec fn Found.reads_as(self, other: Found) -> Bool {
+  @path == other.path
+    and @written == other.written
+    and @document.is_closed == other.document.is_closed
+    and blocks.have_same_text(@document.blocks, other.document.blocks)
+}
+
+pub spec fn read_alike(first: [Found], second: [Found]) -> Bool {
+  first.size == second.size and every at in 0..first.size { first[at].reads_as(second[at]) }
+}
+
 pub type Presence =
   | present
   | held(since: Moment)

@@ -22,18 +22,53 @@ type Verdict = own | suspect | stamp
 
 // `known_days` may give each page more days that are known to be its build's.
 pub fn mark(edit build: [Found], known_days: [List<Date>] = []) {
+  claim pages.read_alike(build, old build)
+  claim every at, found in build {
+    are_only_masked(found.document.blocks, (old build)[at].document.blocks)
+  }
+
   mentions = build.map(found => lines.mentions(found.document))
   site_days = days_most_pages_give(mentions)
   for page_at, edit found in build {
-    days = build_days(found.written, site_days) + (known_days.get(page_at) else [])
-    for at, edit block in found.document.blocks {
-      if block.zone is not :pinned {
-        mark_block(edit block, mentions[page_at][at], days, found.written)
-      }
+    invariant pages.read_alike(build, old build)
+    invariant every at, each in build {
+      are_only_masked(each.document.blocks, (old build)[at].document.blocks)
     }
+
+    days = build_days(found.written, site_days) + (known_days.get(page_at) else [])
+    mark_page(edit found.document.blocks, mentions[page_at], days, found.written)
   }
 
   mask_shared_suspects(edit build)
+}
+
+// Each wording is its own block's text, with some stretches masked. A pinned block has no masks.
+pub spec fn has_true_masks(block: Block) -> Bool {
+  if block.zone is :pinned { return block.stampless is none and block.suspect is none }
+  (if block.stampless is some(wording) { is_masking(wording, block.text) } else { true })
+    and (if block.suspect is some(suspect) { is_masking(suspect.shape, block.text) } else { true })
+}
+
+spec fn is_masking(wording: [u8], text: [u8]) -> Bool {
+  opaque
+  any mentions: List<Mention> { wording == with_masks(text, mentions, text.size) }
+}
+
+pub spec fn is_only_masked(block: Block, was: Block) -> Bool {
+  identical(block, Block { ..was, stampless: block.stampless, suspect: block.suspect })
+    and (has_true_masks(block) or not has_true_masks(was))
+}
+
+pub spec fn are_only_masked(all: [Block], were: [Block]) -> Bool {
+  all.size == were.size and every at in 0..all.size { is_only_masked(all[at], were[at]) }
+}
+
+fn mark_page(edit all: [Block], mentions: [List<Mention>], days: [Date], written: Moment) {
+  claim are_only_masked(all, old all)
+
+  for at, edit block in all {
+    if block.zone is not :pinned { mark_block(edit block, mentions[at], days, written) }
+  }
 }
 
 fn is_self_evident(mention: Mention) -> Bool {
@@ -91,7 +126,9 @@ fn mark_block(edit block: Block, mentions: [Mention], days: [Date], written: Mom
   spec certain = mentions.filter(mention => judge(mention, days) is :stamp)
   spec possible = mentions.filter(mention => judge(mention, days) is not :own)
 
-  claim identical(block, Block { ..old block, stampless: block.stampless, suspect: block.suspect })
+  proved require block.zone is not :pinned
+
+  claim is_only_masked(block, old block)
   claim if certain.size == 0 {
     block.stampless == (old block).stampless
   } else {
@@ -146,6 +183,7 @@ pub proof fn masks_hide_nothing_else(
 
 fn masked(text: Str, mentions: [Mention]) -> Text {
   claim result == with_masks(text, mentions, text.size)
+  claim is_masking(result, text)
 
   var rest = "", done: Size = 0
   for at, mention in mentions {
@@ -161,6 +199,11 @@ fn masked(text: Str, mentions: [Mention]) -> Text {
 }
 
 fn mask_shared_suspects(edit build: [Found]) {
+  claim pages.read_alike(build, old build)
+  claim every at, found in build {
+    are_only_masked(found.document.blocks, (old build)[at].document.blocks)
+  }
+
   entries = build.map(found => {
     suspects = found.document.blocks.filter_map(block => {
       Block { text: (try block.suspect).shape, zone: block.zone, cell_edges: [] }
@@ -171,22 +214,42 @@ fn mask_shared_suspects(edit build: [Found]) {
 
   counted = Census.of(entries)
   for at, edit found in build {
-    var passed = 0
-    for edit block in found.document.blocks {
-      if block.suspect is none { continue }
-      if counted.is_shared(found.path, entries[at].sightings[passed]) {
-        block.stampless = block.suspect.take()?.shape
-      }
-
-      passed += 1
+    invariant pages.read_alike(build, old build)
+    invariant every i, each in build {
+      are_only_masked(each.document.blocks, (old build)[i].document.blocks)
     }
+
+    is_shared = entries[at].sightings.map(sighting => counted.is_shared(found.path, sighting))
+    mask_suspects(edit found.document.blocks, is_shared)
+  }
+}
+
+// `is_stamp` has an item for each block that has a suspect.
+fn mask_suspects(edit all: [Block], is_stamp: [Bool]) {
+  claim are_only_masked(all, old all)
+
+  var passed = 0
+  for edit block in all {
+    if block.suspect is none { continue }
+    if is_stamp[passed] { block.stampless = block.suspect.take()?.shape }
+    passed += 1
   }
 }
 
 // Passes on what has been learned of a page's stamps to its next version, which was `written` then.
 pub fn carry_over(earlier: [Block], edit later: [Block], written: Moment) {
+  claim blocks.have_same_text(later, old later)
+  claim if every block in earlier { has_true_masks(block) } { are_only_masked(later, old later) }
+
   var settled = Map<Text, Text?>(), suspects = Map<Text, (Text, Suspect)>()
   for block in earlier {
+    invariant every shape, known in suspects { known.1.shape == shape }
+    invariant if every each in earlier { has_true_masks(each) } {
+      every text, stampless in settled {
+        if stampless is some(wording) { is_masking(wording, text) }
+      }
+    }
+
     if block.suspect is some(suspect) { suspects[suspect.shape] = (block.text, suspect) }
     if block.suspect?.days_followed != days_to_learn { settled[block.text] = block.stampless }
   }
@@ -206,6 +269,8 @@ pub fn carry_over(earlier: [Block], edit later: [Block], written: Moment) {
 }
 
 fn follow(suspect: Suspect, has_changed: Bool, written: Moment) -> Suspect {
+  claim result.shape == suspect.shape
+
   waited = written - suspect.since
   if has_changed and waited >= 12h {
     return Suspect {
