@@ -6,6 +6,9 @@ import ./pages { Found }
 // Sets `is_shared` on the blocks of a build, and returns the count that it went by.
 pub fn mark(edit build: [Found]) -> Census {
   claim pages.read_alike(build, old build)
+  claim every at, found in build {
+    differ_only_in_sharing(found.document.blocks, (old build)[at].document.blocks)
+  }
 
   var entries = List<Entry>(), seen = Set<Key>()
   for found in build {
@@ -19,6 +22,9 @@ pub fn mark(edit build: [Found]) -> Census {
   counted = Census.of(entries)
   for edit found in build {
     invariant pages.read_alike(build, old build)
+    invariant every at, each in build {
+      differ_only_in_sharing(each.document.blocks, (old build)[at].document.blocks)
+    }
 
     mark_page(edit found.document.blocks, found.path, counted)
   }

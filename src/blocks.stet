@@ -40,8 +40,10 @@ pub fn Block.shape(self) -> Str {
 }
 
 // The same blocks in the same order, however their banners and stamps are marked.
-pub spec fn have_same_text(first: [Block], second: [Block]) -> Bool {
-  first.size == second.size and every at in 0..first.size { first[at].text == second[at].text }
+pub spec fn differ_only_in_marks(first: [Block], second: [Block]) -> Bool {
+  first.size == second.size and every at in 0..first.size {
+    first[at].text == second[at].text and first[at].zone == second[at].zone
+  }
 }
 
 // A hash by which a block is known on other pages.

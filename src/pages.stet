@@ -12,7 +12,7 @@ pub spec fn Found.reads_as(self, other: Found) -> Bool {
   @path == other.path
     and @written == other.written
     and @document.is_closed == other.document.is_closed
-    and blocks.have_same_text(@document.blocks, other.document.blocks)
+    and blocks.differ_only_in_marks(@document.blocks, other.document.blocks)
 }
 
 pub spec fn read_alike(first: [Found], second: [Found]) -> Bool {
@@ -103,9 +103,17 @@ pub fn Page.recorded_path(self) -> Str {
 
 // `text` is the page's own blocks, with their stamps and banners picked out anew.
 pub fn Page.reread(edit self, take text: List<Block>) {
-  claim identical(self, Page { ..old self, blocks: @blocks })
+  proved require blocks.differ_only_in_marks(text, @blocks)
+
+  claim @is_rereading_of(old self) and identical(@blocks, old text)
 
   @blocks = text
+}
+
+// Only the marks on its blocks may differ.
+pub spec fn Page.is_rereading_of(self, other: Page) -> Bool {
+  identical(self, Page { ..other, blocks: @blocks })
+    and blocks.differ_only_in_marks(@blocks, other.blocks)
 }
 
 pub fn Page.vanish(edit self, now: Moment) {

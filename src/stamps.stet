@@ -49,6 +49,10 @@ pub spec fn has_true_masks(block: Block) -> Bool {
     and (if block.suspect is some(suspect) { is_masking(suspect.shape, block.text) } else { true })
 }
 
+pub spec fn have_true_masks(all: [Block]) -> Bool {
+  every block in all { has_true_masks(block) }
+}
+
 spec fn is_masking(wording: [u8], text: [u8]) -> Bool {
   opaque
   any mentions: List<Mention> { wording == with_masks(text, mentions, text.size) }
@@ -238,13 +242,13 @@ fn mask_suspects(edit all: [Block], is_stamp: [Bool]) {
 
 // Passes on what has been learned of a page's stamps to its next version, which was `written` then.
 pub fn carry_over(earlier: [Block], edit later: [Block], written: Moment) {
-  claim blocks.have_same_text(later, old later)
-  claim if every block in earlier { has_true_masks(block) } { are_only_masked(later, old later) }
+  claim blocks.differ_only_in_marks(later, old later)
+  claim if have_true_masks(earlier) { are_only_masked(later, old later) }
 
   var settled = Map<Text, Text?>(), suspects = Map<Text, (Text, Suspect)>()
   for block in earlier {
     invariant every shape, known in suspects { known.1.shape == shape }
-    invariant if every each in earlier { has_true_masks(each) } {
+    invariant if have_true_masks(earlier) {
       every text, stampless in settled {
         if stampless is some(wording) { is_masking(wording, text) }
       }

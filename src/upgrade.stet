@@ -15,8 +15,20 @@ import ./stamps
 import ./times { Day }
 
 pub fn reread_stamps(edit known: [Page], build: [Found], sources: Sources) {
+  claim every at, page in known { page.is_rereading_of((old known)[at]) }
+  claim every at, page in known {
+    if stamps.have_true_masks((old known)[at].blocks) { stamps.have_true_masks(page.blocks) }
+  }
+
+  // A page that this release recorded isn't touched.
+  claim every at, page in old known {
+    if not page.has_old_stamps { identical(known[at], page) }
+  }
+
   var next_versions = Map<Size, Size>()
   for at, source in sources {
+    invariant every stale, _ in next_versions { stale < known.size and known[stale].has_old_stamps }
+
     if source is some(stale) and known[stale].has_old_stamps { next_versions[stale] = at }
   }
 
@@ -24,6 +36,15 @@ pub fn reread_stamps(edit known: [Page], build: [Found], sources: Sources) {
   stamps.mark(edit again, next_versions.map((stale, _) => stamp_days(known[stale].blocks)))
   _ = banners.mark(edit again)
   for at, stale in next_versions.keys() {
+    invariant every i, page in known { page.is_rereading_of((old known)[i]) }
+    invariant every i, page in known {
+      if stamps.have_true_masks((old known)[i].blocks) { stamps.have_true_masks(page.blocks) }
+    }
+
+    invariant every i, page in old known {
+      if not page.has_old_stamps { identical(known[i], page) }
+    }
+
     later = build[next_versions[stale]].document
     reread = reconciled(known[stale].blocks, again[at].document, later)
     known[stale].reread(reread)
@@ -43,6 +64,9 @@ pub fn may_have_lost_banner(earlier: Page, later: [Block]) -> Bool {
 
 // The page as it was found, with the cells of any row that hasn't changed since.
 fn unmarked(page: Page, later: Document) -> Found {
+  claim blocks.differ_only_in_marks(result.document.blocks, page.blocks)
+    and stamps.have_true_masks(result.document.blocks)
+
   edges = Map.of(later.blocks, block => (block.text, block.cell_edges))
   bare = page.blocks.map(block => {
     cell_edges = copy (edges.get(block.text) else [])
@@ -86,6 +110,13 @@ fn readings(document: Document) -> List<Reading> {
 }
 
 fn reconciled(recorded: [Block], again: Document, later: Document) -> List<Block> {
+  claim blocks.differ_only_in_marks(result, recorded)
+  claim if blocks.differ_only_in_marks(again.blocks, recorded)
+      and stamps.have_true_masks(again.blocks)
+      and stamps.have_true_masks(recorded) {
+    stamps.have_true_masks(result)
+  }
+
   (before, after) = (readings(again), readings(later))
   var later_at = Map<Reading, Size>()
   for at, reading in after { later_at[reading] = at }
