@@ -32,9 +32,23 @@ pub type Evidence {
   lost_late: Set<Key> = Set(),
 }
 
-pub fn Evidence.new() -> Evidence { Evidence {} }
+// `edits` has an item for each page of the build, which is none for a new one.
+pub fn Evidence.of(known: [Page], build: [Found], edits: [PageEdits?], now: Moment) -> Evidence {
+  var evidence = Evidence {}, is_traced = List.filled(known.size, false)
+  for at, found in build {
+    page_edits = edits[at] else continue
+    evidence.add_found(known[page_edits.source], found, page_edits)
+    is_traced[page_edits.source] = true
+  }
 
-pub fn Evidence.add_found(edit self, earlier: Page, found: Found, page_edits: PageEdits) {
+  for at, page in known {
+    if not is_traced[at] { evidence.add_missing(page, now) }
+  }
+
+  evidence
+}
+
+fn Evidence.add_found(edit self, earlier: Page, found: Found, page_edits: PageEdits) {
   text = blocks.fingerprint(found.document.blocks)
   @replaced.get_or_insert(text, Set()).add(blocks.fingerprint(earlier.blocks))
   @kept.add_all(page_edits.kept)
@@ -47,7 +61,7 @@ pub fn is_recent(page: Page, now: Moment) -> Bool {
   if page.presence is :missing(since) { now - since < max_hold } else { not page.is_outgrown() }
 }
 
-pub fn Evidence.add_missing(edit self, page: Page, now: Moment) {
+fn Evidence.add_missing(edit self, page: Page, now: Moment) {
   if is_recent(page, now) {
     @count(page, banners.shared_keys(page.blocks, []), is_present: false)
   }

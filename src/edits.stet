@@ -21,7 +21,8 @@ fn Edit.sighting(self) -> Sighting {
 // What became of one page's shared blocks.
 pub data PageEdits {
   path: Text,
-  first_read: Moment,  // the earlier version's
+  source: Size,        // where its earlier version is in the ledger
+  first_read: Moment,  // that version's
   has_returned: Bool,
   banner_keys: Set<Key>,
   edits: List<Edit>,
@@ -29,7 +30,13 @@ pub data PageEdits {
   lost_late: List<Key> = [],  // what it has lost that the others lost in an earlier build
 }
 
-pub fn PageEdits.of(earlier: Page, found: Found, counted: Census, past: SharedEdits) -> PageEdits {
+pub fn PageEdits.of(
+  source: Size,
+  earlier: Page,
+  found: Found,
+  counted: Census,
+  past: SharedEdits,
+) -> PageEdits {
   banner_keys = banners.shared_keys(earlier.blocks, found.document.blocks)
   var before = census.sightings(earlier.blocks).filter(block => banner_keys.has(block.key))
   var after = census.sightings(found.document.blocks).filter(block => banner_keys.has(block.key))
@@ -63,6 +70,7 @@ pub fn PageEdits.of(earlier: Page, found: Found, counted: Census, past: SharedEd
 
   PageEdits {
     path: found.path,
+    source,
     first_read: earlier.first_read,
     has_returned: earlier.is_missing(),
     banner_keys,
@@ -86,63 +94,66 @@ fn SharedEdits.was_lost_after(self, key: Key, moment: Moment) -> Bool {
   @last_made.get(key) is some(time) and time > moment
 }
 
-// Takes out of each page's `banner_keys` the blocks that it has edited by itself.
-pub fn SharedEdits.review(edit self, edit build: [PageEdits], now: Moment) {
+// Takes out of each page's `banner_keys` the blocks that it has edited by itself. A new page has
+// no edits.
+pub fn SharedEdits.review(edit self, edit build: [PageEdits?], now: Moment) {
   counts = count_edits(build)
-  var kept_somewhere = Set<Key>()
-  for page in build { kept_somewhere.add_all(page.kept) }
-
-  var made_together = Set<Key>(), is_reordered = false
-  for page in build {
+  var kept_somewhere = Set<Key>(), made_together = Set<Key>()
+  for each in build {
+    page = each else continue
+    kept_somewhere.add_all(page.kept)
     for change in page.edits {
       if change.is_made_together(page.path, counts) {
         made_together.add(change.sighting().key)
-        if page.kept.has(change.block.key) { is_reordered = true }
+        if page.kept.has(change.block.key) { @last_reordered = now }
       }
     }
   }
 
-  if is_reordered { @last_reordered = now }
-  for edit page in build {
-    page.lost_late = page.edits.filter_map(change => {
-      if not change.is_gain and @was_missed(page, change) { change.block.key } else { none }
-    })
-
-    own = page.edits.filter(change => {
-      change.block.zone is not :frame
-        and kept_somewhere.has(change.block.key)
-        and not change.comes_with_move
-        and not change.is_made_together(page.path, counts)
-        and not @was_missed(page, change)
-    })
-
-    if own.is_empty() { continue }
-
-    // The blocks that stayed are compared too, since a move only shows against them.
-    own_keys = Set.of(own.map(change => change.block.key))
-    page.banner_keys = page.banner_keys.difference(own_keys).difference(page.kept)
+  for edit each in build {
+    if edit each is some(page) { @review_page(edit page, kept_somewhere, counts) }
   }
 
   for key in made_together { @last_made[key] = now }
 }
 
+fn SharedEdits.review_page(self, edit page: PageEdits, kept_somewhere: Set<Key>, counts: [Census]) {
+  page.lost_late = page.edits.filter_map(change => {
+    if not change.is_gain and @was_missed(page, change) { change.block.key } else { none }
+  })
+
+  own = page.edits.filter(change => {
+    change.block.zone is not :frame
+      and kept_somewhere.has(change.block.key)
+      and not change.comes_with_move
+      and not change.is_made_together(page.path, counts)
+      and not @was_missed(page, change)
+  })
+
+  if own.is_empty() { return }
+
+  // The blocks that stayed are compared too, since a move only shows against them.
+  own_keys = Set.of(own.map(change => change.block.key))
+  page.banner_keys = page.banner_keys.difference(own_keys).difference(page.kept)
+}
+
 // Pages that return have other edits to make, so the rest are also counted without them. After a
 // wipe or a broken build, the rest are those whose earlier versions were read along with most.
-fn count_edits(build: [PageEdits]) -> List<Census> {
+fn count_edits(build: [PageEdits?]) -> List<Census> {
   var counts: List<Census> = [count(build, _ => true), count(build, page => not page.has_returned)]
   var read_together = Map<Moment, Int>()
-  for page in build { read_together.increment(page.first_read) }
+  for page in build { read_together.increment((page else continue).first_read) }
+  all = build.count(page => page is not none)
   for moment, pages in read_together {
-    if build.size / 2 < pages < build.size {
-      counts.push(count(build, page => page.first_read == moment))
-    }
+    if all / 2 < pages < all { counts.push(count(build, page => page.first_read == moment)) }
   }
 
   counts
 }
 
-fn count(build: [PageEdits], is_counted: fn(PageEdits) -> Bool) -> Census {
-  Census.of(build.filter_map(page => {
+fn count(build: [PageEdits?], is_counted: fn(PageEdits) -> Bool) -> Census {
+  Census.of(build.filter_map(each => {
+    page = try each
     if not is_counted(page) { return none }
     Entry { path: page.path, sightings: page.edits.map(change => change.sighting()) }
   }))

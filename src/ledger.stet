@@ -7,13 +7,13 @@ import ./dating
 import ./doubts { Doubt, Evidence }
 import ./edits { PageEdits, SharedEdits }
 import ./feed
-import ./moves
+import ./moves { Sources }
 import ./pages { Found, Page }
 import ./stamps
 import ./upgrade
 
 pub data Ledger {
-  pages: List<Page> = [],  // those that are present, and then the missing ones, latest first
+  pages: List<Page> = [],  // the latest build's, and then the missing ones, latest first
   shared_edits: SharedEdits = SharedEdits.new(),
   entries: List<feed.Entry> = [],
 }
@@ -42,9 +42,6 @@ pub Event is Shown {
   }
 }
 
-// The pages of a build that have an earlier version, and what's been worked out about them.
-type Revisions { sources: List<Size> = [], found: List<Found> = [], edits: List<PageEdits> = [] }
-
 type News { events: List<Event> = [], entries: List<feed.Entry> = [] }
 
 // What has become of a page in the ledger.
@@ -61,44 +58,51 @@ pub fn Ledger.record(edit self, take build: List<Found>, now: Moment) -> List<Ev
   sources = moves.trace(@pages, build, now)
   upgrade.reread_stamps(edit @pages, build, sources)
 
-  var next_pages = List<Page>(), news = News {}, revisions = Revisions {}
-  for at, found in take build {
+  var edits = compare(@pages, edit build, sources, counted, @shared_edits)
+  @shared_edits.review(edit edits, now)
+  @take_in(build, edits, now)
+}
+
+// Passes on to each page what was learned of its earlier version, and lists its banners' edits.
+fn compare(
+  known: [Page],
+  edit build: [Found],
+  sources: Sources,
+  counted: Census,
+  past: SharedEdits,
+) -> List<PageEdits?> {
+  var edits = List<PageEdits?>()
+  for at, edit found in build {
     if sources[at] is some(source) {
-      revisions.add(source, @pages[source], found, counted, @shared_edits)
+      earlier = known[source]
+      stamps.carry_over(earlier.blocks, edit found.document.blocks, found.written)
+      banners.carry_over(earlier.blocks, edit found.document.blocks)
+      edits.push(PageEdits.of(source, earlier, found, counted, past))
     } else {
-      news.events.push(:added(found.path))
-      next_pages.push(Page.first_seen(found, now))
+      edits.push(none)
     }
   }
 
-  @shared_edits.review(edit revisions.edits, now)
-  evidence = revisions.evidence(@pages, now)
+  edits
+}
 
-  var fates = revisions.stand_ins(@pages, now)
-  for at, found in take revisions.found {
-    source = revisions.sources[at]
-    earlier = @pages[source]
-    var page = revise(earlier, found, revisions.edits[at], evidence, now, edit news)
-    page.former_banners.extend(revisions.edits[at].lost())
-    is_outgrown = page.path != earlier.path and page.date != earlier.date
-    if fates[source] is not :replaced {
-      fates[source] = if is_outgrown { :outgrown } else { :replaced }
-    }
-
-    next_pages.push(page)
+// Dates the build's pages, now that they've been marked and paired, and keeps the missing ones.
+fn Ledger.take_in(
+  edit self,
+  take build: List<Found>,
+  edits: [PageEdits?],
+  now: Moment,
+) -> List<Event> {
+  evidence = Evidence.of(@pages, build, edits, now)
+  var news = News {}
+  for at, found in build {
+    if edits[at] is none { news.events.push(:added(found.path)) }
   }
 
-  for at, earlier in take replace(edit @pages, next_pages) {
-    if fates[at] is :replaced { continue }
-    if fates[at] is :unseen and not earlier.is_missing() {
-      news.events.push(:vanished(earlier.path))
-    }
-
-    var page = earlier
-    if fates[at] is :outgrown { page.outgrow() } else { page.vanish(now) }
-    @pages.push(page)
-  }
-
+  dated = date_all(@pages, build, edits, evidence, now, edit news)
+  fates = fates_of(@pages, dated, edits, now)
+  known = replace(edit @pages, dated)
+  @pages.append(missing(known, fates, now, edit news))
   for edit page in @pages {
     page.former_banners.retain(key => evidence.is_worth_remembering(key))
   }
@@ -107,41 +111,62 @@ pub fn Ledger.record(edit self, take build: List<Found>, now: Moment) -> List<Ev
   news.events
 }
 
-fn Revisions.add(
-  edit self,
-  source: Size,
-  earlier: Page,
-  take found: Found,
-  counted: Census,
-  past: SharedEdits,
-) {
-  stamps.carry_over(earlier.blocks, edit found.document.blocks, found.written)
-  banners.carry_over(earlier.blocks, edit found.document.blocks)
-  @sources.push(source)
-  @edits.push(PageEdits.of(earlier, found, counted, past))
-  @found.push(found)
-}
-
-// A stand-in is forgotten, or the next error page would be taken for a copy of it.
-fn Revisions.stand_ins(self, known: [Page], now: Moment) -> List<Fate> {
-  var source_at = Map<Text, Size>()
-  for at, found in @found { source_at[found.path] = @sources[at] }
-  known.map(page => {
-    source = source_at.get(page.path) else return Fate.unseen
-    if moves.may_stand_in(page, known[source], now) { :replaced } else { :unseen }
-  })
-}
-
-fn Revisions.evidence(self, known: [Page], now: Moment) -> Evidence {
-  var evidence = Evidence.new()
-  for at, source in @sources { evidence.add_found(known[source], @found[at], @edits[at]) }
-
-  traced = Set.of(@sources)
-  for at, page in known {
-    if not traced.has(at) { evidence.add_missing(page, now) }
+fn date_all(
+  known: [Page],
+  take build: List<Found>,
+  edits: [PageEdits?],
+  evidence: Evidence,
+  now: Moment,
+  edit news: News,
+) -> List<Page> {
+  var dated = List<Page>()
+  for at, found in take build {
+    if edits[at] is some(page_edits) {
+      var page = revise(known[page_edits.source], found, page_edits, evidence, now, edit news)
+      page.former_banners.extend(page_edits.lost())
+      dated.push(page)
+    } else {
+      dated.push(Page.first_seen(found, now))
+    }
   }
 
-  evidence
+  dated
+}
+
+fn fates_of(known: [Page], dated: [Page], edits: [PageEdits?], now: Moment) -> List<Fate> {
+  var fates = List.filled(known.size, Fate.unseen), source_at = Map<Text, Size>()
+  for at, page in dated {
+    source = (edits[at] else continue).source
+    source_at[page.path] = source
+    is_outgrown = page.path != known[source].path and page.date != known[source].date
+    if fates[source] is not :replaced {
+      fates[source] = if is_outgrown { :outgrown } else { :replaced }
+    }
+  }
+
+  // A stand-in is forgotten, or the next error page would be taken for a copy of it.
+  for at, page in known {
+    source = source_at.get(page.path) else continue
+    if moves.may_stand_in(page, known[source], now) { fates[at] = :replaced }
+  }
+
+  fates
+}
+
+fn missing(take known: List<Page>, fates: [Fate], now: Moment, edit news: News) -> List<Page> {
+  var kept = List<Page>()
+  for at, earlier in take known {
+    if fates[at] is :replaced { continue }
+    if fates[at] is :unseen and not earlier.is_missing() {
+      news.events.push(:vanished(earlier.path))
+    }
+
+    var page = earlier
+    if fates[at] is :outgrown { page.outgrow() } else { page.vanish(now) }
+    kept.push(page)
+  }
+
+  kept
 }
 
 fn revise(
