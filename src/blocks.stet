@@ -46,6 +46,10 @@ pub spec fn differ_only_in_marks(first: [Block], second: [Block]) -> Bool {
   }
 }
 
+pub spec fn have_same_text(first: [Block], second: [Block]) -> Bool {
+  first.size == second.size and every at in 0..first.size { first[at].text == second[at].text }
+}
+
 // A hash by which a block is known on other pages.
 pub type Key = u64
 

@@ -1,6 +1,8 @@
 // Finds each page's earlier version, which may have been at another path.
 import xxh
+import ./banners
 import ./blocks { Block, Key }
+import ./comparisons
 import ./doubts
 import ./pages { Found, Page }
 
@@ -10,7 +12,29 @@ const common_phrase_pages = 50
 // The position in the ledger of each found page's earlier version, or none if it's new.
 pub type Sources = List<Size?>
 
+// The page at `source` is the latest that was seen at this path, and hasn't moved away.
+pub spec fn is_latest_at(known: [Page], source: Int, path: [u8]) -> Bool {
+  0 <= source < known.size
+    and known[source].path == path
+    and known[source].presence is not :outgrown
+    and every at in 0..source { known[at].path != path }
+}
+
+spec fn is_unchanged(known: [Page], source: Int, found: Found) -> Bool {
+  is_latest_at(known, source, found.path)
+    and blocks.have_same_text(known[source].blocks, found.document.blocks)
+}
+
 pub fn trace(known: [Page], build: [Found], now: Moment) -> Sources {
+  claim result.size == build.size
+
+  // A page that's word for word what was last at its path is that page, however long it was away.
+  claim every at, found in build {
+    every source in 0..known.size {
+      if is_unchanged(known, source, found) { result[at] == source }
+    }
+  }
+
   at_path = versions_by_path(known)
   var tracing = Tracing {
     sources: List.filled(build.size, none),
@@ -20,46 +44,102 @@ pub fn trace(known: [Page], build: [Found], now: Moment) -> Sources {
 
   // A version that a page has outgrown is the last resort. Otherwise the page could move back to
   // its old path, or go back to its old dose, and be given that version's date.
-  for tries_outgrown in [false, true] {
-    tracing.is_eligible = known.map(page => tries_outgrown or not page.is_outgrown())
-    tracing.link_stayers(known, build, at_path)
-    if tracing.sources.all(source => source is not none) { break }
-    tracing.link_copies(known, build, at_path)
-    tracing.link_similar(known, build, at_path)
-  }
-
-  // What's left at a known path has been rewritten.
-  for at, found in build {
-    source = at_path.get(found.path)?.first() else continue
-
-    // An error page mustn't revive an outgrown version, for the real page to be compared with.
-    if known[source].is_outgrown()
-        and not has_most_of(known[source].blocks, found.document.blocks) {
-      continue
-    }
-
-    if tracing.sources[at] is none and not tracing.is_taken[source] { tracing.link(at, source) }
-  }
-
+  tracing.is_eligible = known.map(page => not page.is_outgrown())
+  tracing.link_eligible(known, build, at_path)
+  tracing.is_eligible.fill(true)
+  tracing.link_eligible(known, build, at_path)
+  tracing.link_rewritten(known, build, at_path)
   tracing.sources
 }
 
 // A path may also have had other pages, which are missing now. The latest is first.
 fn versions_by_path(known: [Page]) -> Map<Text, List<Size>> {
+  claim lists_latest_first(result, known)
+
   var at_path = Map<Text, List<Size>>()
-  for at, page in known { at_path.get_or_insert(page.path, []).push(at) }
+  for at, page in known {
+    invariant every path, _ in at_path {
+      any i in 0..at { known[i].path == path }
+    }
+
+    invariant every source in 0..at {
+      if is_latest_at(known, source, known[source].path) {
+        at_path.get(known[source].path)?.first() == source
+      }
+    }
+
+    at_path.get_or_insert(page.path, []).push(at)
+  }
+
   at_path
 }
 
+spec fn lists_latest_first(at_path: Map<Text, List<Size>>, known: [Page]) -> Bool {
+  every source, page in known {
+    if is_latest_at(known, source, page.path) { at_path.get(page.path)?.first() == source }
+  }
+}
+
 type Tracing { sources: Sources, is_taken: List<Bool>, is_eligible: List<Bool> = [], now: Moment }
+
+// A link that has been made is never changed.
+spec fn keeps_links(sources: [Size?], were: [Size?]) -> Bool {
+  sources.size == were.size and every at, was in were { was is none or sources[at] == was }
+}
+
+spec fn links_unchanged(tracing: Tracing, was: Tracing, known: [Page], build: [Found]) -> Bool {
+  tracing.sources.size == was.sources.size == build.size
+    and was.is_eligible.size == known.size
+    and every at, found in build {
+      every source in 0..known.size {
+        if was.sources[at] is none
+            and was.is_eligible[source]
+            and is_unchanged(known, source, found) {
+          tracing.sources[at] == source
+        }
+      }
+    }
+}
 
 fn Tracing.link(edit self, at: Int, source: Size) {
   @sources[at] = source
   @is_taken[source] = true
 }
 
+fn Tracing.link_eligible(edit self, known: [Page], build: [Found], at_path: Map<Text, List<Size>>) {
+  proved require lists_latest_first(at_path, known)
+  proved require @sources.size == build.size, @is_eligible.size == known.size
+
+  claim keeps_links(@sources, old @sources), @is_eligible == old @is_eligible
+  claim links_unchanged(self, old self, known, build)
+
+  @link_stayers(known, build, at_path)
+  if @sources.all(source => source is not none) { return }
+  @link_copies(known, build, at_path)
+  @link_similar(known, build, at_path)
+}
+
 fn Tracing.link_stayers(edit self, known: [Page], build: [Found], at_path: Map<Text, List<Size>>) {
+  proved require lists_latest_first(at_path, known),
+    @sources.size == build.size,
+    @is_eligible.size == known.size
+
+  claim keeps_links(@sources, old @sources)
+  claim links_unchanged(self, old self, known, build)
+
   for at, found in build {
+    invariant keeps_links(@sources, old @sources), @is_eligible == old @is_eligible
+    invariant every i in at..build.size { @sources[i] == (old @sources)[i] }
+    invariant every i in 0..at {
+      every source in 0..known.size {
+        if (old @sources)[i] is none
+            and @is_eligible[source]
+            and is_unchanged(known, source, build[i]) {
+          @sources[i] == source
+        }
+      }
+    }
+
     if @sources[at] is not none { continue }
     stayed = (at_path.get(found.path) else continue).first_where(source => {
       @is_eligible[source] and is_same_page(known[source].blocks, found.document.blocks)
@@ -87,6 +167,8 @@ pub fn may_stand_in(holder: Page, missing: Page, now: Moment) -> Bool {
 
 // A page's own text may be at a new path word for word, even while it's still at the old one.
 fn Tracing.link_copies(edit self, known: [Page], build: [Found], at_path: Map<Text, List<Size>>) {
+  claim keeps_links(@sources, old @sources)
+
   var by_text = Map<Key, List<Size>>()
   for source, page in known {
     if not @is_eligible[source] { continue }
@@ -103,6 +185,8 @@ fn Tracing.link_copies(edit self, known: [Page], build: [Found], at_path: Map<Te
 
 // The closest pairs are linked first, so that a page isn't taken by one that only has its template.
 fn Tracing.link_similar(edit self, known: [Page], build: [Found], at_path: Map<Text, List<Size>>) {
+  claim keeps_links(@sources, old @sources)
+
   var holders = Map<Key, List<Size>>(), sizes = List.filled(known.size, 0)
   for source, page in known {
     if @is_taken[source] or not @is_eligible[source] { continue }
@@ -136,9 +220,39 @@ fn Tracing.link_similar(edit self, known: [Page], build: [Found], at_path: Map<T
   }
 }
 
+// What's left at a known path has been rewritten.
+fn Tracing.link_rewritten(
+  edit self,
+  known: [Page],
+  build: [Found],
+  at_path: Map<Text, List<Size>>,
+) {
+  claim keeps_links(@sources, old @sources)
+
+  for at, found in build {
+    source = at_path.get(found.path)?.first() else continue
+
+    // An error page mustn't revive an outgrown version, for the real page to be compared with.
+    if known[source].is_outgrown()
+        and not has_most_of(known[source].blocks, found.document.blocks) {
+      continue
+    }
+
+    if @sources[at] is none and not @is_taken[source] { @link(at, source) }
+  }
+}
+
 // Numbers are left out, so that a page whose numbers change is never taken for a different page.
 fn is_same_page(earlier: [Block], later: [Block]) -> Bool {
+  claim if blocks.have_same_text(earlier, later) { result }
+
   if own_fingerprint(earlier) == own_fingerprint(later) { return true }
+
+  // A banner may only be marked in one of them, as when the page is alone in its build.
+  if not comparisons.of(earlier, later, banners.shared_keys(earlier, later)).is_change() {
+    return true
+  }
+
   (before, after) = (phrases(earlier, with_numbers: false), phrases(later, with_numbers: false))
   likeness(before.count(phrase => after.has(phrase)), before.size, after.size) >= 0.5
 }

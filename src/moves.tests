@@ -116,3 +116,14 @@ test "a page that's held as it moves to another section gets its banner without 
   ])
   expect dated.count("=1") == 7
 }
+
+test "a page that returns alone isn't taken for another that was once alone with the same footer" {
+  footer =
+    "<footer>Call 811 at any hour to speak with a nurse, or visit any clinic in the province."
+  expect dates_after([
+    builds.with_text("z", "{footer}<p>Built Jan 1"),
+    builds.with_text("a b", "{footer}<p>Built Jan 2"),
+    [],
+    builds.with_text("a", "{footer}<p>Built Jan {each(2, 4)}"),
+  ]) == "a=2"
+}
