@@ -37,6 +37,9 @@ pub fn PageEdits.of(
   counted: Census,
   past: SharedEdits,
 ) -> PageEdits {
+  claim result.source == source
+  claim result.banner_keys == banners.shared_keys(earlier.blocks, found.document.blocks)
+
   banner_keys = banners.shared_keys(earlier.blocks, found.document.blocks)
   var before = census.sightings(earlier.blocks).filter(block => banner_keys.has(block.key))
   var after = census.sightings(found.document.blocks).filter(block => banner_keys.has(block.key))
@@ -97,6 +100,8 @@ fn SharedEdits.was_lost_after(self, key: Key, moment: Moment) -> Bool {
 // Takes out of each page's `banner_keys` the blocks that it has edited by itself. A new page has
 // no edits.
 pub fn SharedEdits.review(edit self, edit build: [PageEdits?], now: Moment) {
+  claim every at, page in build { is_review_of(page, (old build)[at]) }
+
   counts = count_edits(build)
   var kept_somewhere = Set<Key>(), made_together = Set<Key>()
   for each in build {
@@ -117,7 +122,20 @@ pub fn SharedEdits.review(edit self, edit build: [PageEdits?], now: Moment) {
   for key in made_together { @last_made[key] = now }
 }
 
+// A review never makes a block a banner, and leaves a page's banners alone unless it has edited one
+// outside its frame.
+pub spec fn is_review_of(reviewed: PageEdits?, original: PageEdits?) -> Bool {
+  was = original else return reviewed is none
+  page = reviewed else return false
+  page.source == was.source
+    and (every key in page.banner_keys { was.banner_keys.has(key) })
+    and (page.banner_keys == was.banner_keys
+      or any change in was.edits { change.block.zone is not :frame })
+}
+
 fn SharedEdits.review_page(self, edit page: PageEdits, kept_somewhere: Set<Key>, counts: [Census]) {
+  claim is_review_of(page, old page)
+
   page.lost_late = page.edits.filter_map(change => {
     if not change.is_gain and @was_missed(page, change) { change.block.key } else { none }
   })

@@ -1,6 +1,7 @@
 // Every page that has been seen, and how a new build is taken in.
 import bytes { Bytes }
 import ./banners
+import ./blocks
 import ./census { Census }
 import ./comparisons
 import ./dating
@@ -53,6 +54,46 @@ pub fn Ledger.recent_pages(self, now: Moment) -> Size {
 }
 
 pub fn Ledger.record(edit self, take build: List<Found>, now: Moment) -> List<Event> {
+  spec known = old @pages
+
+  // The build's pages come first, in its order.
+  claim every at, found in old build {
+    @pages.get(at) is some(page) and page.path == found.path and not page.is_missing()
+  }
+
+  // A page that's word for word what was last at its path has that date, however long it was away.
+  claim every at, found in old build {
+    every source, earlier in known {
+      if moves.is_unchanged(known, source, found) {
+        @pages[at].date == earlier.date and @pages[at].presence is :present
+      }
+    }
+  }
+
+  // No page's date goes back, wherever it has moved to.
+  claim last moves.trace returned sources and every at, source in sources {
+    if source is some(earlier) { @pages[at].date >= known[earlier].date }
+  }
+
+  // A page that isn't in the build under any path is remembered. One whose path another page has
+  // just taken may have been a stand-in.
+  claim last moves.trace returned sources and every source, earlier in known {
+    if not sources.has(source) and (earlier.is_missing() or not has_path(old build, earlier.path)) {
+      any page in @pages { page.remembers(earlier) }
+    }
+  }
+
+  // And if it was the latest at its path, it still is, so it will be known when it returns.
+  claim last moves.trace returned sources and every source, earlier in known {
+    if not sources.has(source)
+        and not has_path(old build, earlier.path)
+        and moves.is_latest_at(known, source, earlier.path) {
+      any at, page in @pages {
+        page.remembers(earlier) and moves.is_latest_at(@pages, at, earlier.path)
+      }
+    }
+  }
+
   stamps.mark(edit build)
   counted = banners.mark(edit build)
   sources = moves.trace(@pages, build, now)
@@ -63,6 +104,14 @@ pub fn Ledger.record(edit self, take build: List<Found>, now: Moment) -> List<Ev
   @take_in(build, edits, now)
 }
 
+spec fn has_path(build: [Found], path: [u8]) -> Bool {
+  any found in build { found.path == path }
+}
+
+spec fn is_source(edits: [PageEdits?], source: Int) -> Bool {
+  any each in edits { each is some(page) and page.source == source }
+}
+
 // Passes on to each page what was learned of its earlier version, and lists its banners' edits.
 fn compare(
   known: [Page],
@@ -71,8 +120,14 @@ fn compare(
   counted: Census,
   past: SharedEdits,
 ) -> List<PageEdits?> {
+  claim pages.read_alike(build, old build)
+  claim result.size == build.size and every at, each in result { each?.source == sources[at] }
+
   var edits = List<PageEdits?>()
   for at, edit found in build {
+    invariant pages.read_alike(build, old build)
+    invariant edits.size == at and every i, each in edits { each?.source == sources[i] }
+
     if sources[at] is some(source) {
       earlier = known[source]
       stamps.carry_over(earlier.blocks, edit found.document.blocks, found.written)
@@ -93,6 +148,29 @@ fn Ledger.take_in(
   edits: [PageEdits?],
   now: Moment,
 ) -> List<Event> {
+  spec known = old @pages
+
+  proved require edits.size == build.size
+
+  claim @pages.size >= (old build).size
+  claim every at, found in old build { follows(@pages[at], known, edits[at], found) }
+  claim every source, earlier in known {
+    if not is_source(edits, source)
+        and (earlier.is_missing() or not has_path(old build, earlier.path)) {
+      any page in @pages { page.remembers(earlier) }
+    }
+  }
+
+  claim every source, earlier in known {
+    if not is_source(edits, source)
+        and not has_path(old build, earlier.path)
+        and moves.is_latest_at(known, source, earlier.path) {
+      any at, page in @pages {
+        page.remembers(earlier) and moves.is_latest_at(@pages, at, earlier.path)
+      }
+    }
+  }
+
   evidence = Evidence.of(@pages, build, edits, now)
   var news = News {}
   for at, found in build {
@@ -101,14 +179,34 @@ fn Ledger.take_in(
 
   dated = date_all(@pages, build, edits, evidence, now, edit news)
   fates = fates_of(@pages, dated, edits, now)
-  known = replace(edit @pages, dated)
-  @pages.append(missing(known, fates, now, edit news))
-  for edit page in @pages {
-    page.former_banners.retain(key => evidence.is_worth_remembering(key))
-  }
+  earlier = replace(edit @pages, dated)
+  @pages.append(missing(earlier, fates, now, edit news))
+  forget_banners(edit @pages, evidence)
 
   feed.add(edit @entries, take news.entries)
   news.events
+}
+
+fn forget_banners(edit all: [Page], evidence: Evidence) {
+  claim every at, page in all { page.differs_only_in_former_banners((old all)[at]) }
+
+  for edit page in all {
+    page.former_banners.retain(key => evidence.is_worth_remembering(key))
+  }
+}
+
+// What the ledger has for a page of the build.
+spec fn follows(page: Page, known: [Page], edits: PageEdits?, found: Found) -> Bool {
+  page_edits = edits else return page.is_read_from(found)
+  earlier = known.get(page_edits.source) else return false
+  page.path == found.path
+    and page.date >= earlier.date
+    and (page.is_read_from(found) or page.presence is :held(_))
+    and if blocks.have_same_text(earlier.blocks, found.document.blocks) {
+      page.date == earlier.date and page.presence is :present
+    } else {
+      true
+    }
 }
 
 fn date_all(
@@ -119,8 +217,16 @@ fn date_all(
   now: Moment,
   edit news: News,
 ) -> List<Page> {
+  proved require edits.size == build.size
+
+  claim result.size == (old build).size
+  claim every at, page in result { follows(page, known, edits[at], (old build)[at]) }
+
   var dated = List<Page>()
   for at, found in take build {
+    invariant dated.size == at
+      and every i, page in dated { follows(page, known, edits[i], (old build)[i]) }
+
     if edits[at] is some(page_edits) {
       var page = revise(known[page_edits.source], found, page_edits, evidence, now, edit news)
       page.former_banners.extend(page_edits.lost())
@@ -134,8 +240,24 @@ fn date_all(
 }
 
 fn fates_of(known: [Page], dated: [Page], edits: [PageEdits?], now: Moment) -> List<Fate> {
+  proved require edits.size == dated.size
+
+  claim result.size == known.size
+  claim every source, earlier in known {
+    if not is_source(edits, source)
+        and (earlier.is_missing() or every page in dated { page.path != earlier.path }) {
+      result[source] is :unseen
+    }
+  }
+
   var fates = List.filled(known.size, Fate.unseen), source_at = Map<Text, Size>()
   for at, page in dated {
+    invariant fates.size == known.size
+      and every i in 0..known.size { fates[i] is :unseen or is_source(edits, i) }
+    invariant every path, _ in source_at {
+      any each in dated { each.path == path }
+    }
+
     source = (edits[at] else continue).source
     source_at[page.path] = source
     is_outgrown = page.path != known[source].path and page.date != known[source].date
@@ -153,9 +275,30 @@ fn fates_of(known: [Page], dated: [Page], edits: [PageEdits?], now: Moment) -> L
   fates
 }
 
+spec fn keeps_unseen(kept: [Page], known: [Page], fates: [Fate], end: Int) -> Bool {
+  end <= known.size == fates.size and every source in 0..end {
+    if fates[source] is :unseen {
+      any at, page in kept {
+        page.remembers(known[source])
+          and (moves.is_latest_at(kept, at, page.path)
+            or not moves.is_latest_at(known, source, page.path))
+      }
+    }
+  }
+}
+
 fn missing(take known: List<Page>, fates: [Fate], now: Moment, edit news: News) -> List<Page> {
+  proved require fates.size == known.size
+
+  claim keeps_unseen(result, old known, fates, fates.size)
+
   var kept = List<Page>()
   for at, earlier in take known {
+    invariant keeps_unseen(kept, old known, fates, at)
+    invariant every page in kept {
+      any i in 0..at { (old known)[i].path == page.path }
+    }
+
     if fates[at] is :replaced { continue }
     if fates[at] is :unseen and not earlier.is_missing() {
       news.events.push(:vanished(earlier.path))
@@ -182,6 +325,11 @@ fn revise(
   spec times = dating.Times { was_written: earlier.written, written: (old found).written, now }
 
   claim result.date >= earlier.date
+  claim result.path == (old found).path
+    and (result.is_read_from(old found) or result.presence is :held(_))
+  claim if blocks.have_same_text(earlier.blocks, (old found).document.blocks) {
+    result.date == earlier.date and result.presence is :present
+  }
 
   // The date follows the rule unless the page is held, and a held page keeps its text and date.
   claim if result.presence is :held(_) {

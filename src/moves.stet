@@ -20,7 +20,7 @@ pub spec fn is_latest_at(known: [Page], source: Int, path: [u8]) -> Bool {
     and every at in 0..source { known[at].path != path }
 }
 
-spec fn is_unchanged(known: [Page], source: Int, found: Found) -> Bool {
+pub spec fn is_unchanged(known: [Page], source: Int, found: Found) -> Bool {
   is_latest_at(known, source, found.path)
     and blocks.have_same_text(known[source].blocks, found.document.blocks)
 }

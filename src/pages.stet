@@ -44,7 +44,26 @@ pub type Page {
 
 pub Page is Bytes
 
+pub spec fn Page.is_read_from(self, found: Found) -> Bool {
+  @presence is :present and @path == found.path and identical(@blocks, found.document.blocks)
+}
+
+// It's missing now, and has all that's needed to know it again.
+pub spec fn Page.remembers(self, was: Page) -> Bool {
+  @is_missing()
+    and @path == was.path
+    and @date == was.date
+    and @has_changed == was.has_changed
+    and blocks.differ_only_in_marks(@blocks, was.blocks)
+}
+
+pub spec fn Page.differs_only_in_former_banners(self, other: Page) -> Bool {
+  identical(self, Page { ..other, former_banners: @former_banners })
+}
+
 pub fn Page.first_seen(take found: Found, now: Moment) -> Page {
+  claim result.is_read_from(old found) and result.date <= now and not result.has_changed
+
   Found { path, written, document } = take found
   Document { title, blocks: text, is_closed } = take document
   date = if Moment.epoch() + 24h < written <= now { written } else { now }  // Some builds zero it.
@@ -64,6 +83,7 @@ pub fn Page.first_seen(take found: Found, now: Moment) -> Page {
 pub fn Page.revised(self, take found: Found, comparison: Comparison, now: Moment) -> Page {
   spec times = dating.Times { was_written: @written, written: (old found).written, now }
   claim result.date == dating.next_date(@date, comparison, times)
+  claim result.is_read_from(old found)
 
   Found { path, written, document } = take found
   Document { title, blocks: text, is_closed } = take document
