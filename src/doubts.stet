@@ -32,16 +32,93 @@ pub type Evidence {
   lost_late: Set<Key> = Set(),
 }
 
-// `edits` has an item for each page of the build, which is none for a new one.
-pub fn Evidence.of(known: [Page], build: [Found], edits: [PageEdits?], now: Moment) -> Evidence {
+// The build is sound, as far as the page at `at` goes:
+// - It isn't cut off, and fewer than three pages have its text.
+// - The pages that have newly gone missing are no more than those that are back, or than those
+//   that have lost any one of the banners that it has. So it's enough that none is missing.
+pub spec fn is_sound(
+  known: [Page],
+  build: [Found],
+  build_edits: [PageEdits?],
+  at: Int,
+  now: Moment,
+) -> Bool {
+  found = build.get(at) else return false
+  some(some(page)) = build_edits.get(at) else return false
+  earlier = known.get(page.source) else return false
+  gone = newly_missing(known, build_edits, known.size, now)
+  (found.document.is_closed or not earlier.is_closed)
+    and pages_with_text(build, blocks.fingerprint(found.document.blocks)) < 3
+    and gone <= build_edits.count(each => each is not none)
+    and every key: Key {
+      if page.has_lost(key) { gone <= losers(build_edits, key) }
+    }
+}
+
+// Of the first `end` pages, those that the build lacks and that were there within three days.
+spec fn newly_missing(known: [Page], build_edits: [PageEdits?], end: Int, now: Moment) -> Int {
+  claim result >= 0
+
+  if end <= 0 or end > known.size { return 0 }
+  is_new = match known[end - 1].presence {
+    :present | :held(_) => true
+    :missing(since) => now - since < 72h
+    :outgrown => false
+  }
+
+  newly_missing(known, build_edits, end - 1, now)
+    + Int(is_new and not edits.is_source(build_edits, end - 1))
+}
+
+spec fn pages_with_text(build: [Found], text: Key) -> Int {
+  build.count(found => blocks.fingerprint(found.document.blocks) == text)
+}
+
+spec fn losers(build_edits: [PageEdits?], key: Key) -> Int {
+  build_edits.count(each => each is some(page) and page.has_lost(key))
+}
+
+// No count makes these pages look worse than they are.
+spec fn Evidence.counts_found(self, build: [Found], build_edits: [PageEdits?]) -> Bool {
+  @site.present == build_edits.count(each => each is not none)
+    and (every text, earlier in @replaced { earlier.size <= pages_with_text(build, text) })
+    and every key: Key {
+      @turnout(key).present >= losers(build_edits, key) and @turnout(key).missing <= @site.missing
+    }
+}
+
+spec fn Evidence.turnout(self, key: Key) -> Turnout { @turnouts.get(key) else Turnout {} }
+
+// `build_edits` has an item for each page of the build, which is none for a new one.
+pub fn Evidence.of(
+  known: [Page],
+  build: [Found],
+  build_edits: [PageEdits?],
+  now: Moment,
+) -> Evidence {
+  proved require build_edits.size == build.size
+
+  claim every at, found in build {
+    if build_edits[at] is some(page) and is_sound(known, build, build_edits, at, now) {
+      result.clears(known[page.source], found, page)
+    }
+  }
+
   var evidence = Evidence {}, is_traced = List.filled(known.size, false)
   for at, found in build {
-    page_edits = edits[at] else continue
+    invariant evidence.site.missing == 0 and evidence.counts_found(build[..at], build_edits[..at])
+    invariant is_traced.size == known.size
+      and every i in 0..known.size { is_traced[i] == edits.is_source(build_edits[..at], i) }
+
+    page_edits = build_edits[at] else continue
     evidence.add_found(known[page_edits.source], found, page_edits)
     is_traced[page_edits.source] = true
   }
 
   for at, page in known {
+    invariant evidence.site.missing == newly_missing(known, build_edits, at, now)
+      and evidence.counts_found(build, build_edits)
+
     if not is_traced[at] { evidence.add_missing(page, now) }
   }
 
@@ -68,6 +145,15 @@ fn Evidence.add_missing(edit self, page: Page, now: Moment) {
 }
 
 fn Evidence.count(edit self, page: Page, take shown: Set<Key>, is_present: Bool) {
+  claim identical(@replaced, old @replaced)
+  claim @site.present == old @site.present + Int(is_present),
+    @site.missing == old @site.missing + Int(not is_present)
+  claim every key: Key {
+    had = (old shown).has(key) or page.former_banners.has(key)
+    @turnout(key).present == (old self).turnout(key).present + Int(had and is_present)
+      and @turnout(key).missing == (old self).turnout(key).missing + Int(had and not is_present)
+  }
+
   @site.add(is_present)
   @last_shown.add_all(shown)
   @remembered.add_all(page.former_banners)
@@ -100,6 +186,15 @@ fn Evidence.is_unwitnessed(self, key: Key) -> Bool {
   not @kept.has(key) and turnout.is_mostly_missing()
 }
 
+pub spec fn Evidence.clears(self, earlier: Page, found: Found, page_edits: PageEdits) -> Bool {
+  (found.document.is_closed or not earlier.is_closed)
+    and (@replaced.get(blocks.fingerprint(found.document.blocks))?.size else 0) < 3
+    and @site.missing <= @site.present
+    and every key: Key {
+      if page_edits.has_lost(key) { @turnout(key).missing <= @turnout(key).present }
+    }
+}
+
 pub fn Evidence.doubt(
   self,
   earlier: Page,
@@ -109,6 +204,7 @@ pub fn Evidence.doubt(
 ) -> Doubt? {
   // No change is held for more than three days.
   claim if earlier.presence is :held(since) and now - since >= 72h { result is none }
+  claim if @clears(earlier, found, page_edits) { result is none }
 
   if earlier.presence is :held(since) and now - since >= max_hold { return none }
   if earlier.is_closed and not found.document.is_closed { return :cut_short }

@@ -82,8 +82,18 @@ pub fn PageEdits.of(
   }
 }
 
+pub spec fn PageEdits.has_lost(self, key: Key) -> Bool {
+  any change in @edits { not change.is_gain and change.block.key == key }
+}
+
 pub fn PageEdits.lost(self) -> List<Key> {
+  claim every key: Key { result.has(key) == @has_lost(key) }
+
   @edits.filter_map(change => if change.is_gain { none } else { change.block.key })
+}
+
+pub spec fn is_source(build: [PageEdits?], source: Int) -> Bool {
+  any each in build { each is some(page) and page.source == source }
 }
 
 // The edits that many pages have made together, and when, for the pages that missed them.

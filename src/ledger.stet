@@ -99,17 +99,13 @@ pub fn Ledger.record(edit self, take build: List<Found>, now: Moment) -> List<Ev
   sources = moves.trace(@pages, build, now)
   upgrade.reread_stamps(edit @pages, build, sources)
 
-  var edits = compare(@pages, edit build, sources, counted, @shared_edits)
-  @shared_edits.review(edit edits, now)
-  @take_in(build, edits, now)
+  var build_edits = compare(@pages, edit build, sources, counted, @shared_edits)
+  @shared_edits.review(edit build_edits, now)
+  @take_in(build, build_edits, now)
 }
 
 spec fn has_path(build: [Found], path: [u8]) -> Bool {
   any found in build { found.path == path }
-}
-
-spec fn is_source(edits: [PageEdits?], source: Int) -> Bool {
-  any each in edits { each is some(page) and page.source == source }
 }
 
 // Passes on to each page what was learned of its earlier version, and lists its banners' edits.
@@ -123,46 +119,52 @@ fn compare(
   claim pages.read_alike(build, old build)
   claim result.size == build.size and every at, each in result { each?.source == sources[at] }
 
-  var edits = List<PageEdits?>()
+  var build_edits = List<PageEdits?>()
   for at, edit found in build {
     invariant pages.read_alike(build, old build)
-    invariant edits.size == at and every i, each in edits { each?.source == sources[i] }
+    invariant build_edits.size == at and every i, each in build_edits { each?.source == sources[i] }
 
     if sources[at] is some(source) {
       earlier = known[source]
       stamps.carry_over(earlier.blocks, edit found.document.blocks, found.written)
       banners.carry_over(earlier.blocks, edit found.document.blocks)
-      edits.push(PageEdits.of(source, earlier, found, counted, past))
+      build_edits.push(PageEdits.of(source, earlier, found, counted, past))
     } else {
-      edits.push(none)
+      build_edits.push(none)
     }
   }
 
-  edits
+  build_edits
 }
 
 // Dates the build's pages, now that they've been marked and paired, and keeps the missing ones.
 fn Ledger.take_in(
   edit self,
   take build: List<Found>,
-  edits: [PageEdits?],
+  build_edits: [PageEdits?],
   now: Moment,
 ) -> List<Event> {
   spec known = old @pages
 
-  proved require edits.size == build.size
+  proved require build_edits.size == build.size
 
   claim @pages.size >= (old build).size
-  claim every at, found in old build { follows(@pages[at], known, edits[at], found) }
+  claim every at, found in old build { follows(@pages[at], known, build_edits[at], found) }
+
+  // In a sound build no page is held, so a change counts that same night.
+  claim every at, found in old build {
+    if doubts.is_sound(known, old build, build_edits, at, now) { @pages[at].is_read_from(found) }
+  }
+
   claim every source, earlier in known {
-    if not is_source(edits, source)
+    if not edits.is_source(build_edits, source)
         and (earlier.is_missing() or not has_path(old build, earlier.path)) {
       any page in @pages { page.remembers(earlier) }
     }
   }
 
   claim every source, earlier in known {
-    if not is_source(edits, source)
+    if not edits.is_source(build_edits, source)
         and not has_path(old build, earlier.path)
         and moves.is_latest_at(known, source, earlier.path) {
       any at, page in @pages {
@@ -171,14 +173,14 @@ fn Ledger.take_in(
     }
   }
 
-  evidence = Evidence.of(@pages, build, edits, now)
+  evidence = Evidence.of(@pages, build, build_edits, now)
   var news = News {}
   for at, found in build {
-    if edits[at] is none { news.events.push(:added(found.path)) }
+    if build_edits[at] is none { news.events.push(:added(found.path)) }
   }
 
-  dated = date_all(@pages, build, edits, evidence, now, edit news)
-  fates = fates_of(@pages, dated, edits, now)
+  dated = date_all(@pages, build, build_edits, evidence, now, edit news)
+  fates = fates_of(@pages, dated, build_edits, now)
   earlier = replace(edit @pages, dated)
   @pages.append(missing(earlier, fates, now, edit news))
   forget_banners(edit @pages, evidence)
@@ -196,8 +198,8 @@ fn forget_banners(edit all: [Page], evidence: Evidence) {
 }
 
 // What the ledger has for a page of the build.
-spec fn follows(page: Page, known: [Page], edits: PageEdits?, found: Found) -> Bool {
-  page_edits = edits else return page.is_read_from(found)
+spec fn follows(page: Page, known: [Page], build_edits: PageEdits?, found: Found) -> Bool {
+  page_edits = build_edits else return page.is_read_from(found)
   earlier = known.get(page_edits.source) else return false
   page.path == found.path
     and page.date >= earlier.date
@@ -209,25 +211,38 @@ spec fn follows(page: Page, known: [Page], edits: PageEdits?, found: Found) -> B
     }
 }
 
+spec fn is_cleared(evidence: Evidence, known: [Page], edited: PageEdits?, found: Found) -> Bool {
+  edited is some(page)
+    and known.get(page.source) is some(earlier)
+    and evidence.clears(earlier, found, page)
+}
+
 fn date_all(
   known: [Page],
   take build: List<Found>,
-  edits: [PageEdits?],
+  build_edits: [PageEdits?],
   evidence: Evidence,
   now: Moment,
   edit news: News,
 ) -> List<Page> {
-  proved require edits.size == build.size
+  proved require build_edits.size == build.size
 
   claim result.size == (old build).size
-  claim every at, page in result { follows(page, known, edits[at], (old build)[at]) }
+  claim every at, page in result { follows(page, known, build_edits[at], (old build)[at]) }
+  claim every at, page in result {
+    if is_cleared(evidence, known, build_edits[at], (old build)[at]) { page.presence is :present }
+  }
 
   var dated = List<Page>()
   for at, found in take build {
     invariant dated.size == at
-      and every i, page in dated { follows(page, known, edits[i], (old build)[i]) }
+      and every i, page in dated { follows(page, known, build_edits[i], (old build)[i]) }
 
-    if edits[at] is some(page_edits) {
+    invariant every i, page in dated {
+      if is_cleared(evidence, known, build_edits[i], (old build)[i]) { page.presence is :present }
+    }
+
+    if build_edits[at] is some(page_edits) {
       var page = revise(known[page_edits.source], found, page_edits, evidence, now, edit news)
       page.former_banners.extend(page_edits.lost())
       dated.push(page)
@@ -239,12 +254,12 @@ fn date_all(
   dated
 }
 
-fn fates_of(known: [Page], dated: [Page], edits: [PageEdits?], now: Moment) -> List<Fate> {
-  proved require edits.size == dated.size
+fn fates_of(known: [Page], dated: [Page], build_edits: [PageEdits?], now: Moment) -> List<Fate> {
+  proved require build_edits.size == dated.size
 
   claim result.size == known.size
   claim every source, earlier in known {
-    if not is_source(edits, source)
+    if not edits.is_source(build_edits, source)
         and (earlier.is_missing() or every page in dated { page.path != earlier.path }) {
       result[source] is :unseen
     }
@@ -253,12 +268,12 @@ fn fates_of(known: [Page], dated: [Page], edits: [PageEdits?], now: Moment) -> L
   var fates = List.filled(known.size, Fate.unseen), source_at = Map<Text, Size>()
   for at, page in dated {
     invariant fates.size == known.size
-      and every i in 0..known.size { fates[i] is :unseen or is_source(edits, i) }
+      and every i in 0..known.size { fates[i] is :unseen or edits.is_source(build_edits, i) }
     invariant every path, _ in source_at {
       any each in dated { each.path == path }
     }
 
-    source = (edits[at] else continue).source
+    source = (build_edits[at] else continue).source
     source_at[page.path] = source
     is_outgrown = page.path != known[source].path and page.date != known[source].date
     if fates[source] is not :replaced {
@@ -339,6 +354,7 @@ fn revise(
   }
 
   claim if earlier.presence is :held(since) and now - since >= 72h { result.presence is :present }
+  claim if evidence.clears(earlier, old found, page_edits) { result.presence is :present }
 
   if found.path != earlier.path {
     news.events.push(:moved(earlier.path, found.path))
