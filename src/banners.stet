@@ -65,50 +65,47 @@ pub fn carry_over(earlier: [Block], edit later: [Block]) {
 // What's shared in one version is a banner in both, so that a page doesn't change just because
 // other pages have taken up one of its blocks.
 pub fn shared_keys(earlier: [Block], later: [Block]) -> Set<Key> {
-  spec before = blocks.keys(earlier)
-  spec after = blocks.keys(later)
-
-  // Only a block that's marked as shared makes a banner, and one that's pinned is never one.
-  claim every key: Key {
-    result.has(key)
-      == ((has_shared(earlier, before, key) or has_shared(later, after, key))
-        and not has_pinned(earlier, before, key)
-        and not has_pinned(later, after, key))
-  }
+  claim every key: Key { result.has(key) == is_banner(earlier, later, key) }
 
   var shared = Set<Key>(), pinned = Set<Key>()
-  add_keys(earlier, blocks.keys(earlier), edit shared, edit pinned)
-  add_keys(later, blocks.keys(later), edit shared, edit pinned)
+  add_keys(earlier, edit shared, edit pinned)
+  add_keys(later, edit shared, edit pinned)
   shared.difference(pinned)
 }
 
-pub spec fn has_shared(all: [Block], keys: [Key], key: Key) -> Bool {
-  any at, block in all { keys.get(at) == key and block.is_shared }
+// Only a block that's marked as shared makes a banner, and one that's pinned is never one.
+pub spec fn is_banner(earlier: [Block], later: [Block], key: Key) -> Bool {
+  (has_shared(earlier, key) or has_shared(later, key))
+    and not (has_pinned(earlier, key) or has_pinned(later, key))
 }
 
-pub spec fn has_pinned(all: [Block], keys: [Key], key: Key) -> Bool {
-  any at, block in all { keys.get(at) == key and block.zone is :pinned }
+spec fn has_shared(all: [Block], key: Key) -> Bool {
+  any at, block in all { blocks.key_of(all, at) == key and block.is_shared }
 }
 
-fn add_keys(all: [Block], keys: [Key], edit shared: Set<Key>, edit pinned: Set<Key>) {
+spec fn has_pinned(all: [Block], key: Key) -> Bool {
+  any at, block in all { blocks.key_of(all, at) == key and block.zone is :pinned }
+}
+
+fn add_keys(all: [Block], edit shared: Set<Key>, edit pinned: Set<Key>) {
   claim every key: Key {
-    shared.has(key) == ((old shared).has(key) or has_shared(all, keys, key))
+    shared.has(key) == ((old shared).has(key) or has_shared(all, key))
   }
 
   claim every key: Key {
-    pinned.has(key) == ((old pinned).has(key) or has_pinned(all, keys, key))
+    pinned.has(key) == ((old pinned).has(key) or has_pinned(all, key))
   }
 
+  keys = blocks.keys(all)
   for at, block in all {
     invariant every key: Key {
       shared.has(key)
-        == ((old shared).has(key) or any i in 0..at { keys.get(i) == key and all[i].is_shared })
+        == ((old shared).has(key) or any i in 0..at { keys[i] == key and all[i].is_shared })
     }
 
     invariant every key: Key {
       pinned.has(key)
-        == ((old pinned).has(key)
-          or any i in 0..at { keys.get(i) == key and all[i].zone is :pinned })
+        == ((old pinned).has(key) or any i in 0..at { keys[i] == key and all[i].zone is :pinned })
     }
 
     if block.is_shared { shared.add(keys[at]) }

@@ -55,14 +55,32 @@ pub type Key = u64
 
 // Each repeat of a text has a key of its own, so a page that says what its banner says has both.
 pub fn keys(all: [Block]) -> List<Key> {
-  claim result.size == all.size
+  claim result.size == all.size and every at, key in result { key == key_of(all, at) }
 
-  var repeats = Map<Key, Int>()
-  all.map(block => {
-    hash = xxh.xxh64(block.wording(), if block.is_heading { 1 } else { 0 })
+  var repeats = Map<Key, Int>(), found = List<Key>()
+  found.reserve(all.size)
+  for at, block in all {
+    invariant found.size == at and every i, key in found { key == key_of(all, i) }
+    invariant every hash: Key {
+      (repeats.get(hash) else 0) == all[..at].count(each => each.hash() == hash)
+    }
+
+    hash = block.hash()
     repeats.increment(hash)
-    hash +% u64(repeats[hash])
-  })
+    found.push(hash +% u64(repeats[hash]))
+  }
+
+  found
+}
+
+pub spec fn key_of(all: [Block], at: Int) -> Key {
+  opaque
+  block = all.get(at) else return 0
+  block.hash() +% u64.wrap(all[..at].count(each => each.hash() == block.hash()) + 1)
+}
+
+fn Block.hash(self) -> Key {
+  xxh.xxh64(@wording(), if @is_heading { 1 } else { 0 })
 }
 
 // Equal for two pages with the same text, apart from their stamps.

@@ -38,7 +38,9 @@ pub fn PageEdits.of(
   past: SharedEdits,
 ) -> PageEdits {
   claim result.source == source
-  claim result.banner_keys == banners.shared_keys(earlier.blocks, found.document.blocks)
+  claim every key: Key {
+    result.banner_keys.has(key) == banners.is_banner(earlier.blocks, found.document.blocks, key)
+  }
 
   banner_keys = banners.shared_keys(earlier.blocks, found.document.blocks)
   var before = census.sightings(earlier.blocks).filter(block => banner_keys.has(block.key))

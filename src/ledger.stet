@@ -1,7 +1,7 @@
 // Every page that has been seen, and how a new build is taken in.
 import bytes { Bytes }
 import ./banners
-import ./blocks
+import ./blocks { Block, Key }
 import ./census { Census }
 import ./comparisons
 import ./dating
@@ -70,6 +70,13 @@ pub fn Ledger.record(edit self, take build: List<Found>, now: Moment) -> List<Ev
     }
   }
 
+  // A page that has new text of its own advances, unless it's held.
+  claim last moves.trace returned sources and every at, source in sources {
+    if source is some(from) and not known[from].has_old_stamps {
+      counts_new_text(@pages[at], known[from])
+    }
+  }
+
   // No page's date goes back, wherever it has moved to.
   claim last moves.trace returned sources and every at, source in sources {
     if source is some(earlier) { @pages[at].date >= known[earlier].date }
@@ -104,6 +111,33 @@ pub fn Ledger.record(edit self, take build: List<Found>, now: Moment) -> List<Ev
   @take_in(build, build_edits, now)
 }
 
+spec fn counts_new_text(page: Page, earlier: Page) -> Bool {
+  has_new_text = any at, block in page.blocks {
+    not banners.is_banner(earlier.blocks, page.blocks, blocks.key_of(page.blocks, at))
+      and every was in earlier.blocks {
+        was.text != block.text and was.wording() != block.wording()
+      }
+  }
+
+  // Moments end in about the year 20,000.
+  page.date > earlier.date
+    or not (page.presence is :present and has_new_text and earlier.date < earlier.date + 1s)
+}
+
+// Whatever is left out of the comparison is marked as a banner, in one version or the other.
+spec fn leaves_out_only_banners(page: PageEdits, earlier: [Block], later: [Block]) -> Bool {
+  every key in page.banner_keys { banners.is_banner(earlier, later, key) }
+}
+
+spec fn are_edits_of(build_edits: [PageEdits?], known: [Page], build: [Found]) -> Bool {
+  build_edits.size <= build.size and every at, each in build_edits {
+    if each is some(page) {
+      known.get(page.source) is some(earlier)
+        and leaves_out_only_banners(page, earlier.blocks, build[at].document.blocks)
+    }
+  }
+}
+
 spec fn has_path(build: [Found], path: [u8]) -> Bool {
   any found in build { found.path == path }
 }
@@ -118,11 +152,14 @@ fn compare(
 ) -> List<PageEdits?> {
   claim pages.read_alike(build, old build)
   claim result.size == build.size and every at, each in result { each?.source == sources[at] }
+  claim are_edits_of(result, known, build)
 
   var build_edits = List<PageEdits?>()
   for at, edit found in build {
     invariant pages.read_alike(build, old build)
     invariant build_edits.size == at and every i, each in build_edits { each?.source == sources[i] }
+
+    invariant are_edits_of(build_edits, known, build)
 
     if sources[at] is some(source) {
       earlier = known[source]
@@ -146,10 +183,20 @@ fn Ledger.take_in(
 ) -> List<Event> {
   spec known = old @pages
 
-  proved require build_edits.size == build.size
+  proved require build_edits.size == build.size, are_edits_of(build_edits, @pages, build)
 
   claim @pages.size >= (old build).size
   claim every at, found in old build { follows(@pages[at], known, build_edits[at], found) }
+
+  // A page that isn't held is dated by the rule.
+  claim every at, found in old build {
+    if build_edits[at] is some(page_edits) and @pages[at].presence is :present {
+      earlier = known[page_edits.source]
+      compared = comparisons.of(earlier.blocks, found.document.blocks, page_edits.banner_keys)
+      times = dating.Times { was_written: earlier.written, written: found.written, now }
+      @pages[at].date == dating.next_date(earlier.date, compared, times)
+    }
+  }
 
   // In a sound build no page is held, so a change counts that same night.
   claim every at, found in old build {
@@ -203,6 +250,7 @@ spec fn follows(page: Page, known: [Page], build_edits: PageEdits?, found: Found
   earlier = known.get(page_edits.source) else return false
   page.path == found.path
     and page.date >= earlier.date
+    and counts_new_text(page, earlier)
     and (page.is_read_from(found) or page.presence is :held(_))
     and if blocks.have_same_text(earlier.blocks, found.document.blocks) {
       page.date == earlier.date and page.presence is :present
@@ -225,12 +273,22 @@ fn date_all(
   now: Moment,
   edit news: News,
 ) -> List<Page> {
-  proved require build_edits.size == build.size
+  proved require build_edits.size == build.size, are_edits_of(build_edits, known, build)
 
   claim result.size == (old build).size
   claim every at, page in result { follows(page, known, build_edits[at], (old build)[at]) }
   claim every at, page in result {
     if is_cleared(evidence, known, build_edits[at], (old build)[at]) { page.presence is :present }
+  }
+
+  claim every at, page in result {
+    if build_edits[at] is some(page_edits) and page.presence is :present {
+      earlier = known[page_edits.source]
+      compared =
+        comparisons.of(earlier.blocks, (old build)[at].document.blocks, page_edits.banner_keys)
+      times = dating.Times { was_written: earlier.written, written: (old build)[at].written, now }
+      page.date == dating.next_date(earlier.date, compared, times)
+    }
   }
 
   var dated = List<Page>()
@@ -240,6 +298,16 @@ fn date_all(
 
     invariant every i, page in dated {
       if is_cleared(evidence, known, build_edits[i], (old build)[i]) { page.presence is :present }
+    }
+
+    invariant every i, page in dated {
+      if build_edits[i] is some(page_edits) and page.presence is :present {
+        earlier = known[page_edits.source]
+        compared =
+          comparisons.of(earlier.blocks, (old build)[i].document.blocks, page_edits.banner_keys)
+        times = dating.Times { was_written: earlier.written, written: (old build)[i].written, now }
+        page.date == dating.next_date(earlier.date, compared, times)
+      }
     }
 
     if build_edits[at] is some(page_edits) {
@@ -339,7 +407,10 @@ fn revise(
     comparisons.of(earlier.blocks, (old found).document.blocks, page_edits.banner_keys)
   spec times = dating.Times { was_written: earlier.written, written: (old found).written, now }
 
+  proved require leaves_out_only_banners(page_edits, earlier.blocks, found.document.blocks)
+
   claim result.date >= earlier.date
+  claim counts_new_text(result, earlier)
   claim result.path == (old found).path
     and (result.is_read_from(old found) or result.presence is :held(_))
   claim if blocks.have_same_text(earlier.blocks, (old found).document.blocks) {
