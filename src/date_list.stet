@@ -23,14 +23,37 @@ pub fn render(all: [Page], local: Zone) -> Text {
 
 // The latest page at each path.
 pub fn by_path(all: [Page]) -> List<read Page> {
-  var listed = List<read Page>()
-  for page in all { listed.push(page) }
+  claim every page in all {
+    any listed in result { listed.path == page.path }
+  }
+
+  claim every listed in result { is_latest(listed, all) }
+
+  var listed = List<read Page>(), seen = Set<Text>()
+  for at, page in all {
+    invariant every each in listed { is_latest(each, all) }
+    invariant every i in 0..at { seen.has(all[i].path) }
+    invariant every path in seen {
+      any each in listed { each.path == path }
+    }
+
+    if seen.add(page.path) { listed.push(page) }
+  }
+
   listed.sort_by(page => page.path[..])
-  listed.dedup_by(page => page.path[..])
   listed
 }
 
+// The ledger has the latest page at a path before any others.
+spec fn is_latest(page: Page, all: [Page]) -> Bool {
+  any at, each in all {
+    identical(each, page) and every i in 0..at { all[i].path != page.path }
+  }
+}
+
 fn row(page: Page, local: Zone) -> Row {
+  claim result.path == page.path and result.time == time.format(page.date)
+
   Row {
     path: page.path,
     title: page.title,

@@ -19,6 +19,13 @@ pub type State {
 }
 
 pub fn State.open(folder: Path, site: Path, site_url: Str) -> State {
+  // The ledger is only read under the lock, and nothing is made until it's known to be outside the
+  // site.
+  claim before load(_) { io.lock returned _ }
+  claim before io.make_folders(_, _) {
+    every io.is_within(_, _) returned is_within { not is_within } and io.is_within.calls.size == 2
+  }
+
   if io.is_within(folder, site) or io.is_within(site, folder) {
     fail error.other("the state folder has to be apart from the site, where a wipe can't reach it")
   }
@@ -40,6 +47,12 @@ pub fn load(folder: Path) -> Ledger {
 
 // The ledger is saved first, since the other files can be made again from it.
 pub fn State.record(edit self, take build: List<Found>) -> List<Event> {
+  claim before State.publish(_) { State.save(name: "ledger") returned _ }
+  claim if succeeds { State.publish returned _ }
+
+  // Each file is replaced whole, so a crash leaves the old one or the new one.
+  claim never uses files except [io.save]
+
   events = @book.record(build, Clock.now())
   @save("ledger", bytes.encode(@book))
   @publish()
@@ -47,6 +60,8 @@ pub fn State.record(edit self, take build: List<Found>) -> List<Event> {
 }
 
 pub fn State.publish(self) {
+  claim never uses files except [io.save]
+
   @save("dates.json", date_list.render(@book.pages, @local))
   @save("feed.atom", feed.render(@book.entries, @site_url))
 }
