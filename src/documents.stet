@@ -13,6 +13,8 @@ pub data Document {
 
 // A page that only redirects has no blocks.
 pub fn parse(source: [u8]) -> Document {
+  claim every block in result.blocks { is_unmarked(block) }
+
   text = mime.decode_web_page_lossy(source, "text/html")
   var reader = Reader {}
   for token in html.tokenizer(text) {
@@ -32,6 +34,10 @@ pub fn parse(source: [u8]) -> Document {
   reader.finish()
 }
 
+spec fn is_unmarked(block: Block) -> Bool {
+  not block.is_shared and block.stampless is none and block.suspect is none
+}
+
 type OpenElement { name: Text, context: Context }
 
 type Reader {
@@ -45,6 +51,7 @@ type Reader {
   has_main: Bool = false,
   is_closed: Bool = false,
 }
+  claim every each in @found { is_unmarked(each.0) }
 
 fn Reader.context(self) -> Context { @open.last()?.context else Context {} }
 
@@ -97,6 +104,8 @@ fn Reader.add_cell_edge(edit self) {
 }
 
 fn Reader.take_line(edit self) -> Block {
+  claim is_unmarked(result)
+
   (line, edges) = (replace(edit @line, ""), replace(edit @line_edges, []))
   text = tidy(line)
   if edges.is_empty() { return Block { text } }
@@ -127,6 +136,8 @@ fn Reader.end_block(edit self) {
 }
 
 fn Reader.finish(edit self) -> Document {
+  claim every block in result.blocks { is_unmarked(block) }
+
   while not @open.is_empty() { @close() }
   @end_block()
 

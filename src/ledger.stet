@@ -77,6 +77,12 @@ pub fn Ledger.record(edit self, take build: List<Found>, now: Moment) -> List<Ev
     }
   }
 
+  // However a wording was learned or passed on, it's its own block's text with parts masked.
+  claim if have_true_masks(known)
+      and every found in old build { stamps.have_true_masks(found.document.blocks) } {
+    have_true_masks(@pages)
+  }
+
   // No page's date goes back, wherever it has moved to.
   claim last moves.trace returned sources and every at, source in sources {
     if source is some(earlier) { @pages[at].date >= known[earlier].date }
@@ -138,6 +144,10 @@ spec fn are_edits_of(build_edits: [PageEdits?], known: [Page], build: [Found]) -
   }
 }
 
+spec fn have_true_masks(all: [Page]) -> Bool {
+  every page in all { stamps.have_true_masks(page.blocks) }
+}
+
 spec fn has_path(build: [Found], path: [u8]) -> Bool {
   any found in build { found.path == path }
 }
@@ -153,6 +163,12 @@ fn compare(
   claim pages.read_alike(build, old build)
   claim result.size == build.size and every at, each in result { each?.source == sources[at] }
   claim are_edits_of(result, known, build)
+  claim if have_true_masks(known) {
+    every at, found in build {
+      stamps.have_true_masks(found.document.blocks)
+        or not stamps.have_true_masks((old build)[at].document.blocks)
+    }
+  }
 
   var build_edits = List<PageEdits?>()
   for at, edit found in build {
@@ -160,6 +176,12 @@ fn compare(
     invariant build_edits.size == at and every i, each in build_edits { each?.source == sources[i] }
 
     invariant are_edits_of(build_edits, known, build)
+    invariant if have_true_masks(known) {
+      every i, each in build {
+        stamps.have_true_masks(each.document.blocks)
+          or not stamps.have_true_masks((old build)[i].document.blocks)
+      }
+    }
 
     if sources[at] is some(source) {
       earlier = known[source]
@@ -187,6 +209,11 @@ fn Ledger.take_in(
 
   claim @pages.size >= (old build).size
   claim every at, found in old build { follows(@pages[at], known, build_edits[at], found) }
+
+  claim if have_true_masks(known)
+      and every found in old build { stamps.have_true_masks(found.document.blocks) } {
+    have_true_masks(@pages)
+  }
 
   // A page that isn't held is dated by the rule.
   claim every at, found in old build {
@@ -251,7 +278,7 @@ spec fn follows(page: Page, known: [Page], build_edits: PageEdits?, found: Found
   page.path == found.path
     and page.date >= earlier.date
     and counts_new_text(page, earlier)
-    and (page.is_read_from(found) or page.presence is :held(_))
+    and (page.is_read_from(found) or (page.presence is :held(_) and page.blocks == earlier.blocks))
     and if blocks.have_same_text(earlier.blocks, found.document.blocks) {
       page.date == earlier.date and page.presence is :present
     } else {
@@ -374,6 +401,7 @@ fn missing(take known: List<Page>, fates: [Fate], now: Moment, edit news: News) 
   proved require fates.size == known.size
 
   claim keeps_unseen(result, old known, fates, fates.size)
+  claim if have_true_masks(old known) { have_true_masks(result) }
 
   var kept = List<Page>()
   for at, earlier in take known {
