@@ -9,6 +9,7 @@ test texts {
   "<table><tr><th>Adult<td>2<tr><th>Child<td>1</table>" => "Adult | 2 / Child | 1"
   "<dl><dt>Dose<dd>2<dt>Age<dd>12</dl>"      => "Dose | 2 / Age | 12"
   "<p>10<sup>3</sup> and <del>5</del>"       => "10^3 and [struck out: 5]"
+  "<p>B<sub>12</sub>"                        => "B_12"
   "<p>Dose<img alt='2 pills' src=a.png><img src=b.png>" => "Dose 2 pills"
   "<ol start=4><li>Wash<li value=9>Dry</ol>" => "(from 4) / Wash / 9 Dry"
   "<input type=HIDDEN value=77><input value=5>" => "5"

@@ -128,6 +128,15 @@ test "a page that swaps two common doses meanwhile has still changed" {
   ]) == "a=1 b=1 c=1 d=3"
 }
 
+test "so has one that moves a sentence which the others have dropped for good" {
+  (adults, children) = ("<h2>Adults</h2>", "<h2>Children</h2><p>Ask a nurse")
+  expect dates_after([
+    with_text("a b c d", "{adults}<p>2 tablets{children}"),
+    with_text("a b c", "{adults}{children}"),
+    with_text("a b c", "{adults}{children}") + with_text("d", "{adults}{children}<p>2 tablets"),
+  ]) == "a=1 b=1 c=1 d=3"
+}
+
 test "a section's old notice may come back after a broken build, with a page that missed its change" {
   others = with_text("y/a y/b y/c y/d y/e y/f", "")
   whole = with_text("x/a x/b x/c x/d", "<p>Level 1") + others

@@ -1,4 +1,5 @@
-import ./builds { build, dates, dates_after }
+import ./documents
+import ./builds { build, dates, dates_after, night, with_text }
 
 test "a rebuild or a new layout keeps the date, and a changed number advances it" {
   expect dates_after([
@@ -20,6 +21,26 @@ test "a page that vanishes keeps its date if it returns the same" {
   expect build(edit book, 400, [("a", "Take 5 mg"), ("b", "Rest 3 days")])
     == [:returned("a"), :returned("b"), :changed("b")]
   expect dates(book) == "a=1 b=400"
+}
+
+test "a new page is dated by when it's read, if its file's time is zeroed or in the future" {
+  var book = Ledger {}
+  written = each(Moment.epoch(), Moment.epoch() + 1s, night(900))
+  _ = book.record([Found { path: "a", written, document: documents.parse("5 mg") }], night(3))
+  expect dates(book) == "a=3"
+}
+
+test "a page that has changed isn't only first seen after its next rebuild" {
+  var book = Ledger {}
+  for number, dose in [5, 6, 6] { _ = build(edit book, number + 1, [("a", "{dose} mg")]) }
+  expect book.pages[0].has_changed
+}
+
+test "a whole build is expected to have the pages that were there within three days" {
+  var book = Ledger {}
+  _ = build(edit book, 1, with_text("a b c", ""))
+  _ = build(edit book, 2, with_text("a", ""))
+  expect book.recent_pages(night(5)) == 3 and book.recent_pages(night(6)) == 1
 }
 
 // A model of a portal that knows which of its changes are real, and so what each date should be.

@@ -99,6 +99,11 @@ test "a page that has had its path for three days is no stand-in, so its date ca
   expect dates_after([site_with("x"), taken, taken, taken, site_with("y")]) == "a=1 b=1 c=1 y=5"
 }
 
+test "nor is a page that has been seen to change" {
+  (taken, edited) = (site_with("y", "<h1>Lice</h1>5 days"), site_with("y", "<h1>Lice</h1>6 days"))
+  expect dates_after([site_with("x"), taken, edited, site_with("y")]) == "a=1 b=1 c=1 y=4"
+}
+
 test "an error page doesn't bring back the version that a page has outgrown" {
   changed = flu.replace("5", "7")
   back = site_with("x", changed)
@@ -126,4 +131,23 @@ test "a page that returns alone isn't taken for another that was once alone with
     [],
     builds.with_text("a", "{footer}<p>Built Jan {each(2, 4)}"),
   ]) == "a=2"
+}
+
+test "a new page that borrowed another's path is remembered when that one returns" {
+  both: Site = [("a", flu), ("b", ticks)]
+  expect dates_after([[("a", flu)], both, [("a", ticks)], [("a", flu)], both]) == "a=1 b=2"
+}
+
+// What the next build does, if it has a page at a new path with this many of the ten phrases of one
+// that has gone.
+fn becomes_of(in_common: Int) -> Text {
+  words = List.filled_by(10, at => if at < in_common { "old{at}" } else { "new{at}" })
+  var book = Ledger {}
+  _ = build(edit book, 1, [("a", List.filled_by(10, at => "old{at}").join(" "))])
+  "{build(edit book, 2, [("b", words.join(" "))])[0]}"
+}
+
+test becomes_of {
+  4 => "added b"
+  5 => "moved a to b"
 }

@@ -1,4 +1,5 @@
-import ./builds { Site, dates_after, with_text }
+import ./builds { Site, build_at, dates, dates_after, night, with_text }
+import ./ledger { Ledger }
 
 // The date of a site's only page, after it has had these texts on January 1, 2 and so on.
 fn date_after(texts: List<Text>) -> Text { dates_after(texts.map(text => [("a", text)])) }
@@ -234,4 +235,47 @@ test "a time that a mark sets off from an as-of date is the page's own, unless i
   expect date_with_own_hour((day, hour) => {
     source.replace("DAY", "{day}").replace("HOUR", "{hour}")
   }) == if joint.is_mark and not dial.has_seconds { "a=2" } else { "a=1" }
+}
+
+// Whether the date is masked in a page that's written this many minutes after January 9 began.
+fn is_build_day(minutes: Int) -> Bool {
+  var book = Ledger {}
+  _ = build_at(edit book, night(9) - 2h + 1m * minutes, [("a", "Updated January 9, 2027")])
+  book.pages[0].blocks[0].stampless is not none
+}
+
+test "a date can be a stamp within 14 hours of the file's time, and no further" {
+  expect not is_build_day(-14 * 60 - 1) and is_build_day(-14 * 60)
+  expect is_build_day(38 * 60 - 1) and not is_build_day(38 * 60)
+}
+
+test "a date that only half the pages give isn't taken for the build's" {
+  expect dates_after(["March 3, 2026", "June 8, 2026"].map(date => {
+    with_text("a b", "<p>Updated {date}") + with_text("c d", "")
+  })) == "a=2 b=2 c=1 d=1"
+}
+
+test "a clinic's hour isn't learned as a stamp by changing several times in one day" {
+  var book = Ledger {}
+  for hour in 1..=5 {
+    events = build_at(edit book, night(1) + 1h * hour, [("a", "Clinic on January 1 at {hour}:30")])
+    expect events == if hour == 1 { [:added("a")] } else { [:changed("a")] }
+  }
+}
+
+test "a stamp is known in every month, in English and French" {
+  months = each(
+    "January February March April May June July August September October November December",
+    "Jan. Feb. Mar. Apr. May Jun. Jul. Aug. Sept. Oct. Nov. Dec.",
+    "janvier février mars avril mai juin juillet août septembre octobre novembre décembre",
+    "janv. févr. mars avr. mai juin juil. août sept. oct. nov. déc.",
+  )
+
+  var book = Ledger {}
+  for at, month in months.words().list() {
+    day = Date.of(2027, at + 1, 15) else panic("each month has one")
+    _ = build_at(edit book, day.start_of_day(), [("a", "Updated 15 {month} 2027")])
+  }
+
+  expect book.entries.is_empty() and dates(book) == "a=14"
 }
