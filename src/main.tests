@@ -1,5 +1,6 @@
 // These tests run the real main on a simulated machine, whose clock starts on 2027-03-01.
 import file_details
+import sim
 import server/scenarios {
   CommandResult, check_all_or_nothing, check_concurrent, main_host, read_file, remove_file,
   run_command, wait, write_file,
@@ -123,6 +124,33 @@ test "two commands at once act as if one ran after the other" with scenarios {
   other = each("scan site state", "show state")
   with_news(() => {
     check_concurrent("scan site state", other, reads: ["show state"], busy: ["another lastupdated"])
+  })
+}
+
+fn write_alert(level: Int) {
+  for name in ["a", "b"] {
+    write_file("site/{name}.html", "<p>Alert {level}<p>About {name}.")
+  }
+}
+
+test "a scan never takes in a mix of two builds, whenever the next one is written" with scenarios {
+  scenarios.run(main, autostart: false, () => {
+    write_alert(1)
+    _ = scanned()
+    wait(24h)
+    write_alert(2)
+    operation = each(1..=80)
+    (run, rebuilt) = sim.pause_at_file_operation(
+      operation,
+      1m,
+      () => run_command("scan site state"),
+      _ => write_alert(3),
+    )
+
+    if operation == 80 { expect rebuilt is none }  // So no operation was left out.
+    expect run == CommandResult { exit_code: 0 }
+      or run == refusal("the site is still being written, so nothing was recorded")
+    expect scanned() == ""
   })
 }
 
