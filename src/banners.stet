@@ -20,14 +20,7 @@ pub fn mark(edit build: [Found]) -> Census {
   }
 
   counted = Census.of(entries)
-  for edit found in build {
-    invariant pages.read_alike(build, old build)
-    invariant every at, each in build {
-      differ_only_in_sharing(each.document.blocks, (old build)[at].document.blocks)
-    }
-
-    mark_page(edit found.document.blocks, found.path, counted)
-  }
+  for edit found in build { mark_page(edit found.document.blocks, found.path, counted) }
 
   counted
 }

@@ -172,16 +172,7 @@ fn compare(
 
   var build_edits = List<PageEdits?>()
   for at, edit found in build {
-    invariant pages.read_alike(build, old build)
     invariant build_edits.size == at and every i, each in build_edits { each?.source == sources[i] }
-
-    invariant are_edits_of(build_edits, known, build)
-    invariant if have_true_masks(known) {
-      every i, each in build {
-        stamps.have_true_masks(each.document.blocks)
-          or not stamps.have_true_masks((old build)[i].document.blocks)
-      }
-    }
 
     if sources[at] is some(source) {
       earlier = known[source]
@@ -323,20 +314,6 @@ fn date_all(
     invariant dated.size == at
       and every i, page in dated { follows(page, known, build_edits[i], (old build)[i]) }
 
-    invariant every i, page in dated {
-      if is_cleared(evidence, known, build_edits[i], (old build)[i]) { page.presence is :present }
-    }
-
-    invariant every i, page in dated {
-      if build_edits[i] is some(page_edits) and page.presence is :present {
-        earlier = known[page_edits.source]
-        compared =
-          comparisons.of(earlier.blocks, (old build)[i].document.blocks, page_edits.banner_keys)
-        times = dating.Times { was_written: earlier.written, written: (old build)[i].written, now }
-        page.date == dating.next_date(earlier.date, compared, times)
-      }
-    }
-
     if build_edits[at] is some(page_edits) {
       var page = revise(known[page_edits.source], found, page_edits, evidence, now, edit news)
       page.former_banners.extend(page_edits.lost())
@@ -362,8 +339,6 @@ fn fates_of(known: [Page], dated: [Page], build_edits: [PageEdits?], now: Moment
 
   var fates = List.filled(known.size, Fate.unseen), source_at = Map<Text, Size>()
   for at, page in dated {
-    invariant fates.size == known.size
-      and every i in 0..known.size { fates[i] is :unseen or edits.is_source(build_edits, i) }
     invariant every path, _ in source_at {
       any each in dated { each.path == path }
     }

@@ -128,8 +128,6 @@ fn Tracing.link_stayers(edit self, known: [Page], build: [Found], at_path: Map<T
   claim links_unchanged(self, old self, known, build)
 
   for at, found in build {
-    invariant keeps_links(@sources, old @sources), @is_eligible == old @is_eligible
-    invariant every i in at..build.size { @sources[i] == (old @sources)[i] }
     invariant every i in 0..at {
       every source in 0..known.size {
         if (old @sources)[i] is none

@@ -30,7 +30,6 @@ pub fn mark(edit build: [Found], known_days: [List<Date>] = []) {
   mentions = build.map(found => lines.mentions(found.document))
   site_days = days_most_pages_give(mentions)
   for page_at, edit found in build {
-    invariant pages.read_alike(build, old build)
     invariant every at, each in build {
       are_only_masked(each.document.blocks, (old build)[at].document.blocks)
     }
@@ -218,11 +217,6 @@ fn mask_shared_suspects(edit build: [Found]) {
 
   counted = Census.of(entries)
   for at, edit found in build {
-    invariant pages.read_alike(build, old build)
-    invariant every i, each in build {
-      are_only_masked(each.document.blocks, (old build)[i].document.blocks)
-    }
-
     is_shared = entries[at].sightings.map(sighting => counted.is_shared(found.path, sighting))
     mask_suspects(edit found.document.blocks, is_shared)
   }
