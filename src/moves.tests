@@ -135,7 +135,8 @@ test "a page that returns alone isn't taken for another that was once alone with
 
 test "a new page that borrowed another's path is remembered when that one returns" {
   both: Site = [("a", flu), ("b", ticks)]
-  expect dates_after([[("a", flu)], both, [("a", ticks)], [("a", flu)], both]) == "a=1 b=2"
+  expect dates_after([[("a", flu)], [("b", ticks)], [("a", ticks)], [("a", flu)], both])
+    == "a=1 b=2"
 }
 
 // What the next build does, if it has a page at a new path with this many of the ten phrases of one
