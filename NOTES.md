@@ -30,7 +30,8 @@
 - A page has moved if at least half of its own phrases turn up at another path. A copy gets the
   original's date, and is reported as a move. A page whose numbers alone differ is the same page.
 - A new page gives way to one that went missing before it came, if that turns up at its path within three
-  days. It's taken for what a broken build left there, and is forgotten.
+  days. It's taken for what a broken build left there, and is forgotten. So is a page that has never
+  changed and has the same error as three others, however old it is.
 
 ### Banners
 - A block that's on every page, of two or more, is a banner. Identical pages count as one.

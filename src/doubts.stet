@@ -1,7 +1,7 @@
 // Spots the changes that are more likely the work of a broken build. Such a page is held: it keeps
 // its earlier text and date until a sound build comes, or the doubt has lasted too long.
 import ./banners
-import ./blocks { Key }
+import ./blocks { Block, Key }
 import ./edits { PageEdits }
 import ./pages { Found, Page }
 import ./upgrade
@@ -168,6 +168,10 @@ fn Turnout.add(edit self, is_present: Bool) {
 
 fn Turnout.is_mostly_missing(self) -> Bool { @missing > @present }
 
+pub fn Evidence.is_placeholder(self, text: [Block]) -> Bool {
+  @replaced.get(blocks.fingerprint(text)) is some(replaced) and replaced.size >= min_placeholders
+}
+
 // Whether other pages lost this banner so long ago that none remembers having had it.
 fn Evidence.is_forgotten(self, key: Key) -> Bool {
   @lost_late.has(key) and not @remembered.has(key)
@@ -209,8 +213,7 @@ pub fn Evidence.doubt(
   if earlier.presence is :held(since) and now - since >= max_hold { return none }
   if earlier.is_closed and not found.document.is_closed { return :cut_short }
 
-  replaced = @replaced[blocks.fingerprint(found.document.blocks)]
-  if replaced.size >= min_placeholders { return :placeholder }
+  if @is_placeholder(found.document.blocks) { return :placeholder }
 
   is_unwitnessed = page_edits.lost().any(key => @is_unwitnessed(key))
     or (@site.is_mostly_missing() and upgrade.may_have_lost_banner(earlier, found.document.blocks))

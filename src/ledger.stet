@@ -314,13 +314,17 @@ fn date_all(
     invariant dated.size == at
       and every i, page in dated { follows(page, known, build_edits[i], (old build)[i]) }
 
-    if build_edits[at] is some(page_edits) {
-      var page = revise(known[page_edits.source], found, page_edits, evidence, now, edit news)
-      page.former_banners.extend(page_edits.lost())
-      dated.push(page)
+    is_placeholder = evidence.is_placeholder(found.document.blocks)
+    var page = if build_edits[at] is some(page_edits) {
+      var revised = revise(known[page_edits.source], found, page_edits, evidence, now, edit news)
+      revised.former_banners.extend(page_edits.lost())
+      revised
     } else {
-      dated.push(Page.first_seen(found, now))
+      Page.first_seen(found, now)
     }
+
+    if page.presence is :present { page.is_placeholder = is_placeholder }
+    dated.push(page)
   }
 
   dated
@@ -351,7 +355,7 @@ fn fates_of(known: [Page], dated: [Page], build_edits: [PageEdits?], now: Moment
     }
   }
 
-  // A stand-in is forgotten, or the next error page would be taken for a copy of it.
+  // A stand-in is forgotten, or the next error page or scrap would be taken for a copy of it.
   for at, page in known {
     source = source_at.get(page.path) else continue
     if moves.may_stand_in(page, known[source], now) { fates[at] = :replaced }

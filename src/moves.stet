@@ -158,9 +158,14 @@ fn Tracing.may_link(self, known: [Page], source: Size, holders: [Size]) -> Bool 
 // A page that moves in a broken build may be an error or a scrap at its new path, which is taken
 // for a new page. Whether `holder` may be that, and `missing` the page that it stands in for.
 pub fn may_stand_in(holder: Page, missing: Page, now: Moment) -> Bool {
-  is_new = not holder.has_changed and now - holder.date < doubts.max_hold
   may_have_moved = missing.is_missing() and missing.path != holder.path
-  is_new and not holder.is_missing() and may_have_moved and holder.date > missing.first_read
+  if not may_have_moved or missing.is_placeholder or holder.is_missing() or holder.has_changed {
+    return false
+  }
+
+  // A placeholder may have an old date, if an earlier broken build left the same text.
+  holder.is_placeholder
+    or (holder.date > missing.first_read and now - holder.date < doubts.max_hold)
 }
 
 // A page's own text may be at a new path word for word, even while it's still at the old one.

@@ -94,6 +94,26 @@ test "a page that moves in a broken build keeps its date, however often that hap
   expect dates_after([site_with("x"), broken, moved, errors(again), again]) == "a=1 b=1 c=1 z=1"
 }
 
+test "an error page that went missing in a wipe is still a stand-in when it comes again" {
+  path = each("y", "z")
+  (moved, again) = (site_with("y"), site_with(path))
+  expect dates_after([
+    site_with("x"),
+    errors(moved),
+    [],
+    moved,
+    site_with("x"),
+    errors(again),
+    again,
+  ]) == "a=1 b=1 c=1 {path}=1"
+}
+
+test "such an error page doesn't take a new page's place" {
+  more = site_with("y") + [("new", "<h1>Lice</h1>")]
+  expect dates_after([site_with("x"), errors(site_with("y")), [], more, errors(more), more])
+    == "a=1 b=1 c=1 new=4 y=1"
+}
+
 test "a page that has had its path for three days is no stand-in, so its date can't go back" {
   taken = site_with("y", "<h1>Lice</h1>")
   expect dates_after([site_with("x"), taken, taken, taken, site_with("y")]) == "a=1 b=1 c=1 y=5"

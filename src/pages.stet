@@ -40,6 +40,8 @@ pub type Page {
   pub former_banners: Set<Key> = Set(),
   pub readonly has_old_stamps: Bool = true,  // an earlier release picked them out (upgrade.stet)
   pub readonly held_from: Text? = none,      // where its text was read, if it has been held since
+  // when last read, it had what a broken build put on other pages
+  pub is_placeholder: Bool = false,
 }
 
 pub Page is Bytes
@@ -103,6 +105,7 @@ pub fn Page.revised(self, take found: Found, comparison: Comparison, now: Moment
     former_banners: @former_banners,
     has_old_stamps: false,
     held_from: none,
+    is_placeholder: false,
   }
 }
 

@@ -52,7 +52,7 @@ type Step =
 // What a build may leave, before it's run again that night and succeeds.
 type Mishap = wipe | errors | cut_off(Topic) | die_before(Wanderer)
 
-data Night { steps: List<Step>, mishap: Mishap? = none }
+data Night { steps: List<Step>, mishap: Mishap? = none, is_then_wiped: Bool = false }
 
 type Nights = List<Night> where it.size <= 8 and it.all(each => each.steps.size <= 6)
 
@@ -165,6 +165,7 @@ fn check(nights: [Night]) {
     for step in tonight.steps { portal.apply(step) }
     site = portal.publish(number)
     if tonight.mishap is some(mishap) { _ = build(edit book, number, after_mishap(site, mishap)) }
+    if tonight.is_then_wiped { _ = build_at(edit book, night(number) + 30m, []) }
 
     book = reopened(book)
     events = build_at(edit book, night(number) + 1h, site)
@@ -203,7 +204,7 @@ fn busy_night(edit rng: random.Rng) -> Night {
     else => none
   }
 
-  Night { steps, mishap }
+  Night { steps, mishap, is_then_wiped: rng.below(6) == 0 }
 }
 
 fn any_step(edit rng: random.Rng) -> Step {
