@@ -61,6 +61,12 @@ pub fn Ledger.record(edit self, take build: List<Found>, now: Moment) -> List<Ev
     @pages.get(at) is some(page) and page.path == found.path and not page.is_missing()
   }
 
+  // Unless a page is held, the ledger has its text just as it was read.
+  claim every at, found in old build {
+    @pages[at].presence is :held(_)
+      or blocks.differ_only_in_marks(@pages[at].blocks, found.document.blocks)
+  }
+
   // A page that's word for word what was last at its path has that date, however long it was away.
   claim every at, found in old build {
     every source, earlier in known {
