@@ -17,8 +17,16 @@ pub fn build(edit book: Ledger, number: Int, site: Site) -> List<Event> {
 }
 
 pub fn build_at(edit book: Ledger, written: Moment, site: Site) -> List<Event> {
-  found = site.map(((path, source)) => Found { path, written, document: documents.parse(source) })
-  book.record(found, written + 5m)
+  book.record(files(site, written), written + 5m)
+}
+
+// A build that writes over night 1's, and doesn't get as far as the pages in `left`.
+pub fn build_over(edit book: Ledger, number: Int, site: Site, left: Site) -> List<Event> {
+  book.record(files(site, night(number)) + files(left, night(1)), night(number) + 5m)
+}
+
+fn files(site: Site, written: Moment) -> List<Found> {
+  site.map(((path, source)) => Found { path, written, document: documents.parse(source) })
 }
 
 // The night that each page which is present is dated by, as in "a=1 b=3".
