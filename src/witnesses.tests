@@ -36,3 +36,86 @@ test "a small section's new notice changes no date, though some of its pages are
     others + with_text("x/a x/b x/c x/d", "<p>Level 2</html>"),
   ]).count("=1") == 10
 }
+
+// What a broken build does with a page.
+type Fate = written | left | lost | error | cut_off
+
+type Section = List<Fate> where 3 <= it.size <= 7
+type Sections = List<Section> where 1 <= it.size <= 3
+
+table Layout | text: Str {
+  bare       | "OWN<p>ALERT<p>NOTICE"
+  framed     | "<main>OWN</main><footer><p>ALERT<p>NOTICE</footer>"
+  in_content | "<main>OWN<p>ALERT<aside>NOTICE</aside></main>"
+}
+
+table Revision | text: Str {
+  same         | "Level 1 in PLACE"
+  changed      | "Level 2 in PLACE"
+  withdrawn    | ""
+}
+
+data Template { layout: Layout, alert: Revision = :same, notice: Revision = :same }
+
+fn Template.page(self, section: Int, at: Int) -> (Text, Text) {
+  path = "{section}/{at}"
+  body = @layout.text
+    .replace("OWN", "<h1>{path}</h1><p>All about {path}.")
+    .replace("ALERT", @alert.text.replace("PLACE", "the province"))
+    .replace("NOTICE", @notice.text.replace("PLACE", "section {section}"))
+  (path, "<html>{body}</html>")
+}
+
+fn Template.site(self, sections: [Section]) -> Site {
+  List
+    .filled_by(sections.size, section => {
+      List.filled_by(sections[section].size, at => @page(section, at))
+    })
+    .join([])
+}
+
+// Leaves out what no program could tell from a page's own edit: an error on fewer than three pages,
+// and a section that has one new page among those that were left.
+fn is_recognizable(sections: [Section]) -> Bool {
+  sections.sum(fates => fates.count(fate => fate is :error)) is not 1 | 2
+    and sections.all(fates => fates.count(fate => fate is :written) != 1 or not fates.has(:left))
+}
+
+fn check(sections: [Section], after: Template) {
+  before = Template { layout: after.layout }
+  var book = Ledger {}, written = Site(), left = Site()
+  _ = build(edit book, 1, before.site(sections))
+  for section, fates in sections {
+    for at, fate in fates {
+      (path, source) = after.page(section, at)
+      match fate {
+        :written => written.push((path, source))
+        :left => left.push(before.page(section, at))
+        :lost => {}
+        :error => written.push((path, "<html>Can't reach the database</html>"))
+        :cut_off => written.push((path, "{source.cut_text("about").0}"))
+      }
+    }
+  }
+
+  // The watcher looks again at a build that it has held.
+  for _ in 0..2 { _ = build_over(edit book, 2, written, left) }
+  events = build(edit book, 3, after.site(sections))
+  expect events.all(event => event is :returned(_))
+  expect dates(book).count("=1") == sections.sum(fates => fates.size)
+}
+
+test "a banner's change advances no page, whatever a broken build does with each" (
+  sections: Sections,
+  after: Template,
+) {
+  if is_recognizable(sections) { check(sections, after) }
+}
+
+test "that goes for every build of a section of four pages" {
+  section: Section = [each(Fate.all), each(Fate.all), each(Fate.all), each(Fate.all)]
+  sections: Sections = [section, List.filled(5, Fate.written)]
+  if is_recognizable(sections) {
+    check(sections, Template { layout: :bare, notice: :changed })
+  }
+}
