@@ -5,6 +5,7 @@ import ./blocks { Block, Key }
 import ./edits { PageEdits }
 import ./pages { Found, Page }
 import ./upgrade
+import ./witnesses { Witnesses }
 
 // Long enough for a build that breaks on Friday night to be mended on Monday.
 pub const max_hold = 72h
@@ -15,6 +16,7 @@ pub table Doubt | reason: LogLine {
   cut_short     | "it stops before its </html>"
   placeholder   | "it and other pages have all become the same text"
   few_pages     | "its banner has changed, and most pages that had it are missing"
+  unfinished    | "its banner has changed, and the build didn't finish other pages that had it"
 }
 
 // How many of some pages are in this build, and how many are newly missing.
@@ -30,12 +32,15 @@ pub type Evidence {
   last_shown: Set<Key> = Set(),  // the banners of those pages' latest versions
   remembered: Set<Key> = Set(),  // and their former banners
   lost_late: Set<Key> = Set(),
+  witnesses: Witnesses = Witnesses.new(),
 }
 
 // The build is sound, as far as the page at `at` goes:
 // - It isn't cut off, and fewer than three pages have its text.
 // - The pages that have newly gone missing are no more than those that are back, or than those
 //   that have lost any one of the banners that it has. So it's enough that none is missing.
+// - It has lost or reworded a block of its own, or has lost no banner. Or else no page is
+//   missing, and the build has written them all whole.
 pub spec fn is_sound(
   known: [Page],
   build: [Found],
@@ -51,8 +56,23 @@ pub spec fn is_sound(
     and pages_with_text(build, blocks.fingerprint(found.document.blocks)) < 3
     and gone <= build_edits.count(each => each is not none)
     and every key: Key {
-      if page.has_lost(key) { gone <= losers(build_edits, key) }
+      if page.has_lost(key) {
+        gone <= losers(build_edits, key)
+          and (witnesses.loses_own_block(earlier.blocks, found.document.blocks)
+            or (gone == 0 and are_written_whole(known, build, build_edits)))
+      }
     }
+}
+
+// Each known page in the build has been written anew, and isn't cut off or an error.
+spec fn are_written_whole(known: [Page], build: [Found], build_edits: [PageEdits?]) -> Bool {
+  build_edits.size == build.size and every at, found in build {
+    if build_edits[at] is some(page) and known.get(page.source) is some(earlier) {
+      found.written != earlier.written
+        and (found.document.is_closed or not earlier.is_closed)
+        and pages_with_text(build, blocks.fingerprint(found.document.blocks)) < 3
+    }
+  }
 }
 
 // Of the first `end` pages, those that the build lacks and that were there within three days.
@@ -107,6 +127,7 @@ pub fn Evidence.of(
   var evidence = Evidence {}, is_traced = List.filled(known.size, false)
   for at, found in build {
     invariant evidence.site.missing == 0 and evidence.counts_found(build[..at], build_edits[..at])
+    invariant evidence.witnesses.are_all_there()
     invariant is_traced.size == known.size
       and every i in 0..known.size { is_traced[i] == edits.is_source(build_edits[..at], i) }
 
@@ -118,11 +139,34 @@ pub fn Evidence.of(
   for at, page in known {
     invariant evidence.site.missing == newly_missing(known, build_edits, at, now)
       and evidence.counts_found(build, build_edits)
+    invariant evidence.site.missing > 0 or evidence.witnesses.are_all_there()
 
     if not is_traced[at] { evidence.add_missing(page, now) }
   }
 
+  evidence.hear_found(known, build, build_edits)
   evidence
+}
+
+// Which pages are errors is only known once they've all been added.
+fn Evidence.hear_found(edit self, known: [Page], build: [Found], build_edits: [PageEdits?]) {
+  proved require build_edits.size == build.size, @counts_found(build, build_edits)
+
+  claim identical(self, Evidence { ..old self, witnesses: @witnesses })
+  claim if (old self).witnesses.are_all_there() and are_written_whole(known, build, build_edits) {
+    @witnesses.are_all_there()
+  }
+
+  for at, found in build {
+    page_edits = build_edits[at] else continue
+    earlier = known[page_edits.source]
+    is_broken = is_cut_short(earlier, found) or @is_placeholder(found.document.blocks)
+    @witnesses.add_found(earlier, found, page_edits, is_broken)
+  }
+}
+
+fn is_cut_short(earlier: Page, found: Found) -> Bool {
+  earlier.is_closed and not found.document.is_closed
 }
 
 fn Evidence.add_found(edit self, earlier: Page, found: Found, page_edits: PageEdits) {
@@ -141,6 +185,7 @@ pub fn is_recent(page: Page, now: Moment) -> Bool {
 fn Evidence.add_missing(edit self, page: Page, now: Moment) {
   if is_recent(page, now) {
     @count(page, banners.shared_keys(page.blocks, []), is_present: false)
+    @witnesses.add_missing(page)
   }
 }
 
@@ -195,7 +240,11 @@ pub spec fn Evidence.clears(self, earlier: Page, found: Found, page_edits: PageE
     and (@replaced.get(blocks.fingerprint(found.document.blocks))?.size else 0) < 3
     and @site.missing <= @site.present
     and every key: Key {
-      if page_edits.has_lost(key) { @turnout(key).missing <= @turnout(key).present }
+      if page_edits.has_lost(key) {
+        @turnout(key).missing <= @turnout(key).present
+          and (witnesses.loses_own_block(earlier.blocks, found.document.blocks)
+            or @witnesses.are_all_there())
+      }
     }
 }
 
@@ -211,11 +260,11 @@ pub fn Evidence.doubt(
   claim if @clears(earlier, found, page_edits) { result is none }
 
   if earlier.presence is :held(since) and now - since >= max_hold { return none }
-  if earlier.is_closed and not found.document.is_closed { return :cut_short }
-
+  if is_cut_short(earlier, found) { return :cut_short }
   if @is_placeholder(found.document.blocks) { return :placeholder }
 
   is_unwitnessed = page_edits.lost().any(key => @is_unwitnessed(key))
     or (@site.is_mostly_missing() and upgrade.may_have_lost_banner(earlier, found.document.blocks))
-  if is_unwitnessed { :few_pages } else { none }
+  if is_unwitnessed { return :few_pages }
+  if @witnesses.are_too_few(earlier, found, page_edits) { :unfinished } else { none }
 }

@@ -116,11 +116,13 @@ pub fn SharedEdits.review(edit self, edit build: [PageEdits?], now: Moment) {
 
   counts = count_edits(build)
   var kept_somewhere = Set<Key>(), made_together = Set<Key>()
+  for each in build { kept_somewhere.add_all((each else continue).kept) }
   for each in build {
     page = each else continue
-    kept_somewhere.add_all(page.kept)
     for change in page.edits {
-      if change.is_made_together(page.path, counts) {
+      // A broken build may have too few pages to count an edit by, and yet show a new banner.
+      is_new_banner = change.is_gain and not kept_somewhere.has(change.block.key)
+      if is_new_banner or change.is_made_together(page.path, counts) {
         made_together.add(change.sighting().key)
         if page.kept.has(change.block.key) { @last_reordered = now }
       }

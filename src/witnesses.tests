@@ -119,3 +119,48 @@ test "that goes for every build of a section of four pages" {
     check(sections, Template { layout: :bare, notice: :changed })
   }
 }
+
+test "and for one whose new notice only counts as a banner because its errors count as one page" {
+  sections: Sections = [
+    [:written, :error, :left, :written, :written, :written],
+    [:error, :error, :error, :lost, :lost],
+    [:error, :lost, :error, :lost],
+  ]
+
+  check(sections, Template { layout: :bare, alert: :withdrawn, notice: :changed })
+}
+
+test "a page's own change in such a build counts at once" {
+  var book = Ledger {}
+  _ = build(
+    edit book,
+    1,
+    with_text("a b c d e f", "<p>Alert 1") + with_text("g", "<p>5 mg<p>Alert 1"),
+  )
+  own = each("<p>6 mg", "<p>5 mg<p>Not with alcohol", "<p>")
+  written = with_text("a b", "<p>Alert 2") + with_text("g", "{own}<p>Alert 2")
+  events = build_over(edit book, 2, written, with_text("c d e f", "<p>Alert 1"))
+  expect events == [:held("a", :unfinished), :held("b", :unfinished), :changed("g")]
+}
+
+test "so does one page's edit of a common line, when nothing else is written" {
+  var book = Ledger {}
+  _ = build(edit book, 1, with_text("a b c d", "<p>Open to 5"))
+  left = with_text("b c d", "<p>Open to 5")
+  expect build_over(edit book, 2, with_text("a", "<p>Open to 4"), left) == [:changed("a")]
+}
+
+test "and two pages' edit of it, if the files' times never move on" {
+  var book = Ledger {}
+  _ = build(edit book, 1, with_text("a b c d e", "<p>Open to 5"))
+  site = with_text("a b", "<p>Open to 4") + with_text("c d e", "<p>Open to 5")
+  expect build_over(edit book, 2, [], site) == [:changed("a"), :changed("b")]
+}
+
+test "and a new warning on a page that returns before the others that went with it" {
+  expect dates_after([
+    with_text("a b c d e f", "<p>Alert 1"),
+    with_text("a b c d", "<p>Alert 2"),
+    with_text("a b c d", "<p>Alert 2") + with_text("e", "<p>Not with alcohol<p>Alert 2"),
+  ]) == "a=1 b=1 c=1 d=1 e=3"
+}
