@@ -156,3 +156,9 @@ test "builds that die after their first page change no date, however long that p
   _ = portal.publish(Night { is_built: [true; 8], has_new_banner })
   expect dates(portal.book) == "0=1 1=1 2=1 3=1 4=1 5=1 6=1 7=1"
 }
+
+test "a page that's cut off in its footer one night, and in its text the next, keeps its date" {
+  (whole, others) = (with_text("a", "<footer>Call 811</footer></html>"), "<footer>Call 811</html>")
+  nights = [whole, with_text("a", ""), [("a", "<h1>a</h1><p>All ab")], whole]
+  expect dates_after(nights.map(page => page + with_text("b c", others))) == "a=1 b=1 c=1"
+}
