@@ -162,3 +162,21 @@ test "a page that's cut off in its footer one night, and in its text the next, k
   nights = [whole, with_text("a", ""), [("a", "<h1>a</h1><p>All ab")], whole]
   expect dates_after(nights.map(page => page + with_text("b c", others))) == "a=1 b=1 c=1"
 }
+
+const leaflet = """
+  <html><header>Call 811</header><main><h1>NAME</h1><p>For NAME, take 500 mg.<p>Ask a nurse.</main>
+  <footer>Health portal</footer><script>count()</script></html>
+  """
+
+// Where a page is cut off. It has its first words by then, or it would count as missing.
+type Cut = Int where 20 <= it < leaflet.size - 6
+type Cuts = List<[Cut?; 4]> where it.size <= 3
+
+test "pages keep their dates, wherever they're cut off on each of three nights" (nights: Cuts) {
+  whole: Site = ["a", "b", "c", "d"].map(name => ("{name}", leaflet.replace("NAME", name)))
+  broken = nights.map(cuts => {
+    List.filled_by(4, at => (whole[at].0, "{whole[at].1.first_bytes(cuts[at] else leaflet.size)}"))
+  })
+
+  expect dates_after([whole] + broken + [whole]) == "a=1 b=1 c=1 d=1"
+}
