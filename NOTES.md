@@ -64,7 +64,9 @@
 ### Builds and the feed
 - A change is held if the page has lost its `</html>`, if three different pages have become the same
   text, or if its banner has changed while most of the pages that had it are newly missing.
-- It's also held if it may be no more than a banner's change that too few pages show. That's when the page has
+- A page that has lost its `</html>` is held even if only its banners or stamps differ. After three days
+  without one, it's taken to have none.
+- A change is also held if it may be no more than a banner's change that too few pages show. That's when the page has
   lost a banner that no newly written page has kept, and has lost nothing of its own, and gained only what all
   the others that lost it have. Some page that had it has to be newly missing, broken or left as it was. Pages
   that were left don't hold up one page's edit, since that was probably made by hand.

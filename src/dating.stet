@@ -19,11 +19,12 @@ pub fn Passage.says_the_same(self, other: Passage) -> Bool {
 pub fn own(passages: [Passage]) -> List<Passage> { passages.filter(passage => passage.is_own) }
 
 pub fn Comparison.is_change(self) -> Bool {
-  not have_same_text(@before, @after) and not say_the_same(own(@before), own(@after))
+  not @is_same_text() and not say_the_same(own(@before), own(@after))
 }
 
-fn have_same_text(before: [Passage], after: [Passage]) -> Bool {
-  before.size == after.size and every at in 0..before.size { before[at].text == after[at].text }
+pub fn Comparison.is_same_text(self) -> Bool {
+  @before.size == @after.size
+    and every at in 0..@before.size { @before[at].text == @after[at].text }
 }
 
 fn say_the_same(before: [Passage], after: [Passage]) -> Bool {

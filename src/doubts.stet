@@ -165,7 +165,7 @@ fn Evidence.hear_found(edit self, known: [Page], build: [Found], build_edits: [P
   }
 }
 
-fn is_cut_short(earlier: Page, found: Found) -> Bool {
+pub fn is_cut_short(earlier: Page, found: Found) -> Bool {
   earlier.is_closed and not found.document.is_closed
 }
 

@@ -180,3 +180,16 @@ test "pages keep their dates, wherever they're cut off on each of three nights" 
 
   expect dates_after([whole] + broken + [whole]) == "a=1 b=1 c=1 d=1"
 }
+
+test "a page that has done without its </html> for three days isn't held for that" {
+  (unchanged_nights, date) = each((3, "a=1"), (4, "a=6"))
+  unclosed: List<Site> = List.filled(unchanged_nights, [("a", "5 mg")])
+  expect dates_after([[("a", "<html>5 mg</html>")]] + unclosed + [[("a", "6 mg")]]) == date
+}
+
+test "a page that was cut off in its footer doesn't gain it when few others have it" {
+  whole = with_text("a b c d", "<footer>Call 811</html>")
+  first = with_text("a", "<footer>Call 811</html>") + with_text("b c d", each("", "<footer>Ca"))
+  second = whole[..2] + with_text("c d", "")
+  expect dates_after([whole, first, second, whole]) == "a=1 b=1 c=1 d=1"
+}

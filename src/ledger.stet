@@ -447,13 +447,17 @@ fn revise(
   }
 
   comparison = comparisons.of(earlier.blocks, found.document.blocks, page_edits.banner_keys)
-  if not comparison.is_change() { return earlier.revised(found, comparison, now) }
-  if evidence.doubt(earlier, found, page_edits, now) is some(doubt) {
+  is_change = comparison.is_change()
+
+  // If a page were recorded with its banners cut off, it would seem to gain them when it's whole.
+  is_at_stake = is_change or (doubts.is_cut_short(earlier, found) and not comparison.is_same_text())
+  if is_at_stake and evidence.doubt(earlier, found, page_edits, now) is some(doubt) {
     news.events.push(:held(found.path, doubt))
     return earlier.held(found.path, now)
   }
 
   page = earlier.revised(found, comparison, now)
+  if not is_change { return page }
   news.events.push(:changed(page.path))
   news.entries.push(feed.Entry.of(page.path, page.title, page.date, comparison))
   page

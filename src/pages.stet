@@ -3,6 +3,7 @@ import bytes { Bytes }
 import ./blocks { Block, Key }
 import ./dating { Comparison }
 import ./documents { Document }
+import ./doubts
 
 // A page as it stands in the build that's being read. Its path is relative to the site's folder.
 pub data Found { path: Text, written: Moment, document: Document }
@@ -30,7 +31,7 @@ pub type Page {
   pub readonly path: Text,
   pub readonly title: Text,
   pub readonly blocks: List<Block>,
-  pub readonly is_closed: Bool,
+  pub readonly is_closed: Bool,  // it has its </html>, or has only just lost it
   pub readonly written: Moment,
   pub readonly first_read: Moment,  // when this writing of the file was first taken in
   pub readonly date: Moment,
@@ -42,6 +43,7 @@ pub type Page {
   pub readonly held_from: Text? = none,      // where its text was read, if it has been held since
   // when last read, it had what a broken build put on other pages
   pub is_placeholder: Bool = false,
+  unclosed_since: Moment? = none,  // if it has only just lost its </html>
 }
 
 pub Page is Bytes
@@ -93,11 +95,16 @@ pub fn Page.revised(self, take found: Found, comparison: Comparison, now: Moment
   has_changed = @has_changed or date != @date
   is_rewritten = written != @written or blocks.fingerprint(text) != blocks.fingerprint(@blocks)
   first_read = if is_rewritten { now } else { @first_read }
+
+  // A page that's cut off after its text hasn't changed, but the next cut may come sooner.
+  since = if @presence is :held(held) { held } else { @unclosed_since else now }
+  is_cut_off = @is_closed and not is_closed and date == @date and now - since < doubts.max_hold
   Page {
     path,
     title,
     blocks: text,
-    is_closed,
+    is_closed: is_closed or is_cut_off,
+    unclosed_since: if is_cut_off { since } else { none },
     written,
     first_read,
     date,
