@@ -96,3 +96,23 @@ test "a page may return to a banner that changed while it was away" {
     with_text("a b c d", "<p>Call 814"),
   ]) == "a=1 b=1 c=1 d=1"
 }
+
+test "a page that's also published outside its section shares the section's notice in both places" {
+  alias = each("a", "z")
+  dated = dates_after(["<p>Level 1", "<p>Level 2"].map(notice => {
+    section = with_text("x/a x/b x/c", notice)
+    section + [(alias, section[0].1)] + with_text("y/a y/b y/c y/d y/e y/f", "")
+  }))
+
+  expect not dated.contains("=2")
+}
+
+test "a page's copies don't make its own edit or its own date look like the site's" {
+  others = with_text("a b c d e", "<p>Not under 12")
+  (before, after) = each(("<p>Not under 12", ""), ("<p>Clinic on Jan 1", "<p>Clinic on Jan 2"))
+  dated = dates_after([before, after].map(line => {
+    others + ["x/a", "x/b", "x/c"].map(path => ("{path}", "<h1>Fever</h1><p>Rest.{line}"))
+  }))
+
+  expect dated.ends_with("x/a=2 x/b=2 x/c=2")
+}
