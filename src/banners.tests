@@ -1,4 +1,5 @@
-import ./builds { dates_after, with_content, with_text }
+import ./builds { Site, build, dates_after, with_content, with_text }
+import ./ledger { Ledger }
 
 test "a banner may appear, change and go" {
   banners = ["", "<p>Call 811", "<p>Call 812<p>Masks on", ""]
@@ -115,4 +116,52 @@ test "a page's copies don't make its own edit or its own date look like the site
   }))
 
   expect dated.ends_with("x/a=2 x/b=2 x/c=2")
+}
+
+// The first four pages are in a section with a notice, and the rest in one without.
+type Leaflet = Int where 0 <= it < 10
+
+table Place  | folder: Str {
+  beside     | "HOME/"
+  top        | ""
+  sorts_last | "z/"
+  mirror     | "old/HOME/"
+}
+
+type Copies = List<(Leaflet, Place)> where it.size <= 12
+
+table OwnEdit   | before: Str          | after: Str {
+  nothing       | "<p>Not under 12"    | "<p>Not under 12"
+  dose          | "<p>5 mg"            | "<p>6 mg"
+  drops_warning | "<p>Not under 12"    | ""
+  adds_warning  | ""                   | "<p>Not under 12"
+  clinic        | "<p>Clinic on Jan 1" | "<p>Clinic on Jan 2"
+}
+
+test "a page and its copies advance by its own edit alone, wherever they're published" (
+  copies: Copies,
+  edited: Leaflet,
+  own: OwnEdit,
+) {
+  var book = Ledger {}
+  for (night, line) in [(1, own.before), (2, own.after)] {
+    site: Site = List.filled_by(10, at => {
+      (folder, notice) = if at < 4 { ("x", "<p>Level {night}") } else { ("y", "") }
+      advice = if at == edited { line } else { "<p>Not under 12" }
+      ("{folder}/{at}", "<title>{at}</title><p>All about {at}.{advice}{notice}")
+    })
+
+    _ = build(
+      edit book,
+      night,
+      site + List.filled_by(copies.size, at => {
+        (path, source) = site[copies[at].0]
+        ("{copies[at].1.folder.replace("HOME", path[..1])}copy{at}", source)
+      }),
+    )
+  }
+
+  for page in book.pages {
+    expect page.has_changed == (page.title == "{edited}" and own is not :nothing)
+  }
 }
