@@ -34,7 +34,8 @@
   changed and has the same error as three others, however old it is.
 
 ### Banners
-- A block that's on every page, of two or more, is a banner. Identical pages count as one.
+- A block that's on every page, of two or more, is a banner.
+- In every count, identical pages are one page, which is in each folder that has a copy of it.
 - Three pages are enough for a block in a header, a footer or a sidebar, outside the page's `<main>`, or
   in an element whose class, id or role is `banner` or ends in `-banner`.
 - In `<main>` or `<article>` it takes over two thirds of the site's pages, or of a folder that holds a

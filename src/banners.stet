@@ -10,16 +10,11 @@ pub fn mark(edit build: [Found]) -> Census {
     differ_only_in_sharing(found.document.blocks, (old build)[at].document.blocks)
   }
 
-  var entries = List<Entry>(), seen = Set<Key>()
-  for found in build {
-    // A page that's published at several paths counts once, or all its text would look shared.
-    fingerprint = blocks.fingerprint(found.document.blocks)
-    if seen.has(fingerprint) { continue }
-    seen.add(fingerprint)
-    entries.push(Entry { path: found.path, sightings: census.sightings(found.document.blocks) })
-  }
+  counted = Census.of(build.map(found => {
+    all = found.document.blocks
+    Entry { path: found.path, text: blocks.fingerprint(all), sightings: census.sightings(all) }
+  }))
 
-  counted = Census.of(entries)
   for edit found in build { mark_page(edit found.document.blocks, found.path, counted) }
 
   counted

@@ -12,32 +12,48 @@ pub fn sightings(all: [Block]) -> List<Sighting> {
   List.filled_by(all.size, at => Sighting { key: keys[at], zone: all[at].zone })
 }
 
-// What one page has. No key may appear twice.
-pub data Entry { path: Text, sightings: List<Sighting> }
+// What one page has. No key may appear twice. Entries with the same `text` are one page that's
+// published at several paths, which counts once in the site and once in each section that it's in.
+pub data Entry { path: Text, text: Key, sightings: List<Sighting> }
 
 type Count { anywhere: Int = 0, outside_frame: Int = 0 }
 type Scope { page_count: Int = 0, counts: Map<Key, Count> = Map() }
 
-pub type Census { site: Scope, sections: Map<Text, Scope> }
+pub type Census {
+  site: Scope,
+  sections: Map<Text, Scope>,
+  text_at: Map<Text, Key>,
+  homes: Map<Key, Set<Text>>,  // the sections that each page is in, at any of its paths
+}
 
 pub fn Census.of(entries: [Entry]) -> Census {
-  var site = Scope { page_count: entries.size }, sections = Map<Text, Scope>()
+  var site = Scope {}, sections = Map<Text, Scope>(), homes = Map<Key, Set<Text>>()
+  var distinct = List<read Entry>()
   for entry in entries {
+    if not homes.has(entry.text) { distinct.push(entry) }
+    edit home = homes.get_or_insert(entry.text, Set())
+    for folder in folders(entry.path) {
+      if home.add(folder) { sections.get_or_insert(folder, Scope {}).page_count += 1 }
+    }
+  }
+
+  for entry in distinct {
+    site.page_count += 1
     for sighting in entry.sightings { site.add(sighting) }
-    for folder in folders(entry.path) { sections.get_or_insert(folder, Scope {}).page_count += 1 }
   }
 
   // Most blocks and folders are too rare or too small to matter, and are left out to save memory.
   sections.retain((_, section) => section.page_count >= min_sharers)
-  for entry in entries {
+  for entry in distinct {
     repeated = entry.sightings.filter(sighting => site.counts[sighting.key].anywhere >= min_sharers)
-    for folder in folders(entry.path) {
-      edit section = sections.get(folder) else continue
-      for sighting in repeated { section.add(sighting) }
+    edit home = homes[entry.text]
+    home.retain(folder => sections.has(folder))
+    for folder in home {
+      for sighting in repeated { sections[folder].add(sighting) }
     }
   }
 
-  Census { site, sections }
+  Census { site, sections, homes, text_at: Map.of(entries, entry => (entry.path, entry.text)) }
 }
 
 fn Scope.add(edit self, sighting: Sighting) {
@@ -73,15 +89,17 @@ pub fn Census.is_site_wide(self, sighting: Sighting) -> Bool {
 // Whether the page at `path` would share this with the site, or with a section that it's in.
 pub fn Census.is_shared(self, path: Str, sighting: Sighting) -> Bool {
   if @is_site_wide(sighting) { return true }
-  @site.sharers(sighting) >= min_sharers and folders(path).any(folder => {
-    @sections.get(folder) is some(section)
-      and fills_section(
-        sighting.zone,
-        section.sharers(sighting),
-        section.page_count,
-        @site.page_count,
-      )
-  })
+  if @site.sharers(sighting) < min_sharers { return false }
+  if @text_at.get(path) is some(text) {
+    @homes[text].any(folder => @is_shared_in(folder, sighting))
+  } else {
+    folders(path).any(folder => @is_shared_in(folder, sighting))
+  }
+}
+
+fn Census.is_shared_in(self, folder: Str, sighting: Sighting) -> Bool {
+  section = @sections.get(folder) else return false
+  fills_section(sighting.zone, section.sharers(sighting), section.page_count, @site.page_count)
 }
 
 // Whether most of the pages in the innermost section around `path` have this.

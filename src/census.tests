@@ -23,6 +23,7 @@ test "a block is shared by just the counts that the notes give, in every site of
         counted = Census.of(List.filled_by(site, at => {
           Entry {
             path: if at < pages { "x/{at}" } else { "y/{at}" },
+            text: u64(at),
             sightings: if at < sharers { [sighting] } else { [] },
           }
         }))

@@ -21,6 +21,7 @@ fn Edit.sighting(self) -> Sighting {
 // What became of one page's shared blocks.
 pub data PageEdits {
   path: Text,
+  text: Key,           // the same for pages that are identical, and were before
   source: Size,        // where its earlier version is in the ledger
   first_read: Moment,  // that version's
   has_returned: Bool,
@@ -75,6 +76,7 @@ pub fn PageEdits.of(
 
   PageEdits {
     path: found.path,
+    text: blocks.fingerprint(earlier.blocks) *% 3 +% blocks.fingerprint(found.document.blocks),
     source,
     first_read: earlier.first_read,
     has_returned: earlier.is_missing(),
@@ -187,7 +189,11 @@ fn count(build: [PageEdits?], is_counted: fn(PageEdits) -> Bool) -> Census {
   Census.of(build.filter_map(each => {
     page = try each
     if not is_counted(page) { return none }
-    Entry { path: page.path, sightings: page.edits.map(change => change.sighting()) }
+    Entry {
+      path: page.path,
+      text: page.text,
+      sightings: page.edits.map(change => change.sighting()),
+    }
   }))
 }
 

@@ -212,7 +212,8 @@ fn mask_shared_suspects(edit build: [Found]) {
       Block { text: (try block.suspect).shape, zone: block.zone, cell_edges: [] }
     })
 
-    Entry { path: found.path, sightings: census.sightings(suspects) }
+    text = blocks.fingerprint(found.document.blocks)
+    Entry { path: found.path, text, sightings: census.sightings(suspects) }
   })
 
   counted = Census.of(entries)
