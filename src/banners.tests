@@ -165,3 +165,13 @@ test "a page and its copies advance by its own edit alone, wherever they're publ
     expect page.has_changed == (page.title == "{edited}" and own is not :nothing)
   }
 }
+
+test "a section's notice is a banner on its index too, though that has only a heading and a menu" {
+  dated = dates_after(["<p>Level 1", "<p>Level 2"].map(notice => {
+    with_text("x/a x/b x/c", notice)
+      + [("x/index", "<h1>Kids</h1><nav>a, b, c</nav>{notice}")]
+      + with_text("y/a y/b y/c y/d y/e y/f", "")
+  }))
+
+  expect not dated.contains("=2")
+}
