@@ -175,3 +175,26 @@ test "a section's notice is a banner on its index too, though that has only a he
 
   expect not dated.contains("=2")
 }
+
+type FewPages = Int where 0 <= it <= 5
+
+// Pages that are nearly all headings and one common line are variants of that line.
+test "a section's common line advances its bare pages just when they're variants of it" (
+  leaflets: FewPages,
+  bare: FewPages,
+  has_main: Bool,
+) {
+  if leaflets + bare < 3 { return }
+  dated = dates_after(["5 mg", "6 mg"].map(line => {
+    section: Site = List.filled_by(leaflets + bare, at => {
+      own = if at < leaflets { "<p>All about {at}." } else { "" }
+      body = if has_main { "<main>{own}<aside>{line}</aside></main>" } else { "{own}<p>{line}" }
+      ("x/{at}", "<title>Page {at}</title><h1>{at}</h1>{body}")
+    })
+
+    section + List.filled_by(10, at => with_text("y/{at}", "")[0])
+  }))
+
+  is_notice = leaflets >= 3 or leaflets > bare
+  expect dated.count("=2") == if is_notice { 0 } else { bare }
+}
