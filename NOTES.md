@@ -42,6 +42,8 @@
   third of the site. There have to be three in the site, or five in the folder.
 - Anywhere else, as in a notice in the content, it takes three pages that are most of the site or all of
   a folder, or five that are most of a folder. The pages at the site's top count as a folder.
+- On a page that would be left with nothing but headings, a folder's common block is the page's own, as on
+  variants of one text. It's still a banner if three of the pages that share it, or most of them, have more.
 - If a page drops, takes up or reorders such a block while the others stay as they are, that page has
   changed. That doesn't apply to headers and the like, or to catching up with an edit that it missed,
   or to the place of a block that the others dropped and took up again meanwhile.

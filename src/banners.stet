@@ -10,26 +10,62 @@ pub fn mark(edit build: [Found]) -> Census {
     differ_only_in_sharing(found.document.blocks, (old build)[at].document.blocks)
   }
 
-  counted = Census.of(build.map(found => {
+  entries = build.map(found => {
     all = found.document.blocks
     Entry { path: found.path, text: blocks.fingerprint(all), sightings: census.sightings(all) }
-  }))
+  })
 
-  for edit found in build { mark_page(edit found.document.blocks, found.path, counted) }
+  counted = Census.of(entries)
+  for at, edit found in build { mark_page(edit found.document.blocks, entries[at], counted) }
+
+  sharers = count_sharers(build, entries)
+  for at, edit found in build {
+    unmark_variant(edit found.document.blocks, entries[at], counted, sharers)
+  }
 
   counted
 }
 
-fn mark_page(edit all: [Block], path: Str, counted: Census) {
+fn mark_page(edit all: [Block], page: Entry, counted: Census) {
   claim differ_only_in_sharing(all, old all)
 
-  seen = census.sightings(all)
-  for at, edit block in all { block.is_shared = counted.is_shared(path, seen[at]) }
+  for at, edit block in all {
+    block.is_shared = counted.is_shared(page.path, page.sightings[at])
+  }
+}
 
-  // If that leaves only headings, the section's pages are variants of one text, as a page and its
-  // printable version are.
-  if all.all(block => block.is_shared or block.is_heading) {
-    for at, edit block in all { block.is_shared = counted.is_site_wide(seen[at]) }
+// Nothing of its own is left but headings.
+fn is_bare(all: [Block]) -> Bool { all.all(block => block.is_shared or block.is_heading) }
+
+// How many of the pages that share a block are bare, and how many aren't.
+type Sharers { bare: Int = 0, full: Int = 0 }
+
+fn count_sharers(build: [Found], entries: [Entry]) -> Map<Key, Sharers> {
+  var counts = Map<Key, Sharers>(), seen = Set<Key>()
+  for at, page in entries {
+    if not seen.add(page.text) { continue }
+    all = build[at].document.blocks
+    is_page_bare = is_bare(all)
+    for block_at, block in all {
+      if not block.is_shared { continue }
+      edit count = counts.get_or_insert(page.sightings[block_at].key, Sharers {})
+      if is_page_bare { count.bare += 1 } else { count.full += 1 }
+    }
+  }
+
+  counts
+}
+
+// A section's bare pages may be variants of one text, as a page and its printable version are. But
+// an index is bare too, and has the notice that the section's full pages have.
+fn unmark_variant(edit all: [Block], page: Entry, counted: Census, sharers: Map<Key, Sharers>) {
+  claim differ_only_in_sharing(all, old all)
+
+  if not is_bare(all) { return }
+  for at, edit block in all {
+    count = sharers.get(page.sightings[at].key) else continue
+    is_notice = count.full >= census.min_sharers or count.full > count.bare
+    if not is_notice and not counted.is_site_wide(page.sightings[at]) { block.is_shared = false }
   }
 }
 

@@ -2,7 +2,7 @@
 // many it takes for the block to be shared. A section is a folder, with all that's below it.
 import ./blocks { Block, Key, Zone }
 
-const min_sharers = 3
+pub const min_sharers = 3
 const min_section_majority = 5
 
 pub data Sighting { key: Key, zone: Zone }
