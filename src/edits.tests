@@ -145,3 +145,11 @@ test "a section's old notice may come back after a broken build, with a page tha
     dates_after([whole, with_text("x/a x/b x/c", "<p>Level 2") + others, each([], errors), whole])
   expect dated.count("=1") == 10
 }
+
+test "a common dose that moves under another of one page's own headings is a change" {
+  others = with_text("a b c", "<p>At most 2 tablets")
+  expect dates_after([
+    others + [("d", "<h2>Aspirin</h2><p>At most 2 tablets<h2>Codeine</h2><p>Ask first")],
+    others + [("d", "<h2>Aspirin</h2><h2>Codeine</h2><p>At most 2 tablets<p>Ask first")],
+  ]) == "a=1 b=1 c=1 d=2"
+}
