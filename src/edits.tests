@@ -153,3 +153,33 @@ test "a common dose that moves under another of one page's own headings is a cha
     others + [("d", "<h2>Aspirin</h2><h2>Codeine</h2><p>At most 2 tablets<p>Ask first")],
   ]) == "a=1 b=1 c=1 d=2"
 }
+
+// Two of the lines are common, and the rest are each page's own.
+const lines: [Str] = [
+  "<h2>NAME for adults</h2>",
+  "<p>2 tablets",
+  "<h2>NAME for children</h2>",
+  "<p>Rest for NAME",
+  "<p>Not under 12",
+]
+
+type Line = Int where 0 <= it < 5
+type Moves = List<(Line, Line)> where it.size <= 3
+
+fn leaflets(paths: Str, order: [Str]) -> Site {
+  paths.words().map(path => ("{path}", "<main>{order.join("").replace("NAME", path)}</main>"))
+}
+
+test "one page has changed if it reorders any of its lines while the others stay" (moves: Moves) {
+  var order = copy lines
+  for (from, to) in moves { order.insert(to, order.remove(from)) }
+  dated = dates_after([leaflets("a b c d", lines), leaflets("a b c", lines) + leaflets("d", order)])
+  expect dated == "a=1 b=1 c=1 d={if order == lines { 1 } else { 2 }}"
+}
+
+test "no page has changed if they all move their common lines" (places: (Line, Line)) {
+  var order = lines.filter(line => line.contains("NAME"))
+  order.insert(min(places.0, order.size), "<p>2 tablets")
+  order.insert(places.1, "<p>Not under 12")
+  expect dates_after([leaflets("a b c d", lines), leaflets("a b c d", order)]) == "a=1 b=1 c=1 d=1"
+}
