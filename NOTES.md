@@ -46,7 +46,8 @@
   variants of one text. It's still a banner if three of the pages that share it, or most of them, have more.
 - If a page drops, takes up or reorders such a block while the others stay as they are, that page has
   changed. That doesn't apply to headers and the like, or to catching up with an edit that it missed,
-  or to the place of a block that the others dropped and took up again meanwhile.
+  or to the place of a block that the others dropped and took up again meanwhile. A block that only moves
+  past the page's own text doesn't count if three pages move it, or if the page itself has moved.
 
 ### Stamps
 - English, French and numeric dates are recognized. A date can be a stamp if it's within 14 hours of the

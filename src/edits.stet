@@ -12,10 +12,19 @@ import ./pages { Found, Page }
 
 // One page's loss or gain of a shared block. A block that moves among the others is lost and
 // gained.
-pub data Edit { block: Sighting, is_gain: Bool, comes_with_move: Bool = false }
+pub data Edit {
+  block: Sighting,
+  is_gain: Bool,
+  comes_with_move: Bool = false,
+  is_shift: Bool = false,  // it has only moved past some of the page's own text
+}
 
+// A template's shift only shows on the pages that have text there, so it takes as few as a frame.
 fn Edit.sighting(self) -> Sighting {
-  Sighting { ..@block, key: if @is_gain { ~@block.key } else { @block.key } }
+  Sighting {
+    key: if @is_gain { ~@block.key } else { @block.key },
+    zone: if @is_shift { :frame } else { @block.zone },
+  }
 }
 
 // What became of one page's shared blocks.
@@ -44,8 +53,10 @@ pub fn PageEdits.of(
   }
 
   banner_keys = banners.shared_keys(earlier.blocks, found.document.blocks)
-  var before = census.sightings(earlier.blocks).filter(block => banner_keys.has(block.key))
-  var after = census.sightings(found.document.blocks).filter(block => banner_keys.has(block.key))
+  (all_before, all_after) =
+    (census.sightings(earlier.blocks), census.sightings(found.document.blocks))
+  var before = all_before.filter(block => banner_keys.has(block.key))
+  var after = all_after.filter(block => banner_keys.has(block.key))
   kept = Set.of(before.map(block => block.key)).intersection(Set.of(after.map(block => block.key)))
 
   // If the others dropped a block meanwhile and now have it again, they may have it somewhere else
@@ -72,6 +83,13 @@ pub fn PageEdits.of(
       other_path = if change.is_gain { earlier.recorded_path() } else { found.path }
       change.comes_with_move = not counted.is_usual_near(other_path, change.block)
     }
+  } else if not earlier.has_old_stamps {
+    // An earlier release didn't record the shifts that the others made while this page was away.
+    settled = restored.union(Set.of(edits.map(change => change.block.key)))
+    for block in shifted(all_before, all_after, banner_keys) {
+      if settled.has(block.key) { continue }
+      for is_gain in [false, true] { edits.push(Edit { block, is_gain, is_shift: true }) }
+    }
   }
 
   PageEdits {
@@ -84,6 +102,29 @@ pub fn PageEdits.of(
     edits,
     kept,
   }
+}
+
+// The banners outside the frame that have another number of the page's own blocks before them. Only
+// the blocks that are in both versions count.
+fn shifted(before: [Sighting], after: [Sighting], banner_keys: Set<Key>) -> List<Sighting> {
+  (was, now) = (places(before, after, banner_keys), places(after, before, banner_keys))
+  after.filter(block => {
+    was.get(block.key) is some(from) and now.get(block.key) is some(to) and from != to
+  })
+}
+
+fn places(version: [Sighting], other: [Sighting], banner_keys: Set<Key>) -> Map<Key, Int> {
+  in_other = Set.of(other.map(block => block.key))
+  var found = Map<Key, Int>(), own_blocks = 0
+  for block in version {
+    if not banner_keys.has(block.key) {
+      if in_other.has(block.key) { own_blocks += 1 }
+    } else if block.zone is not :frame {
+      found[block.key] = own_blocks
+    }
+  }
+
+  found
 }
 
 pub spec fn PageEdits.has_lost(self, key: Key) -> Bool {

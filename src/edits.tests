@@ -183,3 +183,11 @@ test "no page has changed if they all move their common lines" (places: (Line, L
   order.insert(places.1, "<p>Not under 12")
   expect dates_after([leaflets("a b c d", lines), leaflets("a b c d", order)]) == "a=1 b=1 c=1 d=1"
 }
+
+test "a template's move of a banner needn't show on most pages" {
+  dated = dates_after(["<p>Masks on<p>See NAME", "<p>See NAME<p>Masks on"].map(end => {
+    leaflets("a b c", ["<p>About NAME", end]) + leaflets("d e f g", ["<p>About NAME<p>Masks on"])
+  }))
+
+  expect not dated.contains("=2")
+}

@@ -45,6 +45,7 @@ type Sections = List<Section> where 1 <= it.size <= 3
 
 table Layout | text: Str {
   bare       | "OWN<p>ALERT<p>NOTICE"
+  on_top     | "<p>ALERT<p>NOTICEOWN"
   framed     | "<main>OWN</main><footer><p>ALERT<p>NOTICE</footer>"
   in_content | "<main>OWN<p>ALERT<aside>NOTICE</aside></main>"
 }
@@ -81,8 +82,8 @@ fn is_recognizable(sections: [Section]) -> Bool {
     and sections.all(fates => fates.count(fate => fate is :written) != 1 or not fates.has(:left))
 }
 
-fn check(sections: [Section], after: Template) {
-  before = Template { layout: after.layout }
+fn check(sections: [Section], after: Template, first_layout: Layout = :bare) {
+  before = Template { layout: first_layout }
   var book = Ledger {}, written = Site(), left = Site()
   _ = build(edit book, 1, before.site(sections))
   for section, fates in sections {
@@ -108,8 +109,9 @@ fn check(sections: [Section], after: Template) {
 test "a banner's change advances no page, whatever a broken build does with each" (
   sections: Sections,
   after: Template,
+  first_layout: Layout,
 ) {
-  if is_recognizable(sections) { check(sections, after) }
+  if is_recognizable(sections) { check(sections, after, first_layout) }
 }
 
 test "that goes for every build of a section of four pages" {
