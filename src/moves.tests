@@ -172,3 +172,12 @@ test becomes_of {
   4 => "added b"
   5 => "moved a to b"
 }
+
+test "a page may move to a section whose notice its old section takes up that night" {
+  others = builds.with_text("y/a y/b y/c", "<p>Level 2") + builds.with_text("a b c d e f g h i", "")
+  dated = dates_after([
+    others + builds.with_text("x/a x/b x/c x/d x/e", "<p>Level 1") + [("x/flu", "{flu}<p>Level 1")],
+    others + builds.with_text("x/a x/b x/c x/d x/e", "<p>Level 2") + [("y/flu", "{flu}<p>Level 2")],
+  ])
+  expect not dated.contains("=2")
+}
