@@ -2,7 +2,6 @@
 // date should be. The smaller one in ledger.tests has so few pages that they barely make a banner.
 import bytes
 import random
-import random
 import ./builds { Site, build, build_at, night }
 import ./ledger { Ledger }
 
@@ -66,6 +65,7 @@ data Leaflet {
 }
 
 data Portal {
+  names_sections: Bool,  // if not, two sections' notices may have the same text
   leaflets: List<Leaflet> = List.filled_by(24, at => Leaflet { section: Section.all[at % 4] }),
   alert: Int = 0,
   notices: [Int; 4] = [0; 4],
@@ -102,7 +102,8 @@ fn Portal.source(self, topic: Int, number: Int) -> Text {
   [dose, cases, year, hours] = leaflet.figures
   level = @notices[Int(leaflet.section)]
   alert = if @alert == 2 { "" } else { "<p>Alert: call 81{@alert}</p>" }
-  notice = if level == 2 { "" } else { "<aside>Level {level} in {leaflet.section.name}</aside>" }
+  place = if @names_sections { leaflet.section.name } else { "this section" }
+  notice = if level == 2 { "" } else { "<aside>Level {level} in {place}</aside>" }
   stamp = "<p>{stamps[@stamp]}</p>"
   body = """
     <h1>{name}</h1><p>Most people with {name} get over {name} at home, if {name} is caught early.
@@ -158,7 +159,11 @@ fn reopened(book: Ledger) -> Ledger {
 fn night_of(date: Moment) -> Int { (date - night(0)).seconds() / 86_400 }
 
 fn check(nights: [Night]) {
-  var portal = Portal {}, book = Ledger {}
+  for names_sections in [true, false] { check_portal(Portal { names_sections }, nights) }
+}
+
+fn check_portal(take first: Portal, nights: [Night]) {
+  var portal = first, book = Ledger {}
   _ = build(edit book, 1, portal.publish(1))
   for at, tonight in nights {
     number = at + 2
