@@ -70,7 +70,7 @@ fn Scope.sharers(self, sighting: Sighting) -> Int {
 
 // Innermost first. The pages at the top of the site are a section too, since they often have a
 // template of their own.
-fn folders(path: Str) -> List<Str> {
+pub fn folders(path: Str) -> List<Str> {
   if not path.contains("/") { return [""] }
 
   var found = List<Str>(), rest = path

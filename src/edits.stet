@@ -30,6 +30,7 @@ fn Edit.sighting(self) -> Sighting {
 // What became of one page's shared blocks.
 pub data PageEdits {
   path: Text,
+  old_path: Text,
   text: Key,           // the same for pages that are identical, and were before
   source: Size,        // where its earlier version is in the ledger
   first_read: Moment,  // that version's
@@ -94,6 +95,7 @@ pub fn PageEdits.of(
 
   PageEdits {
     path: found.path,
+    old_path: earlier.recorded_path(),
     text: blocks.fingerprint(earlier.blocks) *% 3 +% blocks.fingerprint(found.document.blocks),
     source,
     first_read: earlier.first_read,
@@ -202,6 +204,7 @@ fn SharedEdits.review_page(self, edit page: PageEdits, kept_somewhere: Set<Key>,
       and kept_somewhere.has(change.block.key)
       and not change.comes_with_move
       and not change.is_made_together(page.path, counts)
+      and not change.is_made_together(page.old_path, counts)
       and not @was_missed(page, change)
   })
 
@@ -212,23 +215,35 @@ fn SharedEdits.review_page(self, edit page: PageEdits, kept_somewhere: Set<Key>,
   page.banner_keys = page.banner_keys.difference(own_keys).difference(page.kept)
 }
 
+// A page that moves into a section may already have its new notice, so the pages that stay are
+// also counted by themselves, if they're most.
+fn count_edits(build: [PageEdits?]) -> List<Census> {
+  all = build.filter_map(each => each)
+  stayers = all.filter(page => census.folders(page.path) == census.folders(page.old_path))
+  if all.size / 2 < stayers.size < all.size {
+    count_groups(all) + count_groups(stayers)
+  } else {
+    count_groups(all)
+  }
+}
+
 // Pages that return have other edits to make, so the rest are also counted without them. After a
 // wipe or a broken build, the rest are those whose earlier versions were read along with most.
-fn count_edits(build: [PageEdits?]) -> List<Census> {
-  var counts: List<Census> = [count(build, _ => true), count(build, page => not page.has_returned)]
+fn count_groups(all: [PageEdits]) -> List<Census> {
+  var counts: List<Census> = [count(all, _ => true), count(all, page => not page.has_returned)]
   var read_together = Map<Moment, Int>()
-  for page in build { read_together.increment((page else continue).first_read) }
-  all = build.count(page => page is not none)
+  for page in all { read_together.increment(page.first_read) }
   for moment, pages in read_together {
-    if all / 2 < pages < all { counts.push(count(build, page => page.first_read == moment)) }
+    if all.size / 2 < pages < all.size {
+      counts.push(count(all, page => page.first_read == moment))
+    }
   }
 
   counts
 }
 
-fn count(build: [PageEdits?], is_counted: fn(PageEdits) -> Bool) -> Census {
-  Census.of(build.filter_map(each => {
-    page = try each
+fn count(all: [PageEdits], is_counted: fn(PageEdits) -> Bool) -> Census {
+  Census.of(all.filter_map(page => {
     if not is_counted(page) { return none }
     Entry {
       path: page.path,

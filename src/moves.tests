@@ -181,3 +181,12 @@ test "a page may move to a section whose notice its old section takes up that ni
   ])
   expect not dated.contains("=2")
 }
+
+test "a small section may take up the notice of a page that moves into it that night" {
+  others = builds.with_text("y/a y/b y/c", "<p>Level 2") + builds.with_text("a b c d e f g h i", "")
+  dated = dates_after([
+    others + builds.with_text("x/a x/b x/c", "<p>Level 1") + [("y/flu", "{flu}<p>Level 2")],
+    others + builds.with_text("x/a x/b x/c", "<p>Level 2") + [("x/flu", "{flu}<p>Level 2")],
+  ])
+  expect not dated.contains("=2")
+}
