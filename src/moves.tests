@@ -190,3 +190,23 @@ test "a small section may take up the notice of a page that moves into it that n
   ])
   expect not dated.contains("=2")
 }
+
+fn clinic(name: Str) -> (Text, Text) {
+  (
+    "{name}",
+    """
+      <h1>{name} clinic</h1><p>The {name} clinic gives flu shots to all who live in the area. Bring
+      your health card, and wear short sleeves.
+      """,
+  )
+}
+
+// The clinics with these names, among enough other pages for their text to be their own.
+fn clinics(names: Str) -> Site {
+  names.words().map(name => clinic(name)) + builds.with_text("a b c d e f g h", "")
+}
+
+test "a page that was taken to have moved isn't then taken for some other page that's missing" {
+  nights = ["east north", "north", "south", "north south"]
+  expect dates_after(nights.map(names => clinics(names))).ends_with("north=1 south=3")
+}
