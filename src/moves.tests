@@ -210,3 +210,29 @@ test "a page that was taken to have moved isn't then taken for some other page t
   nights = ["east north", "north", "south", "north south"]
   expect dates_after(nights.map(names => clinics(names))).ends_with("north=1 south=3")
 }
+
+type Clinic = north | south | east | west
+type Openings = List<[Bool; 4]> where it.size <= 8
+
+// If a page that it was taken for has gone too, it can't be told from that page changing back.
+test "similar pages that come and go keep their dates, unless they may be one page" (
+  nights: Openings,
+) {
+  var book = Ledger {}, dated = Map<Text, Moment>(), taken_for = Map<Text, Set<Text>>()
+  for at, is_open in nights {
+    open: List<Text> = Clinic.all.filter(each => is_open[Int(each)]).map(each => "{each.name}")
+    events = build(edit book, at + 1, clinics(open.join(" ")))
+    for name in open {
+      date = book.pages.first_where(page => page.path == name)?.date else panic("it's built")
+      is_plain = taken_for.get_or_insert(name, Set()).all(other => open.has(other))
+      if is_plain and dated.get(name) is some(earlier) { expect date == earlier }
+      dated[name] = date
+    }
+
+    for event in events {
+      :moved(from, to) = event else continue
+      family = taken_for[from].union(taken_for[to]).union(Set.of([from, to]))
+      for name in family { taken_for[name] = family }
+    }
+  }
+}
