@@ -29,6 +29,8 @@
   at its new path.
 - A page has moved if at least half of its own phrases turn up at another path. A copy gets the
   original's date, and is reported as a move. A page whose numbers alone differ is the same page.
+- If a page seemed to move and change, what it was is remembered too, and gets its date back if it returns.
+  That's unless the page that it became goes at the same time or before, which is taken for a change back.
 - A new page gives way to one that went missing before it came, if that turns up at its path within three
   days. It's taken for what a broken build left there, and is forgotten. So is a page that has never
   changed and has the same error as three others, however old it is.

@@ -198,6 +198,7 @@ fn Tracing.link_similar(edit self, known: [Page], build: [Found], at_path: Map<T
     for phrase in own { holders.get_or_insert(phrase, []).push(source) }
   }
 
+  origins = outgrown_origins(known)
   var pairs = List<(F64, Size, Size)>()
   for at, found in build {
     if @sources[at] is not none { continue }
@@ -208,6 +209,11 @@ fn Tracing.link_similar(edit self, known: [Page], build: [Found], at_path: Map<T
       if sources.size < common_phrase_pages {
         for source in sources { in_common.increment(source) }
       }
+    }
+
+    // A page with an outgrown version's text is that version, or its successor changing back.
+    if own_fingerprint(found.document.blocks) is some(text) and origins.get(text) is some(paths) {
+      in_common.retain((source, _) => paths.has(none) or paths.has(known[source].first_path))
     }
 
     for source, count in in_common {
@@ -221,6 +227,17 @@ fn Tracing.link_similar(edit self, known: [Page], build: [Found], at_path: Map<T
     if @sources[at] is not none or @is_taken[source] { continue }
     if @may_link(known, source, at_path.get(build[at].path) else []) { @link(at, source) }
   }
+}
+
+// For the own text of each outgrown version, where its page was first seen.
+fn outgrown_origins(known: [Page]) -> Map<Key, Set<Text?>> {
+  var origins = Map<Key, Set<Text?>>()
+  for page in known {
+    if not page.is_outgrown() { continue }
+    origins.get_or_insert(own_fingerprint(page.blocks) else continue, Set()).add(page.first_path)
+  }
+
+  origins
 }
 
 // What's left at a known path has been rewritten.

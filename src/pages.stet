@@ -43,6 +43,8 @@ pub type Page {
   pub readonly held_from: Text? = none,      // where its text was read, if it has been held since
   // when last read, it had what a broken build put on other pages
   pub is_placeholder: Bool = false,
+  // the same in each version of one page, or none if an earlier release recorded it
+  pub readonly first_path: Text? = none,
   unclosed_since: Moment? = none,  // if it has only just lost its </html>
 }
 
@@ -72,6 +74,7 @@ pub fn Page.first_seen(take found: Found, now: Moment) -> Page {
   Document { title, blocks: text, is_closed } = take document
   date = if Moment.epoch() + 24h < written <= now { written } else { now }  // Some builds zero it.
   Page {
+    first_path: path,
     path,
     title,
     blocks: text,
@@ -111,6 +114,7 @@ pub fn Page.revised(self, take found: Found, comparison: Comparison, now: Moment
     has_changed,
     former_banners: @former_banners,
     has_old_stamps: false,
+    first_path: @first_path else @path,
     held_from: none,
     is_placeholder: false,
   }
