@@ -93,6 +93,16 @@ test "a page that's rewritten all the time doesn't hold up the others" with scen
   })
 }
 
+test "nor does it once a build has written every page several times" with scenarios {
+  watching("changed a.html\n", _ => {
+    for second in 0..120 {
+      if second < 40 { write_site("site", 2, dose: 6) }
+      write_page("site", "d", 2)
+      wait(1s)
+    }
+  })
+}
+
 test "a held page is decided after three days, though nothing more is written" with scenarios {
   expected = "held a.html, since it stops before its </html>\nchanged a.html\n"
   scenarios.run(program.main, autostart: false, () => {
