@@ -34,3 +34,23 @@ test "a tenth of the pages may be rewritten all the time, but more are a build t
 
   expect build.next_step(waits, start + 30m) == step
 }
+
+type Rewritten = Int where 0 <= it <= 20
+type Looks = List<Rewritten> where it.size <= 12
+
+// `looks` has how many pages the build had written again at each look.
+test "a build is taken in once only a few pages go on changing, whatever came before" (
+  looks: Looks,
+  has_two_restless: Bool,
+) {
+  var now = Clock.monotonic(), site = listing(0)
+  var build = Progress.new(site, 20, false, now)
+  restless = List.filled(looks.size + 3 + 15, if has_two_restless { 2 } else { 1 })
+  for at, rewritten in looks.map(pages => Int(pages)) + restless {
+    for page in 0..rewritten { site["{page}.html"].inode = at + 1 }
+    now += 1m
+    build.observe(site, now)
+  }
+
+  expect build.next_step(waits, now) == :take_in
+}
