@@ -39,12 +39,12 @@ pub fn Progress.observe(edit self, take listing: Map<Text, Version>, now: Monoto
   @latest = listing
 }
 
-// These pages don't keep the others waiting. If there are many, they're a build and not a few
-// pages.
+// These pages don't keep the others waiting. They're at most a tenth of the site, and have changed
+// more often than all the rest, which a build may have written several times too.
 pub fn Progress.restless(self) -> Set<Text> {
-  paths: List<Text> =
-    @rewrites.filter_map((path, looks) => if looks >= restless_looks { path } else { none })
-  if paths.size <= max(1, @latest.size / 10) { Set.of(paths) } else { Set() }
+  most_first = @rewrites.values().sorted_by(looks => -looks)
+  ordinary = max(most_first.get(max(1, @latest.size / 10)) else 0, restless_looks - 1)
+  Set.of(@rewrites.filter_map((path, looks) => if looks > ordinary { copy path } else { none }))
 }
 
 pub fn Progress.is_out_of_patience(self, waits: Waits, now: MonotonicTime) -> Bool {
