@@ -20,6 +20,22 @@ test texts {
   "</p></div>a<svg><title>b</title><path/></svg>" => "a / b"
 }
 
+test "what isn't read ends where a browser ends it" {
+  expect texts(
+    each(
+      "<table><thead data-lastupdated=ignore><tr><th>Dose<tbody><tr><td>5 mg</table>",
+      "<table><caption data-lastupdated=ignore>Doses<tr><td>5 mg</table>",
+      "<p class=breadcrumb><b>Home<p>5 mg",
+      "<ul><li class=breadcrumb><span>Home<li>5 mg</ul>",
+    )
+  ) == "5 mg"
+}
+
+test "a section about patient navigation isn't a menu" {
+  expect texts("<main><section id=navigation><h2>Navigation</h2>Call 811</section></main>")
+    == "Navigation / Call 811"
+}
+
 test zones {
   "<header>a</header><p>b</p><footer>c</footer>"                => "frame loose frame"
   "<div>a</div><main>b<footer>c</footer></main>"                => "frame content content"

@@ -218,3 +218,13 @@ test "a page that returns with a new dose, after the banner has changed, isn't h
     expect not atom.contains("Heat")
   })
 }
+
+test "a dose in an XHTML page counts, after an empty element or in a CDATA section" with scenarios {
+  body = each("<script src='a.js'/><p>Take DOSE mg</p>", "<p><![CDATA[Take DOSE mg]]></p>")
+  scenarios.run(main, autostart: false, () => {
+    for (dose, event) in [("5", "added"), ("6", "changed")] {
+      write_file("site/a.xhtml", "<html><title>Flu</title>{body.replace("DOSE", dose)}</html>")
+      expect scanned() == "{event} a.xhtml\n"
+    }
+  })
+}
