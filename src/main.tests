@@ -228,3 +228,42 @@ test "a dose in an XHTML page counts, after an empty element or in a CDATA secti
     }
   })
 }
+
+// Markup in which a reader sees the DOSE, and no 0.
+table Passed   | is_xhtml: Bool | text: Str {
+  script       | false          | "<script>b = '<p>0'</script><p>DOSE"
+  menu         | false          | "<nav><ul><li>0</ul></nav><p>DOSE"
+  comment      | false          | "<!-- <![CDATA[ 0 --><p>DOSE"
+  crumb        | false          | "<p class=breadcrumb><a href=a><b>0<p>DOSE"
+  crumb_item   | false          | "<ul><li class=breadcrumb><span>0<li>DOSE</ul>"
+  crumb_cell   | false          | "<table><tr><td class=breadcrumb><i>0<td>DOSE</table>"
+  head         | false          | "<table><thead data-lastupdated=ignore><tr><th>0<tbody><tr><td>DOSE</table>"
+  body         | false          | "<table><tbody data-lastupdated=ignore><tr><td>0<tfoot><tr><td>DOSE</table>"
+  caption      | false          | "<table><caption data-lastupdated=ignore>0<tr><td>DOSE</table>"
+  anchor       | false          | "<div id=navigation>0</div><section id=navigation>DOSE</section>"
+  empty_script | true           | "<script src='a>0.js'/><p>DOSE</p>"
+  empty_style  | true           | "<style /><p>DOSE</p>"
+  empty_menu   | true           | "<div><div class='breadcrumb'/>DOSE</div>"
+  inner_empty  | true           | "<div class='breadcrumb'><div/>0</div><p>DOSE</p>"
+  cdata        | true           | "<p><![CDATA[Under <a DOSE > b]]></p>"
+  cdata_script | true           | "<script><![CDATA[ a = '</script>0' ]]></script><p>DOSE</p>"
+}
+
+type Passages = List<Passed> where it.size <= 6
+
+test "the numbers that are read are just those that a reader sees" (passages: Passages)
+    with scenarios {
+  var source = "", seen = ""
+  for at, passage in passages {
+    source.add(passage.text.replace("DOSE", "{at + 1}"))
+    seen.add("{at + 1}")
+  }
+
+  name = if passages.any(passage => passage.is_xhtml) { "a.xhtml" } else { "a.html" }
+  scenarios.run(main, autostart: false, () => {
+    write_file("site/{name}", "<main><h1>Doses</h1>{source}</main>")
+    _ = scanned()
+    (_, blocks) = run_command("show state {name}").stdout.cut('\n')
+    expect (blocks else "").bytes.filter(byte => byte.is_digit()) == seen.bytes
+  })
+}
