@@ -21,7 +21,8 @@
 - A page is a .html, .htm or .xhtml file. Hidden names and links inside the site are passed over.
 - A page with no text, one that only redirects and one that may not be read count as missing.
 - A page's text includes its title, hidden panels, images' `alt`, form values, and whether something is
-  raised or struck out. Scripts, styles, link targets, `<nav>` and breadcrumbs don't count.
+  raised or struck out. Scripts, styles, link targets, `<nav>` and breadcrumbs don't count. Nor does an
+  element whose class, id or role is `navigation`, unless that's the id of a section or a heading in the content.
 - Any change to the page's own words or their order counts, and so does splitting or joining paragraphs.
 - A change is dated by the file's time, or by the time of reading if the file's hasn't moved on or is in
   the future. Changing a number back is a change too.

@@ -4,6 +4,7 @@ import unicode
 import extra/mime
 import ./blocks { Block }
 import ./elements { Context }
+import ./xhtml
 
 pub data Document {
   title: Text,
@@ -12,10 +13,11 @@ pub data Document {
 }
 
 // A page that only redirects has no blocks.
-pub fn parse(source: [u8]) -> Document {
+pub fn parse(source: [u8], is_xhtml: Bool = false) -> Document {
   claim every block in result.blocks { is_unmarked(block) }
 
-  text = mime.decode_web_page_lossy(source, "text/html")
+  var text = mime.decode_web_page_lossy(source, "text/html")
+  if is_xhtml { text = xhtml.as_html(text) }
   var reader = Reader {}
   for token in html.tokenizer(text) {
     match token {
@@ -38,7 +40,11 @@ spec fn is_unmarked(block: Block) -> Bool {
   not block.is_shared and block.stampless is none and block.suspect is none
 }
 
-type OpenElement { name: Text, context: Context }
+type OpenElement {
+  name: Text,
+  context: Context,
+  holder: Size?,  // where the innermost open element is that isn't mere formatting
+}
 
 type Reader {
   open: List<OpenElement> = [],
@@ -55,16 +61,22 @@ type Reader {
 
 fn Reader.context(self) -> Context { @open.last()?.context else Context {} }
 
+fn Reader.holder(self) -> Size? { (try @open.last()).holder }
+
 fn Reader.is_inside(self, name: Str) -> Bool { (@open_counts.get(name) else 0) > 0 }
 
 fn Reader.start(edit self, tag: Tag) {
-  while @open.last() is some(last) and elements.ends_open_element(tag.name, last.name) { @close() }
+  while @holder() is some(at) and elements.ends_open_element(tag.name, @open[at].name) {
+    while @open.size > at { @close() }
+  }
+
   if elements.starts_block(tag.name) or tag.name == "br" { @end_block() }
   if elements.is_cell(tag.name) and not @line.is_blank() { @add_cell_edge() }
 
   context = @context().inside(tag)
   if context.is_in_main { @has_main = true }
-  @open.push(OpenElement { name: tag.name, context })
+  holder = if elements.is_formatting(tag) { @holder() } else { @open.size }
+  @open.push(OpenElement { name: tag.name, context, holder })
   @open_counts.increment(tag.name)
   if elements.opening_text(tag) is some(text) { @add(text) }
   if html.is_void(tag.name) or (tag.foreign and tag.is_self_closing) { @close() }

@@ -27,7 +27,7 @@ pub fn Context.inside(self, tag: Tag) -> Context {
     // This also keeps a header or a menu that was never closed from swallowing the page.
     inner = Context { ..inner, zone: :content, is_in_main: true, is_in_content: true }
     inner.is_in_navigation = false
-  } else if is_navigation(tag) {
+  } else if is_navigation(tag) and not (@is_in_content and is_topic(tag)) {
     inner.is_in_navigation = true
   } else if has_label(tag, is_banner_label) or (not @is_in_content and is_frame(tag)) {
     inner.zone = :frame
@@ -56,6 +56,11 @@ fn is_banner_label(label: Str) -> Bool {
 
 fn is_navigation(tag: Tag) -> Bool {
   tag.name == "nav" or has_label(tag, label => label is "navigation" | "breadcrumb" | "breadcrumbs")
+}
+
+// Generators make such an id from the heading's words.
+fn is_topic(tag: Tag) -> Bool {
+  (tag.name == "section" or is_heading(tag.name)) and tag.get("id") == "navigation"
 }
 
 fn is_frame(tag: Tag) -> Bool {
@@ -102,12 +107,22 @@ pub fn ends_block(name: Str) -> Bool { starts_block(name) and name != "dt" }
 // Whether a start tag ends an open element whose end tag HTML lets authors leave out.
 pub fn ends_open_element(started: Str, open: Str) -> Bool {
   match open {
-    "p" => starts_block(started) or started is "dd" | "td" | "th"
-    "li" | "tr" | "option" => started == open
+    "p" => starts_block(started) or started is "dd" | "td" | "th" or is_row_group(started)
+    "li" | "option" => started == open
     "dt" | "dd" => started is "dt" | "dd"
-    "td" | "th" => started is "td" | "th" | "tr"
-    else => false
+    "td" | "th" | "caption" | "colgroup" => started is "td" | "th" | "tr" or is_row_group(started)
+    "tr" => started == open or is_row_group(started)
+    else => is_row_group(open) and is_row_group(started)
   }
+}
+
+fn is_row_group(name: Str) -> Bool { name is "thead" | "tbody" | "tfoot" }
+
+// One of these that's left open doesn't keep the element around it from ending. A template's
+// mark lasts as far as it's written to.
+pub fn is_formatting(tag: Tag) -> Bool {
+  tag.name is "a" | "b" | "i" | "u" | "em" | "strong" | "small" | "span" | "font"
+    and tag.get("data-lastupdated") is none
 }
 
 // Whether a bar goes between an element's text and the text before it in the same block.

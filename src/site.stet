@@ -88,7 +88,7 @@ pub fn read_build(top: Path, leeway: Leeway = Leeway {}) -> Reading {
       continue
     }
 
-    document = documents.parse(source)
+    document = documents.parse(source, is_xhtml: path.lower_ascii().ends_with(".xhtml"))
 
     // A file with no text is a page that has vanished, and not one whose advice was all withdrawn.
     if document.blocks.is_empty() { continue }
