@@ -87,6 +87,12 @@ test "text that's marked as the page's own is never a banner" {
   expect dates_after([with_text("a b c", "<p>5 mg"), marked[0]]) == "a=1 b=1 c=1"
 }
 
+test "nor is a title that's marked so" {
+  expect dates_after(["5 mg", "6 mg"].map(dose => {
+    with_text("a b c", "<title data-lastupdated=own>Take {dose}</title>")
+  })) == "a=2 b=2 c=2"
+}
+
 test "a page may return to a banner that changed while it was away" {
   expect dates_after([
     with_text("a b c d", "<p>Call 811"),
