@@ -85,3 +85,25 @@ test "however the tags are nested, every digit is read in order" (parts: List<(M
   digits = parts.map(((_, number)) => "{number}").join("")
   expect texts(source).bytes.filter(byte => byte.is_digit()) == digits.bytes
 }
+
+table Element | text: Str {
+  title       | "<title MARK>Flu | 5 mg</title>"
+  head        | "<head MARK><title>5 mg</title></head>"
+  paragraph   | "<p MARK>5 mg</p>"
+  span        | "<p>Take <span MARK>5 mg</span></p>"
+  cell        | "<table><tr><td>Adults<td MARK>5 mg</table>"
+  image       | "<img MARK alt='5 mg'>"
+  menu        | "<nav><p MARK>5 mg</p></nav>"
+  around_main | "<div MARK><main>5 mg</main></div>"
+  banner      | "<div MARK><p class=banner>5 mg</p></div>"
+}
+
+test "marked text is pinned or isn't read, whatever it's in" (element: Element, has_main: Bool) {
+  source = element.text + if has_main { "<main>Rest</main>" } else { "" }
+  [own, ignored] = ["own", "ignore"].map(mark => {
+    parse(source.replace("MARK", "data-lastupdated={mark}")).blocks
+      .filter(block => { block.text.contains("5 mg") })
+  }) else panic("there are two marks")
+
+  expect own.map(block => block.zone) == [:pinned] and ignored.is_empty()
+}
