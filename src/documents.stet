@@ -2,7 +2,7 @@
 import html { Tag }
 import unicode
 import extra/mime
-import ./blocks { Block }
+import ./blocks { Block, Zone }
 import ./elements { Context }
 import ./xhtml
 
@@ -54,6 +54,7 @@ type Reader {
   line_edges: List<Size> = [],  // where the bars between its cells are
   found: List<(Block, Context)> = [],
   title: Text = "",
+  is_title_pinned: Bool = false,
   has_main: Bool = false,
   is_closed: Bool = false,
 }
@@ -91,7 +92,10 @@ fn Reader.end(edit self, name: Str) {
 fn Reader.close(edit self) {
   name = copy (@open.last()?.name else panic("an element is open"))
   @add(elements.closing_text(name))
-  if name == "title" and @title.is_empty() and not @is_inside("svg") { @title = @take_line().text }
+  if name == "title" and @title.is_empty() and not @is_inside("svg") {
+    @title = @take_line().text
+    @is_title_pinned = @context().zone is :pinned
+  }
 
   if elements.ends_block(name) { @end_block() }
   _ = @open.pop()
@@ -153,7 +157,8 @@ fn Reader.finish(edit self) -> Document {
   while not @open.is_empty() { @close() }
   @end_block()
 
-  var blocks = title_parts(@title).map(text => Block { text, is_heading: true })
+  title_zone: Zone = if @is_title_pinned { :pinned } else { :loose }
+  var blocks = title_parts(@title).map(text => Block { text, zone: title_zone, is_heading: true })
   for (block, context) in @found {
     is_around_main = @has_main and not context.is_in_content and context.zone is :loose
     zone = if is_around_main { :frame } else { context.zone }
