@@ -279,3 +279,8 @@ test "a stamp is known in every month, in English and French" {
 
   expect book.entries.is_empty() and dates(book) == "a=14"
 }
+
+test "an advisory that's extended each day until noon advances each day" {
+  days = ["1", "2", "3", "4", "5"]
+  expect date_after(days.map(day => "Boil water until noon on January {day}")) == "a=5"
+}
