@@ -284,3 +284,39 @@ test "an advisory that's extended each day until noon advances each day" {
   days = ["1", "2", "3", "4", "5"]
   expect date_after(days.map(day => "Boil water until noon on January {day}")) == "a=5"
 }
+
+table Limit   | text: Str {
+  until       | "until"
+  by_then     | "by"
+  through     | "through"
+  no_later    | "no later than"
+  deadline    | "– deadline:"
+  deadline_is | "if the deadline is"
+  french      | "jusqu’à"
+  french_tick | "jusqu'à"
+  french_last | "au plus tard"
+  french_noun | "– date limite :"
+}
+
+table LeadIn | text: Str {
+  nothing    | ""
+  article    | "the"
+  least      | "at least"
+  including  | "and including"
+  noon       | "noon on"
+  midnight   | "midnight,"
+  hour       | "5 p.m. EST on"
+  clock      | "17:00 on the"
+  day_end    | "the end of the day on"
+  french     | "17 h le"
+}
+
+test "a deadline that follows the build always counts, however it's worded" (
+  limit: Limit,
+  lead_in: LeadIn,
+) {
+  date = each("January DAY, 2027", "DAYth of January", "Friday, 2027-01-0DAY", "DAY janvier")
+  expect date_after(["1", "2", "3", "4", "5"].map(day => {
+    "Boil water {limit.text} {lead_in.text} {date.replace("DAY", day)}"
+  })) == "a=5"
+}
