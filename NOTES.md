@@ -56,7 +56,8 @@
 - English, French and numeric dates are recognized. A date can be a stamp if it's within 14 hours of the
   file's time, or is the day that most pages say they were built or updated.
 - It is one if it follows words such as "generated", "updated" or "as of", if it's given to the second,
-  or if its block is on as many pages as a banner needs. After "until", "by" or the like it never is.
+  or if its block is on as many pages as a banner needs. After "until", "by", "deadline" or the like it never
+  is, even with an hour or a few small words between. The end of a range of dates may be one.
 - A time of day that follows a stamp's date in the same line is part of the stamp, also after a bar, an en
   or em dash, a middle dot, a bullet, a slash or a round bracket. A title is one line, and so is each cell.
 - It stays the page's own if it starts a range of hours. After one of those marks, it also does if another

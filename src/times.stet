@@ -66,7 +66,30 @@ fn label_end(words: Tokens, at: Int) -> Int {
 fn label_before(words: Tokens, at: Int) -> Label {
   before = label_end(words, at)
   if words.word(before) == "of" and words.word(before - 1) == "as" { return :updated }
-  label_of(words.word(before))
+  label = label_of(words.word(before))
+  if label is :unlabeled and is_deadline(words, at) { :deadline } else { label }
+}
+
+const max_lead_in = 10
+
+// A deadline's label may be some way off, as in "until 5 p.m. on the 9th of January".
+fn is_deadline(words: Tokens, at: Int) -> Bool {
+  var before = at - 1
+  while before > at - max_lead_in and leads_to_date(words, before) { before -= 1 }
+  label_of(words.word(before)) is :deadline
+    or (words.word(before - 1), words.word(before)) is ("later", "than") | ("plus", "tard")
+}
+
+fn leads_to_date(words: Tokens, at: Int) -> Bool {
+  word = words.word(at)
+  is_filler(word) or is_lead_in(word) or zone_names.has(word) or words.number(at, 1, 2) is not none
+}
+
+table is_lead_in(word: Str) -> Bool {
+  "the" or "is" or "least" or "and" or "including" or "end" or "of" or "day" => true
+  "noon" or "midnight" or "midi" or "minuit" => true
+  "am" or "pm" or "a" or "p" or "m" or "h" or "." or "," or "-" or "–" => true
+  else                                       => false
 }
 
 // Such a date is often followed by the figure that it dates.
@@ -87,7 +110,8 @@ table label_of(word: Str) -> Label {
   "updated" or "update" or "modified" or "published" or "refreshed" or "printed" => :updated
   "jour" or "modifié" or "modifiée" or "modification" or "publié" or "publiée" => :updated
   "until" or "till" or "through" or "before" or "by" or "due" or "expires" => :deadline
-  "jusqu" or "jusqu’au" or "avant" => :deadline
+  "deadline" or "expiry" or "thru" => :deadline
+  "jusqu" or "jusqu’au" or "jusqu’à" or "avant" or "limite" or "échéance" => :deadline
   else                             => :unlabeled
 }
 

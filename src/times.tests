@@ -69,6 +69,8 @@ test label {
   "Mise à jour le 9 janvier"        => :updated
   "Boil water until January 9"      => :deadline
   "Jusqu'au 9 janvier"              => :deadline
+  "Until noon. Updated January 9"   => :updated
+  "Cases by region, January 9"      => :unlabeled
   "Updated clinic date: January 9"  => :unlabeled
 }
 
