@@ -320,3 +320,13 @@ test "a deadline that follows the build always counts, however it's worded" (
     "Boil water {limit.text} {lead_in.text} {date.replace("DAY", day)}"
   })) == "a=5"
 }
+
+test "a stamp may have a raised ordinal, a short weekday or an offset after its minutes" {
+  (first, second) = each(
+    ("Updated January 1<sup>st</sup>, 2027", "Updated January 2<sup>nd</sup>, 2027"),
+    ("Mis à jour le ven. 1<sup>er</sup> janv. 2027", "Mis à jour le sam. 2 janv. 2027"),
+    ("Generated 2027-01-01T02:03-05:00", "Generated 2027-01-02T02:07-05:00"),
+  )
+
+  expect date_after(["42 cases. {first}", "42 cases. {second}"]) == "a=1"
+}
