@@ -330,3 +330,55 @@ test "a stamp may have a raised ordinal, a short weekday or an offset after its 
 
   expect date_after(["42 cases. {first}", "42 cases. {second}"]) == "a=1"
 }
+
+// What date libraries and style guides write. Each name in capitals is filled in.
+table Style    | text: Str {
+  raised       | "Updated MONTH DAY<sup>NTH</sup>, 2027 at 2:MINUTE a.m."
+  raised_first | "Updated on the DAY<sup>NTH</sup> of MONTH"
+  newspaper    | "Updated WEEKDAY, MONTH DAY"
+  hour_first   | "Updated at HOUR a.m. on MONTH DAY"
+  french       | "Mis à jour le SEMAINE DAY<sup>PREMIER</sup> MOIS 2027"
+  capitals     | "MIS À JOUR LE DAY CAPITALES 2027"
+  no_accents   | "Mis a jour le DAY SIMPLE 2027"
+  iso_minutes  | "Generated ISOT02:MINUTE-05:00"
+  logging      | "Generated ISO 02:MINUTE:07,1MINUTE"
+  after_number | "COVID-19 MONTH DAY, 2027 02:MINUTE:07"
+}
+
+// From January 28 to February 4.
+fn Style.on(self, night_number: Int) -> Text {
+  (month, day) = if night_number <= 31 { (0, night_number) } else { (1, night_number - 31) }
+  weekday = night_number % 7
+  @text
+    .replace("WEEKDAY", ["Thurs.", "Fri.", "Sat.", "Sun.", "Mon.", "Tues.", "Wed."][weekday])
+    .replace("SEMAINE", ["jeu.", "ven.", "sam.", "dim.", "lun.", "mar.", "mer."][weekday])
+    .replace("MONTH", ["January", "February"][month])
+    .replace("MOIS", ["janv.", "févr."][month])
+    .replace("CAPITALES", ["JANVIER", "FÉVRIER"][month])
+    .replace("SIMPLE", ["janvier", "fevrier"][month])
+    .replace("NTH", match day {
+      1 | 31 => "st"
+      2 => "nd"
+      3 => "rd"
+      else => "th"
+    })
+    .replace("<sup>PREMIER</sup>", if day == 1 { "<sup>er</sup>" } else { "" })
+    .replace("ISO", "2027-0{month + 1}-{day.zero_pad(2)}")
+    .replace("DAY", "{day}")
+    .replace("HOUR", "{weekday + 1}")
+    .replace("MINUTE", "{night_number}")
+}
+
+type LateNight = Int where 28 <= it <= 35
+
+test "through a week and into a new month, only the number beside a stamp counts" (
+  style: Style,
+  changed: LateNight,
+) {
+  var book = Ledger {}
+  for number in 28..=35 {
+    cases = if number < changed { 42 } else { 43 }
+    _ = build_at(edit book, night(number), [("a", "{style.on(number)}; {cases} cases")])
+    expect dates(book) == "a={if number < changed { 28 } else { changed }}"
+  }
+}
