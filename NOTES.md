@@ -58,11 +58,13 @@
 - It is one if it follows words such as "generated", "updated" or "as of", if it's given to the second,
   or if its block is on as many pages as a banner needs. After "until", "by", "deadline" or the like it never
   is, even with an hour or a few small words between. The end of a range of dates may be one.
+- Those words have to be in the date's own line or cell, with no dash between.
 - A time of day that follows a stamp's date in the same line is part of the stamp, also after a bar, an en
   or em dash, a middle dot, a bullet, a slash or a round bracket. A title is one line, and so is each cell.
 - It stays the page's own if it starts a range of hours. After one of those marks, it also does if another
   date follows it, or if the date follows "as of", "as at", "au" or "en date du" and it has no seconds.
-- A time of day is written as 2:03, 2:03:11, 2 h 03, 2 h 03 min 11 s, 2 a.m. or à 2 h. A bare "2 h" isn't one.
+- A time of day is written as 2:03, 2:03:11, 2 h 03, 2 h 03 min 11 s, 2 a.m. or à 2 h. A bare "2 h" isn't one,
+  and nor is 2.03.
 - Without a date, a labeled time to the second is a stamp, and so is "generated at 2:03" or "generated
   in 0.4 s" on many pages.
 - A page that an earlier release recorded has its stamps read again as it's next compared. If it was missing

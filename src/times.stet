@@ -86,7 +86,7 @@ fn leads_to_date(words: Tokens, at: Int) -> Bool {
 }
 
 table is_lead_in(word: Str) -> Bool {
-  "the" or "is" or "least" or "and" or "including" or "end" or "of" or "day" => true
+  "is" or "least" or "and" or "including" or "end" or "of" or "day" => true
   "noon" or "midnight" or "midi" or "minuit" => true
   "am" or "pm" or "a" or "p" or "m" or "h" or "." or "," or "-" or "–" => true
   else                                       => false
@@ -100,7 +100,7 @@ fn follows_as_of(words: Tokens, at: Int) -> Bool {
 }
 
 table is_filler(word: Str) -> Bool {
-  ":" or "(" or "on" or "at" or "date" or "time" or "le" or "à" or "au" or "'" => true
+  ":" or "(" or "on" or "at" or "the" or "date" or "time" or "le" or "à" or "au" or "'" => true
   else => false
 }
 
@@ -124,6 +124,11 @@ fn time_at(words: Tokens, at: Int, label: Label) -> Match? {
   if clock_at(words, at) is some(clock) {
     date = date_after_clock(words, clock) else return clock
     return with_duration(words, Match { ..clock, next: date.next, days: date.days })
+  }
+
+  // Without a label, as in "Open 9 am to 5 pm, January 9", the hour is the page's own.
+  if label is :built | :updated and whole_hour_at(words, at) is some(hour) {
+    if date_after_clock(words, hour) is some(date) { return Match { ..date, has_clock: true } }
   }
 
   if label is :built { duration_at(words, at) } else { none }
@@ -213,7 +218,8 @@ fn clock_at(words: Tokens, at: Int) -> Match? {
   after_seconds = skip_seconds(words, at + 3)
   has_seconds = after_seconds > at + 3
   next = words.skip(skip_am_or_pm(words, after_seconds), zone_names)
-  has_sign = words.word(next) == "+" or (words.word(next) == "-" and has_seconds)
+  is_iso = words.word(at - 1) == "t" and words.is_attached(at)
+  has_sign = words.word(next) == "+" or (words.word(next) == "-" and (has_seconds or is_iso))
   Match {
     next: if has_sign { skip_offset(words, next) } else { next },
     has_clock: true,
@@ -235,7 +241,13 @@ fn whole_hour_at(words: Tokens, at: Int) -> Match? {
 
 fn skip_seconds(words: Tokens, at: Int) -> Int {
   if words.number(at + 1, 2, 2) is none { return at }
-  if words.word(at) == ":" { return skip_fraction(words, at + 2) }
+  if words.word(at) == ":" {
+    // Python's logs put a comma before the milliseconds.
+    has_comma = words.word(at + 2) == "," and words.is_attached(at + 3)
+    if has_comma and words.number(at + 3, 3, 3) is not none { return at + 4 }
+    return skip_fraction(words, at + 2)
+  }
+
   if words.word(at) == "min" and words.word(at + 2) == "s" { at + 3 } else { at }
 }
 
@@ -264,11 +276,19 @@ const zone_names: [Str] = [
 ]
 
 fn date_at(words: Tokens, at: Int) -> Match? {
-  start = if is_weekday(words.word(at)) { words.skip(words.skip(at + 1, ["."]), [","]) } else { at }
+  has_weekday = is_weekday(words.word(at)) or is_short_mardi(words, at)
+  start = if has_weekday { words.skip(words.skip(at + 1, ["."]), [","]) } else { at }
   numeric_date_at(words, start)
     else month_first_at(words, start)
     else day_first_at(words, start)
     else packed_date_at(words, start)
+}
+
+// "mar. 5 janv.", and not the English "Mar. 5"
+fn is_short_mardi(words: Tokens, at: Int) -> Bool {
+  if words.word(at) != "mar" or words.word(at + 1) != "." { return false }
+  month = words.word(skip_ordinal(words, at + 3))
+  words.number(at + 2, 1, 2) is not none and month != "may" and month_number(month) is not none
 }
 
 // "2027-01-09", "09/01/2027" or "1/9/27"
@@ -298,17 +318,24 @@ fn month_first_at(words: Tokens, at: Int) -> Match? {
   month = try month_number(words.word(at))
   day_at = words.skip(at + 1, ["."])
   day = try words.number(day_at, 1, 2)
-  with_year(words, words.skip(day_at + 1, ordinal_endings), month, day)
+  with_year(words, skip_ordinal(words, day_at + 1), month, day)
 }
 
 // "9 January 2027", "09-Jan-2027" or "1er janvier"
 fn day_first_at(words: Tokens, at: Int) -> Match? {
   day = try words.number(at, 1, 2)
-  month_at = words.skip(words.skip(at + 1, ordinal_endings), ["of", "-"])
+  month_at = words.skip(skip_ordinal(words, at + 1), ["of", "-"])
+
+  // In "COVID-19 March 3, 2027", the month has its own day.
+  if month_first_at(words, month_at) is some(date) and date.days[0].year is not none { return none }
   with_year(words, month_at + 1, try month_number(words.word(month_at)), day)
 }
 
-const ordinal_endings: [Str] = ["st", "nd", "rd", "th", "er"]
+// An ending that's raised is read with a ^ before it.
+fn skip_ordinal(words: Tokens, at: Int) -> Int {
+  ending = words.skip(at, ["^"])
+  if words.word(ending) is "st" | "nd" | "rd" | "th" | "er" { ending + 1 } else { at }
+}
 
 fn with_year(words: Tokens, at: Int, month: Int, day: Int) -> Match {
   after_mark = words.skip(at, [",", "-", "."])
@@ -349,24 +376,25 @@ fn day_of(moment: Moment) -> Day {
 }
 
 table month_number(word: Str) -> Int? {
-  "january" or "jan" or "janvier" or "janv"  => 1
-  "february" or "feb" or "février" or "févr" => 2
-  "march" or "mar" or "mars"                 => 3
-  "april" or "apr" or "avril" or "avr"       => 4
-  "may" or "mai"                             => 5
-  "june" or "jun" or "juin"                  => 6
-  "july" or "jul" or "juillet" or "juil"     => 7
-  "august" or "aug" or "août"                => 8
+  "january" or "jan" or "janvier" or "janv" => 1
+  "february" or "feb" or "février" or "févr" or "fevrier" or "fevr" => 2
+  "march" or "mar" or "mars"                => 3
+  "april" or "apr" or "avril" or "avr"      => 4
+  "may" or "mai"                            => 5
+  "june" or "jun" or "juin"                 => 6
+  "july" or "jul" or "juillet" or "juil"    => 7
+  "august" or "aug" or "août" or "aout"     => 8
   "september" or "sep" or "sept" or "septembre" => 9
-  "october" or "oct" or "octobre"            => 10
-  "november" or "nov" or "novembre"          => 11
-  "december" or "dec" or "décembre" or "déc" => 12
-  else                                       => none
+  "october" or "oct" or "octobre"           => 10
+  "november" or "nov" or "novembre"         => 11
+  "december" or "dec" or "décembre" or "decembre" or "déc" => 12
+  else                                      => none
 }
 
 table is_weekday(word: Str) -> Bool {
   "monday" or "tuesday" or "wednesday" or "thursday" or "friday" or "saturday" or "sunday" => true
   "mon" or "tue" or "wed" or "thu" or "fri" or "sat" or "sun" => true
+  "tues" or "thur" or "thurs" or "lun" or "mer" or "jeu" or "ven" or "sam" or "dim" => true
   "lundi" or "mardi" or "mercredi" or "jeudi" or "vendredi" or "samedi" or "dimanche" => true
   else => false
 }

@@ -54,6 +54,11 @@ test spans {
   "Wait as at Jan 9 (2:30)"                     => "Jan 9 / 2:30"
   "20270109020311 | 1:15"                       => "20270109020311 / 1:15"
   "Jan 9 / 9:00 hrs to 17:00 hrs"               => "Jan 9 / 9:00 / 17:00"
+  "At 02:03:11, 420 cases"                      => "02:03:11"
+  "Jan 9 09:00-12:00"                           => "Jan 9 / 09:00 / 12:00"
+  "Mar. 5 may be closed"                        => "Mar. 5"
+  "Open 9 am to 5 pm, Jan 9"                    => "Jan 9"
+  "On Jan 9^2"                                  => "Jan 9"
   "At 02:03:11. 42 cases"                       => "02:03:11"
   "Works in 30 seconds"                         => ""
   "Page generated in 42 ms"                     => "in 42 ms"

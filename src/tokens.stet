@@ -1,6 +1,7 @@
 // Splits text into numbers, words and marks, for finding the times in it.
+import unicode
 
-// `text` is in lower case, as far as ASCII goes, and `start..end` is where it was.
+// `text` is in lower case, and `start..end` is where it was.
 data Token { text: Text, start: Size, end: Size }
 
 pub type Tokens { all: List<Token> }
@@ -26,7 +27,7 @@ pub fn Tokens.of(text: Str) -> Tokens {
     while kind is not :mark and end < text.size and kind_at(text, end) == kind { end += 1 }
     while not text.is_boundary(end) { end += 1 }
     if kind is not :space {
-      all.push(Token { text: text[start..end].lower_ascii(), start, end })
+      all.push(Token { text: unicode.lower(text[start..end]), start, end })
     }
 
     start = end
