@@ -84,7 +84,7 @@ pub fn PageEdits.of(
       other_path = if change.is_gain { earlier.recorded_path() } else { found.path }
       change.comes_with_move = not counted.is_usual_near(other_path, change.block)
     }
-  } else if not earlier.has_old_stamps {
+  } else if not earlier.has_old_marks {
     // An earlier release didn't record the shifts that the others made while this page was away.
     settled = restored.union(Set.of(edits.map(change => change.block.key)))
     for block in shifted(all_before, all_after, banner_keys) {

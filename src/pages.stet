@@ -39,8 +39,8 @@ pub type Page {
   pub readonly presence: Presence = :present,
   // those that it has lost, while other pages still have them
   pub former_banners: Set<Key> = Set(),
-  pub readonly has_old_stamps: Bool = true,  // an earlier release picked them out (upgrade.stet)
-  pub readonly held_from: Text? = none,      // where its text was read, if it has been held since
+  pub readonly has_old_marks: Bool = true,  // an earlier release made them (upgrade.stet)
+  pub readonly held_from: Text? = none,     // where its text was read, if it has been held since
   // when last read, it had what a broken build put on other pages
   pub is_placeholder: Bool = false,
   // the same in each version of one page, or none if an earlier release recorded it
@@ -48,7 +48,8 @@ pub type Page {
   unclosed_since: Moment? = none,  // if it has only just lost its </html>
 }
 
-pub Page is Bytes
+// When stamps are found differently, has_old_marks gets a new name, so that it's true for all.
+pub Page is Bytes { removed = ["has_old_stamps"] }
 
 pub spec fn Page.is_read_from(self, found: Found) -> Bool {
   @presence is :present and @path == found.path and identical(@blocks, found.document.blocks)
@@ -82,7 +83,7 @@ pub fn Page.first_seen(take found: Found, now: Moment) -> Page {
     written,
     first_read: now,
     date,
-    has_old_stamps: false,
+    has_old_marks: false,
   }
 }
 
@@ -113,7 +114,7 @@ pub fn Page.revised(self, take found: Found, comparison: Comparison, now: Moment
     date,
     has_changed,
     former_banners: @former_banners,
-    has_old_stamps: false,
+    has_old_marks: false,
     first_path: @first_path else @path,
     held_from: none,
     is_placeholder: false,

@@ -1,7 +1,7 @@
-// Brings up to date the pages that an earlier release recorded, which took a time of day after a
-// mark for the page's own text.
+// Brings up to date the pages that an earlier release recorded, which took part of a stamp, such
+// as a time of day after a mark, for the page's own text.
 //
-// That release didn't record whether a bar was written or stood between two cells. So a page is
+// The first didn't record whether a bar was written or stood between two cells. So a page is
 // only read again once it has a next version, and a block only takes its new reading if that
 // version bears it out.
 import time { Date }
@@ -22,14 +22,14 @@ pub fn reread_stamps(edit known: [Page], build: [Found], sources: Sources) {
 
   // A page that this release recorded isn't touched.
   claim every at, page in old known {
-    if not page.has_old_stamps { identical(known[at], page) }
+    if not page.has_old_marks { identical(known[at], page) }
   }
 
   var next_versions = Map<Size, Size>()
   for at, source in sources {
-    invariant every stale, _ in next_versions { stale < known.size and known[stale].has_old_stamps }
+    invariant every stale, _ in next_versions { stale < known.size and known[stale].has_old_marks }
 
-    if source is some(stale) and known[stale].has_old_stamps { next_versions[stale] = at }
+    if source is some(stale) and known[stale].has_old_marks { next_versions[stale] = at }
   }
 
   var again = next_versions.map((stale, at) => unmarked(known[stale], build[at].document))
@@ -42,7 +42,7 @@ pub fn reread_stamps(edit known: [Page], build: [Found], sources: Sources) {
     }
 
     invariant every i, page in old known {
-      if not page.has_old_stamps { identical(known[i], page) }
+      if not page.has_old_marks { identical(known[i], page) }
     }
 
     later = build[next_versions[stale]].document
@@ -54,7 +54,7 @@ pub fn reread_stamps(edit known: [Page], build: [Found], sources: Sources) {
 // Whether the page has lost a dated block that may have been on every page, each time with a
 // different time of day. Any page that was recorded along with it may then have had that banner.
 pub fn may_have_lost_banner(earlier: Page, later: [Block]) -> Bool {
-  if not earlier.has_old_stamps { return false }
+  if not earlier.has_old_marks { return false }
   wordings = Set.of(later.map(block => "{block.wording()}"))
   earlier.blocks.any(block => {
     not wordings.has(block.wording())
@@ -132,11 +132,12 @@ fn reconciled(recorded: [Block], again: Document, later: Document) -> List<Block
     (block, fresh, clocks) = (recorded[at], again.blocks[at], before[at].clocks)
     was_right =
       block.shape() != fresh.shape() and later_at.has(Reading { shape: block.shape(), clocks })
-    if clocks == 0 or was_right { return copy block }
+    if was_right { return copy block }
     if later_at.get(before[at]) is some(next) {
       return with_reading(block, fresh, is_certain: later.blocks[next].suspect is none)
     }
 
+    if clocks == 0 { return copy block }
     if later_texts.has(block.text) { return with_reading(block, fresh, is_certain: false) }
 
     // A banner that has changed since may not have been known for one, if each page's copy of it

@@ -96,3 +96,28 @@ test "a row that loses its time as such a ledger is read again has changed" {
   site = portal(5).map(((path, source)) => (path, source.replace("<td>7:15", "")))
   expect dated(build(edit book, 5, site)) == "lab"
 }
+
+// What the release before raised ordinals made of `worded_portal` on night 8.
+const saved_with_ordinals: [u8] = embed "golden/ordinals.ledger"
+
+fn worded_portal(night: Int, figure: Int = 7) -> Site {
+  stamped: Site = [
+    ("iso", "Generated 2027-01-{night.zero_pad(2)}T02:00-05:00"),
+    ("lab", "<table><tr><td>Updated January {night}<td>{figure}:15</table>"),
+    ("plain", "Updated January {night} | 2:{night.zero_pad(2)}"),
+    ("raised", "Updated January {night}<sup>th</sup>, 2027"),
+  ]
+
+  stamped.map(((name, stamp)) => {
+    cases = if name == "lab" { 7 } else { figure }
+    ("{name}.html", "<h1>{name}</h1><p>{cases} cases of {name}. {stamp}")
+  })
+}
+
+test "only a changed number counts in a ledger that has part of a stamp as the page's own" {
+  var book = bytes.try_decode<Ledger>(saved_with_ordinals) else panic("an old ledger opens")
+  var site = worded_portal(10)
+  at = each(0..site.size)
+  site[at] = worded_portal(10, figure: 8)[at]
+  expect dated(build(edit book, 10, site)) == site[at].0
+}
