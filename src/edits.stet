@@ -218,8 +218,13 @@ fn SharedEdits.review_page(self, edit page: PageEdits, kept_somewhere: Set<Key>,
 // A page that moves into a section may already have its new notice, so the pages that stay are
 // also counted by themselves, if they're most.
 fn count_edits(build: [PageEdits?]) -> List<Census> {
-  all = build.filter_map(each => each)
-  stayers = all.filter(page => census.folders(page.path) == census.folders(page.old_path))
+  var all = List<read PageEdits>(), stayers = List<read PageEdits>()
+  for each in build {
+    page = each else continue
+    all.push(page)
+    if census.folders(page.path) == census.folders(page.old_path) { stayers.push(page) }
+  }
+
   if all.size / 2 < stayers.size < all.size {
     count_groups(all) + count_groups(stayers)
   } else {
@@ -229,7 +234,7 @@ fn count_edits(build: [PageEdits?]) -> List<Census> {
 
 // Pages that return have other edits to make, so the rest are also counted without them. After a
 // wipe or a broken build, the rest are those whose earlier versions were read along with most.
-fn count_groups(all: [PageEdits]) -> List<Census> {
+fn count_groups(all: [read PageEdits]) -> List<Census> {
   var counts: List<Census> = [count(all, _ => true), count(all, page => not page.has_returned)]
   var read_together = Map<Moment, Int>()
   for page in all { read_together.increment(page.first_read) }
@@ -242,7 +247,7 @@ fn count_groups(all: [PageEdits]) -> List<Census> {
   counts
 }
 
-fn count(all: [PageEdits], is_counted: fn(PageEdits) -> Bool) -> Census {
+fn count(all: [read PageEdits], is_counted: fn(PageEdits) -> Bool) -> Census {
   Census.of(all.filter_map(page => {
     if not is_counted(page) { return none }
     Entry {
