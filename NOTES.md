@@ -3,9 +3,24 @@
 ## Open questions
 - **Does a page that moved on to the next banner count as present even once it has gone missing?** Here it
   counts as missing, or a build that died after its first page wouldn't be held.
-- **Should a page be held if it only gains text while most of its section is newly missing?** Here it isn't,
-  since it has lost no banner. So if a banner appears where there was none, in a build that dies before
-  enough pages show it to be one, those one or two pages advance. Holding them would also delay a new warning.
+- **Should pages be held if they only gain text, in a build that didn't finish?** Here they aren't, since they
+  have lost no banner. So if a banner appears where there was none, in a build that dies before enough pages
+  show it to be one, those pages advance. After a wipe that's one or two, but if the build writes over the last
+  one it may be half the site. Holding them would also delay a new warning.
+- **Should one page's edit of a shared line be held until the others are rebuilt?** Here it counts at once, so
+  a build that dies after writing over one page advances that page, if the banner has changed.
+- **Should a page be held if nearly all of its text is replaced?** Here it isn't, so an error on one or two
+  pages, or one that names its page, advances them, and again when they're mended. A real rewrite would wait.
+- **Is a page that's replaced by a similar one, and then put back, one page or two?** Here it's one page that
+  moved and changed twice, so it advances though it returns the same. Otherwise a dose that's changed back as
+  its page moves back would get its old date.
+- **If similar pages all shift to each other's paths, have they moved?** Here each path's page has changed.
+  Otherwise a draft that's moved over a page would keep the draft's date, and its new dose wouldn't be in the feed.
+- **Should a block stay a banner if it was only on every page of a broken build?** Here it does, as a banner that
+  the other pages have moved on from does. So if the two pages that have a warning were once all that was
+  built, and both later drop it, neither advances.
+- **Is the end of a range of dates a deadline?** Here it isn't, since "cases from January 1 to January 9" may
+  roll on with the build. So a closure "from January 1 to January 9" that's extended daily stops counting.
 
 ## Rules that must always hold
 1. A change to a shared banner or a build stamp never advances a page's date.
@@ -30,6 +45,8 @@
   at its new path.
 - A page has moved if at least half of its own phrases turn up at another path. A copy gets the
   original's date, and is reported as a move. A page whose numbers alone differ is the same page.
+- Phrases that 50 or more of the pages that have gone all have don't count toward that half. So one of many
+  pages from a template may be reported as added if it moves and changes at once.
 - If a page seemed to move and change, what it was is remembered too, and gets its date back if it returns.
   That's unless the page that it became goes at the same time or before, which is taken for a change back.
 - A new page gives way to one that went missing before it came, if that turns up at its path within three
