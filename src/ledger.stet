@@ -120,6 +120,18 @@ pub fn Ledger.record(edit self, take build: List<Found>, now: Moment) -> List<Ev
 
   var build_edits = compare(@pages, edit build, sources, counted, @shared_edits)
   @shared_edits.review(edit build_edits, now)
+
+  // Neither the marks nor the review change which page is which, or what its text is.
+  prove every at, page in build_edits { page?.source == sources[at] }
+  prove every at, found in old build {
+    every source in 0..known.size {
+      if moves.is_unchanged(known, source, found) {
+        sources[at] == source
+          and blocks.have_same_text(@pages[source].blocks, build[at].document.blocks)
+      }
+    }
+  }
+
   @take_in(build, build_edits, now)
 }
 
