@@ -193,3 +193,19 @@ test "a page that was cut off in its footer doesn't gain it when few others have
   second = whole[..2] + with_text("c d", "")
   expect dates_after([whole, first, second, whole]) == "a=1 b=1 c=1 d=1"
 }
+
+const croup = """
+  <h1>Croup</h1><p>Croup is a viral infection that swells the windpipe and gives young children a
+  barking cough.<p>Sit your child upright, keep them calm, and offer small drinks through the night.
+  """
+
+test "a page that's an error or an empty shell for a night keeps its date" {
+  failed = each("<h1>Croup</h1><p>Sorry, Croup failed to load.", "")
+  var book = Ledger {}
+  for at, body in [croup, failed, croup] {
+    page: Site = [("croup", "<main>{body}</main><footer>Call 811")]
+    _ = build(edit book, at + 1, page + with_text("a b c", "<footer>Call 811"))
+  }
+
+  expect dates(book) == "a=1 b=1 c=1 croup=1" and book.entries.is_empty()
+}
