@@ -51,3 +51,9 @@ pub fn with_text(paths: Str, more: Str) -> Site {
 pub fn with_content(paths: Str, more: Str) -> Site {
   paths.words().map(path => ("{path}", "<main><p>All about {path}.</p>{more}</main>"))
 }
+
+// What a scan prints for these.
+pub fn printed(events: [Event]) -> Text { events.map(event => "{event}").join("\n") }
+
+// Text with this many words, which all begin with `stem`.
+pub fn prose(stem: Str, words: Int) -> Text { List.filled_by(words, at => "{stem}{at}").join(" ") }

@@ -1,4 +1,4 @@
-import ./builds { Site, build, dates, dates_after, with_text }
+import ./builds { Site, build, dates, dates_after, printed, prose, with_text }
 import ./ledger { Event, Ledger }
 
 test "a build that dies after one page doesn't pass off its new banner as that page's change" {
@@ -208,4 +208,48 @@ test "a page that's an error or an empty shell for a night keeps its date" {
   }
 
   expect dates(book) == "a=1 b=1 c=1 croup=1" and book.entries.is_empty()
+}
+
+// How a page's own words are laid out. GAP is between every two of them.
+table Layout | start: Str        | gap: Str {
+  paragraph  | "<p>"             | " "
+  list       | "<ul><li>"        | "<li>"
+  row        | "<table><tr><td>" | "<td>"
+}
+
+type Length = Int where 1 <= it <= 24
+type Remains = Int where 0 <= it <= 6
+
+// A page whose own text has `before` words, and then has `after` words for some nights.
+data Lapse { layout: Layout, before: Length, after: Remains, is_reworded: Bool, keeps_notice: Bool }
+
+// The banners have more words than any page has of its own.
+fn Lapse.site(self, has_lapsed: Bool) -> Site {
+  (notice, footer) = ("<p>{prose("notice", 30)}</p>", "<footer>{prose("footer", 30)}</footer>")
+  stem = if has_lapsed and @is_reworded { "sorry" } else { "advice" }
+  own = prose(stem, if has_lapsed { @after } else { @before }).replace(" ", @layout.gap)
+  top = if has_lapsed and not @keeps_notice { "" } else { notice }
+  with_text("a b c", notice + footer) + [("page", "{top}<div>{@layout.start}{own}</div>{footer}")]
+}
+
+test "a change is held for three days just when under a quarter of the page's own words are left" (
+  lapse: Lapse,
+) {
+  if lapse.before == lapse.after { return }
+  var book = Ledger {}
+  _ = build(edit book, 1, lapse.site(has_lapsed: false))
+  is_held = 4 * lapse.after < lapse.before
+  last_night = each(2, 4, 5)
+  for number in 2..=last_night {
+    expect printed(build(edit book, number, lapse.site(has_lapsed: true)))
+      == match (is_held, number) {
+        (true, 2..=4) => "held page, since most of its text is gone"
+        (true, 5) | (false, 2) => "changed page"
+        else => ""
+      }
+  }
+
+  _ = build(edit book, last_night + 1, lapse.site(has_lapsed: false))
+  keeps_date = is_held and last_night < 5
+  expect dates(book).ends_with("page=1") == keeps_date and book.entries.is_empty() == keeps_date
 }
