@@ -9,8 +9,6 @@
   one it may be half the site. Holding them would also delay a new warning.
 - **Should one page's edit of a shared line be held until the others are rebuilt?** Here it counts at once, so
   a build that dies after writing over one page advances that page, if the banner has changed.
-- **Should a page be held if nearly all of its text is replaced?** Here it isn't, so an error on one or two
-  pages, or one that names its page, advances them, and again when they're mended. A real rewrite would wait.
 - **Is a page that's replaced by a similar one, and then put back, one page or two?** Here it's one page that
   moved and changed twice, so it advances though it returns the same. Otherwise a dose that's changed back as
   its page moves back would get its old date.
@@ -24,7 +22,8 @@
 
 ## Rules that must always hold
 1. A change to a shared banner or a build stamp never advances a page's date.
-2. Any changed number in a page's own text always advances it, and in a sound build does so that same night.
+2. Any changed number in a page's own text always advances it, and in a sound build does so that same night,
+   unless most of the page's text has gone with it.
 3. A page that vanishes and returns the same keeps its earlier date, and so does one that moves.
 4. A page's date never goes back.
 5. A wipe, a folder swap or a half-written build isn't taken for a change.
@@ -91,6 +90,8 @@
 ### Builds and the feed
 - A change is held if the page has lost its `</html>`, if three different pages have become the same
   text, or if its banner has changed while most of the pages that had it are newly missing.
+- A changed page is held in any build if its own text has under a quarter as many words as before, and it
+  counts as broken. Banners' words aren't counted, and a stamp is one word. Any other reason is printed first.
 - A page that has lost its `</html>` is held even if only its banners or stamps differ. After three days
   without one, it's taken to have none.
 - A change is also held if it may be no more than a banner's change that too few pages show. That's when the page has

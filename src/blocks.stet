@@ -39,6 +39,9 @@ pub fn Block.shape(self) -> Str {
   if @suspect is some(suspect) { suspect.shape } else { @wording() }
 }
 
+// A stamp is one word, and the bars between cells are none.
+pub fn Block.word_count(self) -> Int { @wording().words().count() - @cell_edges.size }
+
 // The same blocks in the same order, however their banners and stamps are marked.
 pub spec fn differ_only_in_marks(first: [Block], second: [Block]) -> Bool {
   first.size == second.size and every at in 0..first.size {

@@ -17,6 +17,7 @@ pub table Doubt | reason: LogLine {
   placeholder   | "it and other pages have all become the same text"
   few_pages     | "its banner has changed, and most pages that had it are missing"
   unfinished    | "its banner has changed, and the build didn't finish other pages that had it"
+  shrunk        | "most of its text is gone"
 }
 
 // How many of some pages are in this build, and how many are newly missing.
@@ -36,7 +37,7 @@ pub type Evidence {
 }
 
 // The build is sound, as far as the page at `at` goes:
-// - It isn't cut off, and fewer than three pages have its text.
+// - It isn't cut off, hasn't lost most of its words, and fewer than three pages have its text.
 // - The pages that have newly gone missing are no more than those that are back, or than those
 //   that have lost any one of the banners that it has. So it's enough that none is missing.
 // - It has lost or reworded a block of its own, or has lost no banner. Or else no page is
@@ -53,6 +54,7 @@ pub spec fn is_sound(
   earlier = known.get(page.source) else return false
   gone = newly_missing(known, build_edits, known.size, now)
   (found.document.is_closed or not earlier.is_closed)
+    and not has_shrunk(earlier.blocks, found.document.blocks)
     and pages_with_text(build, blocks.fingerprint(found.document.blocks)) < 3
     and gone <= build_edits.count(each => each is not none)
     and every key: Key {
@@ -64,12 +66,13 @@ pub spec fn is_sound(
     }
 }
 
-// Each known page in the build has been written anew, and isn't cut off or an error.
+// Each known page in the build has been written anew, and isn't cut off, shrunk or an error.
 spec fn are_written_whole(known: [Page], build: [Found], build_edits: [PageEdits?]) -> Bool {
   build_edits.size == build.size and every at, found in build {
     if build_edits[at] is some(page) and known.get(page.source) is some(earlier) {
       found.written != earlier.written
         and (found.document.is_closed or not earlier.is_closed)
+        and not has_shrunk(earlier.blocks, found.document.blocks)
         and pages_with_text(build, blocks.fingerprint(found.document.blocks)) < 3
     }
   }
@@ -160,13 +163,30 @@ fn Evidence.hear_found(edit self, known: [Page], build: [Found], build_edits: [P
   for at, found in build {
     page_edits = build_edits[at] else continue
     earlier = known[page_edits.source]
-    is_broken = is_cut_short(earlier, found) or @is_placeholder(found.document.blocks)
+    is_broken = is_cut_short(earlier, found)
+      or @is_placeholder(found.document.blocks)
+      or has_shrunk(earlier.blocks, found.document.blocks)
     @witnesses.add_found(earlier, found, page_edits, is_broken)
   }
 }
 
 pub fn is_cut_short(earlier: Page, found: Found) -> Bool {
   earlier.is_closed and not found.document.is_closed
+}
+
+// Whether `later` has under a quarter as many words of its own as `earlier`.
+pub fn has_shrunk(earlier: [Block], later: [Block]) -> Bool {
+  banner_keys = banners.shared_keys(earlier, later)
+  4 * own_words(later, banner_keys) < own_words(earlier, banner_keys)
+}
+
+fn own_words(all: [Block], banner_keys: Set<Key>) -> Int {
+  var words = 0
+  for at, key in blocks.keys(all) {
+    if not banner_keys.has(key) { words += all[at].word_count() }
+  }
+
+  words
 }
 
 fn Evidence.add_found(edit self, earlier: Page, found: Found, page_edits: PageEdits) {
@@ -237,6 +257,7 @@ fn Evidence.is_unwitnessed(self, key: Key) -> Bool {
 
 pub spec fn Evidence.clears(self, earlier: Page, found: Found, page_edits: PageEdits) -> Bool {
   (found.document.is_closed or not earlier.is_closed)
+    and not has_shrunk(earlier.blocks, found.document.blocks)
     and (@replaced.get(blocks.fingerprint(found.document.blocks))?.size else 0) < 3
     and @site.missing <= @site.present
     and every key: Key {
@@ -266,5 +287,6 @@ pub fn Evidence.doubt(
   is_unwitnessed = page_edits.lost().any(key => @is_unwitnessed(key))
     or (@site.is_mostly_missing() and upgrade.may_have_lost_banner(earlier, found.document.blocks))
   if is_unwitnessed { return :few_pages }
-  if @witnesses.are_too_few(earlier, found, page_edits) { :unfinished } else { none }
+  if @witnesses.are_too_few(earlier, found, page_edits) { return :unfinished }
+  if has_shrunk(earlier.blocks, found.document.blocks) { :shrunk } else { none }
 }

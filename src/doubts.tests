@@ -253,3 +253,19 @@ test "a change is held for three days just when under a quarter of the page's ow
   keeps_date = is_held and last_night < 5
   expect dates(book).ends_with("page=1") == keeps_date and book.entries.is_empty() == keeps_date
 }
+
+test "an older reason for holding a page comes before its loss of text" {
+  var book = Ledger {}
+  site = with_text("a b c d", "<p>Alert 1</html>") + [("croup", "{croup}<p>Alert 1</html>")]
+  _ = build(edit book, 1, site)
+  (source, doubt) = each(("<h1>Cr", Doubt.cut_short), ("<p>Sorry</html>", Doubt.few_pages))
+  expect build(edit book, 2, [("croup", source)]).has(:held("croup", doubt))
+}
+
+test "a page hasn't lost its text just because that has turned out to be a banner" {
+  footer = "<footer>{prose("word", 40)}"
+  expect dates_after([
+    with_text("a", "<p>5 mg{footer}"),
+    with_text("a", "<p>6 mg{footer}") + with_text("b c", footer),
+  ]) == "a=2 b=2 c=2"
+}

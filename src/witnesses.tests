@@ -38,7 +38,7 @@ test "a small section's new notice changes no date, though some of its pages are
 }
 
 // What a broken build does with a page.
-type Fate = written | left | lost | error | cut_off
+type Fate = written | left | lost | error | cut_off | shell
 
 type Section = List<Fate> where 3 <= it.size <= 7
 type Sections = List<Section> where 1 <= it.size <= 3
@@ -58,10 +58,13 @@ table Revision | text: Str {
 
 data Template { layout: Layout, alert: Revision = :same, notice: Revision = :same }
 
+// It's over four times as long as the rest of its page.
+fn advice(path: Str) -> Text { "<p>All about {path}.{" Rest.".repeat(45)}" }
+
 fn Template.page(self, section: Int, at: Int) -> (Text, Text) {
   path = "{section}/{at}"
   body = @layout.text
-    .replace("OWN", "<h1>{path}</h1><p>All about {path}.")
+    .replace("OWN", "<h1>{path}</h1>{advice(path)}")
     .replace("ALERT", @alert.text.replace("PLACE", "the province"))
     .replace("NOTICE", @notice.text.replace("PLACE", "section {section}"))
   (path, "<html>{body}</html>")
@@ -95,6 +98,7 @@ fn check(sections: [Section], after: Template, first_layout: Layout = :bare) {
         :lost => {}
         :error => written.push((path, "<html>Can't reach the database</html>"))
         :cut_off => written.push((path, "{source.cut_text("about").0}"))
+        :shell => written.push((path, source.replace(advice(path), "")))
       }
     }
   }
