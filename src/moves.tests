@@ -236,3 +236,15 @@ test "similar pages that come and go keep their dates, unless they may be one pa
     }
   }
 }
+
+const zika = "<h1>Zika</h1><p>Mosquitoes spread this virus in warm countries."
+
+test "a new page that gives way to an older one keeps its date when it comes back" {
+  var book = Ledger {}
+  _ = build(edit book, 1, site_with("x"))
+  _ = build(edit book, 2, site_with("y", zika))
+  gave_way = build(edit book, 3, site_with("y"))
+  _ = build(edit book, 4, site_with("y") + [("z", zika)])
+  expect dates(book) == "a=1 b=1 c=1 y=1 z=2"
+  expect gave_way == [:moved("x", "y"), :vanished("y")]
+}
