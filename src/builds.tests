@@ -55,5 +55,5 @@ pub fn with_content(paths: Str, more: Str) -> Site {
 // What a scan prints for these.
 pub fn printed(events: [Event]) -> Text { events.map(event => "{event}").join("\n") }
 
-// Text with this many words, which all begin with `stem`.
-pub fn prose(stem: Str, words: Int) -> Text { List.filled_by(words, at => "{stem}{at}").join(" ") }
+// Text that says `word` this many times.
+pub fn prose(word: Str, times: Int) -> Text { List.filled(times, word).join(" ") }

@@ -226,8 +226,8 @@ data Lapse { layout: Layout, before: Length, after: Remains, is_reworded: Bool, 
 // The banners have more words than any page has of its own.
 fn Lapse.site(self, has_lapsed: Bool) -> Site {
   (notice, footer) = ("<p>{prose("notice", 30)}</p>", "<footer>{prose("footer", 30)}</footer>")
-  stem = if has_lapsed and @is_reworded { "sorry" } else { "advice" }
-  own = prose(stem, if has_lapsed { @after } else { @before }).replace(" ", @layout.gap)
+  word = if has_lapsed and @is_reworded { "sorry" } else { "advice" }
+  own = prose(word, if has_lapsed { @after } else { @before }).replace(" ", @layout.gap)
   top = if has_lapsed and not @keeps_notice { "" } else { notice }
   with_text("a b c", notice + footer) + [("page", "{top}<div>{@layout.start}{own}</div>{footer}")]
 }

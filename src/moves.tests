@@ -1,4 +1,4 @@
-import ./builds { Site, build, dates, dates_after }
+import ./builds { Site, build, dates, dates_after, prose }
 import ./documents
 import ./ledger { Ledger }
 
@@ -247,4 +247,43 @@ test "a new page that gives way to an older one keeps its date when it comes bac
   _ = build(edit book, 4, site_with("y") + [("z", zika)])
   expect dates(book) == "a=1 b=1 c=1 y=1 z=2"
   expect gave_way == [:moved("x", "y"), :vanished("y")]
+}
+
+type Length = Int where 1 <= it <= 12
+
+data Leaflet { words: Length, is_closed: Bool }
+
+fn Leaflet.source(self, word: Str) -> Text {
+  "<p>{prose(word, @words)}<footer>{prose("footer", 20)}{if @is_closed { "</html>" } else { "" }}"
+}
+
+// The paths of an older page, a newer one and a third, when the newer one comes back.
+table Homes  | older: Str | newer: Str | third: Str {
+  own_path   | "x"        | "y"        | "c"
+  new_path   | "y"        | "z"        | "c"
+  older_path | "y"        | "x"        | "c"
+  third_path | "y"        | "c"        | "z"
+}
+
+test "a page that gives way is remembered at any path, unless it looks like a broken copy" (
+  older: Leaflet,
+  newer: Leaflet,
+  homes: Homes,
+) {
+  (older_page, newer_page) = (older.source("old"), newer.source("new"))
+  third = Leaflet { words: 5, is_closed: true }.source("third")
+  others = builds.with_text("a b", "<footer>{prose("footer", 20)}")
+  var book = Ledger {}
+  _ = build(edit book, 1, others + [("c", third), ("x", older_page)])
+  _ = build(edit book, 2, others + [("c", third), ("y", newer_page)])
+  gave_way = build(edit book, 3, others + [("c", third), ("y", older_page)])
+
+  is_broken = (older.is_closed and not newer.is_closed) or 4 * newer.words < older.words
+  expect gave_way == if is_broken { [:moved("x", "y")] } else { [:moved("x", "y"), :vanished("y")] }
+
+  back: Site = [(homes.older, older_page), (homes.newer, newer_page), (homes.third, third)]
+  _ = build(edit book, each(4, 40), others + back)
+  expect book.entries.is_empty()
+  expect dates(book).contains("{homes.older}=1")
+  expect dates(book).words().has("{homes.newer}=2") == not is_broken
 }
