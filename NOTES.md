@@ -49,8 +49,11 @@
 - If a page seemed to move and change, what it was is remembered too, and gets its date back if it returns.
   That's unless the page that it became goes at the same time or before, which is taken for a change back.
 - A new page gives way to one that went missing before it came, if that turns up at its path within three
-  days. It's taken for what a broken build left there, and is forgotten. So is a page that has never
-  changed and has the same error as three others, however old it is.
+  days. So does a page that has never changed and has the same error as three others, however old it is.
+- A page that gives way is forgotten only if it looks like a broken copy of the one that takes its place: it
+  lacks that page's `</html>`, has under a quarter of its own words, or is such an error. Any other has vanished.
+- A missing page that comes back word for word may do so at a path whose page moves elsewhere in that build.
+  If it takes the place of a page that doesn't give way, and has gone nowhere, that page has changed.
 
 ### Banners
 - A block that's on every page, of two or more, is a banner.

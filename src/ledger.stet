@@ -94,10 +94,10 @@ pub fn Ledger.record(edit self, take build: List<Found>, now: Moment) -> List<Ev
     if source is some(earlier) { @pages[at].date >= known[earlier].date }
   }
 
-  // A page that isn't in the build under any path is remembered. One whose path another page has
-  // just taken may have been a stand-in.
+  // A page that isn't in the build under any path is remembered. That's unless another page has
+  // just taken its path, and it looks like a broken copy of that one.
   claim last moves.trace returned sources and every source, earlier in known {
-    if not sources.has(source) and (earlier.is_missing() or not has_path(old build, earlier.path)) {
+    if not sources.has(source) and not may_be_forgotten(earlier, @pages[..(old build).size]) {
       any page in @pages { page.remembers(earlier) }
     }
   }
@@ -168,6 +168,12 @@ spec fn have_true_masks(all: [Page]) -> Bool {
 
 spec fn has_path(build: [Found], path: [u8]) -> Bool {
   any found in build { found.path == path }
+}
+
+spec fn may_be_forgotten(earlier: Page, dated: [Page]) -> Bool {
+  not earlier.is_missing() and any page in dated {
+    page.path == earlier.path and moves.is_broken_copy(earlier, page)
+  }
 }
 
 // Passes on to each page what was learned of its earlier version, and lists its banners' edits.
@@ -241,7 +247,7 @@ fn Ledger.take_in(
 
   claim every source, earlier in known {
     if not edits.is_source(build_edits, source)
-        and (earlier.is_missing() or not has_path(old build, earlier.path)) {
+        and not may_be_forgotten(earlier, @pages[..(old build).size]) {
       any page in @pages { page.remembers(earlier) }
     }
   }
@@ -353,30 +359,30 @@ fn fates_of(known: [Page], dated: [Page], build_edits: [PageEdits?], now: Moment
 
   claim result.size == known.size
   claim every source, earlier in known {
-    if not edits.is_source(build_edits, source)
-        and (earlier.is_missing() or every page in dated { page.path != earlier.path }) {
+    if not edits.is_source(build_edits, source) and not may_be_forgotten(earlier, dated) {
       result[source] is :unseen
     }
   }
 
-  var fates = List.filled(known.size, Fate.unseen), source_at = Map<Text, Size>()
+  var fates = List.filled(known.size, Fate.unseen), at_path = Map<Text, (Size, Size)>()
   for at, page in dated {
-    invariant every path, _ in source_at {
-      any each in dated { each.path == path }
-    }
+    invariant every path, (taker, _) in at_path { dated.get(taker)?.path == path }
 
     source = (build_edits[at] else continue).source
-    source_at[page.path] = source
+    at_path[page.path] = (at, source)
     is_outgrown = page.path != known[source].path and page.date != known[source].date
     if fates[source] is not :replaced {
       fates[source] = if is_outgrown { :outgrown } else { :replaced }
     }
   }
 
-  // A stand-in is forgotten, or the next error page or scrap would be taken for a copy of it.
+  // A broken stand-in is forgotten, or the next error page or scrap would be taken for a copy of
+  // it.
   for at, page in known {
-    source = source_at.get(page.path) else continue
-    if moves.may_stand_in(page, known[source], now) { fates[at] = :replaced }
+    (taker, source) = at_path.get(page.path) else continue
+    if moves.may_stand_in(page, known[source], now) and moves.is_broken_copy(page, dated[taker]) {
+      fates[at] = :replaced
+    }
   }
 
   fates

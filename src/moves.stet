@@ -168,6 +168,13 @@ pub fn may_stand_in(holder: Page, missing: Page, now: Moment) -> Bool {
     or (holder.date > missing.first_read and now - holder.date < doubts.max_hold)
 }
 
+// Whether `holder` looks like what a broken build would leave of `page`.
+pub fn is_broken_copy(holder: Page, page: Page) -> Bool {
+  holder.is_placeholder
+    or (page.is_closed and not holder.is_closed)
+    or doubts.has_shrunk(page.blocks, holder.blocks)
+}
+
 // A page's own text may be at a new path word for word, even while it's still at the old one.
 fn Tracing.link_copies(edit self, known: [Page], build: [Found], at_path: Map<Text, List<Size>>) {
   claim keeps_links(@sources, old @sources)
@@ -182,8 +189,18 @@ fn Tracing.link_copies(edit self, known: [Page], build: [Found], at_path: Map<Te
     if @sources[at] is not none { continue }
     twins = by_text.get(own_fingerprint(found.document.blocks) else continue) else continue
     source = twins.first_where(twin => not @is_taken[twin]) else twins[0]
-    if @may_link(known, source, at_path.get(found.path) else []) { @link(at, source) }
+    holders = at_path.get(found.path) else []
+    if @may_link(known, source, holders) or @may_return(known, source, holders) {
+      @link(at, source)
+    }
   }
+}
+
+// A missing page may come back to a path whose last page has just moved on.
+fn Tracing.may_return(self, known: [Page], source: Size, holders: [Size]) -> Bool {
+  known[source].presence is :missing(_)
+    and not @is_taken[source]
+    and holders.all(holder => known[holder].is_missing() or @is_taken[holder])
 }
 
 // The closest pairs are linked first, so that a page isn't taken by one that only has its template.

@@ -20,14 +20,16 @@ pub fn reread_stamps(edit known: [Page], build: [Found], sources: Sources) {
     if stamps.have_true_masks((old known)[at].blocks) { stamps.have_true_masks(page.blocks) }
   }
 
-  // A page that this release recorded isn't touched.
+  // A page that this release recorded isn't touched, and nor is one that isn't in the build.
   claim every at, page in old known {
-    if not page.has_old_marks { identical(known[at], page) }
+    if not page.has_old_marks or not sources.has(at) { identical(known[at], page) }
   }
 
   var next_versions = Map<Size, Size>()
   for at, source in sources {
-    invariant every stale, _ in next_versions { stale < known.size and known[stale].has_old_marks }
+    invariant every stale, _ in next_versions {
+      stale < known.size and known[stale].has_old_marks and sources.has(stale)
+    }
 
     if source is some(stale) and known[stale].has_old_marks { next_versions[stale] = at }
   }
@@ -42,7 +44,7 @@ pub fn reread_stamps(edit known: [Page], build: [Found], sources: Sources) {
     }
 
     invariant every i, page in old known {
-      if not page.has_old_marks { identical(known[i], page) }
+      if not page.has_old_marks or not sources.has(i) { identical(known[i], page) }
     }
 
     later = build[next_versions[stale]].document
