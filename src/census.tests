@@ -2,7 +2,7 @@ import ./builds { Site, dates_after }
 
 // The counts as NOTES.md gives them, for a block that `sharers` of a folder's `pages` have, and no
 // other page of the `site` does.
-fn is_banner(zone: Zone, sharers: Int, pages: Int, site: Int) -> Bool {
+pub fn is_banner(zone: Zone, sharers: Int, pages: Int, site: Int) -> Bool {
   if zone is :pinned { return false }
   if sharers == site { return site >= 2 }
   match zone {
@@ -35,14 +35,14 @@ test "a block is shared by just the counts that the notes give, in every site of
   }
 }
 
-table Markup | zone: Zone | text: Str {
-  sidebar    | :frame     | "<div class=sidebar>DOSE</div>"
-  masthead   | :frame     | "<div id=masthead>DOSE</div>"
-  footer     | :frame     | "<div role=contentinfo>DOSE</div>"
-  paragraph  | :loose     | "<p>DOSE"
-  notice     | :loose     | "<main><p class=notice>DOSE</main>"
-  main       | :content   | "<main>DOSE</main>"
-  own        | :pinned    | "<footer data-lastupdated=own>DOSE</footer>"
+pub table Markup | zone: Zone | text: Str {
+  sidebar        | :frame     | "<div class=sidebar>DOSE</div>"
+  masthead       | :frame     | "<div id=masthead>DOSE</div>"
+  footer         | :frame     | "<div role=contentinfo>DOSE</div>"
+  paragraph      | :loose     | "<p>DOSE"
+  notice         | :loose     | "<main><p class=notice>DOSE</main>"
+  main           | :content   | "<main>DOSE</main>"
+  own            | :pinned    | "<footer data-lastupdated=own>DOSE</footer>"
 }
 
 type Few = Int where 0 <= it <= 10

@@ -85,8 +85,7 @@ fn is_recognizable(sections: [Section]) -> Bool {
     and sections.all(fates => fates.count(fate => fate is :written) != 1 or not fates.has(:left))
 }
 
-fn check(sections: [Section], after: Template, first_layout: Layout = :bare) {
-  before = Template { layout: first_layout }
+fn check(sections: [Section], after: Template, before: Template = Template { layout: :bare }) {
   var book = Ledger {}, written = Site(), left = Site()
   _ = build(edit book, 1, before.site(sections))
   for section, fates in sections {
@@ -115,14 +114,23 @@ test "a banner's change advances no page, whatever a broken build does with each
   after: Template,
   first_layout: Layout,
 ) {
-  if is_recognizable(sections) { check(sections, after, first_layout) }
+  if is_recognizable(sections) { check(sections, after, Template { layout: first_layout }) }
+}
+
+test "nor does its arrival" (sections: Sections, after: Template, first_layout: Layout) {
+  (alert, notice) =
+    each((Revision.withdrawn, Revision.same), (:same, :withdrawn), (:withdrawn, :withdrawn))
+  if is_recognizable(sections) {
+    check(sections, after, Template { layout: first_layout, alert, notice })
+  }
 }
 
 test "that goes for every build of a section of four pages" {
   section: Section = [each(Fate.all), each(Fate.all), each(Fate.all), each(Fate.all)]
   sections: Sections = [section, List.filled(5, Fate.written)]
   if is_recognizable(sections) {
-    check(sections, Template { layout: :bare, notice: :changed })
+    before = Template { layout: :bare, notice: each(Revision.same, Revision.withdrawn) }
+    check(sections, Template { layout: :bare, notice: :changed }, before)
   }
 }
 
