@@ -3,10 +3,6 @@
 ## Open questions
 - **Does a page that moved on to the next banner count as present even once it has gone missing?** Here it
   counts as missing, or a build that died after its first page wouldn't be held.
-- **Should pages be held if they only gain text, in a build that didn't finish?** Here they aren't, since they
-  have lost no banner. So if a banner appears where there was none, in a build that dies before enough pages
-  show it to be one, those pages advance. After a wipe that's one or two, but if the build writes over the last
-  one it may be half the site. Holding them would also delay a new warning.
 - **Should one page's edit of a shared line be held until the others are rebuilt?** Here it counts at once, so
   a build that dies after writing over one page advances that page, if the banner has changed.
 - **Is a page that's replaced by a similar one, and then put back, one page or two?** Here it's one page that
@@ -101,6 +97,14 @@
   lost a banner that no newly written page has kept, and has lost nothing of its own, and gained only what all
   the others that lost it have. Some page that had it has to be newly missing, broken or left as it was. Pages
   that were left don't hold up one page's edit, since that was probably made by hand.
+- A page is held if it has lost no text of its own, each block that it gained is a banner or would be one had
+  the unfinished pages gained it too, and at least one isn't a banner yet. A block that only reaches its count in
+  this build, and would be taken for the page's own edit, isn't one yet. The rule for variants isn't applied.
+- The unfinished pages are those that are newly missing, broken or left as they were. Those that were left only
+  count if two or more pages have gained the block, and their files' times have moved on. A new page isn't one
+  of the two. For a page that's already held, it's enough that another page has the block.
+- If such a block is new to the site, and becomes a banner later, the pages that missed it may catch up without
+  changing. That holds however many got it early, along with a change of their own.
 - The pages that had a banner include those that have moved on to a later one. Each counts as present if it's
   in this build, as newly missing if it has been gone for under three days, and otherwise not at all. If a
   page comes back after its banner has been forgotten, every page of the site is taken to have had it.

@@ -1,4 +1,6 @@
-import ./builds { Site, build, build_over, dates, printed, with_content }
+import ./builds {
+  Site, build, build_at, build_over, dates, dates_after, night, printed, with_content,
+}
 import ./census { Markup }
 import ./ledger { Ledger }
 
@@ -99,4 +101,79 @@ test "only the pages with changes of their own advance, however often the build 
 
   _ = build(edit book, 5, whole)
   expect dates(book) == expected.join(" ")
+}
+
+test "an alert that one page already had advances no other, wherever the build dies" {
+  (before, after) = (with_content("a b c d e f", ""), with_content("a b c d e f", alert))
+  (first, written) = (with_content("heat", alert), each(2..=6))
+  var book = Ledger {}
+  _ = build(edit book, 1, first + before)
+  _ = build_over(edit book, 2, first + after[..written], each(before[written..], []))
+  _ = build(edit book, 3, first + after)
+  expect dates(book).count("=1") == 7
+}
+
+test "a line that two pages gain by hand counts when the others are rebuilt, or in three days" {
+  (written, others) = (with_content("a b", alert), with_content("c d", ""))
+  var book = Ledger {}
+  _ = build(edit book, 1, with_content("a b c d", ""))
+  for number in 2..=4 {
+    expect printed(build_over(edit book, number, written, others)).count("held") == 2
+  }
+
+  events = if each(true, false) {
+    build_at(edit book, night(4) + 1h, written + others)
+  } else {
+    build_over(edit book, 5, written, others)
+  }
+
+  expect events == [:changed("a"), :changed("b")]
+}
+
+test "it counts at once if they're copies of one page, or if the files' times never move on" {
+  (page, others) = (with_content("a", "")[0].1, with_content("c d", ""))
+  var book = Ledger {}
+  _ = build(edit book, 1, others + [("a", page), ("b", page)])
+  edited = page.replace("</main>", "{alert}</main>")
+  events = if each(true, false) {
+    build_over(edit book, 2, [("a", edited), ("b", edited)], others)
+  } else {
+    build_over(edit book, 2, [], [("a", edited), ("b", "<h1>b</h1>{edited}")] + others)
+  }
+
+  expect events == [:changed("a"), :changed("b")]
+}
+
+test "a page's own change counts at once, in a build that brings an alert and dies" {
+  (before, after) = each(
+    ("<p>5 mg", "<p>6 mg"),
+    ("<p>5 mg<p>5 mg", "<p>5 mg<p>6 mg"),
+    ("<p>5 mg", "<p>5 mg<p>Not with alcohol"),
+  )
+
+  var book = Ledger {}
+  _ = build(edit book, 1, with_content("a b c d e", "") + with_content("f", before))
+  written = with_content("a", alert) + with_content("f", after + alert)
+
+  // The watcher looks again, when only one page still has the alert to gain.
+  expect build_over(edit book, 2, written, with_content("b c d e", ""))
+    == [:held("a", :new_banner), :changed("f")]
+  expect build_over(edit book, 2, written, with_content("b c d e", "")) == [:held("a", :new_banner)]
+}
+
+test "so does its taking up a common warning, while other pages are missing" {
+  warning = "<p>Not under 12"
+  expect dates_after([
+    with_content("a b c d e f g h", warning) + with_content("i", ""),
+    with_content("a b c i", warning),
+  ]) == "a=1 b=1 c=1 i=2"
+}
+
+test "a page that takes up a warning as it becomes common has changed, though it's held first" {
+  warning = "<p>Not under 12"
+  expect dates_after([
+    with_content("a b c d", warning) + with_content("e f", ""),
+    with_content("a b c d e", warning),
+    with_content("a b c d e", warning) + with_content("f", ""),
+  ]) == "a=1 b=1 c=1 d=1 e=3 f=1"
 }

@@ -14,10 +14,15 @@ pub fn sightings(all: [Block]) -> List<Sighting> {
 
 // What one page has. No key may appear twice. Entries with the same `text` are one page that's
 // published at several paths, which counts once in the site and once in each section that it's in.
-pub data Entry { path: Text, text: Key, sightings: List<Sighting> }
+pub data Entry {
+  path: Text,
+  text: Key,
+  sightings: List<Sighting>,
+  is_unfinished: Bool = false,  // it lists no blocks, and is counted as having any
+}
 
 type Count { anywhere: Int = 0, outside_frame: Int = 0 }
-type Scope { page_count: Int = 0, counts: Map<Key, Count> = Map() }
+type Scope { page_count: Int = 0, unfinished: Int = 0, counts: Map<Key, Count> = Map() }
 
 pub type Census {
   site: Scope,
@@ -33,19 +38,21 @@ pub fn Census.of(entries: [Entry]) -> Census {
     if not homes.has(entry.text) { distinct.push(entry) }
     edit home = homes.get_or_insert(entry.text, Set())
     for folder in folders(entry.path) {
-      if home.add(folder) { sections.get_or_insert(folder, Scope {}).page_count += 1 }
+      if home.add(folder) { sections.get_or_insert(folder, Scope {}).add_page(entry) }
     }
   }
 
   for entry in distinct {
-    site.page_count += 1
+    site.add_page(entry)
     for sighting in entry.sightings { site.add(sighting) }
   }
 
   // Most blocks and folders are too rare or too small to matter, and are left out to save memory.
   sections.retain((_, section) => section.page_count >= min_sharers)
   for entry in distinct {
-    repeated = entry.sightings.filter(sighting => site.counts[sighting.key].anywhere >= min_sharers)
+    repeated = entry.sightings.filter(
+      sighting => site.counts[sighting.key].anywhere + site.unfinished >= min_sharers
+    )
     edit home = homes[entry.text]
     home.retain(folder => sections.has(folder))
     for folder in home {
@@ -56,6 +63,11 @@ pub fn Census.of(entries: [Entry]) -> Census {
   Census { site, sections, homes, text_at: Map.of(entries, entry => (entry.path, entry.text)) }
 }
 
+fn Scope.add_page(edit self, entry: Entry) {
+  @page_count += 1
+  if entry.is_unfinished { @unfinished += 1 }
+}
+
 fn Scope.add(edit self, sighting: Sighting) {
   edit count = @counts.get_or_insert(sighting.key, Count {})
   count.anywhere += 1
@@ -64,8 +76,8 @@ fn Scope.add(edit self, sighting: Sighting) {
 
 // A page's content doesn't become shared by being quoted in other pages' sidebars.
 fn Scope.sharers(self, sighting: Sighting) -> Int {
-  count = @counts.get(sighting.key) else return 0
-  if sighting.zone is :content { count.outside_frame } else { count.anywhere }
+  count = @counts.get(sighting.key) else return @unfinished
+  @unfinished + if sighting.zone is :content { count.outside_frame } else { count.anywhere }
 }
 
 // Innermost first. The pages at the top of the site are a section too, since they often have a
@@ -95,6 +107,13 @@ pub fn Census.is_shared(self, path: Str, sighting: Sighting) -> Bool {
   } else {
     folders(path).any(folder => @is_shared_in(folder, sighting))
   }
+}
+
+// Whether one of the counted pages would share this with some that are unfinished.
+pub fn Census.may_be_shared(self, path: Str, sighting: Sighting) -> Bool {
+  (@site.unfinished > 0 and @is_site_wide(sighting)) or @homes[@text_at[path]].any(folder => {
+    @sections[folder].unfinished > 0 and @is_shared_in(folder, sighting)
+  })
 }
 
 fn Census.is_shared_in(self, folder: Str, sighting: Sighting) -> Bool {

@@ -1,5 +1,6 @@
 // Spots the changes that are more likely the work of a broken build. Such a page is held: it keeps
 // its earlier text and date until a sound build comes, or the doubt has lasted too long.
+import ./arrivals { Arrivals, Standing }
 import ./banners
 import ./blocks { Block, Key }
 import ./edits { PageEdits }
@@ -17,6 +18,7 @@ pub table Doubt | reason: LogLine {
   placeholder   | "it and other pages have all become the same text"
   few_pages     | "its banner has changed, and most pages that had it are missing"
   unfinished    | "its banner has changed, and the build didn't finish other pages that had it"
+  new_banner    | "its new text may be a banner, and the build didn't finish"
   shrunk        | "most of its text is gone"
 }
 
@@ -34,14 +36,15 @@ pub type Evidence {
   remembered: Set<Key> = Set(),  // and their former banners
   lost_late: Set<Key> = Set(),
   witnesses: Witnesses = Witnesses.new(),
+  pub readonly arrivals: Arrivals? = none,  // if some page is unfinished
 }
 
 // The build is sound, as far as the page at `at` goes:
 // - It isn't cut off, hasn't lost most of its words, and fewer than three pages have its text.
 // - The pages that have newly gone missing are no more than those that are back, or than those
 //   that have lost any one of the banners that it has. So it's enough that none is missing.
-// - It has lost or reworded a block of its own, or has lost no banner. Or else no page is
-//   missing, and the build has written them all whole.
+// - It has lost or reworded a block of its own, or has lost no banner and gained no block. Or else
+//   no page is missing, and the build has written them all whole.
 pub spec fn is_sound(
   known: [Page],
   build: [Found],
@@ -57,13 +60,17 @@ pub spec fn is_sound(
     and not has_shrunk(earlier.blocks, found.document.blocks)
     and pages_with_text(build, blocks.fingerprint(found.document.blocks)) < 3
     and gone <= build_edits.count(each => each is not none)
-    and every key: Key {
-      if page.has_lost(key) {
-        gone <= losers(build_edits, key)
-          and (witnesses.loses_own_block(earlier.blocks, found.document.blocks)
-            or (gone == 0 and are_written_whole(known, build, build_edits)))
-      }
-    }
+    and (every key: Key {
+      if page.has_lost(key) { gone <= losers(build_edits, key) }
+    })
+    and (needs_no_witness(earlier, found, page)
+      or (gone == 0 and are_written_whole(known, build, build_edits)))
+}
+
+spec fn needs_no_witness(earlier: Page, found: Found, page_edits: PageEdits) -> Bool {
+  witnesses.loses_own_block(earlier.blocks, found.document.blocks)
+    or (not arrivals.gains_block(earlier.blocks, found.document.blocks)
+      and every key: Key { not page_edits.has_lost(key) })
 }
 
 // Each known page in the build has been written anew, and isn't cut off, shrunk or an error.
@@ -147,19 +154,28 @@ pub fn Evidence.of(
     if not is_traced[at] { evidence.add_missing(page, now) }
   }
 
-  evidence.hear_found(known, build, build_edits)
+  evidence.hear_found(known, build, build_edits, now)
   evidence
 }
 
 // Which pages are errors is only known once they've all been added.
-fn Evidence.hear_found(edit self, known: [Page], build: [Found], build_edits: [PageEdits?]) {
+fn Evidence.hear_found(
+  edit self,
+  known: [Page],
+  build: [Found],
+  build_edits: [PageEdits?],
+  now: Moment,
+) {
   proved require build_edits.size == build.size, @counts_found(build, build_edits)
 
-  claim identical(self, Evidence { ..old self, witnesses: @witnesses })
-  claim if (old self).witnesses.are_all_there() and are_written_whole(known, build, build_edits) {
-    @witnesses.are_all_there()
+  claim identical(self, Evidence { ..old self, witnesses: @witnesses, arrivals: @arrivals })
+  claim if (old self).is_finished()
+      and @site.missing == 0
+      and are_written_whole(known, build, build_edits) {
+    @is_finished()
   }
 
+  var standings = List.filled(build.size, Standing.whole)
   for at, found in build {
     page_edits = build_edits[at] else continue
     earlier = known[page_edits.source]
@@ -167,8 +183,16 @@ fn Evidence.hear_found(edit self, known: [Page], build: [Found], build_edits: [P
       or @is_placeholder(found.document.blocks)
       or has_shrunk(earlier.blocks, found.document.blocks)
     @witnesses.add_found(earlier, found, page_edits, is_broken)
+    if found.written == earlier.written { standings[at] = :left }
+    if is_broken { standings[at] = :broken }
+  }
+
+  if @site.missing > 0 or standings.any(standing => standing is not :whole) {
+    @arrivals = Arrivals.of(known, build, build_edits, standings, now)
   }
 }
+
+spec fn Evidence.is_finished(self) -> Bool { @witnesses.are_all_there() and @arrivals is none }
 
 pub fn is_cut_short(earlier: Page, found: Found) -> Bool {
   earlier.is_closed and not found.document.is_closed
@@ -260,13 +284,10 @@ pub spec fn Evidence.clears(self, earlier: Page, found: Found, page_edits: PageE
     and not has_shrunk(earlier.blocks, found.document.blocks)
     and (@replaced.get(blocks.fingerprint(found.document.blocks))?.size else 0) < 3
     and @site.missing <= @site.present
-    and every key: Key {
-      if page_edits.has_lost(key) {
-        @turnout(key).missing <= @turnout(key).present
-          and (witnesses.loses_own_block(earlier.blocks, found.document.blocks)
-            or @witnesses.are_all_there())
-      }
-    }
+    and (every key: Key {
+      if page_edits.has_lost(key) { @turnout(key).missing <= @turnout(key).present }
+    })
+    and (needs_no_witness(earlier, found, page_edits) or @is_finished())
 }
 
 pub fn Evidence.doubt(
@@ -288,5 +309,6 @@ pub fn Evidence.doubt(
     or (@site.is_mostly_missing() and upgrade.may_have_lost_banner(earlier, found.document.blocks))
   if is_unwitnessed { return :few_pages }
   if @witnesses.are_too_few(earlier, found, page_edits) { return :unfinished }
+  if @arrivals?.may_explain(earlier, found, page_edits) == true { return :new_banner }
   if has_shrunk(earlier.blocks, found.document.blocks) { :shrunk } else { none }
 }

@@ -154,6 +154,12 @@ fn SharedEdits.was_lost_after(self, key: Key, moment: Moment) -> Bool {
   @last_made.get(key) is some(time) and time > moment
 }
 
+// The pages that a build didn't finish may catch up with these blocks, if they turn out to be
+// banners.
+pub fn SharedEdits.expect_gains(edit self, keys: Set<Key>, now: Moment) {
+  for key in keys { @last_made[~key] = now }
+}
+
 // Takes out of each page's `banner_keys` the blocks that it has edited by itself. A new page has
 // no edits.
 pub fn SharedEdits.review(edit self, edit build: [PageEdits?], now: Moment) {

@@ -273,6 +273,7 @@ fn Ledger.take_in(
   earlier = replace(edit @pages, dated)
   @pages.append(missing(earlier, fates, now, edit news))
   forget_banners(edit @pages, evidence)
+  if evidence.arrivals is some(arrivals) { @shared_edits.expect_gains(arrivals.newcomers, now) }
 
   feed.add(edit @entries, take news.entries)
   news.events

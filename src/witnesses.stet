@@ -99,7 +99,7 @@ pub spec fn loses_own_block(earlier: [Block], later: [Block]) -> Bool {
   }
 }
 
-fn has_lost_own_text(earlier: [Block], later: [Block]) -> Bool {
+pub fn has_lost_own_text(earlier: [Block], later: [Block]) -> Bool {
   claim result == loses_own_block(earlier, later)
 
   wordings = Set.of(later.map(block => "{block.wording()}"))
