@@ -382,3 +382,9 @@ test "through a week and into a new month, only the number beside a stamp counts
     expect dates(book) == "a={if number < changed { 28 } else { changed }}"
   }
 }
+
+test "a closure that's extended to the build's day advances each day" {
+  closure = each("Closed from January 1 to January DAY", "Fermé du 1er au DAY janvier")
+  expect date_after(["1", "2", "3", "4", "5", "6", "7"].map(day => closure.replace("DAY", day)))
+    == "a=7"
+}
