@@ -388,3 +388,75 @@ test "a closure that's extended to the build's day advances each day" {
   expect date_after(["1", "2", "3", "4", "5", "6", "7"].map(day => closure.replace("DAY", day)))
     == "a=7"
 }
+
+table Span    | text: Str {
+  to          | "Closed from FIRST to LAST"
+  french      | "Fermé du FIRST au LAST"
+  hyphen      | "Closed FIRST-LAST"
+  wide_hyphen | "Closed FIRST - LAST"
+  en_dash     | "Closed (FIRST–LAST)"
+  em_dash     | "Updated FIRST — LAST"
+  between     | "Closed between FIRST and LAST"
+  entre       | "Fermé entre le FIRST et le LAST"
+}
+
+// A range's first date and its last, which is the build's DAY.
+table Ends     | first: Str             | last: Str {
+  english      | "December 28"          | "January DAY"
+  with_years   | "Dec. 28, 2026"        | "Jan. DAY, 2027"
+  with_commas  | "December 28, 2026,"   | "January DAY, 2027"
+  day_first    | "28 December"          | "DAY January 2027"
+  with_article | "the 28th of December" | "the DAYth of January"
+  weekdays     | "Monday, December 28"  | "Friday, January DAY"
+  short_french | "28 déc."              | "DAY janv."
+  iso          | "2026-12-28"           | "2027-01-0DAY"
+  slashes      | "28/12/2026"           | "0DAY/01/2027"
+  with_hours   | "December 28 at 9:00"  | "January DAY at 17:00"
+  hours_after  | "28 December 9:00"     | "DAY January 17:00"
+  bare         | "1"                    | "DAY January"
+  bare_english | "1st"                  | "January DAY"
+  bare_raised  | "1<sup>er</sup>"       | "DAY janvier 2027"
+  bare_weekday | "vendredi 1er"         | "samedi DAY janvier"
+}
+
+// The date of a page on which DAY has followed the build from January 1 to January 5.
+fn date_if_rolling(line: Str, place: Place) -> Text {
+  date_after(["1", "2", "3", "4", "5"].map(day => {
+    place.text.replace("LINE", line).replace("DAY", day)
+  }))
+}
+
+test "the end of a range that follows the build always counts, however it's written" (
+  place: Place,
+) {
+  (span, ends) = (each(Span.all), each(Ends.all))
+  line = span.text.replace("FIRST", ends.first).replace("LAST", ends.last)
+  expect date_if_rolling(line, place) == "a=5"
+}
+
+test "unless it's given to the second, or marked to be ignored" {
+  last = each("2027-01-0DAY 02:00:0DAY", "<b data-lastupdated=ignore>January DAY</b>")
+  line = each(Span.all).text.replace("FIRST", "2026-12-28").replace("LAST", last)
+  expect date_if_rolling(line, :paragraph) == "a=1"
+}
+
+test "a date that only stands near another, or near a number, is still learned" (place: Place) {
+  line = each(
+    "Clinics on December 28 and January DAY",
+    "Opened December 28, open to all on January DAY",
+    "Opened December 28 | January DAY",
+    "Opened December 28<td>– January DAY",
+    "Opened December 28 –<br>January DAY",
+    "COVID-19 – DAY January",
+    "Cas de COVID-19 au DAY janvier",
+    "H5N1 - DAY January",
+    "Ward 3 – January DAY",
+    "Cas : 42 au DAY janvier",
+    "Index 2.5 – DAY January",
+    "Wait 2 h 15 – DAY January",
+  )
+
+  // A title has no cells or line breaks.
+  if place is :title and line.contains("<") { return }
+  expect date_if_rolling(line, place) == "a=3"
+}
