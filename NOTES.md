@@ -13,8 +13,6 @@
 - **Should a block stay a banner if it was only on every page of a broken build?** Here it does, as a banner that
   the other pages have moved on from does. So if the two pages that have a warning were once all that was
   built, and both later drop it, neither advances.
-- **Is the end of a range of dates a deadline?** Here it isn't, since "cases from January 1 to January 9" may
-  roll on with the build. So a closure "from January 1 to January 9" that's extended daily stops counting.
 
 ## Rules that must always hold
 1. A change to a shared banner or a build stamp never advances a page's date.
@@ -72,7 +70,12 @@
   file's time, or is the day that most pages say they were built or updated.
 - It is one if it follows words such as "generated", "updated" or "as of", if it's given to the second,
   or if its block is on as many pages as a banner needs. After "until", "by", "deadline" or the like it never
-  is, even with an hour or a few small words between. The end of a range of dates may be one.
+  is, even with an hour or a few small words between.
+- Nor is the end of a range of dates, unless it's given to the second. A range is two dates in one line joined
+  only by "to", "au" or a dash, or by "between … and" or "entre … et". A date's weekday, time of day and "the"
+  or "le" are part of it.
+- The first may be a bare day, from 1 to 31. The end of "COVID-19" or "2.5" isn't one. Nor is the number in
+  "Ward 3 – January 9", where a dash and a month follow it, unless it's an ordinal or comes after "from" or "du".
 - Those words have to be in the date's own line or cell, with no dash between.
 - A time of day that follows a stamp's date in the same line is part of the stamp, also after a bar, an en
   or em dash, a middle dot, a bullet, a slash or a round bracket. A title is one line, and so is each cell.

@@ -416,6 +416,7 @@ table Ends     | first: Str             | last: Str {
   bare         | "1"                    | "DAY January"
   bare_english | "1st"                  | "January DAY"
   bare_raised  | "1<sup>er</sup>"       | "DAY janvier 2027"
+  bare_small   | "1ᵉʳ"                  | "DAY janvier"
   bare_weekday | "vendredi 1er"         | "samedi DAY janvier"
 }
 
@@ -431,6 +432,7 @@ test "the end of a range that follows the build always counts, however it's writ
 ) {
   (span, ends) = (each(Span.all), each(Ends.all))
   line = span.text.replace("FIRST", ends.first).replace("LAST", ends.last)
+  if place is :title and ends is :bare_raised { return }  // In a title, <sup> is only text.
   expect date_if_rolling(line, place) == "a=5"
 }
 

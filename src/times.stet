@@ -12,7 +12,7 @@ pub fn Day.is_on(self, date: Date) -> Bool {
 pub fn Day.date(self) -> Date? { Date.of(try @year, @month, @day) }
 
 // What the words just before a time say of it: "generated on" is `built`, "as of" is `updated`, and
-// "until" is `deadline`.
+// "until" is `deadline`. So is the end of a range of dates, unless it's given to the second.
 pub type Label = unlabeled | built | updated | deadline
 
 pub data Mention {
@@ -27,20 +27,28 @@ pub data Mention {
 // A time that was read, and the position of the token after it.
 data Match { next: Int, days: List<Day> = [], has_clock: Bool = false, has_seconds: Bool = false }
 
+// The positions of a date's first token, and of the one after its last.
+data Stretch { start: Int, next: Int }
+
 pub fn find(text: Str) -> List<Mention> {
   var mentions = List<Mention>()
   if not text.bytes.any(byte => byte.is_digit()) { return mentions }
 
   words = Tokens.of(text)
-  var at = 0
+  var at = 0, last_date: Stretch? = none
   while at < words.size() {
-    label = label_before(words, at)
+    var label = label_before(words, at)
     found = time_at(words, at, label) else {
       at += 1
       continue
     }
 
     Match { next, days, has_clock, has_seconds } = take found
+    if not days.is_empty() {
+      if not has_seconds and ends_range(words, at, last_date) { label = :deadline }
+      last_date = Stretch { start: at, next }
+    }
+
     mentions.push(Mention {
       start: words.start(at),
       end: words.end(next - 1),
@@ -91,6 +99,68 @@ table is_lead_in(word: Str) -> Bool {
   "am" or "pm" or "a" or "p" or "m" or "h" or "." or "," or "-" or "–" => true
   else                                       => false
 }
+
+// Whether the date at `at` is joined to the one before it, or to a bare day.
+fn ends_range(words: Tokens, at: Int, last_date: Stretch?) -> Bool {
+  var joint = at - 1
+  while words.word(joint) is "the" | "le" { joint -= 1 }
+  needs_between = words.word(joint) is "and" | "et"
+  if not (needs_between or words.word(joint) is "to" | "au" or is_dash(words.word(joint))) {
+    return false
+  }
+
+  first = if last_date is some(date) and runs_up_to(words, date, joint) {
+    date.start
+  } else {
+    bare_day_before(words, joint, at) else return false
+  }
+
+  not needs_between or follows_between(words, first)
+}
+
+// A date's time of day is part of it here. So is the mark that ends "28 déc." or "May 1, 2027,".
+fn runs_up_to(words: Tokens, date: Stretch, joint: Int) -> Bool {
+  if date.next >= joint { return true }  // After a time, "et" has been taken for its zone.
+  at = words.skip(words.skip(date.next, [",", "."]), ["t", "at", "à"])
+  if (clock_at(words, at) else whole_hour_at(words, at)) is some(clock) {
+    return clock.next >= joint
+  }
+
+  last = date.next - 1
+  date.next + 1 == joint and match words.word(date.next) {
+    "." => month_number(words.word(last)) is not none
+    "," => year_at(words, last) is not none
+    else => false
+  }
+}
+
+// Where the "1er" is in "1er au 9 janvier". `end` is where the range's last date starts.
+fn bare_day_before(words: Tokens, joint: Int, end: Int) -> Int? {
+  at = try [joint - 1, joint - 2, joint - 3].first_where(at => {
+    words.number(at, 1, 2) is some(day) and 1 <= day <= 31 and skip_ordinal(words, at + 1) == joint
+  })
+
+  // The end of "COVID-19", "2.5" or "2 h 15" is no day.
+  if words.is_attached(at) and words.word(at - 1) is not "(" | "[" { return none }
+  if clock_at(words, at - 2) is not none { return none }
+
+  // Nor is the number in "Ward 3 – January 9", where a range would have the month first.
+  is_plainly_day = at + 1 < joint or words.word(at - 1) is "from" | "du"
+  is_day_first = words.number(skip_weekday(words, end), 1, 2) is not none
+  if is_plainly_day or is_day_first or not is_dash(words.word(joint)) { at } else { none }
+}
+
+fn follows_between(words: Tokens, at: Int) -> Bool {
+  var before = at - 1
+  while before > at - max_lead_in
+      and (leads_to_date(words, before) or is_weekday(words.word(before))) {
+    before -= 1
+  }
+
+  words.word(before) is "between" | "entre"
+}
+
+fn is_dash(word: Str) -> Bool { word is "-" | "–" | "—" | "‑" | "−" }
 
 // Such a date is often followed by the figure that it dates.
 fn follows_as_of(words: Tokens, at: Int) -> Bool {
@@ -169,9 +239,8 @@ fn with_late_year(words: Tokens, date: Match, clock: Match) -> Match {
 // Whether the time is the start of a range, as it is before "to 17:00" or "– 5 pm".
 fn starts_range(words: Tokens, clock: Match) -> Bool {
   at = words.skip(clock.next, ["h", "hrs", "min"])
-  is_dash = words.word(at) is "-" | "–" | "—" | "‑" | "−"
   is_word = words.word(at) is "to" | "until" | "till" | "through" | "à" | "jusqu" | "jusqu’à"
-  if not is_dash and not is_word { return false }
+  if not is_dash(words.word(at)) and not is_word { return false }
 
   end = words.skip(words.skip(at + 1, ["'"]), ["à"])
   if words.word(end) is "noon" | "midnight" | "close" | "closing" | "midi" | "minuit" {
@@ -276,12 +345,16 @@ const zone_names: [Str] = [
 ]
 
 fn date_at(words: Tokens, at: Int) -> Match? {
-  has_weekday = is_weekday(words.word(at)) or is_short_mardi(words, at)
-  start = if has_weekday { words.skip(words.skip(at + 1, ["."]), [","]) } else { at }
+  start = skip_weekday(words, at)
   numeric_date_at(words, start)
     else month_first_at(words, start)
     else day_first_at(words, start)
     else packed_date_at(words, start)
+}
+
+fn skip_weekday(words: Tokens, at: Int) -> Int {
+  has_weekday = is_weekday(words.word(at)) or is_short_mardi(words, at)
+  if has_weekday { words.skip(words.skip(at + 1, ["."]), [","]) } else { at }
 }
 
 // "mar. 5 janv.", and not the English "Mar. 5"
@@ -334,7 +407,7 @@ fn day_first_at(words: Tokens, at: Int) -> Match? {
 // An ending that's raised is read with a ^ before it.
 fn skip_ordinal(words: Tokens, at: Int) -> Int {
   ending = words.skip(at, ["^"])
-  if words.word(ending) is "st" | "nd" | "rd" | "th" | "er" { ending + 1 } else { at }
+  if words.word(ending) is "st" | "nd" | "rd" | "th" | "er" | "ᵉʳ" { ending + 1 } else { at }
 }
 
 fn with_year(words: Tokens, at: Int, month: Int, day: Int) -> Match {
