@@ -39,16 +39,18 @@ pub type Page {
   pub readonly presence: Presence = :present,
   // those that it has lost, while other pages still have them
   pub former_banners: Set<Key> = Set(),
-  pub readonly has_old_marks: Bool = true,  // an earlier release made them (upgrade.stet)
-  pub readonly held_from: Text? = none,     // where its text was read, if it has been held since
+  // its release recorded no shifts (edits.stet), and may have missed a banner with a time of day
+  pub readonly has_old_marks: Bool = true,
+  pub readonly held_from: Text? = none,  // where its text was read, if it has been held since
   // when last read, it had what a broken build put on other pages
   pub is_placeholder: Bool = false,
   // the same in each version of one page, or none if an earlier release recorded it
   pub readonly first_path: Text? = none,
-  unclosed_since: Moment? = none,  // if it has only just lost its </html>
+  unclosed_since: Moment? = none,           // if it has only just lost its </html>
+  pub readonly has_old_masks: Bool = true,  // an earlier release found its stamps (upgrade.stet)
 }
 
-// When stamps are found differently, has_old_marks gets a new name, so that it's true for all.
+// When stamps are found differently, has_old_masks gets a new name, so that it's true for all.
 pub Page is Bytes { removed = ["has_old_stamps"] }
 
 pub spec fn Page.is_read_from(self, found: Found) -> Bool {
@@ -84,6 +86,7 @@ pub fn Page.first_seen(take found: Found, now: Moment) -> Page {
     first_read: now,
     date,
     has_old_marks: false,
+    has_old_masks: false,
   }
 }
 
@@ -115,6 +118,7 @@ pub fn Page.revised(self, take found: Found, comparison: Comparison, now: Moment
     has_changed,
     former_banners: @former_banners,
     has_old_marks: false,
+    has_old_masks: false,
     first_path: @first_path else @path,
     held_from: none,
     is_placeholder: false,

@@ -121,3 +121,39 @@ test "only a changed number counts in a ledger that has part of a stamp as the p
   site[at] = worded_portal(10, figure: 8)[at]
   expect dated(build(edit book, 10, site)) == site[at].0
 }
+
+// What the release before ranges made of `closures` on nights 1 to 4, when each ended that day.
+const saved_with_ranges: [u8] = embed "golden/ranges.ledger"
+
+fn closures(night: Int, end: Int) -> Site {
+  nurse = "<p>Ask a nurse."
+  [
+    (
+      "closed.html",
+      "<h1>closed</h1><p>Closed from December 28 to January {end}. Updated January {night}{nurse}",
+    ),
+    ("dose.html", "<h1>dose</h1><h2>Adults</h2>{nurse}<h2>Children</h2>"),
+    (
+      "ferme.html",
+      "<h1>ferme</h1><p>Fermé du 1er au {end} janvier. Mis à jour le {night} janvier{nurse}",
+    ),
+    ("waits.html", "<h1>waits</h1><p>Waits for January {night}: 3 hours{nurse}"),
+  ]
+}
+
+fn recorded_with_ranges() -> Ledger {
+  bytes.try_decode<Ledger>(saved_with_ranges) else panic("an old ledger opens")
+}
+
+test "only an extension counts in a ledger that has learned a range's end as a stamp" {
+  var book = recorded_with_ranges()
+  (end, changed) = each((4, ""), (10, "closed.html ferme.html"))
+  expect dated(build(edit book, 10, closures(10, end))) == changed
+  expect dated(build(edit book, 11, closures(11, end))) == ""
+}
+
+test "a common line that moves on one page counts as that ledger is read again" {
+  var book = recorded_with_ranges(), site = closures(10, 4)
+  site[1].1 = "<h1>dose</h1><h2>Adults</h2><h2>Children</h2><p>Ask a nurse."
+  expect dated(build(edit book, 10, site)) == "dose.html"
+}
