@@ -267,3 +267,118 @@ test "the numbers that are read are just those that a reader sees" (passages: Pa
     expect (blocks else "").bytes.filter(byte => byte.is_digit()) == seen.bytes
   })
 }
+
+const heat = "<p>Heat warning: stay indoors.</p>"
+
+fn write_advice(name: Str, top: Str, more: Str = "") {
+  advice = match name {
+    "Burns" => "Cool the skin for 20 minutes."
+    "Croup" => "Sit your child upright."
+    "Fever" => if top == "" { "Take 500 mg." } else { "Take 400 mg." }
+    "Gout" => "Rest the sore joint."
+    "Lice" => "Comb the hair while wet."
+    else => "Use fine tweezers."
+  }
+
+  write_file(
+    "site/{name.lower_ascii()}.html",
+    "<html><main><h1>{name}</h1>{top}<p>{advice}</p>{more}</main></html>\n",
+  )
+}
+
+test "an alert in a build that dies changes no page, though a dose or a new line does"
+    with scenarios {
+  scenarios.run(main, autostart: false, () => {
+    names: [Str] = ["Burns", "Croup", "Fever", "Gout", "Lice", "Ticks"]
+    for name in names { write_advice(name, "") }
+    expect scanned().count("added") == 6
+
+    wait(24h)
+    for name in names[..3] { write_advice(name, heat) }
+    expect scanned() == """
+      held burns.html, since its new text may be a banner, and the build didn't finish
+      held croup.html, since its new text may be a banner, and the build didn't finish
+      changed fever.html
+
+      """
+
+    wait(24h)
+    for name in names[..5] { write_advice(name, heat) }
+    write_advice("Ticks", heat, "<p>Keep the tick in a jar.</p>")
+    expect scanned() == "changed ticks.html\n"
+
+    wait(1h)
+    write_advice("Gout", heat, "<p>Drink plenty of water.</p>")
+    expect scanned() == "changed gout.html\n"
+    expect has_date("burns.html", "2027-03-01") and has_date("lice.html", "2027-03-01")
+  })
+}
+
+const croup = """
+  <h1>Croup</h1><p>Croup is a viral infection that swells the windpipe and gives young children a
+  barking cough.<p>Sit your child upright, keep them calm, and offer small drinks often through the
+  night.<p>Go to emergency if their lips turn blue or they struggle for each breath.
+  """
+
+const fever = """
+  <h1>Fever</h1><p>Take 500 mg with water, and rest in a cool room.<p>See a doctor if it lasts over
+  three days.
+  """
+
+const gout =
+  "<h1>Gout</h1><p>Rest the sore joint, raise it on a pillow, and put ice on it for 20 minutes."
+
+const diet =
+  "<p>Beer, shellfish and sweet drinks can all bring on another attack within a day or so."
+
+const lice = """
+  <h1>Lice</h1><p>Head lice are tiny insects that live on the scalp and spread when heads touch.
+  <p>Comb the hair while wet, from the roots to the ends, and repeat this every third day.
+  <p>Wash pillowcases and hats in hot water, and check everyone else who lives in the home.
+  """
+
+const zika = """
+  <h1>Zika</h1><p>Mosquitoes spread this virus in warm countries.<p>Put off travel there while
+  pregnant, and wear long sleeves.
+  """
+
+// The clinic's closure is extended to each night's build.
+fn scanned_with_clinic(night: Int, others: List<(Text, Text)>) -> Text {
+  date = "March {night + 2}, 2025"
+  clinic = "<h1>Clinic</h1><p>We are closed from March 1 to {date}.<p>Bring your health card."
+  scanned_night(night, (others + [("clinic", clinic)]).map(((name, body)) => {
+    (name, "<main>{body}</main><footer><p>Updated {date}</footer>")
+  }))
+}
+
+test "a page that fails or gives way keeps its date, and an extended closure doesn't"
+    with scenarios {
+  scenarios.run(main, autostart: false, () => {
+    steady: List<(Text, Text)> = [("gout", gout + diet), ("lice", lice)]
+    expect scanned_with_clinic(1, steady + [("croup", croup), ("fever", fever)]).count("added") == 5
+
+    failed = "<h1>Croup</h1><p>Sorry, Croup failed to load."
+    expect scanned_with_clinic(2, steady + [("croup", failed), ("topic", zika)]) == """
+      added topic.html
+      changed clinic.html
+      held croup.html, since most of its text is gone
+      vanished fever.html
+
+      """
+
+    expect scanned_with_clinic(3, steady + [("croup", croup), ("topic", fever)])
+      == "changed clinic.html\nmoved fever.html to topic.html\nvanished topic.html\n"
+
+    cut: List<(Text, Text)> = [("gout", gout), ("lice", "<h1>Lice</h1><p>Ask your pharmacist.")]
+    expect scanned_with_clinic(4, cut + [("croup", croup), ("topic", fever), ("zika", zika)]) == """
+      changed clinic.html
+      changed gout.html
+      held lice.html, since most of its text is gone
+      moved topic.html to zika.html
+
+      """
+
+    expect has_date("croup.html", "2027-03-02") and has_date("zika.html", "2027-03-03")
+    expect not (read_file("state/feed.atom") else "croup").contains("croup")
+  })
+}

@@ -65,6 +65,16 @@ assert len(rows) == PAGES
 assert {row["path"] for row in rows if row["basis"] == "changed"} == paths("topics", some)
 assert len(xml.parse("state/feed.atom").findall("{http://www.w3.org/2005/Atom}entry")) == 50
 
+# A new alert is written over two pages in five, and then over the rest.
+for title, pages in [("a build that dies", range(PAGES * 2 // 5)), ("its alert on every page", range(PAGES))]:
+    for path in paths("topics", pages):
+        with open(f"site/{path}") as file:
+            text = file.read()
+        if "Heat" not in text:
+            text = text.replace("<h1>", "<p>Heat warning: stay indoors.</p><h1>")
+        write(f"site/{path}", text)
+    assert scan(title) == set()
+
 for dose in [1, 2]:
     extreme = {
         "deep.html": "<div><b>" * 200_000 + "</i>" * 200_000 + f"deep {dose}",
@@ -72,6 +82,7 @@ for dose in [1, 2]:
         "repeats.html": "<p>same" * 200_000 + f"<p>{dose}",
         "cells.html": "<tr>" + f"<td>Updated Jan {dose} | 2:03 <td>1:15" * 100_000 + f"<td>{dose}",
         "title.html": "<title>" + f"Updated Jan {dose} – 2:03 | " * 100_000 + f"{dose} doses",
+        "ranges.html": f"between the 1st and the {dose} Jan - " * 100_000,
         "line.html": f"Updated Jan {dose}, 2:03:04 and " * 100_000 + f"{dose} mg",
     }
     for name, text in extreme.items():
