@@ -118,6 +118,13 @@ test "a banner's change advances no page, whatever a broken build does with each
 }
 
 test "nor does its arrival" (sections: Sections, after: Template, first_layout: Layout) {
+  // An alert that's added to just one page is taken for an edit by hand, wherever the others were
+  // left.
+  if sections.sum(fates => fates.count(fate => fate is :written)) == 1
+      and sections.any(fates => fates.has(:left)) {
+    return
+  }
+
   (alert, notice) =
     each((Revision.withdrawn, Revision.same), (:same, :withdrawn), (:withdrawn, :withdrawn))
   if is_recognizable(sections) {
