@@ -92,3 +92,13 @@ pub fn fingerprint(all: [Block]) -> Key {
   for block in all { hash = xxh.xxh64(block.wording(), hash) }
   hash
 }
+
+// Is none for a page with no text of its own, which can't be told from any other such page.
+pub fn own_fingerprint(all: [Block]) -> Key? {
+  var hash: Key? = none
+  for block in all {
+    if not block.is_shared { hash = xxh.xxh64(block.wording(), hash else 0) }
+  }
+
+  hash
+}

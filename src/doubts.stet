@@ -200,6 +200,7 @@ pub fn is_cut_short(earlier: Page, found: Found) -> Bool {
 
 // Whether `later` has under a quarter as many words of its own as `earlier`.
 pub fn has_shrunk(earlier: [Block], later: [Block]) -> Bool {
+  if blocks.own_fingerprint(earlier) == blocks.own_fingerprint(later) { return false }
   banner_keys = banners.shared_keys(earlier, later)
   4 * own_words(later, banner_keys) < own_words(earlier, banner_keys)
 }

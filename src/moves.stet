@@ -1,7 +1,7 @@
 // Finds each page's earlier version, which may have been at another path.
 import xxh
 import ./banners
-import ./blocks { Block, Key }
+import ./blocks { Block, Key, own_fingerprint }
 import ./comparisons
 import ./doubts
 import ./pages { Found, Page }
@@ -302,12 +302,6 @@ fn has_most_of(earlier: [Block], later: [Block]) -> Bool {
 // From 0 for nothing in common, to 1 for everything.
 fn likeness(in_common: Int, first_size: Int, second_size: Int) -> F64 {
   if in_common == 0 { 0.0 } else { 2.0 * F64(in_common) / F64(first_size + second_size) }
-}
-
-// Is none for a page with no text of its own, which can't be told from any other such page.
-fn own_fingerprint(all: [Block]) -> Key? {
-  own = all.filter(block => not block.is_shared)
-  if own.is_empty() { none } else { blocks.fingerprint(own) }
 }
 
 // Hashes each word of the page's own text, with the word before it in its block.
