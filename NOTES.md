@@ -1,21 +1,11 @@
 # Notes
 
 ## Open questions
-- **Does a page that moved on to the next banner count as present even once it has gone missing?** Here it
-  counts as missing, or a build that died after its first page wouldn't be held.
-- **Should one page's edit of a shared line be held until the others are rebuilt?** Here it counts at once, so
-  a build that dies after writing over one page advances that page, if the banner has changed.
-- **Is a page that's replaced by a similar one, and then put back, one page or two?** Here it's one page that
-  moved and changed twice, so it advances though it returns the same. Otherwise a dose that's changed back as
-  its page moves back would get its old date.
-- **If similar pages all shift to each other's paths, have they moved?** Here each path's page has changed.
-  Otherwise a draft that's moved over a page would keep the draft's date, and its new dose wouldn't be in the feed.
-- **Should a block stay a banner if it was only on every page of a broken build?** Here it does, as a banner that
-  the other pages have moved on from does. So if the two pages that have a warning were once all that was
-  built, and both later drop it, neither advances.
+None.
 
 ## Rules that must always hold
-1. A change to a shared banner or a build stamp never advances a page's date.
+1. A shared banner's change or arrival, or a build stamp, never advances a page's date, apart from the limits
+   in README.md.
 2. Any changed number in a page's own text always advances it, and in a sound build does so that same night,
    unless most of the page's text has gone with it.
 3. A page that vanishes and returns the same keeps its earlier date, and so does one that moves.
@@ -42,6 +32,8 @@
   pages from a template may be reported as added if it moves and changes at once.
 - If a page seemed to move and change, what it was is remembered too, and gets its date back if it returns.
   That's unless the page that it became goes at the same time or before, which is taken for a change back.
+  So a page that's replaced by a similar one, and then put back, is one page that moved and changed twice.
+- If similar pages all shift to each other's paths, each path's page has changed, and none has moved.
 - A new page gives way to one that went missing before it came, if that turns up at its path within three
   days. So does a page that has never changed and has the same error as three others, however old it is.
 - A page that gives way is forgotten only if it looks like a broken copy of the one that takes its place: it
@@ -50,7 +42,8 @@
   If it takes the place of a page that doesn't give way, and has gone nowhere, that page has changed.
 
 ### Banners
-- A block that's on every page, of two or more, is a banner.
+- A block that's on every page, of two or more, is a banner. It stays one while it's on the page, even if
+  those were only the pages of a broken build.
 - In every count, identical pages are one page, which is in each folder that has a copy of it.
 - Three pages are enough for a block in a header, a footer or a sidebar, outside the page's `<main>`, or
   in an element whose class, id or role is `banner` or ends in `-banner`.
@@ -99,7 +92,8 @@
 - A change is also held if it may be no more than a banner's change that too few pages show. That's when the page has
   lost a banner that no newly written page has kept, and has lost nothing of its own, and gained only what all
   the others that lost it have. Some page that had it has to be newly missing, broken or left as it was. Pages
-  that were left don't hold up one page's edit, since that was probably made by hand.
+  that were left don't hold up one page's edit, since that was probably made by hand. So it counts at once, even
+  if a build died after writing over that page.
 - A page is held if it has lost no text of its own, each block that it gained is a banner or would be one had
   the unfinished pages gained it too, and at least one isn't a banner yet. A block that only reaches its count in
   this build, and would be taken for the page's own edit, isn't one yet. The rule for variants isn't applied.
@@ -108,9 +102,9 @@
   of the two. For a page that's already held, it's enough that another page has the block.
 - If such a block is new to the site, and becomes a banner later, the pages that missed it may catch up without
   changing. That holds however many got it early, along with a change of their own.
-- The pages that had a banner include those that have moved on to a later one. Each counts as present if it's
-  in this build, as newly missing if it has been gone for under three days, and otherwise not at all. If a
-  page comes back after its banner has been forgotten, every page of the site is taken to have had it.
+- The pages that had a banner include those that have moved on to a later one. Moved on or not, each counts as
+  present if it's in this build, as newly missing if it has been gone for under three days, and otherwise not at
+  all. If a page comes back after its banner has been forgotten, every page of the site is taken to have had it.
 - `watch` waits for as long as the site is missing or has no pages, and needs a quiet moment between
   builds. A few pages that are rewritten all the time don't hold it up. It ends if it can't save.
 - `scan` records nothing if the site changes or a page is open for writing while it's read.
