@@ -177,6 +177,10 @@ fn Evidence.hear_found(
 
   var standings = List.filled(build.size, Standing.whole)
   for at, found in build {
+    invariant if (old self).is_finished() and are_written_whole(known, build, build_edits) {
+      @is_finished() and every standing in standings { standing is :whole }
+    }
+
     page_edits = build_edits[at] else continue
     earlier = known[page_edits.source]
     is_broken = is_cut_short(earlier, found)
