@@ -9,10 +9,13 @@ None.
 2. Any changed number in a page's own text always advances it, and in a sound build does so that same night,
    unless most of the page's text has gone with it.
 3. A page that vanishes and returns the same keeps its earlier date, and so does one that moves.
-4. A page's date never goes back.
+4. Only an editor's correction moves a page's date back.
 5. A wipe, a folder swap or a half-written build isn't taken for a change.
 6. A crash or a power cut never loses the dates.
 7. The site is only read, and never changed.
+8. A dismissal never hides a passage that the editor didn't match, nor a changed number without `--numbers`.
+9. Corrections never alter what later builds report.
+10. A correction is saved whole or not at all, and no crash or running watcher undoes it.
 
 ## Other rules
 ### Pages
@@ -109,4 +112,31 @@ None.
   builds. A few pages that are rewritten all the time don't hold it up. It ends if it can't save.
 - `scan` records nothing if the site changes or a page is open for writing while it's read.
 - Only one `watch` or `scan` may use a state folder at a time. A damaged ledger is never overwritten.
-- The feed has the latest 50 changes, each with up to 10 passages. New and moved pages aren't in it.
+- The feed has the latest 50 changes that aren't dismissed, each with up to 10 passages. New and moved pages
+  aren't in it. A change keeps its id, and the path and title that its page had that night.
+- A change is in the feed once, for the page that made it. Correcting a copy, or what a page was before it moved
+  and changed, leaves the feed alone.
+- A correction writes the feed with the `--url` of the last `watch` or `scan`, which is `/` if that had none.
+
+### History and corrections
+- Every change that advances a page is kept, with all its passages. A passage that moves is removed and added.
+- A page's date is that of its latest change that isn't dismissed, else its given date, else when it was first
+  seen. Builds go on comparing with the page's remembered text and its uncorrected date.
+- History and corrections follow a page through moves, holds and absences. A copy starts with the original's, and
+  is then corrected separately. So is what a page was before it moved and changed, which is listed as missing.
+- A path means the page that's listed there, even if it's missing or held. One that's no longer listed, since
+  another has its path, can't be corrected until it returns.
+- Days are YYYY-MM-DD, and begin in the machine's time zone. A given date's `time` is the start of its day.
+- `backdate` refuses the whole file for a malformed line, an unlisted or repeated path, or a day after the page
+  was first seen. It names each such line, counting blank ones, and of a repeated path all but the first.
+- A line's path is all that follows its first space. A byte-order mark at the start of the file is passed over.
+- A change matches if each of its removed and added passages contains one of the TEXTs, in the same case, and
+  with its stamps as they were written. `--since` includes its day.
+- Without `--numbers`, a matching change is kept unless its removed and its added passages have the same words
+  with a digit, in order and stamps aside. Words end at spaces, and any numeral is a digit, even ½ or ².
+- A change that's already dismissed isn't reported again, as dismissed or as kept.
+- `history` and the corrections wait for a build that's being read or saved, and a build waits for a correction.
+  A correction is refused while a `watch` or `scan` of an earlier release is running, which would undo it.
+- If a correction is cut off, the list and the feed may lag until it's run again, or the next build is taken in.
+- In an earlier release's ledger, a page's last change has no passages and is never dismissed. It isn't known
+  when such a page was first seen, so it may be given any day up to that change's.
