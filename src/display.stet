@@ -1,4 +1,4 @@
-// What the show command prints: the list of dates, or what has been learned about one page.
+// What the show and history commands print: the list of dates, or what's known of one page.
 import printf
 import zone { Zone }
 import ./blocks { Block }
@@ -11,6 +11,19 @@ pub fn list(all: [Page], local: Zone) -> Text {
 
 pub fn explain(page: Page, local: Zone) -> Text {
   summary(page, local) + page.blocks.map(block => line(block)).join("")
+}
+
+pub fn timeline(page: Page, local: Zone) -> Text {
+  var text = ""
+  for change in reverse page.history.changes {
+    text.add("{local.to_local(change.date).date}  changed\n")
+    for passage in change.removed() { text.add("  - {printf.replace_control_chars(passage)}\n") }
+    for passage in change.added() { text.add("  + {printf.replace_control_chars(passage)}\n") }
+  }
+
+  origin = page.origin()
+  basis = if origin.is_change { "changed" } else { "first seen" }
+  text + "{local.to_local(origin.date).date}  {basis}\n"
 }
 
 fn summary(page: Page, local: Zone) -> Text {

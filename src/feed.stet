@@ -4,14 +4,11 @@ import markup
 import system
 import time
 import xxh
-import ./dating { Comparison, Passage }
+import ./changes { Change, Excerpt }
 
 pub const max_entries = 50
 pub const max_excerpts = 10
 const context_bytes = 150
-
-// One side is empty if the passage was added or removed.
-pub data Excerpt { before: Text, after: Text }
 
 pub data Entry {
   path: Text,
@@ -21,31 +18,10 @@ pub data Entry {
   left_out: Int,  // how many more passages changed
 }
 
-pub fn Entry.of(path: Str, title: Str, date: Moment, comparison: Comparison) -> Entry {
-  all = excerpts(dating.own(comparison.before), dating.own(comparison.after))
-  shown = copy all.first_items(max_excerpts)
-  Entry { path, title, date, left_out: all.size - shown.size, excerpts: shown }
-}
-
-fn excerpts(before: [Passage], after: [Passage]) -> List<Excerpt> {
-  wordings = Map.of(before, passage => (passage.text, passage.wording))
-  after_wordings = after.map(passage => copy (wordings.get(passage.text) else passage.wording))
-  changes = diff.items(before.map(passage => passage.wording), after_wordings)
-
-  var found = List<Excerpt>()
-  for run in changes.split_where(change => change is :same(_, _)) {
-    var removed = List<Text>(), added = List<Text>()
-    for change in run {
-      if change is :removed(at) { removed.push(before[at].text) }
-      if change is :added(at) { added.push(after[at].text) }
-    }
-
-    for at in 0..max(removed.size, added.size) {
-      found.push(Excerpt { before: removed.get(at) else "", after: added.get(at) else "" })
-    }
-  }
-
-  found
+pub fn Entry.of(change: Change) -> Entry {
+  excerpts = copy change.excerpts.first_items(max_excerpts)
+  left_out = change.excerpts.size - excerpts.size
+  Entry { path: change.path, title: change.title, date: change.date, left_out, excerpts }
 }
 
 // Keeps the newest entries, newest first.
@@ -77,7 +53,7 @@ const kept_in_links =
 
 fn Entry.render(self, base: Str) -> Text {
   link = "{base}/{system.raw_name_bytes(@path).percent_encode(kept_in_links)}"
-  var content = @excerpts.map(excerpt => excerpt.html())
+  var content = @excerpts.map(excerpt => excerpt_html(excerpt))
   if @left_out > 0 {
     content.push("<p>And {@left_out.with_noun("more passage", "more passages")}.</p>")
   }
@@ -98,12 +74,12 @@ fn Entry.render(self, base: Str) -> Text {
 
 // The two texts are given apart, so that a reader which drops the marks doesn't run two numbers
 // together.
-fn Excerpt.html(self) -> Html {
-  if @before.is_empty() { return "<p>Added: <ins>{@after}</ins></p>" }
-  if @after.is_empty() { return "<p>Removed: <del>{@before}</del></p>" }
+fn excerpt_html(excerpt: Excerpt) -> Html {
+  if excerpt.before.is_empty() { return "<p>Added: <ins>{excerpt.after}</ins></p>" }
+  if excerpt.after.is_empty() { return "<p>Removed: <del>{excerpt.before}</del></p>" }
 
   var was = List<Html>(), now = List<Html>()
-  for segment in diff.words(@before, @after) {
+  for segment in diff.words(excerpt.before, excerpt.after) {
     if segment.kind is :removed {
       was.push("<del>{segment.text}</del>")
     } else if segment.kind is :added {

@@ -56,7 +56,7 @@ test "an entry is written as Atom, with the page's text escaped" {
 
 test "a long passage is shown only around its change" {
   filler = "Rest 12345 days. ".repeat(500)
-  shown = Excerpt { before: "{filler}Take 5 mg.", after: "{filler}Take 6 mg." }.html().xml()
+  shown = excerpt_html(Excerpt { before: "{filler}Take 5 mg.", after: "{filler}Take 6 mg." }).xml()
   expect shown.size < 700 and shown.contains(" … ") and shown.ends_with("Take <ins>6</ins> mg.</p>")
   expect shown.count("1") == shown.count("12345") and shown.count("45") == shown.count("12345")
 }

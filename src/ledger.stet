@@ -48,6 +48,17 @@ type News { events: List<Event> = [], entries: List<feed.Entry> = [] }
 // What has become of a page in the ledger.
 type Fate = unseen | outgrown | replaced
 
+pub data Unlisted { path: Text }
+
+pub Unlisted is Shown {
+  fn text(self) -> LogLine { "no page has been seen at {@path}" }
+}
+
+// The position of the page that's listed at a path.
+pub fn Ledger.listed_at(self, path: Str) -> Size {
+  @pages.find_where(page => page.path == path) else fail Unlisted { path }
+}
+
 // How many pages a whole build is likely to have.
 pub fn Ledger.recent_pages(self, now: Moment) -> Size {
   @pages.count(page => doubts.is_recent(page, now))
@@ -478,6 +489,6 @@ fn revise(
   page = earlier.revised(found, comparison, now)
   if not is_change { return page }
   news.events.push(:changed(page.path))
-  news.entries.push(feed.Entry.of(page.path, page.title, page.date, comparison))
+  news.entries.push(feed.Entry.of(page.history.changes[page.history.changes.size - 1]))
   page
 }

@@ -1,6 +1,7 @@
 // lastupdated watch SITE STATE [--url URL] [--settle DURATION] [--patience DURATION]
 // lastupdated scan SITE STATE [--url URL]
 // lastupdated show STATE [PAGE]
+// lastupdated history STATE PAGE
 //
 // Gives each page in the folder SITE the date when its own substance last changed.
 import cli
@@ -23,6 +24,7 @@ type Command =
   | watch(site: cli.File, state: cli.File, WatchOptions)  // follow the site until stopped
   | scan(site: cli.File, state: cli.File, ScanOptions)  // take in one finished build
   | show(state: cli.File, page: Text?)  // print the dates, or how one page was read
+  | history(state: cli.File, page: Text)  // print a page's changes, newest first
 
 data WatchOptions {
   url: Text = "/",       // the site's address, for the feed's links
@@ -67,14 +69,18 @@ fn show(folder: Path, path: Text?) -> u8 {
   local = zone.local(system.time_zone())
   io.write_stdout(
     if path is some(wanted) {
-      page = book.pages.first_where(page => page.path == wanted)
-        else return io.report(1, "lastupdated: no page has been seen at {wanted}")
-
-      display.explain(page, local)
+      display.explain(book.pages[book.listed_at(wanted)], local)
     } else {
       display.list(book.pages, local)
     }
   )
+  0
+}
+
+fn history(folder: Path, path: Str) -> u8 {
+  book = state.load(folder)
+  local = zone.local(system.time_zone())
+  io.write_stdout(display.timeline(book.pages[book.listed_at(path)], local))
   0
 }
 
@@ -83,6 +89,7 @@ fn run(command: Command) -> u8 {
     :watch(top, folder, options) => watch(top.path(), folder.path(), options)
     :scan(top, folder, options) => scan(top.path(), folder.path(), options)
     :show(folder, page) => show(folder.path(), page)
+    :history(folder, page) => history(folder.path(), page)
   }
 }
 

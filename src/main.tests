@@ -102,6 +102,35 @@ test "show prints the dates, and how a page was read" with scenarios {
   })
 }
 
+test "history prints a page's changes, newest first, wherever it has moved" with scenarios {
+  with_site(() => {
+    expect run_command("history state flu.html").exit_code == 1
+    _ = scanned()
+    expect run_command("history state flu.html").stdout == "2027-03-01  first seen\n"
+
+    wait(24h)
+    write_file("site/flu.html", "<p>Stay home.<p>Take 400 mg.<p>Drink water.")
+    _ = scanned()
+    wait(24h)
+    remove_file("site/flu.html")
+    write_file("site/grippe.html", "<p>Stay home.<p>Take 400 mg.<p>Drink water.<p>Rest.")
+    _ = scanned()
+    expect run_command("history state grippe.html").stdout == """
+      2027-03-03  changed
+        + Rest.
+      2027-03-02  changed
+        - Flu
+        - Take 500 mg.
+        + Stay home.
+        + Take 400 mg.
+        + Drink water.
+      2027-03-01  first seen
+
+      """
+    expect run_command("history state x.html") == refusal("no page has been seen at x.html")
+  })
+}
+
 // The site has changed since the last scan.
 fn with_news(scene: fn()) {
   with_site(() => {

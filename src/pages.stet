@@ -1,9 +1,11 @@
 // What is remembered about one page, and the only code that sets its date.
 import bytes { Bytes }
 import ./blocks { Block, Key }
+import ./changes { Change }
 import ./dating { Comparison }
 import ./documents { Document }
 import ./doubts
+import ./history { History, Origin }
 
 // A page as it stands in the build that's being read. Its path is relative to the site's folder.
 pub data Found { path: Text, written: Moment, document: Document }
@@ -48,6 +50,8 @@ pub type Page {
   pub readonly first_path: Text? = none,
   unclosed_since: Moment? = none,           // if it has only just lost its </html>
   pub readonly has_old_masks: Bool = true,  // an earlier release found its stamps (upgrade.stet)
+  pub history: History = History.new(),
+  first_origin: Origin? = none,  // none until the page is first revised
 }
 
 // When stamps are found differently, has_old_masks gets a new name, so that it's true for all.
@@ -100,6 +104,9 @@ pub fn Page.revised(self, take found: Found, comparison: Comparison, now: Moment
   Document { title, blocks: text, is_closed } = take document
   date = dating.next_date(@date, comparison, dating.Times { was_written: @written, written, now })
   has_changed = @has_changed or date != @date
+  var kept = copy @history
+  if date != @date { kept.add(Change.of(path, title, date, comparison)) }
+
   is_rewritten = written != @written or blocks.fingerprint(text) != blocks.fingerprint(@blocks)
   first_read = if is_rewritten { now } else { @first_read }
 
@@ -122,7 +129,13 @@ pub fn Page.revised(self, take found: Found, comparison: Comparison, now: Moment
     first_path: @first_path else @path,
     held_from: none,
     is_placeholder: false,
+    history: kept,
+    first_origin: @origin(),
   }
+}
+
+pub fn Page.origin(self) -> Origin {
+  @first_origin else Origin { date: @date, is_change: @has_changed }
 }
 
 pub fn Page.held(self, path: Str, now: Moment) -> Page {
