@@ -114,7 +114,7 @@ test "a new dose is held just when its banner has changed and most pages that ha
   is_doubtful = banner != portal.banner and missing > present
   expect events.has(:held("{page}", :few_pages)) == is_doubtful
   expect events.has(:changed("{page}")) == not is_doubtful
-  expect portal.book.entries.any(entry => entry.path == "{page}") == not is_doubtful
+  expect portal.book.entries().any(entry => entry.path == "{page}") == not is_doubtful
 }
 
 test "a new dose counts at once if half the pages are there, however long its page was away" (
@@ -207,7 +207,7 @@ test "a page that's an error or an empty shell for a night keeps its date" {
     _ = build(edit book, at + 1, page + with_text("a b c", "<footer>Call 811"))
   }
 
-  expect dates(book) == "a=1 b=1 c=1 croup=1" and book.entries.is_empty()
+  expect dates(book) == "a=1 b=1 c=1 croup=1" and book.entries().is_empty()
 }
 
 // How a page's own words are laid out. GAP is between every two of them.
@@ -251,7 +251,7 @@ test "a change is held for three days just when under a quarter of the page's ow
 
   _ = build(edit book, last_night + 1, lapse.site(has_lapsed: false))
   keeps_date = is_held and last_night < 5
-  expect dates(book).ends_with("page=1") == keeps_date and book.entries.is_empty() == keeps_date
+  expect dates(book).ends_with("page=1") == keeps_date and book.entries().is_empty() == keeps_date
 }
 
 test "an older reason for holding a page comes before its loss of text" {

@@ -5,6 +5,7 @@ import system
 import time
 import xxh
 import ./changes { Change, Excerpt }
+import ./pages { Page }
 
 pub const max_entries = 50
 pub const max_excerpts = 10
@@ -18,19 +19,37 @@ pub data Entry {
   left_out: Int,  // how many more passages changed
 }
 
-pub fn Entry.of(change: Change) -> Entry {
+fn Entry.of(change: Change) -> Entry {
   excerpts = copy change.excerpts.first_items(max_excerpts)
   left_out = change.excerpts.size - excerpts.size
   Entry { path: change.path, title: change.title, date: change.date, left_out, excerpts }
 }
 
-// Keeps the newest entries, newest first.
-pub fn add(edit entries: List<Entry>, take more: List<Entry>) {
-  claim entries.size == min((old entries).size + (old more).size, max_entries)
+// The newest entries, newest first. `old_entries` are those that an earlier release recorded.
+pub fn latest(all: [Page], old_entries: [Entry]) -> List<Entry> {
+  claim result.size <= 50
 
-  entries.append(more)
+  newest = made_by(all).sorted_by(change => (-change.date.micros(), change.path[..]))
+  var entries = old_entries + newest.first_items(max_entries).map(change => Entry.of(change))
   entries.sort_by(entry => -entry.date.micros())
   entries.truncate(max_entries)
+  entries
+}
+
+// Each change once, as the page that made it has it.
+fn made_by(all: [Page]) -> List<read Change> {
+  var made = Map<(Str, Moment), read Change>()
+  for page in all {
+    if page.is_outgrown() { continue }
+    for change in page.history.own_changes() {
+      // An outgrown version that has returned shares its changes with the page that it had seemed
+      // to become.
+      key = (change.path[..], change.date)
+      if page.path == change.path or not made.has(key) { made[key] = change }
+    }
+  }
+
+  made.values()
 }
 
 // `site_url` is what a page's path is added to, for its link.

@@ -1,5 +1,6 @@
+import bytes
 import system
-import ./builds { build, night, with_text }
+import ./builds { Site, build, night, with_text }
 import ./ledger { Ledger }
 
 test "the feed has the page's own passages that changed, and no banner or stamp" {
@@ -14,8 +15,10 @@ test "the feed has the page's own passages that changed, and no banner or stamp"
     2,
     with_text("a", "Updated Jan 2<p>6 mg<p>Rest<p>New<p>Call 812") + with_text("b", "Call 812"),
   )
-  expect book.entries.size == 1 and book.entries[0].path == "a" and book.entries[0].date == night(2)
-  expect book.entries[0].excerpts == [
+  expect book.entries().size == 1
+    and book.entries()[0].path == "a"
+    and book.entries()[0].date == night(2)
+  expect book.entries()[0].excerpts == [
     Excerpt { before: "5 mg", after: "6 mg" },
     Excerpt { before: "Old", after: "" },
     Excerpt { before: "", after: "New" },
@@ -28,8 +31,36 @@ test "the feed stays short, and keeps the newest" {
     _ = build(edit book, number, [("a", "<p>Dose {number}".repeat(12))])
   }
 
-  expect book.entries.map(entry => entry.date) == List.filled_by(50, at => night(60 - at))
-  expect book.entries.all(entry => entry.excerpts.size == 10 and entry.left_out == 2)
+  expect book.entries().map(entry => entry.date) == List.filled_by(50, at => night(60 - at))
+  expect book.entries().all(entry => entry.excerpts.size == 10 and entry.left_out == 2)
+}
+
+test "a change is in the feed once, wherever its page is copied or moved to" {
+  var book = Ledger {}
+  advice = "<p>Rest in a cool room, and drink water.<p>Take"
+  for number in 1..=2 {
+    _ = build(edit book, number, [("b", "{advice} {number} mg")])
+  }
+
+  before = book.entries()
+
+  (same, edited) = ("{advice} 2 mg", "{advice} 3 mg")
+  site: Site = each([("a", same), ("b", same)], [("a", same), ("c", same)], [("c", edited)])
+  _ = build(edit book, 3, site)
+  expect book.entries().filter(entry => entry.date < night(3)) == before
+  _ = build(edit book, 4, [("b", same), ("c", edited)])
+  expect book.entries().filter(entry => entry.date < night(3)) == before
+}
+
+// What the release before histories made of a page that changed on nights 2 and 3.
+const saved: [u8] = embed "golden/feed.ledger"
+const published: [u8] = embed "golden/feed.atom"
+
+test "an earlier release's feed is kept, below the changes since" {
+  var book = bytes.try_decode<Ledger>(saved) else panic("an old ledger opens")
+  expect render(book.entries(), "https://health.example") == published
+  _ = build(edit book, 20, [("flu.html", "<title>Flu</title><p>Take 400 mg.<p>Related: Colds")])
+  expect book.entries().map(entry => entry.date) == [night(20), night(3), night(2)]
 }
 
 test "an entry is written as Atom, with the page's text escaped" {

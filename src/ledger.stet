@@ -16,10 +16,13 @@ import ./upgrade
 pub data Ledger {
   pages: List<Page> = [],  // the latest build's, and then the missing ones, latest first
   shared_edits: SharedEdits = SharedEdits.new(),
-  entries: List<feed.Entry> = [],
+  old_entries: List<feed.Entry> = [],  // the feed as it was before pages had histories
 }
 
-pub Ledger is Bytes { is_saved = true }
+pub Ledger is Bytes {
+  is_saved = true
+  old_entries as "entries"
+}
 
 // What a build did to a page.
 pub type Event =
@@ -43,8 +46,6 @@ pub Event is Shown {
   }
 }
 
-type News { events: List<Event> = [], entries: List<feed.Entry> = [] }
-
 // What has become of a page in the ledger.
 type Fate = unseen | outgrown | replaced
 
@@ -58,6 +59,8 @@ pub Unlisted is Shown {
 pub fn Ledger.listed_at(self, path: Str) -> Size {
   @pages.find_where(page => page.path == path) else fail Unlisted { path }
 }
+
+pub fn Ledger.entries(self) -> List<feed.Entry> { feed.latest(@pages, @old_entries) }
 
 // How many pages a whole build is likely to have.
 pub fn Ledger.recent_pages(self, now: Moment) -> Size {
@@ -274,20 +277,19 @@ fn Ledger.take_in(
   }
 
   evidence = Evidence.of(@pages, build, build_edits, now)
-  var news = News {}
+  var events = List<Event>()
   for at, found in build {
-    if build_edits[at] is none { news.events.push(:added(found.path)) }
+    if build_edits[at] is none { events.push(:added(found.path)) }
   }
 
-  dated = date_all(@pages, build, build_edits, evidence, now, edit news)
+  dated = date_all(@pages, build, build_edits, evidence, now, edit events)
   fates = fates_of(@pages, dated, build_edits, now)
   earlier = replace(edit @pages, dated)
-  @pages.append(missing(earlier, fates, now, edit news))
+  @pages.append(missing(earlier, fates, now, edit events))
   forget_banners(edit @pages, evidence)
   if evidence.arrivals is some(arrivals) { @shared_edits.expect_gains(arrivals.newcomers, now) }
 
-  feed.add(edit @entries, take news.entries)
-  news.events
+  events
 }
 
 fn forget_banners(edit all: [Page], evidence: Evidence) {
@@ -325,7 +327,7 @@ fn date_all(
   build_edits: [PageEdits?],
   evidence: Evidence,
   now: Moment,
-  edit news: News,
+  edit events: List<Event>,
 ) -> List<Page> {
   proved require build_edits.size == build.size, are_edits_of(build_edits, known, build)
 
@@ -345,6 +347,7 @@ fn date_all(
     }
   }
 
+  heirs = heirs_of(known, build, build_edits)
   var dated = List<Page>()
   for at, found in take build {
     invariant dated.size == at
@@ -352,8 +355,12 @@ fn date_all(
 
     is_placeholder = evidence.is_placeholder(found.document.blocks)
     var page = if build_edits[at] is some(page_edits) {
-      var revised = revise(known[page_edits.source], found, page_edits, evidence, now, edit news)
+      var revised = revise(known[page_edits.source], found, page_edits, evidence, now, edit events)
       revised.former_banners.extend(page_edits.lost())
+      if heirs[page_edits.source] != at {
+        revised.history.inherit(known[page_edits.source].history)
+      }
+
       revised
     } else {
       Page.first_seen(found, now)
@@ -364,6 +371,18 @@ fn date_all(
   }
 
   dated
+}
+
+// Of the pages that have one earlier version, the one at its path carries it on, or else the first.
+// The rest are copies.
+fn heirs_of(known: [Page], build: [Found], build_edits: [PageEdits?]) -> Map<Size, Size> {
+  var heirs = Map<Size, Size>()
+  for at, found in build {
+    source = (build_edits[at] else continue).source
+    if found.path == known[source].path or not heirs.has(source) { heirs[source] = at }
+  }
+
+  heirs
 }
 
 fn fates_of(known: [Page], dated: [Page], build_edits: [PageEdits?], now: Moment) -> List<Fate> {
@@ -412,7 +431,12 @@ spec fn keeps_unseen(kept: [Page], known: [Page], fates: [Fate], end: Int) -> Bo
   }
 }
 
-fn missing(take known: List<Page>, fates: [Fate], now: Moment, edit news: News) -> List<Page> {
+fn missing(
+  take known: List<Page>,
+  fates: [Fate],
+  now: Moment,
+  edit events: List<Event>,
+) -> List<Page> {
   proved require fates.size == known.size
 
   claim keeps_unseen(result, old known, fates, fates.size)
@@ -426,9 +450,7 @@ fn missing(take known: List<Page>, fates: [Fate], now: Moment, edit news: News) 
     }
 
     if fates[at] is :replaced { continue }
-    if fates[at] is :unseen and not earlier.is_missing() {
-      news.events.push(:vanished(earlier.path))
-    }
+    if fates[at] is :unseen and not earlier.is_missing() { events.push(:vanished(earlier.path)) }
 
     var page = earlier
     if fates[at] is :outgrown { page.outgrow() } else { page.vanish(now) }
@@ -444,7 +466,7 @@ fn revise(
   page_edits: PageEdits,
   evidence: Evidence,
   now: Moment,
-  edit news: News,
+  edit events: List<Event>,
 ) -> Page {
   spec compared =
     comparisons.of(earlier.blocks, (old found).document.blocks, page_edits.banner_keys)
@@ -471,9 +493,9 @@ fn revise(
   claim if evidence.clears(earlier, old found, page_edits) { result.presence is :present }
 
   if found.path != earlier.path {
-    news.events.push(:moved(earlier.path, found.path))
+    events.push(:moved(earlier.path, found.path))
   } else if earlier.is_missing() {
-    news.events.push(:returned(found.path))
+    events.push(:returned(found.path))
   }
 
   comparison = comparisons.of(earlier.blocks, found.document.blocks, page_edits.banner_keys)
@@ -482,13 +504,11 @@ fn revise(
   // If a page were recorded with its banners cut off, it would seem to gain them when it's whole.
   is_at_stake = is_change or (doubts.is_cut_short(earlier, found) and not comparison.is_same_text())
   if is_at_stake and evidence.doubt(earlier, found, page_edits, now) is some(doubt) {
-    news.events.push(:held(found.path, doubt))
+    events.push(:held(found.path, doubt))
     return earlier.held(found.path, now)
   }
 
   page = earlier.revised(found, comparison, now)
-  if not is_change { return page }
-  news.events.push(:changed(page.path))
-  news.entries.push(feed.Entry.of(page.history.changes[page.history.changes.size - 1]))
+  if is_change { events.push(:changed(page.path)) }
   page
 }

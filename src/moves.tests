@@ -283,7 +283,7 @@ test "a page that gives way is remembered at any path, unless it looks like a br
 
   back: Site = [(homes.older, older_page), (homes.newer, newer_page), (homes.third, third)]
   _ = build(edit book, each(4, 40), others + back)
-  expect book.entries.is_empty()
+  expect book.entries().is_empty()
   expect dates(book).contains("{homes.older}=1")
   expect dates(book).words().has("{homes.newer}=2") == not is_broken
 }

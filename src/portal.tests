@@ -185,7 +185,7 @@ fn check_portal(take first: Portal, nights: [Night]) {
     }
 
     changed = portal.shown().filter(topic => portal.leaflets[topic].date == number)
-    entries = book.entries.filter(entry => night_of(entry.date) == number)
+    entries = book.entries().filter(entry => night_of(entry.date) == number)
     expect entries.map(entry => entry.path).sorted()
       == changed.map(topic => portal.path(topic)).sorted()
   }

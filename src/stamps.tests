@@ -277,7 +277,7 @@ test "a stamp is known in every month, in English and French" {
     _ = build_at(edit book, day.start_of_day(), [("a", "Updated 15 {month} 2027")])
   }
 
-  expect book.entries.is_empty() and dates(book) == "a=14"
+  expect book.entries().is_empty() and dates(book) == "a=14"
 }
 
 test "an advisory that's extended each day until noon advances each day" {

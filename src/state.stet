@@ -63,7 +63,7 @@ pub fn State.publish(self) {
   claim never uses files except [io.save]
 
   @save("dates.json", date_list.render(@book.pages, @local))
-  @save("feed.atom", feed.render(@book.entries, @site_url))
+  @save("feed.atom", feed.render(@book.entries(), @site_url))
 }
 
 // A signal lets the saves finish.

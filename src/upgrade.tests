@@ -86,7 +86,7 @@ test "a number that changes as such a ledger is read again still counts" {
   at = each(0..site.size)
   site[at] = portal(5, figure: 8)[at]
   expect dated(build(edit book, 5, site)) == site[at].0
-  entry = book.entries[0]
+  entry = book.entries()[0]
   expect entry.path == site[at].0 and entry.excerpts.size == 1
   expect entry.excerpts[0].before.contains("7") and entry.excerpts[0].after.contains("8")
 }
