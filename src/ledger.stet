@@ -17,6 +17,7 @@ pub data Ledger {
   pages: List<Page> = [],  // the latest build's, and then the missing ones, latest first
   shared_edits: SharedEdits = SharedEdits.new(),
   old_entries: List<feed.Entry> = [],  // the feed as it was before pages had histories
+  site_url: Text? = none,              // for the feed's links. An earlier release didn't record it.
 }
 
 pub Ledger is Bytes {

@@ -17,7 +17,14 @@ import ./state { State }
 import ./watcher
 
 // The site is only ever read.
-claim never uses files except [files.read, State.open, State.record, State.publish]
+claim never uses files except [
+  files.read,
+  io.File.lock,
+  State.open,
+  State.take_turn,
+  State.record,
+  State.republish,
+]
 
 // Gives each page of a regenerated site the date when its own substance last changed.
 type Command =
@@ -55,11 +62,12 @@ fn watch(top: Path, folder: Path, options: WatchOptions) -> u8 {
 
 fn scan(top: Path, folder: Path, options: ScanOptions) -> u8 {
   var kept = State.open(folder, top, options.url)
+  turn = kept.take_turn()
   reading = site.read_build(top) catch site.BeingWritten(_) {
     fail error.other("the site is still being written, so nothing was recorded")
   }
 
-  for event in kept.record(reading.build) { Console.line("{event}") }
+  for event in kept.record(turn, reading.build) { Console.line("{event}") }
   for problem in reading.problems { Log.line("lastupdated: {system.unquoted_line(problem)}") }
   if reading.problems.is_empty() { 0 } else { 1 }
 }
@@ -78,7 +86,7 @@ fn show(folder: Path, path: Text?) -> u8 {
 }
 
 fn history(folder: Path, path: Str) -> u8 {
-  book = state.load(folder)
+  book = state.load_when_idle(folder)
   local = zone.local(system.time_zone())
   io.write_stdout(display.timeline(book.pages[book.listed_at(path)], local))
   0

@@ -1,4 +1,7 @@
 // The folder that holds the ledger and what's published from it. Nothing else writes any file.
+//
+// One watch or scan has the folder for as long as it runs. Other commands may change the ledger
+// between its builds, so each takes a turn, and reads the ledger again once it has one.
 import bytes
 import error
 import io
@@ -14,14 +17,16 @@ pub type State {
   folder: Path,
   local: Zone,
   site_url: Text,
-  pub readonly book: Ledger,
-  _lock: io.Lock,
+  pub readonly book: Ledger = Ledger {},  // as of the last turn
+  _folder_lock: io.Lock,
+  _runner_lock: io.File,
 }
 
+// No other command changes the ledger until this is dropped.
+pub type Turn { _lock: io.File }
+
 pub fn State.open(folder: Path, site: Path, site_url: Str) -> State {
-  // The ledger is only read under the lock, and nothing is made until it's known to be outside the
-  // site.
-  claim before load(_) { io.lock returned _ }
+  // Nothing is made until it's known to be outside the site.
   claim before io.make_folders(_, _) {
     every io.is_within(_, _) returned is_within { not is_within } and io.is_within.calls.size == 2
   }
@@ -32,12 +37,34 @@ pub fn State.open(folder: Path, site: Path, site_url: Str) -> State {
 
   local = zone.local(system.time_zone())
   io.make_folders(folder)
-  lock = io.lock("{folder}/", 0s) catch io.Error { reason: :busy, .. } {
-    fail error.other("another lastupdated is using the state folder")
-  }
+  folder_lock = keep_out_earlier_releases(folder)
+  runner = io.open_to_write("{folder}/runner.lock", durable: false)
+  runner.lock(0s) catch io.Error { reason: :busy, .. } { fail in_use() }
+  State { folder, local, site_url, _folder_lock: folder_lock, _runner_lock: runner }
+}
 
-  book = load(folder) catch io.Error { reason: :missing, .. } { Ledger {} }
-  State { folder, local, site_url, book, _lock: lock }
+// They lock the whole folder and take no turns, so they would save over a correction.
+fn keep_out_earlier_releases(folder: Path) -> io.Lock {
+  io.lock("{folder}/", 0s, shared: true) catch io.Error { reason: :busy, .. } { fail in_use() }
+}
+
+fn in_use() -> error.Error { error.other("another lastupdated is using the state folder") }
+
+fn wait_for_turn(folder: Path) -> Turn {
+  claim if succeeds { io.File.lock(shared: false) returned _ }
+
+  file = io.open_to_write("{folder}/ledger.lock", durable: false)
+  file.lock()
+  Turn { _lock: file }
+}
+
+pub fn State.take_turn(edit self) -> Turn {
+  // The ledger is only read under the lock.
+  claim before load(_) { wait_for_turn returned _ }
+
+  turn = wait_for_turn(@folder)
+  @book = load(@folder) catch io.Error { reason: :missing, .. } { return turn }
+  turn
 }
 
 pub fn load(folder: Path) -> Ledger {
@@ -45,28 +72,55 @@ pub fn load(folder: Path) -> Ledger {
   bytes.try_decode<Ledger>(saved) else fail error.other("the ledger is damaged, or is too new")
 }
 
-// The ledger is saved first, since the other files can be made again from it.
-pub fn State.record(edit self, take build: List<Found>) -> List<Event> {
-  claim before State.publish(_) { State.save(name: "ledger") returned _ }
-  claim if succeeds { State.publish returned _ }
+// Waits for any build that's being taken in. It needs no right to write in the folder.
+pub fn load_when_idle(folder: Path) -> Ledger {
+  file = io.open("{folder}/ledger.lock") catch io.Error { reason: :missing, .. } {
+    return load(folder)
+  }
 
-  // Each file is replaced whole, so a crash leaves the old one or the new one.
-  claim never uses files except [io.save]
+  file.lock(shared: true)
+  load(folder)
+}
+
+pub fn State.record(edit self, take _turn: Turn, take build: List<Found>) -> List<Event> {
+  claim if succeeds { save_all returned _ }
+  claim never uses files except [save_all]
 
   events = @book.record(build, Clock.now())
-  @save("ledger", bytes.encode(@book))
-  @publish()
+  @book.site_url = @site_url
+  save_all(@folder, @book, @local)
   events
 }
 
-pub fn State.publish(self) {
-  claim never uses files except [io.save]
+// Writes the list and the feed again, since a crash may have come after the ledger was saved.
+pub fn State.republish(edit self, take _turn: Turn) {
+  claim never uses files except [save_all, publish]
 
-  @save("dates.json", date_list.render(@book.pages, @local))
-  @save("feed.atom", feed.render(@book.entries(), @site_url))
+  is_new_url = @book.site_url != @site_url and not @book.pages.is_empty()
+  @book.site_url = @site_url
+  if is_new_url { save_all(@folder, @book, @local) } else { publish(@folder, @book, @local) }
+}
+
+// The ledger is saved first, since the other files can be made again from it.
+fn save_all(folder: Path, book: Ledger, local: Zone) {
+  claim before publish(_, _, _) { save(name: "ledger") returned _ }
+  claim if succeeds { publish returned _ }
+
+  // Each file is replaced whole, so a crash leaves the old one or the new one.
+  claim never uses files except [files.read, io.save]
+
+  save(folder, "ledger", bytes.encode(book))
+  publish(folder, book, local)
+}
+
+fn publish(folder: Path, book: Ledger, local: Zone) {
+  claim never uses files except [files.read, io.save]
+
+  save(folder, "dates.json", date_list.render(book.pages, local))
+  save(folder, "feed.atom", feed.render(book.entries(), book.site_url else "/"))
 }
 
 // A signal lets the saves finish.
-fn State.save(self, name: Str, contents: [u8]) {
-  tasks.uncanceled(forever, () => io.save("{@folder}/{name}", contents))
+fn save(folder: Path, name: Str, contents: [u8]) {
+  tasks.uncanceled(forever, () => io.save("{folder}/{name}", contents))
 }

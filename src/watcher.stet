@@ -9,17 +9,18 @@ import tasks
 import unix
 import ./progress { Progress, Waits }
 import ./site { Leeway, Version }
-import ./state { State }
+import ./state { State, Turn }
 
 // inotify doesn't report that a link was repointed, a parent was renamed or a disk was mounted.
 const swap_check_interval = 2s
 
 type Watcher { top: Path, waits: Waits, last_warning: Text = "" }
 
-// Returns when the task is canceled. It only fails if the state can't be saved.
+// Returns when the task is canceled. It only fails if the state can't be read or saved.
 pub fn run(top: Path, waits: Waits, edit kept: State) {
   var watcher = Watcher { top, waits }
-  kept.publish()
+  first_turn = take_turn(edit kept) else return
+  kept.republish(first_turn)
 
   // What was written while nobody was watching is known by its time.
   var unchanged = watcher.list()
@@ -40,6 +41,14 @@ pub fn run(top: Path, waits: Waits, edit kept: State) {
   }
 }
 
+// Is none if the watcher is stopped while it waits.
+fn take_turn(edit kept: State) -> Turn? {
+  kept.take_turn() catch io.Error(failure) {
+    if not tasks.is_canceled() { fail failure }
+    none
+  }
+}
+
 // A site that's missing is in the middle of a wipe or a swap.
 fn Watcher.list(edit self) -> Map<Text, Version> {
   site.list(@top).pages catch e {
@@ -50,6 +59,7 @@ fn Watcher.list(edit self) -> Map<Text, Version> {
 
 // Returns false if the site couldn't be read, or turned out not to be finished.
 fn Watcher.take_in(edit self, edit build: Progress, edit kept: State) -> Bool {
+  turn = take_turn(edit kept) else return false
   skips_open_pages = build.is_out_of_patience(@waits, Clock.monotonic())
   reading = site.read_build(@top, Leeway { restless: build.restless(), skips_open_pages }) catch e {
     if e is io.Error(failure) { @warn("{failure}") }
@@ -59,7 +69,7 @@ fn Watcher.take_in(edit self, edit build: Progress, edit kept: State) -> Bool {
   build.observe(reading.listing.pages, Clock.monotonic())
   if build.next_step(@waits, Clock.monotonic()) is not :take_in { return false }
 
-  events = kept.record(take reading.build)
+  events = kept.record(turn, take reading.build)
   for event in events { Console.line("{event}") }
   for problem in reading.problems { @warn(problem) }
   if reading.problems.is_empty() { @last_warning = "" }

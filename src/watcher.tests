@@ -134,3 +134,43 @@ test "a second copy is refused, and a restart takes in what it missed" with scen
     next.signal(:kill)
   })
 }
+
+// Stands for another command, which keeps its turn with the ledger for as long as `scene` takes.
+fn during_a_turn(scene: fn()) {
+  _turn = main_host().run_function(() => io.lock("state/ledger.lock") catch e { panic("{e}") })
+  scene()
+}
+
+test "history works while the watcher runs, and both wait their turn" with scenarios {
+  watching("changed a.html\n", watcher => {
+    expect run_command("history state a.html").stdout == "2027-03-01  first seen\n"
+
+    var reader: HostProcess? = none
+    during_a_turn(() => {
+      reader = start_command("history state a.html")
+      write_site("site", 2, dose: 6)
+      wait(1m)
+      expect reader?.exit_code() is none and not watcher.stdout().contains("changed")
+    })
+
+    wait(1m)
+    expect reader?.exit_code() == 0
+  })
+}
+
+test "a watcher that's waiting its turn stops at a signal" with scenarios {
+  watching("", watcher => during_a_turn(() => {
+    write_site("site", 2, dose: 6)
+    wait(1m)
+    watcher.signal(:term)
+    expect watcher.wait_for_exit(1s) == 0
+  }))
+}
+
+test "a watcher whose ledger is removed still has the dates" with scenarios {
+  watching("changed a.html\n", _ => {
+    on_disk(() => io.remove("state/ledger"))
+    write_site("site", 2, dose: 6)
+    wait(30s)
+  })
+}
