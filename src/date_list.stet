@@ -4,7 +4,7 @@ import time
 import zone { Zone }
 import ./pages { Page }
 
-type Basis = changed | first_seen
+type Basis = changed | given | first_seen
 
 data Row is Json {
   path: Text,
@@ -52,14 +52,19 @@ spec fn is_latest(page: Page, all: [Page]) -> Bool {
 }
 
 fn row(page: Page, local: Zone) -> Row {
-  claim result.path == page.path and result.time == time.format(page.date)
+  claim result.path == page.path and result.time == time.format(page.dated().moment(local))
 
+  dated = page.dated()
   Row {
     path: page.path,
     title: page.title,
-    date: local.to_local(page.date).date,
-    time: time.format(page.date),
-    basis: if page.has_changed { :changed } else { :first_seen },
+    date: dated.day(local),
+    time: time.format(dated.moment(local)),
+    basis: match dated {
+      :changed(_) => :changed
+      :given(_) => :given
+      :first_seen(_) => :first_seen
+    },
     status: page.status(),
   }
 }

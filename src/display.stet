@@ -22,14 +22,26 @@ pub fn timeline(page: Page, local: Zone) -> Text {
   }
 
   origin = page.origin()
-  basis = if origin.is_change { "changed" } else { "first seen" }
-  text + "{local.to_local(origin.date).date}  {basis}\n"
+  if origin.is_change { text.add("{local.to_local(origin.date).date}  changed\n") }
+  if page.history.given is some(day) {
+    text.add("{day}  given\n")
+  } else if not origin.is_change {
+    text.add("{local.to_local(origin.date).date}  first seen\n")
+  }
+
+  text
 }
 
 fn summary(page: Page, local: Zone) -> Text {
-  basis = if page.has_changed { "changed   " } else { "first seen" }
+  dated = page.dated()
+  basis = match dated {
+    :changed(_) => "changed   "
+    :given(_) => "given     "
+    :first_seen(_) => "first seen"
+  }
+
   status = if page.presence is :present { "" } else { " ({page.status()})" }
-  "{local.to_local(page.date).date}  {basis}  {printf.replace_control_chars(page.path)}{status}\n"
+  "{dated.day(local)}  {basis}  {printf.replace_control_chars(page.path)}{status}\n"
 }
 
 fn line(block: Block) -> Text {

@@ -2,6 +2,7 @@
 // lastupdated scan SITE STATE [--url URL]
 // lastupdated show STATE [PAGE]
 // lastupdated history STATE PAGE
+// lastupdated backdate STATE FILE
 //
 // Gives each page in the folder SITE the date when its own substance last changed.
 import cli
@@ -10,6 +11,7 @@ import io
 import sockets
 import system
 import zone
+import ./corrections
 import ./display
 import ./progress { Waits }
 import ./site
@@ -24,6 +26,7 @@ claim never uses files except [
   State.take_turn,
   State.record,
   State.republish,
+  state.correct,
 ]
 
 // Gives each page of a regenerated site the date when its own substance last changed.
@@ -32,6 +35,7 @@ type Command =
   | scan(site: cli.File, state: cli.File, ScanOptions)  // take in one finished build
   | show(state: cli.File, page: Text?)  // print the dates, or how one page was read
   | history(state: cli.File, page: Text)  // print a page's changes, newest first
+  | backdate(state: cli.File, file: cli.File)  // give pages the dates in a file
 
 data WatchOptions {
   url: Text = "/",       // the site's address, for the feed's links
@@ -92,12 +96,26 @@ fn history(folder: Path, path: Str) -> u8 {
   0
 }
 
+fn backdate(folder: Path, file: Path) -> u8 {
+  lines = io.read(file)
+  outcomes = state.correct(folder, (edit book, local) => {
+    corrections.backdate(edit book, lines, local)
+  }) catch corrections.BadLines(bad) {
+    for (number, fault) in bad.faults { Log.line("lastupdated: line {number}: {fault.message}") }
+    return 1
+  }
+
+  io.write_stdout(corrections.report(outcomes))
+  0
+}
+
 fn run(command: Command) -> u8 {
   match command {
     :watch(top, folder, options) => watch(top.path(), folder.path(), options)
     :scan(top, folder, options) => scan(top.path(), folder.path(), options)
     :show(folder, page) => show(folder.path(), page)
     :history(folder, page) => history(folder.path(), page)
+    :backdate(folder, file) => backdate(folder.path(), file.path())
   }
 }
 

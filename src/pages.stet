@@ -5,7 +5,7 @@ import ./changes { Change }
 import ./dating { Comparison }
 import ./documents { Document }
 import ./doubts
-import ./history { History, Origin }
+import ./history { Dated, History, Origin }
 
 // A page as it stands in the build that's being read. Its path is relative to the site's folder.
 pub data Found { path: Text, written: Moment, document: Document }
@@ -36,6 +36,7 @@ pub type Page {
   pub readonly is_closed: Bool,  // it has its </html>, or has only just lost it
   pub readonly written: Moment,
   pub readonly first_read: Moment,  // when this writing of the file was first taken in
+  // What builds go by, which no correction alters. The page is listed with `dated`.
   pub readonly date: Moment,
   pub readonly has_changed: Bool = false,  // if not, `date` is only when it was first seen
   pub readonly presence: Presence = :present,
@@ -133,6 +134,8 @@ pub fn Page.revised(self, take found: Found, comparison: Comparison, now: Moment
     first_origin: @origin(),
   }
 }
+
+pub fn Page.dated(self) -> Dated { @history.dated(@origin()) }
 
 pub fn Page.origin(self) -> Origin {
   @first_origin else Origin { date: @date, is_change: @has_changed }

@@ -45,7 +45,8 @@ pub fn State.open(folder: Path, site: Path, site_url: Str) -> State {
 
 // They lock the whole folder and take no turns, so they would save over a correction.
 fn keep_out_earlier_releases(folder: Path) -> io.Lock {
-  io.lock("{folder}/", 0s, shared: true) catch io.Error { reason: :busy, .. } { fail in_use() }
+  opened = io.Folder.open_to_read(folder)
+  opened.lock(0s, shared: true) catch io.Error { reason: :busy, .. } { fail in_use() }
 }
 
 fn in_use() -> error.Error { error.other("another lastupdated is using the state folder") }
@@ -92,6 +93,25 @@ pub fn State.record(edit self, take _turn: Turn, take build: List<Found>) -> Lis
   events
 }
 
+// It saves even if nothing has changed, which finishes a correction that a crash cut off.
+pub fn correct<R: Owned, E>(folder: Path, correction: fn(edit Ledger, Zone) -> R fails E) -> R {
+  claim before load(_) { wait_for_turn returned _ }
+  claim if succeeds { save_all returned _ }
+
+  // Nothing is made in a folder that isn't a state's, as the site's may be by mistake.
+  if not io.exists("{folder}/ledger") and not io.exists("{folder}/ledger.lock") {
+    fail io.error("{folder}/ledger", :missing)
+  }
+
+  local = zone.local(system.time_zone())
+  _folder_lock = keep_out_earlier_releases(folder)
+  _turn = wait_for_turn(folder)
+  var book = load(folder)
+  answer = correction(edit book, local)
+  save_all(folder, book, local)
+  answer
+}
+
 // Writes the list and the feed again, since a crash may have come after the ledger was saved.
 pub fn State.republish(edit self, take _turn: Turn) {
   claim never uses files except [save_all, publish]
@@ -117,6 +137,9 @@ fn publish(folder: Path, book: Ledger, local: Zone) {
   claim never uses files except [files.read, io.save]
 
   save(folder, "dates.json", date_list.render(book.pages, local))
+
+  // Only an earlier release's feed has its address, and no correction alters its entries.
+  if book.site_url is none and io.exists("{folder}/feed.atom") { return }
   save(folder, "feed.atom", feed.render(book.entries(), book.site_url else "/"))
 }
 

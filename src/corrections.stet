@@ -1,0 +1,86 @@
+// The editors' corrections. They only touch the pages' histories, which decide nothing in a build.
+import printf
+import system
+import time { Date }
+import zone { Zone }
+import ./ledger { Ledger }
+import ./pages { Page }
+
+pub table Verdict | verb: Str | reason: Str {
+  dated           | "dated"   | ""
+  outranked       | "kept"    | ", since it has changed"
+}
+
+// What a correction did to a page.
+pub data Outcome { path: Text, verdict: Verdict }
+
+pub fn report(outcomes: [Outcome]) -> Text {
+  outcomes
+    .map(each => {
+      "{each.verdict.verb} {printf.replace_control_chars(each.path)}{each.verdict.reason}\n"
+    })
+    .join("")
+}
+
+pub table Fault | message: LogLine {
+  malformed     | "expected a day, a space and a path, as in 2019-03-04 fever.html"
+  unlisted      | "no page is listed at that path"
+  repeated      | "that path has already been given a day"
+  too_late      | "that day is after the page was first seen"
+}
+
+// Each faulty line's number, from 1.
+pub data BadLines { faults: List<(Int, Fault)> }
+
+// `file` has lines such as "2019-03-04 fever.html".
+pub fn backdate(edit book: Ledger, file: [u8], local: Zone) -> List<Outcome> {
+  var outcomes = List<Outcome>()
+  for (at, day) in known_days(book, file, local) {
+    edit page = book.pages[at]
+    page.history.give(day)
+    verdict: Verdict = if page.dated() is :given(_) { :dated } else { :outranked }
+    outcomes.push(Outcome { path: page.path, verdict })
+  }
+
+  outcomes
+}
+
+// Each line's day, with its page's position in the ledger.
+fn known_days(book: Ledger, file: [u8], local: Zone) -> List<(Size, Date)> {
+  listed = positions(book.pages)
+  var days = List<(Size, Date)>(), faults = List<(Int, Fault)>(), seen = Set<Size>()
+  for index, line in system.decode_file_name(file).trim_prefix("\u{feff}").lines() {
+    if line.is_blank() { continue }
+    (at, day) = read_line(line, listed) catch Fault(fault) {
+      faults.push((index + 1, fault))
+      continue
+    }
+
+    if not seen.add(at) {
+      faults.push((index + 1, :repeated))
+    } else if day > local.to_local(book.pages[at].origin().date).date {
+      faults.push((index + 1, :too_late))
+    } else {
+      days.push((at, day))
+    }
+  }
+
+  if not faults.is_empty() { fail BadLines { faults } }
+  days
+}
+
+fn read_line(line: Str, listed: Map<Text, Size>) -> (Size, Date) {
+  (start, some(path)) = line.cut(' ') else fail Fault.malformed
+  day = Date.parse(start) else fail Fault.malformed
+  (listed.get(path) else fail Fault.unlisted, day)
+}
+
+// Where each listed page is in the ledger, which has the latest at a path before any others.
+fn positions(all: [Page]) -> Map<Text, Size> {
+  var listed = Map<Text, Size>()
+  for at, page in all {
+    if not listed.has(page.path) { listed[page.path] = at }
+  }
+
+  listed
+}

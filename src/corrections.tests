@@ -1,0 +1,139 @@
+// These tests run the real main on a simulated machine, whose clock starts on 2027-03-01.
+import io
+import server/scenarios {
+  CommandResult, check_all_or_nothing, check_concurrent, main_host, read_file, read_file_bytes,
+  remove_file, run_command, start_command, wait, write_file,
+}
+import ./main as program
+
+// What a command that succeeds prints.
+fn printed(command: Str) -> Text {
+  run = run_command(command)
+  expect run.exit_code == 0 and run.stderr == ""
+  run.stdout
+}
+
+fn write_page(name: Str, related: Str, dose: Int = 500) {
+  write_file(
+    "site/{name}.html",
+    "<html><h1>{name}</h1><p>For {name}, take {dose} mg.<p>Related: {related}</html>",
+  )
+}
+
+fn scanned() -> Text { printed("scan site state --url https://health.example") }
+fn published(name: Str) -> Text { read_file("state/{name}") else panic("it has been written") }
+
+// The pages were first seen on March 1, and flu's "Related:" line changed on March 2.
+fn with_state(scene: fn()) {
+  scenarios.run(program.main, autostart: false, () => {
+    write_page("flu", "Chills")
+    write_page("gout", "Bunions")
+    write_page("head lice", "Scabies")
+    _ = scanned()
+    wait(24h)
+    write_page("flu", "Coughs")
+    wait(1m)
+    expect scanned() == "changed flu.html\n"
+    scene()
+  })
+}
+
+test "a given date is listed unless a change outranks it, and a later one replaces it"
+    with scenarios {
+  with_state(() => {
+    atom = published("feed.atom")
+    write_file("known", "\u{feff}2019-03-04 head lice.html\r\n \r\n2027-03-01 flu.html")
+    expect printed("backdate state known")
+      == "dated head lice.html\nkept flu.html, since it has changed\n"
+    expect published("dates.json")
+      .contains(`"date":"2019-03-04","time":"2019-03-04T00:00:00.000Z","basis":"given"`)
+    expect published("feed.atom") == atom
+    expect printed("history state flu.html").ends_with("Coughs\n2027-03-01  given\n")
+
+    remove_file("site/head lice.html")
+    _ = scanned()
+    write_file("known", "2020-02-29 head lice.html\n")
+    expect printed("backdate state known") == "dated head lice.html\n"
+    expect printed("show state") == """
+      2027-03-02  changed     flu.html
+      2027-03-01  first seen  gout.html
+      2020-02-29  given       head lice.html (missing)
+
+      """
+  })
+}
+
+test "a file with bad lines is refused whole, and each is named" with scenarios {
+  with_state(() => {
+    ledger = read_file_bytes("state/ledger")
+    write_file(
+      "known",
+      """
+        2019-03-04 gout.html
+
+        2019-02-30 flu.html
+        2019-3-4 flu.html
+        2019-03-04
+        2019-03-04 mumps.html
+        2019-03-04 gout.html
+        2027-03-02 flu.html
+        """,
+    )
+    malformed = "expected a day, a space and a path, as in 2019-03-04 fever.html"
+    expect run_command("backdate state known") == CommandResult {
+      exit_code: 1,
+      stderr: """
+        lastupdated: line 3: {malformed}
+        lastupdated: line 4: {malformed}
+        lastupdated: line 5: {malformed}
+        lastupdated: line 6: no page is listed at that path
+        lastupdated: line 7: that path has already been given a day
+        lastupdated: line 8: that day is after the page was first seen
+
+        """,
+    }
+
+    expect read_file_bytes("state/ledger") == ledger
+  })
+}
+
+test "a folder with no ledger is refused, and nothing is made in it" with scenarios {
+  with_state(() => {
+    write_file("known", "")
+    expect run_command("backdate {each("site", "nowhere")} known").exit_code == 1
+    expect read_file("site/ledger.lock") is none and read_file("site/ledger") is none
+  })
+}
+
+// What the release before histories made of flu.html, which changed on January 2 and 3, and of
+// gout.html, which didn't.
+const old_ledger: [u8] = embed "golden/feed.ledger"
+const old_feed: [u8] = embed "golden/feed.atom"
+
+fn with_old_state(scene: fn()) {
+  scenarios.run(program.main, autostart: false, () => {
+    write_file("state/ledger", old_ledger)
+    write_file("state/feed.atom", old_feed)
+    write_file("known", "2019-03-04 flu.html\n2018-05-06 gout.html\n")
+    scene()
+  })
+}
+
+test "an earlier release's pages can be given dates, and its feed keeps its links" with scenarios {
+  with_old_state(() => {
+    expect printed("history state flu.html") == "2027-01-03  changed\n"
+    expect printed("history state gout.html") == "2027-01-01  first seen\n"
+    expect printed("backdate state known")
+      == "kept flu.html, since it has changed\ndated gout.html\n"
+    expect printed("history state flu.html") == "2027-01-03  changed\n2019-03-04  given\n"
+    expect published("feed.atom") == old_feed
+  })
+}
+
+test "a correction is refused while an earlier release has the folder" with scenarios {
+  with_old_state(() => {
+    _lock = main_host().run_function(() => io.lock("state/") catch e { panic("{e}") })
+    expect run_command("backdate state known").stderr
+      == "lastupdated: another lastupdated is using the state folder\n"
+  })
+}
