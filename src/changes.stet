@@ -1,25 +1,46 @@
 // One change that advanced a page, with all the passages that it removed and added.
 import diff
+import unicode
 import ./dating { Comparison, Passage }
 
 // One side is empty if the passage was added or removed.
 pub data Excerpt { before: Text, after: Text }
 
 // The path and the title are those that the page had then.
-pub data Change { path: Text, title: Text, date: Moment, excerpts: List<Excerpt> }
-
-pub fn Change.of(path: Str, title: Str, date: Moment, comparison: Comparison) -> Change {
-  claim result.date == date
-
-  all = excerpts(dating.own(comparison.before), dating.own(comparison.after))
-  Change { path, title, date, excerpts: all }
+pub data Change {
+  path: Text,
+  title: Text,
+  date: Moment,
+  excerpts: List<Excerpt>,
+  alters_numbers: Bool,  // its removed and its added passages differ in those, stamps aside
+  is_dismissed: Bool = false,
 }
 
-fn excerpts(before: [Passage], after: [Passage]) -> List<Excerpt> {
+pub fn Change.of(path: Str, title: Str, date: Moment, comparison: Comparison) -> Change {
+  claim result.date == date and not result.is_dismissed
+
+  (before, after) = (dating.own(comparison.before), dating.own(comparison.after))
   wordings = Map.of(before, passage => (passage.text, passage.wording))
   after_wordings = after.map(passage => copy (wordings.get(passage.text) else passage.wording))
   steps = diff.items(before.map(passage => passage.wording), after_wordings)
 
+  lost = steps.filter_map(step => if step is :removed(at) { before[at].wording[..] } else { none })
+  gained = steps.filter_map(step => if step is :added(at) { after_wordings[at][..] } else { none })
+  alters_numbers = numbers(lost) != numbers(gained)
+  Change { path, title, date, excerpts: excerpts(before, after, steps), alters_numbers }
+}
+
+// The words that have a digit, in order.
+fn numbers(wordings: [Str]) -> List<Str> {
+  wordings.flat_map(wording => wording.words().filter(word => word.chars.any(c => is_numeral(c))))
+}
+
+// A dose may be written as ½.
+fn is_numeral(c: Char) -> Bool {
+  unicode.category(c) is :decimal_number | :letter_number | :other_number
+}
+
+fn excerpts(before: [Passage], after: [Passage], steps: [diff.ItemChange]) -> List<Excerpt> {
   var found = List<Excerpt>()
   for run in steps.split_where(step => step is :same(_, _)) {
     var removed = List<Text>(), added = List<Text>()
@@ -42,4 +63,17 @@ pub fn Change.removed(self) -> List<Text> {
 
 pub fn Change.added(self) -> List<Text> {
   @excerpts.map(excerpt => excerpt.after).filter(text => not text.is_empty())
+}
+
+// Which changes an editor means.
+pub data Filter { texts: List<Text>, since: Moment? = none }
+
+pub fn Filter.matches(self, change: Change) -> Bool {
+  (if @since is some(start) { change.date >= start } else { true })
+    and not change.excerpts.is_empty()
+    and change.excerpts.all(excerpt => @covers(excerpt.before) and @covers(excerpt.after))
+}
+
+fn Filter.covers(self, passage: Str) -> Bool {
+  passage.is_empty() or @texts.any(text => passage.contains(text))
 }

@@ -3,12 +3,16 @@ import printf
 import system
 import time { Date }
 import zone { Zone }
+import ./changes { Filter }
 import ./ledger { Ledger }
 import ./pages { Page }
 
-pub table Verdict | verb: Str | reason: Str {
-  dated           | "dated"   | ""
-  outranked       | "kept"    | ", since it has changed"
+pub table Verdict | verb: Str   | reason: Str {
+  dated           | "dated"     | ""
+  outranked       | "kept"      | ", since it has changed"
+  dismissed       | "dismissed" | ""
+  has_numbers     | "kept"      | ", since a number changed"
+  restored        | "restored"  | ""
 }
 
 // What a correction did to a page.
@@ -20,6 +24,47 @@ pub fn report(outcomes: [Outcome]) -> Text {
       "{each.verdict.verb} {printf.replace_control_chars(each.path)}{each.verdict.reason}\n"
     })
     .join("")
+}
+
+// With no `path`, it covers every listed page.
+pub fn dismiss(
+  edit book: Ledger,
+  path: Text?,
+  filter: Filter,
+  includes_numbers: Bool,
+) -> List<Outcome> {
+  var outcomes = List<Outcome>()
+  for at in chosen(book, path) {
+    edit page = book.pages[at]
+    dismissal = page.history.dismiss(filter, includes_numbers)
+    if dismissal.has_dismissed {
+      outcomes.push(Outcome { path: page.path, verdict: :dismissed })
+    }
+
+    if dismissal.has_kept {
+      outcomes.push(Outcome { path: page.path, verdict: :has_numbers })
+    }
+  }
+
+  outcomes
+}
+
+pub fn restore(edit book: Ledger, path: Text?, filter: Filter) -> List<Outcome> {
+  var outcomes = List<Outcome>()
+  for at in chosen(book, path) {
+    edit page = book.pages[at]
+    if page.history.restore(filter) {
+      outcomes.push(Outcome { path: page.path, verdict: :restored })
+    }
+  }
+
+  outcomes
+}
+
+// The pages' positions in the ledger, in path order.
+fn chosen(book: Ledger, path: Text?) -> List<Size> {
+  if path is some(wanted) { return [book.listed_at(wanted)] }
+  positions(book.pages).values().sorted_by(at => book.pages[at].path[..])
 }
 
 pub table Fault | message: LogLine {

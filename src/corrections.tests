@@ -97,10 +97,70 @@ test "a file with bad lines is refused whole, and each is named" with scenarios 
   })
 }
 
+test "a dismissed change leaves the list and the feed, until it's restored" with scenarios {
+  with_state(() => {
+    (list, atom) = (published("dates.json"), published("feed.atom"))
+    for narrowed in [
+      "related:",
+      "Coughs",
+      "Related: --page gout.html",
+      "Related: --since 2027-03-03",
+    ] {
+      expect printed("dismiss state {narrowed}") == ""
+    }
+
+    expect printed("dismiss state Chills Coughs --since 2027-03-02") == "dismissed flu.html\n"
+    expect printed("dismiss state Related:") == "" and scanned() == ""
+    expect not published("dates.json").contains("changed")
+    expect not published("feed.atom").contains("<entry>")
+    expect printed("history state flu.html") == """
+      2027-03-02  dismissed
+        - Related: Chills
+        + Related: Coughs
+      2027-03-01  first seen
+
+      """
+
+    expect printed("restore state Coughs") == ""
+    expect printed("restore state Related:") == "restored flu.html\n"
+    expect published("dates.json") == list and published("feed.atom") == atom
+  })
+}
+
+test "a changed number is only dismissed with --numbers, and a real edit never is" with scenarios {
+  with_state(() => {
+    wait(24h)
+    write_page("flu", "COVID-19")
+    write_page("gout", "Arthritis", dose: 400)
+    _ = scanned()
+    expect printed("dismiss state Related:")
+      == "dismissed flu.html\nkept flu.html, since a number changed\n"
+    expect printed("dismiss state Related: --numbers") == "dismissed flu.html\n"
+    expect printed("dismiss state Related:") == ""
+    expect printed("show state")
+      .starts_with("2027-03-01  first seen  flu.html\n2027-03-03  changed")
+    expect printed("restore state Related: --since 2027-03-03") == "restored flu.html\n"
+  })
+}
+
+test "an unlisted page exits with 1, and an empty text or a bad day with 2" with scenarios {
+  with_state(() => {
+    verb = each("dismiss", "restore")
+    expect run_command("{verb} state a --page x.html")
+      == CommandResult { exit_code: 1, stderr: "lastupdated: no page has been seen at x.html\n" }
+    for wrong in ["", "''", "a ''", "a --since 2027-02-30", "a --since 2027-3-1"] {
+      expect run_command("{verb} state {wrong}").exit_code == 2
+    }
+
+    expect run_command("restore state a --numbers").exit_code == 2
+  })
+}
+
 test "a folder with no ledger is refused, and nothing is made in it" with scenarios {
   with_state(() => {
     write_file("known", "")
-    expect run_command("backdate {each("site", "nowhere")} known").exit_code == 1
+    verb = each("backdate", "dismiss", "restore", "history")
+    expect run_command("{verb} {each("site", "nowhere")} known").exit_code == 1
     expect read_file("site/ledger.lock") is none and read_file("site/ledger") is none
   })
 }
@@ -126,6 +186,18 @@ test "an earlier release's pages can be given dates, and its feed keeps its link
     expect printed("backdate state known")
       == "kept flu.html, since it has changed\ndated gout.html\n"
     expect printed("history state flu.html") == "2027-01-03  changed\n2019-03-04  given\n"
+    expect published("feed.atom") == old_feed
+  })
+}
+
+test "an earlier release's change is never dismissed, though a later one is" with scenarios {
+  with_old_state(() => {
+    expect printed("dismiss state Related: --numbers") == ""
+    write_file("site/flu.html", "<title>Flu</title><p>Take 500 mg.<p>Related: Fever")
+    expect scanned() == "changed flu.html\nvanished gout.html\n"
+    expect printed("dismiss state Related:") == "dismissed flu.html\n"
+    expect printed("history state flu.html").ends_with("Fever\n2027-01-03  changed\n")
+    expect printed("show state").starts_with("2027-01-03  changed     flu.html\n")
     expect published("feed.atom") == old_feed
   })
 }

@@ -16,7 +16,8 @@ pub fn explain(page: Page, local: Zone) -> Text {
 pub fn timeline(page: Page, local: Zone) -> Text {
   var text = ""
   for change in reverse page.history.changes {
-    text.add("{local.to_local(change.date).date}  changed\n")
+    standing = if change.is_dismissed { "dismissed" } else { "changed" }
+    text.add("{local.to_local(change.date).date}  {standing}\n")
     for passage in change.removed() { text.add("  - {printf.replace_control_chars(passage)}\n") }
     for passage in change.added() { text.add("  + {printf.replace_control_chars(passage)}\n") }
   }

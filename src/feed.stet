@@ -25,11 +25,12 @@ fn Entry.of(change: Change) -> Entry {
   Entry { path: change.path, title: change.title, date: change.date, left_out, excerpts }
 }
 
-// The newest entries, newest first. `old_entries` are those that an earlier release recorded.
+// The latest changes that count, newest first. `old_entries` are an earlier release's.
 pub fn latest(all: [Page], old_entries: [Entry]) -> List<Entry> {
   claim result.size <= 50
 
-  newest = made_by(all).sorted_by(change => (-change.date.micros(), change.path[..]))
+  counted = made_by(all).filter(change => not change.is_dismissed)
+  newest = counted.sorted_by(change => (-change.date.micros(), change.path[..]))
   var entries = old_entries + newest.first_items(max_entries).map(change => Entry.of(change))
   entries.sort_by(entry => -entry.date.micros())
   entries.truncate(max_entries)

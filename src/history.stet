@@ -2,7 +2,7 @@
 import bytes { Bytes }
 import time { Date }
 import zone { Zone }
-import ./changes { Change }
+import ./changes { Change, Filter }
 
 // A page's date before the first change in its history. That's when it was first seen, unless an
 // earlier release had seen it change.
@@ -44,8 +44,42 @@ pub fn History.own_changes(self) -> [Change] { @changes[@inherited..] }
 
 pub fn History.give(edit self, day: Date) { @given = day }
 
+// Whether any change was newly dismissed, and whether any that matched was kept for its numbers.
+pub data Dismissal { has_dismissed: Bool = false, has_kept: Bool = false }
+
+pub fn History.dismiss(edit self, filter: Filter, includes_numbers: Bool) -> Dismissal {
+  var dismissal = Dismissal {}
+  for edit change in @changes {
+    if change.is_dismissed or not filter.matches(change) { continue }
+    if change.alters_numbers and not includes_numbers {
+      dismissal.has_kept = true
+    } else {
+      change.is_dismissed = true
+      dismissal.has_dismissed = true
+    }
+  }
+
+  dismissal
+}
+
+// Returns whether any change counts again.
+pub fn History.restore(edit self, filter: Filter) -> Bool {
+  var has_restored = false
+  for edit change in @changes {
+    if change.is_dismissed and filter.matches(change) {
+      change.is_dismissed = false
+      has_restored = true
+    }
+  }
+
+  has_restored
+}
+
 pub fn History.dated(self, origin: Origin) -> Dated {
-  if @changes.last() is some(change) { return :changed(change.date) }
+  if @changes.last_where(change => not change.is_dismissed) is some(latest) {
+    return :changed(latest.date)
+  }
+
   if origin.is_change { return :changed(origin.date) }
   if @given is some(day) { :given(day) } else { :first_seen(origin.date) }
 }

@@ -3,6 +3,8 @@
 // lastupdated show STATE [PAGE]
 // lastupdated history STATE PAGE
 // lastupdated backdate STATE FILE
+// lastupdated dismiss STATE TEXT... [--page PAGE] [--since DAY] [--numbers]
+// lastupdated restore STATE TEXT... [--page PAGE] [--since DAY]
 //
 // Gives each page in the folder SITE the date when its own substance last changed.
 import cli
@@ -10,7 +12,9 @@ import error
 import io
 import sockets
 import system
-import zone
+import time { Date }
+import zone { Zone }
+import ./changes { Filter }
 import ./corrections
 import ./display
 import ./progress { Waits }
@@ -36,6 +40,8 @@ type Command =
   | show(state: cli.File, page: Text?)  // print the dates, or how one page was read
   | history(state: cli.File, page: Text)  // print a page's changes, newest first
   | backdate(state: cli.File, file: cli.File)  // give pages the dates in a file
+  | dismiss(state: cli.File, text: Texts, DismissOptions)  // discount changes that only touch TEXT
+  | restore(state: cli.File, text: Texts, RestoreOptions)  // count such changes again
 
 data WatchOptions {
   url: Text = "/",       // the site's address, for the feed's links
@@ -49,6 +55,20 @@ data ScanOptions {
   url: Text = "/",  // the site's address, for the feed's links
 }
 
+type Texts = List<Wording> where it.size > 0
+type Wording = Text where not it.is_empty(), "can't be empty"
+
+data DismissOptions {
+  page: Text?,    // only this page's changes
+  since: Date?,   // only those on this day or later
+  numbers: Bool,  // the numbers in those passages aren't the page's own
+}
+
+data RestoreOptions {
+  page: Text?,   // only this page's changes
+  since: Date?,  // only those on this day or later
+}
+
 Command is cli.Cli
 
 WatchOptions is cli.Cli {
@@ -56,6 +76,8 @@ WatchOptions is cli.Cli {
 }
 
 ScanOptions is cli.Cli { url as "--url URL" }
+DismissOptions is cli.Cli { page as "--page PAGE", since as "--since DAY" }
+RestoreOptions is cli.Cli { page as "--page PAGE", since as "--since DAY" }
 
 fn watch(top: Path, folder: Path, options: WatchOptions) -> u8 {
   var kept = State.open(folder, top, options.url)
@@ -109,6 +131,29 @@ fn backdate(folder: Path, file: Path) -> u8 {
   0
 }
 
+fn dismiss(folder: Path, texts: Texts, options: DismissOptions) -> u8 {
+  outcomes = state.correct(folder, (edit book, local) => {
+    filter = filter_for(texts, options.since, local)
+    corrections.dismiss(edit book, options.page, filter, options.numbers)
+  })
+
+  io.write_stdout(corrections.report(outcomes))
+  0
+}
+
+fn restore(folder: Path, texts: Texts, options: RestoreOptions) -> u8 {
+  outcomes = state.correct(folder, (edit book, local) => {
+    corrections.restore(edit book, options.page, filter_for(texts, options.since, local))
+  })
+
+  io.write_stdout(corrections.report(outcomes))
+  0
+}
+
+fn filter_for(texts: Texts, since: Date?, local: Zone) -> Filter {
+  Filter { texts: texts.map(text => "{text}"), since: since.map(day => local.start_of_day(day)) }
+}
+
 fn run(command: Command) -> u8 {
   match command {
     :watch(top, folder, options) => watch(top.path(), folder.path(), options)
@@ -116,6 +161,8 @@ fn run(command: Command) -> u8 {
     :show(folder, page) => show(folder.path(), page)
     :history(folder, page) => history(folder.path(), page)
     :backdate(folder, file) => backdate(folder.path(), file.path())
+    :dismiss(folder, texts, options) => dismiss(folder.path(), texts, options)
+    :restore(folder, texts, options) => restore(folder.path(), texts, options)
   }
 }
 
