@@ -1,8 +1,9 @@
 // These tests run the real main on a simulated machine, whose clock starts on 2027-03-01.
 import io
+import sim
 import server/scenarios {
   CommandResult, check_all_or_nothing, check_concurrent, main_host, read_file, read_file_bytes,
-  remove_file, run_command, start_command, wait, write_file,
+  remove_file, run_command, start_command, wait, wait_for, write_file,
 }
 import ./main as program
 
@@ -207,5 +208,88 @@ test "a correction is refused while an earlier release has the folder" with scen
     _lock = main_host().run_function(() => io.lock("state/") catch e { panic("{e}") })
     expect run_command("backdate state known").stderr
       == "lastupdated: another lastupdated is using the state folder\n"
+  })
+}
+
+const corrections_to_try: [Str] = [
+  "backdate state known",
+  "dismiss state Related:",
+  "restore state Related:",
+]
+
+// Each of those has something to do.
+fn with_work(scene: fn()) {
+  with_state(() => {
+    write_file("known", "2019-03-04 gout.html\n2020-05-06 head lice.html\n")
+    _ = printed("dismiss state Related:")
+    wait(24h)
+    write_page("flu", "Colds")
+    write_page("gout", "Arthritis")
+    _ = scanned()
+    scene()
+  })
+}
+
+const reads: List<Text> = ["show state", "history state flu.html", "history state gout.html"]
+
+test "whatever fails, a correction is saved whole or not at all" with scenarios {
+  command = each(corrections_to_try)
+  with_work(() => check_all_or_nothing(command, reads: reads))
+}
+
+test "a correction and another command at once act as if one ran after the other" with scenarios {
+  (first, second) = each(
+    ("scan site state", "dismiss state Related:"),
+    ("dismiss state Related:", "scan site state"),
+    ("backdate state known", "dismiss state Related:"),
+    ("restore state Related:", "history state flu.html"),
+  )
+  with_work(() => {
+    wait(24h)
+    write_page("gout", "Diet")
+    check_concurrent(first, second, reads: reads)
+  })
+}
+
+test "a watcher keeps a correction, whenever that comes in its build" with scenarios {
+  with_state(() => {
+    watcher = start_command("watch site state --url https://sante.example --patience 10s")
+    wait(1m)
+    write_page("gout", "Bunions", dose: 400)
+    operation = each(1..=120)
+    (_, correction) = sim.pause_at_file_operation(
+      operation,
+      1m,
+      () => wait_for(1m, () => not watcher.stdout().is_empty()),
+      _ => {
+        started = start_command("dismiss state Related:")
+        wait(1s)
+        started
+      },
+    )
+
+    // So no operation was left out.
+    if operation == 120 { expect correction is none }
+    dismissal = correction else start_command("dismiss state Related:")
+    expect dismissal.wait_for_exit(1m) == 0 and dismissal.stdout() == "dismissed flu.html\n"
+    expect not published("feed.atom").contains("flu")
+
+    write_page("head lice", "Scabies", dose: 400)
+    wait(1m)
+    expect watcher.stdout() == "changed gout.html\nchanged \"head lice.html\"\n"
+    expect published("dates.json").count("first_seen") == 1
+    expect published("feed.atom").count("https://sante.example/") == 2
+    watcher.signal(:kill)
+  })
+}
+
+test "a correction keeps the address of a watcher that hasn't yet taken in a build" with scenarios {
+  with_state(() => {
+    watcher = start_command("watch site state --url https://sante.example")
+    wait(1s)
+    atom = published("feed.atom")
+    expect atom.contains("https://sante.example/flu.html")
+    expect printed("dismiss state Nothing") == "" and published("feed.atom") == atom
+    watcher.signal(:kill)
   })
 }
