@@ -2,7 +2,10 @@
 // date should be. The smaller one in ledger.tests has so few pages that they barely make a banner.
 import bytes
 import random
+import time { Date }
 import ./builds { Site, build, build_at, night }
+import ./changes { Filter }
+import ./corrections
 import ./ledger { Ledger }
 
 // Each section has a notice and a form of stamp of its own.
@@ -197,6 +200,23 @@ test "the dates and the feed are those of a portal with sections" (nights: Night
 test "they still are if every night is busy" (seed: u64) {
   var rng = random.new(seed)
   check(List.filled_by(8, _ => busy_night(edit rng)))
+}
+
+test "builds report the same if every change is dismissed and every page backdated" (seed: u64) {
+  var rng = random.new(seed), portal = Portal { names_sections: true }
+  var plain = Ledger {}, corrected = Ledger {}
+  for number in 1..=8 {
+    tonight = busy_night(edit rng)
+    for step in tonight.steps { portal.apply(step) }
+    var site = portal.publish(number)
+    if tonight.mishap is some(mishap) { site = after_mishap(site, mishap) }
+    expect build(edit corrected, number, site) == build(edit plain, number, site)
+    expect corrected.pages.map(page => page.date) == plain.pages.map(page => page.date)
+
+    // Every passage contains the empty text.
+    _ = corrections.dismiss(edit corrected, none, Filter { texts: [""] }, includes_numbers: true)
+    for edit page in corrected.pages { page.history.give(Date { year: 2019, month: 3, day: 4 }) }
+  }
 }
 
 fn busy_night(edit rng: random.Rng) -> Night {
