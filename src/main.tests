@@ -411,3 +411,74 @@ test "a page that fails or gives way keeps its date, and an extended closure doe
     expect not (read_file("state/feed.atom") else "croup").contains("croup")
   })
 }
+
+const ticks = """
+  Use fine tweezers to pull the tick straight out.</p><p>Wash the bite with soap and water, and keep
+  the tick in a jar.
+  """
+
+// The "Related:" lines rotate on the second night, when ticks moves and fever's dose changes.
+fn related_site(night: Int) -> List<(Text, Text)> {
+  (is_first, rest) = (night == 1, if night == 3 { " for 2 days" } else { "" })
+  site: List<(Text, Text, Text, Text)> = [
+    ("Burns", "Cool the skin for 20 minutes.", "Blisters", "Sunburn"),
+    ("Croup", "Sit your child upright.", "Coughs", "COVID-19"),
+    ("Fever", if is_first { "Take 500 mg." } else { "Take 400 mg." }, "Chills", "Flu"),
+    ("Gout", "Rest the sore joint{rest}.", "Arthritis", "Bunions"),
+    ("Lice", "Comb the hair while wet.", "Scabies", "Scabies"),
+    ("Ticks", ticks, "Lyme disease", "Rashes"),
+  ]
+
+  site.map(((title, advice, first, later)) => {
+    name = if title == "Ticks" and not is_first { "bites" } else { title.lower_ascii() }
+    related = if is_first { first } else { later }
+    (name, "<main><h1>{title}</h1><p>{advice}</p><p>Related: {related}</p></main>")
+  })
+}
+
+fn success(stdout: Str) -> CommandResult { CommandResult { exit_code: 0, stdout } }
+
+test "a template's slip is repaired, and the known dates come back" with scenarios {
+  scenarios.run(main, autostart: false, () => {
+    expect scanned_night(1, related_site(1)).count("added") == 6
+    write_file(
+      "known.txt",
+      "2019-03-04 ticks.html\r\n\r\n2021-11-30 fever.html\r\n2016-02-29 burns.html\r\n",
+    )
+    expect run_command("backdate state known.txt")
+      == success("dated ticks.html\ndated fever.html\ndated burns.html\n")
+
+    expect scanned_night(2, related_site(2)) == """
+      moved ticks.html to bites.html
+      changed bites.html
+      changed burns.html
+      changed croup.html
+      changed fever.html
+      changed gout.html
+
+      """
+    expect run_command("dismiss state Related:").stdout == """
+      dismissed bites.html
+      dismissed burns.html
+      kept croup.html, since a number changed
+      dismissed gout.html
+
+      """
+
+    write_file("bad.txt", "2010-01-01 bites.html\n2019-02-30 lice.html\n")
+    refused = run_command("backdate state bad.txt")
+    expect refused.exit_code == 1 and refused.stdout == "" and refused.stderr.contains("line 2")
+
+    expect scanned_night(3, related_site(3)) == "changed gout.html\n"
+    expect run_command("show state bites.html").stdout == """
+      2019-03-04  given       bites.html
+        own     Ticks
+        own     Use fine tweezers to pull the tick straight out.
+        own     Wash the bite with soap and water, and keep the tick in a jar.
+        own     Related: Rashes
+
+      """
+    expect run_command("restore state Related: --page burns.html --since 2020-01-01")
+      == success("restored burns.html\n")
+  })
+}

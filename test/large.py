@@ -75,6 +75,22 @@ for title, pages in [("a build that dies", range(PAGES * 2 // 5)), ("its alert o
         write(f"site/{path}", text)
     assert scan(title) == set()
 
+
+def correct(*args):
+    """Returns the lines that the command prints."""
+    start = time.monotonic()
+    run = subprocess.run([os.environ["PROGRAM"], *args], capture_output=True, text=True)
+    assert run.returncode == 0, run.stderr
+    print(f"{args[0]}: {time.monotonic() - start:.1f} s")
+    return run.stdout.splitlines()
+
+
+write("./known.txt", "".join(f"2019-03-04 {path}\n" for path in paths("topics", range(PAGES))))
+assert sum(line.startswith("dated ") for line in correct("backdate", "state", "known.txt")) == PAGES - len(some)
+assert len(correct("dismiss", "state", "For topic", "--numbers")) == len(some)
+assert sum("  given  " in line for line in correct("show", "state")) == PAGES
+assert len(correct("restore", "state", "For topic")) == len(some)
+
 for dose in [1, 2]:
     extreme = {
         "deep.html": "<div><b>" * 200_000 + "</i>" * 200_000 + f"deep {dose}",
@@ -88,3 +104,6 @@ for dose in [1, 2]:
     for name, text in extreme.items():
         write(f"extreme/{name}", text)
     assert scan("extreme pages", "extreme", "extreme-state") == (set(extreme) if dose == 2 else set())
+
+assert len(correct("history", "extreme-state", "rows.html")) == 2 * 199_999 + 2
+assert correct("dismiss", "extreme-state", "|", "--page", "rows.html") == ["kept rows.html, since a number changed"]

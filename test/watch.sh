@@ -98,7 +98,18 @@ for page in next/advice/*; do
 done
 expect_dose 18
 
+echo "an editor dismisses those changes, and the next build leaves them so"
+[ "$("$PROGRAM" dismiss state "For flu" --numbers)" = "dismissed advice/flu.html" ]
+[ "$(grep -c '"basis":"first_seen"' state/dates.json)" = 3 ]
+build www/site 19
+expect_dose 19
+[ "$(grep -c '<entry>' state/feed.atom)" = 1 ]
+[ "$("$PROGRAM" history state advice/flu.html | grep -c '  dismissed$')" = 8 ]
+
+echo "an earlier release, which locks the whole folder, is kept out"
+if flock -n state true; then exit 1; fi
+
 kill $watcher
 wait $watcher
-[ "$(grep -c '^changed advice/flu.html$' out)" = 8 ]
+[ "$(grep -c '^changed advice/flu.html$' out)" = 9 ]
 [ "$(grep -vc -e '^changed advice/flu.html$' -e '^added ' out)" = 0 ]
