@@ -68,7 +68,18 @@ pub fn Change.added(self) -> List<Text> {
 // Which changes an editor means.
 pub data Filter { texts: List<Text>, since: Moment? = none }
 
+// It's recent enough, and has passages, each of which has one of the editor's texts.
+pub spec fn Filter.names(self, change: Change) -> Bool {
+  if @since is some(start) and change.date < start { return false }
+  change.excerpts.size > 0 and every excerpt in change.excerpts {
+    (excerpt.before == "" or any text in @texts { excerpt.before.contains(text) })
+      and (excerpt.after == "" or any text in @texts { excerpt.after.contains(text) })
+  }
+}
+
 pub fn Filter.matches(self, change: Change) -> Bool {
+  claim result == @names(change)
+
   (if @since is some(start) { change.date >= start } else { true })
     and not change.excerpts.is_empty()
     and change.excerpts.all(excerpt => @covers(excerpt.before) and @covers(excerpt.after))

@@ -26,6 +26,13 @@ pub fn report(outcomes: [Outcome]) -> Text {
     .join("")
 }
 
+// Nothing differs but given dates, and which changes are dismissed.
+spec fn is_correction_of(book: Ledger, was: Ledger) -> Bool {
+  identical(book, Ledger { ..was, pages: book.pages })
+    and book.pages.size == was.pages.size
+    and every at, page in book.pages { page.is_correction_of(was.pages[at]) }
+}
+
 // With no `path`, it covers every listed page.
 pub fn dismiss(
   edit book: Ledger,
@@ -33,6 +40,11 @@ pub fn dismiss(
   filter: Filter,
   includes_numbers: Bool,
 ) -> List<Outcome> {
+  claim is_correction_of(book, old book)
+  claim every at, page in book.pages {
+    page.history.hides_only((old book).pages[at].history, filter, includes_numbers)
+  }
+
   var outcomes = List<Outcome>()
   for at in chosen(book, path) {
     edit page = book.pages[at]
@@ -50,6 +62,8 @@ pub fn dismiss(
 }
 
 pub fn restore(edit book: Ledger, path: Text?, filter: Filter) -> List<Outcome> {
+  claim is_correction_of(book, old book)
+
   var outcomes = List<Outcome>()
   for at in chosen(book, path) {
     edit page = book.pages[at]
@@ -79,6 +93,9 @@ pub data BadLines { faults: List<(Int, Fault)> }
 
 // `file` has lines such as "2019-03-04 fever.html".
 pub fn backdate(edit book: Ledger, file: [u8], local: Zone) -> List<Outcome> {
+  claim is_correction_of(book, old book)
+  claim if fails { identical(book, old book) }
+
   var outcomes = List<Outcome>()
   for (at, day) in known_days(book, file, local) {
     edit page = book.pages[at]

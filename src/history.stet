@@ -42,12 +42,37 @@ pub fn History.inherit(edit self, original: History) { @inherited = original.cha
 
 pub fn History.own_changes(self) -> [Change] { @changes[@inherited..] }
 
+// Only the given date, and which changes are dismissed, may differ.
+pub spec fn History.is_correction_of(self, was: History) -> Bool {
+  @inherited == was.inherited
+    and @changes.size == was.changes.size
+    and every at, change in @changes {
+      identical(change, Change { ..was.changes[at], is_dismissed: change.is_dismissed })
+    }
+}
+
+// No change is newly dismissed if it has a passage that the editor didn't match, or, unless they
+// said so, a changed number.
+pub spec fn History.hides_only(self, was: History, filter: Filter, includes_numbers: Bool) -> Bool {
+  @changes.size == was.changes.size and every at, change in @changes {
+    if change.is_dismissed and not was.changes[at].is_dismissed {
+      filter.names(change) and (includes_numbers or not change.alters_numbers)
+    }
+  }
+}
+
 pub fn History.give(edit self, day: Date) { @given = day }
 
 // Whether any change was newly dismissed, and whether any that matched was kept for its numbers.
 pub data Dismissal { has_dismissed: Bool = false, has_kept: Bool = false }
 
 pub fn History.dismiss(edit self, filter: Filter, includes_numbers: Bool) -> Dismissal {
+  claim @is_correction_of(old self) and @given == old @given
+  claim every at, was in old @changes {
+    @changes[at].is_dismissed
+      == (was.is_dismissed or (filter.names(was) and (includes_numbers or not was.alters_numbers)))
+  }
+
   var dismissal = Dismissal {}
   for edit change in @changes {
     if change.is_dismissed or not filter.matches(change) { continue }
@@ -64,6 +89,11 @@ pub fn History.dismiss(edit self, filter: Filter, includes_numbers: Bool) -> Dis
 
 // Returns whether any change counts again.
 pub fn History.restore(edit self, filter: Filter) -> Bool {
+  claim @is_correction_of(old self) and @given == old @given
+  claim every at, was in old @changes {
+    @changes[at].is_dismissed == (was.is_dismissed and not filter.names(was))
+  }
+
   var has_restored = false
   for edit change in @changes {
     if change.is_dismissed and filter.matches(change) {
@@ -76,6 +106,20 @@ pub fn History.restore(edit self, filter: Filter) -> Bool {
 }
 
 pub fn History.dated(self, origin: Origin) -> Dated {
+  claim every at, change in @changes {
+    if not change.is_dismissed and every i in at + 1..@changes.size { @changes[i].is_dismissed } {
+      result == :changed(change.date)
+    }
+  }
+
+  claim if every change in @changes { change.is_dismissed } {
+    match result {
+      :changed(date) => origin.is_change and date == origin.date
+      :given(day) => not origin.is_change and @given == day
+      :first_seen(date) => not origin.is_change and @given is none and date == origin.date
+    }
+  }
+
   if @changes.last_where(change => not change.is_dismissed) is some(latest) {
     return :changed(latest.date)
   }

@@ -109,6 +109,11 @@ pub fn Ledger.record(edit self, take build: List<Found>, now: Moment) -> List<Ev
     if source is some(earlier) { @pages[at].date >= known[earlier].date }
   }
 
+  // Its history and its corrections follow it, and no build undoes them.
+  claim last moves.trace returned sources and every at, source in sources {
+    if source is some(earlier) { @pages[at].continues(known[earlier]) }
+  }
+
   // A page that isn't in the build under any path is remembered. That's unless another page has
   // just taken its path, and it looks like a broken copy of that one.
   claim last moves.trace returned sources and every source, earlier in known {
@@ -307,6 +312,7 @@ spec fn follows(page: Page, known: [Page], build_edits: PageEdits?, found: Found
   earlier = known.get(page_edits.source) else return false
   page.path == found.path
     and page.date >= earlier.date
+    and page.continues(earlier)
     and counts_new_text(page, earlier)
     and (page.is_read_from(found) or (page.presence is :held(_) and page.blocks == earlier.blocks))
     and if blocks.have_same_text(earlier.blocks, found.document.blocks) {
@@ -476,6 +482,7 @@ fn revise(
   proved require leaves_out_only_banners(page_edits, earlier.blocks, found.document.blocks)
 
   claim result.date >= earlier.date
+  claim result.continues(earlier)
   claim counts_new_text(result, earlier)
   claim result.path == (old found).path
     and (result.is_read_from(old found) or result.presence is :held(_))

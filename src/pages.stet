@@ -68,7 +68,29 @@ pub spec fn Page.remembers(self, was: Page) -> Bool {
     and @path == was.path
     and @date == was.date
     and @has_changed == was.has_changed
+    and identical(@history, was.history)
+    and @origin() == was.origin()
     and blocks.differ_only_in_marks(@blocks, was.blocks)
+}
+
+// It has an earlier version's history and corrections. If it has advanced, it has one more change,
+// which counts.
+pub spec fn Page.continues(self, was: Page) -> Bool {
+  (kept, had) = (@history.changes, was.history.changes)
+  @origin() == was.origin()
+    and @history.given == was.history.given
+    and if @date == was.date {
+      kept == had
+    } else {
+      kept.last() is some(latest)
+        and kept == had + [latest]
+        and latest.date == @date
+        and not latest.is_dismissed
+    }
+}
+
+pub spec fn Page.is_correction_of(self, was: Page) -> Bool {
+  identical(self, Page { ..was, history: @history }) and @history.is_correction_of(was.history)
 }
 
 pub spec fn Page.differs_only_in_former_banners(self, other: Page) -> Bool {
@@ -100,6 +122,7 @@ pub fn Page.revised(self, take found: Found, comparison: Comparison, now: Moment
   spec times = dating.Times { was_written: @written, written: (old found).written, now }
   claim result.date == dating.next_date(@date, comparison, times)
   claim result.is_read_from(old found)
+  claim result.continues(self)
 
   Found { path, written, document } = take found
   Document { title, blocks: text, is_closed } = take document
