@@ -27,7 +27,8 @@ fn Entry.of(change: Change) -> Entry {
 
 // The latest changes that count, newest first. `old_entries` are an earlier release's.
 pub fn latest(all: [Page], old_entries: [Entry]) -> List<Entry> {
-  claim result.size <= 50
+  claim result.size
+    == min(old_entries.size + made_by(all).count(change => not change.is_dismissed), max_entries)
 
   counted = made_by(all).filter(change => not change.is_dismissed)
   newest = counted.sorted_by(change => (-change.date.micros(), change.path[..]))

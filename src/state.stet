@@ -62,6 +62,7 @@ fn wait_for_turn(folder: Path) -> Turn {
 pub fn State.take_turn(edit self) -> Turn {
   // The ledger is only read under the lock.
   claim before load(_) { wait_for_turn returned _ }
+  claim never uses files except [files.read, wait_for_turn]
 
   turn = wait_for_turn(@folder)
   @book = load(@folder) catch io.Error { reason: :missing, .. } { return turn }
@@ -97,6 +98,7 @@ pub fn State.record(edit self, take _turn: Turn, take build: List<Found>) -> Lis
 pub fn correct<R: Owned, E>(folder: Path, correction: fn(edit Ledger, Zone) -> R fails E) -> R {
   claim before load(_) { wait_for_turn returned _ }
   claim if succeeds { save_all returned _ }
+  claim never uses files except [files.read, keep_out_earlier_releases, wait_for_turn, save_all]
 
   // Nothing is made in a folder that isn't a state's, as the site's may be by mistake.
   if not io.exists("{folder}/ledger") and not io.exists("{folder}/ledger.lock") {
