@@ -233,6 +233,7 @@ fn with_work(scene: fn()) {
 const reads: List<Text> = ["show state", "history state flu.html", "history state gout.html"]
 
 test "whatever fails, a correction is saved whole or not at all" with scenarios {
+  set_time_limit(120s)
   command = each(corrections_to_try)
   with_work(() => check_all_or_nothing(command, reads: reads))
 }
