@@ -8,14 +8,17 @@ None.
    in README.md.
 2. Any changed number in a page's own text always advances it, and in a sound build does so that same night,
    unless most of the page's text has gone with it.
-3. A page that vanishes and returns the same keeps its earlier date, and so does one that moves.
+3. A page that vanishes and returns the same keeps its earlier date, even if it was pruned, and so does one
+   that moves.
 4. Only an editor's correction moves a page's date back.
 5. A wipe, a folder swap or a half-written build isn't taken for a change.
 6. A crash or a power cut never loses the dates.
 7. The site is only read, and never changed.
 8. A dismissal never hides a passage that the editor didn't match, nor a changed number without `--numbers`.
-9. Corrections never alter what later builds report.
-10. A correction is saved whole or not at all, and no crash or running watcher undoes it.
+9. Corrections and prunes never alter what later builds report.
+10. A correction or a prune is saved whole or not at all, and no crash or running watcher undoes it.
+11. A page that's present or held is never pruned, nor is one that has been missing for less than N days.
+12. Pruning changes no date or history of a page that stays listed.
 
 ## Other rules
 ### Pages
@@ -27,8 +30,8 @@ None.
 - Any change to the page's own words or their order counts, and so does splitting or joining paragraphs.
 - A change is dated by the file's time, or by the time of reading if the file's hasn't moved on or is in
   the future. Changing a number back is a change too.
-- A missing page is remembered for good, and stays in the list. One that moved unchanged is only listed
-  at its new path.
+- A missing page is remembered for good, and stays in the list until it's pruned. One that moved unchanged is
+  only listed at its new path.
 - A page has moved if at least half of its own phrases turn up at another path. A copy gets the
   original's date, and is reported as a move. A page whose numbers alone differ is the same page.
 - Phrases that 50 or more of the pages that have gone all have don't count toward that half. So one of many
@@ -112,8 +115,8 @@ None.
   builds. A few pages that are rewritten all the time don't hold it up. It ends if it can't save.
 - `scan` records nothing if the site changes or a page is open for writing while it's read.
 - Only one `watch` or `scan` may use a state folder at a time. A damaged ledger is never overwritten.
-- The feed has the latest 50 changes that aren't dismissed, each with up to 10 passages. New and moved pages
-  aren't in it. A change keeps its id, and the path and title that its page had that night.
+- The feed has the latest 50 changes that aren't dismissed or a pruned page's, each with up to 10 passages. New
+  and moved pages aren't in it. A change keeps its id, and the path and title that its page had that night.
 - A change is in the feed once, for the page that made it. Correcting a copy, or what a page was before it moved
   and changed, leaves the feed alone.
 - A correction writes the feed with the `--url` of the last `watch` or `scan`, which is `/` if that had none.
@@ -125,7 +128,7 @@ None.
 - History and corrections follow a page through moves, holds and absences. A copy starts with the original's, and
   is then corrected separately. So is what a page was before it moved and changed, which is listed as missing.
 - A path means the page that's listed there, even if it's missing or held. One that's no longer listed, since
-  another has its path, can't be corrected until it returns.
+  another has its path or it was pruned, can't be corrected until it returns.
 - Days are YYYY-MM-DD, and begin in the machine's time zone. A given date's `time` is the start of its day.
 - `backdate` refuses the whole file for a malformed line, an unlisted or repeated path, or a day after the page
   was first seen. It names each such line, counting blank ones, and of a repeated path all but the first.
@@ -140,3 +143,16 @@ None.
 - If a correction is cut off, the list and the feed may lag until it's run again, or the next build is taken in.
 - In an earlier release's ledger, a page's last change has no passages and is never dismissed. It isn't known
   when such a page was first seen, so it may be given any day up to that change's.
+
+### Pruning
+- A pruned page is still remembered, by rule 3, and builds treat it as any missing page. If it returns, even
+  held or at another path, it's listed again with its history and corrections, and its changes are back in the feed.
+- So a page that's written at a pruned path is reported as returned, and as changed if its text is different.
+- The earlier pages at a pruned path go with it, and so do their changes. They stay off the list until they return.
+- What a page was before it moved and changed has been missing since that build, or since it vanished if it did so
+  first. Pruning it, or a copy, leaves in the feed the changes of the page that made them.
+- `--days 0` takes a missing page even if the clock has since been set back.
+- An earlier release's feed entries leave with their page too. They don't name it, so it's taken to be the page
+  that is at the entry's path or was first seen there, and then the one with its date or its title.
+- If an earlier release's ledger has no `--url`, the feed keeps the address that its links have.
+- `prune` waits, is refused and may leave the list and the feed lagging just as a correction does.
