@@ -460,7 +460,7 @@ fn missing(
     if fates[at] is :unseen and not earlier.is_missing() { events.push(:vanished(earlier.path)) }
 
     var page = earlier
-    if fates[at] is :outgrown { page.outgrow() } else { page.vanish(now) }
+    if fates[at] is :outgrown { page.outgrow(now) } else { page.vanish(now) }
     kept.push(page)
   }
 

@@ -1,3 +1,4 @@
+import bytes
 import ./documents
 import ./builds { build, dates, dates_after, night, with_text }
 
@@ -41,6 +42,32 @@ test "a whole build is expected to have the pages that were there within three d
   _ = build(edit book, 1, with_text("a b c", ""))
   _ = build(edit book, 2, with_text("a", ""))
   expect book.recent_pages(night(5)) == 3 and book.recent_pages(night(6)) == 1
+}
+
+fn missing_since(book: Ledger, path: Str) -> Moment? {
+  book.pages[book.listed_at(path)].missing_since()
+}
+
+test "what a page was before it moved and changed is missing from when its path was first empty" {
+  var book = Ledger {}
+  advice = "<p>Rest in a cool room, and drink water.<p>Take"
+  _ = build(edit book, 1, [("a", "{advice} 5 mg")])
+  moved = each(2, 3)
+  for number in 2..=4 {
+    _ = build(edit book, number, if number < moved { [] } else { [("b", "{advice} 6 mg")] })
+  }
+
+  expect missing_since(book, "a") == night(2) + 5m and missing_since(book, "b") is none
+}
+
+// In the release before histories, ticks.html moved and changed on night 3.
+const gone: [u8] = embed "golden/gone.ledger"
+
+test "if an earlier release didn't record when, it's missing from the next build on" {
+  var book = bytes.try_decode<Ledger>(gone) else panic("an old ledger opens")
+  expect missing_since(book, "ticks.html") is none
+  for number in 20..=21 { _ = build(edit book, number, []) }
+  expect missing_since(book, "ticks.html") == night(20) + 5m
 }
 
 // A model of a portal that knows which of its changes are real, and so what each date should be.

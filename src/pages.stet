@@ -52,7 +52,8 @@ pub type Page {
   unclosed_since: Moment? = none,           // if it has only just lost its </html>
   pub readonly has_old_masks: Bool = true,  // an earlier release found its stamps (upgrade.stet)
   pub history: History = History.new(),
-  first_origin: Origin? = none,  // none until the page is first revised
+  first_origin: Origin? = none,    // none until the page is first revised
+  outgrown_since: Moment? = none,  // an earlier release didn't record it
 }
 
 // When stamps are found differently, has_old_masks gets a new name, so that it's true for all.
@@ -155,6 +156,7 @@ pub fn Page.revised(self, take found: Found, comparison: Comparison, now: Moment
     is_placeholder: false,
     history: kept,
     first_origin: @origin(),
+    outgrown_since: none,
   }
 }
 
@@ -196,15 +198,25 @@ pub spec fn Page.is_rereading_of(self, other: Page) -> Bool {
 
 pub fn Page.vanish(edit self, now: Moment) {
   // All that's needed to know the page again is kept, however long it's away.
-  claim identical(self, Page { ..old self, presence: @presence })
+  claim identical(self, Page { ..old self, presence: @presence, outgrown_since: @outgrown_since })
 
-  if not @is_missing() { @presence = :missing(now) }
+  if @is_outgrown() { @outgrow(now) } else if not @is_missing() { @presence = :missing(now) }
 }
 
-pub fn Page.outgrow(edit self) {
-  claim identical(self, Page { ..old self, presence: :outgrown })
+pub fn Page.outgrow(edit self, now: Moment) {
+  claim identical(self, Page { ..old self, presence: :outgrown, outgrown_since: @outgrown_since })
 
+  @outgrown_since = @missing_since() else now
   @presence = :outgrown
+}
+
+// When the build that found it missing was taken in, if it's missing and that was recorded.
+pub fn Page.missing_since(self) -> Moment? {
+  match @presence {
+    :present | :held(_) => none
+    :missing(since) => since
+    :outgrown => @outgrown_since
+  }
 }
 
 pub fn Page.is_missing(self) -> Bool { @presence is :missing(_) | :outgrown }
