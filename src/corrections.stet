@@ -13,9 +13,10 @@ pub table Verdict | verb: Str   | reason: Str {
   dismissed       | "dismissed" | ""
   has_numbers     | "kept"      | ", since a number changed"
   restored        | "restored"  | ""
+  pruned          | "pruned"    | ""
 }
 
-// What a correction did to a page.
+// What a correction or a prune did to a page.
 pub data Outcome { path: Text, verdict: Verdict }
 
 pub fn report(outcomes: [Outcome]) -> Text {
@@ -144,5 +145,6 @@ fn positions(all: [Page]) -> Map<Text, Size> {
     if not listed.has(page.path) { listed[page.path] = at }
   }
 
+  listed.retain((_, at) => not all[at].is_pruned)
   listed
 }

@@ -21,8 +21,12 @@ pub fn render(all: [Page], local: Zone) -> Text {
   "[\n{lines.join(",\n")}\n]\n"
 }
 
-// The latest page at each path.
+// The latest page at each path, unless it has been pruned.
 pub fn by_path(all: [Page]) -> List<read Page> {
+  latest_by_path(all).filter(page => not page.is_pruned)
+}
+
+fn latest_by_path(all: [Page]) -> List<read Page> {
   claim every page in all {
     any listed in result { listed.path == page.path }
   }

@@ -58,7 +58,9 @@ pub Unlisted is Shown {
 
 // The position of the page that's listed at a path.
 pub fn Ledger.listed_at(self, path: Str) -> Size {
-  @pages.find_where(page => page.path == path) else fail Unlisted { path }
+  latest = @pages.find_where(page => page.path == path) else fail Unlisted { path }
+  if @pages[latest].is_pruned { fail Unlisted { path } }
+  latest
 }
 
 pub fn Ledger.entries(self) -> List<feed.Entry> { feed.latest(@pages, @old_entries) }

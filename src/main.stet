@@ -5,6 +5,7 @@
 // lastupdated backdate STATE FILE
 // lastupdated dismiss STATE TEXT... [--page PAGE] [--since DAY] [--numbers]
 // lastupdated restore STATE TEXT... [--page PAGE] [--since DAY]
+// lastupdated prune STATE [--days N]
 //
 // Gives each page in the folder SITE the date when its own substance last changed.
 import cli
@@ -18,6 +19,7 @@ import ./changes { Filter }
 import ./corrections
 import ./display
 import ./progress { Waits }
+import ./pruning { Days }
 import ./site
 import ./state { State }
 import ./watcher
@@ -42,6 +44,7 @@ type Command =
   | backdate(state: cli.File, file: cli.File)  // give pages the dates in a file
   | dismiss(state: cli.File, text: Texts, DismissOptions)  // discount changes that only touch TEXT
   | restore(state: cli.File, text: Texts, RestoreOptions)  // count such changes again
+  | prune(state: cli.File, PruneOptions)  // take long-gone pages off the list
 
 data WatchOptions {
   url: Text = "/",       // the site's address, for the feed's links
@@ -69,6 +72,10 @@ data RestoreOptions {
   since: Date?,  // only those on this day or later
 }
 
+data PruneOptions {
+  days: Days = 90,  // how long a page has to have been missing
+}
+
 Command is cli.Cli
 
 WatchOptions is cli.Cli {
@@ -78,6 +85,7 @@ WatchOptions is cli.Cli {
 ScanOptions is cli.Cli { url as "--url URL" }
 DismissOptions is cli.Cli { page as "--page PAGE", since as "--since DAY" }
 RestoreOptions is cli.Cli { page as "--page PAGE", since as "--since DAY" }
+PruneOptions is cli.Cli { days as "--days N" }
 
 fn watch(top: Path, folder: Path, options: WatchOptions) -> u8 {
   var kept = State.open(folder, top, options.url)
@@ -150,6 +158,12 @@ fn restore(folder: Path, texts: Texts, options: RestoreOptions) -> u8 {
   0
 }
 
+fn prune(folder: Path, days: Days) -> u8 {
+  outcomes = state.correct(folder, (edit book, _) => pruning.prune(edit book, days, Clock.now()))
+  io.write_stdout(corrections.report(outcomes))
+  0
+}
+
 fn filter_for(texts: Texts, since: Date?, local: Zone) -> Filter {
   Filter { texts: texts.map(text => "{text}"), since: since.map(day => local.start_of_day(day)) }
 }
@@ -163,6 +177,7 @@ fn run(command: Command) -> u8 {
     :backdate(folder, file) => backdate(folder.path(), file.path())
     :dismiss(folder, texts, options) => dismiss(folder.path(), texts, options)
     :restore(folder, texts, options) => restore(folder.path(), texts, options)
+    :prune(folder, options) => prune(folder.path(), options.days)
   }
 }
 

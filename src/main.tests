@@ -482,3 +482,82 @@ test "a template's slip is repaired, and the known dates come back" with scenari
       == success("restored burns.html\n")
   })
 }
+
+table Leaflet | path: Str         | title: Str                 | advice: Str {
+  burns       | "burns"           | "Burns"                    | "Cool the burn under running water for 20 minutes, and cover it loosely."
+  croup       | "croup"           | "Croup"                    | "Keep the child calm and upright, and seek care if breathing is hard."
+  fever       | "fever"           | "Fever"                    | "Take 500 mg every six hours, and drink plenty of fluids."
+  lice        | "lice"            | "Head lice"                | "Comb wet hair with a fine comb, and repeat after a week."
+  ticks       | "ticks"           | "Ticks"                    | "Pull the tick straight out with tweezers, and wash the bite."
+  clinic      | "clinics/harbour" | "Harbour Street clinic"    | "Walk in on weekdays for travel vaccines, with your passport and itinerary."
+  campaign    | "walk"            | "Autumn walking challenge" | "Join your neighbours on the river trail, and log your steps to win a prize."
+}
+
+fn leaflet_site(shown: [Leaflet]) -> List<(Text, Text)> {
+  shown.map(each => {
+    content = "<main><h1>{each.title}</h1><p>{each.advice}</p></main>"
+    ("{each.path}", "<body><header>Health line: call 811</header>{content}</body>")
+  })
+}
+
+test "a closed clinic and a past campaign are pruned, and keep their dates if they return"
+    with scenarios {
+  scenarios.run(main, autostart: false, () => {
+    expect scanned_night(1, leaflet_site(Leaflet.all)).count("added") == 7
+    write_file(
+      "known.txt",
+      """
+        2016-02-29 burns.html
+        2014-05-01 clinics/harbour.html
+        2018-11-20 croup.html
+        2019-03-04 fever.html
+        2012-09-10 lice.html
+        2021-06-15 ticks.html
+        2017-10-02 walk.html
+        """,
+    )
+    expect run_command("backdate state known.txt").stdout.count("dated") == 7
+
+    rest = leaflet_site(Leaflet.all[..5])
+    expect scanned_night(2, rest) == "vanished clinics/harbour.html\nvanished walk.html\n"
+    expect run_command("prune state") == success("")
+    expect run_command("prune state --days 0")
+      == success("pruned clinics/harbour.html\npruned walk.html\n")
+    expect listed("walk.html") == "" and scanned_night(3, rest) == ""
+    expect run_command("show state").stdout == """
+      2016-02-29  given       burns.html
+      2018-11-20  given       croup.html
+      2019-03-04  given       fever.html
+      2012-09-10  given       lice.html
+      2021-06-15  given       ticks.html
+
+      """
+    for verb in ["history", "show"] {
+      expect run_command("{verb} state walk.html") == refusal("no page has been seen at walk.html")
+    }
+
+    expect scanned_night(4, rest + leaflet_site([:campaign])) == "returned walk.html\n"
+    expect has_date("walk.html", "2017-10-02") and listed("clinics/harbour.html") == ""
+  })
+}
+
+test "prune waits 90 days unless it's told, and needs a ledger and a whole number" with scenarios {
+  with_site(() => {
+    for folder in ["state", "site"] { expect run_command("prune {folder}").exit_code == 1 }
+    expect read_file("site/ledger.lock") is none
+
+    _ = scanned()
+    remove_file("site/flu.html")
+    wait(240h)
+    _ = scanned()
+    for wrong in ["-1", "1.5", "1e2", "90d", "ten", "''", ""] {
+      expect run_command("prune state --days {wrong}").exit_code == 2
+    }
+
+    wait(24h * 90 - 1m)
+    expect run_command("prune state") == success("")
+    wait(1m)
+    expect run_command("prune state --days 91") == success("")
+    expect run_command("prune state") == success("pruned flu.html\n")
+  })
+}

@@ -52,8 +52,9 @@ pub type Page {
   unclosed_since: Moment? = none,           // if it has only just lost its </html>
   pub readonly has_old_masks: Bool = true,  // an earlier release found its stamps (upgrade.stet)
   pub history: History = History.new(),
-  first_origin: Origin? = none,    // none until the page is first revised
-  outgrown_since: Moment? = none,  // an earlier release didn't record it
+  first_origin: Origin? = none,          // none until the page is first revised
+  outgrown_since: Moment? = none,        // an earlier release didn't record it
+  pub readonly is_pruned: Bool = false,  // it's off the list until it returns
 }
 
 // When stamps are found differently, has_old_masks gets a new name, so that it's true for all.
@@ -157,6 +158,7 @@ pub fn Page.revised(self, take found: Found, comparison: Comparison, now: Moment
     history: kept,
     first_origin: @origin(),
     outgrown_since: none,
+    is_pruned: false,
   }
 }
 
@@ -173,7 +175,7 @@ pub fn Page.held(self, path: Str, now: Moment) -> Page {
   claim if @presence is :held(_) { result.presence == @presence }
 
   presence = if @presence is :held(_) { @presence } else { :held(now) }
-  Page { ..self, path, presence, held_from: @recorded_path() }
+  Page { ..self, path, presence, held_from: @recorded_path(), is_pruned: false }
 }
 
 // The path that its blocks were read at, and so the section whose banners they have.
@@ -209,6 +211,9 @@ pub fn Page.outgrow(edit self, now: Moment) {
   @outgrown_since = @missing_since() else now
   @presence = :outgrown
 }
+
+// Only a missing page can be pruned.
+pub fn Page.prune(edit self) { @is_pruned = @is_missing() }
 
 // When the build that found it missing was taken in, if it's missing and that was recorded.
 pub fn Page.missing_since(self) -> Moment? {

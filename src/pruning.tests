@@ -1,0 +1,111 @@
+import bytes
+import zone { Zone }
+import ./builds { Site, build, dates, night, with_text }
+import ./changes { Filter }
+import ./display
+import ./ledger { Unlisted }
+
+// Prunes at the time of day when builds are taken in.
+fn pruned(edit book: Ledger, days: Days, number: Int) -> Text {
+  prune(edit book, days, night(number) + 5m).map(each => each.path).join(" ")
+}
+
+fn listed(book: Ledger) -> Text {
+  date_list.by_path(book.pages).map(page => page.path).join(" ")
+}
+
+fn after(sites: List<Site>) -> Ledger {
+  var book = Ledger {}
+  for at, site in sites { _ = build(edit book, at + 1, site) }
+  book
+}
+
+fn flu(path: Str, dose: Int = 5) -> Site {
+  [("{path}", "<p>Rest in a cool room, and drink water.<p>Take {dose} mg.</html>")]
+}
+
+test "a page is pruned once it has been missing for that many times 24 hours" {
+  var book = after([with_text("c b a", ""), with_text("c", ""), []])
+  expect prune(edit book, 90, night(92) + 5m - 1us).is_empty()
+  expect pruned(edit book, 90, 92) == "a b" and listed(book) == "c"
+  expect pruned(edit book, 90, 92) == "" and pruned(edit book, Int.max_value(), 900_000) == ""
+  expect build(edit book, 93, []) == [] and listed(book) == "c"
+}
+
+test "the days are counted again if a page comes back and goes" {
+  var book = after([flu("a"), [], flu("a"), []])
+  expect pruned(edit book, 3, 6) == "" and pruned(edit book, 3, 7) == "a"
+}
+
+test "0 days takes every missing page, whatever the clock says, and no other" {
+  var book = after([with_text("a b c", "</html>"), with_text("a", "</html>") + [("b", "<h1>b")]])
+  expect book.pages[book.listed_at("b")].status() == "held"
+  expect pruned(edit book, 1, -900) == ""
+  expect pruned(edit book, 0, each(-900, 2, 900)) == "c" and listed(book) == "a b"
+}
+
+test "a pruned page that returns has its date and history, at any path and even if it's held" {
+  var book = after([flu("a", 4), flu("a"), []])
+  _ = corrections.backdate(edit book, "2019-03-04 a", Zone.new_utc())
+  timeline = display.timeline(book.pages[0], Zone.new_utc())
+  expect pruned(edit book, 0, 3) == "a"
+
+  site = each(flu("a"), flu("b"), [("a", "<p>Rest in a cool room, and drink water.<p>Take")])
+  _ = build(edit book, 400, site)
+  expect listed(book) == site[0].0 and dates(book) == "{site[0].0}=2"
+  expect display.timeline(book.pages[0], Zone.new_utc()) == timeline
+}
+
+test "a pruned page's path stays off the list if it comes back changed at another" {
+  var book = after([flu("a"), []])
+  expect pruned(edit book, 0, 2) == "a"
+  expect build(edit book, 3, flu("b", 6)) == [:moved("a", "b"), :changed("b")]
+  expect listed(book) == "b"
+}
+
+test "no earlier page takes a pruned page's line, even once that has come back elsewhere" {
+  var book = after([with_text("a", "") + flu("b"), flu("b"), flu("a"), []])
+  expect book.pages.map(page => page.path) == ["a", "a"]
+  expect pruned(edit book, 0, 4) == "a" and listed(book) == ""
+  _ = build(edit book, 5, flu("c"))
+  expect listed(book) == "c"
+  _ = build(edit book, 6, flu("c") + with_text("a", ""))
+  expect listed(book) == "a c" and dates(book) == "a=1 c=1"
+}
+
+test "a page that's long gone isn't pruned while another has its path" {
+  var book = after([with_text("a", "") + flu("b"), flu("b"), flu("a")])
+  expect pruned(edit book, 0, 400) == "" and listed(book) == "a"
+}
+
+test "the corrections treat a pruned page's path as unlisted" {
+  var book = after([flu("a", 4), flu("a", 5), flu("a", 6), []])
+  (first, any_dose) = (Filter { texts: ["4", "5"] }, Filter { texts: ["mg"] })
+  expect corrections.dismiss(edit book, none, first, true).size == 1
+  expect pruned(edit book, 0, 4) == "a"
+
+  expect corrections.dismiss(edit book, none, any_dose, true).is_empty()
+  expect corrections.restore(edit book, none, any_dose).is_empty()
+  expect corrections.dismiss(edit book, "a", any_dose, true) fails Unlisted { .. }
+  expect corrections.restore(edit book, "a", any_dose) fails Unlisted { .. }
+  expect corrections.backdate(
+    edit book,
+    "2019-03-04 a",
+    Zone.new_utc(),
+  ) fails corrections.BadLines { faults: [(1, :unlisted)] }
+}
+
+// The release before histories took in these builds on January 9, 2027. Each page changed on night
+// 2. Then flu changed again and went. Gout moved to joints, and another page came to gout, changed
+// and went. Lice moved to nits and went. Ticks moved to bites as it changed again.
+const gone: [u8] = embed "golden/gone.ledger"
+
+fn old_book() -> Ledger {
+  bytes.try_decode<Ledger>(gone) else panic("an old ledger opens")
+}
+
+test "a page that went at an unrecorded time is only taken by 0 days, until the next build" {
+  var book = old_book()
+  expect pruned(edit book, 1, 400) == "flu.html gout.html nits.html"
+  expect pruned(edit book, 0, 400) == "ticks.html"
+}
