@@ -38,20 +38,20 @@ pub fn latest(all: [Page], old_entries: [Entry]) -> List<Entry> {
   entries
 }
 
-// Each change once, as the page that made it has it.
+// Each change once, as the page that made it has it, unless that page has been pruned.
 fn made_by(all: [Page]) -> List<read Change> {
-  var made = Map<(Str, Moment), read Change>()
+  var made = Map<(Str, Moment), (read Page, read Change)>()
   for page in all {
     if page.is_outgrown() { continue }
     for change in page.history.own_changes() {
       // An outgrown version that has returned shares its changes with the page that it had seemed
       // to become.
       key = (change.path[..], change.date)
-      if page.path == change.path or not made.has(key) { made[key] = change }
+      if page.path == change.path or not made.has(key) { made[key] = (page, change) }
     }
   }
 
-  made.values()
+  made.filter_map((_, (maker, change)) => if maker.is_pruned { none } else { change })
 }
 
 // `site_url` is what a page's path is added to, for its link.

@@ -95,6 +95,41 @@ test "the corrections treat a pruned page's path as unlisted" {
   ) fails corrections.BadLines { faults: [(1, :unlisted)] }
 }
 
+// Each entry's path and night, as in "a=3 b=2".
+fn in_feed(book: Ledger) -> Text {
+  book.entries().map(entry => "{entry.path}={(entry.date - night(0)) / 24h}").join(" ")
+}
+
+test "older changes fill the room that a pruned page's leave, until it returns" {
+  var book = after([with_text("a", "<p>1 day"), with_text("a", "<p>2 days")])
+  (steady, before) = (with_text("a", "<p>2 days"), book.entries())
+  for number in 3..=53 { _ = build(edit book, number, steady + flu("b", number)) }
+  _ = build(edit book, 54, steady)
+  flooded = book.entries()
+  expect flooded.all(entry => entry.path == "b")
+
+  expect pruned(edit book, 0, 54) == "b" and book.entries() == before
+  _ = build(edit book, 55, steady + flu("b", 53))
+  expect book.entries() == flooded
+}
+
+test "a pruned page's changes leave the feed, whatever path it had then" {
+  var book = after([flu("a", 4), flu("a"), flu("b"), []])
+  expect in_feed(book) == "a=2" and pruned(edit book, 0, 4) == "b" and in_feed(book) == ""
+}
+
+test "pruning a copy, or what a page was before it moved and changed, leaves the feed alone" {
+  (third, fourth) = each((flu("a") + flu("b"), flu("a")), (flu("b", 6), flu("b", 6)))
+  var book = after([flu("a", 4), flu("a"), third, fourth])
+  before = book.entries()
+  expect pruned(edit book, 0, 4) != "" and book.entries() == before
+}
+
+test "a pruned page's change isn't kept in the feed by a page that it had seemed to become" {
+  var book = after([flu("a", 4), flu("a"), flu("b", 6), flu("a") + flu("b", 6), flu("b", 6)])
+  expect in_feed(book) == "b=3 a=2" and pruned(edit book, 0, 5) == "a" and in_feed(book) == "b=3"
+}
+
 // The release before histories took in these builds on January 9, 2027. Each page changed on night
 // 2. Then flu changed again and went. Gout moved to joints, and another page came to gout, changed
 // and went. Lice moved to nits and went. Ticks moved to bites as it changed again.
