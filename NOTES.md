@@ -154,5 +154,6 @@ None.
 - `--days 0` takes a missing page even if the clock has since been set back.
 - An earlier release's feed entries leave with their page too. They don't name it, so it's taken to be the page
   that is at the entry's path or was first seen there, and then the one with its date or its title.
-- If an earlier release's ledger has no `--url`, the feed keeps the address that its links have.
+- If an earlier release's ledger has no `--url`, the feed keeps the address in its links, or has `/` if they're
+  spoiled.
 - `prune` waits, is refused and may leave the list and the feed lagging just as a correction does.

@@ -5,6 +5,7 @@ import server/scenarios {
   CommandResult, check_all_or_nothing, check_concurrent, main_host, read_file, read_file_bytes,
   remove_file, run_command, start_command, wait, wait_for, write_file,
 }
+import ./feed
 import ./main as program
 
 // What a command that succeeds prints.
@@ -200,6 +201,42 @@ test "an earlier release's change is never dismissed, though a later one is" wit
     expect printed("history state flu.html").ends_with("Fever\n2027-01-03  changed\n")
     expect printed("show state").starts_with("2027-01-03  changed     flu.html\n")
     expect published("feed.atom") == old_feed
+  })
+}
+
+// Its pages are described in pruning.tests.
+const gone_ledger: [u8] = embed "golden/gone.ledger"
+const gone_feed: [u8] = embed "golden/gone.atom"
+
+fn with_gone_state(scene: fn()) {
+  scenarios.run(program.main, autostart: false, () => {
+    write_file("state/ledger", gone_ledger)
+    write_file("state/feed.atom", gone_feed)
+    scene()
+  })
+}
+
+test "a prune shows in an earlier release's feed, whose other entries stay as they were"
+    with scenarios {
+  with_gone_state(() => {
+    was = published("feed.atom")
+    expect printed("prune state") == "" and published("feed.atom") == was
+    expect printed("prune state --days 30").count("pruned") == 3
+    atom = published("feed.atom")
+    expect atom.count("<entry>") == 3 and not atom.contains("flu")
+    for entry in atom.trim_suffix("</feed>\n").split_text("<entry>").list()[1..] {
+      expect was.contains(entry)
+    }
+  })
+}
+
+test "it also shows if that feed's address had a character that spoiled its links" with scenarios {
+  with_gone_state(() => {
+    entry = feed.Entry { path: "flu.html", title: "", date: Clock.now(), excerpts: [], left_out: 0 }
+    write_file("state/feed.atom", feed.render([entry], "\u{7}"))
+    expect printed("prune state --days 0").count("pruned") == 4
+    atom = published("feed.atom")
+    expect atom.contains(`href="/bites.html"`) and not atom.contains("flu")
   })
 }
 

@@ -1,5 +1,6 @@
 // The short feed of the passages that changed, and its form as an Atom file.
 import diff
+import html as web_page
 import markup
 import system
 import time
@@ -27,12 +28,14 @@ fn Entry.of(change: Change) -> Entry {
 
 // The latest changes that count, newest first. `old_entries` are an earlier release's.
 pub fn latest(all: [Page], old_entries: [Entry]) -> List<Entry> {
+  spec old_count = unpruned(old_entries, all).size
   claim result.size
-    == min(old_entries.size + made_by(all).count(change => not change.is_dismissed), max_entries)
+    == min(old_count + made_by(all).count(change => not change.is_dismissed), max_entries)
 
   counted = made_by(all).filter(change => not change.is_dismissed)
   newest = counted.sorted_by(change => (-change.date.micros(), change.path[..]))
-  var entries = old_entries + newest.first_items(max_entries).map(change => Entry.of(change))
+  var entries =
+    unpruned(old_entries, all) + newest.first_items(max_entries).map(change => Entry.of(change))
   entries.sort_by(entry => -entry.date.micros())
   entries.truncate(max_entries)
   entries
@@ -52,6 +55,40 @@ fn made_by(all: [Page]) -> List<read Change> {
   }
 
   made.filter_map((_, (maker, change)) => if maker.is_pruned { none } else { change })
+}
+
+fn unpruned(old_entries: [Entry], all: [Page]) -> List<Entry> {
+  old_entries.filter(entry => likeliest_maker(entry, all)?.is_pruned != true)
+}
+
+// An earlier release's entry only has the path that its page had then. The page may have moved
+// since, and another may have come to that path.
+fn likeliest_maker(entry: Entry, all: [Page]) -> read Page? {
+  var possible = List<read Page>()
+  for page in all {
+    origin = page.origin()
+    if origin.is_change and origin.date >= entry.date and not page.is_outgrown() {
+      possible.push(page)
+    }
+  }
+
+  possible.max_by(page => {
+    is_there = page.path == entry.path
+    was_there = is_there or page.first_path == entry.path
+    (was_there, page.origin().date == entry.date, page.title == entry.title, is_there)
+  })
+}
+
+// The `site_url` that a feed was rendered with, if it has a sound link to tell by. That's the start
+// of the link, as far as gives the feed's id.
+pub fn site_url_of(atom: Str) -> Text? {
+  (head, rest) = atom.cut_text(`<link href="`)
+  link = web_page.unescape((try rest).cut('"').0)
+  for at, byte in link.bytes {
+    if byte == '/' and head.contains("<id>{id_for(link[..at])}</id>") { return "{link[..at]}/" }
+  }
+
+  none
 }
 
 // `site_url` is what a page's path is added to, for its link.

@@ -63,6 +63,20 @@ test "an earlier release's feed is kept, below the changes since" {
   expect book.entries().map(entry => entry.date) == [night(20), night(3), night(2)]
 }
 
+test "a feed gives back its address, so that it can be written again with the same ids" (
+  site_url: Text,
+  path: Text,
+) {
+  entries = [Entry { path, title: site_url, date: night(2), excerpts: [], left_out: 0 }]
+  atom = render(entries, site_url)
+  again = site_url_of(atom).map(found => render(entries, found))
+
+  // XML can't hold most control characters, so an address with one is lost from the links.
+  is_spoiled = escaped(site_url).count("\u{fffd}") > site_url.count("\u{fffd}")
+  expect if is_spoiled { again is none } else { again == atom }
+  expect site_url_of(render([], site_url)) is none
+}
+
 test "an entry is written as Atom, with the page's text escaped" {
   excerpts = [
     Excerpt { before: "Under <5 kg", after: "Under <6 kg" },

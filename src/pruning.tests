@@ -144,3 +144,15 @@ test "a page that went at an unrecorded time is only taken by 0 days, until the 
   expect pruned(edit book, 1, 400) == "flu.html gout.html nits.html"
   expect pruned(edit book, 0, 400) == "ticks.html"
 }
+
+test "an earlier release's entries leave the feed with their page, and not with their path" {
+  var book = old_book()
+  before = book.entries()
+  expect in_feed(book)
+    == "gout.html=5 bites.html=3 flu.html=3 flu.html=2 gout.html=2 lice.html=2 ticks.html=2"
+  expect pruned(edit book, 0, 20) == "flu.html gout.html nits.html ticks.html"
+  expect book.entries() == [before[1], before[4], before[6]]
+
+  _ = build(edit book, 21, [])
+  expect pruned(edit book, 0, 21) == "bites.html joints.html" and in_feed(book) == ""
+}

@@ -139,10 +139,16 @@ fn publish(folder: Path, book: Ledger, local: Zone) {
   claim never uses files except [files.read, io.save]
 
   save(folder, "dates.json", date_list.render(book.pages, local))
+  site_url = book.site_url else published_url(folder) else return
+  save(folder, "feed.atom", feed.render(book.entries(), site_url))
+}
 
-  // Only an earlier release's feed has its address, and no correction alters its entries.
-  if book.site_url is none and io.exists("{folder}/feed.atom") { return }
-  save(folder, "feed.atom", feed.render(book.entries(), book.site_url else "/"))
+// An earlier release only left the site's address in the feed. A feed with no entries doesn't give
+// it, but then there's nothing to take out. One whose links are spoiled counts as missing.
+fn published_url(folder: Path) -> Text? {
+  atom = io.read("{folder}/feed.atom") catch io.Error { reason: :missing, .. } { return "/" }
+  if not atom.contains("<entry>") { return none }
+  feed.site_url_of(atom.utf8_lossy()) else "/"
 }
 
 // A signal lets the saves finish.
