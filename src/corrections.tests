@@ -331,3 +331,47 @@ test "a correction keeps the address of a watcher that hasn't yet taken in a bui
     watcher.signal(:kill)
   })
 }
+
+// Flu and head lice have gone.
+fn with_missing_pages(scene: fn()) {
+  with_state(() => {
+    for name in ["flu", "head lice"] { remove_file("site/{name}.html") }
+    expect scanned().count("vanished") == 2
+    wait(24h)
+    scene()
+  })
+}
+
+test "whatever fails, a prune is saved whole or not at all" with scenarios {
+  set_time_limit(120s)
+  if each(true, false) {
+    with_missing_pages(() => check_all_or_nothing("prune state --days 1", reads: ["show state"]))
+  } else {
+    with_gone_state(() => check_all_or_nothing("prune state --days 0", reads: ["show state"]))
+  }
+}
+
+test "a prune and another command at once act as if one ran after the other" with scenarios {
+  other = each("scan site state", "prune state --days 0", "dismiss state Related:")
+  with_missing_pages(() => {
+    write_page("flu", "Coughs")
+    check_concurrent("prune state --days 1", other, reads: reads)
+  })
+}
+
+test "a prune shows at once while a watcher runs, and its next build keeps it" with scenarios {
+  with_missing_pages(() => {
+    watcher = start_command("watch site state --patience 10s")
+    wait(1m)
+    expect published("feed.atom").contains("flu")
+    expect printed("prune state --days 1") == "pruned flu.html\npruned head lice.html\n"
+    expect not published("dates.json").contains("flu")
+      and not published("feed.atom").contains("flu")
+
+    write_page("gout", "Bunions", dose: 400)
+    wait(1m)
+    expect watcher.stdout() == "changed gout.html\n"
+    expect published("dates.json").count("path") == 1 and not published("feed.atom").contains("flu")
+    watcher.signal(:kill)
+  })
+}

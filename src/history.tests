@@ -5,7 +5,8 @@ import ./changes { Filter }
 import ./corrections
 import ./date_list
 import ./display
-import ./ledger { Ledger }
+import ./ledger { Ledger, Unlisted }
+import ./pruning
 
 fn timeline(book: Ledger, path: Str) -> Text {
   display.timeline(book.pages[book.listed_at(path)], Zone.new_utc())
@@ -119,6 +120,7 @@ type Step =
   | backdate(Topic, u8)
   | dismiss(Request, includes_numbers: Bool)
   | restore(Request)
+  | prune(u8)
 
 type Nights = List<List<Step>> where it.size <= 10 and it.all(steps => steps.size <= 5)
 
@@ -135,6 +137,8 @@ data Leaflet {
   shown_link: Link = :rashes,
   edits: List<Edit> = [],
   given: Text? = none,
+  last_built: Int = 0,
+  is_pruned: Bool = false,
 }
 
 fn dose_line(topic: Topic, dose: Int) -> Text { "For {topic.name}, take {dose} mg." }
@@ -163,6 +167,8 @@ fn Leaflet.publish(edit self, number: Int) -> (Text, Text) {
 
   @shown_dose = @dose
   @shown_link = @link
+  @last_built = number
+  @is_pruned = false
   body = "<h1>{@topic.name}</h1><p>{dose_line(@topic, @dose)}<p>{link_line(@topic, @link)}"
   (@path, "<p>Alert {number}{body}<p>Updated January {number}, 2027")
 }
@@ -181,6 +187,7 @@ fn Leaflet.timeline(self) -> Text {
 }
 
 fn Leaflet.summary(self) -> Text {
+  if @is_pruned { return "" }
   start = if @edits.last_where(made => made.counts) is some(made) {
     "{day_of(made.night)}  changed   "
   } else if @given is some(day) {
@@ -200,8 +207,13 @@ fn Request.first_night(self, tonight: Int) -> Int? { tonight - Int(try @nights_b
 
 fn Request.covers(self, leaflet: Leaflet, made: Edit, tonight: Int) -> Bool {
   (@page is none or @page == leaflet.topic)
+    and not leaflet.is_pruned
     and made.night >= (@first_night(tonight) else 0)
     and (made.removed + made.added).all(line => @texts().any(text => line.contains(text)))
+}
+
+fn Request.names_pruned(self, leaflets: [Leaflet]) -> Bool {
+  @page is some(topic) and leaflets[Int(topic)].is_pruned
 }
 
 fn Request.filter(self, tonight: Int) -> Filter {
@@ -219,7 +231,7 @@ fn change_site(edit leaflets: [Leaflet], step: Step) {
     :hide_or_show(topic) => for edit leaflet in leaflets {
       leaflet.is_hidden = leaflet.topic == topic and not leaflet.is_hidden
     }
-    :backdate(_, _) | :dismiss(_, _) | :restore(_) => {}
+    :backdate(_, _) | :dismiss(_, _) | :restore(_) | :prune(_) => {}
   }
 }
 
@@ -229,6 +241,15 @@ fn check_correction(edit book: Ledger, edit leaflets: [Leaflet], step: Step, ton
     :backdate(topic, year) => {
       edit leaflet = leaflets[Int(topic)]
       (path, day) = (copy leaflet.path, "{1700 + Int(year)}-03-04")
+      if leaflet.is_pruned {
+        expect corrections.backdate(
+          edit book,
+          "{day} {path}",
+          Zone.new_utc(),
+        ) fails corrections.BadLines { .. }
+        return
+      }
+
       leaflet.given = day
       is_kept = leaflet.edits.any(made => made.counts)
       expected.push(
@@ -251,6 +272,16 @@ fn check_correction(edit book: Ledger, edit leaflets: [Leaflet], step: Step, ton
       }
 
       page = request.page.map(topic => copy leaflets[Int(topic)].path)
+      if request.names_pruned(leaflets) {
+        expect corrections.dismiss(
+          edit book,
+          page,
+          request.filter(tonight),
+          includes_numbers,
+        ) fails Unlisted { .. }
+        return
+      }
+
       corrections.dismiss(edit book, page, request.filter(tonight), includes_numbers)
     }
     :restore(request) => {
@@ -264,7 +295,22 @@ fn check_correction(edit book: Ledger, edit leaflets: [Leaflet], step: Step, ton
       }
 
       page = request.page.map(topic => copy leaflets[Int(topic)].path)
+      if request.names_pruned(leaflets) {
+        expect corrections.restore(edit book, page, request.filter(tonight)) fails Unlisted { .. }
+        return
+      }
+
       corrections.restore(edit book, page, request.filter(tonight))
+    }
+    :prune(number) => {
+      days = Int(number) % 3
+      for edit leaflet in leaflets {
+        if leaflet.is_pruned or tonight - (leaflet.last_built + 1) < days { continue }
+        leaflet.is_pruned = true
+        expected.push((leaflet.path, "pruned {leaflet.path}"))
+      }
+
+      pruning.prune(edit book, days, night(tonight) + 5m)
     }
     else => return
   }
@@ -284,11 +330,12 @@ test "the histories, the dates and the feed are those of a portal with editors" 
     _ = build(edit book, at + 1, site)
     for step in steps { check_correction(edit book, edit leaflets, step, at + 1) }
 
-    for leaflet in leaflets { expect timeline(book, leaflet.path) == leaflet.timeline() }
+    listed = leaflets.filter(leaflet => not leaflet.is_pruned)
+    for leaflet in listed { expect timeline(book, leaflet.path) == leaflet.timeline() }
     expect display.list(book.pages, Zone.new_utc())
       == leaflets.sorted_by(leaflet => leaflet.path[..]).map(leaflet => leaflet.summary()).join("")
 
-    counted = leaflets.flat_map(leaflet => leaflet.edits.filter(made => made.counts))
+    counted = listed.flat_map(leaflet => leaflet.edits.filter(made => made.counts))
     expect book.entries()
         .map(entry => (entry.date, entry.excerpts.map(each => each.after)))
         .sorted()

@@ -6,7 +6,9 @@ import time { Date }
 import ./builds { Site, build, build_at, night }
 import ./changes { Filter }
 import ./corrections
+import ./date_list
 import ./ledger { Ledger }
+import ./pruning
 
 // Each section has a notice and a form of stamp of its own.
 table Section | folder: Str   | as_of: Str {
@@ -216,6 +218,25 @@ test "builds report the same if every change is dismissed and every page backdat
     // Every passage contains the empty text.
     _ = corrections.dismiss(edit corrected, none, Filter { texts: [""] }, includes_numbers: true)
     for edit page in corrected.pages { page.history.give(Date { year: 2019, month: 3, day: 4 }) }
+  }
+}
+
+test "builds and their pages are the same if every missing page is pruned" (seed: u64) {
+  var rng = random.new(seed), portal = Portal { names_sections: true }
+  var plain = Ledger {}, pruned = Ledger {}
+  for number in 1..=8 {
+    tonight = busy_night(edit rng)
+    for step in tonight.steps { portal.apply(step) }
+    var site = portal.publish(number)
+    if tonight.mishap is some(mishap) { site = after_mishap(site, mishap) }
+    expect build(edit pruned, number, site) == build(edit plain, number, site)
+
+    _ = pruning.prune(edit pruned, 0, night(number) + 1h)
+    expect date_list.by_path(pruned.pages).map(page => bytes.encode(page))
+      == date_list.by_path(plain.pages[..site.size]).map(page => bytes.encode(page))
+    expect pruned.pages[site.size..].all(
+      page => page.is_pruned or site.any(each => each.0 == page.path)
+    )
   }
 }
 

@@ -91,6 +91,18 @@ assert len(correct("dismiss", "state", "For topic", "--numbers")) == len(some)
 assert sum("  given  " in line for line in correct("show", "state")) == PAGES
 assert len(correct("restore", "state", "For topic")) == len(some)
 
+# Half the pages go. The old paths of those that moved and changed are missing too.
+gone = paths("topics", range(0, PAGES, 2))
+for path in gone:
+    os.remove(f"site/{path}")
+assert scan("half the pages gone") == set()
+assert correct("prune", "state") == []
+assert correct("prune", "state", "--days", "0") == [f"pruned {path}" for path in sorted(gone | paths("en", some))]
+with open("state/dates.json") as file:
+    assert {row["path"] for row in json.load(file)} == paths("topics", range(1, PAGES, 2))
+links = [link.get("href")[1:] for link in xml.parse("state/feed.atom").iter("{http://www.w3.org/2005/Atom}link")]
+assert len(links) == 50 and not gone.intersection(links)
+
 for dose in [1, 2]:
     extreme = {
         "deep.html": "<div><b>" * 200_000 + "</i>" * 200_000 + f"deep {dose}",
