@@ -23,6 +23,13 @@ pub fn render(all: [Page], local: Zone) -> Text {
 
 // The latest page at each path, unless it has been pruned.
 pub fn by_path(all: [Page]) -> List<read Page> {
+  claim every listed in result { is_latest(listed, all) and not listed.is_pruned }
+  claim every at, page in all {
+    if is_listed(all, at) {
+      any listed in result { identical(listed, page) }
+    }
+  }
+
   latest_by_path(all).filter(page => not page.is_pruned)
 }
 
@@ -53,6 +60,10 @@ spec fn is_latest(page: Page, all: [Page]) -> Bool {
   any at, each in all {
     identical(each, page) and every i in 0..at { all[i].path != page.path }
   }
+}
+
+pub spec fn is_listed(all: [Page], at: Int) -> Bool {
+  all.get(at) is some(page) and not page.is_pruned and every i in 0..at { all[i].path != page.path }
 }
 
 fn row(page: Page, local: Zone) -> Row {

@@ -56,6 +56,8 @@ pub type Page {
   outgrown_since: Moment? = none,        // an earlier release didn't record it
   pub readonly is_pruned: Bool = false,  // it's off the list until it returns
 }
+  // A page that's present or held is never pruned.
+  claim not @is_pruned or @presence is :missing(_) | :outgrown
 
 // When stamps are found differently, has_old_masks gets a new name, so that it's true for all.
 pub Page is Bytes { removed = ["has_old_stamps"] }
@@ -70,6 +72,8 @@ pub spec fn Page.remembers(self, was: Page) -> Bool {
     and @path == was.path
     and @date == was.date
     and @has_changed == was.has_changed
+    and @is_pruned == was.is_pruned
+    and (was.missing_since() is none or @missing_since() == was.missing_since())
     and identical(@history, was.history)
     and @origin() == was.origin()
     and blocks.differ_only_in_marks(@blocks, was.blocks)
@@ -93,6 +97,10 @@ pub spec fn Page.continues(self, was: Page) -> Bool {
 
 pub spec fn Page.is_correction_of(self, was: Page) -> Bool {
   identical(self, Page { ..was, history: @history }) and @history.is_correction_of(was.history)
+}
+
+pub spec fn Page.differs_only_in_pruning(self, was: Page) -> Bool {
+  identical(self, Page { ..was, is_pruned: @is_pruned }) and (@is_pruned or not was.is_pruned)
 }
 
 pub spec fn Page.differs_only_in_former_banners(self, other: Page) -> Bool {
@@ -201,12 +209,14 @@ pub spec fn Page.is_rereading_of(self, other: Page) -> Bool {
 pub fn Page.vanish(edit self, now: Moment) {
   // All that's needed to know the page again is kept, however long it's away.
   claim identical(self, Page { ..old self, presence: @presence, outgrown_since: @outgrown_since })
+  claim @missing_since() == ((old self).missing_since() else now)
 
   if @is_outgrown() { @outgrow(now) } else if not @is_missing() { @presence = :missing(now) }
 }
 
 pub fn Page.outgrow(edit self, now: Moment) {
   claim identical(self, Page { ..old self, presence: :outgrown, outgrown_since: @outgrown_since })
+  claim @missing_since() == ((old self).missing_since() else now)
 
   @outgrown_since = @missing_since() else now
   @presence = :outgrown
