@@ -125,6 +125,12 @@ test "pruning a copy, or what a page was before it moved and changed, leaves the
   expect pruned(edit book, 0, 4) != "" and book.entries() == before
 }
 
+test "the changes of an earlier page at a pruned path leave the feed too" {
+  (first, second) = (with_text("a", "<p>1 day") + flu("b"), with_text("a", "<p>2 days") + flu("b"))
+  var book = after([first, second, flu("b"), flu("a"), []])
+  expect in_feed(book) == "a=2" and pruned(edit book, 0, 5) == "a" and in_feed(book) == ""
+}
+
 test "a pruned page's change isn't kept in the feed by a page that it had seemed to become" {
   var book = after([flu("a", 4), flu("a"), flu("b", 6), flu("a") + flu("b", 6), flu("b", 6)])
   expect in_feed(book) == "b=3 a=2" and pruned(edit book, 0, 5) == "a" and in_feed(book) == "b=3"
