@@ -151,7 +151,7 @@ None.
 - The earlier pages at a pruned path go with it, and so do their changes. They stay off the list until they return.
 - What a page was before it moved and changed has been missing since that build, or since it vanished if it did so
   first. Pruning it, or a copy, leaves in the feed the changes of the page that made them.
-- `--days 0` takes a missing page even if the clock has since been set back.
+- `--days 0` takes a missing page even if the clock has since been set back. An N of 2^63 or more exits with 2.
 - An earlier release's feed entries leave with their page too. They don't name it, so it's taken to be the page
   that is at the entry's path or was first seen there, and then the one with its date or its title.
 - If an earlier release's ledger has no `--url`, the feed keeps the address in its links, or has `/` if they're
