@@ -28,6 +28,9 @@ None.
   raised or struck out. Scripts, styles, link targets, `<nav>` and breadcrumbs don't count. Nor does an
   element whose class, id or role is `navigation`, unless that's the id of a section or a heading in the content.
 - Any change to the page's own words or their order counts, and so does splitting or joining paragraphs.
+- So does text that starts in another column of its table, or of a table around that, with spans read as a browser
+  reads them. Columns don't count in a table that holds an `<h1>` or `<main>`, for text that's put into a table or
+  taken out of one, or for text that a banner before it in its row may have pushed along by coming or going.
 - A change is dated by the file's time, or by the time of reading if the file's hasn't moved on or is in
   the future. Changing a number back is a change too.
 - A missing page is remembered for good, and stays in the list until it's pruned. One that moved unchanged is
@@ -62,7 +65,8 @@ None.
 - If a page drops, takes up or reorders such a block while the others stay as they are, that page has
   changed. That doesn't apply to headers and the like, or to catching up with an edit that it missed,
   or to the place of a block that the others dropped and took up again meanwhile. A block that only moves
-  past the page's own text doesn't count if three pages move it, or if the page itself has moved.
+  past the page's own text, or to another column, doesn't count if three pages move it, or if the page itself has
+  moved.
 
 ### Stamps
 - English, French and numeric dates are recognized. A date can be a stamp if it's within 14 hours of the
@@ -123,6 +127,7 @@ None.
 
 ### History and corrections
 - Every change that advances a page is kept, with all its passages. A passage that moves is removed and added.
+  So is one that changes column, which the feed gives as "Moved to another column".
 - A page's date is that of its latest change that isn't dismissed, else its given date, else when it was first
   seen. Builds go on comparing with the page's remembered text and its uncorrected date.
 - History and corrections follow a page through moves, holds and absences. A copy starts with the original's, and

@@ -19,6 +19,22 @@ pub data Block {
   stampless: Text? = none,  // if it has build stamps, its text with those masked
   suspect: Suspect? = none,
   cell_edges: List<Size> = [],  // where the bars are that stand between cells, and weren't written
+  place: Place? = none,         // if it's in a table. An earlier release didn't record it.
+}
+
+// Where a block stands in its table, and in any tables around that.
+pub data Place {
+  depth: Int,    // how many tables it's in
+  columns: Key,  // a hash of the columns that its text starts in
+  band: Int,     // the same for a whole row of the outermost, and for rows that a cell spans
+}
+
+// Text that's put into a table, or taken out of one, hasn't changed column.
+pub fn has_changed_column(before: Place?, after: Place?) -> Bool {
+  before is some(was)
+    and after is some(now)
+    and was.depth == now.depth
+    and was.columns != now.columns
 }
 
 // A time that's the build's today, but may be the page's own.
@@ -45,12 +61,17 @@ pub fn Block.word_count(self) -> Int { @wording().words().count() - @cell_edges.
 // The same blocks in the same order, however their banners and stamps are marked.
 pub spec fn differ_only_in_marks(first: [Block], second: [Block]) -> Bool {
   first.size == second.size and every at in 0..first.size {
-    first[at].text == second[at].text and first[at].zone == second[at].zone
+    first[at].text == second[at].text
+      and first[at].zone == second[at].zone
+      and first[at].place == second[at].place
   }
 }
 
+// The same text, in the same columns.
 pub spec fn have_same_text(first: [Block], second: [Block]) -> Bool {
-  first.size == second.size and every at in 0..first.size { first[at].text == second[at].text }
+  first.size == second.size and every at in 0..first.size {
+    first[at].text == second[at].text and not has_changed_column(first[at].place, second[at].place)
+  }
 }
 
 // A hash by which a block is known on other pages.

@@ -3,7 +3,7 @@ import diff
 import unicode
 import ./dating { Comparison, Passage }
 
-// One side is empty if the passage was added or removed.
+// One side is empty if the passage was added or removed. Both have one that changed column.
 pub data Excerpt { before: Text, after: Text }
 
 // The path and the title are those that the page had then.
@@ -42,9 +42,13 @@ fn is_numeral(c: Char) -> Bool {
 
 fn excerpts(before: [Passage], after: [Passage], steps: [diff.ItemChange]) -> List<Excerpt> {
   var found = List<Excerpt>()
-  for run in steps.split_where(step => step is :same(_, _)) {
+  for run in steps.chunks_by(step => step is :same(_, _)) {
     var removed = List<Text>(), added = List<Text>()
     for step in run {
+      if step is :same(was, now) and before[was].has_changed_column(after[now]) {
+        found.push(Excerpt { before: before[was].text, after: after[now].text })
+      }
+
       if step is :removed(at) { removed.push(before[at].text) }
       if step is :added(at) { added.push(after[at].text) }
     }

@@ -4,6 +4,7 @@ import unicode
 import extra/mime
 import ./blocks { Block, Zone }
 import ./elements { Context }
+import ./tables { CellId, Tables }
 import ./xhtml
 
 pub data Document {
@@ -51,8 +52,10 @@ type Reader {
   open_counts: Map<Text, Int> = Map(),  // so that a stray end tag doesn't search all of `open`
   line: Text = "",                      // the text of the block that's being read
   line_context: Context = Context {},
-  line_edges: List<Size> = [],  // where the bars between its cells are
-  found: List<(Block, Context)> = [],
+  line_edges: List<Size> = [],    // where the bars between its cells are
+  line_cells: List<CellId> = [],  // the cells that its text is in
+  found: List<(Block, Context, List<CellId>)> = [],
+  tables: Tables = Tables.new(),
   title: Text = "",
   is_title_pinned: Bool = false,
   has_main: Bool = false,
@@ -73,6 +76,8 @@ fn Reader.start(edit self, tag: Tag) {
 
   if elements.starts_block(tag.name) or tag.name == "br" { @end_block() }
   if elements.is_cell(tag.name) and not @line.is_blank() { @add_cell_edge() }
+
+  if not @is_inside("template") { @tables.start(tag) }
 
   context = @context().inside(tag)
   if context.is_in_main { @has_main = true }
@@ -98,16 +103,20 @@ fn Reader.close(edit self) {
   }
 
   if elements.ends_block(name) { @end_block() }
+  if not @is_inside("template") { @tables.end(name) }
   _ = @open.pop()
   @open_counts[name] -= 1
 }
 
-fn Reader.add(edit self, text: Str) {
+fn Reader.add(edit self, text: Str) { @add_in(@tables.cell(), text) }
+
+fn Reader.add_in(edit self, cell: CellId?, text: Str) {
   context = @context()
   if not context.is_read() { return }
   if not text.is_blank() {
     if context.zone != @line_context.zone { @end_block() }
     @line_context = context
+    if cell is some(id) and @line_cells.last() != id { @line_cells.push(id) }
   }
 
   @line.add(text)
@@ -115,7 +124,7 @@ fn Reader.add(edit self, text: Str) {
 
 fn Reader.add_cell_edge(edit self) {
   if not @context().is_read() { return }
-  @add(" | ")
+  @add_in(none, " | ")
   @line_edges.push(@line.size - 2)
 }
 
@@ -147,8 +156,8 @@ fn bars(text: Str) -> List<Size> {
 }
 
 fn Reader.end_block(edit self) {
-  block = @take_line()
-  if not block.text.is_empty() { @found.push((block, @line_context)) }
+  (block, cells) = (@take_line(), replace(edit @line_cells, []))
+  if not block.text.is_empty() { @found.push((block, @line_context, cells)) }
 }
 
 fn Reader.finish(edit self) -> Document {
@@ -159,10 +168,12 @@ fn Reader.finish(edit self) -> Document {
 
   title_zone: Zone = if @is_title_pinned { :pinned } else { :loose }
   var blocks = title_parts(@title).map(text => Block { text, zone: title_zone, is_heading: true })
-  for (block, context) in @found {
+  places = @tables.places()
+  for (block, context, cells) in @found {
     is_around_main = @has_main and not context.is_in_content and context.zone is :loose
     zone = if is_around_main { :frame } else { context.zone }
-    blocks.push(Block { ..block, zone, is_heading: context.is_heading })
+    place = tables.place_of(cells, places)
+    blocks.push(Block { ..block, zone, is_heading: context.is_heading, place })
   }
 
   Document { title: @title, blocks, is_closed: @is_closed }

@@ -8,6 +8,7 @@ import diff
 import ./banners
 import ./blocks { Key }
 import ./census { Census, Entry, Sighting }
+import ./comparisons
 import ./pages { Found, Page }
 
 // One page's loss or gain of a shared block. A block that moves among the others is lost and
@@ -16,7 +17,8 @@ pub data Edit {
   block: Sighting,
   is_gain: Bool,
   comes_with_move: Bool = false,
-  is_shift: Bool = false,  // it has only moved past some of the page's own text
+  // it has only moved past some of the page's own text, or to another column
+  is_shift: Bool = false,
 }
 
 // A template's shift only shows on the pages that have text there, so it takes as few as a frame.
@@ -87,7 +89,9 @@ pub fn PageEdits.of(
   } else if not earlier.has_old_marks {
     // An earlier release didn't record the shifts that the others made while this page was away.
     settled = restored.union(Set.of(edits.map(change => change.block.key)))
-    for block in shifted(all_before, all_after, banner_keys) {
+    in_new_columns =
+      comparisons.banners_in_new_columns(earlier.blocks, found.document.blocks, banner_keys)
+    for block in shifted(all_before, all_after, banner_keys, in_new_columns) {
       if settled.has(block.key) { continue }
       for is_gain in [false, true] { edits.push(Edit { block, is_gain, is_shift: true }) }
     }
@@ -106,12 +110,19 @@ pub fn PageEdits.of(
   }
 }
 
-// The banners outside the frame that have another number of the page's own blocks before them. Only
-// the blocks that are in both versions count.
-fn shifted(before: [Sighting], after: [Sighting], banner_keys: Set<Key>) -> List<Sighting> {
+// The banners outside the frame that have another number of the page's own blocks before them, or
+// are in another column. Only the blocks that are in both versions count.
+fn shifted(
+  before: [Sighting],
+  after: [Sighting],
+  banner_keys: Set<Key>,
+  in_new_columns: Set<Key>,
+) -> List<Sighting> {
   (was, now) = (places(before, after, banner_keys), places(after, before, banner_keys))
   after.filter(block => {
-    was.get(block.key) is some(from) and now.get(block.key) is some(to) and from != to
+    was.get(block.key) is some(from)
+      and now.get(block.key) is some(to)
+      and (from != to or in_new_columns.has(block.key))
   })
 }
 

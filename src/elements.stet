@@ -23,7 +23,7 @@ pub fn Context.inside(self, tag: Tag) -> Context {
   if marked == "ignore" or holds_no_prose(tag.name) { inner.is_ignored = true }
   if is_heading(tag.name) { inner.is_heading = true }
 
-  if tag.name == "main" or tag.get("role") == "main" {
+  if is_main(tag) {
     // This also keeps a header or a menu that was never closed from swallowing the page.
     inner = Context { ..inner, zone: :content, is_in_main: true, is_in_content: true }
     inner.is_in_navigation = false
@@ -40,6 +40,8 @@ pub fn Context.inside(self, tag: Tag) -> Context {
   if marked == "own" or @zone is :pinned { inner.zone = :pinned }
   inner
 }
+
+pub fn is_main(tag: Tag) -> Bool { tag.name == "main" or tag.get("role") == "main" }
 
 // A class on <body> describes the whole page, and not a part of it.
 fn has_label(tag: Tag, matches: fn(Str) -> Bool) -> Bool {
@@ -116,7 +118,7 @@ pub fn ends_open_element(started: Str, open: Str) -> Bool {
   }
 }
 
-fn is_row_group(name: Str) -> Bool { name is "thead" | "tbody" | "tfoot" }
+pub fn is_row_group(name: Str) -> Bool { name is "thead" | "tbody" | "tfoot" }
 
 // One of these that's left open doesn't keep the element around it from ending. A template's
 // mark lasts as far as it's written to.

@@ -135,6 +135,7 @@ fn Entry.render(self, base: Str) -> Text {
 fn excerpt_html(excerpt: Excerpt) -> Html {
   if excerpt.before.is_empty() { return "<p>Added: <ins>{excerpt.after}</ins></p>" }
   if excerpt.after.is_empty() { return "<p>Removed: <del>{excerpt.before}</del></p>" }
+  if excerpt.before == excerpt.after { return "<p>Moved to another column: {excerpt.after}</p>" }
 
   var was = List<Html>(), now = List<Html>()
   for segment in diff.words(excerpt.before, excerpt.after) {

@@ -209,7 +209,7 @@ fn mask_shared_suspects(edit build: [Found]) {
 
   entries = build.map(found => {
     suspects = found.document.blocks.filter_map(block => {
-      Block { text: (try block.suspect).shape, zone: block.zone, cell_edges: [] }
+      Block { text: (try block.suspect).shape, zone: block.zone, cell_edges: [], place: none }
     })
 
     text = blocks.fingerprint(found.document.blocks)

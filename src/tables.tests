@@ -1,4 +1,5 @@
 import ./builds { Site, build, dates_after, printed, with_content, with_text }
+import ./feed
 import ./ledger { Ledger }
 
 fn schedule(row: Str) -> Text {
@@ -19,6 +20,7 @@ test "a dose that moves to another column is a change, and the history shows it"
   expect printed(build(edit book, 2, [("a", "<h1>Shots</h1>{schedule(after)}")])) == "changed a"
   change = book.pages[0].history.changes[0]
   expect change.removed() == [passage] and change.added() == [passage]
+  expect feed.render(book.entries(), "/").contains("Moved to another column: {passage}<")
 }
 
 // What a cell may hold.
@@ -108,6 +110,22 @@ test "a page has changed just if a browser puts some of its text in another colu
 
   has_moved = chart.columns() != edited.columns() and not setting.is_layout
   expect dated == if has_moved { "a=2" } else { "a=1" }
+}
+
+// Whether a dose is in the same column after each of these starts of a table.
+fn stays(first: Str, second: Str) -> Bool {
+  dates_after([first, second].map(start => [("a", "<table>{start}<td><p>Dose 1</table>")])) == "a=1"
+}
+
+test stays {
+  "<tr><td colspan=2>", "<tr><td colspan=' +2px'>"                 => true
+  "<tr><td>", "<tr><td colspan=-2>"                                => true
+  "<tr><td colspan=1000>", "<tr><td colspan=99999999999999999999>" => true
+  "<tr><td colspan=1000>", "<tr><td colspan=999>"                  => false
+  "<tr><td>", "<tr><td></tr><td>"                                  => true
+  "<tr><td>", "<tr><td></td><template><td></td></template>"        => true
+  "<tr><td>", "<tr><td><table><tr><td><td></table>"                => true
+  "<tr><td rowspan=9><tr>", "<tr><td rowspan=9><tbody><tr>"        => false
 }
 
 // Each page has a row of its own, with BANNER before it or after it.
