@@ -191,3 +191,13 @@ test "a template's move of a banner needn't show on most pages" {
 
   expect not dated.contains("=2")
 }
+
+const alert = "<div class=alert>Not for children under 12.</div>"
+
+test "the last page to drop a warning has changed, as the others did" {
+  expect dates_after(
+    [("", "a b c"), ("a", "b c"), ("a b", "c"), ("a b c", "")].map(((bare, warned)) => {
+      with_content(bare, "") + with_content(warned, alert) + with_content("x/a x/b x/c x/d", "")
+    })
+  ) == "a=2 b=3 c=4 x/a=1 x/b=1 x/c=1 x/d=1"
+}
