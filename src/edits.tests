@@ -1,4 +1,4 @@
-import ./builds { Site, dates, dates_after, night, with_content, with_text }
+import ./builds { Site, build, dates, dates_after, night, with_content, with_text }
 import ./documents
 import ./ledger { Ledger }
 import ./pages { Found }
@@ -200,4 +200,65 @@ test "the last page to drop a warning has changed, as the others did" {
       with_content(bare, "") + with_content(warned, alert) + with_content("x/a x/b x/c x/d", "")
     })
   ) == "a=2 b=3 c=4 x/a=1 x/b=1 x/c=1 x/d=1"
+}
+
+// The night on which each of four pages drops the warning. The fifth drops it after them all.
+data Withdrawal { nights: [Line; 4], is_last_away: Bool, starts_with_errors: Bool }
+
+type Withdrawals = List<Withdrawal> where it.size <= 2
+
+fn drugs(has_warning: fn(Int) -> Bool) -> Site {
+  List.filled_by(5, at => with_content("{at}", if has_warning(at) { alert } else { "" })[0])
+}
+
+test "the last page changes as it drops a block just if the others all did, each time round" (
+  withdrawals: Withdrawals,
+) {
+  var book = Ledger {}, number = 0
+  for withdrawal in withdrawals {
+    number += 10
+    whole = drugs(_ => true)
+    _ = build(edit book, number - 2, whole)
+    if withdrawal.starts_with_errors {
+      _ = build(edit book, number - 1, whole.map(((path, _)) => (path, "No database")))
+    }
+
+    _ = build(edit book, number, whole)
+    var advanced = 0
+    for tonight in 0..5 {
+      number += 1
+      var site = drugs(at => at == 4 or withdrawal.nights[at] > tonight)
+      if withdrawal.is_last_away { site.truncate(4) }
+      advanced += build(edit book, number, site).count(event => event is :changed(_))
+    }
+
+    events = build(edit book, number + 1, drugs(_ => false))
+    expect events.count(event => event is :changed(_)) == Int(advanced == 4)
+    expect events.has(:changed("4")) == (advanced == 4)
+  }
+}
+
+test "the last page is still the last if it's at two paths, or the others have since gone" {
+  bare = with_content("c", "")
+  (copy_before, copy_after): (Site, Site) =
+    each(([], []), ([("d", with_content("c", alert)[0].1)], [("d", bare[0].1)]))
+
+  others = with_content("x/a x/b x/c x/d", "")
+  dated = dates_after([
+    others + with_content("a b c", alert) + copy_before,
+    others + with_content("a b", "") + with_content("c", alert) + copy_before,
+    others + with_content(each("a b", ""), "") + bare + copy_after,
+  ])
+
+  expect dated.count("=3") == 1 + copy_after.size
+}
+
+test "one page's drop doesn't make a change of the banner's withdrawal from the rest" {
+  rest = each("b c d e", "b c", "b")
+  expect dates_after([
+    with_content("a b c d e", alert),
+    with_content("a", "") + with_content("b c d e", alert),
+    with_content("a {rest}", ""),
+    with_content("a b c d e", ""),
+  ]) == "a=2 b=1 c=1 d=1 e=1"
 }
