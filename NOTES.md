@@ -67,6 +67,8 @@ None.
   or to the place of a block that the others dropped and took up again meanwhile. A block that only moves
   past the page's own text, or to another column, doesn't count if three pages move it, or if the page itself has
   moved.
+- The last page to have such a block changes as it drops it, if every other page that lost it advanced for that.
+  It isn't the last if a different page drops it in that build, or has it and has been missing for under three days.
 
 ### Stamps
 - English, French and numeric dates are recognized. A date can be a stamp if it's within 14 hours of the

@@ -2,13 +2,15 @@
 //
 // Most clinics may be "Open 9 to 5" and most leaflets may say "Not for children under 12", so those
 // look like banners. When one page drops such a block, takes it up or reorders it, and the others
-// stay as they are, it's that page which has changed.
+// stay as they are, it's that page which has changed. So has the last page to drop it, if they all
+// dropped it in that way.
 import bytes { Bytes }
 import diff
 import ./banners
 import ./blocks { Key }
 import ./census { Census, Entry, Sighting }
 import ./comparisons
+import ./doubts
 import ./pages { Found, Page }
 
 // One page's loss or gain of a shared block. A block that moves among the others is lost and
@@ -150,6 +152,12 @@ pub fn PageEdits.lost(self) -> List<Key> {
   @edits.filter_map(change => if change.is_gain { none } else { change.block.key })
 }
 
+// What the page has advanced for losing, once these edits have been reviewed and accepted.
+pub fn PageEdits.own_drops(self, earlier: Page) -> Set<Key> {
+  gone = Set.of(@lost()).difference(@kept)
+  earlier.dropped().difference(gone).union(gone.difference(@banner_keys))
+}
+
 pub spec fn is_source(build: [PageEdits?], source: Int) -> Bool {
   any each in build { each is some(page) and page.source == source }
 }
@@ -173,7 +181,7 @@ pub fn SharedEdits.expect_gains(edit self, keys: Set<Key>, now: Moment) {
 
 // Takes out of each page's `banner_keys` the blocks that it has edited by itself. A new page has
 // no edits.
-pub fn SharedEdits.review(edit self, edit build: [PageEdits?], now: Moment) {
+pub fn SharedEdits.review(edit self, known: [Page], edit build: [PageEdits?], now: Moment) {
   claim every at, page in build { is_review_of(page, (old build)[at]) }
 
   counts = count_edits(build)
@@ -191,11 +199,54 @@ pub fn SharedEdits.review(edit self, edit build: [PageEdits?], now: Moment) {
     }
   }
 
+  not_withdrawn = kept_somewhere.union(last_drops(known, build, now))
   for edit each in build {
-    if edit each is some(page) { @review_page(edit page, kept_somewhere, counts) }
+    if edit each is some(page) { @review_page(edit page, not_withdrawn, counts) }
   }
 
   for key in made_together { @last_made[key] = now }
+}
+
+// The blocks that the last page to have them has lost, after the others all advanced for that.
+fn last_drops(known: [Page], build: [PageEdits?], now: Moment) -> Set<Key> {
+  var lost = Set<Key>(), sources = Set<Size>()
+  for each in build {
+    page = each else continue
+    lost.extend(page.lost())
+    sources.add(page.source)
+  }
+
+  wanted = dropped_anywhere(known).intersection(lost)
+  if wanted.is_empty() { return wanted }
+
+  var holders = Map<Key, Set<Key>>(), advanced = Set<Key>()
+  for source, page in known {
+    shown = banners.shared_keys(page.blocks, []).intersection(wanted)
+    advanced.add_all(page.dropped().difference(shown))
+    if shown.is_empty() or not (sources.has(source) or doubts.is_recent(page, now)) { continue }
+
+    text = blocks.fingerprint(page.blocks)
+    for key in shown { holders.get_or_insert(key, Set()).add(text) }
+  }
+
+  advanced.difference(lost_quietly(known, wanted)).filter(key => holders.get(key)?.size == 1)
+}
+
+pub fn dropped_anywhere(known: [Page]) -> Set<Key> {
+  Set.of(known.flat_map(page => page.dropped().keys()))
+}
+
+// Those of the `wanted` blocks that some page is known to have lost without advancing for it.
+pub fn lost_quietly(known: [Page], wanted: Set<Key>) -> Set<Key> {
+  var found = Set<Key>()
+  for page in known {
+    lost = page.former_banners.intersection(wanted).difference(page.dropped())
+    if not lost.is_empty() {
+      found.add_all(lost.difference(banners.shared_keys(page.blocks, [])))
+    }
+  }
+
+  found
 }
 
 // A review never makes a block a banner, and leaves a page's banners alone unless it has edited one
@@ -209,7 +260,7 @@ pub spec fn is_review_of(reviewed: PageEdits?, original: PageEdits?) -> Bool {
       or any change in was.edits { change.block.zone is not :frame })
 }
 
-fn SharedEdits.review_page(self, edit page: PageEdits, kept_somewhere: Set<Key>, counts: [Census]) {
+fn SharedEdits.review_page(self, edit page: PageEdits, not_withdrawn: Set<Key>, counts: [Census]) {
   claim is_review_of(page, old page)
 
   page.lost_late = page.edits.filter_map(change => {
@@ -218,7 +269,7 @@ fn SharedEdits.review_page(self, edit page: PageEdits, kept_somewhere: Set<Key>,
 
   own = page.edits.filter(change => {
     change.block.zone is not :frame
-      and kept_somewhere.has(change.block.key)
+      and not_withdrawn.has(change.block.key)
       and not change.comes_with_move
       and not change.is_made_together(page.path, counts)
       and not change.is_made_together(page.old_path, counts)

@@ -243,14 +243,17 @@ test "the last page is still the last if it's at two paths, or the others have s
   (copy_before, copy_after): (Site, Site) =
     each(([], []), ([("d", with_content("c", alert)[0].1)], [("d", bare[0].1)]))
 
+  // While most of the pages that had it are newly missing, the change is held.
+  (staying, date) = each(("a b", 3), ("a", 3), ("", 6))
   others = with_content("x/a x/b x/c x/d", "")
-  dated = dates_after([
+  nights = [
     others + with_content("a b c", alert) + copy_before,
     others + with_content("a b", "") + with_content("c", alert) + copy_before,
-    others + with_content(each("a b", ""), "") + bare + copy_after,
-  ])
+  ]
 
-  expect dated.count("=3") == 1 + copy_after.size
+  last = others + with_content(staying, "") + bare + copy_after
+  dated = dates_after(nights + List.filled(4, last))
+  expect dated.contains(if copy_after.is_empty() { "c={date}" } else { "c=3 d=3" })
 }
 
 test "one page's drop doesn't make a change of the banner's withdrawal from the rest" {

@@ -141,7 +141,7 @@ pub fn Ledger.record(edit self, take build: List<Found>, now: Moment) -> List<Ev
   upgrade.reread_stamps(edit @pages, build, sources)
 
   var build_edits = compare(@pages, edit build, sources, counted, @shared_edits)
-  @shared_edits.review(edit build_edits, now)
+  @shared_edits.review(@pages, edit build_edits, now)
 
   // Neither the marks nor the review change which page is which, or what its text is.
   prove every at, page in build_edits { page?.source == sources[at] }
@@ -303,7 +303,11 @@ fn Ledger.take_in(
 fn forget_banners(edit all: [Page], evidence: Evidence) {
   claim every at, page in all { page.differs_only_in_former_banners((old all)[at]) }
 
+  // With no record of the pages that lost a block quietly, it would seem that they all advanced.
+  forgotten = edits.dropped_anywhere(all).filter(key => not evidence.is_worth_remembering(key))
+  unsure = edits.lost_quietly(all, forgotten)
   for edit page in all {
+    page.own_drops = page.dropped().difference(unsure)
     page.former_banners.retain(key => evidence.is_worth_remembering(key))
   }
 }
@@ -366,6 +370,10 @@ fn date_all(
     var page = if build_edits[at] is some(page_edits) {
       var revised = revise(known[page_edits.source], found, page_edits, evidence, now, edit events)
       revised.former_banners.extend(page_edits.lost())
+      if revised.presence is :present {
+        revised.own_drops = page_edits.own_drops(known[page_edits.source])
+      }
+
       if heirs[page_edits.source] != at {
         revised.history.inherit(known[page_edits.source].history)
       }

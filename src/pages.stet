@@ -55,6 +55,7 @@ pub type Page {
   first_origin: Origin? = none,          // none until the page is first revised
   outgrown_since: Moment? = none,        // an earlier release didn't record it
   pub readonly is_pruned: Bool = false,  // it's off the list until it returns
+  pub own_drops: Set<Key>? = none,       // see `dropped`. An earlier release didn't record them.
 }
   // A page that's present or held is never pruned.
   claim not @is_pruned or @presence is :missing(_) | :outgrown
@@ -104,7 +105,7 @@ pub spec fn Page.differs_only_in_pruning(self, was: Page) -> Bool {
 }
 
 pub spec fn Page.differs_only_in_former_banners(self, other: Page) -> Bool {
-  identical(self, Page { ..other, former_banners: @former_banners })
+  identical(self, Page { ..other, former_banners: @former_banners, own_drops: @own_drops })
 }
 
 pub fn Page.first_seen(take found: Found, now: Moment) -> Page {
@@ -124,6 +125,7 @@ pub fn Page.first_seen(take found: Found, now: Moment) -> Page {
     date,
     has_old_marks: false,
     has_old_masks: false,
+    own_drops: Set<Key>(),
   }
 }
 
@@ -167,7 +169,18 @@ pub fn Page.revised(self, take found: Found, comparison: Comparison, now: Moment
     first_origin: @origin(),
     outgrown_since: none,
     is_pruned: false,
+    own_drops: @dropped(),
   }
+}
+
+// The shared blocks that it advanced for losing, when it last lost them.
+pub fn Page.dropped(self) -> Set<Key> {
+  if @own_drops is some(keys) { return keys }
+  removed = @history.changes.flat_map(change => {
+    blocks.keys(change.removed().map(text => Block { text }))
+  })
+
+  Set.of(removed).intersection(@former_banners)
 }
 
 pub fn Page.dated(self) -> Dated { @history.dated(@origin()) }
