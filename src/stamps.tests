@@ -462,3 +462,15 @@ test "a date that only stands near another, or near a number, is still learned" 
   if place is :title and line.contains("<") { return }
   expect date_if_rolling(line, place) == "a=3"
 }
+
+test "an announced time counts when it changes on the day" {
+  line = each(
+    "Next update: January 1, 2027 at HOUR p.m.",
+    "Results will be published on January 1 at HOUR:00",
+    "Clinique de jour le 1er janvier à HOUR h",
+  )
+
+  var book = Ledger {}
+  _ = build_at(edit book, night(1), [("a", line.replace("HOUR", "2"))])
+  expect build_at(edit book, night(1) + 1h, [("a", line.replace("HOUR", "6"))]) == [:changed("a")]
+}
