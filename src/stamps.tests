@@ -474,3 +474,78 @@ test "an announced time counts when it changes on the day" {
   _ = build_at(edit book, night(1), [("a", line.replace("HOUR", "2"))])
   expect build_at(edit book, night(1) + 1h, [("a", line.replace("HOUR", "6"))]) == [:changed("a")]
 }
+
+table Promise | text: Str {
+  next        | "Next update:"
+  next_is     | "The next update is"
+  next_will   | "Our next update will be"
+  scheduled   | "NEXT UPDATE scheduled for"
+  prochaine   | "Prochaine mise à jour :"
+  no_accent   | "Prochaine mise a jour prévue"
+  published   | "Results will be published"
+  generated   | "Reports will be generated"
+  adverb      | "This page will be automatically updated"
+  as_of       | "Fees will be updated as of"
+  sera        | "La liste sera publiée"
+  sera_jour   | "Cette page sera mise à jour"
+  seront      | "Les résultats seront publiés"
+  seront_jour | "Les données seront mises à jour"
+}
+
+// What may come before it in its line, and is a stamp.
+table Prior | text: Str {
+  nothing   | ""
+  english   | "Last updated January NIGHT at 2:1NIGHT a.m. "
+  french    | "Mise à jour le NIGHT janvier | "
+}
+
+data Promised { prior: Prior, promise: Promise, lead_in: LeadIn, place: Place }
+
+// `time` is what's announced, and NIGHT in it is the build's day.
+fn Promised.on(self, number: Int, time: Str) -> Text {
+  line = "{@prior.text}{@promise.text} {@lead_in.text} {time}"
+  @place.text.replace("LINE", line).replace("NIGHT", "{number}")
+}
+
+test "what's announced counts each time that it changes, and a stamp before it never does" (
+  promised: Promised,
+  changes: [Bool; 5],
+) {
+  time = each("January DAY, 2027 at DAY p.m.", "DAY janvier à 14 h", "2027-01-0DAY")
+  var book = Ledger {}, day = 1
+  for at, has_changed in changes {
+    if has_changed { day = at + 1 }
+    _ = build_at(edit book, night(at + 1), [
+      ("a", promised.on(at + 1, time.replace("DAY", "{day}"))),
+    ])
+    expect dates(book) == "a={day}"
+  }
+}
+
+test "unless it's given to the second" {
+  promised = Promised {
+    prior: :english,
+    promise: each(Promise.all),
+    lead_in: :nothing,
+    place: :paragraph,
+  }
+
+  expect date_after([1, 2, 3].map(number => promised.on(number, "2027-01-0NIGHT 14:00:0NIGHT")))
+    == "a=1"
+}
+
+test "a stamp is still one after what's announced, and jour is only a label after à" {
+  (start, date) = each(
+    ("Next update: Monday. Last updated", "a=1"),
+    ("Next update at 6 p.m. Updated", "a=1"),
+    ("Masks will be required, as of", "a=1"),
+    ("Le masque sera obligatoire. Mis à jour le", "a=1"),
+    ("Previous Next Updated", "a=1"),
+    ("Mise-à-jour :", "a=1"),
+    ("MIS A JOUR LE", "a=1"),
+    ("Clinique de jour le", "a=2"),
+    ("Menu du jour :", "a=2"),
+  )
+
+  expect date_after(["{start} 1 janvier", "{start} 2 janvier"]) == date
+}
