@@ -76,6 +76,9 @@ None.
 - It is one if it follows words such as "generated", "updated" or "as of", if it's given to the second,
   or if its block is on as many pages as a banner needs. After "until", "by", "deadline" or the like it never
   is, even with an hour or a few small words between.
+- Nor is an announced date, unless it's given to the second. That's one after "next update" or "prochaine mise à
+  jour", which words such as "is expected" may follow, or after a label that follows "will be", "sera" or "seront",
+  with at most an adverb between. "Jour" is only a label after "à" or "a".
 - Nor is the end of a range of dates, unless it's given to the second. A range is two dates in one line joined
   only by "to", "au" or a dash, or by "between … and" or "entre … et". A date's weekday, time of day and "the"
   or "le" are part of it.

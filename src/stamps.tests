@@ -540,6 +540,7 @@ test "a stamp is still one after what's announced, and jour is only a label afte
     ("Next update at 6 p.m. Updated", "a=1"),
     ("Masks will be required, as of", "a=1"),
     ("Le masque sera obligatoire. Mis à jour le", "a=1"),
+    ("It will be updated daily - updated", "a=1"),
     ("Previous Next Updated", "a=1"),
     ("Mise-à-jour :", "a=1"),
     ("MIS A JOUR LE", "a=1"),
