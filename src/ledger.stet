@@ -95,7 +95,7 @@ pub fn Ledger.record(edit self, take build: List<Found>, now: Moment) -> List<Ev
 
   // A page that has new text of its own advances, unless it's held.
   claim last moves.trace returned sources and every at, source in sources {
-    if source is some(from) and not known[from].has_old_masks {
+    if source is some(from) and not known[from].has_old_times {
       counts_new_text(@pages[at], known[from])
     }
   }

@@ -50,7 +50,7 @@ pub type Page {
   // the same in each version of one page, or none if an earlier release recorded it
   pub readonly first_path: Text? = none,
   unclosed_since: Moment? = none,           // if it has only just lost its </html>
-  pub readonly has_old_masks: Bool = true,  // an earlier release found its stamps (upgrade.stet)
+  pub readonly has_old_times: Bool = true,  // an earlier release found its stamps (upgrade.stet)
   pub history: History = History.new(),
   first_origin: Origin? = none,          // none until the page is first revised
   outgrown_since: Moment? = none,        // an earlier release didn't record it
@@ -60,8 +60,8 @@ pub type Page {
   // A page that's present or held is never pruned.
   claim not @is_pruned or @presence is :missing(_) | :outgrown
 
-// When stamps are found differently, has_old_masks gets a new name, so that it's true for all.
-pub Page is Bytes { removed = ["has_old_stamps"] }
+// When stamps are found differently, has_old_times gets a new name, so that it's true for all.
+pub Page is Bytes { removed = ["has_old_stamps", "has_old_masks"] }
 
 pub spec fn Page.is_read_from(self, found: Found) -> Bool {
   @presence is :present and @path == found.path and identical(@blocks, found.document.blocks)
@@ -124,7 +124,7 @@ pub fn Page.first_seen(take found: Found, now: Moment) -> Page {
     first_read: now,
     date,
     has_old_marks: false,
-    has_old_masks: false,
+    has_old_times: false,
     own_drops: Set<Key>(),
   }
 }
@@ -161,7 +161,7 @@ pub fn Page.revised(self, take found: Found, comparison: Comparison, now: Moment
     has_changed,
     former_banners: @former_banners,
     has_old_marks: false,
-    has_old_masks: false,
+    has_old_times: false,
     first_path: @first_path else @path,
     held_from: none,
     is_placeholder: false,

@@ -1,5 +1,6 @@
 // Brings up to date the pages that an earlier release recorded, which took part of a stamp, such
-// as a time of day after a mark, for the page's own text, or the end of a range for a stamp.
+// as a time of day after a mark, for the page's own text, or the end of a range or an announced
+// time for a stamp.
 //
 // The first didn't record whether a bar was written or stood between two cells. So a page is
 // only read again once it has a next version, and a block only takes its new reading if that
@@ -22,16 +23,16 @@ pub fn reread_stamps(edit known: [Page], build: [Found], sources: Sources) {
 
   // A page that this release recorded isn't touched, and nor is one that isn't in the build.
   claim every at, page in old known {
-    if not page.has_old_masks or not sources.has(at) { identical(known[at], page) }
+    if not page.has_old_times or not sources.has(at) { identical(known[at], page) }
   }
 
   var next_versions = Map<Size, Size>()
   for at, source in sources {
     invariant every stale, _ in next_versions {
-      stale < known.size and known[stale].has_old_masks and sources.has(stale)
+      stale < known.size and known[stale].has_old_times and sources.has(stale)
     }
 
-    if source is some(stale) and known[stale].has_old_masks { next_versions[stale] = at }
+    if source is some(stale) and known[stale].has_old_times { next_versions[stale] = at }
   }
 
   var again = next_versions.map((stale, at) => unmarked(known[stale], build[at].document))
@@ -44,7 +45,7 @@ pub fn reread_stamps(edit known: [Page], build: [Found], sources: Sources) {
     }
 
     invariant every i, page in old known {
-      if not page.has_old_masks or not sources.has(i) { identical(known[i], page) }
+      if not page.has_old_times or not sources.has(i) { identical(known[i], page) }
     }
 
     later = build[next_versions[stale]].document
@@ -64,14 +65,15 @@ pub fn may_have_lost_banner(earlier: Page, later: [Block]) -> Bool {
   })
 }
 
-// The page as it was found, with the cells of any row that hasn't changed since.
+// The page as it was found. A row whose cells weren't recorded gets them if it hasn't changed
+// since.
 fn unmarked(page: Page, later: Document) -> Found {
   claim blocks.differ_only_in_marks(result.document.blocks, page.blocks)
     and stamps.have_true_masks(result.document.blocks)
 
   edges = Map.of(later.blocks, block => (block.text, block.cell_edges))
   bare = page.blocks.map(block => {
-    cell_edges = copy (edges.get(block.text) else [])
+    cell_edges = copy (edges.get(block.text) else block.cell_edges)
     Block { ..block, is_shared: false, stampless: none, suspect: none, cell_edges }
   })
 

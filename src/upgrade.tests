@@ -157,3 +157,54 @@ test "a common line that moves on one page counts as that ledger is read again" 
   site[1].1 = "<h1>dose</h1><h2>Adults</h2><h2>Children</h2><p>Ask a nurse."
   expect dated(build(edit book, 10, site)) == "dose.html"
 }
+
+// What the release before announced times made of nights 1 to 4 of `announcing`, on January 9,
+// 2027. It also saw north vanish on night 2, and ticks turn into bites on night 3, when east came.
+// Bites and east went on night 4.
+const saved_with_announcements: [u8] = embed "golden/announced.ledger"
+
+fn announcing_page(name: Str, body: Str, night: Int) -> (Text, Text) {
+  ("{name}.html", "<h1>{name}</h1>{body}<footer>Updated March {night}, 2025</footer>")
+}
+
+fn announcing(night: Int, hour: Int = 2) -> Site {
+  (today, day) = ("March {night}, 2025", min(night, 4))
+  results = "Results will be published on March {day} at {hour}:00"
+  drug = "<p>Take NAME with food."
+  bodies: Site = [
+    (
+      "next",
+      "<p>Last updated {today} at 2:{night + 10} a.m. Next update: March {day}, 2025 at {hour} p.m.",
+    ),
+    ("row", "<table><tr><td>Updated {today}<td>7:15<td>{results}</table>"),
+    ("jour", "<p>Clinique de jour le {day} mars 2025 à {hour} h"),
+    ("shots", "<table><tr><td><p>Rotavirus<td><td><p>Dose 1</table>"),
+    ("drugs/a", drug.replace("NAME", "a") + if night < 2 { "<p>Not under 12." } else { "" }),
+    ("drugs/b", drug.replace("NAME", "b") + if night < 3 { "<p>Not under 12." } else { "" }),
+    ("drugs/c", drug.replace("NAME", "c") + "<p>Not under 12."),
+  ]
+
+  bodies.map(((name, body)) => announcing_page(name, body, night))
+}
+
+fn recorded_with_announcements() -> Ledger {
+  bytes.try_decode<Ledger>(saved_with_announcements) else panic("an old ledger opens")
+}
+
+test "only a new hour counts in a ledger that has announced times as stamps, and no columns" {
+  var book = recorded_with_announcements()
+  (hour, changed) = each((2, ""), (6, "next.html row.html jour.html"))
+  expect dated(build(edit book, 10, announcing(each(4, 5), hour))) == changed
+  expect dated(build(edit book, 11, announcing(6, hour))) == ""
+
+  var site = announcing(7, hour)
+  site[3].1 = site[3].1.replace("<td><td>", "<td>")
+  expect dated(build(edit book, 12, site)) == "shots.html"
+}
+
+test "the last page changes as it drops a warning that the others dropped under that release" {
+  var book = recorded_with_announcements()
+  if each(false, true) { _ = build(edit book, 10, announcing(5)) }
+  bare = announcing(6).map(((path, source)) => (path, source.replace("<p>Not under 12.", "")))
+  expect dated(build(edit book, 11, bare)) == "drugs/c.html"
+}
