@@ -269,3 +269,21 @@ test "a page hasn't lost its text just because that has turned out to be a banne
     with_text("a", "<p>6 mg{footer}") + with_text("b c", footer),
   ]) == "a=2 b=2 c=2"
 }
+
+test "a night of errors that each name their page changes no date" {
+  site: Site = ["burns", "croup", "fever", "gout", "lice", "ticks"].map(name => {
+    ("{name}.html", "<h1>{name}</h1><p>{prose(name, 50)}")
+  })
+
+  errors: Site = site.map(((path, _)) => {
+    (
+      path,
+      """
+        <h1>Error</h1><p>Could not render /{path}: the connection to the database was refused. Please
+        try again later, or contact the administrator.
+        """,
+    )
+  })
+
+  expect dates_after([site, errors, site]).count("=1") == 6
+}
