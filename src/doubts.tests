@@ -287,3 +287,93 @@ test "a night of errors that each name their page changes no date" {
 
   expect dates_after([site, errors, site]).count("=1") == 6
 }
+
+// How a page may give its PATH.
+table Naming | text: Str {
+  bare       | "PATH"
+  slash      | "/PATH"
+  address    | "https://health.example/PATH"
+  with_port  | "http://127.0.0.1:8080/portal/PATH"
+  encoded    | "//health.example/ENCODED"
+}
+
+// Each also has enough words not to be held for their lack.
+table Apology | text: Str {
+  plain       | "<h1>Error</h1><p>Could not render NAME: no database."
+  quoted      | "<p>No database for “NAME” (NAME?retry=1)"
+  in_title    | "<title>Error at NAME | Health</title><p>No database."
+  in_cell     | "<table><tr><td>Page<td>NAME<tr><td>Cause<td>No database</table>"
+  to_home     | "<p>Could not render NAME. Go back to /index.html."
+  from_home   | "<p>From index.html, NAME failed. See site-a.html or a.html5."
+}
+
+const named_paths: [Str] = [
+  "index.html", "a.html", "kids/index.html", "fr/fièvre.html", "sore throat.htm",
+]
+
+fn naming(path: Str, form: Naming) -> Text {
+  encoded = path.split('/').map(name => name.percent_encode()).join("/")
+  form.text.replace("PATH", path).replace("ENCODED", encoded)
+}
+
+test "pages that become alike but for their paths are held just if three of them were different" (
+  apology: Apology,
+  forms: [Naming; 5],
+  fails_tonight: [Bool; 5],
+) {
+  sound: Site = named_paths.map(path => ("{path}", "<p>{prose("w{path.size}{path[0]}", 8)}"))
+  broken = List.filled_by(5, at => {
+    (path, source) = sound[at]
+    (
+      path,
+      if fails_tonight[at] {
+        apology.text.replace("NAME", naming(path, forms[at]))
+      } else {
+        source
+      },
+    )
+  })
+
+  var book = Ledger {}
+  _ = build(edit book, 1, sound)
+  failed = sound.filter(page => not broken.has(page)).map(page => page.0)
+  is_held = failed.size >= 3
+  for number in 2..=3 {
+    events = build(edit book, number, broken)
+    if is_held {
+      expect events == failed.map(path => Event.held(path, :placeholder))
+    }
+  }
+
+  _ = build(edit book, 4, sound)
+  expect dates(book).count("=4") == if is_held { 0 } else { failed.size }
+}
+
+test "pages that were already alike but for their paths have changed at once" (forms: [Naming; 5]) {
+  others = with_text("b c d e f g", "")
+  dated = dates_after(["500", "400"].map(dose => {
+    others + List.filled_by(5, at => {
+      ("{named_paths[at]}", "<p>Take {dose} mg, says {naming(named_paths[at], forms[at])}.")
+    })
+  }))
+
+  expect dated.count("=2") == 5
+}
+
+test "so have pages that each give another's path, or a number of their own beside theirs" {
+  line = each("Now at /OTHER", "Now at /oldPATH", "Now at /PATH for NUMBER days")
+  paths = ["a.html", "b.html", "c.html"]
+  moved = List.filled_by(3, at => {
+    text = line.replace("OTHER", paths[(at + 1) % 3]).replace("PATH", paths[at])
+    ("{paths[at]}", text.replace("NUMBER", "{at}"))
+  })
+
+  first: Site = [("a.html", "Rest"), ("b.html", "Wash"), ("c.html", "Walk")]
+  expect dates_after([first, moved]).count("=2") == 3
+}
+
+test "a page that moves on a night of errors that name their page keeps its date" {
+  site: Site = [("a", "Rest well"), ("b", "Wash well"), ("c", "Walk far"), ("y", "Sleep long")]
+  errors: Site = site.map(((path, _)) => (path, "No database for /{path}"))
+  expect dates_after([site[..3] + [("x", site[3].1)], errors, site]) == "a=1 b=1 c=1 y=1"
+}
