@@ -100,6 +100,8 @@ None.
 ### Builds and the feed
 - A change is held if the page has lost its `</html>`, if three different pages have become the same
   text, or if its banner has changed while most of the pages that had it are newly missing.
+- Pages have also become the same text if they now differ only in each giving its own path, unless they were
+  already alike in that way. The path may be percent-encoded, and may follow a slash or an address that ends in one.
 - A changed page is held in any build if its own text has under a quarter as many words as before, and it
   counts as broken. Banners' words aren't counted, and a stamp is one word. Any other reason is printed first.
 - A page that has lost its `</html>` is held even if only its banners or stamps differ. After three days

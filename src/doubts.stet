@@ -4,6 +4,7 @@ import ./arrivals { Arrivals, Standing }
 import ./banners
 import ./blocks { Block, Key }
 import ./edits { PageEdits }
+import ./own_paths
 import ./pages { Found, Page }
 import ./upgrade
 import ./witnesses { Witnesses }
@@ -26,7 +27,7 @@ pub table Doubt | reason: LogLine {
 type Turnout { present: Int = 0, missing: Int = 0 }
 
 pub type Evidence {
-  // for each page's text, the different texts that it replaced
+  // for each page's text, with and without its own path, the different texts that it replaced
   replaced: Map<Key, Set<Key>> = Map(),
   kept: Set<Key> = Set(),
   // for each banner, the pages that have lost it, now or earlier, and the missing ones that have it
@@ -40,7 +41,8 @@ pub type Evidence {
 }
 
 // The build is sound, as far as the page at `at` goes:
-// - It isn't cut off, hasn't lost most of its words, and fewer than three pages have its text.
+// - It isn't cut off, hasn't lost most of its words, and fewer than three pages have its text,
+//   their own paths aside.
 // - The pages that have newly gone missing are no more than those that are back, or than those
 //   that have lost any one of the banners that it has. So it's enough that none is missing.
 // - It has lost or reworded a block of its own, or has lost no banner and gained no block. Or else
@@ -58,7 +60,7 @@ pub spec fn is_sound(
   gone = newly_missing(known, build_edits, known.size, now)
   (found.document.is_closed or not earlier.is_closed)
     and not has_shrunk(earlier.blocks, found.document.blocks)
-    and pages_with_text(build, blocks.fingerprint(found.document.blocks)) < 3
+    and has_rare_text(build, found)
     and gone <= build_edits.count(each => each is not none)
     and (every key: Key {
       if page.has_lost(key) { gone <= losers(build_edits, key) }
@@ -80,7 +82,7 @@ spec fn are_written_whole(known: [Page], build: [Found], build_edits: [PageEdits
       found.written != earlier.written
         and (found.document.is_closed or not earlier.is_closed)
         and not has_shrunk(earlier.blocks, found.document.blocks)
-        and pages_with_text(build, blocks.fingerprint(found.document.blocks)) < 3
+        and has_rare_text(build, found)
     }
   }
 }
@@ -100,8 +102,12 @@ spec fn newly_missing(known: [Page], build_edits: [PageEdits?], end: Int, now: M
     + Int(is_new and not edits.is_source(build_edits, end - 1))
 }
 
+spec fn has_rare_text(build: [Found], found: Found) -> Bool {
+  every text in own_paths.texts(found) { pages_with_text(build, text) < 3 }
+}
+
 spec fn pages_with_text(build: [Found], text: Key) -> Int {
-  build.count(found => blocks.fingerprint(found.document.blocks) == text)
+  build.count(found => own_paths.texts(found).has(text))
 }
 
 spec fn losers(build_edits: [PageEdits?], key: Key) -> Int {
@@ -184,7 +190,7 @@ fn Evidence.hear_found(
     page_edits = build_edits[at] else continue
     earlier = known[page_edits.source]
     is_broken = is_cut_short(earlier, found)
-      or @is_placeholder(found.document.blocks)
+      or @is_placeholder(found)
       or has_shrunk(earlier.blocks, found.document.blocks)
     @witnesses.add_found(earlier, found, page_edits, is_broken)
     if found.written == earlier.written { standings[at] = :left }
@@ -219,8 +225,17 @@ fn own_words(all: [Block], banner_keys: Set<Key>) -> Int {
 }
 
 fn Evidence.add_found(edit self, earlier: Page, found: Found, page_edits: PageEdits) {
-  text = blocks.fingerprint(found.document.blocks)
-  @replaced.get_or_insert(text, Set()).add(blocks.fingerprint(earlier.blocks))
+  whole = blocks.fingerprint(found.document.blocks)
+  for text in own_paths.texts(found) {
+    @replaced.get_or_insert(text, Set()).add(
+      if text == whole {
+        blocks.fingerprint(earlier.blocks)
+      } else {
+        own_paths.fingerprint(earlier.blocks, earlier.recorded_path())
+      }
+    )
+  }
+
   @kept.add_all(page_edits.kept)
   @lost_late.extend(page_edits.lost_late)
   @count(earlier, Set.of(page_edits.lost()), is_present: true)
@@ -262,8 +277,8 @@ fn Turnout.add(edit self, is_present: Bool) {
 
 fn Turnout.is_mostly_missing(self) -> Bool { @missing > @present }
 
-pub fn Evidence.is_placeholder(self, text: [Block]) -> Bool {
-  @replaced.get(blocks.fingerprint(text)) is some(replaced) and replaced.size >= min_placeholders
+pub fn Evidence.is_placeholder(self, found: Found) -> Bool {
+  own_paths.texts(found).any(text => (@replaced.get(text)?.size else 0) >= min_placeholders)
 }
 
 // Whether other pages lost this banner so long ago that none remembers having had it.
@@ -287,7 +302,7 @@ fn Evidence.is_unwitnessed(self, key: Key) -> Bool {
 pub spec fn Evidence.clears(self, earlier: Page, found: Found, page_edits: PageEdits) -> Bool {
   (found.document.is_closed or not earlier.is_closed)
     and not has_shrunk(earlier.blocks, found.document.blocks)
-    and (@replaced.get(blocks.fingerprint(found.document.blocks))?.size else 0) < 3
+    and (every text in own_paths.texts(found) { (@replaced.get(text)?.size else 0) < 3 })
     and @site.missing <= @site.present
     and (every key: Key {
       if page_edits.has_lost(key) { @turnout(key).missing <= @turnout(key).present }
@@ -308,7 +323,7 @@ pub fn Evidence.doubt(
 
   if earlier.presence is :held(since) and now - since >= max_hold { return none }
   if is_cut_short(earlier, found) { return :cut_short }
-  if @is_placeholder(found.document.blocks) { return :placeholder }
+  if @is_placeholder(found) { return :placeholder }
 
   is_unwitnessed = page_edits.lost().any(key => @is_unwitnessed(key))
     or (@site.is_mostly_missing() and upgrade.may_have_lost_banner(earlier, found.document.blocks))

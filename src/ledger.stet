@@ -366,7 +366,7 @@ fn date_all(
     invariant dated.size == at
       and every i, page in dated { follows(page, known, build_edits[i], (old build)[i]) }
 
-    is_placeholder = evidence.is_placeholder(found.document.blocks)
+    is_placeholder = evidence.is_placeholder(found)
     var page = if build_edits[at] is some(page_edits) {
       var revised = revise(known[page_edits.source], found, page_edits, evidence, now, edit events)
       revised.former_banners.extend(page_edits.lost())
