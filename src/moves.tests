@@ -1,4 +1,4 @@
-import ./builds { Site, build, dates, dates_after, prose }
+import ./builds { Site, build, dates, dates_after, printed, prose }
 import ./documents
 import ./ledger { Ledger }
 
@@ -286,4 +286,19 @@ test "a page that gives way is remembered at any path, unless it looks like a br
   expect book.entries().is_empty()
   expect dates(book).contains("{homes.older}=1")
   expect dates(book).words().has("{homes.newer}=2") == not is_broken
+}
+
+test "a page that comes back at a new path keeps its date, though another was written at its old one" {
+  var book = Ledger {}
+  nights: List<Site> = [[("season", flu)], [], [("season", ticks)]]
+  for at, site in nights { _ = build(edit book, at + 1, site) }
+  expect printed(build(edit book, 4, [("season", ticks), ("flu", flu)])) == "moved season to flu"
+  expect dates(book) == "flu=1 season=3"
+}
+
+test "a page that returns keeps its date, though a similar one came and went" {
+  var book = Ledger {}
+  for at, names in ["north", "", "east", ""] { _ = build(edit book, at + 1, clinics(names)) }
+  expect printed(build(edit book, 5, clinics("north"))) == "returned north"
+  expect dates(book).ends_with("north=1")
 }
