@@ -1,6 +1,11 @@
-import ./builds { Site, build, dates, dates_after, printed, prose }
+import zone { Zone }
+import ./builds { Site, build, dates, dates_after, night, printed, prose }
+import ./changes { Filter }
+import ./corrections
+import ./display
 import ./documents
-import ./ledger { Ledger }
+import ./ledger { Event, Ledger }
+import ./pruning
 
 const flu = "<h1>Flu</h1><p>Get a shot every fall.<p>Stay home for 5 days if you're sick."
 const ticks = "<h1>Ticks</h1><p>Remove one with tweezers within 24 hours."
@@ -215,21 +220,29 @@ type Clinic = north | south | east | west
 type Openings = List<[Bool; 4]> where it.size <= 8
 
 // If a page that it was taken for has gone too, it can't be told from that page changing back.
+// That's unless it was seen to vanish, and the other went in an earlier build.
 test "similar pages that come and go keep their dates, unless they may be one page" (
   nights: Openings,
 ) {
   var book = Ledger {}, dated = Map<Text, Moment>(), taken_for = Map<Text, Set<Text>>()
+  var were_open = List<Text>(), vanished = Set<Text>()
   for at, is_open in nights {
     open: List<Text> = Clinic.all.filter(each => is_open[Int(each)]).map(each => "{each.name}")
     events = build(edit book, at + 1, clinics(open.join(" ")))
     for name in open {
       date = book.pages.first_where(page => page.path == name)?.date else panic("it's built")
-      is_plain = taken_for.get_or_insert(name, Set()).all(other => open.has(other))
+      is_plain = taken_for.get_or_insert(name, Set()).all(other => {
+        open.has(other) or (vanished.has(name) and not were_open.has(other))
+      })
+
       if is_plain and dated.get(name) is some(earlier) { expect date == earlier }
       dated[name] = date
     }
 
+    were_open = open
+    vanished.retain(name => not open.has(name))
     for event in events {
+      if event is :vanished(name) { vanished.add(name) }
       :moved(from, to) = event else continue
       family = taken_for[from].union(taken_for[to]).union(Set.of([from, to]))
       for name in family { taken_for[name] = family }
@@ -301,4 +314,139 @@ test "a page that returns keeps its date, though a similar one came and went" {
   for at, names in ["north", "", "east", ""] { _ = build(edit book, at + 1, clinics(names)) }
   expect printed(build(edit book, 5, clinics("north"))) == "returned north"
   expect dates(book).ends_with("north=1")
+}
+
+const season = "<h1>Flu</h1><p>Get a shot every fall at any pharmacy.<p>Stay home for 5 days."
+
+// What comes while the seasonal page is away.
+table Visitor | path: Str | source: Str {
+  unrelated   | "season"  | "<h1>Heat</h1><p>Check on older neighbours at 3 p.m."
+  similar     | "other"   | "<h1>Colds</h1><p>Get a shot every fall at any pharmacy.<p>Rest 2 days."
+  renumbered  | "other"   | "<h1>Flu</h1><p>Get a shot every fall at any pharmacy.<p>Stay home for 7½ days."
+}
+
+// What it has done by the build in which that page comes back.
+type Departure = stays | has_gone | goes | moves_on
+type Homecoming = own_path | new_path | visitors_path
+
+data Absence {
+  visitor: Visitor,
+  departure: Departure,
+  homecoming: Homecoming,
+  is_pruned: Bool,
+  is_held_first: Bool,   // the visitor is cut off on its first night
+  is_from_backup: Bool,  // the page comes back with the banner and the stamp that it had
+}
+
+fn framed(source: Str, number: Int) -> Text {
+  "<header>Alert {number}</header>{source}<p>Updated January {number}, 2027</html>"
+}
+
+fn publish(edit book: Ledger, number: Int, site: Site, as_it_was: Site = []) -> List<Event> {
+  all = builds.with_text("a b c d e f", "") + site
+  build(edit book, number, all.map(((path, source)) => (path, framed(source, number))) + as_it_was)
+}
+
+fn timeline(book: Ledger, path: Str) -> Text {
+  display.timeline(book.pages[book.listed_at(path)], Zone.new_utc())
+}
+
+test "a vanished page comes back with its date and history, whatever came meanwhile" (
+  absence: Absence,
+) {
+  (visitor, departure) = (absence.visitor, absence.departure)
+  var book = Ledger {}
+  _ = publish(edit book, 1, [("season", season.replace("5", "4"))])
+  _ = publish(edit book, 2, [("season", season)])
+  _ = corrections.backdate(edit book, "2019-03-04 season", Zone.new_utc())
+  had = timeline(book, "season")
+  _ = publish(edit book, 3, [])
+  if absence.is_pruned { _ = pruning.prune(edit book, 0, night(4)) }
+
+  if absence.is_held_first {
+    _ = publish(
+      edit book,
+      4,
+      [],
+      [(visitor.path, framed(visitor.source, 4).trim_suffix("</html>"))],
+    )
+  }
+
+  _ = publish(edit book, 5, [(visitor.path, visitor.source)])
+  _ = publish(
+    edit book,
+    6,
+    if departure is :has_gone { [] } else { [(visitor.path, visitor.source)] },
+  )
+  if absence.is_pruned { _ = pruning.prune(edit book, 0, night(7)) }
+
+  path = ["season", "new", visitor.path][Int(absence.homecoming)]
+  is_written_over = path == visitor.path and departure is :stays | :goes
+  var others = Site()
+  if departure is :stays and not is_written_over { others.push((visitor.path, visitor.source)) }
+  if departure is :moves_on { others.push(("onward", visitor.source)) }
+  events = if absence.is_from_backup {
+    publish(edit book, 20, others, [(path, framed(season, 2))])
+  } else {
+    publish(edit book, 20, others + [(path, season)])
+  }
+
+  // Similar pages that shift to each other's paths have changed, too.
+  is_replaced = others.is_empty() or path == visitor.path
+  is_change = is_written_over or match visitor {
+    :unrelated => false
+    :similar => is_replaced and departure is not :has_gone
+    :renumbered => is_replaced
+  }
+
+  expect events.has(:changed(path)) == is_change
+  if is_change { return }
+  expect timeline(book, path) == had
+  expect book.entries().count(entry => entry.date == night(2)) == 1
+  expect events.has(if path == "season" { :returned(path) } else { :moved("season", path) })
+
+  // Its change is its own again, and not the visitor's.
+  _ = corrections.dismiss(edit book, path, Filter { texts: ["Stay"] }, includes_numbers: true)
+  expect not book.entries().any(entry => entry.date == night(2))
+}
+
+type Season = flu_season | heat_season | closed
+type Seasons = List<Season> where it.size <= 10
+
+test "two pages that take turns at a path keep their dates, unless one is written over the other" (
+  seasons: Seasons,
+) {
+  var book = Ledger {}, last = Season.closed, vanished_with = Map<Season, Moment>()
+  var has_overwritten = false
+  for at, now in seasons {
+    source = if now is :flu_season { season } else { Visitor.unrelated.source }
+    events = publish(edit book, at + 1, if now is :closed { [] } else { [("season", source)] })
+    date = book.pages.first_where(page => page.path == "season")?.date
+    if now is :closed {
+      if last is not :closed { vanished_with[last] = date else panic("it's remembered") }
+    } else if last is not :closed and last != now {
+      expect events == [:changed("season")]
+      has_overwritten = true
+    } else if last is :closed and vanished_with.get(now) is some(had) and not has_overwritten {
+      expect events == [:returned("season")] and date == had
+    }
+
+    last = now
+  }
+}
+
+test "a page that was never seen to vanish has changed back" {
+  expect dates_after(["north", "east", "", "north"].map(names => clinics(names)))
+    .ends_with("north=4")
+}
+
+test "a vanished page that comes back at a new path with another dose has a new date" {
+  back: Site = [("season", ticks), ("flu", flu.replace("5", "7"))]
+  expect dates_after([[("season", flu)], [], [("season", ticks)], back]) == "flu=4 season=3"
+}
+
+test "an error that a page was written over doesn't come back in its place" {
+  (before, whole) = (site_with("y")[..3], site_with("y"))
+  expect dates_after([before, errors(whole), [], whole, [], errors(whole), whole])
+    == "a=1 b=1 c=1 y=4"
 }
