@@ -42,6 +42,13 @@ None.
 - If a page seemed to move and change, what it was is remembered too, and gets its date back if it returns.
   That's unless the page that it became goes at the same time or before, which is taken for a change back.
   So a page that's replaced by a similar one, and then put back, is one page that moved and changed twice.
+- A page that was reported as vanished does better. If it's back word for word, banners and stamps aside, it has
+  the date and history that it had, though an unrelated page was written at its path or a similar one came and went
+  elsewhere. It's reported as returned at its own path, and as moved at any other.
+- That's still a change if it's written straight over a page that doesn't give way, if the similar page goes in that
+  build, or if the two differ only in words with a digit. A page at its path is unrelated if under half of their
+  phrases are the same. It's reported as returned and changed, and keeps the history that it took over.
+- In an earlier release's ledger, a page is taken to have vanished if it went before what it became was written.
 - If similar pages all shift to each other's paths, each path's page has changed, and none has moved.
 - A new page gives way to one that went missing before it came, if that turns up at its path within three
   days. So does a page that has never changed and has the same error as three others, however old it is.

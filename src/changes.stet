@@ -32,8 +32,10 @@ pub fn Change.of(path: Str, title: Str, date: Moment, comparison: Comparison) ->
 
 // The words that have a digit, in order.
 fn numbers(wordings: [Str]) -> List<Str> {
-  wordings.flat_map(wording => wording.words().filter(word => word.chars.any(c => is_numeral(c))))
+  wordings.flat_map(wording => wording.words().filter(word => is_number(word)))
 }
+
+pub fn is_number(word: Str) -> Bool { word.chars.any(c => is_numeral(c)) }
 
 // A dose may be written as ½.
 fn is_numeral(c: Char) -> Bool {

@@ -50,11 +50,19 @@ fn made_by(all: [Page]) -> List<read Change> {
       // An outgrown version that has returned shares its changes with the page that it had seemed
       // to become.
       key = (change.path[..], change.date)
-      if page.path == change.path or not made.has(key) { made[key] = (page, change) }
+      if made.get(key) is some((other, _)) and rank(other, change) >= rank(page, change) {
+        continue
+      }
+
+      made[key] = (page, change)
     }
   }
 
   made.filter_map((_, (maker, change)) => if maker.is_pruned { none } else { change })
+}
+
+fn rank(page: Page, change: Change) -> (Moment, Bool) {
+  (page.came_back else Moment.epoch(), page.path == change.path)
 }
 
 fn unpruned(old_entries: [Entry], all: [Page]) -> List<Entry> {

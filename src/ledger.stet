@@ -48,7 +48,7 @@ pub Event is Shown {
 }
 
 // What has become of a page in the ledger.
-type Fate = unseen | outgrown | replaced
+type Fate = unseen | outgrown | displaced | replaced
 
 pub data Unlisted { path: Text }
 
@@ -418,10 +418,7 @@ fn fates_of(known: [Page], dated: [Page], build_edits: [PageEdits?], now: Moment
 
     source = (build_edits[at] else continue).source
     at_path[page.path] = (at, source)
-    is_outgrown = page.path != known[source].path and page.date != known[source].date
-    if fates[source] is not :replaced {
-      fates[source] = if is_outgrown { :outgrown } else { :replaced }
-    }
+    if fates[source] is not :replaced { fates[source] = fate_of(known[source], page) }
   }
 
   // A broken stand-in is forgotten, or the next error page or scrap would be taken for a copy of
@@ -434,6 +431,17 @@ fn fates_of(known: [Page], dated: [Page], build_edits: [PageEdits?], now: Moment
   }
 
   fates
+}
+
+// A page that had vanished may still come back, if what was taken for it is quite different or was
+// held elsewhere.
+fn fate_of(earlier: Page, later: Page) -> Fate {
+  if later.date == earlier.date { return :replaced }
+  if later.path != earlier.path { return :outgrown }
+  if not earlier.has_vanished() or earlier.is_placeholder { return :replaced }
+  is_edit =
+    later.path == earlier.recorded_path() and moves.is_same_page(earlier.blocks, later.blocks)
+  if is_edit { :replaced } else { :displaced }
 }
 
 spec fn keeps_unseen(kept: [Page], known: [Page], fates: [Fate], end: Int) -> Bool {
@@ -470,7 +478,12 @@ fn missing(
     if fates[at] is :unseen and not earlier.is_missing() { events.push(:vanished(earlier.path)) }
 
     var page = earlier
-    if fates[at] is :outgrown { page.outgrow(now) } else { page.vanish(now) }
+    match fates[at] {
+      :outgrown => page.outgrow(now)
+      :displaced => page.displace(now)
+      else => page.vanish(now)
+    }
+
     kept.push(page)
   }
 
@@ -510,8 +523,8 @@ fn revise(
   claim if earlier.presence is :held(since) and now - since >= 72h { result.presence is :present }
   claim if evidence.clears(earlier, old found, page_edits) { result.presence is :present }
 
-  if found.path != earlier.path {
-    events.push(:moved(earlier.path, found.path))
+  if found.path != earlier.last_path() {
+    events.push(:moved(earlier.last_path(), found.path))
   } else if earlier.is_missing() {
     events.push(:returned(found.path))
   }

@@ -2,6 +2,7 @@
 import xxh
 import ./banners
 import ./blocks { Block, Key, own_fingerprint }
+import ./comebacks
 import ./comparisons
 import ./doubts
 import ./pages { Found, Page }
@@ -46,7 +47,8 @@ pub fn trace(known: [Page], build: [Found], now: Moment) -> Sources {
   // its old path, or go back to its old dose, and be given that version's date.
   tracing.is_eligible = known.map(page => not page.is_outgrown())
   tracing.link_eligible(known, build, at_path)
-  tracing.is_eligible.fill(true)
+  tracing.link_comebacks(known, build, at_path)
+  tracing.is_eligible = known.map(page => not page.is_displaced)
   tracing.link_eligible(known, build, at_path)
   tracing.link_rewritten(known, build, at_path)
   tracing.sources
@@ -139,12 +141,23 @@ fn Tracing.link_stayers(edit self, known: [Page], build: [Found], at_path: Map<T
     }
 
     if @sources[at] is not none { continue }
-    stayed = (at_path.get(found.path) else continue).first_where(source => {
-      @is_eligible[source] and is_same_page(known[source].blocks, found.document.blocks)
+    versions = at_path.get(found.path) else continue
+    stayed = versions.first_where(source => {
+      @is_eligible[source]
+        and (source == versions[0] or not takes_turns(known[versions[0]], known[source]))
+        and is_same_page(known[source].blocks, found.document.blocks)
     })
 
     if stayed is some(source) { @link(at, source) }
   }
+}
+
+// `holder` has come back to its path since `missing` displaced it there, so neither gives way.
+fn takes_turns(holder: Page, missing: Page) -> Bool {
+  not holder.is_missing()
+    and holder.came_back is not none
+    and holder.is_kin_of(missing)
+    and not is_broken_copy(holder, missing)
 }
 
 // Readers of a path that's in use see its text change, unless a page has just moved there. If a
@@ -158,10 +171,12 @@ fn Tracing.may_link(self, known: [Page], source: Size, holders: [Size]) -> Bool 
 // A page that moves in a broken build may be an error or a scrap at its new path, which is taken
 // for a new page. Whether `holder` may be that, and `missing` the page that it stands in for.
 pub fn may_stand_in(holder: Page, missing: Page, now: Moment) -> Bool {
-  may_have_moved = missing.is_missing() and missing.path != holder.path
-  if not may_have_moved or missing.is_placeholder or holder.is_missing() or holder.has_changed {
-    return false
-  }
+  missing.path != holder.path and gives_way(holder, missing, now)
+}
+
+fn gives_way(holder: Page, missing: Page, now: Moment) -> Bool {
+  if not missing.is_missing() or missing.is_placeholder { return false }
+  if holder.is_missing() or holder.has_changed { return false }
 
   // A placeholder may have an old date, if an earlier broken build left the same text.
   holder.is_placeholder
@@ -257,6 +272,98 @@ fn outgrown_origins(known: [Page]) -> Map<Key, Set<Text?>> {
   origins
 }
 
+// A page that was reported as vanished and is back word for word is that page, and not a change of
+// one that has come and gone meanwhile. So this may undo a link to a missing page.
+fn Tracing.link_comebacks(
+  edit self,
+  known: [Page],
+  build: [Found],
+  at_path: Map<Text, List<Size>>,
+) {
+  proved require @sources.size == build.size
+
+  claim @sources.size == build.size and every at, found in build {
+    every source in 0..known.size {
+      if (old @sources)[at] == source and is_unchanged(known, source, found) {
+        @sources[at] == source
+      }
+    }
+  }
+
+  proposals = @propose_comebacks(known, build, at_path)
+  if proposals.is_empty() { return }
+
+  var families = Map<Str, List<Size>>()
+  for source, page in known { families.get_or_insert(page.birthplace(), []).push(source) }
+  for (at, source) in proposals {
+    page = known[source]
+    if @is_settled(known, at, build[at]) or not comebacks.is_word_for_word(page, build[at]) {
+      continue
+    }
+
+    is_path_free = (at_path.get(build[at].path) else []).all(holder => {
+      known[holder].is_missing() or @is_taken[holder] or gives_way(known[holder], page, @now)
+    })
+
+    successors = if page.is_outgrown() {
+      families[page.birthplace()].filter(
+        each => known[each].is_kin_of(page) and known[each].date > page.date
+      )
+    } else {
+      []
+    }
+
+    var rivals = successors.filter(each => not @is_taken[each] and not known[each].is_outgrown())
+    if @sources[at] is some(linked) { rivals.push(linked) }
+    if is_path_free
+        and comebacks.was_reported(page, successors.map(each => known[each]))
+        and not rivals.any(rival => comebacks.is_change_back(page, known[rival])) {
+      @sources[at] = source
+    }
+  }
+
+  @is_taken.fill(false)
+  for source in @sources { @is_taken[source else continue] = true }
+}
+
+// It's a page of the last build, or a missing one that's back as it was.
+fn Tracing.is_settled(self, known: [Page], at: Int, found: Found) -> Bool {
+  earlier = known[@sources[at] else return false]
+  not earlier.is_missing() or comebacks.is_word_for_word(earlier, found)
+}
+
+// The position of each page that isn't settled, with the missing page that it's most like.
+fn Tracing.propose_comebacks(
+  self,
+  known: [Page],
+  build: [Found],
+  at_path: Map<Text, List<Size>>,
+) -> List<(Size, Size)> {
+  var trial = copy self, unsettled = List<Size>()
+  trial.is_eligible = List.filled_by(known.size, source => {
+    known[source].is_missing() and not known[source].is_placeholder and not @is_taken[source]
+  })
+
+  if not trial.is_eligible.has(true) { return [] }
+  for at, found in build {
+    if @is_settled(known, at, found) { continue }
+    unsettled.push(at)
+    trial.sources[at] = none
+    stayed = (at_path.get(found.path) else continue).first_where(source => {
+      trial.is_eligible[source] and comebacks.is_word_for_word(known[source], found)
+    })
+
+    if stayed is some(source) { trial.link(at, source) }
+  }
+
+  if unsettled.is_empty() { return [] }
+
+  // No path is in use, for now.
+  trial.link_copies(known, build, Map())
+  trial.link_similar(known, build, Map())
+  unsettled.filter_map(at => (at, try trial.sources[at]))
+}
+
 // What's left at a known path has been rewritten.
 fn Tracing.link_rewritten(
   edit self,
@@ -269,6 +376,8 @@ fn Tracing.link_rewritten(
   for at, found in build {
     source = at_path.get(found.path)?.first() else continue
 
+    if known[source].is_displaced { continue }
+
     // An error page mustn't revive an outgrown version, for the real page to be compared with.
     if known[source].is_outgrown()
         and not has_most_of(known[source].blocks, found.document.blocks) {
@@ -280,7 +389,7 @@ fn Tracing.link_rewritten(
 }
 
 // Numbers are left out, so that a page whose numbers change is never taken for a different page.
-fn is_same_page(earlier: [Block], later: [Block]) -> Bool {
+pub fn is_same_page(earlier: [Block], later: [Block]) -> Bool {
   claim if blocks.have_same_text(earlier, later) { result }
 
   if own_fingerprint(earlier) == own_fingerprint(later) { return true }

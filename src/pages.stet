@@ -26,7 +26,8 @@ pub type Presence =
   | present
   | held(since: Moment)
   | missing(since: Moment)
-  // It seemed to move and change. It's kept in case that was another page, and it returns.
+  // It seemed to move and change, or to return as quite another page. It's kept in case that was
+  // another page, and it returns.
   | outgrown
 
 pub type Page {
@@ -52,10 +53,13 @@ pub type Page {
   unclosed_since: Moment? = none,           // if it has only just lost its </html>
   pub readonly has_old_times: Bool = true,  // an earlier release found its stamps (upgrade.stet)
   pub history: History = History.new(),
-  first_origin: Origin? = none,          // none until the page is first revised
-  outgrown_since: Moment? = none,        // an earlier release didn't record it
-  pub readonly is_pruned: Bool = false,  // it's off the list until it returns
-  pub own_drops: Set<Key>? = none,       // see `dropped`. An earlier release didn't record them.
+  first_origin: Origin? = none,             // none until the page is first revised
+  outgrown_since: Moment? = none,           // an earlier release didn't record it
+  pub readonly is_pruned: Bool = false,     // it's off the list until it returns
+  pub own_drops: Set<Key>? = none,          // see `dropped`. An earlier release didn't record them.
+  had_vanished: Bool = false,               // before it was held or outgrown
+  pub readonly is_displaced: Bool = false,  // it was outgrown at this very path
+  pub readonly came_back: Moment? = none,   // when it last returned the same after it was outgrown
 }
   // A page that's present or held is never pruned.
   claim not @is_pruned or @presence is :missing(_) | :outgrown
@@ -162,7 +166,7 @@ pub fn Page.revised(self, take found: Found, comparison: Comparison, now: Moment
     former_banners: @former_banners,
     has_old_marks: false,
     has_old_times: false,
-    first_path: @first_path else @path,
+    first_path: @birthplace(),
     held_from: none,
     is_placeholder: false,
     history: kept,
@@ -170,6 +174,9 @@ pub fn Page.revised(self, take found: Found, comparison: Comparison, now: Moment
     outgrown_since: none,
     is_pruned: false,
     own_drops: @dropped(),
+    had_vanished: false,
+    is_displaced: false,
+    came_back: if @is_outgrown() and date == @date { now } else { @came_back },
   }
 }
 
@@ -196,7 +203,15 @@ pub fn Page.held(self, path: Str, now: Moment) -> Page {
   claim if @presence is :held(_) { result.presence == @presence }
 
   presence = if @presence is :held(_) { @presence } else { :held(now) }
-  Page { ..self, path, presence, held_from: @recorded_path(), is_pruned: false }
+  Page {
+    ..self,
+    path,
+    presence,
+    held_from: @recorded_path(),
+    is_pruned: false,
+    had_vanished: @has_vanished(),
+    is_displaced: false,
+  }
 }
 
 // The path that its blocks were read at, and so the section whose banners they have.
@@ -221,18 +236,53 @@ pub spec fn Page.is_rereading_of(self, other: Page) -> Bool {
 
 pub fn Page.vanish(edit self, now: Moment) {
   // All that's needed to know the page again is kept, however long it's away.
-  claim identical(self, Page { ..old self, presence: @presence, outgrown_since: @outgrown_since })
+  claim identical(self, Page {
+    ..old self,
+    presence: @presence,
+    outgrown_since: @outgrown_since,
+    had_vanished: @had_vanished,
+  })
+
   claim @missing_since() == ((old self).missing_since() else now)
 
   if @is_outgrown() { @outgrow(now) } else if not @is_missing() { @presence = :missing(now) }
 }
 
 pub fn Page.outgrow(edit self, now: Moment) {
-  claim identical(self, Page { ..old self, presence: :outgrown, outgrown_since: @outgrown_since })
+  claim identical(self, Page {
+    ..old self,
+    presence: :outgrown,
+    outgrown_since: @outgrown_since,
+    had_vanished: @had_vanished,
+  })
+
   claim @missing_since() == ((old self).missing_since() else now)
 
   @outgrown_since = @missing_since() else now
+  @had_vanished = @has_vanished()
   @presence = :outgrown
+}
+
+pub fn Page.displace(edit self, now: Moment) {
+  @outgrow(now)
+  @is_displaced = true
+}
+
+// Whether it has been reported as vanished since its text was last read.
+pub fn Page.has_vanished(self) -> Bool { @presence is :missing(_) or @had_vanished }
+
+// The path that it was last reported at, which for a displaced page isn't where another was held.
+pub fn Page.last_path(self) -> Str {
+  if @is_displaced { @recorded_path() } else { @path }
+}
+
+// Where it was first seen, or the page that it's a version or a copy of.
+pub fn Page.birthplace(self) -> Str {
+  if @first_path is some(path) { path } else { @path }
+}
+
+pub fn Page.is_kin_of(self, other: Page) -> Bool {
+  @birthplace() == other.birthplace() and @origin() == other.origin()
 }
 
 // Only a missing page can be pruned.

@@ -208,3 +208,16 @@ test "the last page changes as it drops a warning that the others dropped under 
   bare = announcing(6).map(((path, source)) => (path, source.replace("<p>Not under 12.", "")))
   expect dated(build(edit book, 11, bare)) == "drugs/c.html"
 }
+
+test "a page that vanished under that release has its date back, and one that didn't has changed" {
+  var book = recorded_with_announcements()
+  if each(false, true) { _ = build(edit book, 10, announcing(5)) }
+  back: Site = [
+    ("north", "<p>Our nurses give flu shots to anyone who is over six months old."),
+    ("ticks", "<p>Pull the tick straight out with fine tweezers, and wash the bite."),
+  ]
+
+  site = announcing(6) + back.map(((name, body)) => announcing_page(name, body, 6))
+  expect builds.printed(build(edit book, 11, site))
+    == "returned north.html\nmoved bites.html to ticks.html\nchanged ticks.html"
+}
