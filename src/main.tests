@@ -561,3 +561,140 @@ test "prune waits 90 days unless it's told, and needs a ledger and a whole numbe
     expect run_command("prune state") == success("pruned flu.html\n")
   })
 }
+
+table Remedy | title: Str | advice: Str {
+  burns      | "Burns"    | "Cool the skin under running water for 20 minutes.</p><p>Cover it loosely, and never use butter or ice."
+  croup      | "Croup"    | "Sit your child upright and keep them calm.</p><p>Cold night air often settles the barking cough."
+  fever      | "Fever"    | "Give plenty of fluids in a cool room.</p><p>Take DOSE mg every six hours if needed."
+  gout       | "Gout"     | "Rest and raise the sore joint.</p><p>Attacks usually pass inside two weeks."
+}
+
+const flu_shots = """
+  <p>Our nurses give flu shots to anyone over six months old.</p><p>Bring your health card and wear
+  short sleeves for the visit.</p>
+  """
+
+fn seasonal_pages(night: Int) -> List<(Text, Text)> {
+  flu = "<h1>Flu</h1><p>Get your shot each autumn at any pharmacy.</p>"
+  heat_advice = "<h1>Heat</h1><p>Stay indoors and check on older neighbours.</p>"
+  all: List<(Bool, Text, Text)> = [
+    (night is 1 | 6, "north", "<h1>North Clinic</h1>{flu_shots}<p>Find us behind the arena.</p>"),
+    (night == 3, "east", "<h1>East Clinic</h1>{flu_shots}<p>Find us upstairs at the library.</p>"),
+    (night == 1, "season", flu),
+    (night >= 3, "season", heat_advice),
+    (night >= 4, "flu", flu),
+  ]
+
+  all.filter_map(((is_built, name, body)) => if is_built { (name, body) } else { none })
+}
+
+fn edited_pages(night: Int) -> List<(Text, Text)> {
+  (day, announced) = (night + 2, min(night + 2, 4))
+  (dose, french_hour, hour) = if night == 1 {
+    ("<td><p>Dose 1</p></td><td><p></p></td>", 9, 2)
+  } else {
+    ("<td><p></p></td><td><p>Dose 1</p></td>", 14, 6)
+  }
+
+  polio = if night < 4 {
+    "<td>Polio<td colspan=2>Booster"
+  } else {
+    "<td colspan=2>Polio<td>Booster"
+  }
+
+  warnings = [2, 3, 4].map(dropped => {
+    if night < dropped { "<div class=alert>Not for children under 12.</div>" } else { "" }
+  })
+
+  [
+    ("drugs/a", "<h1>Drug A</h1><p>Swallow whole with food.</p>{warnings[0]}"),
+    ("drugs/b", "<h1>Drug B</h1><p>Shake the bottle first.</p>{warnings[1]}"),
+    ("drugs/c", "<h1>Drug C</h1><p>Keep it in the fridge.</p>{warnings[2]}"),
+    (
+      "jour",
+      """
+        <h1>Vaccination</h1><p>Mis à jour le {day} mars 2025 à 2 h 1{night}</p>
+        <p>Clinique de jour le {announced} mars 2025 à {french_hour} h</p>
+        """,
+    ),
+    (
+      "outbreak",
+      """
+        <h1>Outbreak</h1><p>Measles is spreading in the valley.</p><p>Last updated March {day}, 2025
+        at 2:1{night} a.m.</p><p>Next update: March {announced}, 2025 at {hour} p.m.</p>
+        """,
+    ),
+    (
+      "shots",
+      """
+        <h1>Shots</h1><table><tr><th>Vaccine</th><th>2 months</th><th>4 months</th></tr>
+        <tr><td><p>Rotavirus</p></td>{dose}</tr><tr>{polio}</tr></table>
+        """,
+    ),
+  ]
+}
+
+// Three pages are errors on the fifth night, and fever's dose changes on the sixth.
+fn scanned_with_seasons(night: Int) -> Text {
+  remedies = Remedy.all.map(each => {
+    advice = each.advice.replace("DOSE", if night < 6 { "500" } else { "400" })
+    ("{each.name}", "<h1>{each.title}</h1><p>{advice}</p>")
+  })
+
+  scanned_night(
+    night,
+    (remedies + seasonal_pages(night) + edited_pages(night)).map(((name, body)) => {
+      (
+        name,
+        if night == 5 and name is "burns" | "croup" | "fever" {
+          "<h1>Error</h1><p>Could not render /{name}.html: the connection to the database was refused."
+        } else {
+          "<main>{body}</main><footer><p>Updated March {night + 2}, 2025</p></footer>"
+        },
+      )
+    }),
+  )
+}
+
+test "columns, last warnings and announced times count, and errors and returning pages don't"
+    with scenarios {
+  scenarios.run(main, autostart: false, () => {
+    expect scanned_with_seasons(1).count("added") == 12
+    write_file("known.txt", "2019-03-04 north.html\n")
+    expect run_command("backdate state known.txt") == success("dated north.html\n")
+
+    expect scanned_with_seasons(2) == """
+      changed drugs/a.html
+      changed jour.html
+      changed outbreak.html
+      changed shots.html
+      vanished north.html
+      vanished season.html
+
+      """
+    expect scanned_with_seasons(3) == """
+      changed drugs/b.html
+      moved north.html to east.html
+      changed east.html
+      returned season.html
+      changed season.html
+
+      """
+    expect scanned_with_seasons(4) == """
+      changed drugs/c.html
+      moved season.html to flu.html
+      changed shots.html
+      vanished east.html
+
+      """
+    expect scanned_with_seasons(5)
+      == ["burns", "croup", "fever"]
+        .map(name => {
+          "held {name}.html, since it and other pages have all become the same text\n"
+        })
+        .join("")
+    expect scanned_with_seasons(6) == "changed fever.html\nreturned north.html\n"
+    expect run_command("history state north.html") == success("2019-03-04  given\n")
+    expect has_date("flu.html", "2027-03-02")
+  })
+}

@@ -75,6 +75,15 @@ for title, pages in [("a build that dies", range(PAGES * 2 // 5)), ("its alert o
         write(f"site/{path}", text)
     assert scan(title) == set()
 
+# Every page is an error that names it, for one night.
+os.rename("site", "sound")
+for path in paths("topics", range(PAGES)):
+    write(f"site/{path}", f"<html><p>Could not render /{path}.<p>{'No database. ' * 200}</html>")
+assert scan("errors that name their pages") == set()
+shutil.rmtree("site")
+os.rename("sound", "site")
+assert scan("the pages as they were") == set()
+
 
 def correct(*args):
     """Returns the lines that the command prints."""
@@ -109,6 +118,10 @@ for dose in [1, 2]:
         "rows.html": "".join(f"<tr><td>{row}<td>{row * dose}" for row in range(200_000)),
         "repeats.html": "<p>same" * 200_000 + f"<p>{dose}",
         "cells.html": "<tr>" + f"<td>Updated Jan {dose} | 2:03 <td>1:15" * 100_000 + f"<td>{dose}",
+        "columns.html": "<table>" + f"<tr><td colspan={dose}><td><p>Dose" * 100_000,
+        "nested.html": "<table><tr><td><td>Dose" * 100_000 + f"<table><td colspan={dose}><td>Dose",
+        "spans.html": "<table>" + f"<tr><td rowspan=65534 colspan={998 + dose}>Dose" * 10_000,
+        "own.html": "https://health.example/own.html " * 100_000 + f"{dose} mg",
         "title.html": "<title>" + f"Updated Jan {dose} – 2:03 | " * 100_000 + f"{dose} doses",
         "ranges.html": f"between the 1st and the {dose} Jan - " * 100_000,
         "line.html": f"Updated Jan {dose}, 2:03:04 and " * 100_000 + f"{dose} mg",
