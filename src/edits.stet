@@ -12,6 +12,7 @@ import ./census { Census, Entry, Sighting }
 import ./comparisons
 import ./doubts
 import ./pages { Found, Page }
+import ./upgrade
 
 // One page's loss or gain of a shared block. A block that moves among the others is lost and
 // gained.
@@ -81,6 +82,11 @@ pub fn PageEdits.of(
     :removed(at) => Edit { block: before[at], is_gain: false }
     :added(at) => Edit { block: after[at], is_gain: true }
   })
+
+  if not edits.is_empty() {
+    retimed = upgrade.retimed_banners(earlier, found.document.blocks).difference(kept)
+    edits.retain(change => not retimed.has(change.block.key))
+  }
 
   // A page that has moved leaves its old section's banners behind, and gets its new section's.
   if found.path != earlier.recorded_path() {

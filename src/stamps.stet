@@ -184,7 +184,7 @@ pub proof fn masks_hide_nothing_else(
   claim with_masks(first, mentions, end) != with_masks(second, mentions, end)
 }
 
-fn masked(text: Str, mentions: [Mention]) -> Text {
+pub fn masked(text: Str, mentions: [Mention]) -> Text {
   claim result == with_masks(text, mentions, text.size)
   claim is_masking(result, text)
 
@@ -240,7 +240,7 @@ pub fn carry_over(earlier: [Block], edit later: [Block], written: Moment) {
   claim blocks.differ_only_in_marks(later, old later)
   claim if have_true_masks(earlier) { are_only_masked(later, old later) }
 
-  var settled = Map<Text, Text?>(), suspects = Map<Text, (Text, Suspect)>()
+  var settled = Map<Text, Text?>(), suspects = Map<Text, (read Block, Suspect)>()
   for block in earlier {
     invariant every shape, known in suspects { known.1.shape == shape }
     invariant if have_true_masks(earlier) {
@@ -249,7 +249,7 @@ pub fn carry_over(earlier: [Block], edit later: [Block], written: Moment) {
       }
     }
 
-    if block.suspect is some(suspect) { suspects[suspect.shape] = (block.text, suspect) }
+    if block.suspect is some(suspect) { suspects[suspect.shape] = (block, suspect) }
     if block.suspect?.days_followed != days_to_learn { settled[block.text] = block.stampless }
   }
 
@@ -260,8 +260,11 @@ pub fn carry_over(earlier: [Block], edit later: [Block], written: Moment) {
     // which is still a stamp, and a clinic's date doesn't become one when its day comes.
     if settled.get(block.text) is some(stampless) { block.stampless = stampless }
 
-    (earlier_text, suspect) = suspects.get((block.suspect else continue).shape) else continue
-    followed = follow(suspect, has_changed: block.text != earlier_text, written)
+    (was, suspect) = suspects.get((block.suspect else continue).shape) else continue
+
+    // A date hasn't followed the build just because a stamp beside it has.
+    has_changed = block.text != was.text and block.wording() != was.wording()
+    followed = follow(suspect, has_changed, written)
     if followed.days_followed >= days_to_learn { block.stampless = followed.shape }
     block.suspect = followed
   }

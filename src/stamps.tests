@@ -550,3 +550,9 @@ test "a stamp is still one after what's announced, and jour is only a label afte
 
   expect date_after(["{start} 1 janvier", "{start} 2 janvier"]) == date
 }
+
+test "a date that stands still isn't learned from the stamp beside it" {
+  days = [(1, 1), (2, 2), (3, 2), (4, 2)]
+  expect date_after(days.map(((today, day)) => "Updated Jan {today}. Menu du jour : Jan {day}"))
+    == "a=2"
+}

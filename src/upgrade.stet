@@ -7,7 +7,7 @@
 // version bears it out.
 import time { Date }
 import ./banners
-import ./blocks { Block, Suspect }
+import ./blocks { Block, Key, Suspect }
 import ./documents { Document }
 import ./lines
 import ./moves { Sources }
@@ -64,6 +64,23 @@ pub fn may_have_lost_banner(earlier: Page, later: [Block]) -> Bool {
       and times.find(block.text).any(mention => mention.has_clock and not mention.days.is_empty())
   })
 }
+
+// The keys of the blocks that differ from one of the page's banners only in their times, which an
+// earlier release had masked. So it didn't record when the other pages made that edit.
+pub fn retimed_banners(earlier: Page, later: [Block]) -> Set<Key> {
+  var found = Set<Key>()
+  if not earlier.has_old_times { return found }
+  masked = earlier.blocks.filter(block => block.is_shared and block.stampless is not none)
+  outlines = Set.of(masked.map(block => outline(block.text)))
+  for at, key in blocks.keys(later) {
+    if later[at].is_shared and outlines.has(outline(later[at].text)) { found.add(key) }
+  }
+
+  found
+}
+
+// The text with all its times masked.
+fn outline(text: Str) -> Text { stamps.masked(text, times.find(text)) }
 
 // The page as it was found. A row whose cells weren't recorded gets them if it hasn't changed
 // since.
@@ -125,6 +142,7 @@ fn reconciled(recorded: [Block], again: Document, later: Document) -> List<Block
   var later_at = Map<Reading, Size>()
   for at, reading in after { later_at[reading] = at }
   later_texts = Set.of(later.blocks.map(block => block.text))
+  later_wordings = Set.of(later.blocks.map(block => "{block.wording()}"))
 
   earlier_shapes =
     Set.of(before.map(reading => reading.shape) + recorded.map(block => "{block.shape()}"))
@@ -137,6 +155,13 @@ fn reconciled(recorded: [Block], again: Document, later: Document) -> List<Block
     was_right =
       block.shape() != fresh.shape() and later_at.has(Reading { shape: block.shape(), clocks })
     if was_right { return copy block }
+
+    // A date that has lost its label, and stands still, was never learned to be a stamp.
+    is_unlearned = not block.is_shared and block.suspect is none and fresh.suspect is not none
+    if is_unlearned and later_wordings.has(fresh.wording()) {
+      return Block { ..block, stampless: fresh.stampless, suspect: fresh.suspect }
+    }
+
     if later_at.get(before[at]) is some(next) {
       return with_reading(block, fresh, is_certain: later.blocks[next].suspect is none)
     }

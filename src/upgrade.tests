@@ -159,12 +159,13 @@ test "a common line that moves on one page counts as that ledger is read again" 
 }
 
 // What the release before announced times made of nights 1 to 4 of `announcing`, on January 9,
-// 2027. It also saw north vanish on night 2, and ticks turn into bites on night 3, when east came.
-// Bites and east went on night 4.
+// 2027. It also saw north vanish on night 2, and ticks turn into bites on night 3, when east came
+// and away went. Bites and east went on night 4.
 const saved_with_announcements: [u8] = embed "golden/announced.ledger"
 
 fn announcing_page(name: Str, body: Str, night: Int) -> (Text, Text) {
-  ("{name}.html", "<h1>{name}</h1>{body}<footer>Updated March {night}, 2025</footer>")
+  banner = "<p>Next update: March {min(night, 4)}, 2025"
+  ("{name}.html", "<h1>{name}</h1>{body}{banner}<footer>Updated March {night}, 2025</footer>")
 }
 
 fn announcing(night: Int, hour: Int = 2) -> Site {
@@ -178,6 +179,7 @@ fn announcing(night: Int, hour: Int = 2) -> Site {
     ),
     ("row", "<table><tr><td>Updated {today}<td>7:15<td>{results}</table>"),
     ("jour", "<p>Clinique de jour le {day} mars 2025 à {hour} h"),
+    ("menu", "<p>Updated {today}. Menu du jour : {day} mars"),
     ("shots", "<table><tr><td><p>Rotavirus<td><td><p>Dose 1</table>"),
     ("drugs/a", drug.replace("NAME", "a") + if night < 2 { "<p>Not under 12." } else { "" }),
     ("drugs/b", drug.replace("NAME", "b") + if night < 3 { "<p>Not under 12." } else { "" }),
@@ -198,7 +200,7 @@ test "only a new hour counts in a ledger that has announced times as stamps, and
   expect dated(build(edit book, 11, announcing(6, hour))) == ""
 
   var site = announcing(7, hour)
-  site[3].1 = site[3].1.replace("<td><td>", "<td>")
+  site[4].1 = site[4].1.replace("<td><td>", "<td>")
   expect dated(build(edit book, 12, site)) == "shots.html"
 }
 
@@ -220,4 +222,11 @@ test "a page that vanished under that release has its date back, and one that di
   site = announcing(6) + back.map(((name, body)) => announcing_page(name, body, 6))
   expect builds.printed(build(edit book, 11, site))
     == "returned north.html\nmoved bites.html to ticks.html\nchanged ticks.html"
+}
+
+test "a page that was away may catch up with a banner whose announced time that release masked" {
+  var book = recorded_with_announcements()
+  if each(false, true) { _ = build(edit book, 10, announcing(5)) }
+  site = announcing(6) + [announcing_page("away", "<p>Closed for repairs.", 6)]
+  expect build(edit book, 11, site) == [:returned("away.html")]
 }
