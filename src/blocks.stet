@@ -18,8 +18,8 @@ pub data Block {
   is_shared: Bool = false,  // many pages have it, or had it
   stampless: Text? = none,  // if it has build stamps, its text with those masked
   suspect: Suspect? = none,
-  cell_edges: List<Size> = [],  // where the bars are that stand between cells, and weren't written
-  place: Place? = none,         // if it's in a table. An earlier release didn't record it.
+  cell_edges: List<Size> = [],   // where the bars are that stand between cells, and weren't written
+  place: Frozen<Place>? = none,  // if it's in a table. An earlier release didn't record it.
 }
 
 // Where a block stands in its table, and in any tables around that.
@@ -30,7 +30,7 @@ pub data Place {
 }
 
 // Text that's put into a table, or taken out of one, hasn't changed column.
-pub fn has_changed_column(before: Place?, after: Place?) -> Bool {
+pub fn has_changed_column(before: Frozen<Place>?, after: Frozen<Place>?) -> Bool {
   before is some(was)
     and after is some(now)
     and was.depth == now.depth

@@ -6,7 +6,7 @@ pub data Passage {
   text: Text,
   wording: Text,  // the text, less any build stamps
   is_own: Bool,   // false for a shared banner
-  place: Place? = none,
+  place: Frozen<Place>? = none,
   pushes: Int = 0,  // how many banners before it in its row the other version lacks
 }
 

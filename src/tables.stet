@@ -144,7 +144,7 @@ pub fn Tables.places(self) -> List<Place?> {
 }
 
 // The place of a block whose text is in these cells.
-pub fn place_of(cells: [CellId], places: [Place?]) -> Place? {
+pub fn place_of(cells: [CellId], places: [Place?]) -> Frozen<Place>? {
   var place = try places[try cells.first()]
   for id in cells[1..] {
     if places[id] is some(next) {
@@ -152,5 +152,5 @@ pub fn place_of(cells: [CellId], places: [Place?]) -> Place? {
     }
   }
 
-  place
+  Frozen.of(place)
 }
