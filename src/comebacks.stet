@@ -1,6 +1,6 @@
 // Tells a vanished page that has come back from a change to whatever was taken for it meanwhile.
 import ./banners
-import ./blocks { Block, own_fingerprint }
+import ./blocks { Block, Key, own_fingerprint }
 import ./changes
 import ./comparisons
 import ./moves
@@ -17,8 +17,8 @@ pub fn is_word_for_word(page: Page, found: Found) -> Bool {
   not comparisons.of(page.blocks, later, banners.shared_keys(page.blocks, later)).is_change()
 }
 
-// `successors` are the pages that a missing one seemed to become. An earlier release didn't record
-// whether it had vanished first, but it had if they were all written after it went.
+// `successors` are the pages that an outgrown one seemed to become. An earlier release didn't
+// record whether it had vanished first, but it had if they were all written after it went.
 pub fn was_reported(page: Page, successors: [read Page]) -> Bool {
   if page.has_vanished() { return true }
   since = page.missing_since() else return false
@@ -41,7 +41,7 @@ fn differ_only_in_numbers(first: [Block], second: [Block]) -> Bool {
   plain_words(first, banner_keys) == plain_words(second, banner_keys)
 }
 
-fn plain_words(all: [Block], banner_keys: Set<blocks.Key>) -> List<Str> {
+fn plain_words(all: [Block], banner_keys: Set<Key>) -> List<Str> {
   var found = List<Str>()
   for at, key in blocks.keys(all) {
     if banner_keys.has(key) { continue }

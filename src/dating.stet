@@ -122,4 +122,16 @@ pub proof fn new_column_advances_the_date(
     and was.columns != now.columns
 
   claim next_date(date, comparison, times) > date
+
+  own_passages_pair_up(before, after, at)
+}
+
+// If the same positions are the page's own in both versions, so is the comparison at each.
+proof fn own_passages_pair_up(before: [Passage], after: [Passage], at: Int) {
+  require 0 <= at < before.size == after.size, before[at].is_own
+  require every i in 0..before.size { before[i].is_own == after[i].is_own }
+
+  claim if say_the_same(own(before), own(after)) { before[at].says_the_same(after[at]) }
+
+  if at > 0 { own_passages_pair_up(before[1..], after[1..], at - 1) }
 }

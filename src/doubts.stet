@@ -117,7 +117,7 @@ spec fn losers(build_edits: [PageEdits?], key: Key) -> Int {
 // No count makes these pages look worse than they are.
 spec fn Evidence.counts_found(self, build: [Found], build_edits: [PageEdits?]) -> Bool {
   @site.present == build_edits.count(each => each is not none)
-    and (every text, earlier in @replaced { earlier.size <= pages_with_text(build, text) })
+    and (every text: Key { count_in(@replaced, text) <= pages_with_text(build, text) })
     and every key: Key {
       @turnout(key).present >= losers(build_edits, key) and @turnout(key).missing <= @site.missing
     }
@@ -225,21 +225,36 @@ fn own_words(all: [Block], banner_keys: Set<Key>) -> Int {
 }
 
 fn Evidence.add_found(edit self, earlier: Page, found: Found, page_edits: PageEdits) {
-  whole = blocks.fingerprint(found.document.blocks)
-  for text in own_paths.texts(found) {
-    @replaced.get_or_insert(text, Set()).add(
-      if text == whole {
-        blocks.fingerprint(earlier.blocks)
-      } else {
-        own_paths.fingerprint(earlier.blocks, earlier.recorded_path())
-      }
-    )
-  }
-
+  add_texts(edit @replaced, earlier, found)
   @kept.add_all(page_edits.kept)
   @lost_late.extend(page_edits.lost_late)
   @count(earlier, Set.of(page_edits.lost()), is_present: true)
 }
+
+fn add_texts(edit replaced: Map<Key, Set<Key>>, earlier: Page, found: Found) {
+  claim every text: Key {
+    count_in(replaced, text) <= count_in(old replaced, text) + Int(own_paths.texts(found).has(text))
+  }
+
+  whole = blocks.fingerprint(found.document.blocks)
+  texts = own_paths.texts(found)
+  for text in texts {
+    invariant every key: Key {
+      count_in(replaced, key)
+        <= count_in(old replaced, key) + Int(texts.has(key) and not _rest.has(key))
+    }
+
+    was = if text == whole {
+      blocks.fingerprint(earlier.blocks)
+    } else {
+      own_paths.fingerprint(earlier.blocks, earlier.recorded_path())
+    }
+
+    replaced.get_or_insert(text, Set()).add(was)
+  }
+}
+
+fn count_in(replaced: Map<Key, Set<Key>>, text: Key) -> Int { replaced.get(text)?.size else 0 }
 
 // A page that has been missing for longer was probably removed on purpose.
 pub fn is_recent(page: Page, now: Moment) -> Bool {
@@ -278,7 +293,7 @@ fn Turnout.add(edit self, is_present: Bool) {
 fn Turnout.is_mostly_missing(self) -> Bool { @missing > @present }
 
 pub fn Evidence.is_placeholder(self, found: Found) -> Bool {
-  own_paths.texts(found).any(text => (@replaced.get(text)?.size else 0) >= min_placeholders)
+  own_paths.texts(found).any(text => count_in(@replaced, text) >= min_placeholders)
 }
 
 // Whether other pages lost this banner so long ago that none remembers having had it.
@@ -302,7 +317,7 @@ fn Evidence.is_unwitnessed(self, key: Key) -> Bool {
 pub spec fn Evidence.clears(self, earlier: Page, found: Found, page_edits: PageEdits) -> Bool {
   (found.document.is_closed or not earlier.is_closed)
     and not has_shrunk(earlier.blocks, found.document.blocks)
-    and (every text in own_paths.texts(found) { (@replaced.get(text)?.size else 0) < 3 })
+    and (every text in own_paths.texts(found) { count_in(@replaced, text) < 3 })
     and @site.missing <= @site.present
     and (every key: Key {
       if page_edits.has_lost(key) { @turnout(key).missing <= @turnout(key).present }

@@ -282,12 +282,8 @@ fn Tracing.link_comebacks(
 ) {
   proved require @sources.size == build.size
 
-  claim @sources.size == build.size and every at, found in build {
-    every source in 0..known.size {
-      if (old @sources)[at] == source and is_unchanged(known, source, found) {
-        @sources[at] == source
-      }
-    }
+  claim @sources.size == build.size and every at, was in old @sources {
+    if is_linked_alike(known, was, build[at]) { @sources[at] == was }
   }
 
   proposals = @propose_comebacks(known, build, at_path)
@@ -296,28 +292,16 @@ fn Tracing.link_comebacks(
   var families = Map<Str, List<Size>>()
   for source, page in known { families.get_or_insert(page.birthplace(), []).push(source) }
   for (at, source) in proposals {
-    page = known[source]
-    if @is_settled(known, at, build[at]) or not comebacks.is_word_for_word(page, build[at]) {
-      continue
+    invariant @sources.size == build.size and every i, was in old @sources {
+      if is_linked_alike(known, was, build[i]) { @sources[i] == was }
     }
 
+    page = known[source]
     is_path_free = (at_path.get(build[at].path) else []).all(holder => {
       known[holder].is_missing() or @is_taken[holder] or gives_way(known[holder], page, @now)
     })
 
-    successors = if page.is_outgrown() {
-      families[page.birthplace()].filter(
-        each => known[each].is_kin_of(page) and known[each].date > page.date
-      )
-    } else {
-      []
-    }
-
-    var rivals = successors.filter(each => not @is_taken[each] and not known[each].is_outgrown())
-    if @sources[at] is some(linked) { rivals.push(linked) }
-    if is_path_free
-        and comebacks.was_reported(page, successors.map(each => known[each]))
-        and not rivals.any(rival => comebacks.is_change_back(page, known[rival])) {
+    if is_path_free and @may_come_back(known, page, families[page.birthplace()], @sources[at]) {
       @sources[at] = source
     }
   }
@@ -326,19 +310,44 @@ fn Tracing.link_comebacks(
   for source in @sources { @is_taken[source else continue] = true }
 }
 
+spec fn is_linked_alike(known: [Page], linked: Size?, found: Found) -> Bool {
+  linked is some(source)
+    and known.get(source) is some(earlier)
+    and blocks.have_same_text(earlier.blocks, found.document.blocks)
+}
+
+// `family` are the pages with its birthplace, and `linked` is what its text has been taken for.
+fn Tracing.may_come_back(self, known: [Page], page: Page, family: [Size], linked: Size?) -> Bool {
+  if linked is some(rival) and comebacks.is_change_back(page, known[rival]) { return false }
+  if not page.is_outgrown() { return true }
+
+  successors = family.filter(each => known[each].is_kin_of(page) and known[each].date > page.date)
+  comebacks.was_reported(page, successors.map(each => known[each])) and successors.all(each => {
+    @is_taken[each] or known[each].is_outgrown() or not comebacks.is_change_back(page, known[each])
+  })
+}
+
 // It's a page of the last build, or a missing one that's back as it was.
-fn Tracing.is_settled(self, known: [Page], at: Int, found: Found) -> Bool {
-  earlier = known[@sources[at] else return false]
+fn is_settled(known: [Page], linked: Size?, found: Found) -> Bool {
+  claim if is_linked_alike(known, linked, found) { result }
+
+  earlier = known[linked else return false]
   not earlier.is_missing() or comebacks.is_word_for_word(earlier, found)
 }
 
-// The position of each page that isn't settled, with the missing page that it's most like.
+// The position of each page that isn't settled, with a missing page that it is word for word.
 fn Tracing.propose_comebacks(
   self,
   known: [Page],
   build: [Found],
   at_path: Map<Text, List<Size>>,
 ) -> List<(Size, Size)> {
+  proved require @sources.size == build.size
+
+  claim every (at, _) in result {
+    at < build.size and not is_linked_alike(known, @sources[at], build[at])
+  }
+
   var trial = copy self, unsettled = List<Size>()
   trial.is_eligible = List.filled_by(known.size, source => {
     known[source].is_missing() and not known[source].is_placeholder and not @is_taken[source]
@@ -346,7 +355,11 @@ fn Tracing.propose_comebacks(
 
   if not trial.is_eligible.has(true) { return [] }
   for at, found in build {
-    if @is_settled(known, at, found) { continue }
+    invariant every i in unsettled {
+      i < build.size and not is_linked_alike(known, @sources[i], build[i])
+    }
+
+    if is_settled(known, @sources[at], found) { continue }
     unsettled.push(at)
     trial.sources[at] = none
     stayed = (at_path.get(found.path) else continue).first_where(source => {
@@ -358,10 +371,13 @@ fn Tracing.propose_comebacks(
 
   if unsettled.is_empty() { return [] }
 
-  // No path is in use, for now.
+  // Whether its path is free is left to the caller.
   trial.link_copies(known, build, Map())
   trial.link_similar(known, build, Map())
-  unsettled.filter_map(at => (at, try trial.sources[at]))
+  unsettled.filter_map(at => {
+    source = try trial.sources[at]
+    if comebacks.is_word_for_word(known[source], build[at]) { (at, source) } else { none }
+  })
 }
 
 // What's left at a known path has been rewritten.
