@@ -4,8 +4,8 @@
 None.
 
 ## Rules that must always hold
-1. A shared banner's change or arrival, or a build stamp, never advances a page's date, apart from the limits
-   in README.md.
+Rules 1, 2, 3 and 5, and the other rules below, hold apart from the limits in README.md.
+1. A shared banner's change or arrival, or a build stamp, never advances a page's date.
 2. Any changed number in a page's own text always advances it, and in a sound build does so that same night,
    unless most of the page's text has gone with it.
 3. A page that vanishes and returns the same keeps its earlier date, even if it was pruned, and so does one
@@ -23,9 +23,9 @@ None.
 ## Other rules
 ### Pages
 - A page is a .html, .htm or .xhtml file. Hidden names and links inside the site are passed over.
-- A page with no text, one that only redirects and one that may not be read count as missing.
-- A page's text includes its title, hidden panels, images' `alt`, form values, and whether something is
-  raised or struck out. Scripts, styles, link targets, `<nav>` and breadcrumbs don't count. Nor does an
+- A page with no text, one that redirects with no delay and one that may not be read count as missing.
+- A page's text includes its title, hidden panels, images' `alt`, inputs' values, and whether something is
+  raised or struck out. Scripts, styles, templates, link targets, `<nav>` and breadcrumbs don't count. Nor does an
   element whose class, id or role is `navigation`, unless that's the id of a section or a heading in the content.
 - Any change to the page's own words or their order counts, and so does splitting or joining paragraphs.
 - So does text that starts in another column of its table, or of a table around that, with spans read as a browser
@@ -42,9 +42,9 @@ None.
 - If a page seemed to move and change, what it was is remembered too, and gets its date back if it returns.
   That's unless the page that it became goes at the same time or before, which is taken for a change back.
   So a page that's replaced by a similar one, and then put back, is one page that moved and changed twice.
-- A page that was reported as vanished does better. If it's back word for word, banners and stamps aside, it has
-  the date and history that it had, though an unrelated page was written at its path or a similar one came and went
-  elsewhere. It's reported as returned at its own path, and as moved at any other.
+- A page that was reported as vanished isn't taken for a change back. If it's back word for word, banners and stamps
+  aside, it has the date and history that it had, though an unrelated page was written at its path or a similar one
+  came and went elsewhere. It's reported as returned at its own path, and as moved at any other.
 - That's still a change if it's written straight over a page that doesn't give way, if the similar page goes in that
   build, or if the two differ only in words with a digit. A page at its path is unrelated if under half of their
   phrases are the same. It's reported as returned and changed, and keeps the history that it took over.
@@ -55,7 +55,8 @@ None.
 - A page that gives way is forgotten only if it looks like a broken copy of the one that takes its place: it
   lacks that page's `</html>`, has under a quarter of its own words, or is such an error. Any other has vanished.
 - A missing page that comes back word for word may do so at a path whose page moves elsewhere in that build.
-  If it takes the place of a page that doesn't give way, and has gone nowhere, that page has changed.
+  If it takes the place of a page that doesn't give way, and has gone nowhere, that page has changed. But at its own
+  path it has returned, by rule 3, if it was never taken for the page that's there or for an unrelated one before it.
 
 ### Banners
 - A block that's on every page, of two or more, is a banner. It stays one while it's on the page, even if
@@ -102,10 +103,11 @@ None.
   in 0.4 s" on many pages.
 - A page that an earlier release recorded has its stamps read again as it's next compared. If it was missing
   at the upgrade, and a banner that holds such a time of day has changed meanwhile, it may advance once.
+- A date with no label has only followed the build if more than a stamp beside it has changed.
 - Only the time is left out of the comparison. The rest of its block still counts.
 
 ### Builds and the feed
-- A change is held if the page has lost its `</html>`, if three different pages have become the same
+- A change is held if the page had an `</html>` and now has none, if three different pages have become the same
   text, or if its banner has changed while most of the pages that had it are newly missing.
 - Pages have also become the same text if they now differ only in each giving its own path, unless they were
   already alike in that way. The path may be percent-encoded, and may follow a slash or an address that ends in one.
@@ -130,9 +132,10 @@ None.
   present if it's in this build, as newly missing if it has been gone for under three days, and otherwise not at
   all. If a page comes back after its banner has been forgotten, every page of the site is taken to have had it.
 - `watch` waits for as long as the site is missing or has no pages, and needs a quiet moment between
-  builds. A few pages that are rewritten all the time don't hold it up. It ends if it can't save.
+  builds. One page that's rewritten all the time doesn't hold it up, nor do a few on a large site. It ends if it can't
+  save.
 - `scan` records nothing if the site changes or a page is open for writing while it's read.
-- Only one `watch` or `scan` may use a state folder at a time. A damaged ledger is never overwritten.
+- Only one `watch` or `scan` may use a state folder at a time. A ledger that can't be decoded is never overwritten.
 - The feed has the latest 50 changes that aren't dismissed or a pruned page's, each with up to 10 passages. New
   and moved pages aren't in it. A change keeps its id, and the path and title that its page had that night.
 - A change is in the feed once, for the page that made it. Correcting a copy, or what a page was before it moved

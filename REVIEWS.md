@@ -1,4 +1,5 @@
 # Reviews
+Bugs 8 to 11 and the seasonal page have since been mended. The other findings stand, and are among README.md's limits.
 
 ## 2027-01-09, at 4e4e8b9
 I ran the built program on small sites, a build for each night. I tried banners that repeat a page's text, 50
