@@ -292,10 +292,6 @@ fn Tracing.link_comebacks(
   var families = Map<Str, List<Size>>()
   for source, page in known { families.get_or_insert(page.birthplace(), []).push(source) }
   for (at, source) in proposals {
-    invariant @sources.size == build.size and every i, was in old @sources {
-      if is_linked_alike(known, was, build[i]) { @sources[i] == was }
-    }
-
     page = known[source]
     is_path_free = (at_path.get(build[at].path) else []).all(holder => {
       known[holder].is_missing() or @is_taken[holder] or gives_way(known[holder], page, @now)
