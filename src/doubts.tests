@@ -373,7 +373,19 @@ test "so have pages that each give another's path, or a number of their own besi
 }
 
 test "a page that moves on a night of errors that name their page keeps its date" {
-  site: Site = [("a", "Rest well"), ("b", "Wash well"), ("c", "Walk far"), ("y", "Sleep long")]
+  site: Site = ["a", "b", "c", "y"].map(name => ("{name}.html", "<p>{prose(name, 3)}"))
   errors: Site = site.map(((path, _)) => (path, "No database for /{path}"))
-  expect dates_after([site[..3] + [("x", site[3].1)], errors, site]) == "a=1 b=1 c=1 y=1"
+  expect dates_after([site[..3] + [("x.html", site[3].1)], errors, site]).count("=1") == 4
+}
+
+test "pages that come to differ only in their topics have changed, though those name their files" {
+  ending = each("", ".html")
+  dated = dates_after([[4, 6, 8], [5, 5, 5]].map(doses => {
+    List.filled_by(3, at => {
+      topic = ["flu", "gout", "lice"][at]
+      ("{topic}{ending}", "<p>For {topic}, take {doses[at]} mg.")
+    })
+  }))
+
+  expect dated.count("=2") == 3
 }

@@ -29,6 +29,9 @@ pub fn texts(found: Found) -> Set<Key> {
 }
 
 fn namings(all: [Block], path: Str) -> List<Naming> {
+  // It's the ending that tells fever.html from the page's topic.
+  if not path.contains(".") { return [] }
+
   encoded = path.split('/').map(name => name.percent_encode()).join("/")
   var found = List<Naming>()
   for at, block in all {
