@@ -30,6 +30,7 @@ pub type History {
   inherited: Size = 0,  // how many of those were made by the page that this is a copy of
   pub readonly given: Date? = none,
 }
+  claim @inherited <= @changes.size  // So a ledger that says otherwise is refused as damaged.
 
 pub History is Bytes
 
@@ -38,7 +39,11 @@ pub fn History.new() -> History { History {} }
 pub fn History.add(edit self, take change: Change) { @changes.push(change) }
 
 // The page is a copy of the one that had `original`.
-pub fn History.inherit(edit self, original: History) { @inherited = original.changes.size }
+pub fn History.inherit(edit self, original: History) {
+  require original.changes.size <= @changes.size
+
+  @inherited = original.changes.size
+}
 
 pub fn History.own_changes(self) -> [Change] { @changes[@inherited..] }
 

@@ -1,3 +1,4 @@
+import bytes
 import time
 import zone { Zone }
 import ./builds { Site, build, night, with_text }
@@ -341,4 +342,11 @@ test "the histories, the dates and the feed are those of a portal with editors" 
         .sorted()
       == counted.map(made => (night(made.night), made.added)).sorted()
   }
+}
+
+data Forged is bytes.Bytes { changes: List<Change> = [], inherited: Size, given: time.Date? = none }
+
+test "a saved history that has inherited more changes than it has is refused" {
+  expect bytes.try_decode<History>(bytes.encode(Forged { inherited: 0 })) is not none
+  expect bytes.try_decode<History>(bytes.encode(Forged { inherited: 1 })) is none
 }
