@@ -7,6 +7,7 @@ import server/scenarios {
 }
 import ./feed
 import ./main as program
+import ./old_ledgers
 
 // What a command that succeeds prints.
 fn printed(command: Str) -> Text {
@@ -167,58 +168,41 @@ test "a folder with no ledger is refused, and nothing is made in it" with scenar
   })
 }
 
-// What the release before histories made of flu.html, which changed on January 2 and 3, and of
-// gout.html, which didn't.
-const old_ledger: [u8] = embed "golden/feed.ledger"
-const old_feed: [u8] = embed "golden/feed.atom"
-
-fn with_old_state(scene: fn()) {
+fn with_old_state(ledger: [u8], atom: [u8], scene: fn()) {
   scenarios.run(program.main, autostart: false, () => {
-    write_file("state/ledger", old_ledger)
-    write_file("state/feed.atom", old_feed)
+    write_file("state/ledger", ledger)
+    write_file("state/feed.atom", atom)
     write_file("known", "2019-03-04 flu.html\n2018-05-06 gout.html\n")
     scene()
   })
 }
 
 test "an earlier release's pages can be given dates, and its feed keeps its links" with scenarios {
-  with_old_state(() => {
+  with_old_state(old_ledgers.flu, old_ledgers.flu_feed, () => {
     expect printed("history state flu.html") == "2027-01-03  changed\n"
     expect printed("history state gout.html") == "2027-01-01  first seen\n"
     expect printed("backdate state known")
       == "kept flu.html, since it has changed\ndated gout.html\n"
     expect printed("history state flu.html") == "2027-01-03  changed\n2019-03-04  given\n"
-    expect published("feed.atom") == old_feed
+    expect published("feed.atom") == old_ledgers.flu_feed
   })
 }
 
 test "an earlier release's change is never dismissed, though a later one is" with scenarios {
-  with_old_state(() => {
+  with_old_state(old_ledgers.flu, old_ledgers.flu_feed, () => {
     expect printed("dismiss state Related: --numbers") == ""
     write_file("site/flu.html", "<title>Flu</title><p>Take 500 mg.<p>Related: Fever")
     expect scanned() == "changed flu.html\nvanished gout.html\n"
     expect printed("dismiss state Related:") == "dismissed flu.html\n"
     expect printed("history state flu.html").ends_with("Fever\n2027-01-03  changed\n")
     expect printed("show state").starts_with("2027-01-03  changed     flu.html\n")
-    expect published("feed.atom") == old_feed
-  })
-}
-
-// Its pages are described in pruning.tests.
-const gone_ledger: [u8] = embed "golden/gone.ledger"
-const gone_feed: [u8] = embed "golden/gone.atom"
-
-fn with_gone_state(scene: fn()) {
-  scenarios.run(program.main, autostart: false, () => {
-    write_file("state/ledger", gone_ledger)
-    write_file("state/feed.atom", gone_feed)
-    scene()
+    expect published("feed.atom") == old_ledgers.flu_feed
   })
 }
 
 test "a prune shows in an earlier release's feed, whose other entries stay as they were"
     with scenarios {
-  with_gone_state(() => {
+  with_old_state(old_ledgers.gone, old_ledgers.gone_feed, () => {
     was = published("feed.atom")
     expect printed("prune state") == "" and published("feed.atom") == was
     expect printed("prune state --days 30").count("pruned") == 3
@@ -231,7 +215,7 @@ test "a prune shows in an earlier release's feed, whose other entries stay as th
 }
 
 test "it also shows if that feed's address had a character that spoiled its links" with scenarios {
-  with_gone_state(() => {
+  with_old_state(old_ledgers.gone, old_ledgers.gone_feed, () => {
     entry = feed.Entry { path: "flu.html", title: "", date: Clock.now(), excerpts: [], left_out: 0 }
     write_file("state/feed.atom", feed.render([entry], "\u{7}"))
     expect printed("prune state --days 0").count("pruned") == 4
@@ -241,7 +225,7 @@ test "it also shows if that feed's address had a character that spoiled its link
 }
 
 test "a correction is refused while an earlier release has the folder" with scenarios {
-  with_old_state(() => {
+  with_old_state(old_ledgers.flu, old_ledgers.flu_feed, () => {
     _lock = main_host().run_function(() => io.lock("state/") catch e { panic("{e}") })
     expect run_command("backdate state known").stderr
       == "lastupdated: another lastupdated is using the state folder\n"
@@ -347,7 +331,9 @@ test "whatever fails, a prune is saved whole or not at all" with scenarios {
   if each(true, false) {
     with_missing_pages(() => check_all_or_nothing("prune state --days 1", reads: ["show state"]))
   } else {
-    with_gone_state(() => check_all_or_nothing("prune state --days 0", reads: ["show state"]))
+    with_old_state(old_ledgers.gone, old_ledgers.gone_feed, () => {
+      check_all_or_nothing("prune state --days 0", reads: ["show state"])
+    })
   }
 }
 

@@ -1,7 +1,7 @@
-import bytes
 import system
 import ./builds { Site, build, night, with_text }
 import ./ledger { Ledger }
+import ./old_ledgers { opened }
 
 test "the feed has the page's own passages that changed, and no banner or stamp" {
   var book = Ledger {}
@@ -52,13 +52,9 @@ test "a change is in the feed once, wherever its page is copied or moved to" {
   expect book.entries().filter(entry => entry.date < night(3)) == before
 }
 
-// What the release before histories made of a page that changed on nights 2 and 3.
-const saved: [u8] = embed "golden/feed.ledger"
-const published: [u8] = embed "golden/feed.atom"
-
 test "an earlier release's feed is kept, below the changes since" {
-  var book = bytes.try_decode<Ledger>(saved) else panic("an old ledger opens")
-  expect render(book.entries(), "https://health.example") == published
+  var book = opened(old_ledgers.flu)
+  expect render(book.entries(), "https://health.example") == old_ledgers.flu_feed
   _ = build(edit book, 20, [("flu.html", "<title>Flu</title><p>Take 400 mg.<p>Related: Colds")])
   expect book.entries().map(entry => entry.date) == [night(20), night(3), night(2)]
 }

@@ -1,6 +1,6 @@
-import bytes
 import ./documents
 import ./builds { build, dates, dates_after, night, with_text }
+import ./old_ledgers { opened }
 
 test "a rebuild or a new layout keeps the date, and a changed number advances it" {
   expect dates_after([
@@ -60,11 +60,8 @@ test "what a page was before it moved and changed is missing from when its path 
   expect missing_since(book, "a") == night(2) + 5m and missing_since(book, "b") is none
 }
 
-// In the release before histories, ticks.html moved and changed on night 3.
-const gone: [u8] = embed "golden/gone.ledger"
-
 test "if an earlier release didn't record when, it's missing from the next build on" {
-  var book = bytes.try_decode<Ledger>(gone) else panic("an old ledger opens")
+  var book = opened(old_ledgers.gone)
   expect missing_since(book, "ticks.html") is none
   for number in 20..=21 { _ = build(edit book, number, []) }
   expect missing_since(book, "ticks.html") == night(20) + 5m

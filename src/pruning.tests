@@ -1,9 +1,9 @@
-import bytes
 import zone { Zone }
 import ./builds { Site, build, dates, night, with_text }
 import ./changes { Filter }
 import ./display
 import ./ledger { Unlisted }
+import ./old_ledgers { opened }
 
 // Prunes at the time of day when builds are taken in.
 fn pruned(edit book: Ledger, days: Days, number: Int) -> Text {
@@ -136,23 +136,14 @@ test "a pruned page's change isn't kept in the feed by a page that it had seemed
   expect in_feed(book) == "b=3 a=2" and pruned(edit book, 0, 5) == "a" and in_feed(book) == "b=3"
 }
 
-// The release before histories took in these builds on January 9, 2027. Each page changed on night
-// 2. Then flu changed again and went. Gout moved to joints, and another page came to gout, changed
-// and went. Lice moved to nits and went. Ticks moved to bites as it changed again.
-const gone: [u8] = embed "golden/gone.ledger"
-
-fn old_book() -> Ledger {
-  bytes.try_decode<Ledger>(gone) else panic("an old ledger opens")
-}
-
 test "a page that went at an unrecorded time is only taken by 0 days, until the next build" {
-  var book = old_book()
+  var book = opened(old_ledgers.gone)
   expect pruned(edit book, 1, 400) == "flu.html gout.html nits.html"
   expect pruned(edit book, 0, 400) == "ticks.html"
 }
 
 test "an earlier release's entries leave the feed with their page, and not with their path" {
-  var book = old_book()
+  var book = opened(old_ledgers.gone)
   before = book.entries()
   expect in_feed(book)
     == "gout.html=5 bites.html=3 flu.html=3 flu.html=2 gout.html=2 lice.html=2 ticks.html=2"

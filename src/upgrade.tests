@@ -1,11 +1,7 @@
-import bytes
 import ./builds { Site, build }
 import ./documents
-import ./ledger { Event, Ledger }
-
-// What the release before the stamps' times of day made of nights 1 to 4 of `portal`, without the
-// two pages in away/ on the last night. Don't change `portal`, since this can't be recorded again.
-const saved: [u8] = embed "golden/stamps.ledger"
+import ./ledger { Event }
+import ./old_ledgers { opened }
 
 // The stamps' dates have nothing to do with the files' times. FIGURE is each page's own number.
 const templates: List<(Text, Text)> = [
@@ -40,10 +36,6 @@ fn portal(night: Int, figure: Int = 7) -> Site {
 
 fn without_away(site: Site) -> Site { site.filter(page => not page.0.starts_with("away/")) }
 
-fn recorded() -> Ledger {
-  bytes.try_decode<Ledger>(saved) else panic("an old ledger opens")
-}
-
 // The pages that a build has changed or added.
 fn dated(events: [Event]) -> Text {
   events
@@ -55,7 +47,7 @@ fn dated(events: [Event]) -> Text {
 }
 
 test "stamps change no page in a ledger that has their times as the pages' own" {
-  var book = recorded()
+  var book = opened(old_ledgers.stamps)
   whole = portal(5)
   first: Site = each(
     whole,
@@ -71,7 +63,7 @@ test "stamps change no page in a ledger that has their times as the pages' own" 
 }
 
 test "nor does a first build that dies after one page" {
-  var book = recorded()
+  var book = opened(old_ledgers.stamps)
   (path, source) = copy portal(5)[each(0..templates.size)]
 
   // With no other pages to agree with, only its file's time can show that a date is the build's.
@@ -82,7 +74,7 @@ test "nor does a first build that dies after one page" {
 }
 
 test "a number that changes as such a ledger is read again still counts" {
-  var book = recorded(), site = portal(5)
+  var book = opened(old_ledgers.stamps), site = portal(5)
   at = each(0..site.size)
   site[at] = portal(5, figure: 8)[at]
   expect dated(build(edit book, 5, site)) == site[at].0
@@ -92,13 +84,10 @@ test "a number that changes as such a ledger is read again still counts" {
 }
 
 test "a row that loses its time as such a ledger is read again has changed" {
-  var book = recorded()
+  var book = opened(old_ledgers.stamps)
   site = portal(5).map(((path, source)) => (path, source.replace("<td>7:15", "")))
   expect dated(build(edit book, 5, site)) == "lab"
 }
-
-// What the release before raised ordinals made of `worded_portal` on night 8.
-const saved_with_ordinals: [u8] = embed "golden/ordinals.ledger"
 
 fn worded_portal(night: Int, figure: Int = 7) -> Site {
   stamped: Site = [
@@ -115,15 +104,12 @@ fn worded_portal(night: Int, figure: Int = 7) -> Site {
 }
 
 test "only a changed number counts in a ledger that has part of a stamp as the page's own" {
-  var book = bytes.try_decode<Ledger>(saved_with_ordinals) else panic("an old ledger opens")
+  var book = opened(old_ledgers.ordinals)
   var site = worded_portal(10)
   at = each(0..site.size)
   site[at] = worded_portal(10, figure: 8)[at]
   expect dated(build(edit book, 10, site)) == site[at].0
 }
-
-// What the release before ranges made of `closures` on nights 1 to 4, when each ended that day.
-const saved_with_ranges: [u8] = embed "golden/ranges.ledger"
 
 fn closures(night: Int, end: Int) -> Site {
   nurse = "<p>Ask a nurse."
@@ -141,27 +127,18 @@ fn closures(night: Int, end: Int) -> Site {
   ]
 }
 
-fn recorded_with_ranges() -> Ledger {
-  bytes.try_decode<Ledger>(saved_with_ranges) else panic("an old ledger opens")
-}
-
 test "only an extension counts in a ledger that has learned a range's end as a stamp" {
-  var book = recorded_with_ranges()
+  var book = opened(old_ledgers.ranges)
   (end, changed) = each((4, ""), (10, "closed.html ferme.html"))
   expect dated(build(edit book, 10, closures(10, end))) == changed
   expect dated(build(edit book, 11, closures(11, end))) == ""
 }
 
 test "a common line that moves on one page counts as that ledger is read again" {
-  var book = recorded_with_ranges(), site = closures(10, 4)
+  var book = opened(old_ledgers.ranges), site = closures(10, 4)
   site[1].1 = "<h1>dose</h1><h2>Adults</h2><h2>Children</h2><p>Ask a nurse."
   expect dated(build(edit book, 10, site)) == "dose.html"
 }
-
-// What the release before announced times made of nights 1 to 4 of `announcing`, on January 9,
-// 2027. It also saw north vanish on night 2, and ticks turn into bites on night 3, when east came
-// and away went. Bites and east went on night 4.
-const saved_with_announcements: [u8] = embed "golden/announced.ledger"
 
 fn announcing_page(name: Str, body: Str, night: Int) -> (Text, Text) {
   banner = "<p>Next update: March {min(night, 4)}, 2025"
@@ -189,12 +166,8 @@ fn announcing(night: Int, hour: Int = 2) -> Site {
   bodies.map(((name, body)) => announcing_page(name, body, night))
 }
 
-fn recorded_with_announcements() -> Ledger {
-  bytes.try_decode<Ledger>(saved_with_announcements) else panic("an old ledger opens")
-}
-
 test "only a new hour counts in a ledger that has announced times as stamps, and no columns" {
-  var book = recorded_with_announcements()
+  var book = opened(old_ledgers.announced)
   (hour, changed) = each((2, ""), (6, "next.html row.html jour.html"))
   expect dated(build(edit book, 10, announcing(each(4, 5), hour))) == changed
   expect dated(build(edit book, 11, announcing(6, hour))) == ""
@@ -205,14 +178,14 @@ test "only a new hour counts in a ledger that has announced times as stamps, and
 }
 
 test "the last page changes as it drops a warning that the others dropped under that release" {
-  var book = recorded_with_announcements()
+  var book = opened(old_ledgers.announced)
   if each(false, true) { _ = build(edit book, 10, announcing(5)) }
   bare = announcing(6).map(((path, source)) => (path, source.replace("<p>Not under 12.", "")))
   expect dated(build(edit book, 11, bare)) == "drugs/c.html"
 }
 
 test "a page that vanished under that release has its date back, and one that didn't has changed" {
-  var book = recorded_with_announcements()
+  var book = opened(old_ledgers.announced)
   if each(false, true) { _ = build(edit book, 10, announcing(5)) }
   back: Site = [
     ("north", "<p>Our nurses give flu shots to anyone who is over six months old."),
@@ -225,7 +198,7 @@ test "a page that vanished under that release has its date back, and one that di
 }
 
 test "a page that was away may catch up with a banner whose announced time that release masked" {
-  var book = recorded_with_announcements()
+  var book = opened(old_ledgers.announced)
   if each(false, true) { _ = build(edit book, 10, announcing(5)) }
   site = announcing(6) + [announcing_page("away", "<p>Closed for repairs.", 6)]
   expect build(edit book, 11, site) == [:returned("away.html")]
