@@ -1,5 +1,7 @@
 // Helpers for the tests that give a ledger one build after another.
 import time
+import zone { Zone }
+import ./display
 import ./documents
 import ./ledger { Event, Ledger }
 import ./pages { Found }
@@ -35,11 +37,18 @@ pub fn dates(book: Ledger) -> Text {
   present.map(page => "{page.path}={(page.date - night(0)).seconds() / 86_400}").join(" ")
 }
 
-// Builds these sites on nights 1, 2 and so on, and returns the dates.
-pub fn dates_after(sites: List<Site>) -> Text {
+// Builds these sites on nights 1, 2 and so on.
+pub fn ledger_after(sites: List<Site>) -> Ledger {
   var book = Ledger {}
   for at, site in sites { _ = build(edit book, at + 1, site) }
-  dates(book)
+  book
+}
+
+pub fn dates_after(sites: List<Site>) -> Text { dates(ledger_after(sites)) }
+
+// What the history command prints for the page that's listed at `path`.
+pub fn timeline(book: Ledger, path: Str) -> Text {
+  display.timeline(book.pages[book.listed_at(path)], Zone.new_utc())
 }
 
 // Pages with these paths, each with a sentence of its own and then `more`.

@@ -5,16 +5,11 @@ import server/scenarios {
   CommandResult, check_all_or_nothing, check_concurrent, main_host, read_file, read_file_bytes,
   remove_file, run_command, start_command, wait, wait_for, write_file,
 }
+import ./commands { output_of, published, refusal, scanned, with_program }
 import ./feed
-import ./main as program
 import ./old_ledgers
 
-// What a command that succeeds prints.
-fn printed(command: Str) -> Text {
-  run = run_command(command)
-  expect run.exit_code == 0 and run.stderr == ""
-  run.stdout
-}
+const with_url = "--url https://health.example"
 
 fn write_page(name: Str, related: Str, dose: Int = 500) {
   write_file(
@@ -23,20 +18,17 @@ fn write_page(name: Str, related: Str, dose: Int = 500) {
   )
 }
 
-fn scanned() -> Text { printed("scan site state --url https://health.example") }
-fn published(name: Str) -> Text { read_file("state/{name}") else panic("it has been written") }
-
 // The pages were first seen on March 1, and flu's "Related:" line changed on March 2.
 fn with_state(scene: fn()) {
-  scenarios.run(program.main, autostart: false, () => {
+  with_program(() => {
     write_page("flu", "Chills")
     write_page("gout", "Bunions")
     write_page("head lice", "Scabies")
-    _ = scanned()
+    _ = scanned(with_url)
     wait(24h)
     write_page("flu", "Coughs")
     wait(1m)
-    expect scanned() == "changed flu.html\n"
+    expect scanned(with_url) == "changed flu.html\n"
     scene()
   })
 }
@@ -46,18 +38,18 @@ test "a given date is listed unless a change outranks it, and a later one replac
   with_state(() => {
     atom = published("feed.atom")
     write_file("known", "\u{feff}2019-03-04 head lice.html\r\n \r\n2027-03-01 flu.html")
-    expect printed("backdate state known")
+    expect output_of("backdate state known")
       == "dated head lice.html\nkept flu.html, since it has changed\n"
     expect published("dates.json")
       .contains(`"date":"2019-03-04","time":"2019-03-04T00:00:00.000Z","basis":"given"`)
     expect published("feed.atom") == atom
-    expect printed("history state flu.html").ends_with("Coughs\n2027-03-01  given\n")
+    expect output_of("history state flu.html").ends_with("Coughs\n2027-03-01  given\n")
 
     remove_file("site/head lice.html")
-    _ = scanned()
+    _ = scanned(with_url)
     write_file("known", "2020-02-29 head lice.html\n")
-    expect printed("backdate state known") == "dated head lice.html\n"
-    expect printed("show state") == """
+    expect output_of("backdate state known") == "dated head lice.html\n"
+    expect output_of("show state") == """
       2027-03-02  changed     flu.html
       2027-03-01  first seen  gout.html
       2020-02-29  given       head lice.html (missing)
@@ -109,14 +101,14 @@ test "a dismissed change leaves the list and the feed, until it's restored" with
       "Related: --page gout.html",
       "Related: --since 2027-03-03",
     ] {
-      expect printed("dismiss state {narrowed}") == ""
+      expect output_of("dismiss state {narrowed}") == ""
     }
 
-    expect printed("dismiss state Chills Coughs --since 2027-03-02") == "dismissed flu.html\n"
-    expect printed("dismiss state Related:") == "" and scanned() == ""
+    expect output_of("dismiss state Chills Coughs --since 2027-03-02") == "dismissed flu.html\n"
+    expect output_of("dismiss state Related:") == "" and scanned(with_url) == ""
     expect not published("dates.json").contains("changed")
     expect not published("feed.atom").contains("<entry>")
-    expect printed("history state flu.html") == """
+    expect output_of("history state flu.html") == """
       2027-03-02  dismissed
         - Related: Chills
         + Related: Coughs
@@ -124,8 +116,8 @@ test "a dismissed change leaves the list and the feed, until it's restored" with
 
       """
 
-    expect printed("restore state Coughs") == ""
-    expect printed("restore state Related:") == "restored flu.html\n"
+    expect output_of("restore state Coughs") == ""
+    expect output_of("restore state Related:") == "restored flu.html\n"
     expect published("dates.json") == list and published("feed.atom") == atom
   })
 }
@@ -135,22 +127,21 @@ test "a changed number is only dismissed with --numbers, and a real edit never i
     wait(24h)
     write_page("flu", "COVID-19")
     write_page("gout", "Arthritis", dose: 400)
-    _ = scanned()
-    expect printed("dismiss state Related:")
+    _ = scanned(with_url)
+    expect output_of("dismiss state Related:")
       == "dismissed flu.html\nkept flu.html, since a number changed\n"
-    expect printed("dismiss state Related: --numbers") == "dismissed flu.html\n"
-    expect printed("dismiss state Related:") == ""
-    expect printed("show state")
+    expect output_of("dismiss state Related: --numbers") == "dismissed flu.html\n"
+    expect output_of("dismiss state Related:") == ""
+    expect output_of("show state")
       .starts_with("2027-03-01  first seen  flu.html\n2027-03-03  changed")
-    expect printed("restore state Related: --since 2027-03-03") == "restored flu.html\n"
+    expect output_of("restore state Related: --since 2027-03-03") == "restored flu.html\n"
   })
 }
 
 test "an unlisted page exits with 1, and an empty text or a bad day with 2" with scenarios {
   with_state(() => {
     verb = each("dismiss", "restore")
-    expect run_command("{verb} state a --page x.html")
-      == CommandResult { exit_code: 1, stderr: "lastupdated: no page has been seen at x.html\n" }
+    expect run_command("{verb} state a --page x.html") == refusal("no page has been seen at x.html")
     for wrong in ["", "''", "a ''", "a --since 2027-02-30", "a --since 2027-3-1"] {
       expect run_command("{verb} state {wrong}").exit_code == 2
     }
@@ -169,7 +160,7 @@ test "a folder with no ledger is refused, and nothing is made in it" with scenar
 }
 
 fn with_old_state(ledger: [u8], atom: [u8], scene: fn()) {
-  scenarios.run(program.main, autostart: false, () => {
+  with_program(() => {
     write_file("state/ledger", ledger)
     write_file("state/feed.atom", atom)
     write_file("known", "2019-03-04 flu.html\n2018-05-06 gout.html\n")
@@ -179,23 +170,23 @@ fn with_old_state(ledger: [u8], atom: [u8], scene: fn()) {
 
 test "an earlier release's pages can be given dates, and its feed keeps its links" with scenarios {
   with_old_state(old_ledgers.flu, old_ledgers.flu_feed, () => {
-    expect printed("history state flu.html") == "2027-01-03  changed\n"
-    expect printed("history state gout.html") == "2027-01-01  first seen\n"
-    expect printed("backdate state known")
+    expect output_of("history state flu.html") == "2027-01-03  changed\n"
+    expect output_of("history state gout.html") == "2027-01-01  first seen\n"
+    expect output_of("backdate state known")
       == "kept flu.html, since it has changed\ndated gout.html\n"
-    expect printed("history state flu.html") == "2027-01-03  changed\n2019-03-04  given\n"
+    expect output_of("history state flu.html") == "2027-01-03  changed\n2019-03-04  given\n"
     expect published("feed.atom") == old_ledgers.flu_feed
   })
 }
 
 test "an earlier release's change is never dismissed, though a later one is" with scenarios {
   with_old_state(old_ledgers.flu, old_ledgers.flu_feed, () => {
-    expect printed("dismiss state Related: --numbers") == ""
+    expect output_of("dismiss state Related: --numbers") == ""
     write_file("site/flu.html", "<title>Flu</title><p>Take 500 mg.<p>Related: Fever")
-    expect scanned() == "changed flu.html\nvanished gout.html\n"
-    expect printed("dismiss state Related:") == "dismissed flu.html\n"
-    expect printed("history state flu.html").ends_with("Fever\n2027-01-03  changed\n")
-    expect printed("show state").starts_with("2027-01-03  changed     flu.html\n")
+    expect scanned(with_url) == "changed flu.html\nvanished gout.html\n"
+    expect output_of("dismiss state Related:") == "dismissed flu.html\n"
+    expect output_of("history state flu.html").ends_with("Fever\n2027-01-03  changed\n")
+    expect output_of("show state").starts_with("2027-01-03  changed     flu.html\n")
     expect published("feed.atom") == old_ledgers.flu_feed
   })
 }
@@ -204,8 +195,8 @@ test "a prune shows in an earlier release's feed, whose other entries stay as th
     with scenarios {
   with_old_state(old_ledgers.gone, old_ledgers.gone_feed, () => {
     was = published("feed.atom")
-    expect printed("prune state") == "" and published("feed.atom") == was
-    expect printed("prune state --days 30").count("pruned") == 3
+    expect output_of("prune state") == "" and published("feed.atom") == was
+    expect output_of("prune state --days 30").count("pruned") == 3
     atom = published("feed.atom")
     expect atom.count("<entry>") == 3 and not atom.contains("flu")
     for entry in atom.trim_suffix("</feed>\n").split_text("<entry>").list()[1..] {
@@ -218,7 +209,7 @@ test "it also shows if that feed's address had a character that spoiled its link
   with_old_state(old_ledgers.gone, old_ledgers.gone_feed, () => {
     entry = feed.Entry { path: "flu.html", title: "", date: Clock.now(), excerpts: [], left_out: 0 }
     write_file("state/feed.atom", feed.render([entry], "\u{7}"))
-    expect printed("prune state --days 0").count("pruned") == 4
+    expect output_of("prune state --days 0").count("pruned") == 4
     atom = published("feed.atom")
     expect atom.contains(`href="/bites.html"`) and not atom.contains("flu")
   })
@@ -242,11 +233,11 @@ const corrections_to_try: [Str] = [
 fn with_work(scene: fn()) {
   with_state(() => {
     write_file("known", "2019-03-04 gout.html\n2020-05-06 head lice.html\n")
-    _ = printed("dismiss state Related:")
+    _ = output_of("dismiss state Related:")
     wait(24h)
     write_page("flu", "Colds")
     write_page("gout", "Arthritis")
-    _ = scanned()
+    _ = scanned(with_url)
     scene()
   })
 }
@@ -311,7 +302,7 @@ test "a correction keeps the address of a watcher that hasn't yet taken in a bui
     wait(1s)
     atom = published("feed.atom")
     expect atom.contains("https://sante.example/flu.html")
-    expect printed("dismiss state Nothing") == "" and published("feed.atom") == atom
+    expect output_of("dismiss state Nothing") == "" and published("feed.atom") == atom
     watcher.signal(:kill)
   })
 }
@@ -320,7 +311,7 @@ test "a correction keeps the address of a watcher that hasn't yet taken in a bui
 fn with_missing_pages(scene: fn()) {
   with_state(() => {
     for name in ["flu", "head lice"] { remove_file("site/{name}.html") }
-    expect scanned().count("vanished") == 2
+    expect scanned(with_url).count("vanished") == 2
     wait(24h)
     scene()
   })
@@ -350,7 +341,7 @@ test "a prune shows at once while a watcher runs, and its next build keeps it" w
     watcher = start_command("watch site state --patience 10s")
     wait(1m)
     expect published("feed.atom").contains("flu")
-    expect printed("prune state --days 1") == "pruned flu.html\npruned head lice.html\n"
+    expect output_of("prune state --days 1") == "pruned flu.html\npruned head lice.html\n"
     expect not published("dates.json").contains("flu")
       and not published("feed.atom").contains("flu")
 

@@ -1,17 +1,13 @@
 import bytes
 import time
 import zone { Zone }
-import ./builds { Site, build, night, with_text }
+import ./builds { Site, build, night, timeline, with_text }
 import ./changes { Filter }
 import ./corrections
 import ./date_list
 import ./display
 import ./ledger { Ledger, Unlisted }
 import ./pruning
-
-fn timeline(book: Ledger, path: Str) -> Text {
-  display.timeline(book.pages[book.listed_at(path)], Zone.new_utc())
-}
 
 test "every change is kept with all its passages, however many the feed has room for" {
   var book = Ledger {}

@@ -5,23 +5,18 @@ import server/scenarios {
   CommandResult, check_all_or_nothing, check_concurrent, main_host, read_file, remove_file,
   run_command, wait, write_file,
 }
+import ./commands { output_of, published, refusal, scanned, with_program }
 
 fn with_site(scene: fn()) {
-  scenarios.run(main, autostart: false, () => {
+  with_program(() => {
     write_file("site/flu.html", "<title>Flu</title><p>Take 500 mg.")
     write_file("site/kids/fever.html", "<title>Fever</title><p>Rest 2 days.")
     scene()
   })
 }
 
-fn scanned() -> Text {
-  run = run_command("scan site state")
-  expect run.exit_code == 0 and run.stderr == ""
-  run.stdout
-}
-
 fn listed(path: Str) -> Text {
-  list = read_file("state/dates.json") else ""
+  list = published("dates.json")
   copy (list.lines().first_where(line => line.contains("\"{path}\"")) else "")
 }
 
@@ -45,14 +40,10 @@ test "a scan lists each page's date" with scenarios {
     expect scanned() == ""
 
     expect run_command("scan site state --url https://health.example").exit_code == 0
-    atom = read_file("state/feed.atom") else ""
+    atom = published("feed.atom")
     expect atom.count("<entry>") == 1 and atom.contains("https://health.example/flu.html")
     expect atom.contains("Now: Take <ins>400</ins> mg.")
   })
-}
-
-fn refusal(message: Str) -> CommandResult {
-  CommandResult { exit_code: 1, stderr: "lastupdated: {message}\n" }
 }
 
 test "a missing site, a state inside the site and a damaged ledger are refused" with scenarios {
@@ -82,7 +73,7 @@ test "show prints the dates, and how a page was read" with scenarios {
     write_file("site/flu.html", "<p>Call 811<p>Take 400 mg, as of March 1, 2027.")
     write_file("site/kids/fever.html", "<p>Call 811<p>Rest 2 days.")
     _ = scanned()
-    expect run_command("show state flu.html").stdout == """
+    expect output_of("show state flu.html") == """
       2027-03-01  first seen  flu.html
         banner  Call 811
         own     Take 400 mg, as of [build time].
@@ -93,7 +84,7 @@ test "show prints the dates, and how a page was read" with scenarios {
     write_file("site/flu.html", "<p>Call 811<p>Take 300 mg, as of March 2, 2027.")
     remove_file("site/kids/fever.html")
     _ = scanned()
-    expect run_command("show state").stdout == """
+    expect output_of("show state") == """
       2027-03-02  changed     flu.html
       2027-03-01  first seen  kids/fever.html (missing)
 
@@ -106,7 +97,7 @@ test "history prints a page's changes, newest first, wherever it has moved" with
   with_site(() => {
     expect run_command("history state flu.html").exit_code == 1
     _ = scanned()
-    expect run_command("history state flu.html").stdout == "2027-03-01  first seen\n"
+    expect output_of("history state flu.html") == "2027-03-01  first seen\n"
 
     wait(24h)
     write_file("site/flu.html", "<p>Stay home.<p>Take 400 mg.<p>Drink water.")
@@ -115,7 +106,7 @@ test "history prints a page's changes, newest first, wherever it has moved" with
     remove_file("site/flu.html")
     write_file("site/grippe.html", "<p>Stay home.<p>Take 400 mg.<p>Drink water.<p>Rest.")
     _ = scanned()
-    expect run_command("history state grippe.html").stdout == """
+    expect output_of("history state grippe.html") == """
       2027-03-03  changed
         + Rest.
       2027-03-02  changed
@@ -163,7 +154,7 @@ fn write_alert(level: Int) {
 }
 
 test "a scan never takes in a mix of two builds, whenever the next one is written" with scenarios {
-  scenarios.run(main, autostart: false, () => {
+  with_program(() => {
     write_alert(1)
     _ = scanned()
     wait(24h)
@@ -191,9 +182,7 @@ fn scanned_night(number: Int, site: List<(Text, Text)>) -> Text {
   }
 
   wait(1m)
-  run = run_command("scan night{number} state")
-  expect run.exit_code == 0 and run.stderr == ""
-  run.stdout
+  output_of("scan night{number} state")
 }
 
 // The figures are different on the third night.
@@ -214,7 +203,7 @@ fn stamped_site(night: Int) -> List<(Text, Text)> {
 }
 
 test "a stamp's time of day changes no page, though a figure beside it does" with scenarios {
-  scenarios.run(main, autostart: false, () => {
+  with_program(() => {
     expect scanned_night(1, stamped_site(1)).count("added") == 7
     expect scanned_night(2, stamped_site(2)) == ""
     expect scanned_night(3, stamped_site(3))
@@ -231,7 +220,7 @@ fn warned_site(names: Str, days: Int, dose: Int) -> List<(Text, Text)> {
 
 test "a page that returns with a new dose, after the banner has changed, isn't held"
     with scenarios {
-  scenarios.run(main, autostart: false, () => {
+  with_program(() => {
     most = "asthma burns croup gout mumps"
     expect scanned_night(1, warned_site("{most} fever lice ticks", 2, 500)).count("added") == 8
     expect scanned_night(2, warned_site(most, 3, 500))
@@ -242,7 +231,7 @@ test "a page that returns with a new dose, after the banner has changed, isn't h
       == "returned lice.html\nreturned ticks.html\n"
 
     expect has_date("fever.html", "2027-03-04") and has_date("lice.html", "2027-03-02")
-    atom = read_file("state/feed.atom") else ""
+    atom = published("feed.atom")
     expect atom.count("<entry>") == 1 and atom.contains("Now: Take <ins>400</ins> mg with")
     expect not atom.contains("Heat")
   })
@@ -250,7 +239,7 @@ test "a page that returns with a new dose, after the banner has changed, isn't h
 
 test "a dose in an XHTML page counts, after an empty element or in a CDATA section" with scenarios {
   body = each("<script src='a.js'/><p>Take DOSE mg</p>", "<p><![CDATA[Take DOSE mg]]></p>")
-  scenarios.run(main, autostart: false, () => {
+  with_program(() => {
     for (dose, event) in [("5", "added"), ("6", "changed")] {
       write_file("site/a.xhtml", "<html><title>Flu</title>{body.replace("DOSE", dose)}</html>")
       expect scanned() == "{event} a.xhtml\n"
@@ -289,10 +278,11 @@ test "the numbers that are read are just those that a reader sees" (passages: Pa
   }
 
   name = if passages.any(passage => passage.is_xhtml) { "a.xhtml" } else { "a.html" }
-  scenarios.run(main, autostart: false, () => {
+  with_program(() => {
     write_file("site/{name}", "<main><h1>Doses</h1>{source}</main>")
     _ = scanned()
-    (_, blocks) = run_command("show state {name}").stdout.cut('\n')
+    shown = output_of("show state {name}")
+    (_, blocks) = shown.cut('\n')
     expect (blocks else "").bytes.filter(byte => byte.is_digit()) == seen.bytes
   })
 }
@@ -317,7 +307,7 @@ fn write_advice(name: Str, top: Str, more: Str = "") {
 
 test "an alert in a build that dies changes no page, though a dose or a new line does"
     with scenarios {
-  scenarios.run(main, autostart: false, () => {
+  with_program(() => {
     names: [Str] = ["Burns", "Croup", "Fever", "Gout", "Lice", "Ticks"]
     for name in names { write_advice(name, "") }
     expect scanned().count("added") == 6
@@ -382,7 +372,7 @@ fn scanned_with_clinic(night: Int, others: List<(Text, Text)>) -> Text {
 
 test "a page that fails or gives way keeps its date, and an extended closure doesn't"
     with scenarios {
-  scenarios.run(main, autostart: false, () => {
+  with_program(() => {
     steady: List<(Text, Text)> = [("gout", gout + diet), ("lice", lice)]
     expect scanned_with_clinic(1, steady + [("croup", croup), ("fever", fever)]).count("added") == 5
 
@@ -408,7 +398,7 @@ test "a page that fails or gives way keeps its date, and an extended closure doe
       """
 
     expect has_date("croup.html", "2027-03-02") and has_date("zika.html", "2027-03-03")
-    expect not (read_file("state/feed.atom") else "croup").contains("croup")
+    expect not published("feed.atom").contains("croup")
   })
 }
 
@@ -436,17 +426,15 @@ fn related_site(night: Int) -> List<(Text, Text)> {
   })
 }
 
-fn success(stdout: Str) -> CommandResult { CommandResult { exit_code: 0, stdout } }
-
 test "a template's slip is repaired, and the known dates come back" with scenarios {
-  scenarios.run(main, autostart: false, () => {
+  with_program(() => {
     expect scanned_night(1, related_site(1)).count("added") == 6
     write_file(
       "known.txt",
       "2019-03-04 ticks.html\r\n\r\n2021-11-30 fever.html\r\n2016-02-29 burns.html\r\n",
     )
-    expect run_command("backdate state known.txt")
-      == success("dated ticks.html\ndated fever.html\ndated burns.html\n")
+    expect output_of("backdate state known.txt")
+      == "dated ticks.html\ndated fever.html\ndated burns.html\n"
 
     expect scanned_night(2, related_site(2)) == """
       moved ticks.html to bites.html
@@ -457,7 +445,7 @@ test "a template's slip is repaired, and the known dates come back" with scenari
       changed gout.html
 
       """
-    expect run_command("dismiss state Related:").stdout == """
+    expect output_of("dismiss state Related:") == """
       dismissed bites.html
       dismissed burns.html
       kept croup.html, since a number changed
@@ -470,7 +458,7 @@ test "a template's slip is repaired, and the known dates come back" with scenari
     expect refused.exit_code == 1 and refused.stdout == "" and refused.stderr.contains("line 2")
 
     expect scanned_night(3, related_site(3)) == "changed gout.html\n"
-    expect run_command("show state bites.html").stdout == """
+    expect output_of("show state bites.html") == """
       2019-03-04  given       bites.html
         own     Ticks
         own     Use fine tweezers to pull the tick straight out.
@@ -478,8 +466,8 @@ test "a template's slip is repaired, and the known dates come back" with scenari
         own     Related: Rashes
 
       """
-    expect run_command("restore state Related: --page burns.html --since 2020-01-01")
-      == success("restored burns.html\n")
+    expect output_of("restore state Related: --page burns.html --since 2020-01-01")
+      == "restored burns.html\n"
   })
 }
 
@@ -502,7 +490,7 @@ fn leaflet_site(shown: [Leaflet]) -> List<(Text, Text)> {
 
 test "a closed clinic and a past campaign are pruned, and keep their dates if they return"
     with scenarios {
-  scenarios.run(main, autostart: false, () => {
+  with_program(() => {
     expect scanned_night(1, leaflet_site(Leaflet.all)).count("added") == 7
     write_file(
       "known.txt",
@@ -516,15 +504,14 @@ test "a closed clinic and a past campaign are pruned, and keep their dates if th
         2017-10-02 walk.html
         """,
     )
-    expect run_command("backdate state known.txt").stdout.count("dated") == 7
+    expect output_of("backdate state known.txt").count("dated") == 7
 
     rest = leaflet_site(Leaflet.all[..5])
     expect scanned_night(2, rest) == "vanished clinics/harbour.html\nvanished walk.html\n"
-    expect run_command("prune state") == success("")
-    expect run_command("prune state --days 0")
-      == success("pruned clinics/harbour.html\npruned walk.html\n")
+    expect output_of("prune state") == ""
+    expect output_of("prune state --days 0") == "pruned clinics/harbour.html\npruned walk.html\n"
     expect listed("walk.html") == "" and scanned_night(3, rest) == ""
-    expect run_command("show state").stdout == """
+    expect output_of("show state") == """
       2016-02-29  given       burns.html
       2018-11-20  given       croup.html
       2019-03-04  given       fever.html
@@ -555,10 +542,10 @@ test "prune waits 90 days unless it's told, and needs a ledger and a whole numbe
     }
 
     wait(24h * 90 - 1m)
-    expect run_command("prune state") == success("")
+    expect output_of("prune state") == ""
     wait(1m)
-    expect run_command("prune state --days 91") == success("")
-    expect run_command("prune state") == success("pruned flu.html\n")
+    expect output_of("prune state --days 91") == ""
+    expect output_of("prune state") == "pruned flu.html\n"
   })
 }
 
@@ -658,10 +645,10 @@ fn scanned_with_seasons(night: Int) -> Text {
 
 test "columns, last warnings and announced times count, and errors and returning pages don't"
     with scenarios {
-  scenarios.run(main, autostart: false, () => {
+  with_program(() => {
     expect scanned_with_seasons(1).count("added") == 12
     write_file("known.txt", "2019-03-04 north.html\n")
-    expect run_command("backdate state known.txt") == success("dated north.html\n")
+    expect output_of("backdate state known.txt") == "dated north.html\n"
 
     expect scanned_with_seasons(2) == """
       changed drugs/a.html
@@ -694,7 +681,7 @@ test "columns, last warnings and announced times count, and errors and returning
         })
         .join("")
     expect scanned_with_seasons(6) == "changed fever.html\nreturned north.html\n"
-    expect run_command("history state north.html") == success("2019-03-04  given\n")
+    expect output_of("history state north.html") == "2019-03-04  given\n"
     expect has_date("flu.html", "2027-03-02")
   })
 }

@@ -1,8 +1,7 @@
 import zone { Zone }
-import ./builds { Site, build, dates, dates_after, night, printed, prose }
+import ./builds { Site, build, dates, dates_after, ledger_after, night, printed, prose, timeline }
 import ./changes { Filter }
 import ./corrections
-import ./display
 import ./documents
 import ./ledger { Event, Ledger }
 import ./pruning
@@ -302,16 +301,13 @@ test "a page that gives way is remembered at any path, unless it looks like a br
 }
 
 test "a page that comes back at a new path keeps its date, though another was written at its old one" {
-  var book = Ledger {}
-  nights: List<Site> = [[("season", flu)], [], [("season", ticks)]]
-  for at, site in nights { _ = build(edit book, at + 1, site) }
+  var book = ledger_after([[("season", flu)], [], [("season", ticks)]])
   expect printed(build(edit book, 4, [("season", ticks), ("flu", flu)])) == "moved season to flu"
   expect dates(book) == "flu=1 season=3"
 }
 
 test "a page that returns keeps its date, though a similar one came and went" {
-  var book = Ledger {}
-  for at, names in ["north", "", "east", ""] { _ = build(edit book, at + 1, clinics(names)) }
+  var book = ledger_after(["north", "", "east", ""].map(names => clinics(names)))
   expect printed(build(edit book, 5, clinics("north"))) == "returned north"
   expect dates(book).ends_with("north=1")
 }
@@ -345,10 +341,6 @@ fn framed(source: Str, number: Int) -> Text {
 fn publish(edit book: Ledger, number: Int, site: Site, as_it_was: Site = []) -> List<Event> {
   all = builds.with_text("a b c d e f", "") + site
   build(edit book, number, all.map(((path, source)) => (path, framed(source, number))) + as_it_was)
-}
-
-fn timeline(book: Ledger, path: Str) -> Text {
-  display.timeline(book.pages[book.listed_at(path)], Zone.new_utc())
 }
 
 test "a vanished page comes back with its date and history, whatever came meanwhile" (

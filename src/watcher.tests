@@ -3,7 +3,7 @@ import io
 import server/scenarios {
   HostProcess, main_host, read_file, run_command, start_command, wait, write_file,
 }
-import ./main as program
+import ./commands { with_program }
 
 const names = ["a", "b", "c", "d"]
 
@@ -25,7 +25,7 @@ fn write_site(folder: Str, build: Int, dose: Int = 5) {
 // Runs `scene` once the first build has been taken in, and expects the watcher to print `expected`
 // from then on.
 fn watching(expected: Str, scene: fn(HostProcess)) {
-  scenarios.run(program.main, autostart: false, () => {
+  with_program(() => {
     write_site("site", 1)
     watcher = start_command("watch site state")
     wait(1m)
@@ -105,7 +105,7 @@ test "nor does it once a build has written every page several times" with scenar
 
 test "a held page is decided after three days, though nothing more is written" with scenarios {
   expected = "held a.html, since it stops before its </html>\nchanged a.html\n"
-  scenarios.run(program.main, autostart: false, () => {
+  with_program(() => {
     write_file("site/a.html", "<html>5 mg</html>")
     watcher = start_command("watch site state --settle 1m --patience 73h")
     wait(5m)
