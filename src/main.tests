@@ -5,7 +5,12 @@ import server/scenarios {
   CommandResult, check_all_or_nothing, check_concurrent, main_host, read_file, remove_file,
   run_command, wait, write_file,
 }
+import ./builds { Site }
 import ./commands { output_of, published, refusal, scanned, with_program }
+import ./leaflets {
+  Leaflet, burns, croup, fever, footer, gout, leaflet, lice, milder_fever, mumps, scanned_night,
+  site_of, stamp_day, ticks, write_site, zika,
+}
 
 fn with_site(scene: fn()) {
   with_program(() => {
@@ -174,32 +179,23 @@ test "a scan never takes in a mix of two builds, whenever the next one is writte
   })
 }
 
-// Builds these pages in a new folder a day later, and scans it. Each is a name and its body.
-fn scanned_night(number: Int, site: List<(Text, Text)>) -> Text {
-  wait(24h)
-  for (name, body) in site {
-    write_file("night{number}/{name}.html", "<html>{body}</html>\n")
-  }
-
-  wait(1m)
-  output_of("scan night{number} state")
-}
-
 // The figures are different on the third night.
-fn stamped_site(night: Int) -> List<(Text, Text)> {
-  (date, minute) = ("March {night + 2}, 2025", night * 7 + 3)
+fn stamped_site(night: Int) -> Site {
+  (date, minute) = (stamp_day(night), night * 7 + 3)
   (opens, hours, dose, lab) = if night < 3 { (9, 2, 500, 15) } else { (8, 3, 400, 45) }
-  site: List<(Text, Text)> = [
-    ("burns", "<p>Last updated: {date} – 02:{minute}<p>Cool the skin for 20 minutes."),
-    ("clinic", "<p>Hours updated {date} – {opens}:00 to 17:00<p>Bring your health card."),
-    ("croup", "<p>Updated {date} (2:{minute + 1} a.m.)<p>Sit your child upright."),
-    ("emergency", "<p>Wait as of {date} – {hours}:30<p>The sickest are seen first."),
-    ("fever", "<p>Last updated: {date} | 2:{minute + 2} AM<p>Take {dose} mg."),
-    ("lab", "<table><tr><td>Updated {date}<td>1:{lab}</table><p>Fast before a blood test."),
-    ("ticks", "<p>Generated 2025-03-0{night + 2} · 02:{minute + 3}:{minute + 20}<p>Use tweezers."),
-  ]
-
-  site.map(((name, body)) => (name, "<main><h1>{name}</h1>{body}</main>"))
+  site_of([
+    leaflet("Burns", ["Last updated: {date} – 02:{minute}", "Cool the skin for 20 minutes."]),
+    leaflet("Clinic", ["Hours updated {date} – {opens}:00 to 17:00", "Bring your health card."]),
+    leaflet("Croup", ["Updated {date} (2:{minute + 1} a.m.)", "Sit your child upright."]),
+    leaflet("Emergency", ["Wait as of {date} – {hours}:30", "The sickest are seen first."]),
+    leaflet("Fever", ["Last updated: {date} | 2:{minute + 2} AM", "Take {dose} mg."]),
+    leaflet("Lab", ["Fast before a blood test."])
+      .with_markup("<table><tr><td>Updated {date}<td>1:{lab}</table>"),
+    leaflet("Ticks", [
+      "Generated 2025-03-0{night + 2} · 02:{minute + 3}:{minute + 20}",
+      "Use tweezers.",
+    ]),
+  ])
 }
 
 test "a stamp's time of day changes no page, though a figure beside it does" with scenarios {
@@ -211,28 +207,24 @@ test "a stamp's time of day changes no page, though a figure beside it does" wit
   })
 }
 
-fn warned_site(names: Str, days: Int, dose: Int) -> List<(Text, Text)> {
-  names.words().map(name => {
-    advice = if name == "fever" { "Take {dose} mg with a glass of water." } else { "About {name}." }
-    ("{name}", "<div>Heat warning for {days} days.</div><main><h1>{name}</h1><p>{advice}</main>")
-  })
-}
+fn heat_warning(days: Int) -> Text { "<div>Heat warning for {days} days.</div>" }
 
 test "a page that returns with a new dose, after the banner has changed, isn't held"
     with scenarios {
   with_program(() => {
-    most = "asthma burns croup gout mumps"
-    expect scanned_night(1, warned_site("{most} fever lice ticks", 2, 500)).count("added") == 8
-    expect scanned_night(2, warned_site(most, 3, 500))
+    most: List<Leaflet> = [burns, croup, gout, mumps, zika]
+    expect scanned_night(1, site_of(most + [fever, lice, ticks], heat_warning(2))).count("added")
+      == 8
+    expect scanned_night(2, site_of(most, heat_warning(3)))
       == "vanished fever.html\nvanished lice.html\nvanished ticks.html\n"
-    expect scanned_night(3, warned_site("{most} fever", 3, 400))
+    expect scanned_night(3, site_of(most + [milder_fever], heat_warning(3)))
       == "returned fever.html\nchanged fever.html\n"
-    expect scanned_night(4, warned_site("{most} fever lice ticks", 4, 400))
+    expect scanned_night(4, site_of(most + [milder_fever, lice, ticks], heat_warning(4)))
       == "returned lice.html\nreturned ticks.html\n"
 
     expect has_date("fever.html", "2027-03-04") and has_date("lice.html", "2027-03-02")
     atom = published("feed.atom")
-    expect atom.count("<entry>") == 1 and atom.contains("Now: Take <ins>400</ins> mg with")
+    expect atom.count("<entry>") == 1 and atom.contains("Now: Take <ins>400</ins> mg every")
     expect not atom.contains("Heat")
   })
 }
@@ -287,33 +279,18 @@ test "the numbers that are read are just those that a reader sees" (passages: Pa
   })
 }
 
-const heat = "<p>Heat warning: stay indoors.</p>"
-
-fn write_advice(name: Str, top: Str, more: Str = "") {
-  advice = match name {
-    "Burns" => "Cool the skin for 20 minutes."
-    "Croup" => "Sit your child upright."
-    "Fever" => if top == "" { "Take 500 mg." } else { "Take 400 mg." }
-    "Gout" => "Rest the sore joint."
-    "Lice" => "Comb the hair while wet."
-    else => "Use fine tweezers."
-  }
-
-  write_file(
-    "site/{name.lower_ascii()}.html",
-    "<html><main><h1>{name}</h1>{top}<p>{advice}</p>{more}</main></html>\n",
-  )
+fn with_alert(pages: [Leaflet]) -> Site {
+  site_of(pages.map(page => page.replace("</h1>", "</h1><p>Heat warning: stay indoors.</p>")))
 }
 
 test "an alert in a build that dies changes no page, though a dose or a new line does"
     with scenarios {
   with_program(() => {
-    names: [Str] = ["Burns", "Croup", "Fever", "Gout", "Lice", "Ticks"]
-    for name in names { write_advice(name, "") }
+    write_site("site", site_of([burns, croup, fever, gout, lice, ticks]))
     expect scanned().count("added") == 6
 
     wait(24h)
-    for name in names[..3] { write_advice(name, heat) }
+    write_site("site", with_alert([burns, croup, milder_fever]))
     expect scanned() == """
       held burns.html, since its new text may be a banner, and the build didn't finish
       held croup.html, since its new text may be a banner, and the build didn't finish
@@ -322,62 +299,38 @@ test "an alert in a build that dies changes no page, though a dose or a new line
       """
 
     wait(24h)
-    for name in names[..5] { write_advice(name, heat) }
-    write_advice("Ticks", heat, "<p>Keep the tick in a jar.</p>")
+    write_site("site", with_alert([burns, croup, milder_fever, gout, lice]))
+    write_site("site", with_alert([ticks.plus(["Keep the tick in a jar."])]))
     expect scanned() == "changed ticks.html\n"
 
     wait(1h)
-    write_advice("Gout", heat, "<p>Drink plenty of water.</p>")
+    write_site("site", with_alert([gout.plus(["Drink plenty of water."])]))
     expect scanned() == "changed gout.html\n"
     expect has_date("burns.html", "2027-03-01") and has_date("lice.html", "2027-03-01")
   })
 }
 
-const croup = """
-  <h1>Croup</h1><p>Croup is a viral infection that swells the windpipe and gives young children a
-  barking cough.<p>Sit your child upright, keep them calm, and offer small drinks often through the
-  night.<p>Go to emergency if their lips turn blue or they struggle for each breath.
-  """
-
-const fever = """
-  <h1>Fever</h1><p>Take 500 mg with water, and rest in a cool room.<p>See a doctor if it lasts over
-  three days.
-  """
-
-const gout =
-  "<h1>Gout</h1><p>Rest the sore joint, raise it on a pillow, and put ice on it for 20 minutes."
-
-const diet =
-  "<p>Beer, shellfish and sweet drinks can all bring on another attack within a day or so."
-
-const lice = """
-  <h1>Lice</h1><p>Head lice are tiny insects that live on the scalp and spread when heads touch.
-  <p>Comb the hair while wet, from the roots to the ends, and repeat this every third day.
-  <p>Wash pillowcases and hats in hot water, and check everyone else who lives in the home.
-  """
-
-const zika = """
-  <h1>Zika</h1><p>Mosquitoes spread this virus in warm countries.<p>Put off travel there while
-  pregnant, and wear long sleeves.
-  """
-
 // The clinic's closure is extended to each night's build.
-fn scanned_with_clinic(night: Int, others: List<(Text, Text)>) -> Text {
-  date = "March {night + 2}, 2025"
-  clinic = "<h1>Clinic</h1><p>We are closed from March 1 to {date}.<p>Bring your health card."
-  scanned_night(night, (others + [("clinic", clinic)]).map(((name, body)) => {
-    (name, "<main>{body}</main><footer><p>Updated {date}</footer>")
-  }))
+fn site_with_closure(night: Int, others: List<Leaflet>) -> Site {
+  closure = "We are closed from March 1 to {stamp_day(night)}."
+  site_of(others + [leaflet("Clinic", [closure, "Bring your health card."])], below: footer(night))
 }
 
 test "a page that fails or gives way keeps its date, and an extended closure doesn't"
     with scenarios {
   with_program(() => {
-    steady: List<(Text, Text)> = [("gout", gout + diet), ("lice", lice)]
-    expect scanned_with_clinic(1, steady + [("croup", croup), ("fever", fever)]).count("added") == 5
+    full_croup =
+      croup.plus(["Go to emergency if their lips turn blue or they struggle for each breath."])
+    steady: List<Leaflet> = [
+      gout.plus([
+        "Beer, shellfish and sweet drinks can all bring on another attack within a day or so.",
+      ]),
+      lice.plus(["Wash pillowcases and hats in hot water, and check everyone else in the home."]),
+    ]
+    expect scanned_night(1, site_with_closure(1, steady + [full_croup, fever])).count("added") == 5
 
-    failed = "<h1>Croup</h1><p>Sorry, Croup failed to load."
-    expect scanned_with_clinic(2, steady + [("croup", failed), ("topic", zika)]) == """
+    failed = leaflet("Croup", ["Sorry, Croup failed to load."])
+    expect scanned_night(2, site_with_closure(2, steady + [failed, zika.at("topic")])) == """
       added topic.html
       changed clinic.html
       held croup.html, since most of its text is gone
@@ -385,45 +338,44 @@ test "a page that fails or gives way keeps its date, and an extended closure doe
 
       """
 
-    expect scanned_with_clinic(3, steady + [("croup", croup), ("topic", fever)])
+    expect scanned_night(3, site_with_closure(3, steady + [full_croup, fever.at("topic")]))
       == "changed clinic.html\nmoved fever.html to topic.html\nvanished topic.html\n"
 
-    cut: List<(Text, Text)> = [("gout", gout), ("lice", "<h1>Lice</h1><p>Ask your pharmacist.")]
-    expect scanned_with_clinic(4, cut + [("croup", croup), ("topic", fever), ("zika", zika)]) == """
-      changed clinic.html
-      changed gout.html
-      held lice.html, since most of its text is gone
-      moved topic.html to zika.html
+    cut: List<Leaflet> = [gout, leaflet("Lice", ["Ask your pharmacist."])]
+    expect scanned_night(4, site_with_closure(4, cut + [full_croup, fever.at("topic"), zika]))
+      == """
+        changed clinic.html
+        changed gout.html
+        held lice.html, since most of its text is gone
+        moved topic.html to zika.html
 
-      """
+        """
 
     expect has_date("croup.html", "2027-03-02") and has_date("zika.html", "2027-03-03")
     expect not published("feed.atom").contains("croup")
   })
 }
 
-const ticks = """
-  Use fine tweezers to pull the tick straight out.</p><p>Wash the bite with soap and water, and keep
-  the tick in a jar.
-  """
-
 // The "Related:" lines rotate on the second night, when ticks moves and fever's dose changes.
-fn related_site(night: Int) -> List<(Text, Text)> {
-  (is_first, rest) = (night == 1, if night == 3 { " for 2 days" } else { "" })
-  site: List<(Text, Text, Text, Text)> = [
-    ("Burns", "Cool the skin for 20 minutes.", "Blisters", "Sunburn"),
-    ("Croup", "Sit your child upright.", "Coughs", "COVID-19"),
-    ("Fever", if is_first { "Take 500 mg." } else { "Take 400 mg." }, "Chills", "Flu"),
-    ("Gout", "Rest the sore joint{rest}.", "Arthritis", "Bunions"),
-    ("Lice", "Comb the hair while wet.", "Scabies", "Scabies"),
-    ("Ticks", ticks, "Lyme disease", "Rashes"),
+// Gout's advice changes on the third.
+fn related_site(night: Int) -> Site {
+  is_first = night == 1
+  pages: List<(Leaflet, Text, Text)> = [
+    (burns, "Blisters", "Sunburn"),
+    (croup, "Coughs", "COVID-19"),
+    (if is_first { fever } else { milder_fever }, "Chills", "Flu"),
+    (
+      if night < 3 { gout } else { gout.replace("joint", "joint for 2 days") },
+      "Arthritis",
+      "Bunions",
+    ),
+    (lice, "Scabies", "Scabies"),
+    (if is_first { ticks } else { ticks.at("bites") }, "Lyme disease", "Rashes"),
   ]
 
-  site.map(((title, advice, first, later)) => {
-    name = if title == "Ticks" and not is_first { "bites" } else { title.lower_ascii() }
-    related = if is_first { first } else { later }
-    (name, "<main><h1>{title}</h1><p>{advice}</p><p>Related: {related}</p></main>")
-  })
+  site_of(pages.map(((page, first, later)) => {
+    page.plus(["Related: {if is_first { first } else { later }}"])
+  }))
 }
 
 test "a template's slip is repaired, and the known dates come back" with scenarios {
@@ -461,8 +413,8 @@ test "a template's slip is repaired, and the known dates come back" with scenari
     expect output_of("show state bites.html") == """
       2019-03-04  given       bites.html
         own     Ticks
-        own     Use fine tweezers to pull the tick straight out.
-        own     Wash the bite with soap and water, and keep the tick in a jar.
+        own     Pull straight out with fine tweezers.
+        own     Wash each bite with soap afterwards.
         own     Related: Rashes
 
       """
@@ -471,27 +423,16 @@ test "a template's slip is repaired, and the known dates come back" with scenari
   })
 }
 
-table Leaflet | path: Str         | title: Str                 | advice: Str {
-  burns       | "burns"           | "Burns"                    | "Cool the burn under running water for 20 minutes, and cover it loosely."
-  croup       | "croup"           | "Croup"                    | "Keep the child calm and upright, and seek care if breathing is hard."
-  fever       | "fever"           | "Fever"                    | "Take 500 mg every six hours, and drink plenty of fluids."
-  lice        | "lice"            | "Head lice"                | "Comb wet hair with a fine comb, and repeat after a week."
-  ticks       | "ticks"           | "Ticks"                    | "Pull the tick straight out with tweezers, and wash the bite."
-  clinic      | "clinics/harbour" | "Harbour Street clinic"    | "Walk in on weekdays for travel vaccines, with your passport and itinerary."
-  campaign    | "walk"            | "Autumn walking challenge" | "Join your neighbours on the river trail, and log your steps to win a prize."
-}
-
-fn leaflet_site(shown: [Leaflet]) -> List<(Text, Text)> {
-  shown.map(each => {
-    content = "<main><h1>{each.title}</h1><p>{each.advice}</p></main>"
-    ("{each.path}", "<body><header>Health line: call 811</header>{content}</body>")
-  })
-}
+const health_line = "<header>Health line: call 811</header>"
 
 test "a closed clinic and a past campaign are pruned, and keep their dates if they return"
     with scenarios {
   with_program(() => {
-    expect scanned_night(1, leaflet_site(Leaflet.all)).count("added") == 7
+    clinic = leaflet("Harbour Street clinic", ["Walk in on weekdays for travel vaccines."])
+    campaign = leaflet("Autumn walking challenge", ["Log your steps to win a prize."])
+    rest = site_of([burns, croup, fever, lice, ticks], health_line)
+    going = site_of([clinic.at("clinics/harbour"), campaign.at("walk")], health_line)
+    expect scanned_night(1, rest + going).count("added") == 7
     write_file(
       "known.txt",
       """
@@ -506,7 +447,6 @@ test "a closed clinic and a past campaign are pruned, and keep their dates if th
     )
     expect output_of("backdate state known.txt").count("dated") == 7
 
-    rest = leaflet_site(Leaflet.all[..5])
     expect scanned_night(2, rest) == "vanished clinics/harbour.html\nvanished walk.html\n"
     expect output_of("prune state") == ""
     expect output_of("prune state --days 0") == "pruned clinics/harbour.html\npruned walk.html\n"
@@ -523,7 +463,7 @@ test "a closed clinic and a past campaign are pruned, and keep their dates if th
       expect run_command("{verb} state walk.html") == refusal("no page has been seen at walk.html")
     }
 
-    expect scanned_night(4, rest + leaflet_site([:campaign])) == "returned walk.html\n"
+    expect scanned_night(4, rest + [going[1]]) == "returned walk.html\n"
     expect has_date("walk.html", "2017-10-02") and listed("clinics/harbour.html") == ""
   })
 }
@@ -549,108 +489,96 @@ test "prune waits 90 days unless it's told, and needs a ledger and a whole numbe
   })
 }
 
-table Remedy | title: Str | advice: Str {
-  burns      | "Burns"    | "Cool the skin under running water for 20 minutes.</p><p>Cover it loosely, and never use butter or ice."
-  croup      | "Croup"    | "Sit your child upright and keep them calm.</p><p>Cold night air often settles the barking cough."
-  fever      | "Fever"    | "Give plenty of fluids in a cool room.</p><p>Take DOSE mg every six hours if needed."
-  gout       | "Gout"     | "Rest and raise the sore joint.</p><p>Attacks usually pass inside two weeks."
+fn flu_clinic(name: Str, address: Str) -> Leaflet {
+  leaflet("{name} Clinic", [
+    "Our nurses give flu shots to anyone over six months old.",
+    "Bring your health card and wear short sleeves for the visit.",
+    "Find us {address}.",
+  ]).at(name.lower_ascii())
 }
 
-const flu_shots = """
-  <p>Our nurses give flu shots to anyone over six months old.</p><p>Bring your health card and wear
-  short sleeves for the visit.</p>
-  """
-
-fn seasonal_pages(night: Int) -> List<(Text, Text)> {
-  flu = "<h1>Flu</h1><p>Get your shot each autumn at any pharmacy.</p>"
-  heat_advice = "<h1>Heat</h1><p>Stay indoors and check on older neighbours.</p>"
-  all: List<(Bool, Text, Text)> = [
-    (night is 1 | 6, "north", "<h1>North Clinic</h1>{flu_shots}<p>Find us behind the arena.</p>"),
-    (night == 3, "east", "<h1>East Clinic</h1>{flu_shots}<p>Find us upstairs at the library.</p>"),
-    (night == 1, "season", flu),
-    (night >= 3, "season", heat_advice),
-    (night >= 4, "flu", flu),
+fn seasonal_pages(night: Int) -> List<Leaflet> {
+  flu = leaflet("Flu", ["Get your shot each autumn at any pharmacy."])
+  heat = leaflet("Heat", ["Stay indoors and check on older neighbours."])
+  all: List<(Bool, Leaflet)> = [
+    (night is 1 | 6, flu_clinic("North", "behind the arena")),
+    (night == 3, flu_clinic("East", "upstairs at the library")),
+    (night == 1, flu.at("season")),
+    (night >= 3, heat.at("season")),
+    (night >= 4, flu),
   ]
 
-  all.filter_map(((is_built, name, body)) => if is_built { (name, body) } else { none })
+  all.filter_map(((is_built, page)) => if is_built { page } else { none })
 }
 
-fn edited_pages(night: Int) -> List<(Text, Text)> {
-  (day, announced) = (night + 2, min(night + 2, 4))
-  (dose, french_hour, hour) = if night == 1 {
-    ("<td><p>Dose 1</p></td><td><p></p></td>", 9, 2)
-  } else {
-    ("<td><p></p></td><td><p>Dose 1</p></td>", 14, 6)
-  }
+// They drop their warning one by one, from the second night on.
+fn drugs(night: Int) -> List<Leaflet> {
+  all = [
+    leaflet("Drug A", ["Swallow whole with food."]).at("drugs/a"),
+    leaflet("Drug B", ["Shake the bottle first."]).at("drugs/b"),
+    leaflet("Drug C", ["Keep it in the fridge."]).at("drugs/c"),
+  ]
 
+  warning = "<div class=alert>Not for children under 12.</div>"
+  List.filled_by(all.size, at => all[at].with_markup(if night < at + 2 { warning } else { "" }))
+}
+
+// Their announced times change on the second night.
+fn announcements(night: Int) -> List<Leaflet> {
+  (day, announced) = (night + 2, min(night + 2, 4))
+  (french_hour, hour) = if night == 1 { (9, 2) } else { (14, 6) }
+  [
+    leaflet("Vaccination", [
+      "Mis à jour le {day} mars 2025 à 2 h 1{night}",
+      "Clinique de jour le {announced} mars 2025 à {french_hour} h",
+    ]).at("jour"),
+    leaflet("Outbreak", [
+      "Measles is spreading in the valley.",
+      "Last updated {stamp_day(night)} at 2:1{night} a.m.",
+      "Next update: March {announced}, 2025 at {hour} p.m.",
+    ]),
+  ]
+}
+
+// A dose changes column on the second night, and a booster on the fourth.
+fn shots(night: Int) -> Leaflet {
+  (dose, blank) = ("<td><p>Dose 1</p></td>", "<td><p></p></td>")
+  rotavirus = if night == 1 { "{dose}{blank}" } else { "{blank}{dose}" }
   polio = if night < 4 {
     "<td>Polio<td colspan=2>Booster"
   } else {
     "<td colspan=2>Polio<td>Booster"
   }
 
-  warnings = [2, 3, 4].map(dropped => {
-    if night < dropped { "<div class=alert>Not for children under 12.</div>" } else { "" }
-  })
-
-  [
-    ("drugs/a", "<h1>Drug A</h1><p>Swallow whole with food.</p>{warnings[0]}"),
-    ("drugs/b", "<h1>Drug B</h1><p>Shake the bottle first.</p>{warnings[1]}"),
-    ("drugs/c", "<h1>Drug C</h1><p>Keep it in the fridge.</p>{warnings[2]}"),
-    (
-      "jour",
-      """
-        <h1>Vaccination</h1><p>Mis à jour le {day} mars 2025 à 2 h 1{night}</p>
-        <p>Clinique de jour le {announced} mars 2025 à {french_hour} h</p>
-        """,
-    ),
-    (
-      "outbreak",
-      """
-        <h1>Outbreak</h1><p>Measles is spreading in the valley.</p><p>Last updated March {day}, 2025
-        at 2:1{night} a.m.</p><p>Next update: March {announced}, 2025 at {hour} p.m.</p>
-        """,
-    ),
-    (
-      "shots",
-      """
-        <h1>Shots</h1><table><tr><th>Vaccine</th><th>2 months</th><th>4 months</th></tr>
-        <tr><td><p>Rotavirus</p></td>{dose}</tr><tr>{polio}</tr></table>
-        """,
-    ),
-  ]
+  leaflet("Shots", []).with_markup("""
+    <table><tr><th>Vaccine</th><th>2 months</th><th>4 months</th></tr>
+    <tr><td><p>Rotavirus</p></td>{rotavirus}</tr><tr>{polio}</tr></table>
+    """)
 }
 
 // Three pages are errors on the fifth night, and fever's dose changes on the sixth.
-fn scanned_with_seasons(night: Int) -> Text {
-  remedies = Remedy.all.map(each => {
-    advice = each.advice.replace("DOSE", if night < 6 { "500" } else { "400" })
-    ("{each.name}", "<h1>{each.title}</h1><p>{advice}</p>")
-  })
+fn seasonal_site(night: Int) -> Site {
+  remedies: List<Leaflet> = [burns, croup, if night < 6 { fever } else { milder_fever }, gout]
+  pages = remedies + seasonal_pages(night) + drugs(night) + announcements(night) + [shots(night)]
+  var site = site_of(pages, below: footer(night))
+  if night == 5 {
+    for edit page in site[..3] {
+      problem = "Could not render /{page.0}: the connection to the database was refused."
+      page.1 = "<html><h1>Error</h1><p>{problem}</html>"
+    }
+  }
 
-  scanned_night(
-    night,
-    (remedies + seasonal_pages(night) + edited_pages(night)).map(((name, body)) => {
-      (
-        name,
-        if night == 5 and name is "burns" | "croup" | "fever" {
-          "<h1>Error</h1><p>Could not render /{name}.html: the connection to the database was refused."
-        } else {
-          "<main>{body}</main><footer><p>Updated March {night + 2}, 2025</p></footer>"
-        },
-      )
-    }),
-  )
+  site
 }
 
 test "columns, last warnings and announced times count, and errors and returning pages don't"
     with scenarios {
   with_program(() => {
-    expect scanned_with_seasons(1).count("added") == 12
+    expect scanned_night(1, seasonal_site(1)).count("added") == 12
     write_file("known.txt", "2019-03-04 north.html\n")
     expect output_of("backdate state known.txt") == "dated north.html\n"
 
-    expect scanned_with_seasons(2) == """
+    expect scanned_night(2, seasonal_site(2)) == """
       changed drugs/a.html
       changed jour.html
       changed outbreak.html
@@ -659,7 +587,7 @@ test "columns, last warnings and announced times count, and errors and returning
       vanished season.html
 
       """
-    expect scanned_with_seasons(3) == """
+    expect scanned_night(3, seasonal_site(3)) == """
       changed drugs/b.html
       moved north.html to east.html
       changed east.html
@@ -667,20 +595,20 @@ test "columns, last warnings and announced times count, and errors and returning
       changed season.html
 
       """
-    expect scanned_with_seasons(4) == """
+    expect scanned_night(4, seasonal_site(4)) == """
       changed drugs/c.html
       moved season.html to flu.html
       changed shots.html
       vanished east.html
 
       """
-    expect scanned_with_seasons(5)
+    expect scanned_night(5, seasonal_site(5))
       == ["burns", "croup", "fever"]
         .map(name => {
           "held {name}.html, since it and other pages have all become the same text\n"
         })
         .join("")
-    expect scanned_with_seasons(6) == "changed fever.html\nreturned north.html\n"
+    expect scanned_night(6, seasonal_site(6)) == "changed fever.html\nreturned north.html\n"
     expect output_of("history state north.html") == "2019-03-04  given\n"
     expect has_date("flu.html", "2027-03-02")
   })
