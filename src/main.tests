@@ -613,3 +613,61 @@ test "columns, last warnings and announced times count, and errors and returning
     expect has_date("flu.html", "2027-03-02")
   })
 }
+
+// The pages in `priced` have a fee, which is marked as their own. Fever's render time is ignored.
+fn marked_site(night: Int, priced: [Leaflet], others: [Leaflet]) -> Site {
+  header = "<header>Call {if night < 3 { 811 } else { 812 }}</header>"
+  fee = "<aside data-lastupdated=own>Fee: ${if night == 1 { 20 } else { 25 }}</aside>"
+  render_time = "<p data-lastupdated=ignore>Render time: {11 + 3 * night} ms</p>"
+  timed = others.map(page => page.replace("if needed.</p>", "if needed.</p>{render_time}"))
+  site_of(priced, header, fee + footer(night)) + site_of(timed, header, footer(night))
+}
+
+test "a marked fee counts, and a cut-off page, a redirect, a copy and a swap change nothing"
+    with scenarios {
+  with_program(() => {
+    not_pages: Site = [(".draft.html", "<p>Not ready yet."), ("style.css", "p \{ margin: 0 }")]
+    first = marked_site(1, [burns, croup, ticks], [fever, gout, lice, mumps])
+    expect scanned_night(1, first + not_pages)
+      == "burns croup fever gout lice mumps ticks".words()
+        .map(name => "added {name}.html\n")
+        .join("")
+    write_file("known.txt", "2019-03-04 fever.html\n")
+    expect output_of("backdate state known.txt") == "dated fever.html\n"
+
+    others: List<Leaflet> = [fever, mumps, lice.at("nits"), fever.at("print/fever")]
+    redirect =
+      ("lice.html", "<meta http-equiv=refresh content='0; url=nits.html'><p>This page has moved.")
+    cut_off = (
+      "gout.html",
+      "<html><header>Call 811</header><main><h1>Gout</h1><p>Rest and raise the sore joint.",
+    )
+    expect scanned_night(2, marked_site(2, [burns, croup, ticks], others) + [redirect, cut_off])
+      == """
+        changed burns.html
+        changed croup.html
+        held gout.html, since it stops before its </html>
+        moved lice.html to nits.html
+        moved fever.html to print/fever.html
+        changed ticks.html
+
+        """
+    expect output_of("show state print/fever.html") == """
+      2019-03-04  given       print/fever.html
+        banner  Call 811
+        own     Fever
+        own     Take 500 mg every six hours if needed.
+        banner  Updated [build time]
+
+      """
+    expect output_of("dismiss state Fee: --numbers --page croup.html") == "dismissed croup.html\n"
+
+    swapped = marked_site(3, [ticks.at("burns"), croup, burns.at("ticks")], others + [gout])
+    expect scanned_night(3, swapped + [redirect])
+      == "moved ticks.html to burns.html\nmoved burns.html to ticks.html\n"
+    expect output_of("dismiss state Fee:")
+      == "kept burns.html, since a number changed\nkept ticks.html, since a number changed\n"
+    expect run_command("scan night3 night3/state")
+      == refusal("the state folder has to be apart from the site, where a wipe can't reach it")
+  })
+}
