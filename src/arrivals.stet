@@ -42,7 +42,7 @@ pub fn Arrivals.of(
   for at, found in build {
     // If its file's time hasn't moved on, the others' times say nothing.
     if standings[at] is :left { continue }
-    is_held = known[(build_edits[at] else continue).source].presence is :held(_)
+    is_held = known[(build_edits[at] else continue).source].is_held()
     text = blocks.fingerprint(found.document.blocks)
     for gain in gains[at] {
       // While this page was held, another that gained the block may have been let through.

@@ -168,7 +168,7 @@ test "a page and its copies advance by its own edit alone, wherever they're publ
   }
 
   for page in book.pages {
-    expect page.has_changed == (page.title == "{edited}" and own is not :nothing)
+    expect page.has_changed() == (page.title == "{edited}" and own is not :nothing)
   }
 }
 

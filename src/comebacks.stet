@@ -24,7 +24,7 @@ pub fn was_reported(page: Page, successors: [read Page]) -> Bool {
   since = page.missing_since() else return false
   takeovers =
     successors.filter_map(each => each.history.changes.get(page.history.changes.size)?.date)
-  page.has_old_times and takeovers.min() is some(first) and first > since
+  page.recorded_by.has_old_stamps and takeovers.min() is some(first) and first > since
 }
 
 // Whether the return of `page`'s text has to count as a change of `rival`, which the build lacks.
@@ -32,7 +32,7 @@ pub fn is_change_back(page: Page, rival: Page) -> Bool {
   if differ_only_in_numbers(page.blocks, rival.blocks) { return true }
 
   // A similar page at its own path was the page itself, edited.
-  is_itself = rival.is_kin_of(page) and rival.path == page.recorded_path()
+  is_itself = rival.is_kin_of(page) and rival.path == page.recorded_path
   (is_itself or not rival.is_missing()) and moves.is_same_page(page.blocks, rival.blocks)
 }
 

@@ -58,7 +58,7 @@ pub spec fn is_sound(
   some(some(page)) = build_edits.get(at) else return false
   earlier = known.get(page.source) else return false
   gone = newly_missing(known, build_edits, known.size, now)
-  (found.document.is_closed or not earlier.is_closed)
+  (found.document.is_closed or not earlier.is_closed())
     and not has_shrunk(earlier.blocks, found.document.blocks)
     and has_rare_text(build, found)
     and gone <= build_edits.count(each => each is not none)
@@ -80,7 +80,7 @@ spec fn are_written_whole(known: [Page], build: [Found], build_edits: [PageEdits
   build_edits.size == build.size and every at, found in build {
     if build_edits[at] is some(page) and known.get(page.source) is some(earlier) {
       found.written != earlier.written
-        and (found.document.is_closed or not earlier.is_closed)
+        and (found.document.is_closed or not earlier.is_closed())
         and not has_shrunk(earlier.blocks, found.document.blocks)
         and has_rare_text(build, found)
     }
@@ -93,9 +93,9 @@ spec fn newly_missing(known: [Page], build_edits: [PageEdits?], end: Int, now: M
 
   if end <= 0 or end > known.size { return 0 }
   is_new = match known[end - 1].presence {
-    :present | :held(_) => true
-    :missing(since) => now - since < 72h
-    :outgrown => false
+    :present | :held(_, _) => true
+    :vanished(since) => now - since < 72h
+    :outgrown(_, _) => false
   }
 
   newly_missing(known, build_edits, end - 1, now)
@@ -205,7 +205,7 @@ fn Evidence.hear_found(
 spec fn Evidence.is_finished(self) -> Bool { @witnesses.are_all_there() and @arrivals is none }
 
 pub fn is_cut_short(earlier: Page, found: Found) -> Bool {
-  earlier.is_closed and not found.document.is_closed
+  earlier.is_closed() and not found.document.is_closed
 }
 
 // Whether `later` has under a quarter as many words of its own as `earlier`.
@@ -247,7 +247,7 @@ fn add_texts(edit replaced: Map<Key, Set<Key>>, earlier: Page, found: Found) {
     was = if text == whole {
       blocks.fingerprint(earlier.blocks)
     } else {
-      own_paths.fingerprint(earlier.blocks, earlier.recorded_path())
+      own_paths.fingerprint(earlier.blocks, earlier.recorded_path)
     }
 
     replaced.get_or_insert(text, Set()).add(was)
@@ -258,7 +258,7 @@ fn count_in(replaced: Map<Key, Set<Key>>, text: Key) -> Int { replaced.get(text)
 
 // A page that has been missing for longer was probably removed on purpose.
 pub fn is_recent(page: Page, now: Moment) -> Bool {
-  if page.presence is :missing(since) { now - since < max_hold } else { not page.is_outgrown() }
+  if page.presence is :vanished(since) { now - since < max_hold } else { not page.is_outgrown() }
 }
 
 fn Evidence.add_missing(edit self, page: Page, now: Moment) {
@@ -273,15 +273,15 @@ fn Evidence.count(edit self, page: Page, take shown: Set<Key>, is_present: Bool)
   claim @site.present == old @site.present + Int(is_present),
     @site.missing == old @site.missing + Int(not is_present)
   claim every key: Key {
-    had = (old shown).has(key) or page.former_banners.has(key)
+    had = (old shown).has(key) or page.losses.banners.has(key)
     @turnout(key).present == (old self).turnout(key).present + Int(had and is_present)
       and @turnout(key).missing == (old self).turnout(key).missing + Int(had and not is_present)
   }
 
   @site.add(is_present)
   @last_shown.add_all(shown)
-  @remembered.add_all(page.former_banners)
-  for key in shown.union(page.former_banners) {
+  @remembered.add_all(page.losses.banners)
+  for key in shown.union(page.losses.banners) {
     @turnouts.get_or_insert(key, Turnout {}).add(is_present)
   }
 }
@@ -315,7 +315,7 @@ fn Evidence.is_unwitnessed(self, key: Key) -> Bool {
 }
 
 pub spec fn Evidence.clears(self, earlier: Page, found: Found, page_edits: PageEdits) -> Bool {
-  (found.document.is_closed or not earlier.is_closed)
+  (found.document.is_closed or not earlier.is_closed())
     and not has_shrunk(earlier.blocks, found.document.blocks)
     and (every text in own_paths.texts(found) { count_in(@replaced, text) < 3 })
     and @site.missing <= @site.present
@@ -333,10 +333,10 @@ pub fn Evidence.doubt(
   now: Moment,
 ) -> Doubt? {
   // No change is held for more than three days.
-  claim if earlier.presence is :held(since) and now - since >= 72h { result is none }
+  claim if earlier.presence is :held(since, _) and now - since >= 72h { result is none }
   claim if @clears(earlier, found, page_edits) { result is none }
 
-  if earlier.presence is :held(since) and now - since >= max_hold { return none }
+  if earlier.presence is :held(since, _) and now - since >= max_hold { return none }
   if is_cut_short(earlier, found) { return :cut_short }
   if @is_placeholder(found) { return :placeholder }
 

@@ -129,7 +129,7 @@ test "a new dose counts at once if half the pages are there, however long its pa
 test "the same goes for a ledger that was recorded without the pages' former banners" {
   most = [false, false, false, true, true, true, true, true]
   var portal = portal_after([Night { is_built: most, has_new_banner: true }], [])
-  for edit page in portal.book.pages { page.former_banners.clear() }
+  for edit page in portal.book.pages { page.losses.banners.clear() }
 
   // Another page's return mustn't make it look like the only one that had the banner.
   var night = Night { is_built: most, has_new_banner: false }
@@ -142,7 +142,7 @@ test "the same goes for a ledger that was recorded without the pages' former ban
 
 test "former banners aren't kept once no recent page has them" {
   nights = List.filled(7, Night { is_built: [false; 8], has_new_banner: true })
-  expect portal_after(nights, []).book.pages.all(page => page.former_banners.size <= 1)
+  expect portal_after(nights, []).book.pages.all(page => page.losses.banners.size <= 1)
 }
 
 test "builds that die after their first page change no date, however long that page was away" (

@@ -89,12 +89,12 @@ pub fn PageEdits.of(
   }
 
   // A page that has moved leaves its old section's banners behind, and gets its new section's.
-  if found.path != earlier.recorded_path() {
+  if found.path != earlier.recorded_path {
     for edit change in edits {
-      other_path = if change.is_gain { earlier.recorded_path() } else { found.path }
+      other_path = if change.is_gain { earlier.recorded_path } else { found.path }
       change.comes_with_move = not counted.is_usual_near(other_path, change.block)
     }
-  } else if not earlier.has_old_marks {
+  } else if not earlier.recorded_by.lacks_shifts {
     // An earlier release didn't record the shifts that the others made while this page was away.
     settled = restored.union(Set.of(edits.map(change => change.block.key)))
     in_new_columns =
@@ -107,7 +107,7 @@ pub fn PageEdits.of(
 
   PageEdits {
     path: found.path,
-    old_path: earlier.recorded_path(),
+    old_path: earlier.recorded_path,
     text: blocks.fingerprint(earlier.blocks) *% 3 +% blocks.fingerprint(found.document.blocks),
     source,
     first_read: earlier.first_read,
@@ -246,7 +246,7 @@ pub fn dropped_anywhere(known: [Page]) -> Set<Key> {
 pub fn lost_quietly(known: [Page], wanted: Set<Key>) -> Set<Key> {
   var found = Set<Key>()
   for page in known {
-    lost = page.former_banners.intersection(wanted).difference(page.dropped())
+    lost = page.losses.banners.intersection(wanted).difference(page.dropped())
     if not lost.is_empty() {
       found.add_all(lost.difference(banners.shared_keys(page.blocks, [])))
     }

@@ -62,7 +62,7 @@ fn made_by(all: [Page]) -> List<read Change> {
 }
 
 fn rank(page: Page, change: Change) -> (Moment, Bool) {
-  (page.came_back else Moment.epoch(), page.path == change.path)
+  (page.lineage.came_back else Moment.epoch(), page.path == change.path)
 }
 
 fn unpruned(old_entries: [Entry], all: [Page]) -> List<Entry> {
@@ -82,7 +82,7 @@ fn likeliest_maker(entry: Entry, all: [Page]) -> read Page? {
 
   possible.max_by(page => {
     is_there = page.path == entry.path
-    was_there = is_there or page.first_path == entry.path
+    was_there = is_there or page.lineage.first_path == entry.path
     (was_there, page.origin().date == entry.date, page.title == entry.title, is_there)
   })
 }

@@ -80,7 +80,7 @@ pub fn Ledger.record(edit self, take build: List<Found>, now: Moment) -> List<Ev
 
   // Unless a page is held, the ledger has its text just as it was read.
   claim every at, found in old build {
-    @pages[at].presence is :held(_)
+    @pages[at].presence is :held(_, _)
       or blocks.differ_only_in_marks(@pages[at].blocks, found.document.blocks)
   }
 
@@ -95,7 +95,7 @@ pub fn Ledger.record(edit self, take build: List<Found>, now: Moment) -> List<Ev
 
   // A page that has new text of its own advances, unless it's held.
   claim last moves.trace returned sources and every at, source in sources {
-    if source is some(from) and not known[from].has_old_times {
+    if source is some(from) and not known[from].recorded_by.has_old_stamps {
       counts_new_text(@pages[at], known[from])
     }
   }
@@ -294,21 +294,21 @@ fn Ledger.take_in(
   fates = fates_of(@pages, dated, build_edits, now)
   earlier = replace(edit @pages, dated)
   @pages.append(missing(earlier, fates, now, edit events))
-  forget_banners(edit @pages, evidence)
+  forget_losses(edit @pages, evidence)
   if evidence.arrivals is some(arrivals) { @shared_edits.expect_gains(arrivals.newcomers, now) }
 
   events
 }
 
-fn forget_banners(edit all: [Page], evidence: Evidence) {
-  claim every at, page in all { page.differs_only_in_former_banners((old all)[at]) }
+fn forget_losses(edit all: [Page], evidence: Evidence) {
+  claim every at, page in all { page.differs_only_in_losses((old all)[at]) }
 
   // With no record of the pages that lost a block quietly, it would seem that they all advanced.
   forgotten = edits.dropped_anywhere(all).filter(key => not evidence.is_worth_remembering(key))
   unsure = edits.lost_quietly(all, forgotten)
   for edit page in all {
-    page.own_drops = page.dropped().difference(unsure)
-    page.former_banners.retain(key => evidence.is_worth_remembering(key))
+    page.losses.own_drops = page.dropped().difference(unsure)
+    page.losses.banners.retain(key => evidence.is_worth_remembering(key))
   }
 }
 
@@ -320,7 +320,8 @@ spec fn follows(page: Page, known: [Page], build_edits: PageEdits?, found: Found
     and page.date >= earlier.date
     and page.continues(earlier)
     and counts_new_text(page, earlier)
-    and (page.is_read_from(found) or (page.presence is :held(_) and page.blocks == earlier.blocks))
+    and (page.is_read_from(found)
+      or (page.presence is :held(_, _) and page.blocks == earlier.blocks))
     and if blocks.have_same_text(earlier.blocks, found.document.blocks) {
       page.date == earlier.date and page.presence is :present
     } else {
@@ -369,9 +370,9 @@ fn date_all(
     is_placeholder = evidence.is_placeholder(found)
     var page = if build_edits[at] is some(page_edits) {
       var revised = revise(known[page_edits.source], found, page_edits, evidence, now, edit events)
-      revised.former_banners.extend(page_edits.lost())
+      revised.losses.banners.extend(page_edits.lost())
       if revised.presence is :present {
-        revised.own_drops = page_edits.own_drops(known[page_edits.source])
+        revised.losses.own_drops = page_edits.own_drops(known[page_edits.source])
       }
 
       if heirs[page_edits.source] != at {
@@ -439,8 +440,7 @@ fn fate_of(earlier: Page, later: Page) -> Fate {
   if later.date == earlier.date { return :replaced }
   if later.path != earlier.path { return :outgrown }
   if not earlier.has_vanished() or earlier.is_placeholder { return :replaced }
-  is_edit =
-    later.path == earlier.recorded_path() and moves.is_same_page(earlier.blocks, later.blocks)
+  is_edit = later.path == earlier.recorded_path and moves.is_same_page(earlier.blocks, later.blocks)
   if is_edit { :replaced } else { :displaced }
 }
 
@@ -508,19 +508,22 @@ fn revise(
   claim result.continues(earlier)
   claim counts_new_text(result, earlier)
   claim result.path == (old found).path
-    and (result.is_read_from(old found) or result.presence is :held(_))
+    and (result.is_read_from(old found) or result.presence is :held(_, _))
   claim if blocks.have_same_text(earlier.blocks, (old found).document.blocks) {
     result.date == earlier.date and result.presence is :present
   }
 
   // The date follows the rule unless the page is held, and a held page keeps its text and date.
-  claim if result.presence is :held(_) {
+  claim if result.presence is :held(_, _) {
     result.date == earlier.date and result.blocks == earlier.blocks
   } else {
     result.date == dating.next_date(earlier.date, compared, times)
   }
 
-  claim if earlier.presence is :held(since) and now - since >= 72h { result.presence is :present }
+  claim if earlier.presence is :held(since, _) and now - since >= 72h {
+    result.presence is :present
+  }
+
   claim if evidence.clears(earlier, old found, page_edits) { result.presence is :present }
 
   if found.path != earlier.last_path() {

@@ -34,7 +34,7 @@ test "a new page is dated by when it's read, if its file's time is zeroed or in 
 test "a page that has changed isn't only first seen after its next rebuild" {
   var book = Ledger {}
   for number, dose in [5, 6, 6] { _ = build(edit book, number + 1, [("a", "{dose} mg")]) }
-  expect book.pages[0].has_changed
+  expect book.pages[0].has_changed()
 }
 
 test "a whole build is expected to have the pages that were there within three days" {

@@ -17,7 +17,7 @@ pub type Sources = List<Size?>
 pub spec fn is_latest_at(known: [Page], source: Int, path: [u8]) -> Bool {
   0 <= source < known.size
     and known[source].path == path
-    and known[source].presence is not :outgrown
+    and known[source].presence is not :outgrown(_, _)
     and every at in 0..source { known[at].path != path }
 }
 
@@ -48,7 +48,7 @@ pub fn trace(known: [Page], build: [Found], now: Moment) -> Sources {
   tracing.is_eligible = known.map(page => not page.is_outgrown())
   tracing.link_eligible(known, build, at_path)
   tracing.link_comebacks(known, build, at_path)
-  tracing.is_eligible = known.map(page => not page.is_displaced)
+  tracing.is_eligible = known.map(page => not page.is_displaced())
   tracing.link_eligible(known, build, at_path)
   tracing.link_rewritten(known, build, at_path)
   tracing.sources
@@ -155,7 +155,7 @@ fn Tracing.link_stayers(edit self, known: [Page], build: [Found], at_path: Map<T
 // `holder` has come back to its path since `missing` displaced it there, so neither gives way.
 fn takes_turns(holder: Page, missing: Page) -> Bool {
   not holder.is_missing()
-    and holder.came_back is not none
+    and holder.lineage.came_back is not none
     and holder.is_kin_of(missing)
     and not is_broken_copy(holder, missing)
 }
@@ -176,7 +176,7 @@ pub fn may_stand_in(holder: Page, missing: Page, now: Moment) -> Bool {
 
 fn gives_way(holder: Page, missing: Page, now: Moment) -> Bool {
   if not missing.is_missing() or missing.is_placeholder { return false }
-  if holder.is_missing() or holder.has_changed { return false }
+  if holder.is_missing() or holder.has_changed() { return false }
 
   // A placeholder may have an old date, if an earlier broken build left the same text.
   holder.is_placeholder
@@ -186,7 +186,7 @@ fn gives_way(holder: Page, missing: Page, now: Moment) -> Bool {
 // Whether `holder` looks like what a broken build would leave of `page`.
 pub fn is_broken_copy(holder: Page, page: Page) -> Bool {
   holder.is_placeholder
-    or (page.is_closed and not holder.is_closed)
+    or (page.is_closed() and not holder.is_closed())
     or doubts.has_shrunk(page.blocks, holder.blocks)
 }
 
@@ -213,7 +213,7 @@ fn Tracing.link_copies(edit self, known: [Page], build: [Found], at_path: Map<Te
 
 // A missing page may come back to a path whose last page has just moved on.
 fn Tracing.may_return(self, known: [Page], source: Size, holders: [Size]) -> Bool {
-  known[source].presence is :missing(_)
+  known[source].presence is :vanished(_)
     and not @is_taken[source]
     and holders.all(holder => known[holder].is_missing() or @is_taken[holder])
 }
@@ -245,7 +245,9 @@ fn Tracing.link_similar(edit self, known: [Page], build: [Found], at_path: Map<T
 
     // A page with an outgrown version's text is that version, or its successor changing back.
     if own_fingerprint(found.document.blocks) is some(text) and origins.get(text) is some(paths) {
-      in_common.retain((source, _) => paths.has(none) or paths.has(known[source].first_path))
+      in_common.retain(
+        (source, _) => paths.has(none) or paths.has(known[source].lineage.first_path)
+      )
     }
 
     for source, count in in_common {
@@ -266,7 +268,8 @@ fn outgrown_origins(known: [Page]) -> Map<Key, Set<Text?>> {
   var origins = Map<Key, Set<Text?>>()
   for page in known {
     if not page.is_outgrown() { continue }
-    origins.get_or_insert(own_fingerprint(page.blocks) else continue, Set()).add(page.first_path)
+    origins.get_or_insert(own_fingerprint(page.blocks) else continue, Set())
+      .add(page.lineage.first_path)
   }
 
   origins
@@ -388,7 +391,7 @@ fn Tracing.link_rewritten(
   for at, found in build {
     source = at_path.get(found.path)?.first() else continue
 
-    if known[source].is_displaced { continue }
+    if known[source].is_displaced() { continue }
 
     // An error page mustn't revive an outgrown version, for the real page to be compared with.
     if known[source].is_outgrown()

@@ -31,3 +31,8 @@ pub const gone_feed: [u8] = embed "golden/gone.atom"
 // north vanish on night 2, and ticks turn into bites on night 3, when east came and away went.
 // Bites and east went on night 4.
 pub const announced: [u8] = embed "golden/announced.ledger"
+
+// Release 8 took in three nights. On night 2, ticks turned into bites, and gout, lice, north and
+// season vanished. On night 3, burns lost its </html> and croup was cut off. Gout came back cut off
+// at joints, north seemed to come back as east, and an unrelated page came to season.
+pub const standings: [u8] = embed "golden/standings.ledger"

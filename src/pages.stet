@@ -1,4 +1,6 @@
 // What is remembered about one page, and the only code that sets its date.
+part pages_v1
+
 import bytes { Bytes }
 import ./blocks { Block, Key }
 import ./changes { Change }
@@ -6,6 +8,8 @@ import ./dating { Comparison }
 import ./documents { Document }
 import ./doubts
 import ./history { Dated, History, Origin }
+import ./losses { Losses }
+import ./upgrade { Release }
 
 // A page as it stands in the build that's being read. Its path is relative to the site's folder.
 pub data Found { path: Text, written: Moment, document: Document }
@@ -22,50 +26,57 @@ pub spec fn read_alike(first: [Found], second: [Found]) -> Bool {
   first.size == second.size and every at in 0..first.size { first[at].reads_as(second[at]) }
 }
 
+// Where a page stands. One that has vanished or is outgrown is missing, and is listed as such.
 pub type Presence =
   | present
-  | held(since: Moment)
-  | missing(since: Moment)
-  // It seemed to move and change, or to return as quite another page. It's kept in case that was
-  // another page, and it returns.
-  | outgrown
+  // Its change looks like a broken build's, so it keeps its earlier text (doubts.stet).
+  | held(since: Moment, had_vanished: Bool)
+  | vanished(since: Moment)
+  // A page that differs from it was taken for its next version. It's kept in case that was wrong,
+  // and it returns.
+  | outgrown(since: Moment?, how: Succession)
 
+// What seemed to become of an outgrown page.
+pub type Succession =
+  | moved               // it moved and changed, and was never reported as vanished
+  | returned_elsewhere  // it had vanished, and came back changed at another path
+  | displaced           // it had vanished, and quite another page was written at its path
+
+// Whether a page has its </html>. One that has only just lost it is still expected to have one.
+type Ending = closed | just_lost(since: Moment) | open
+
+// What ties together the versions and copies of one page.
+pub data Lineage {
+  first_path: Text?,  // where it was first seen
+  origin: Origin,
+  came_back: Moment? = none,  // when it last returned the same, after it had been outgrown
+}
+
+// upgrade.stet says what the pages in an older ledger lack.
 pub type Page {
   pub readonly path: Text,
+  pub readonly presence: Presence = :present,
+  pub readonly is_pruned: Bool = false,  // it's off the list until it returns
+
+  // These are about the text that was last accepted, and stay as they are while the page is held or
+  // missing.
   pub readonly title: Text,
   pub readonly blocks: List<Block>,
-  pub readonly is_closed: Bool,  // it has its </html>, or has only just lost it
+  ending: Ending,
+  pub is_placeholder: Bool = false,  // it's what a broken build put on other pages too
   pub readonly written: Moment,
-  pub readonly first_read: Moment,  // when this writing of the file was first taken in
-  // What builds go by, which no correction alters. The page is listed with `dated`.
+  pub readonly first_read: Moment,   // when this writing of the file was first taken in
+  pub readonly recorded_path: Text,  // where it was read, and so the section whose banners it has
+  pub readonly recorded_by: Release,
+
+  // Builds go by this date, which no correction alters. The page is listed with `dated`.
   pub readonly date: Moment,
-  pub readonly has_changed: Bool = false,  // if not, `date` is only when it was first seen
-  pub readonly presence: Presence = :present,
-  // those that it has lost, while other pages still have them
-  pub former_banners: Set<Key> = Set(),
-  // its release recorded no shifts (edits.stet), and may have missed a banner with a time of day
-  pub readonly has_old_marks: Bool = true,
-  pub readonly held_from: Text? = none,  // where its text was read, if it has been held since
-  // when last read, it had what a broken build put on other pages
-  pub is_placeholder: Bool = false,
-  // the same in each version of one page, or none if an earlier release recorded it
-  pub readonly first_path: Text? = none,
-  unclosed_since: Moment? = none,           // if it has only just lost its </html>
-  pub readonly has_old_times: Bool = true,  // an earlier release found its stamps (upgrade.stet)
   pub history: History = History.new(),
-  first_origin: Origin? = none,             // none until the page is first revised
-  outgrown_since: Moment? = none,           // an earlier release didn't record it
-  pub readonly is_pruned: Bool = false,     // it's off the list until it returns
-  pub own_drops: Set<Key>? = none,          // see `dropped`. An earlier release didn't record them.
-  had_vanished: Bool = false,               // before it was held or outgrown
-  pub readonly is_displaced: Bool = false,  // it was outgrown at this very path
-  pub readonly came_back: Moment? = none,   // when it last returned the same after it was outgrown
+  pub readonly lineage: Lineage,
+  pub losses: Losses = Losses {},
 }
   // A page that's present or held is never pruned.
-  claim not @is_pruned or @presence is :missing(_) | :outgrown
-
-// When stamps are found differently, has_old_times gets a new name, so that it's true for all.
-pub Page is Bytes { removed = ["has_old_stamps", "has_old_masks"] }
+  claim not @is_pruned or @presence is :vanished(_) | :outgrown(_, _)
 
 pub spec fn Page.is_read_from(self, found: Found) -> Bool {
   @presence is :present and @path == found.path and identical(@blocks, found.document.blocks)
@@ -76,7 +87,7 @@ pub spec fn Page.remembers(self, was: Page) -> Bool {
   @is_missing()
     and @path == was.path
     and @date == was.date
-    and @has_changed == was.has_changed
+    and @has_changed() == was.has_changed()
     and @is_pruned == was.is_pruned
     and (was.missing_since() is none or @missing_since() == was.missing_since())
     and identical(@history, was.history)
@@ -108,28 +119,27 @@ pub spec fn Page.differs_only_in_pruning(self, was: Page) -> Bool {
   identical(self, Page { ..was, is_pruned: @is_pruned }) and (@is_pruned or not was.is_pruned)
 }
 
-pub spec fn Page.differs_only_in_former_banners(self, other: Page) -> Bool {
-  identical(self, Page { ..other, former_banners: @former_banners, own_drops: @own_drops })
+pub spec fn Page.differs_only_in_losses(self, other: Page) -> Bool {
+  identical(self, Page { ..other, losses: @losses })
 }
 
 pub fn Page.first_seen(take found: Found, now: Moment) -> Page {
-  claim result.is_read_from(old found) and result.date <= now and not result.has_changed
+  claim result.is_read_from(old found) and result.date <= now and not result.has_changed()
 
   Found { path, written, document } = take found
   Document { title, blocks: text, is_closed } = take document
   date = if Moment.epoch() + 24h < written <= now { written } else { now }  // Some builds zero it.
   Page {
-    first_path: path,
     path,
     title,
     blocks: text,
-    is_closed,
+    ending: if is_closed { :closed } else { :open },
     written,
     first_read: now,
+    recorded_path: path,
+    recorded_by: upgrade.this_release,
     date,
-    has_old_marks: false,
-    has_old_times: false,
-    own_drops: Set<Key>(),
+    lineage: Lineage { first_path: path, origin: Origin { date, is_change: false } },
   }
 }
 
@@ -143,80 +153,68 @@ pub fn Page.revised(self, take found: Found, comparison: Comparison, now: Moment
   Found { path, written, document } = take found
   Document { title, blocks: text, is_closed } = take document
   date = dating.next_date(@date, comparison, dating.Times { was_written: @written, written, now })
-  has_changed = @has_changed or date != @date
   var kept = copy @history
   if date != @date { kept.add(Change.of(path, title, date, comparison)) }
 
   is_rewritten = written != @written or blocks.fingerprint(text) != blocks.fingerprint(@blocks)
-  first_read = if is_rewritten { now } else { @first_read }
-
-  // A page that's cut off after its text hasn't changed, but the next cut may come sooner.
-  since = if @presence is :held(held) { held } else { @unclosed_since else now }
-  is_cut_off = @is_closed and not is_closed and date == @date and now - since < doubts.max_hold
+  came_back = if @is_outgrown() and date == @date { some(now) } else { @lineage.came_back }
   Page {
     path,
     title,
     blocks: text,
-    is_closed: is_closed or is_cut_off,
-    unclosed_since: if is_cut_off { since } else { none },
+    ending: @next_ending(is_closed, has_advanced: date != @date, now: now),
     written,
-    first_read,
+    first_read: if is_rewritten { now } else { @first_read },
+    recorded_path: path,
+    recorded_by: upgrade.this_release,
     date,
-    has_changed,
-    former_banners: @former_banners,
-    has_old_marks: false,
-    has_old_times: false,
-    first_path: @birthplace(),
-    held_from: none,
-    is_placeholder: false,
     history: kept,
-    first_origin: @origin(),
-    outgrown_since: none,
-    is_pruned: false,
-    own_drops: @dropped(),
-    had_vanished: false,
-    is_displaced: false,
-    came_back: if @is_outgrown() and date == @date { now } else { @came_back },
+    lineage: Lineage { first_path: @birthplace(), origin: @origin(), came_back },
+    losses: Losses { ..@losses, own_drops: @dropped() },
   }
 }
 
+// A page that's cut off after its text hasn't changed, but the next cut may come sooner.
+fn Page.next_ending(self, is_closed: Bool, has_advanced: Bool, now: Moment) -> Ending {
+  if is_closed { return :closed }
+  if has_advanced or not @is_closed() { return :open }
+
+  since = match (@presence, @ending) {
+    (:held(held_since, _), _) => held_since
+    (_, :just_lost(lost_since)) => lost_since
+    else => now
+  }
+
+  if now - since < doubts.max_hold { :just_lost(since) } else { :open }
+}
+
+pub fn Page.is_closed(self) -> Bool { @ending is not :open }
+
 // The shared blocks that it advanced for losing, when it last lost them.
 pub fn Page.dropped(self) -> Set<Key> {
-  if @own_drops is some(keys) { return keys }
+  if @losses.own_drops is some(keys) { return keys }
   removed = @history.changes.flat_map(change => {
     blocks.keys(change.removed().map(text => Block { text }))
   })
 
-  Set.of(removed).intersection(@former_banners)
+  Set.of(removed).intersection(@losses.banners)
 }
 
 pub fn Page.dated(self) -> Dated { @history.dated(@origin()) }
 
-pub fn Page.origin(self) -> Origin {
-  @first_origin else Origin { date: @date, is_change: @has_changed }
-}
+pub fn Page.origin(self) -> Origin { @lineage.origin }
+
+// If it hasn't, `date` is only when it was first seen.
+pub fn Page.has_changed(self) -> Bool { @origin().is_change or not @history.changes.is_empty() }
 
 pub fn Page.held(self, path: Str, now: Moment) -> Page {
   claim result.date == @date and result.blocks == @blocks
 
   // The wait isn't started again.
-  claim if @presence is :held(_) { result.presence == @presence }
+  claim if @presence is :held(_, _) { result.presence == @presence }
 
-  presence = if @presence is :held(_) { @presence } else { :held(now) }
-  Page {
-    ..self,
-    path,
-    presence,
-    held_from: @recorded_path(),
-    is_pruned: false,
-    had_vanished: @has_vanished(),
-    is_displaced: false,
-  }
-}
-
-// The path that its blocks were read at, and so the section whose banners they have.
-pub fn Page.recorded_path(self) -> Str {
-  if @held_from is some(path) { path } else { @path }
+  presence = if @is_held() { @presence } else { :held(now, had_vanished: @has_vanished()) }
+  Page { ..self, path, presence, is_pruned: false }
 }
 
 // `text` is the page's own blocks, with their stamps and banners picked out anew.
@@ -236,49 +234,46 @@ pub spec fn Page.is_rereading_of(self, other: Page) -> Bool {
 
 pub fn Page.vanish(edit self, now: Moment) {
   // All that's needed to know the page again is kept, however long it's away.
-  claim identical(self, Page {
-    ..old self,
-    presence: @presence,
-    outgrown_since: @outgrown_since,
-    had_vanished: @had_vanished,
-  })
-
+  claim identical(self, Page { ..old self, presence: @presence })
   claim @missing_since() == ((old self).missing_since() else now)
 
-  if @is_outgrown() { @outgrow(now) } else if not @is_missing() { @presence = :missing(now) }
+  if @is_outgrown() { @outgrow(now) } else if not @is_missing() { @presence = :vanished(now) }
 }
 
 pub fn Page.outgrow(edit self, now: Moment) {
-  claim identical(self, Page {
-    ..old self,
-    presence: :outgrown,
-    outgrown_since: @outgrown_since,
-    had_vanished: @had_vanished,
-  })
-
+  claim identical(self, Page { ..old self, presence: @presence }) and @is_outgrown()
   claim @missing_since() == ((old self).missing_since() else now)
 
-  @outgrown_since = @missing_since() else now
-  @had_vanished = @has_vanished()
-  @presence = :outgrown
+  how: Succession = match @presence {
+    :outgrown(_, earlier) => earlier
+    else => if @has_vanished() { :returned_elsewhere } else { :moved }
+  }
+
+  @presence = :outgrown(@missing_since() else now, how)
 }
 
 pub fn Page.displace(edit self, now: Moment) {
-  @outgrow(now)
-  @is_displaced = true
+  @presence = :outgrown(@missing_since() else now, :displaced)
 }
 
 // Whether it has been reported as vanished since its text was last read.
-pub fn Page.has_vanished(self) -> Bool { @presence is :missing(_) or @had_vanished }
+pub fn Page.has_vanished(self) -> Bool {
+  match @presence {
+    :present => false
+    :held(_, had_vanished) => had_vanished
+    :vanished(_) => true
+    :outgrown(_, how) => how is not :moved
+  }
+}
 
 // The path that it was last reported at, which for a displaced page isn't where another was held.
 pub fn Page.last_path(self) -> Str {
-  if @is_displaced { @recorded_path() } else { @path }
+  if @is_displaced() { @recorded_path } else { @path }
 }
 
 // Where it was first seen, or the page that it's a version or a copy of.
 pub fn Page.birthplace(self) -> Str {
-  if @first_path is some(path) { path } else { @path }
+  if @lineage.first_path is some(path) { path } else { @path }
 }
 
 pub fn Page.is_kin_of(self, other: Page) -> Bool {
@@ -291,19 +286,21 @@ pub fn Page.prune(edit self) { @is_pruned = @is_missing() }
 // When the build that found it missing was taken in, if it's missing and that was recorded.
 pub fn Page.missing_since(self) -> Moment? {
   match @presence {
-    :present | :held(_) => none
-    :missing(since) => since
-    :outgrown => @outgrown_since
+    :present | :held(_, _) => none
+    :vanished(since) => since
+    :outgrown(since, _) => since
   }
 }
 
-pub fn Page.is_missing(self) -> Bool { @presence is :missing(_) | :outgrown }
-pub fn Page.is_outgrown(self) -> Bool { @presence is :outgrown }
+pub fn Page.is_held(self) -> Bool { @presence is :held(_, _) }
+pub fn Page.is_missing(self) -> Bool { @presence is :vanished(_) | :outgrown(_, _) }
+pub fn Page.is_outgrown(self) -> Bool { @presence is :outgrown(_, _) }
+pub fn Page.is_displaced(self) -> Bool { @presence is :outgrown(_, :displaced) }
 
 pub fn Page.status(self) -> Str {
   match @presence {
     :present => "present"
-    :held(_) => "held"
-    :missing(_) | :outgrown => "missing"
+    :held(_, _) => "held"
+    :vanished(_) | :outgrown(_, _) => "missing"
   }
 }

@@ -72,9 +72,9 @@ fn prune_paths(edit all: [Page], paths: Set<Text>) {
 
 spec fn is_long_gone(page: Page, days: Int, now: Moment) -> Bool {
   start = match page.presence {
-    :present | :held(_) => return false
-    :missing(since) => some(since)
-    :outgrown => page.missing_since()
+    :present | :held(_, _) => return false
+    :vanished(since) => some(since)
+    :outgrown(since, _) => since
   }
 
   days == 0 or (start is some(since) and now.micros() - since.micros() >= days * 86_400_000_000)

@@ -15,6 +15,16 @@ import ./pages { Found, Page }
 import ./stamps
 import ./times { Day }
 
+// The releases that may have recorded a page's text. When stamps are found differently, this gets a
+// new last row, and all the others have old stamps.
+pub table Release | lacks_shifts: Bool | has_old_stamps: Bool {
+  from_1_to_3     | true               | true
+  from_4_to_7     | false              | true
+  from_8_on       | false              | false
+}
+
+pub const this_release = Release.from_8_on
+
 pub fn reread_stamps(edit known: [Page], build: [Found], sources: Sources) {
   claim every at, page in known { page.is_rereading_of((old known)[at]) }
   claim every at, page in known {
@@ -23,16 +33,18 @@ pub fn reread_stamps(edit known: [Page], build: [Found], sources: Sources) {
 
   // A page that this release recorded isn't touched, and nor is one that isn't in the build.
   claim every at, page in old known {
-    if not page.has_old_times or not sources.has(at) { identical(known[at], page) }
+    if not page.recorded_by.has_old_stamps or not sources.has(at) { identical(known[at], page) }
   }
 
   var next_versions = Map<Size, Size>()
   for at, source in sources {
     invariant every stale, _ in next_versions {
-      stale < known.size and known[stale].has_old_times and sources.has(stale)
+      stale < known.size and known[stale].recorded_by.has_old_stamps and sources.has(stale)
     }
 
-    if source is some(stale) and known[stale].has_old_times { next_versions[stale] = at }
+    if source is some(stale) and known[stale].recorded_by.has_old_stamps {
+      next_versions[stale] = at
+    }
   }
 
   var again = next_versions.map((stale, at) => unmarked(known[stale], build[at].document))
@@ -45,7 +57,7 @@ pub fn reread_stamps(edit known: [Page], build: [Found], sources: Sources) {
     }
 
     invariant every i, page in old known {
-      if not page.has_old_times or not sources.has(i) { identical(known[i], page) }
+      if not page.recorded_by.has_old_stamps or not sources.has(i) { identical(known[i], page) }
     }
 
     later = build[next_versions[stale]].document
@@ -57,7 +69,7 @@ pub fn reread_stamps(edit known: [Page], build: [Found], sources: Sources) {
 // Whether the page has lost a dated block that may have been on every page, each time with a
 // different time of day. Any page that was recorded along with it may then have had that banner.
 pub fn may_have_lost_banner(earlier: Page, later: [Block]) -> Bool {
-  if not earlier.has_old_marks { return false }
+  if not earlier.recorded_by.lacks_shifts { return false }
   wordings = Set.of(later.map(block => "{block.wording()}"))
   earlier.blocks.any(block => {
     not wordings.has(block.wording())
@@ -69,7 +81,7 @@ pub fn may_have_lost_banner(earlier: Page, later: [Block]) -> Bool {
 // earlier release had masked. So it didn't record when the other pages made that edit.
 pub fn retimed_banners(earlier: Page, later: [Block]) -> Set<Key> {
   var found = Set<Key>()
-  if not earlier.has_old_times { return found }
+  if not earlier.recorded_by.has_old_stamps { return found }
   masked = earlier.blocks.filter(block => block.is_shared and block.stampless is not none)
   outlines = Set.of(masked.map(block => outline(block.text)))
   for at, key in blocks.keys(later) {

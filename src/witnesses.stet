@@ -76,7 +76,7 @@ pub fn Witnesses.are_too_few(self, earlier: Page, found: Found, page_edits: Page
 
   if has_lost_own_text(earlier.blocks, found.document.blocks) { return false }
   gains = gained(earlier.blocks, found.document.blocks).difference(page_edits.banner_keys)
-  is_held = earlier.presence is :held(_)
+  is_held = earlier.is_held()
   page_edits.lost().any(key => {
     losers = @losers.get(key) else return false
 
