@@ -10,7 +10,7 @@ import ./banners
 import ./blocks { Key }
 import ./census { Census, Entry, Sighting }
 import ./comparisons
-import ./doubts
+import ./losses
 import ./pages { Found, Page }
 import ./upgrade
 
@@ -158,12 +158,6 @@ pub fn PageEdits.lost(self) -> List<Key> {
   @edits.filter_map(change => if change.is_gain { none } else { change.block.key })
 }
 
-// What the page has advanced for losing, once these edits have been reviewed and accepted.
-pub fn PageEdits.own_drops(self, earlier: Page) -> Set<Key> {
-  gone = Set.of(@lost()).difference(@kept)
-  earlier.dropped().difference(gone).union(gone.difference(@banner_keys))
-}
-
 pub spec fn is_source(build: [PageEdits?], source: Int) -> Bool {
   any each in build { each is some(page) and page.source == source }
 }
@@ -205,54 +199,12 @@ pub fn SharedEdits.review(edit self, known: [Page], edit build: [PageEdits?], no
     }
   }
 
-  not_withdrawn = kept_somewhere.union(last_drops(known, build, now))
+  not_withdrawn = kept_somewhere.union(losses.last_drops(known, build, now))
   for edit each in build {
     if edit each is some(page) { @review_page(edit page, not_withdrawn, counts) }
   }
 
   for key in made_together { @last_made[key] = now }
-}
-
-// The blocks that the last page to have them has lost, after the others all advanced for that.
-fn last_drops(known: [Page], build: [PageEdits?], now: Moment) -> Set<Key> {
-  var lost = Set<Key>(), sources = Set<Size>()
-  for each in build {
-    page = each else continue
-    lost.extend(page.lost())
-    sources.add(page.source)
-  }
-
-  wanted = dropped_anywhere(known).intersection(lost)
-  if wanted.is_empty() { return wanted }
-
-  var holders = Map<Key, Set<Key>>(), advanced = Set<Key>()
-  for source, page in known {
-    shown = banners.shared_keys(page.blocks, []).intersection(wanted)
-    advanced.add_all(page.dropped().difference(shown))
-    if shown.is_empty() or not (sources.has(source) or doubts.is_recent(page, now)) { continue }
-
-    text = blocks.fingerprint(page.blocks)
-    for key in shown { holders.get_or_insert(key, Set()).add(text) }
-  }
-
-  advanced.difference(lost_quietly(known, wanted)).filter(key => holders.get(key)?.size == 1)
-}
-
-pub fn dropped_anywhere(known: [Page]) -> Set<Key> {
-  Set.of(known.flat_map(page => page.dropped().keys()))
-}
-
-// Those of the `wanted` blocks that some page is known to have lost without advancing for it.
-pub fn lost_quietly(known: [Page], wanted: Set<Key>) -> Set<Key> {
-  var found = Set<Key>()
-  for page in known {
-    lost = page.losses.banners.intersection(wanted).difference(page.dropped())
-    if not lost.is_empty() {
-      found.add_all(lost.difference(banners.shared_keys(page.blocks, [])))
-    }
-  }
-
-  found
 }
 
 // A review never makes a block a banner, and leaves a page's banners alone unless it has edited one

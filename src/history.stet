@@ -38,12 +38,8 @@ pub fn History.new() -> History { History {} }
 
 pub fn History.add(edit self, take change: Change) { @changes.push(change) }
 
-// The page is a copy of the one that had `original`.
-pub fn History.inherit(edit self, original: History) {
-  require original.changes.size <= @changes.size
-
-  @inherited = original.changes.size
-}
+// The history that a copy of the page starts with.
+pub fn History.for_copy(self) -> History { History { ..self, inherited: @changes.size } }
 
 pub fn History.own_changes(self) -> [Change] { @changes[@inherited..] }
 

@@ -8,8 +8,9 @@ import ./dating
 import ./doubts { Doubt, Evidence }
 import ./edits { PageEdits, SharedEdits }
 import ./feed
+import ./losses
 import ./moves { Sources }
-import ./pages { Found, Page }
+import ./pages { Findings, Found, Page }
 import ./stamps
 import ./upgrade
 
@@ -294,22 +295,10 @@ fn Ledger.take_in(
   fates = fates_of(@pages, dated, build_edits, now)
   earlier = replace(edit @pages, dated)
   @pages.append(missing(earlier, fates, now, edit events))
-  forget_losses(edit @pages, evidence)
+  losses.forget_stale(edit @pages, evidence)
   if evidence.arrivals is some(arrivals) { @shared_edits.expect_gains(arrivals.newcomers, now) }
 
   events
-}
-
-fn forget_losses(edit all: [Page], evidence: Evidence) {
-  claim every at, page in all { page.differs_only_in_losses((old all)[at]) }
-
-  // With no record of the pages that lost a block quietly, it would seem that they all advanced.
-  forgotten = edits.dropped_anywhere(all).filter(key => not evidence.is_worth_remembering(key))
-  unsure = edits.lost_quietly(all, forgotten)
-  for edit page in all {
-    page.losses.own_drops = page.dropped().difference(unsure)
-    page.losses.banners.retain(key => evidence.is_worth_remembering(key))
-  }
 }
 
 // What the ledger has for a page of the build.
@@ -368,24 +357,20 @@ fn date_all(
       and every i, page in dated { follows(page, known, build_edits[i], (old build)[i]) }
 
     is_placeholder = evidence.is_placeholder(found)
-    var page = if build_edits[at] is some(page_edits) {
-      var revised = revise(known[page_edits.source], found, page_edits, evidence, now, edit events)
-      revised.losses.banners.extend(page_edits.lost())
-      if revised.presence is :present {
-        revised.losses.own_drops = page_edits.own_drops(known[page_edits.source])
-      }
-
-      if heirs[page_edits.source] != at {
-        revised.history.inherit(known[page_edits.source].history)
-      }
-
-      revised
-    } else {
-      Page.first_seen(found, now)
+    page_edits = build_edits[at] else {
+      dated.push(Page.first_seen(found, is_placeholder, now))
+      continue
     }
 
-    if page.presence is :present { page.is_placeholder = is_placeholder }
-    dated.push(page)
+    earlier = known[page_edits.source]
+    findings = Findings {
+      lost: page_edits.lost(),
+      is_copy: heirs[page_edits.source] != at,
+      own_drops: losses.own_drops_after(earlier, page_edits),
+      is_placeholder,
+    }
+
+    dated.push(revise(earlier, found, page_edits, findings, evidence, now, edit events))
   }
 
   dated
@@ -494,6 +479,7 @@ fn revise(
   earlier: Page,
   take found: Found,
   page_edits: PageEdits,
+  findings: Findings,
   evidence: Evidence,
   now: Moment,
   edit events: List<Event>,
@@ -539,10 +525,10 @@ fn revise(
   is_at_stake = is_change or (doubts.is_cut_short(earlier, found) and not comparison.is_same_text())
   if is_at_stake and evidence.doubt(earlier, found, page_edits, now) is some(doubt) {
     events.push(:held(found.path, doubt))
-    return earlier.held(found.path, now)
+    return earlier.held(found.path, findings, now)
   }
 
-  page = earlier.revised(found, comparison, now)
+  page = earlier.revised(found, comparison, findings, now)
   if is_change { events.push(:changed(page.path)) }
   page
 }

@@ -63,7 +63,7 @@ pub type Page {
   pub readonly title: Text,
   pub readonly blocks: List<Block>,
   ending: Ending,
-  pub is_placeholder: Bool = false,  // it's what a broken build put on other pages too
+  pub readonly is_placeholder: Bool = false,  // it's what a broken build put on other pages too
   pub readonly written: Moment,
   pub readonly first_read: Moment,   // when this writing of the file was first taken in
   pub readonly recorded_path: Text,  // where it was read, and so the section whose banners it has
@@ -123,7 +123,15 @@ pub spec fn Page.differs_only_in_losses(self, other: Page) -> Bool {
   identical(self, Page { ..other, losses: @losses })
 }
 
-pub fn Page.first_seen(take found: Found, now: Moment) -> Page {
+// What a build has found out about a page that has an earlier version, apart from its text.
+pub data Findings {
+  lost: List<Key>,      // the shared blocks that it has lost
+  is_copy: Bool,        // another page of the build carries on the earlier version
+  own_drops: Set<Key>,  // as in Losses. These last two only count if its text is accepted.
+  is_placeholder: Bool,
+}
+
+pub fn Page.first_seen(take found: Found, is_placeholder: Bool, now: Moment) -> Page {
   claim result.is_read_from(old found) and result.date <= now and not result.has_changed()
 
   Found { path, written, document } = take found
@@ -134,6 +142,7 @@ pub fn Page.first_seen(take found: Found, now: Moment) -> Page {
     title,
     blocks: text,
     ending: if is_closed { :closed } else { :open },
+    is_placeholder,
     written,
     first_read: now,
     recorded_path: path,
@@ -144,7 +153,13 @@ pub fn Page.first_seen(take found: Found, now: Moment) -> Page {
 }
 
 // `comparison` is between this page's blocks and those that were found.
-pub fn Page.revised(self, take found: Found, comparison: Comparison, now: Moment) -> Page {
+pub fn Page.revised(
+  self,
+  take found: Found,
+  comparison: Comparison,
+  findings: Findings,
+  now: Moment,
+) -> Page {
   spec times = dating.Times { was_written: @written, written: (old found).written, now }
   claim result.date == dating.next_date(@date, comparison, times)
   claim result.is_read_from(old found)
@@ -153,7 +168,7 @@ pub fn Page.revised(self, take found: Found, comparison: Comparison, now: Moment
   Found { path, written, document } = take found
   Document { title, blocks: text, is_closed } = take document
   date = dating.next_date(@date, comparison, dating.Times { was_written: @written, written, now })
-  var kept = copy @history
+  var kept = @history_to_pass_on(findings)
   if date != @date { kept.add(Change.of(path, title, date, comparison)) }
 
   is_rewritten = written != @written or blocks.fingerprint(text) != blocks.fingerprint(@blocks)
@@ -163,6 +178,7 @@ pub fn Page.revised(self, take found: Found, comparison: Comparison, now: Moment
     title,
     blocks: text,
     ending: @next_ending(is_closed, has_advanced: date != @date, now: now),
+    is_placeholder: findings.is_placeholder,
     written,
     first_read: if is_rewritten { now } else { @first_read },
     recorded_path: path,
@@ -170,8 +186,12 @@ pub fn Page.revised(self, take found: Found, comparison: Comparison, now: Moment
     date,
     history: kept,
     lineage: Lineage { first_path: @birthplace(), origin: @origin(), came_back },
-    losses: Losses { ..@losses, own_drops: @dropped() },
+    losses: Losses { ..@losses.with_banners(findings.lost), own_drops: findings.own_drops },
   }
+}
+
+fn Page.history_to_pass_on(self, findings: Findings) -> History {
+  if findings.is_copy { @history.for_copy() } else { @history }
 }
 
 // A page that's cut off after its text hasn't changed, but the next cut may come sooner.
@@ -190,16 +210,6 @@ fn Page.next_ending(self, is_closed: Bool, has_advanced: Bool, now: Moment) -> E
 
 pub fn Page.is_closed(self) -> Bool { @ending is not :open }
 
-// The shared blocks that it advanced for losing, when it last lost them.
-pub fn Page.dropped(self) -> Set<Key> {
-  if @losses.own_drops is some(keys) { return keys }
-  removed = @history.changes.flat_map(change => {
-    blocks.keys(change.removed().map(text => Block { text }))
-  })
-
-  Set.of(removed).intersection(@losses.banners)
-}
-
 pub fn Page.dated(self) -> Dated { @history.dated(@origin()) }
 
 pub fn Page.origin(self) -> Origin { @lineage.origin }
@@ -207,14 +217,21 @@ pub fn Page.origin(self) -> Origin { @lineage.origin }
 // If it hasn't, `date` is only when it was first seen.
 pub fn Page.has_changed(self) -> Bool { @origin().is_change or not @history.changes.is_empty() }
 
-pub fn Page.held(self, path: Str, now: Moment) -> Page {
+pub fn Page.held(self, path: Str, findings: Findings, now: Moment) -> Page {
   claim result.date == @date and result.blocks == @blocks
 
   // The wait isn't started again.
   claim if @presence is :held(_, _) { result.presence == @presence }
 
   presence = if @is_held() { @presence } else { :held(now, had_vanished: @has_vanished()) }
-  Page { ..self, path, presence, is_pruned: false }
+  Page {
+    ..self,
+    path,
+    presence,
+    is_pruned: false,
+    history: @history_to_pass_on(findings),
+    losses: @losses.with_banners(findings.lost),
+  }
 }
 
 // `text` is the page's own blocks, with their stamps and banners picked out anew.
