@@ -8,10 +8,12 @@ import ./dating
 import ./doubts { Doubt, Evidence }
 import ./edits { PageEdits, SharedEdits }
 import ./feed
+import ./likeness
 import ./losses
 import ./moves { Sources }
 import ./pages { Findings, Found, Page }
 import ./stamps
+import ./stand_ins
 import ./upgrade
 
 pub data Ledger {
@@ -195,7 +197,7 @@ spec fn has_path(build: [Found], path: [u8]) -> Bool {
 
 spec fn may_be_forgotten(earlier: Page, dated: [Page]) -> Bool {
   not earlier.is_missing() and any page in dated {
-    page.path == earlier.path and moves.is_broken_copy(earlier, page)
+    page.path == earlier.path and stand_ins.is_broken_copy(earlier, page)
   }
 }
 
@@ -411,7 +413,8 @@ fn fates_of(known: [Page], dated: [Page], build_edits: [PageEdits?], now: Moment
   // it.
   for at, page in known {
     (taker, source) = at_path.get(page.path) else continue
-    if moves.may_stand_in(page, known[source], now) and moves.is_broken_copy(page, dated[taker]) {
+    if stand_ins.may_stand_in(page, known[source], now)
+        and stand_ins.is_broken_copy(page, dated[taker]) {
       fates[at] = :replaced
     }
   }
@@ -425,7 +428,8 @@ fn fate_of(earlier: Page, later: Page) -> Fate {
   if later.date == earlier.date { return :replaced }
   if later.path != earlier.path { return :outgrown }
   if not earlier.has_vanished() or earlier.is_placeholder { return :replaced }
-  is_edit = later.path == earlier.recorded_path and moves.is_same_page(earlier.blocks, later.blocks)
+  is_edit =
+    later.path == earlier.recorded_path and likeness.is_same_page(earlier.blocks, later.blocks)
   if is_edit { :replaced } else { :displaced }
 }
 

@@ -1,11 +1,9 @@
 // Finds each page's earlier version, which may have been at another path.
-import xxh
-import ./banners
-import ./blocks { Block, Key, own_fingerprint }
+import ./blocks { Key, own_fingerprint }
 import ./comebacks
-import ./comparisons
-import ./doubts
+import ./likeness
 import ./pages { Found, Page }
+import ./stand_ins
 
 // A phrase that this many vanished pages have doesn't help to tell them apart.
 const common_phrase_pages = 50
@@ -144,20 +142,12 @@ fn Tracing.link_stayers(edit self, known: [Page], build: [Found], at_path: Map<T
     versions = at_path.get(found.path) else continue
     stayed = versions.first_where(source => {
       @is_eligible[source]
-        and (source == versions[0] or not takes_turns(known[versions[0]], known[source]))
-        and is_same_page(known[source].blocks, found.document.blocks)
+        and (source == versions[0] or not stand_ins.takes_turns(known[versions[0]], known[source]))
+        and likeness.is_same_page(known[source].blocks, found.document.blocks)
     })
 
     if stayed is some(source) { @link(at, source) }
   }
-}
-
-// `holder` has come back to its path since `missing` displaced it there, so neither gives way.
-fn takes_turns(holder: Page, missing: Page) -> Bool {
-  not holder.is_missing()
-    and holder.lineage.came_back is not none
-    and holder.is_kin_of(missing)
-    and not is_broken_copy(holder, missing)
 }
 
 // Readers of a path that's in use see its text change, unless a page has just moved there. If a
@@ -165,29 +155,7 @@ fn takes_turns(holder: Page, missing: Page) -> Bool {
 fn Tracing.may_link(self, known: [Page], source: Size, holders: [Size]) -> Bool {
   holder = holders.first_where(holder => not known[holder].is_missing()) else return true
   if @is_taken[source] { return false }
-  not known[source].is_missing() or may_stand_in(known[holder], known[source], @now)
-}
-
-// A page that moves in a broken build may be an error or a scrap at its new path, which is taken
-// for a new page. Whether `holder` may be that, and `missing` the page that it stands in for.
-pub fn may_stand_in(holder: Page, missing: Page, now: Moment) -> Bool {
-  missing.path != holder.path and gives_way(holder, missing, now)
-}
-
-fn gives_way(holder: Page, missing: Page, now: Moment) -> Bool {
-  if not missing.is_missing() or missing.is_placeholder { return false }
-  if holder.is_missing() or holder.has_changed() { return false }
-
-  // A placeholder may have an old date, if an earlier broken build left the same text.
-  holder.is_placeholder
-    or (holder.date > missing.first_read and now - holder.date < doubts.max_hold)
-}
-
-// Whether `holder` looks like what a broken build would leave of `page`.
-pub fn is_broken_copy(holder: Page, page: Page) -> Bool {
-  holder.is_placeholder
-    or (page.is_closed() and not holder.is_closed())
-    or doubts.has_shrunk(page.blocks, holder.blocks)
+  not known[source].is_missing() or stand_ins.may_stand_in(known[holder], known[source], @now)
 }
 
 // A page's own text may be at a new path word for word, even while it's still at the old one.
@@ -225,7 +193,7 @@ fn Tracing.link_similar(edit self, known: [Page], build: [Found], at_path: Map<T
   var holders = Map<Key, List<Size>>(), sizes = List.filled(known.size, 0)
   for source, page in known {
     if @is_taken[source] or not @is_eligible[source] { continue }
-    own = phrases(page.blocks, with_numbers: true)
+    own = likeness.phrases(page.blocks, with_numbers: true)
     sizes[source] = own.size
     for phrase in own { holders.get_or_insert(phrase, []).push(source) }
   }
@@ -234,7 +202,7 @@ fn Tracing.link_similar(edit self, known: [Page], build: [Found], at_path: Map<T
   var pairs = List<(F64, Size, Size)>()
   for at, found in build {
     if @sources[at] is not none { continue }
-    own = phrases(found.document.blocks, with_numbers: true)
+    own = likeness.phrases(found.document.blocks, with_numbers: true)
     var in_common = Map<Size, Int>()
     for phrase in own {
       sources = holders.get(phrase) else continue
@@ -251,7 +219,7 @@ fn Tracing.link_similar(edit self, known: [Page], build: [Found], at_path: Map<T
     }
 
     for source, count in in_common {
-      score = likeness(count, own.size, sizes[source])
+      score = likeness.score(count, own.size, sizes[source])
       if score >= 0.5 { pairs.push((score, at, source)) }
     }
   }
@@ -297,7 +265,9 @@ fn Tracing.link_comebacks(
   for (at, source) in proposals {
     page = known[source]
     is_path_free = (at_path.get(build[at].path) else []).all(holder => {
-      known[holder].is_missing() or @is_taken[holder] or gives_way(known[holder], page, @now)
+      known[holder].is_missing()
+        or @is_taken[holder]
+        or stand_ins.gives_way(known[holder], page, @now)
     })
 
     if is_path_free and @may_come_back(known, page, families[page.birthplace()], @sources[at]) {
@@ -331,7 +301,7 @@ fn is_settled(known: [Page], linked: Size?, found: Found) -> Bool {
   claim if is_linked_alike(known, linked, found) { result }
 
   earlier = known[linked else return false]
-  not earlier.is_missing() or comebacks.is_word_for_word(earlier, found)
+  not earlier.is_missing() or likeness.is_word_for_word(earlier, found)
 }
 
 // The position of each page that isn't settled, with a missing page that it is word for word.
@@ -362,7 +332,7 @@ fn Tracing.propose_comebacks(
     unsettled.push(at)
     trial.sources[at] = none
     stayed = (at_path.get(found.path) else continue).first_where(source => {
-      trial.is_eligible[source] and comebacks.is_word_for_word(known[source], found)
+      trial.is_eligible[source] and likeness.is_word_for_word(known[source], found)
     })
 
     if stayed is some(source) { trial.link(at, source) }
@@ -375,7 +345,7 @@ fn Tracing.propose_comebacks(
   trial.link_similar(known, build, Map())
   unsettled.filter_map(at => {
     source = try trial.sources[at]
-    if comebacks.is_word_for_word(known[source], build[at]) { (at, source) } else { none }
+    if likeness.is_word_for_word(known[source], build[at]) { (at, source) } else { none }
   })
 }
 
@@ -395,52 +365,10 @@ fn Tracing.link_rewritten(
 
     // An error page mustn't revive an outgrown version, for the real page to be compared with.
     if known[source].is_outgrown()
-        and not has_most_of(known[source].blocks, found.document.blocks) {
+        and not likeness.has_most_of(known[source].blocks, found.document.blocks) {
       continue
     }
 
     if @sources[at] is none and not @is_taken[source] { @link(at, source) }
   }
-}
-
-// Numbers are left out, so that a page whose numbers change is never taken for a different page.
-pub fn is_same_page(earlier: [Block], later: [Block]) -> Bool {
-  claim if blocks.have_same_text(earlier, later) { result }
-
-  if own_fingerprint(earlier) == own_fingerprint(later) { return true }
-
-  // A banner may only be marked in one of them, as when the page is alone in its build.
-  if not comparisons.of(earlier, later, banners.shared_keys(earlier, later)).is_change() {
-    return true
-  }
-
-  (before, after) = (phrases(earlier, with_numbers: false), phrases(later, with_numbers: false))
-  likeness(before.count(phrase => after.has(phrase)), before.size, after.size) >= 0.5
-}
-
-fn has_most_of(earlier: [Block], later: [Block]) -> Bool {
-  keys = Set.of(blocks.keys(later))
-  blocks.keys(earlier).count(key => keys.has(key)) > earlier.size / 2
-}
-
-// From 0 for nothing in common, to 1 for everything.
-fn likeness(in_common: Int, first_size: Int, second_size: Int) -> F64 {
-  if in_common == 0 { 0.0 } else { 2.0 * F64(in_common) / F64(first_size + second_size) }
-}
-
-// Hashes each word of the page's own text, with the word before it in its block.
-fn phrases(all: [Block], with_numbers: Bool) -> Set<Key> {
-  var found = Set<Key>()
-  for block in all {
-    if block.is_shared { continue }
-    var previous: Key = 0
-    for word in block.wording().words() {
-      is_left_out = not with_numbers and word.bytes.any(byte => byte.is_digit())
-      spelling = if is_left_out { "#" } else { word }
-      found.add(xxh.xxh64(spelling, previous))
-      previous = xxh.xxh64(spelling)
-    }
-  }
-
-  found
 }
