@@ -10,8 +10,9 @@ import ./edits { PageEdits, SharedEdits }
 import ./feed
 import ./likeness
 import ./losses
-import ./moves { Sources }
+import ./moves
 import ./pages { Findings, Found, Page }
+import ./pairing { Sources }
 import ./stamps
 import ./stand_ins
 import ./upgrade
@@ -131,9 +132,9 @@ pub fn Ledger.record(edit self, take build: List<Found>, now: Moment) -> List<Ev
   claim last moves.trace returned sources and every source, earlier in known {
     if not sources.has(source)
         and not has_path(old build, earlier.path)
-        and moves.is_latest_at(known, source, earlier.path) {
+        and pairing.is_latest_at(known, source, earlier.path) {
       any at, page in @pages {
-        page.remembers(earlier) and moves.is_latest_at(@pages, at, earlier.path)
+        page.remembers(earlier) and pairing.is_latest_at(@pages, at, earlier.path)
       }
     }
   }
@@ -280,9 +281,9 @@ fn Ledger.take_in(
   claim every source, earlier in known {
     if not edits.is_source(build_edits, source)
         and not has_path(old build, earlier.path)
-        and moves.is_latest_at(known, source, earlier.path) {
+        and pairing.is_latest_at(known, source, earlier.path) {
       any at, page in @pages {
-        page.remembers(earlier) and moves.is_latest_at(@pages, at, earlier.path)
+        page.remembers(earlier) and pairing.is_latest_at(@pages, at, earlier.path)
       }
     }
   }
@@ -438,8 +439,8 @@ spec fn keeps_unseen(kept: [Page], known: [Page], fates: [Fate], end: Int) -> Bo
     if fates[source] is :unseen {
       any at, page in kept {
         page.remembers(known[source])
-          and (moves.is_latest_at(kept, at, page.path)
-            or not moves.is_latest_at(known, source, page.path))
+          and (pairing.is_latest_at(kept, at, page.path)
+            or not pairing.is_latest_at(known, source, page.path))
       }
     }
   }

@@ -10,8 +10,8 @@ import ./banners
 import ./blocks { Block, Key, Suspect }
 import ./documents { Document }
 import ./lines
-import ./moves { Sources }
 import ./pages { Found, Page }
+import ./pairing { Sources }
 import ./stamps
 import ./times { Day }
 
