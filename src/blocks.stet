@@ -19,7 +19,7 @@ pub data Block {
   stampless: Text? = none,  // if it has build stamps, its text with those masked
   suspect: Suspect? = none,
   cell_edges: List<Size> = [],   // where the bars are that stand between cells, and weren't written
-  place: Frozen<Place>? = none,  // if it's in a table. An earlier release didn't record it.
+  place: Frozen<Place>? = none,  // if it's in a table
 }
 
 // Where a block stands in its table, and in any tables around that.

@@ -7,6 +7,7 @@ import ./likeness
 import ./lookalikes { Twins }
 import ./pages { Found, Page }
 import ./pairing { Links, Sides }
+import ./upgrade
 
 // Each page of the build that's a comeback, with its source. `links` are to pages that aren't
 // outgrown.
@@ -114,19 +115,11 @@ fn match_up(sides: Sides, unsettled: [Size], away: [Size]) -> Links {
 // become. `family` are the pages with its birthplace.
 fn may_revive(page: Page, family: [Size], known: [Page], links: Links) -> Bool {
   successors = family.filter(each => known[each].is_kin_of(page) and known[each].date > page.date)
-  was_reported(page, successors.map(each => known[each])) and successors.all(each => {
+  had_vanished =
+    page.has_vanished() or upgrade.seems_to_have_vanished(page, successors.map(each => known[each]))
+  had_vanished and successors.all(each => {
     links.is_taken(each) or known[each].is_outgrown() or not is_change_back(page, known[each])
   })
-}
-
-// `successors` are the pages that an outgrown one seemed to become. An earlier release didn't
-// record whether it had vanished first, but it had if they were all written after it went.
-fn was_reported(page: Page, successors: [read Page]) -> Bool {
-  if page.has_vanished() { return true }
-  since = page.missing_since() else return false
-  takeovers =
-    successors.filter_map(each => each.history.changes.get(page.history.changes.size)?.date)
-  page.recorded_by.has_old_stamps and takeovers.min() is some(first) and first > since
 }
 
 // Whether the return of `page`'s text has to count as a change of `rival`, which the build lacks.

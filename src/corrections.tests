@@ -168,7 +168,7 @@ fn with_old_state(ledger: [u8], atom: [u8], scene: fn()) {
   })
 }
 
-test "an earlier release's pages can be given dates, and its feed keeps its links" with scenarios {
+test "release 5's pages can be given dates, and its feed keeps its links" with scenarios {
   with_old_state(old_ledgers.flu, old_ledgers.flu_feed, () => {
     expect output_of("history state flu.html") == "2027-01-03  changed\n"
     expect output_of("history state gout.html") == "2027-01-01  first seen\n"
@@ -179,7 +179,7 @@ test "an earlier release's pages can be given dates, and its feed keeps its link
   })
 }
 
-test "an earlier release's change is never dismissed, though a later one is" with scenarios {
+test "release 5's change is never dismissed, though a later one is" with scenarios {
   with_old_state(old_ledgers.flu, old_ledgers.flu_feed, () => {
     expect output_of("dismiss state Related: --numbers") == ""
     write_file("site/flu.html", "<title>Flu</title><p>Take 500 mg.<p>Related: Fever")
@@ -191,8 +191,7 @@ test "an earlier release's change is never dismissed, though a later one is" wit
   })
 }
 
-test "a prune shows in an earlier release's feed, whose other entries stay as they were"
-    with scenarios {
+test "a prune shows in release 5's feed, whose other entries stay as they were" with scenarios {
   with_old_state(old_ledgers.gone, old_ledgers.gone_feed, () => {
     was = published("feed.atom")
     expect output_of("prune state") == "" and published("feed.atom") == was
@@ -215,7 +214,7 @@ test "it also shows if that feed's address had a character that spoiled its link
   })
 }
 
-test "a correction is refused while an earlier release has the folder" with scenarios {
+test "a correction is refused while a release from before histories has the folder" with scenarios {
   with_old_state(old_ledgers.flu, old_ledgers.flu_feed, () => {
     _lock = main_host().run_function(() => io.lock("state/") catch e { panic("{e}") })
     expect run_command("backdate state known").stderr

@@ -12,7 +12,6 @@ import ./census { Census, Entry, Sighting }
 import ./comparisons
 import ./losses
 import ./pages { Found, Page }
-import ./upgrade
 
 // One page's loss or gain of a shared block. A block that moves among the others is lost and
 // gained.
@@ -83,19 +82,13 @@ pub fn PageEdits.of(
     :added(at) => Edit { block: after[at], is_gain: true }
   })
 
-  if not edits.is_empty() {
-    retimed = upgrade.retimed_banners(earlier, found.document.blocks).difference(kept)
-    edits.retain(change => not retimed.has(change.block.key))
-  }
-
   // A page that has moved leaves its old section's banners behind, and gets its new section's.
   if found.path != earlier.recorded_path {
     for edit change in edits {
       other_path = if change.is_gain { earlier.recorded_path } else { found.path }
       change.comes_with_move = not counted.is_usual_near(other_path, change.block)
     }
-  } else if not earlier.recorded_by.lacks_shifts {
-    // An earlier release didn't record the shifts that the others made while this page was away.
+  } else {
     settled = restored.union(Set.of(edits.map(change => change.block.key)))
     in_new_columns =
       comparisons.banners_in_new_columns(earlier.blocks, found.document.blocks, banner_keys)

@@ -1,6 +1,5 @@
 // The short feed of the passages that changed, and its form as an Atom file.
 import diff
-import html as web_page
 import markup
 import system
 import time
@@ -26,16 +25,14 @@ fn Entry.of(change: Change) -> Entry {
   Entry { path: change.path, title: change.title, date: change.date, left_out, excerpts }
 }
 
-// The latest changes that count, newest first. `old_entries` are an earlier release's.
-pub fn latest(all: [Page], old_entries: [Entry]) -> List<Entry> {
-  spec old_count = unpruned(old_entries, all).size
+// The latest changes that count, newest first, along with any entries that no history has.
+pub fn latest(all: [Page], others: [Entry]) -> List<Entry> {
   claim result.size
-    == min(old_count + made_by(all).count(change => not change.is_dismissed), max_entries)
+    == min(others.size + made_by(all).count(change => not change.is_dismissed), max_entries)
 
   counted = made_by(all).filter(change => not change.is_dismissed)
   newest = counted.sorted_by(change => (-change.date.micros(), change.path[..]))
-  var entries =
-    unpruned(old_entries, all) + newest.first_items(max_entries).map(change => Entry.of(change))
+  var entries = others + newest.first_items(max_entries).map(change => Entry.of(change))
   entries.sort_by(entry => -entry.date.micros())
   entries.truncate(max_entries)
   entries
@@ -63,40 +60,6 @@ fn made_by(all: [Page]) -> List<read Change> {
 
 fn rank(page: Page, change: Change) -> (Moment, Bool) {
   (page.lineage.came_back else Moment.epoch(), page.path == change.path)
-}
-
-fn unpruned(old_entries: [Entry], all: [Page]) -> List<Entry> {
-  old_entries.filter(entry => likeliest_maker(entry, all)?.is_pruned != true)
-}
-
-// An earlier release's entry only has the path that its page had then. The page may have moved
-// since, and another may have come to that path.
-fn likeliest_maker(entry: Entry, all: [Page]) -> read Page? {
-  var possible = List<read Page>()
-  for page in all {
-    origin = page.origin()
-    if origin.is_change and origin.date >= entry.date and not page.is_outgrown() {
-      possible.push(page)
-    }
-  }
-
-  possible.max_by(page => {
-    is_there = page.path == entry.path
-    was_there = is_there or page.lineage.first_path == entry.path
-    (was_there, page.origin().date == entry.date, page.title == entry.title, is_there)
-  })
-}
-
-// The `site_url` that a feed was rendered with, if it has a sound link to tell by. That's the start
-// of the link, as far as gives the feed's id.
-pub fn site_url_of(atom: Str) -> Text? {
-  (head, rest) = atom.cut_text(`<link href="`)
-  link = web_page.unescape((try rest).cut('"').0)
-  for at, byte in link.bytes {
-    if byte == '/' and head.contains("<id>{id_for(link[..at])}</id>") { return "{link[..at]}/" }
-  }
-
-  none
 }
 
 // `site_url` is what a page's path is added to, for its link.
@@ -174,4 +137,4 @@ fn escaped(text: Str) -> Text {
   html.xml()
 }
 
-fn id_for(name: Str) -> Text { "urn:lastupdated:{xxh.xxh64(name).hex(16)}" }
+pub fn id_for(name: Str) -> Text { "urn:lastupdated:{xxh.xxh64(name).hex(16)}" }

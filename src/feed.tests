@@ -2,6 +2,7 @@ import system
 import ./builds { Site, build, night, with_text }
 import ./ledger { Ledger }
 import ./old_ledgers { opened }
+import ./upgrade
 
 test "the feed has the page's own passages that changed, and no banner or stamp" {
   var book = Ledger {}
@@ -52,7 +53,7 @@ test "a change is in the feed once, wherever its page is copied or moved to" {
   expect book.entries().filter(entry => entry.date < night(3)) == before
 }
 
-test "an earlier release's feed is kept, below the changes since" {
+test "release 5's feed is kept, below the changes since" {
   var book = opened(old_ledgers.flu)
   expect render(book.entries(), "https://health.example") == old_ledgers.flu_feed
   _ = build(edit book, 20, [("flu.html", "<title>Flu</title><p>Take 400 mg.<p>Related: Colds")])
@@ -65,12 +66,12 @@ test "a feed gives back its address, so that it can be written again with the sa
 ) {
   entries = [Entry { path, title: site_url, date: night(2), excerpts: [], left_out: 0 }]
   atom = render(entries, site_url)
-  again = site_url_of(atom).map(found => render(entries, found))
+  again = upgrade.site_url_of(atom).map(found => render(entries, found))
 
   // XML can't hold most control characters, so an address with one is lost from the links.
   is_spoiled = escaped(site_url).count("\u{fffd}") > site_url.count("\u{fffd}")
   expect if is_spoiled { again is none } else { again == atom }
-  expect site_url_of(render([], site_url)) is none
+  expect upgrade.site_url_of(render([], site_url)) is none
 }
 
 test "an entry is written as Atom, with the page's text escaped" {

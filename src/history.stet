@@ -4,8 +4,8 @@ import time { Date }
 import zone { Zone }
 import ./changes { Change, Filter }
 
-// A page's date before the first change in its history. That's when it was first seen, unless an
-// earlier release had seen it change.
+// A page's date before the first change in its history. That's when it was first seen, unless it
+// had changed before there were histories (upgrade.stet).
 pub data Origin { date: Moment, is_change: Bool }
 
 // The date that a page is listed with, and where that comes from.

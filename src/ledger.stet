@@ -20,8 +20,8 @@ import ./upgrade
 pub data Ledger {
   pages: List<Page> = [],  // the latest build's, and then the missing ones, latest first
   shared_edits: SharedEdits = SharedEdits.new(),
-  old_entries: List<feed.Entry> = [],  // the feed as it was before pages had histories
-  site_url: Text? = none,              // for the feed's links. An earlier release didn't record it.
+  old_entries: List<feed.Entry> = [],  // the feed from before histories (upgrade.stet)
+  site_url: Text? = none,              // for the feed's links
 }
 
 pub Ledger is Bytes {
@@ -67,7 +67,9 @@ pub fn Ledger.listed_at(self, path: Str) -> Size {
   latest
 }
 
-pub fn Ledger.entries(self) -> List<feed.Entry> { feed.latest(@pages, @old_entries) }
+pub fn Ledger.entries(self) -> List<feed.Entry> {
+  feed.latest(@pages, upgrade.unpruned_entries(@old_entries, @pages))
+}
 
 // How many pages a whole build is likely to have.
 pub fn Ledger.recent_pages(self, now: Moment) -> Size {
@@ -228,7 +230,9 @@ fn compare(
       earlier = known[source]
       stamps.carry_over(earlier.blocks, edit found.document.blocks, found.written)
       banners.carry_over(earlier.blocks, edit found.document.blocks)
-      build_edits.push(PageEdits.of(source, earlier, found, counted, past))
+      var made = PageEdits.of(source, earlier, found, counted, past)
+      upgrade.excuse_edits(earlier, found.document.blocks, made.kept, edit made.edits)
+      build_edits.push(made)
     } else {
       build_edits.push(none)
     }

@@ -60,7 +60,7 @@ test "what a page was before it moved and changed is missing from when its path 
   expect missing_since(book, "a") == night(2) + 5m and missing_since(book, "b") is none
 }
 
-test "if an earlier release didn't record when, it's missing from the next build on" {
+test "if a release from before pruning didn't record when, it's missing from the next build on" {
   var book = opened(old_ledgers.gone)
   expect missing_since(book, "ticks.html") is none
   for number in 20..=21 { _ = build(edit book, number, []) }

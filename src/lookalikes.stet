@@ -3,6 +3,7 @@ import ./blocks { Key, own_fingerprint }
 import ./likeness
 import ./pages { Found, Page }
 import ./pairing { Links, Sides }
+import ./upgrade
 
 // A phrase that this many vanished pages have doesn't help to tell them apart.
 const common_phrase_pages = 50
@@ -50,10 +51,10 @@ pub fn similar_pairs(sides: Sides, wanted: [Size], candidates: [Size]) -> List<(
     }
 
     // A page with an outgrown version's text is that version, or its successor changing back.
-    if own_fingerprint(later) is some(text) and origins.get(text) is some(paths) {
-      in_common.retain(
-        (source, _) => paths.has(none) or paths.has(known[source].lineage.first_path)
-      )
+    if own_fingerprint(later) is some(text)
+        and origins.get(text) is some(paths)
+        and not upgrade.has_unknown_path(paths) {
+      in_common.retain((source, _) => paths.has(known[source].lineage.first_path))
     }
 
     for source, count in in_common {

@@ -1,10 +1,11 @@
 // What a page remembers of the shared blocks that it has lost. That shows which pages once had a
 // banner (doubts.stet), and whether the last page to drop a block has changed.
 import ./banners
-import ./blocks { Block, Key }
+import ./blocks { Key }
 import ./doubts { Evidence }
 import ./edits { PageEdits }
 import ./pages { Page }
+import ./upgrade
 
 pub data Losses {
   banners: Set<Key> = Set(),          // those that it has lost, while other pages still have them
@@ -17,14 +18,7 @@ pub fn Losses.with_banners(self, lost: [Key]) -> Losses {
   losses
 }
 
-fn own_drops(page: Page) -> Set<Key> {
-  if page.losses.own_drops is some(keys) { return keys }
-  removed = page.history.changes.flat_map(change => {
-    blocks.keys(change.removed().map(text => Block { text }))
-  })
-
-  Set.of(removed).intersection(page.losses.banners)
-}
+fn own_drops(page: Page) -> Set<Key> { page.losses.own_drops else upgrade.likely_drops(page) }
 
 // A page's own drops, once its edits have been reviewed and accepted.
 pub fn own_drops_after(earlier: Page, page_edits: PageEdits) -> Set<Key> {

@@ -52,7 +52,8 @@ pub data Lineage {
   came_back: Moment? = none,  // when it last returned the same, after it had been outgrown
 }
 
-// upgrade.stet says what the pages in an older ledger lack.
+// A page from an older ledger may lack some of this, as upgrade.stet describes. That's the only
+// reason for none in `first_path`, in `own_drops` or as an outgrown page's `since`.
 pub type Page {
   pub readonly path: Text,
   pub readonly presence: Presence = :present,

@@ -16,7 +16,7 @@ test "each page stands where it did in the layout that release 8 saved" {
   ]
 }
 
-test "a page that had just lost its </html> under that release is still held if it's cut off" {
+test "a page that had just lost its </html> under release 8 is still held if it's cut off" {
   var book = opened(old_ledgers.standings)
   expect build(edit book, 4, [
     ("burns.html", "<h1>burns</h1><p>Cool the skin under running water"),

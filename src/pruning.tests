@@ -136,7 +136,7 @@ test "a page that went at an unrecorded time is only taken by 0 days, until the 
   expect pruned(edit book, 0, 400) == "ticks.html"
 }
 
-test "an earlier release's entries leave the feed with their page, and not with their path" {
+test "release 5's entries leave the feed with their page, and not with their path" {
   var book = opened(old_ledgers.gone)
   before = book.entries()
   expect in_feed(book)

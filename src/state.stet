@@ -12,6 +12,7 @@ import ./date_list
 import ./feed
 import ./ledger { Event, Ledger }
 import ./pages { Found }
+import ./upgrade
 
 pub type State {
   folder: Path,
@@ -43,7 +44,7 @@ pub fn State.open(folder: Path, site: Path, site_url: Str) -> State {
   State { folder, local, site_url, _folder_lock: folder_lock, _runner_lock: runner }
 }
 
-// They lock the whole folder and take no turns, so they would save over a correction.
+// Releases 1 to 5 lock the whole folder and take no turns, so they would save over a correction.
 fn keep_out_earlier_releases(folder: Path) -> io.Lock {
   opened = io.Folder.open_to_read(folder)
   opened.lock(0s, shared: true) catch io.Error { reason: :busy, .. } { fail in_use() }
@@ -139,16 +140,8 @@ fn publish(folder: Path, book: Ledger, local: Zone) {
   claim never uses files except [files.read, io.save]
 
   save(folder, "dates.json", date_list.render(book.pages, local))
-  site_url = book.site_url else published_url(folder) else return
+  site_url = book.site_url else upgrade.published_url(folder) else return
   save(folder, "feed.atom", feed.render(book.entries(), site_url))
-}
-
-// An earlier release only left the site's address in the feed. A feed with no entries doesn't give
-// it, but then there's nothing to take out. One whose links are spoiled counts as missing.
-fn published_url(folder: Path) -> Text? {
-  atom = io.read("{folder}/feed.atom") catch io.Error { reason: :missing, .. } { return "/" }
-  if not atom.contains("<entry>") { return none }
-  feed.site_url_of(atom.utf8_lossy()) else "/"
 }
 
 // A signal lets the saves finish.

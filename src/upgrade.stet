@@ -1,75 +1,61 @@
-// Brings up to date the pages that an earlier release recorded, which took part of a stamp, such
-// as a time of day after a mark, for the page's own text, or the end of a range or an announced
-// time for a stamp.
+// What each older ledger lacks, and what's done about it. Today's rules call this module where they
+// may meet such a gap. Those calls do nothing to what today's release recorded, so a reader can
+// pass over them.
 //
-// The first didn't record whether a bar was written or stood between two cells. So a page is
-// only read again once it has a next version, and a block only takes its new reading if that
-// version bears it out.
+// The releases have no version numbers, so they're counted from 1 here. Today's is release 9, and
+// old_ledgers.tests has ledgers from most of the others.
+//
+//   Releases  What they lack                          What's done about it
+//   1         the edges of a row's cells              They're taken from its next version.
+//   1         the banners that a page has lost        Those count as forgotten (doubts.stet).
+//   1 to 2    where a held page's text was read       It's taken to be the page's path.
+//   1 to 2    which pages are placeholders            None is, until it's read again.
+//   1 to 3    some banners that have a time of day    `may_have_lost_banner`
+//   1 to 3    the shifts that pages made together     `excuse_edits`
+//   1 to 3    where a page was first seen             `has_unknown_path`, or it's the page's path.
+//   1 to 3    since when a page has had no </html>    It's taken to have none.
+//   1 to 3    some text, as in XHTML                  Nothing, so such a page advances once.
+//   1 to 5    histories                               A page's last change is its Origin, and
+//                                                     `unpruned_entries` keeps their feed.
+//   1 to 5    the site's address                      `published_url`
+//   1 to 6    since when a page has been outgrown     It counts from the next build.
+//   1 to 7    today's rules for stamps                `reread_stamps` and `excuse_edits`
+//   1 to 7    the blocks' columns                     They aren't compared in the next version.
+//   1 to 7    a page's own drops                      `likely_drops`
+//   1 to 7    whether an outgrown page had vanished   `seems_to_have_vanished`
+//   1 to 7    the pages that were displaced           Nothing, since those weren't kept.
+//   1 to 8    today's layout of a Page                pages_v1.stet converts it as it's read.
+part upgrade_stamps
+
+import html
+import io
 import time { Date }
 import ./banners
 import ./blocks { Block, Key, Suspect }
 import ./documents { Document }
+import ./edits { Edit }
+import ./feed { Entry }
 import ./lines
 import ./pages { Found, Page }
 import ./pairing { Sources }
 import ./stamps
 import ./times { Day }
 
-// The releases that may have recorded a page's text. When stamps are found differently, this gets a
-// new last row, and all the others have old stamps.
-pub table Release | lacks_shifts: Bool | has_old_stamps: Bool {
-  from_1_to_3     | true               | true
-  from_4_to_7     | false              | true
-  from_8_on       | false              | false
+// The releases that may have recorded a page's text, for the gaps that the page doesn't show by
+// itself. When stamps are next found differently, add a row, and give the others old stamps.
+pub table Release | misses_timed_banners: Bool | lacks_shifts: Bool | has_old_stamps: Bool
+    | lacks_vanishings: Bool {
+  from_1_to_3 | true  | true  | true  | true
+  from_4_to_7 | false | false | true  | true
+  from_8_on   | false | false | false | false
 }
 
 pub const this_release = Release.from_8_on
 
-pub fn reread_stamps(edit known: [Page], build: [Found], sources: Sources) {
-  claim every at, page in known { page.is_rereading_of((old known)[at]) }
-  claim every at, page in known {
-    if stamps.have_true_masks((old known)[at].blocks) { stamps.have_true_masks(page.blocks) }
-  }
-
-  // A page that this release recorded isn't touched, and nor is one that isn't in the build.
-  claim every at, page in old known {
-    if not page.recorded_by.has_old_stamps or not sources.has(at) { identical(known[at], page) }
-  }
-
-  var next_versions = Map<Size, Size>()
-  for at, source in sources {
-    invariant every stale, _ in next_versions {
-      stale < known.size and known[stale].recorded_by.has_old_stamps and sources.has(stale)
-    }
-
-    if source is some(stale) and known[stale].recorded_by.has_old_stamps {
-      next_versions[stale] = at
-    }
-  }
-
-  var again = next_versions.map((stale, at) => unmarked(known[stale], build[at].document))
-  stamps.mark(edit again, next_versions.map((stale, _) => stamp_days(known[stale].blocks)))
-  _ = banners.mark(edit again)
-  for at, stale in next_versions.keys() {
-    invariant every i, page in known { page.is_rereading_of((old known)[i]) }
-    invariant every i, page in known {
-      if stamps.have_true_masks((old known)[i].blocks) { stamps.have_true_masks(page.blocks) }
-    }
-
-    invariant every i, page in old known {
-      if not page.recorded_by.has_old_stamps or not sources.has(i) { identical(known[i], page) }
-    }
-
-    later = build[next_versions[stale]].document
-    reread = reconciled(known[stale].blocks, again[at].document, later)
-    known[stale].reread(reread)
-  }
-}
-
 // Whether the page has lost a dated block that may have been on every page, each time with a
 // different time of day. Any page that was recorded along with it may then have had that banner.
 pub fn may_have_lost_banner(earlier: Page, later: [Block]) -> Bool {
-  if not earlier.recorded_by.lacks_shifts { return false }
+  if not earlier.recorded_by.misses_timed_banners { return false }
   wordings = Set.of(later.map(block => "{block.wording()}"))
   earlier.blocks.any(block => {
     not wordings.has(block.wording())
@@ -77,13 +63,21 @@ pub fn may_have_lost_banner(earlier: Page, later: [Block]) -> Bool {
   })
 }
 
-// The keys of the blocks that differ from one of the page's banners only in their times, which an
-// earlier release had masked. So it didn't record when the other pages made that edit.
-pub fn retimed_banners(earlier: Page, later: [Block]) -> Set<Key> {
-  var found = Set<Key>()
-  if not earlier.recorded_by.has_old_stamps { return found }
-  masked = earlier.blocks.filter(block => block.is_shared and block.stampless is not none)
+// Takes out the edits that the other pages may have made while this one was away, without its
+// release noticing. `kept` are the banners that are in both versions.
+pub fn excuse_edits(earlier: Page, later: [Block], kept: Set<Key>, edit made: List<Edit>) {
+  if earlier.recorded_by.lacks_shifts { made.retain(change => not change.is_shift) }
+  if earlier.recorded_by.has_old_stamps and not made.is_empty() {
+    retimed = retimed_banners(earlier.blocks, later).difference(kept)
+    made.retain(change => not retimed.has(change.block.key))
+  }
+}
+
+// The keys of the blocks that differ from an earlier banner only in times that were masked then.
+fn retimed_banners(earlier: [Block], later: [Block]) -> Set<Key> {
+  masked = earlier.filter(block => block.is_shared and block.stampless is not none)
   outlines = Set.of(masked.map(block => outline(block.text)))
+  var found = Set<Key>()
   for at, key in blocks.keys(later) {
     if later[at].is_shared and outlines.has(outline(later[at].text)) { found.add(key) }
   }
@@ -94,106 +88,70 @@ pub fn retimed_banners(earlier: Page, later: [Block]) -> Set<Key> {
 // The text with all its times masked.
 fn outline(text: Str) -> Text { stamps.masked(text, times.find(text)) }
 
-// The page as it was found. A row whose cells weren't recorded gets them if it hasn't changed
-// since.
-fn unmarked(page: Page, later: Document) -> Found {
-  claim blocks.differ_only_in_marks(result.document.blocks, page.blocks)
-    and stamps.have_true_masks(result.document.blocks)
+// If it isn't known where a page was first seen, any other may be a version of it.
+pub fn has_unknown_path(first_paths: Set<Text?>) -> Bool { first_paths.has(none) }
 
-  edges = Map.of(later.blocks, block => (block.text, block.cell_edges))
-  bare = page.blocks.map(block => {
-    cell_edges = copy (edges.get(block.text) else block.cell_edges)
-    Block { ..block, is_shared: false, stampless: none, suspect: none, cell_edges }
+// The lost banners that the page's history shows it removing, and so advancing for. Any build then
+// records every page's own drops.
+pub fn likely_drops(page: Page) -> Set<Key> {
+  removed = page.history.changes.flat_map(change => {
+    blocks.keys(change.removed().map(text => Block { text }))
   })
 
-  document = Document { title: page.title, blocks: bare }
-  Found { path: page.path, written: page.written, document }
+  Set.of(removed).intersection(page.losses.banners)
 }
 
-// The days that were taken for the build's, which the page's file time may say nothing of.
-fn stamp_days(recorded: [Block]) -> List<Date> {
-  var masked = Map<Day, Int>()
-  for block in recorded {
-    if block.shape() == block.text { continue }
-    for (text, step) in [(block.text[..], 1), (block.shape(), -1)] {
-      for mention in times.find(text) {
-        for day in mention.days { masked.get_or_insert(day, 0) += step }
-      }
+// An outgrown page had vanished if the pages that it seemed to become were all written after it
+// went.
+pub fn seems_to_have_vanished(page: Page, successors: [read Page]) -> Bool {
+  if not page.recorded_by.lacks_vanishings { return false }
+  since = page.missing_since() else return false
+  takeovers =
+    successors.filter_map(each => each.history.changes.get(page.history.changes.size)?.date)
+  takeovers.min() is some(first) and first > since
+}
+
+// The entries of the feed from before histories, less those of the pages that have been pruned.
+pub fn unpruned_entries(old_entries: [Entry], all: [Page]) -> List<Entry> {
+  old_entries.filter(entry => likeliest_maker(entry, all)?.is_pruned != true)
+}
+
+// Such an entry only has the path that its page had then. The page may have moved
+// since, and another may have come to that path.
+fn likeliest_maker(entry: Entry, all: [Page]) -> read Page? {
+  var possible = List<read Page>()
+  for page in all {
+    origin = page.origin()
+    if origin.is_change and origin.date >= entry.date and not page.is_outgrown() {
+      possible.push(page)
     }
   }
 
-  // A day with no year matches any year's, and 2000 has them all.
-  masked.filter_map((day, count) => {
-    if count > 0 { Date.of(day.year else 2000, day.month, day.day) } else { none }
+  possible.max_by(page => {
+    is_there = page.path == entry.path
+    was_there = is_there or page.lineage.first_path == entry.path
+    (was_there, page.origin().date == entry.date, page.title == entry.title, is_there)
   })
 }
 
-// A block's shape, and how many times of day it has. Without the count, a row that has lost the
-// cell after its stamp would match one whose cell was taken for the stamp's time.
-data Reading { shape: Text, clocks: Int }
-
-fn readings(document: Document) -> List<Reading> {
-  mentions = lines.mentions(document)
-  List.filled_by(mentions.size, at => {
-    Reading {
-      shape: document.blocks[at].shape(),
-      clocks: mentions[at].count(mention => mention.has_clock),
-    }
-  })
+// The site's address, from the feed in the state's folder. A feed with no entries doesn't give it,
+// but then there's nothing to take out. One whose links are spoiled counts as missing.
+pub fn published_url(folder: Path) -> Text? {
+  atom = io.read("{folder}/feed.atom") catch io.Error { reason: :missing, .. } { return "/" }
+  if not atom.contains("<entry>") { return none }
+  site_url_of(atom.utf8_lossy()) else "/"
 }
 
-fn reconciled(recorded: [Block], again: Document, later: Document) -> List<Block> {
-  claim blocks.differ_only_in_marks(result, recorded)
-  claim if blocks.differ_only_in_marks(again.blocks, recorded)
-      and stamps.have_true_masks(again.blocks)
-      and stamps.have_true_masks(recorded) {
-    stamps.have_true_masks(result)
-  }
-
-  (before, after) = (readings(again), readings(later))
-  var later_at = Map<Reading, Size>()
-  for at, reading in after { later_at[reading] = at }
-  later_texts = Set.of(later.blocks.map(block => block.text))
-  later_wordings = Set.of(later.blocks.map(block => "{block.wording()}"))
-
-  earlier_shapes =
-    Set.of(before.map(reading => reading.shape) + recorded.map(block => "{block.shape()}"))
-  has_new_banner = any at in 0..after.size {
-    later.blocks[at].is_shared and after[at].clocks > 0 and not earlier_shapes.has(after[at].shape)
-  }
-
-  List.filled_by(recorded.size, at => {
-    (block, fresh, clocks) = (recorded[at], again.blocks[at], before[at].clocks)
-    was_right =
-      block.shape() != fresh.shape() and later_at.has(Reading { shape: block.shape(), clocks })
-    if was_right { return copy block }
-
-    // A date that has lost its label, and stands still, was never learned to be a stamp.
-    is_unlearned = not block.is_shared and block.suspect is none and fresh.suspect is not none
-    if is_unlearned and later_wordings.has(fresh.wording()) {
-      return Block { ..block, stampless: fresh.stampless, suspect: fresh.suspect }
+// The `site_url` that a feed was rendered with, if it has a sound link to tell by. That's the start
+// of the link, as far as gives the feed's id.
+pub fn site_url_of(atom: Str) -> Text? {
+  (head, rest) = atom.cut_text(`<link href="`)
+  link = html.unescape((try rest).cut('"').0)
+  for at, byte in link.bytes {
+    if byte == '/' and head.contains("<id>{feed.id_for(link[..at])}</id>") {
+      return "{link[..at]}/"
     }
-
-    if later_at.get(before[at]) is some(next) {
-      return with_reading(block, fresh, is_certain: later.blocks[next].suspect is none)
-    }
-
-    if clocks == 0 { return copy block }
-    if later_texts.has(block.text) { return with_reading(block, fresh, is_certain: false) }
-
-    // A banner that has changed since may not have been known for one, if each page's copy of it
-    // had a different time.
-    Block { ..block, is_shared: block.is_shared or (fresh.is_shared and has_new_banner) }
-  })
-}
-
-// What had been learned of the block's suspect is kept. `is_certain` says that it's a stamp.
-fn with_reading(recorded: Block, fresh: Block, is_certain: Bool) -> Block {
-  found = fresh.suspect else return Block { ..recorded, stampless: fresh.stampless, suspect: none }
-  was_masked = recorded.stampless == recorded.shape()
-  Block {
-    ..recorded,
-    stampless: if is_certain or was_masked { found.shape } else { fresh.stampless },
-    suspect: Suspect { ..(recorded.suspect else found), shape: found.shape },
   }
+
+  none
 }

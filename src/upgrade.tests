@@ -177,14 +177,14 @@ test "only a new hour counts in a ledger that has announced times as stamps, and
   expect dated(build(edit book, 12, site)) == "shots.html"
 }
 
-test "the last page changes as it drops a warning that the others dropped under that release" {
+test "the last page changes as it drops a warning that the others dropped under release 7" {
   var book = opened(old_ledgers.announced)
   if each(false, true) { _ = build(edit book, 10, announcing(5)) }
   bare = announcing(6).map(((path, source)) => (path, source.replace("<p>Not under 12.", "")))
   expect dated(build(edit book, 11, bare)) == "drugs/c.html"
 }
 
-test "a page that vanished under that release has its date back, and one that didn't has changed" {
+test "a page that vanished under release 7 has its date back, and one that didn't has changed" {
   var book = opened(old_ledgers.announced)
   if each(false, true) { _ = build(edit book, 10, announcing(5)) }
   back: Site = [
@@ -197,7 +197,7 @@ test "a page that vanished under that release has its date back, and one that di
     == "returned north.html\nmoved bites.html to ticks.html\nchanged ticks.html"
 }
 
-test "a page that was away may catch up with a banner whose announced time that release masked" {
+test "a page that was away may catch up with a banner whose announced time release 7 masked" {
   var book = opened(old_ledgers.announced)
   if each(false, true) { _ = build(edit book, 10, announcing(5)) }
   site = announcing(6) + [announcing_page("away", "<p>Closed for repairs.", 6)]
