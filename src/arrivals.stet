@@ -32,7 +32,7 @@ pub fn Arrivals.of(
 ) -> Arrivals {
   gains = List.filled_by(build.size, at => {
     page = build_edits[at] else return census.sightings(build[at].document.blocks)
-    gained(known[page.source].blocks, build[at].document.blocks)
+    census.gained(known[page.source].blocks, build[at].document.blocks)
   })
 
   wanted = Set.of(gains.flat_map(page => page.map(gain => gain.key)))
@@ -70,19 +70,6 @@ pub fn Arrivals.of(
   }
 
   arrivals
-}
-
-pub spec fn gains_block(earlier: [Block], later: [Block]) -> Bool {
-  any at in 0..later.size {
-    every was in 0..earlier.size { blocks.key_of(earlier, was) != blocks.key_of(later, at) }
-  }
-}
-
-fn gained(earlier: [Block], later: [Block]) -> List<Sighting> {
-  claim if result.size > 0 { gains_block(earlier, later) }
-
-  had = Set.of(blocks.keys(earlier))
-  census.sightings(later).filter(block => not had.has(block.key))
 }
 
 fn already_had(known: [Page], wanted: Set<Key>, now: Moment) -> Map<Key, Bool> {
@@ -161,7 +148,7 @@ fn Arrivals.would_be_banner(self, path: Str, gain: Sighting) -> Bool {
 // banners too.
 pub fn Arrivals.may_explain(self, earlier: Page, found: Found, page_edits: PageEdits) -> Bool {
   claim if result {
-    gains_block(earlier.blocks, found.document.blocks)
+    census.gains_block(earlier.blocks, found.document.blocks)
       and not witnesses.loses_own_block(earlier.blocks, found.document.blocks)
   }
 
@@ -170,10 +157,10 @@ pub fn Arrivals.may_explain(self, earlier: Page, found: Found, page_edits: PageE
   marked = banners.shared_keys(earlier.blocks, later)
 
   // It may have said a thing twice, and have changed one.
-  if gained(later, earlier.blocks).any(lost => not marked.has(lost.key)) { return false }
+  if census.gained(later, earlier.blocks).any(lost => not marked.has(lost.key)) { return false }
 
   // If it has taken up a line that was common already, it has changed whatever the others do.
-  unsettled = gained(earlier.blocks, later).filter(gain => {
+  unsettled = census.gained(earlier.blocks, later).filter(gain => {
     not page_edits.banner_keys.has(gain.key)
       and not (marked.has(gain.key) and @was_shared.get(gain.key) == true)
   })

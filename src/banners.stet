@@ -79,12 +79,15 @@ pub spec fn differ_only_in_sharing(first: [Block], second: [Block]) -> Bool {
 pub fn carry_over(earlier: [Block], edit later: [Block]) {
   claim differ_only_in_sharing(later, old later)
 
-  banner_keys = shared_keys(earlier, [])
+  banner_keys = keys_in(earlier)
   keys = blocks.keys(later)
   for at, edit block in later {
     if block.zone is not :pinned and banner_keys.has(keys[at]) { block.is_shared = true }
   }
 }
+
+// The banners of one version.
+pub fn keys_in(version: [Block]) -> Set<Key> { shared_keys(version, []) }
 
 // What's shared in one version is a banner in both, so that a page doesn't change just because
 // other pages have taken up one of its blocks.

@@ -12,6 +12,20 @@ pub fn sightings(all: [Block]) -> List<Sighting> {
   List.filled_by(all.size, at => Sighting { key: keys[at], zone: all[at].zone })
 }
 
+pub spec fn gains_block(earlier: [Block], later: [Block]) -> Bool {
+  any at in 0..later.size {
+    every was in 0..earlier.size { blocks.key_of(earlier, was) != blocks.key_of(later, at) }
+  }
+}
+
+// The blocks of `later` that `earlier` lacks.
+pub fn gained(earlier: [Block], later: [Block]) -> List<Sighting> {
+  claim if result.size > 0 { gains_block(earlier, later) }
+
+  had = Set.of(blocks.keys(earlier))
+  sightings(later).filter(block => not had.has(block.key))
+}
+
 // What one page has. No key may appear twice. Entries with the same `text` are one page that's
 // published at several paths, which counts once in the site and once in each section that it's in.
 pub data Entry {

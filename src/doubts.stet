@@ -3,6 +3,7 @@
 import ./arrivals { Arrivals, Standing }
 import ./banners
 import ./blocks { Block, Key }
+import ./census
 import ./edits { PageEdits }
 import ./own_paths
 import ./pages { Found, Page }
@@ -71,7 +72,7 @@ pub spec fn is_sound(
 
 spec fn needs_no_witness(earlier: Page, found: Found, page_edits: PageEdits) -> Bool {
   witnesses.loses_own_block(earlier.blocks, found.document.blocks)
-    or (not arrivals.gains_block(earlier.blocks, found.document.blocks)
+    or (not census.gains_block(earlier.blocks, found.document.blocks)
       and every key: Key { not page_edits.has_lost(key) })
 }
 
@@ -263,7 +264,7 @@ pub fn is_recent(page: Page, now: Moment) -> Bool {
 
 fn Evidence.add_missing(edit self, page: Page, now: Moment) {
   if is_recent(page, now) {
-    @count(page, banners.shared_keys(page.blocks, []), is_present: false)
+    @count(page, banners.keys_in(page.blocks), is_present: false)
     @witnesses.add_missing(page)
   }
 }

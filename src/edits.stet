@@ -7,7 +7,7 @@
 import bytes { Bytes }
 import diff
 import ./banners
-import ./blocks { Key }
+import ./blocks { Block, Key }
 import ./census { Census, Entry, Sighting }
 import ./comparisons
 import ./losses
@@ -23,10 +23,14 @@ pub data Edit {
   is_shift: Bool = false,
 }
 
+// Edits are counted and remembered by key, and a block's loss has the block's own. Its gain is
+// another edit, so that has the bits flipped. Ledgers hold these keys, so this mustn't change.
+fn gain_key(block: Key) -> Key { ~block }
+
 // A template's shift only shows on the pages that have text there, so it takes as few as a frame.
 fn Edit.sighting(self) -> Sighting {
   Sighting {
-    key: if @is_gain { ~@block.key } else { @block.key },
+    key: if @is_gain { gain_key(@block.key) } else { @block.key },
     zone: if @is_shift { :frame } else { @block.zone },
   }
 }
@@ -57,88 +61,118 @@ pub fn PageEdits.of(
     result.banner_keys.has(key) == banners.is_banner(earlier.blocks, found.document.blocks, key)
   }
 
-  banner_keys = banners.shared_keys(earlier.blocks, found.document.blocks)
-  (all_before, all_after) =
-    (census.sightings(earlier.blocks), census.sightings(found.document.blocks))
-  var before = all_before.filter(block => banner_keys.has(block.key))
-  var after = all_after.filter(block => banner_keys.has(block.key))
-  kept = Set.of(before.map(block => block.key)).intersection(Set.of(after.map(block => block.key)))
+  later = found.document.blocks
+  versions = Versions {
+    before: census.sightings(earlier.blocks),
+    after: census.sightings(later),
+    banner_keys: banners.shared_keys(earlier.blocks, later),
+  }
 
-  // If the others dropped a block meanwhile and now have it again, they may have it somewhere else
-  // without ever having moved it. So its place says nothing.
-  restored = Set.of(after.filter_map(block => {
-    is_restored = past.was_lost_after(block.key, earlier.first_read)
-      and kept.has(block.key)
-      and counted.is_shared(found.path, block)
-    if is_restored { block.key } else { none }
-  }))
-
-  before.retain(block => not restored.has(block.key))
-  after.retain(block => not restored.has(block.key))
-  (before_keys, after_keys) = (before.map(block => block.key), after.map(block => block.key))
-  var edits = diff.items(before_keys, after_keys).filter_map(change => match change {
-    :same(_, _) => none
-    :removed(at) => Edit { block: before[at], is_gain: false }
-    :added(at) => Edit { block: after[at], is_gain: true }
-  })
-
-  // A page that has moved leaves its old section's banners behind, and gets its new section's.
-  if found.path != earlier.recorded_path {
-    for edit change in edits {
-      other_path = if change.is_gain { earlier.recorded_path } else { found.path }
-      change.comes_with_move = not counted.is_usual_near(other_path, change.block)
-    }
-  } else {
+  kept = versions.kept()
+  restored = keys_of(kept.filter(block => is_restored(block, earlier, found, counted, past)))
+  var edits = versions.edits(except: restored)
+  if found.path == earlier.recorded_path {
+    in_new_columns = comparisons.banners_in_new_columns(earlier.blocks, later, versions.banner_keys)
     settled = restored.union(Set.of(edits.map(change => change.block.key)))
-    in_new_columns =
-      comparisons.banners_in_new_columns(earlier.blocks, found.document.blocks, banner_keys)
-    for block in shifted(all_before, all_after, banner_keys, in_new_columns) {
-      if settled.has(block.key) { continue }
-      for is_gain in [false, true] { edits.push(Edit { block, is_gain, is_shift: true }) }
-    }
+    edits.append(versions.shifts(in_new_columns, except: settled))
+  } else {
+    mark_move(edit edits, earlier.recorded_path, found.path, counted)
   }
 
   PageEdits {
     path: found.path,
     old_path: earlier.recorded_path,
-    text: blocks.fingerprint(earlier.blocks) *% 3 +% blocks.fingerprint(found.document.blocks),
+    text: key_of_pair(earlier.blocks, later),
     source,
     first_read: earlier.first_read,
     has_returned: earlier.is_missing(),
-    banner_keys,
+    banner_keys: versions.banner_keys,
     edits,
-    kept,
+    kept: keys_of(kept),
   }
 }
 
-// The banners outside the frame that have another number of the page's own blocks before them, or
-// are in another column. Only the blocks that are in both versions count.
-fn shifted(
-  before: [Sighting],
-  after: [Sighting],
-  banner_keys: Set<Key>,
-  in_new_columns: Set<Key>,
-) -> List<Sighting> {
-  (was, now) = (places(before, after, banner_keys), places(after, before, banner_keys))
-  after.filter(block => {
-    was.get(block.key) is some(from)
-      and now.get(block.key) is some(to)
-      and (from != to or in_new_columns.has(block.key))
+fn keys_of(all: [Sighting]) -> Set<Key> { Set.of(all.map(block => block.key)) }
+
+// One text is multiplied so that a change from A to B isn't taken for one from B to A. An odd
+// factor loses none of its bits.
+fn key_of_pair(earlier: [Block], later: [Block]) -> Key {
+  blocks.fingerprint(earlier) *% 3 +% blocks.fingerprint(later)
+}
+
+// Whether the others have dropped this block since the page was last read, and now have it again.
+// They may have it somewhere else without ever having moved it, so its position says nothing.
+fn is_restored(
+  block: Sighting,
+  earlier: Page,
+  found: Found,
+  counted: Census,
+  past: SharedEdits,
+) -> Bool {
+  past.was_lost_after(block.key, earlier.first_read) and counted.is_shared(found.path, block)
+}
+
+// A page that has moved leaves its old section's banners behind, and gets its new section's.
+fn mark_move(edit edits: [Edit], from: Str, to: Str, counted: Census) {
+  for edit change in edits {
+    other_path = if change.is_gain { from } else { to }
+    change.comes_with_move = not counted.is_usual_near(other_path, change.block)
+  }
+}
+
+// The blocks of a page's two versions, and which of them are banners.
+data Versions { before: List<Sighting>, after: List<Sighting>, banner_keys: Set<Key> }
+
+// The banners that are in both, as the later one has them.
+fn Versions.kept(self) -> List<Sighting> {
+  had = keys_of(@before.filter(block => @banner_keys.has(block.key)))
+  @after.filter(block => had.has(block.key))
+}
+
+// The banners that are lost, gained or in another order.
+fn Versions.edits(self, except: Set<Key>) -> List<Edit> {
+  (before, after) = (@banners_in(@before, except), @banners_in(@after, except))
+  steps = diff.items(before.map(block => block.key), after.map(block => block.key))
+  steps.filter_map(step => match step {
+    :same(_, _) => none
+    :removed(at) => Edit { block: before[at], is_gain: false }
+    :added(at) => Edit { block: after[at], is_gain: true }
   })
 }
 
-fn places(version: [Sighting], other: [Sighting], banner_keys: Set<Key>) -> Map<Key, Int> {
-  in_other = Set.of(other.map(block => block.key))
-  var found = Map<Key, Int>(), own_blocks = 0
+fn Versions.banners_in(self, version: [Sighting], except: Set<Key>) -> List<Sighting> {
+  version.filter(block => @banner_keys.has(block.key) and not except.has(block.key))
+}
+
+// A loss and a gain for each banner outside the frame that has another number of the page's own
+// blocks before it, or is in another column.
+fn Versions.shifts(self, in_new_columns: Set<Key>, except: Set<Key>) -> List<Edit> {
+  (was, now) = (@own_blocks_before(@before, @after), @own_blocks_before(@after, @before))
+  var edits = List<Edit>()
+  for block in @after {
+    from = was.get(block.key) else continue
+    to = now.get(block.key) else continue
+    if except.has(block.key) or (from == to and not in_new_columns.has(block.key)) { continue }
+    for is_gain in [false, true] { edits.push(Edit { block, is_gain, is_shift: true }) }
+  }
+
+  edits
+}
+
+// For each banner outside the frame, how many of the page's own blocks come before it in `version`.
+// Only those that are in the `other` too count.
+fn Versions.own_blocks_before(self, version: [Sighting], other: [Sighting]) -> Map<Key, Int> {
+  in_other = keys_of(other)
+  var counts = Map<Key, Int>(), passed = 0
   for block in version {
-    if not banner_keys.has(block.key) {
-      if in_other.has(block.key) { own_blocks += 1 }
+    if not @banner_keys.has(block.key) {
+      if in_other.has(block.key) { passed += 1 }
     } else if block.zone is not :frame {
-      found[block.key] = own_blocks
+      counts[block.key] = passed
     }
   }
 
-  found
+  counts
 }
 
 pub spec fn PageEdits.has_lost(self, key: Key) -> Bool {
@@ -169,7 +203,7 @@ fn SharedEdits.was_lost_after(self, key: Key, moment: Moment) -> Bool {
 // The pages that a build didn't finish may catch up with these blocks, if they turn out to be
 // banners.
 pub fn SharedEdits.expect_gains(edit self, keys: Set<Key>, now: Moment) {
-  for key in keys { @last_made[~key] = now }
+  for key in keys { @last_made[gain_key(key)] = now }
 }
 
 // Takes out of each page's `banner_keys` the blocks that it has edited by itself. A new page has

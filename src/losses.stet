@@ -40,7 +40,7 @@ pub fn last_drops(known: [Page], build: [PageEdits?], now: Moment) -> Set<Key> {
 
   var holders = Map<Key, Set<Key>>(), advanced = Set<Key>()
   for source, page in known {
-    shown = banners.shared_keys(page.blocks, []).intersection(wanted)
+    shown = banners.keys_in(page.blocks).intersection(wanted)
     advanced.add_all(own_drops(page).difference(shown))
     if shown.is_empty() or not (sources.has(source) or doubts.is_recent(page, now)) { continue }
 
@@ -60,9 +60,7 @@ fn lost_quietly(known: [Page], wanted: Set<Key>) -> Set<Key> {
   var found = Set<Key>()
   for page in known {
     lost = page.losses.banners.intersection(wanted).difference(own_drops(page))
-    if not lost.is_empty() {
-      found.add_all(lost.difference(banners.shared_keys(page.blocks, [])))
-    }
+    if not lost.is_empty() { found.add_all(lost.difference(banners.keys_in(page.blocks))) }
   }
 
   found

@@ -4,6 +4,7 @@
 // missing, broken or left as it was doesn't, and so a new banner may fall short of its count.
 import ./banners
 import ./blocks { Block, Key }
+import ./census
 import ./edits { PageEdits }
 import ./pages { Found, Page }
 
@@ -29,7 +30,7 @@ pub fn Witnesses.new() -> Witnesses {
 }
 
 pub fn Witnesses.add_missing(edit self, page: Page) {
-  @absent.add_all(banners.shared_keys(page.blocks, []))
+  @absent.add_all(banners.keys_in(page.blocks))
 }
 
 pub fn Witnesses.add_found(
@@ -53,17 +54,13 @@ pub fn Witnesses.add_found(
 
   if lost.is_empty() { return }
   text = blocks.fingerprint(found.document.blocks)
-  gains = gained(earlier.blocks, found.document.blocks)
+  gains = census.gained(earlier.blocks, found.document.blocks)
   for key in lost {
     edit losers = @losers.get_or_insert(key, Losers {})
     if losers.pages.add(text) {
-      for gain in gains { losers.gained.increment(gain) }
+      for gain in gains { losers.gained.increment(gain.key) }
     }
   }
-}
-
-fn gained(earlier: [Block], later: [Block]) -> Set<Key> {
-  Set.of(blocks.keys(later)).difference(Set.of(blocks.keys(earlier)))
 }
 
 // Whether the page has lost a banner that no page has kept, some of whose pages can't say what took
@@ -75,7 +72,8 @@ pub fn Witnesses.are_too_few(self, earlier: Page, found: Found, page_edits: Page
   }
 
   if has_lost_own_text(earlier.blocks, found.document.blocks) { return false }
-  gains = gained(earlier.blocks, found.document.blocks).difference(page_edits.banner_keys)
+  gains = census.gained(earlier.blocks, found.document.blocks)
+    .filter(gain => not page_edits.banner_keys.has(gain.key))
   is_held = earlier.is_held()
   page_edits.lost().any(key => {
     losers = @losers.get(key) else return false
@@ -88,7 +86,7 @@ pub fn Witnesses.are_too_few(self, earlier: Page, found: Found, page_edits: Page
     is_part_of_build = found.written != earlier.written and (losers.pages.size > 1 or is_held)
     not @kept.has(key)
       and (@absent.has(key) or (@left.has(key) and is_part_of_build))
-      and gains.all(gain => losers.gained.get(gain) == losers.pages.size)
+      and gains.all(gain => losers.gained.get(gain.key) == losers.pages.size)
   })
 }
 
