@@ -1,3 +1,5 @@
+import time { Date }
+
 fn spans(text: Str) -> Text {
   find(text).map(each => text[each.start..each.end]).join(" / ")
 }

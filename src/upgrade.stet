@@ -36,10 +36,11 @@ import ./documents { Document }
 import ./edits { Edit }
 import ./feed { Entry }
 import ./lines
+import ./notation { Day }
 import ./pages { Found, Page }
 import ./pairing { Sources }
 import ./stamps
-import ./times { Day }
+import ./times
 
 // The releases that may have recorded a page's text, for the gaps that the page doesn't show by
 // itself. When stamps are next found differently, add a row, and give the others old stamps.
