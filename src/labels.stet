@@ -3,8 +3,7 @@ import ./notation
 import ./tokens { Tokens }
 
 // What the words just before a time say of it: "generated on" is `built`, "as of" is `updated`, and
-// "until" is `deadline`. So is an announced date or the end of a range, unless it's given to the
-// second.
+// "until" is `deadline`.
 pub type Label = unlabeled | built | updated | deadline
 
 pub fn label_before(words: Tokens, at: Int) -> Label {

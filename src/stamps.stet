@@ -75,7 +75,7 @@ fn mark_page(edit all: [Block], mentions: [List<Mention>], days: [Date], written
 }
 
 fn is_self_evident(mention: Mention) -> Bool {
-  mention.label is :built | :updated or mention.has_seconds
+  mention.has_seconds or (mention.label is :built | :updated and mention.role is :plain)
 }
 
 // A copy or a reproducible build may have file times that say nothing, so the pages are asked too.
@@ -105,8 +105,10 @@ fn build_days(written: Moment, site_days: [Date]) -> List<Date> {
 }
 
 fn judge(mention: Mention, days: [Date]) -> Verdict {
-  // A deadline is never masked, and nor is a date that isn't the build's.
+  // A deadline is never masked, and nor is a date that isn't the build's. An announced date or a
+  // range's end is only masked if it's given to the second.
   claim if mention.label is :deadline { result is :own }
+  claim if mention.role is :announced | :range_end and not mention.has_seconds { result is :own }
   claim if not mention.days.is_empty() and result is not :own {
     any day in mention.days {
       any date in days {
@@ -116,6 +118,7 @@ fn judge(mention: Mention, days: [Date]) -> Verdict {
   }
 
   if mention.label is :deadline { return :own }
+  if mention.role is not :plain and not mention.has_seconds { return :own }
   if mention.days.is_empty() {
     if mention.label is not :unlabeled and mention.has_seconds { return :stamp }
     return if mention.label is :built { :suspect } else { :own }

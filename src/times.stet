@@ -5,6 +5,10 @@ import ./notation { Day, Match }
 import ./ranges { Stretch }
 import ./tokens { Tokens }
 
+// What the sentence does with a date, whatever its label. In "next update: January 9", the label is
+// `updated`, and yet the date is only announced.
+pub type Role = plain | announced | range_end
+
 pub data Mention {
   start: Size,
   end: Size,
@@ -12,6 +16,7 @@ pub data Mention {
   has_clock: Bool,  // a time of day is written out
   has_seconds: Bool,
   label: Label,
+  role: Role,
 }
 
 pub fn find(text: Str) -> List<Mention> {
@@ -21,18 +26,15 @@ pub fn find(text: Str) -> List<Mention> {
   words = Tokens.of(text)
   var at = 0, last_date: Stretch? = none
   while at < words.size() {
-    var label = labels.label_before(words, at)
+    label = labels.label_before(words, at)
     found = time_at(words, at, label) else {
       at += 1
       continue
     }
 
     Match { next, days, has_clock, has_seconds } = take found
-    if not days.is_empty() {
-      is_own = labels.is_announced(words, at) or ranges.ends_range(words, at, last_date)
-      if is_own and not has_seconds { label = :deadline }
-      last_date = Stretch { start: at, next }
-    }
+    role: Role = if days.is_empty() { :plain } else { role_of(words, at, last_date) }
+    if not days.is_empty() { last_date = Stretch { start: at, next } }
 
     mentions.push(Mention {
       start: words.start(at),
@@ -41,12 +43,18 @@ pub fn find(text: Str) -> List<Mention> {
       has_clock,
       has_seconds,
       label,
+      role,
     })
 
     at = next
   }
 
   mentions
+}
+
+fn role_of(words: Tokens, at: Int, last_date: Stretch?) -> Role {
+  if labels.is_announced(words, at) { return :announced }
+  if ranges.ends_range(words, at, last_date) { :range_end } else { :plain }
 }
 
 fn time_at(words: Tokens, at: Int, label: Label) -> Match? {

@@ -81,6 +81,17 @@ test label {
   "Updated clinic date: January 9"  => :unlabeled
 }
 
+fn last_role(text: Str) -> Role? { find(text).last()?.role }
+
+test last_role {
+  "Updated January 9"                             => :plain
+  "Boil water until January 9"                    => :plain
+  "Next update: January 9"                        => :announced
+  "It will be generated on January 9 at 02:03:11" => :announced
+  "Closed from January 1 to January 9"            => :range_end
+  "Open from 9:00 to 17:00"                       => :plain
+}
+
 table Piece | text: Str {
   year      | "2027"
   two       | "09"
