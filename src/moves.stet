@@ -48,19 +48,11 @@ spec fn keeps_links(sources: [Size?], were: [Size?]) -> Bool {
   sources.size == were.size and every at, was in were { was is none or sources[at] == was }
 }
 
-// Of the first `end` pages, each that had no link and is unchanged is now linked to what it was.
-spec fn links_unchanged(
-  sources: [Size?],
-  were: [Size?],
-  pool: Pool,
-  sides: Sides,
-  end: Int,
-) -> Bool {
-  sources.size == were.size and end <= were.size == sides.build.size and every at in 0..end {
+// Each page that had no link and is unchanged is now linked to what it was.
+spec fn links_unchanged(sources: [Size?], were: [Size?], pool: Pool, sides: Sides) -> Bool {
+  sources.size == were.size == sides.build.size and every at, found in sides.build {
     every source, page in sides.known {
-      if were[at] is none
-          and pool.has(page)
-          and is_unchanged(sides.known, source, sides.build[at]) {
+      if were[at] is none and pool.has(page) and is_unchanged(sides.known, source, found) {
         sources[at] == source
       }
     }
@@ -72,7 +64,7 @@ fn link_within(pool: Pool, sides: Sides, edit links: Links) {
     links.sources.size == sides.build.size
 
   claim keeps_links(links.sources, old links.sources)
-  claim links_unchanged(links.sources, old links.sources, pool, sides, sides.build.size)
+  claim links_unchanged(links.sources, old links.sources, pool, sides)
 
   link_stayers(pool, sides, edit links)
   if links.sources.all(source => source is not none) { return }
@@ -87,12 +79,10 @@ fn link_stayers(pool: Pool, sides: Sides, edit links: Links) {
     links.sources.size == sides.build.size
 
   claim keeps_links(links.sources, old links.sources)
-  claim links_unchanged(links.sources, old links.sources, pool, sides, sides.build.size)
+  claim links_unchanged(links.sources, old links.sources, pool, sides)
 
   known = sides.known
   for at, found in sides.build {
-    invariant links_unchanged(links.sources, old links.sources, pool, sides, at)
-
     if links.is_linked(at) { continue }
     versions = sides.at_path.get(found.path) else continue
     stayed = versions.first_where(source => {

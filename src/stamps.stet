@@ -30,10 +30,6 @@ pub fn mark(edit build: [Found], known_days: [List<Date>] = []) {
   mentions = build.map(found => lines.mentions(found.document))
   site_days = days_most_pages_give(mentions)
   for page_at, edit found in build {
-    invariant every at, each in build {
-      are_only_masked(each.document.blocks, (old build)[at].document.blocks)
-    }
-
     days = build_days(found.written, site_days) + (known_days.get(page_at) else [])
     mark_page(edit found.document.blocks, mentions[page_at], days, found.written)
   }
